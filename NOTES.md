@@ -1,0 +1,43 @@
+# Notes
+
+## Open questions
+The brief is silent on these. Each has today's answer.
+
+- **Is a sponsor a person or a team?** A team, so that a script isn't orphaned when someone leaves. Anyone on the team that asked for it can withdraw it.
+- **May engineers take off another team's script?** Yes, since a broken or hijacked script can't wait. They have to give a reason, which everyone sees.
+- **What if a script grows while it's on a full page?** The new size is refused until that page has room or a higher limit. So the limit always holds, but the catalog can lag behind a vendor until an engineer acts.
+- **May an engineer approve a request from Engineering, even their own?** Yes, since a small paper may have only one.
+- **Can a helper need another helper?** No. List both on the script.
+
+## Rules that always hold
+
+### Who may do what
+| Who | Sees | Does |
+|-|-|-|
+| A visitor | The sign-in form | Joins, with a code that's mailed to them |
+| Someone who has joined but has no team | That they're waiting | Changes their password |
+| Advertising, Audience and Editorial | Every page, script, request and comment | Request scripts, comment, and cancel or withdraw their own team's |
+| An engineer | The same, and people's email addresses | The same for Engineering. Keeps the catalog, sets limits, approves and declines, takes off any script, and invites or disables non-engineers |
+| A lead engineer | The same as an engineer | The same as an engineer, and gives people their roles |
+
+### Weight
+1. A page's weight is the size of its scripts plus the size of the helpers that they need. A helper counts once per page.
+2. A request adds its script, and only those helpers that the page doesn't load already.
+3. Withdrawing a script frees its own size, and a helper's size only when no remaining script needs that helper.
+4. No page is ever over its limit: not after two approvals at once, nor after a size or a limit is edited. Exactly at the limit is allowed.
+
+### Requests
+5. Only engineers change the catalog, the kinds of page and their limits.
+6. Only engineers approve or decline requests, and a script gets onto a page in no other way.
+7. Nobody makes a request or a comment in the name of another person or team.
+8. Only a request's team cancels it. Only its sponsor or an engineer takes a script off a page.
+9. A request is decided once, and what it asks for never changes.
+10. A page loads exactly the scripts whose requests are approved and not withdrawn, and each has one sponsor there.
+11. Nothing that's in use is deleted.
+12. Comments and a page's history are never rewritten.
+13. Someone with no team sees nothing of the newspaper's.
+
+## Other rules that a user would notice
+- Sizes and limits are in kB, to one decimal place.
+- Asking for several pages at once makes a request for each, and each is decided by itself.
+- A request that doesn't fit can still be made. It waits until there's room, and a waiting request reserves none.
