@@ -17,8 +17,8 @@ The brief is silent on these. Each has today's answer.
 | A visitor | The sign-in form | Joins, with a code that's mailed to them |
 | Someone who has joined but has no team | That they're waiting | Changes their password |
 | Advertising, Audience and Editorial | Every page, script, request and comment | Request scripts, comment, and cancel or withdraw their own team's |
-| An engineer | The same, and people's email addresses | The same for Engineering. Keeps the catalog, sets limits, approves and declines, takes off any script, and invites or disables non-engineers |
-| A lead engineer | The same as an engineer | The same as an engineer, and gives people their roles |
+| An engineer | The same, and people's email addresses | The same for Engineering. Keeps the catalog, sets limits, approves and declines, takes off any script, and invites non-engineers, puts them on a team or disables them |
+| A lead engineer | The same as an engineer | The same as an engineer, and makes, demotes or disables engineers and other leads |
 
 ### Weight
 1. A page's weight is the size of its scripts plus the size of the helpers that they need. A helper counts once per page.

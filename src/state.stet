@@ -4,7 +4,8 @@ import server/members
 import server/saved_state
 import server/store
 import ../share/page_kinds { PageKind }
-import ./roles { Role }
+import ../share/roles
+import ../share/roles { Role }
 
 // A form shows the message that follows each `where`.
 pub type UserName = Text
@@ -25,33 +26,28 @@ pub const store_options: saved_state.Options = saved_state.Options {
   members: members.Options {
     token_transport: :cookie,
     names: :confirmed_emails,
-    // So that an admin who leaves can be removed by another. Any admin can then demote or disable
-    // the rest, so say that in your README.
-    top_role: Role.admin.rank(),
+    // So that a lead who leaves can be removed by another.
+    top_role: Role.lead.rank,
   },
 }
 
 pub State is saved_state.Stored {
   keeps_members = true
   keeps_jobs = true
-  staff_role = Role.staff.rank()  // The lowest rank for an export that takes `Staff`.
+  staff_role = Role.engineer.rank  // The lowest rank for an export that takes `Staff`.
 
   // This runs after every change, whichever mutation, job or sign-up made it. If a rule is broken,
-  // nothing is saved. To add a rule, copy one of these, and test it in state.tests.
+  // nothing is saved. state.tests breaks each one on purpose.
   fn rules(before: State, after: State, edit tx: saved_state.Tx) {
-    // A new table won't compile until it's listed here. Give it a rule, or write `name: _`.
     State { names, pages } = after
+    is_engineer = roles.with_rank(tx.role).is_engineer()
 
     only_own_name = names.all_changes(before.names, (member_id, _, _) => member_id == tx.user_id)
-    tx.guard_rule(
-      "only staff can set someone else's name",
-      only_own_name or tx.role >= Role.staff.rank(),
-    )
+    tx.guard_rule("only engineers set someone else's name", only_own_name or is_engineer)
 
     pages_are_unchanged = pages.all_changes(before.pages, (_, _, _) => false)
-    tx.guard_rule(
-      "only staff change the pages",
-      pages_are_unchanged or tx.role >= Role.staff.rank(),
-    )
+    kept_pages =
+      tx.keeps_rule("only engineers change the pages", is_engineer or pages_are_unchanged)
+    proved require kept_pages
   }
 }

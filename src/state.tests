@@ -10,14 +10,14 @@ fn is_allowed(user_id: Str, role: Int = 0, make_edit: fn(edit State)) -> Bool {
   tx.broken_rule is none  // It's an Error, whose text() is the rule's message, or else its name.
 }
 
-test "only staff can set someone else's name" {
+test "only engineers set someone else's name" {
   expect is_allowed("ann", current => current.names.put("ann", "Ann"))
   expect not is_allowed("bo", current => current.names.put("ann", "Ann"))
-  expect is_allowed("bo", Role.staff.rank(), current => current.names.put("ann", "Ann"))
+  expect is_allowed("bo", Role.engineer.rank, current => current.names.put("ann", "Ann"))
 }
 
-test "only staff change the pages" {
+test "only engineers change the pages" {
   front = PageKind { id: "front", name: "Front page", description: "", limit: 100.0 }
-  expect is_allowed("ann", Role.staff.rank(), current => current.pages.put("front", front))
-  expect not is_allowed("ann", current => current.pages.put("front", front))
+  expect is_allowed("ann", Role.engineer.rank, current => current.pages.put("front", front))
+  expect not is_allowed("ann", Role.editorial.rank, current => current.pages.put("front", front))
 }

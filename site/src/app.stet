@@ -18,8 +18,21 @@ view ErrorPage(error: CallError) at else in Layout {
   // If a session has just ended, the layout is already offering a sign-in.
   if error.kind is :signed_out and not Server.session_ended {
     <SignInForm/>
+  } else if error.code == "no_team" {
+    <WaitingForTeam/>
   } else {
     <h1>{error.message}</h1>
     <a href="/">"Go to the overview"</a>
   }
+}
+
+view WaitingForTeam() {
+  <div class="card stack sign-in">
+    <h1>"You're nearly in"</h1>
+    <p>"An engineer has to put you on a team first. Ask one to find you under People."</p>
+    <div class="row">
+      <a href="/account">"Your account"</a>
+      <button class="end" on.click={Server.sign_out("/")}>"Sign out"</button>
+    </div>
+  </div>
 }
