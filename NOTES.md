@@ -15,7 +15,7 @@ The brief is silent on these. Each has today's answer.
 | Who | Sees | Does |
 |-|-|-|
 | A visitor | The sign-in form | Joins, with a code that's mailed to them |
-| Someone who has joined but has no team | That they're waiting | Changes their password |
+| Someone who has joined but has no team | That they're waiting | Changes their name and password |
 | Advertising, Audience and Editorial | Every page, script, request and comment | Request scripts, comment, and cancel or withdraw their own team's |
 | An engineer | The same, and people's email addresses | The same for Engineering. Keeps the catalog, sets limits, approves and declines, takes off any script, and invites non-engineers, puts them on a team or disables them |
 | A lead engineer | The same as an engineer | The same as an engineer, and makes, demotes or disables engineers and other leads |

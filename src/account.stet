@@ -1,5 +1,5 @@
 // Joining, signing in, and a user's own account.
-import calls
+import calls { Edit }
 import server/backend { Password, Session, User }
 import ../share/joining { anyone_may_join }
 import ../share/roles
@@ -16,6 +16,12 @@ pub data Me { name: Text, role: Role }
 // This is all that someone may see while they wait for a team.
 export query me(user: User, db: State) -> Me {
   Me { name: name_of(db, user.id), role: roles.with_rank(user.role) }
+}
+
+export mutation rename(user: User, edit db: State, name: Edit<UserName>) -> UserName {
+  new_name = name.over(db.names.get(user.id) else fail calls.not_found())
+  db.names.put(user.id, new_name)
+  new_name
 }
 
 // The page calls this twice: the first call mails a code, and the second brings it. Without that, a

@@ -2,27 +2,26 @@
 // import that file here.
 import calls { CallError }
 import site
-import ./layout { Layout }
+import ./layout { Lobby, Shell }
 import ./account_screen
 import ./overview_screen
 import ./people_screen
 import ./reset_screens
 import ./sign_in { SignInForm }
 
-// The page's settings, which an ordinary app leaves as they are.
 const config = site.Config {}
 
 // This takes a screen's place if there's no such address, or if a query that the screen awaits is
 // refused.
-view ErrorPage(error: CallError) at else in Layout {
+view ErrorPage(error: CallError) at else in Shell {
   // If a session has just ended, the layout is already offering a sign-in.
   if error.kind is :signed_out and not Server.session_ended {
-    <SignInForm/>
+    <Lobby><SignInForm/></Lobby>
   } else if error.code == "no_team" {
     <WaitingForTeam/>
   } else {
     <h1>{error.message}</h1>
-    <a href="/">"Go to the overview"</a>
+    <p><a href="/">"Go to the pages"</a></p>
   }
 }
 
@@ -30,9 +29,6 @@ view WaitingForTeam() {
   <div class="card stack sign-in">
     <h1>"You're nearly in"</h1>
     <p>"An engineer has to put you on a team first. Ask one to find you under People."</p>
-    <div class="row">
-      <a href="/account">"Your account"</a>
-      <button class="end" on.click={Server.sign_out("/")}>"Sign out"</button>
-    </div>
+    <button on.click={Server.sign_out("/")}>"Sign out"</button>
   </div>
 }
