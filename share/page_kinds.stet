@@ -1,9 +1,81 @@
-// A kind of page, such as the front page or an article.
+// A kind of page, such as the front page or an article, and the scripts that are on it.
 import json { Json }
-import ./sizes { Limit }
+import ./catalog { Catalog, Files }
+import ./sizes { Kb, Limit }
+import ./teams { Team }
 import ./words { Description, Name }
 
-// Everyone on a team may see all of this, so it's sent to the page as it's saved.
-pub data PageKind { key id: Text, name: Name, description: Description, limit: Limit }
+// A script that's on a page, with the team that asked for it and their request.
+pub data Placement { key script_id: Text, sponsor: Team, request_id: Text }
 
+pub data PageKind {
+  key id: Text,
+  name: Name,
+  description: Description = "",
+  limit: Limit,
+  placements: List<Placement> = [],
+}
+
+// Everyone on a team may see all of this, so it's sent to the page as it's saved.
 pub PageKind is Json
+
+// The ids of its scripts.
+pub fn PageKind.loaded(self) -> List<Text> { @placements.map(placement => placement.script_id) }
+
+pub fn PageKind.placement(self, script_id: Str) -> Placement? {
+  @placements.first_where(placement => placement.script_id == script_id)
+}
+
+pub fn PageKind.weight(self, catalog: Catalog) -> Kb { catalog.weight(@loaded()) }
+
+pub fn PageKind.room(self, catalog: Catalog) -> Kb { Kb(@limit) - @weight(catalog) }
+
+pub fn PageKind.fits(self, catalog: Catalog) -> Bool { @weight(catalog) <= @limit }
+
+// The page as it would be if these scripts were withdrawn.
+pub fn PageKind.without(self, script_ids: [Text]) -> PageKind {
+  claim result.limit == @limit
+  claim every id: Text {
+    result.loaded().has(id) == (@loaded().has(id) and not script_ids.has(id))
+  }
+
+  PageKind { ..self, placements: @placements.filter(it => not script_ids.has(it.script_id)) }
+}
+
+// What the page would stop loading if these scripts were withdrawn together. That can be more than
+// the sum of what each frees alone, since they may be the last to need a helper.
+pub fn PageKind.freed_by(self, catalog: Catalog, script_ids: [Text]) -> Files {
+  claim @without(script_ids).weight(catalog) == @weight(catalog) - result.total()
+
+  // A helper is freed exactly when the page loads it, and no remaining script needs it.
+  claim every helper in catalog.helpers {
+    result.helpers.has(helper)
+      == (catalog.is_wanted(@loaded(), helper)
+        and not catalog.is_wanted(@without(script_ids).loaded(), helper))
+  }
+
+  catalog.difference(@without(script_ids).loaded(), @loaded())
+}
+
+// What a script would cost on one page. `room_after` is negative if it doesn't fit.
+pub data Quote { added: Files, room_after: Kb }
+
+pub fn Quote.fits(self) -> Bool { @room_after >= 0.0 }
+
+pub fn PageKind.quote(self, catalog: Catalog, script_id: Text) -> Quote {
+  spec weight_after = catalog.weight(@loaded() + [script_id])
+  claim @weight(catalog) + result.added.total() == weight_after
+  claim result.room_after == Kb(@limit) - weight_after
+  claim result.fits() == (weight_after <= @limit)
+
+  // Nobody is charged for a helper that the page loads already.
+  claim every helper in catalog.helpers {
+    if catalog.is_wanted(@loaded(), helper) { not result.added.helpers.has(helper) }
+  }
+
+  with_script = @loaded() + [script_id]
+  Quote {
+    added: catalog.difference(@loaded(), with_script),
+    room_after: Kb(@limit) - catalog.weight(with_script),
+  }
+}
