@@ -41,3 +41,4 @@ The brief is silent on these. Each has today's answer.
 - Sizes and limits are in kB, to one decimal place.
 - Asking for several pages at once makes a request for each, and each is decided by itself.
 - A request that doesn't fit can still be made. It waits until there's room, and a waiting request reserves none.
+- Two scripts, two helpers or two kinds of page can't have the same name, whatever its capitals.

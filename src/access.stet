@@ -2,9 +2,11 @@
 // test the user themselves.
 import calls
 import server/backend { Tx, User }
+import ../share/catalog { Helper, Script }
 import ../share/page_kinds { PageKind }
 import ../share/roles
 import ../share/teams { Team }
+import ../share/website { Website }
 import ./state { State }
 
 // A caller who is on a team. Only this module can make one, so an export can't skip the check.
@@ -38,5 +40,18 @@ pub fn engineer(tx: Tx, doing: Str) -> Member {
 
 // ## What every member may read
 
-// Gives them in the order that they were added.
-pub fn pages(db: State, _: Member) -> List<PageKind> { db.pages.all().values() }
+pub fn website(db: State, _: Member) -> Website {
+  Website { catalog: db.catalog(), pages: db.pages.all().values() }
+}
+
+pub fn page(db: State, _: Member, id: Str) -> PageKind {
+  db.pages.get(id) else fail calls.not_found("That kind of page has been deleted.")
+}
+
+pub fn script(db: State, _: Member, id: Str) -> Script {
+  db.scripts.get(id) else fail calls.not_found("That script is no longer in the catalog.")
+}
+
+pub fn helper(db: State, _: Member, id: Str) -> Helper {
+  db.helpers.get(id) else fail calls.not_found("That helper is no longer in the catalog.")
+}

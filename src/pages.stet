@@ -1,19 +1,43 @@
 // The kinds of page, and their limits.
+import calls { Edit, Seen }
 import server/backend { Tx, User }
+import ../share/forms { PageDetails }
 import ../share/page_kinds { PageKind }
-import ../share/sizes { Limit }
-import ../share/words { Description, Name }
+import ../share/website { Website }
 import ./access
+import ./naming
 import ./state { State }
 
-pub data PageDetails { name: Name, description: Description = "", limit: Limit }
-
-export query list(user: User, db: State) -> List<PageKind> { access.pages(db, access.viewer(user)) }
+export query website(user: User, db: State) -> Website { access.website(db, access.viewer(user)) }
 
 export mutation add(edit db: State, edit tx: Tx, details: PageDetails) -> Text {
   _ = access.engineer(tx, "add a kind of page")
   id = tx.new_id()
   PageDetails { name, description, limit } = details
-  db.pages.insert(id, PageKind { id, name, description, limit })
+  save(edit db, PageKind { id, name, description, limit })
   id
+}
+
+export mutation update(
+  edit db: State,
+  edit tx: Tx,
+  id: Text,
+  change: Edit<PageDetails>,
+) -> PageDetails {
+  page = access.page(db, access.engineer(tx, "change a page or its limit"), id)
+  PageDetails { name, description, limit } = change.over(PageDetails(page))
+  save(edit db, PageKind { ..page, name, description, limit })
+  PageDetails { name, description, limit }
+}
+
+fn save(edit db: State, page: PageKind) {
+  others = db.pages.all().values().filter(other => other.id != page.id)
+  naming.check_is_free(page.name, others.map(other => Text(other.name)), "kind of page")
+  db.pages.put(page.id, page)
+}
+
+export mutation delete(edit db: State, edit tx: Tx, id: Text, seen: Seen<PageDetails>) {
+  page = access.page(db, access.engineer(tx, "delete a kind of page"), id)
+  seen.check_unchanged(PageDetails(page))
+  db.pages.remove(id)
 }

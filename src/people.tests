@@ -65,7 +65,7 @@ test "a lead can disable another, even the first, but not themselves" with scena
 test "someone who joins sees nothing until an engineer puts them on a team" with scenarios {
   play(() => {
     ((eve, _), ann) = (invited("eve", :engineer), joined("ann"))
-    expect ann.send(Server.pages.list()) fails e and e.code == "no_team"
+    expect ann.send(Server.pages.website()) fails e and e.code == "no_team"
 
     ann_id = id_of(eve, "ann")
     expect ann.send(Server.people.set_role(ann_id, :audience)) fails e and e.kind is :forbidden
@@ -73,6 +73,6 @@ test "someone who joins sees nothing until an engineer puts them on a team" with
       and e.message == "Only a lead engineer can make someone an engineer."
 
     eve.send(Server.people.set_role(ann_id, :audience))
-    expect ann.send(Server.pages.list()).is_empty()
+    expect ann.send(Server.pages.website()).pages.is_empty()
   })
 }

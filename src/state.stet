@@ -3,9 +3,11 @@
 import server/members
 import server/saved_state
 import server/store
+import ../share/catalog { Catalog, Helper, Script }
 import ../share/page_kinds { PageKind }
 import ../share/roles
 import ../share/roles { Role }
+import ./rules
 
 // A form shows the message that follows each `where`.
 pub type UserName = Text
@@ -14,10 +16,18 @@ pub type UserName = Text
 pub type State {
   // By user id. Show these to others, and not email addresses.
   pub names: store.Table<Text, UserName> = store.Table(),
-  pub pages: store.Table<Text, PageKind> = store.Table(),  // by id
+
+  // Each of these is keyed by its rows' ids.
+  pub helpers: store.Table<Text, Helper> = store.Table(),
+  pub scripts: store.Table<Text, Script> = store.Table(),
+  pub pages: store.Table<Text, PageKind> = store.Table(),
 }
 
 pub State is store.Tables
+
+pub fn State.catalog(self) -> Catalog {
+  Catalog { scripts: @scripts.all().values(), helpers: @helpers.all().values() }
+}
 
 pub const database = saved_state.Database<State>.new()
 
@@ -36,18 +46,21 @@ pub State is saved_state.Stored {
   keeps_jobs = true
   staff_role = Role.engineer.rank  // The lowest rank for an export that takes `Staff`.
 
-  // This runs after every change, whichever mutation, job or sign-up made it. If a rule is broken,
-  // nothing is saved. state.tests breaks each one on purpose.
+  // These run after every change, whichever mutation, job or sign-up made it, and if one is broken,
+  // nothing is saved. `proved require` also has `stet prove` show that no mutation can break it.
   fn rules(before: State, after: State, edit tx: saved_state.Tx) {
-    State { names, pages } = after
-    is_engineer = roles.with_rank(tx.role).is_engineer()
+    tx.guard_rule("only engineers set someone else's name", rules.names_are_own(before, after, tx))
 
-    only_own_name = names.all_changes(before.names, (member_id, _, _) => member_id == tx.user_id)
-    tx.guard_rule("only engineers set someone else's name", only_own_name or is_engineer)
+    kept_setup = tx.keeps_rule(
+      "only engineers change the catalog, the pages and their limits",
+      rules.setup_is_by_engineers(before, after, tx),
+    )
+    proved require kept_setup
+  }
 
-    pages_are_unchanged = pages.all_changes(before.pages, (_, _, _) => false)
-    kept_pages =
-      tx.keeps_rule("only engineers change the pages", is_engineer or pages_are_unchanged)
-    proved require kept_pages
+  // These are also tested on the rows that a new release starts with.
+  fn invariants(before: State, after: State, edit checks: saved_state.Checks) {
+    checks.guard_rule("each row is saved under its own id", rules.ids_are_keys(before, after))
+    checks.guard_rule("a script's helpers exist", rules.helpers_exist(after))
   }
 }

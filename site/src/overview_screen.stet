@@ -4,12 +4,12 @@ import ../../src/pages
 import ./layout { Shell }
 
 view OverviewScreen() at "/" in Shell {
-  live kinds = await Server.pages.list()
+  live website = await Server.pages.website()
 
   <header>
     <h1>"Pages"</h1>
   </header>
   <ul class="list">
-    for page in @kinds { <li>"{page.name}: {kb(page.limit)}"</li> }
+    for page in @website.pages { <li>"{page.name}: {kb(page.limit)}"</li> }
   </ul>
 }

@@ -1,0 +1,43 @@
+// The shared helpers, which engineers list.
+import calls { Edit, Seen }
+import server/backend { Tx }
+import ../share/catalog { Helper }
+import ../share/forms { HelperDetails }
+import ./access
+import ./naming
+import ./state { State }
+
+export mutation add(edit db: State, edit tx: Tx, details: HelperDetails) -> Text {
+  _ = access.engineer(tx, "add a helper")
+  id = tx.new_id()
+  save(edit db, details.with_id(id))
+  id
+}
+
+export mutation update(
+  edit db: State,
+  edit tx: Tx,
+  id: Text,
+  change: Edit<HelperDetails>,
+) -> HelperDetails {
+  engineer = access.engineer(tx, "edit a helper")
+  details = change.over(HelperDetails(access.helper(db, engineer, id)))
+  save(edit db, details.with_id(id))
+  details
+}
+
+fn save(edit db: State, helper: Helper) {
+  others = db.helpers.all().values().filter(other => other.id != helper.id)
+  naming.check_is_free(helper.name, others.map(other => Text(other.name)), "helper")
+  db.helpers.put(helper.id, helper)
+}
+
+export mutation delete(edit db: State, edit tx: Tx, id: Text, seen: Seen<HelperDetails>) {
+  helper = access.helper(db, access.engineer(tx, "delete a helper"), id)
+  seen.check_unchanged(HelperDetails(helper))
+  if db.scripts.all().values().first_where(it => it.helper_ids.has(id)) is some(script) {
+    fail calls.invalid("{helper.name} can't be deleted, since {script.name} needs it.")
+  }
+
+  db.helpers.remove(id)
+}

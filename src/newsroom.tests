@@ -1,0 +1,57 @@
+// The small newspaper that scenes start from. Its sizes are chosen so that counting a helper twice,
+// or freeing one too soon, gives a different figure.
+//
+//     Helpers   React 40, Consent 12.5
+//     Scripts   Ads 60 + Consent, Comments 25 + React, Poll 10 + React,
+//               Video 50 + React + Consent, Counter 2.5
+//     Pages     Article, with a limit of 150, and Front page, with a limit of 100
+import server/scenarios { TestClient }
+import ../share/catalog { Helper, Script }
+import ../share/forms { HelperDetails, PageDetails, ScriptDetails }
+import ../share/page_kinds { PageKind }
+import ../share/website { Website }
+import ./helpers
+import ./pages
+import ./people { invited }
+import ./scripts
+
+// Eve is an engineer, Ada is in Advertising, Bo is in Audience and Cy is in Editorial.
+pub data Newsroom { eve: TestClient, ada: TestClient, bo: TestClient, cy: TestClient }
+
+pub fn newsroom() -> Newsroom {
+  eve = invited("eve", :engineer).0
+  react = eve.send(Server.helpers.add(HelperDetails { name: "React", size: 40.0 }))
+  consent = eve.send(Server.helpers.add(HelperDetails { name: "Consent", size: 12.5 }))
+  for script in [
+    ScriptDetails { name: "Ads", size: 60.0, helper_ids: [consent] },
+    ScriptDetails { name: "Comments", size: 25.0, helper_ids: [react] },
+    ScriptDetails { name: "Poll", size: 10.0, helper_ids: [react] },
+    ScriptDetails { name: "Video", size: 50.0, helper_ids: [react, consent] },
+    ScriptDetails { name: "Counter", size: 2.5 },
+  ] {
+    _ = eve.send(Server.scripts.add(script))
+  }
+
+  _ = eve.send(Server.pages.add(PageDetails { name: "Article", limit: 150.0 }))
+  _ = eve.send(Server.pages.add(PageDetails { name: "Front page", limit: 100.0 }))
+  Newsroom {
+    eve,
+    ada: invited("ada", :advertising).0,
+    bo: invited("bo", :audience).0,
+    cy: invited("cy", :editorial).0,
+  }
+}
+
+pub fn Newsroom.website(self) -> Website { @eve.send(Server.pages.website()) }
+
+pub fn Newsroom.helper(self, name: Str) -> Helper {
+  @website().catalog.helpers.first_where(it => it.name == name) else panic("no such helper")
+}
+
+pub fn Newsroom.script(self, name: Str) -> Script {
+  @website().catalog.scripts.first_where(it => it.name == name) else panic("no such script")
+}
+
+pub fn Newsroom.page(self, name: Str) -> PageKind {
+  @website().pages.first_where(it => it.name == name) else panic("no such page")
+}

@@ -1,0 +1,60 @@
+// These tests break each rule on purpose. The mutations never do, so nothing else would notice if
+// one were weakened or removed.
+import server/saved_state
+import ../share/catalog { Helper, Script }
+import ../share/page_kinds { PageKind }
+import ../share/roles { Role }
+
+const react = Helper { id: "react", name: "React", size: 40.0 }
+const player = Script { id: "player", name: "Player", size: 30.0, helper_ids: ["react"] }
+const poll = Script { id: "poll", name: "Poll", size: 10.0, helper_ids: ["react"] }
+const article = PageKind { id: "article", name: "Article", limit: 80.0 }
+
+fn sample() -> State {
+  var db = State {}
+  db.helpers.put("react", react)
+  db.scripts.put("player", player)
+  db.scripts.put("poll", poll)
+  db.pages.put("article", article)
+  db
+}
+
+// Returns the name of the rule that stops Ann making this edit in that role, or "" if none does.
+fn broken_by(role: Role, make_edit: fn(edit State)) -> Text {
+  before = sample()
+  var after = copy before, tx = saved_state.fake_tx("ann", Moment.epoch(), role.rank)
+  make_edit(edit after)
+  saved_state.run_rules(before, after, edit tx)
+  if tx.broken_rule is some(rule) { "{rule.text()}" } else { "" }
+}
+
+test "only engineers set someone else's name" {
+  expect broken_by(:waiting, db => db.names.put("ann", "Ann")) == ""
+  expect broken_by(:engineer, db => db.names.put("bo", "Bo")) == ""
+  expect broken_by(:editorial, db => db.names.put("bo", "Bo")).contains("someone else's name")
+}
+
+test "only engineers change the catalog, the pages and their limits" {
+  (role, change) = (each(Role.all), each(0..5))
+  rule = broken_by(role, db => match change {
+    0 => db.helpers.put("react", Helper { ..react, size: 1.0 })
+    1 => db.scripts.put("poll", Script { ..poll, helper_ids: [] })
+    2 => {
+      _ = db.pages.update("article", page => { page.limit = 900.0 })
+    }
+    3 => db.pages.put("front", PageKind { id: "front", name: "Front", limit: 1.0 })
+    else => db.scripts.put("new", Script { ..poll, id: "new" })
+  })
+
+  expect if role is :engineer | :lead { rule == "" } else { rule.contains("change the catalog") }
+}
+
+test "each row is saved under its own id" {
+  expect broken_by(:engineer, db => db.helpers.put("copy", react)).contains("its own id")
+  expect broken_by(:engineer, db => db.scripts.put("copy", poll)).contains("its own id")
+  expect broken_by(:engineer, db => db.pages.put("copy", article)).contains("its own id")
+}
+
+test "a script's helpers exist" {
+  expect broken_by(:engineer, db => db.helpers.remove("react")).contains("helpers exist")
+}

@@ -1,0 +1,43 @@
+// The scripts that pages can load, which engineers list.
+import calls { Edit, Seen }
+import server/backend { Tx }
+import ../share/catalog { Script }
+import ../share/forms { ScriptDetails }
+import ./access
+import ./naming
+import ./state { State }
+
+export mutation add(edit db: State, edit tx: Tx, details: ScriptDetails) -> Text {
+  _ = access.engineer(tx, "add a script")
+  id = tx.new_id()
+  save(edit db, details.with_id(id))
+  id
+}
+
+export mutation update(
+  edit db: State,
+  edit tx: Tx,
+  id: Text,
+  change: Edit<ScriptDetails>,
+) -> ScriptDetails {
+  engineer = access.engineer(tx, "edit a script")
+  script = change.over(ScriptDetails(access.script(db, engineer, id))).with_id(id)
+  save(edit db, script)
+  ScriptDetails(script)
+}
+
+fn save(edit db: State, script: Script) {
+  others = db.scripts.all().values().filter(other => other.id != script.id)
+  naming.check_is_free(script.name, others.map(other => Text(other.name)), "script")
+  if not script.helper_ids.all(id => db.helpers.has(id)) {
+    fail calls.invalid("One of those helpers has just been deleted. Take it off, and save again.")
+  }
+
+  db.scripts.put(script.id, script)
+}
+
+export mutation delete(edit db: State, edit tx: Tx, id: Text, seen: Seen<ScriptDetails>) {
+  script = access.script(db, access.engineer(tx, "delete a script"), id)
+  seen.check_unchanged(ScriptDetails(script))
+  db.scripts.remove(id)
+}
