@@ -2,11 +2,13 @@
 // test the user themselves.
 import calls
 import server/backend { Tx, User }
+import server/private_rows
 import ../share/catalog { Helper, Script }
 import ../share/page_kinds { PageKind }
 import ../share/roles
 import ../share/teams { Team }
 import ../share/website { Website }
+import ./rows { Entry, Request }
 import ./state { State }
 
 // A caller who is on a team. Only this module can make one, so an export can't skip the check.
@@ -54,4 +56,36 @@ pub fn script(db: State, _: Member, id: Str) -> Script {
 
 pub fn helper(db: State, _: Member, id: Str) -> Helper {
   db.helpers.get(id) else fail calls.not_found("That helper is no longer in the catalog.")
+}
+
+pub fn request(db: State, _: Member, id: Str) -> Request {
+  db.requests.get(id) else fail calls.not_found("There's no such request.")
+}
+
+// Gives them with their ids, oldest first.
+pub fn waiting_requests(db: State, _: Member) -> List<(Text, Request)> {
+  open = db.requests.all_by(it => it.open).to_list()
+  open.filter(((_, it)) => it.status is :waiting).sorted_by(((id, _)) => id)
+}
+
+// Gives a request's entries with their words, oldest first.
+pub fn thread(db: State, user: User, request_id: Str) -> List<(Entry, Text?)> {
+  claim if succeeds { roles.with_rank(user.role) is not :waiting }
+
+  _ = viewer(user)
+  db.threads.all().under(request_id).values().map(entry => {
+    words = entry.words.read(private_rows.read_as(entry.words.owner)) else panic("it's their own")
+    (copy entry, words.map(it => Text(it)))
+  })
+}
+
+// ## What only some may change
+
+pub fn request_to_cancel(db: State, caller: Member, id: Str) -> Request {
+  saved = request(db, caller, id)
+  if saved.team != caller.team {
+    fail calls.forbidden("Only {saved.team.label} can cancel this request.")
+  }
+
+  saved
 }

@@ -11,8 +11,11 @@ import ../share/forms { HelperDetails, PageDetails, ScriptDetails }
 import ../share/page_kinds { PageKind }
 import ../share/website { Website }
 import ./helpers
+import ./inbox
+import ./inbox { RequestFile }
 import ./pages
 import ./people { invited }
+import ./requests
 import ./scripts
 
 // Eve is an engineer, Ada is in Advertising, Bo is in Audience and Cy is in Editorial.
@@ -55,3 +58,11 @@ pub fn Newsroom.script(self, name: Str) -> Script {
 pub fn Newsroom.page(self, name: Str) -> PageKind {
   @website().pages.first_where(it => it.name == name) else panic("no such page")
 }
+
+// Has someone ask for a script on a page, and returns the request's id.
+pub fn Newsroom.ask(self, person: TestClient, script: Str, page: Str) -> Text {
+  making = Server.requests.make(@script(script).id, [@page(page).id], "We need it.", none)
+  copy person.send(making)[0]
+}
+
+pub fn Newsroom.file(self, id: Str) -> RequestFile { @eve.send(Server.inbox.one(id)) }

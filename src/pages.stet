@@ -37,7 +37,12 @@ fn save(edit db: State, page: PageKind) {
 }
 
 export mutation delete(edit db: State, edit tx: Tx, id: Text, seen: Seen<PageDetails>) {
-  page = access.page(db, access.engineer(tx, "delete a kind of page"), id)
+  engineer = access.engineer(tx, "delete a kind of page")
+  page = access.page(db, engineer, id)
   seen.check_unchanged(PageDetails(page))
+  if access.waiting_requests(db, engineer).any(((_, request)) => request.page_id == id) {
+    fail calls.invalid("{page.name} can't be deleted while a request for it is waiting.")
+  }
+
   db.pages.remove(id)
 }

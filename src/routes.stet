@@ -4,8 +4,10 @@ import server/http
 import ./account
 import ./account_mail
 import ./helpers
+import ./inbox
 import ./pages
 import ./people
+import ./requests
 import ./reset
 import ./scripts
 import ./state { database }
@@ -21,8 +23,10 @@ pub fn config() -> http.Config {
 pub fn add(edit router: backend.Router) {
   account.add_routes(edit router)
   helpers.add_routes(edit router)
+  inbox.add_routes(edit router)
   pages.add_routes(edit router)
   people.add_routes(edit router)
+  requests.add_routes(edit router)
   reset.add_routes(edit router)
   scripts.add_routes(edit router)
   backend.add_sign_out(edit router, database)

@@ -3,9 +3,14 @@
 import server/saved_state { Tx }
 import ../share/forms { PageDetails }
 import ../share/roles
+import ../share/statuses { Status }
+import ../share/teams { Team }
+import ./rows { Request }
 import ./state { State }
 
 fn is_engineer(tx: Tx) -> Bool { roles.with_rank(tx.role).is_engineer() }
+
+fn team_of(tx: Tx) -> Team? { roles.with_rank(tx.role).team }
 
 // ## Who may change what
 
@@ -23,6 +28,36 @@ pub fn setup_is_by_engineers(before: State, after: State, tx: Tx) -> Bool {
     })
 }
 
+pub fn requests_follow_steps(before: State, after: State, tx: Tx) -> Bool {
+  after.requests.all_changes(before.requests, (_, was, now) => {
+    request = now else return false
+    is_own = team_of(tx) == request.team
+    old_request =
+      was else return request.status is :waiting and is_own and request.requester_id == tx.user_id
+
+    request == Request { ..old_request, status: request.status }
+      and may_move(old_request.status, request.status, is_engineer(tx), is_own)
+  })
+}
+
+// `is_own` says that the request is from the caller's team.
+table may_move(old_status: Status, new_status: Status, is_engineer: Bool, is_own: Bool) -> Bool {
+  :waiting  | :approved or :declined | true | _    => true
+  :waiting  | :canceled              | _    | true => true
+  :approved | :withdrawn             | true | _    => true
+  :approved | :withdrawn             | _    | true => true
+  _         | _                      | _    | _    => false
+}
+
+pub fn threads_are_honest(before: State, after: State, tx: Tx) -> Bool {
+  after.threads.all_changes(before.threads, (_, was, now) => {
+    was is none
+      and now is some(entry)
+      and entry.author_id == tx.user_id
+      and team_of(tx) == entry.team
+  })
+}
+
 // ## How rows agree with one another
 
 // So no file is in the catalog twice, where it would be weighed twice.
@@ -35,4 +70,9 @@ pub fn ids_are_keys(before: State, after: State) -> Bool {
 // A helper that was missing would weigh nothing.
 pub fn helpers_exist(state: State) -> Bool {
   state.scripts.all().values().all(script => script.helper_ids.all(id => state.helpers.has(id)))
+}
+
+pub fn open_requests_refer(state: State) -> Bool {
+  open = state.requests.all_by(it => it.open).values()
+  open.all(request => state.scripts.has(request.script_id) and state.pages.has(request.page_id))
 }

@@ -1,14 +1,34 @@
 // These tests break each rule on purpose. The mutations never do, so nothing else would notice if
 // one were weakened or removed.
+import server/private_rows { Private }
 import server/saved_state
 import ../share/catalog { Helper, Script }
 import ../share/page_kinds { PageKind }
 import ../share/roles { Role }
+import ./rows { Entry }
 
 const react = Helper { id: "react", name: "React", size: 40.0 }
 const player = Script { id: "player", name: "Player", size: 30.0, helper_ids: ["react"] }
 const poll = Script { id: "poll", name: "Poll", size: 10.0, helper_ids: ["react"] }
 const article = PageKind { id: "article", name: "Article", limit: 80.0 }
+
+const for_poll = Request {
+  script_id: "poll",
+  page_id: "article",
+  script_name: "Poll",
+  page_name: "Article",
+  team: :editorial,
+  requester_id: "ann",
+  made_at: Moment.epoch(),
+}
+
+fn entry(author_id: Str, team: Team) -> Entry {
+  Entry { at: Moment.epoch(), author_id, team, status: none, words: Private(author_id, none) }
+}
+
+fn set_status(edit db: State, id: Str, status: Status) {
+  _ = db.requests.update(id, request => { request.status = status })
+}
 
 fn sample() -> State {
   var db = State {}
@@ -16,6 +36,8 @@ fn sample() -> State {
   db.scripts.put("player", player)
   db.scripts.put("poll", poll)
   db.pages.put("article", article)
+  db.requests.put("for-poll", for_poll)
+  db.threads.put(("for-poll", "1"), entry("ann", :editorial))
   db
 }
 
@@ -47,6 +69,45 @@ test "only engineers change the catalog, the pages and their limits" {
   })
 
   expect if role is :engineer | :lead { rule == "" } else { rule.contains("change the catalog") }
+}
+
+test "a request is made as waiting, by its own requester and team" {
+  request = Request { ..for_poll, script_id: "player", page_id: "article", team: :audience }
+  expect broken_by(:audience, db => db.requests.put("new", request)) == ""
+  expect broken_by(each(:waiting, :editorial, :lead), db => db.requests.put("new", request))
+    .contains("decided once")
+
+  forged = each(Request { ..request, requester_id: "bo" }, Request { ..request, status: :declined })
+  expect broken_by(:audience, db => db.requests.put("new", forged)).contains("decided once")
+}
+
+test "only its team cancels a request, and only an engineer declines it" {
+  role = each(Role.all)
+  expect (broken_by(role, db => set_status(edit db, "for-poll", :canceled)) == "")
+    == (role is :editorial)
+  expect (broken_by(role, db => set_status(edit db, "for-poll", :declined)) == "")
+    == (role is :engineer | :lead)
+}
+
+test "nobody removes a request, or changes what it asks for" {
+  expect broken_by(:lead, db => db.requests.remove("for-poll")).contains("decided once")
+  moved = Request { ..for_poll, team: :audience, status: :declined }
+  expect broken_by(:lead, db => db.requests.put("for-poll", moved)).contains("decided once")
+}
+
+test "a thread is only added to, in one's own name" {
+  first: (Text, Text) = ("for-poll", "1")
+  second: (Text, Text) = ("for-poll", "2")
+  expect broken_by(:audience, db => db.threads.put(second, entry("ann", :audience))) == ""
+  expect broken_by(:audience, db => db.threads.put(second, entry("bo", :audience))) != ""
+  expect broken_by(:audience, db => db.threads.put(second, entry("ann", :editorial))) != ""
+  expect broken_by(:audience, db => db.threads.put(first, entry("ann", :audience))) != ""
+  expect broken_by(:editorial, db => db.threads.remove(first)) != ""
+}
+
+test "an open request's script and page exist" {
+  expect broken_by(:engineer, db => db.scripts.remove("poll")).contains("script and page exist")
+  expect broken_by(:engineer, db => db.pages.remove("article")).contains("script and page exist")
 }
 
 test "each row is saved under its own id" {

@@ -37,7 +37,12 @@ fn save(edit db: State, script: Script) {
 }
 
 export mutation delete(edit db: State, edit tx: Tx, id: Text, seen: Seen<ScriptDetails>) {
-  script = access.script(db, access.engineer(tx, "delete a script"), id)
+  engineer = access.engineer(tx, "delete a script")
+  script = access.script(db, engineer, id)
   seen.check_unchanged(ScriptDetails(script))
+  if access.waiting_requests(db, engineer).any(((_, request)) => request.script_id == id) {
+    fail calls.invalid("{script.name} can't be deleted while a request for it is waiting.")
+  }
+
   db.scripts.remove(id)
 }

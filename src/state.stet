@@ -7,6 +7,7 @@ import ../share/catalog { Catalog, Helper, Script }
 import ../share/page_kinds { PageKind }
 import ../share/roles
 import ../share/roles { Role }
+import ./rows { Entry, Request, RequestIndexes }
 import ./rules
 
 // A form shows the message that follows each `where`.
@@ -21,6 +22,10 @@ pub type State {
   pub helpers: store.Table<Text, Helper> = store.Table(),
   pub scripts: store.Table<Text, Script> = store.Table(),
   pub pages: store.Table<Text, PageKind> = store.Table(),
+
+  // by id
+  pub requests: store.Table<Text, Request, store.InMemory, RequestIndexes> = store.Table(),
+  pub threads: store.Table<(Text, Text), Entry> = store.Table(),  // by request, and then in order
 }
 
 pub State is store.Tables
@@ -56,11 +61,24 @@ pub State is saved_state.Stored {
       rules.setup_is_by_engineers(before, after, tx),
     )
     proved require kept_setup
+
+    kept_steps = tx.keeps_rule(
+      "a request is decided once, by someone who may",
+      rules.requests_follow_steps(before, after, tx),
+    )
+    proved require kept_steps
+
+    kept_threads = tx.keeps_rule(
+      "a thread is only added to, in one's own name",
+      rules.threads_are_honest(before, after, tx),
+    )
+    proved require kept_threads
   }
 
   // These are also tested on the rows that a new release starts with.
   fn invariants(before: State, after: State, edit checks: saved_state.Checks) {
     checks.guard_rule("each row is saved under its own id", rules.ids_are_keys(before, after))
     checks.guard_rule("a script's helpers exist", rules.helpers_exist(after))
+    checks.guard_rule("an open request's script and page exist", rules.open_requests_refer(after))
   }
 }

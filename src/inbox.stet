@@ -1,0 +1,76 @@
+// Reading requests: those that are waiting, and one with its thread.
+import fields
+import time
+import server/backend { User }
+import ../share/page_kinds { Quote }
+import ../share/statuses { Status }
+import ../share/teams { Team }
+import ../share/website { Website }
+import ./access
+import ./account
+import ./rows { Request }
+import ./state { State }
+
+pub data ShownRequest {
+  key id: Text,
+  script_id: Text,
+  script: Text,
+  page_id: Text,
+  page: Text,
+  team: Team,
+  requester: Text,
+  made_at: Moment,
+  needed_by: time.Date?,
+  status: Status,
+}
+
+pub ShownRequest is fields.Fields
+
+fn shown(db: State, id: Str, request: Request) -> ShownRequest {
+  ShownRequest {
+    id,
+    script_id: request.script_id,
+    script: db.scripts.get(request.script_id)?.name else request.script_name,
+    page_id: request.page_id,
+    page: db.pages.get(request.page_id)?.name else request.page_name,
+    team: request.team,
+    requester: account.name_of(db, request.requester_id),
+    made_at: request.made_at,
+    needed_by: request.needed_by,
+    status: request.status,
+  }
+}
+
+pub data WaitingRequest { request: ShownRequest, quote: Quote }
+
+// Gives the oldest first. Each is quoted against its page as it is now, without the others.
+export query waiting(user: User, db: State) -> List<WaitingRequest> {
+  viewer = access.viewer(user)
+  website = access.website(db, viewer)
+  access.waiting_requests(db, viewer).map(((id, request)) => {
+    page = website.page(request.page_id) else panic("a waiting request's page can't be deleted")
+    WaitingRequest {
+      request: shown(db, id, request),
+      quote: page.quote(website.catalog, request.script_id),
+    }
+  })
+}
+
+pub data ShownEntry { at: Moment, author: Text, team: Team, status: Status?, words: Text? }
+
+// The website comes with it, so that the status and the figures are from the same instant.
+pub data RequestFile { request: ShownRequest, thread: List<ShownEntry>, website: Website }
+
+export query one(user: User, db: State, id: Text) -> RequestFile {
+  viewer = access.viewer(user)
+  request = shown(db, id, access.request(db, viewer, id))
+  thread = access.thread(db, user, id).map(((entry, words)) => ShownEntry {
+    at: entry.at,
+    author: account.name_of(db, entry.author_id),
+    team: entry.team,
+    status: entry.status,
+    words,
+  })
+
+  RequestFile { request, thread, website: access.website(db, viewer) }
+}

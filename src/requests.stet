@@ -1,0 +1,105 @@
+// Making a request, commenting on one and canceling one.
+import calls
+import time
+import server/backend { Tx }
+import server/private_rows { Private }
+import ../share/catalog { Script }
+import ../share/page_kinds { PageKind }
+import ../share/statuses { Status }
+import ../share/words { Message }
+import ./access
+import ./access { Member }
+import ./rows { Entry, Request }
+import ./state { State }
+
+// Makes a request for each page, or for none if any is refused, and returns their ids.
+export mutation make(
+  edit db: State,
+  edit tx: Tx,
+  script_id: Text,
+  page_ids: List<Text>,
+  reason: Message,
+  needed_by: time.Date?,
+) -> List<Text> {
+  caller = access.actor(tx)
+  script = access.script(db, caller, script_id)
+  if page_ids.is_empty() {
+    fail calls.invalid("Choose at least one page.", field: "page_ids")
+  }
+
+  if needed_by is some(day) and has_passed(day, tx.now) {
+    fail calls.invalid("That date has already passed.", field: "needed_by")
+  }
+
+  var ids = List<Text>()
+  for page_id in Set.of(page_ids) {
+    page = access.page(db, caller, page_id)
+    check_is_new(db, page, script)
+    id = tx.new_id()
+    db.requests.insert(id, Request {
+      script_id,
+      page_id,
+      script_name: script.name,
+      page_name: page.name,
+      team: caller.team,
+      requester_id: caller.id,
+      made_at: tx.now,
+      needed_by,
+    })
+
+    add_to_thread(edit db, edit tx, caller, id, :waiting, reason)
+    ids.push(id)
+  }
+
+  ids
+}
+
+// The server doesn't know the caller's time zone, so a day has passed once it has everywhere.
+fn has_passed(day: time.Date, now: Moment) -> Bool { day < time.date(now - 12h) }
+
+fn check_is_new(db: State, page: PageKind, script: Script) {
+  (_, other) = db.requests.find(it => it.open, (page.id, script.id)) else return
+  if other.status is :approved {
+    fail calls.invalid("{script.name} is already on {page.name}.")
+  }
+
+  fail calls.invalid("{other.team.label} has already asked for {script.name} on {page.name}.")
+}
+
+export mutation comment(edit db: State, edit tx: Tx, id: Text, words: Message) {
+  caller = access.actor(tx)
+  _ = access.request(db, caller, id)
+  add_to_thread(edit db, edit tx, caller, id, none, words)
+}
+
+// A request never comes back to waiting, so its id is all that a late click needs to be judged by.
+export mutation cancel(edit db: State, edit tx: Tx, id: Text) {
+  caller = access.actor(tx)
+  request = access.request_to_cancel(db, caller, id)
+  check_is_waiting(request)
+  db.requests.put(id, Request { ..request, status: :canceled })
+  add_to_thread(edit db, edit tx, caller, id, :canceled, none)
+}
+
+pub fn check_is_waiting(request: Request) {
+  if request.status is not :waiting {
+    fail calls.invalid("This request has already been {request.status.name}.")
+  }
+}
+
+pub fn add_to_thread(
+  edit db: State,
+  edit tx: Tx,
+  author: Member,
+  request_id: Str,
+  status: Status?,
+  words: Message?,
+) {
+  db.threads.insert((request_id, tx.new_id()), Entry {
+    at: tx.now,
+    author_id: author.id,
+    team: author.team,
+    status,
+    words: Private(author.id, words),
+  })
+}

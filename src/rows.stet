@@ -1,0 +1,42 @@
+// The saved rows that only the server sees. Those that it shares with the page are in share/.
+import time
+import server/private_rows { Private }
+import server/store
+import ../share/statuses { Status }
+import ../share/teams { Team }
+import ../share/words { Message }
+
+// One script for one kind of page. The names are as they were when it was made, and are only shown
+// once the script or the page has been deleted.
+pub data Request {
+  script_id: Text,
+  page_id: Text,
+  script_name: Text,
+  page_name: Text,
+  team: Team,
+  requester_id: Text,
+  made_at: Moment,
+  needed_by: time.Date? = none,
+  status: Status = :waiting,
+}
+
+// `open` has those that are waiting or approved, by page and script.
+pub data RequestIndexes { open: store.Index<(Text, Text)> }
+
+pub RequestIndexes is store.Indexes<Text, Request> {
+  fn add_keys(edit self, _id: Text, request: Request) {
+    if request.status is :waiting | :approved {
+      @open.add_unique((request.page_id, request.script_id))
+    }
+  }
+}
+
+// A step in a request's thread. `status` is the one that it led to, or none for a comment. The
+// words may be about a contract or a story that isn't out, so only `access.thread` can read them.
+pub data Entry {
+  at: Moment,
+  author_id: Text,
+  team: Team,
+  status: Status?,
+  words: Private<Message?>,
+}
