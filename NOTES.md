@@ -45,3 +45,5 @@ The brief is silent on these. Each has today's answer.
 - While a script is on a page, or a request for it there is waiting, nobody can ask for it there again.
 - A request's "needed by" date is only a reminder. It's refused if that day is over in every time zone.
 - Old requests stay when their script or page is deleted, under the names that they were made with.
+- An approval or a withdrawal is stopped once if the amount that it adds or frees has changed since it was shown.
+- Declining takes a reason. A team that's declined, or has withdrawn a script, can ask again.

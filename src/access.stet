@@ -89,3 +89,12 @@ pub fn request_to_cancel(db: State, caller: Member, id: Str) -> Request {
 
   saved
 }
+
+pub fn request_to_withdraw(db: State, caller: Member, id: Str) -> Request {
+  saved = request(db, caller, id)
+  if saved.team != caller.team and not caller.is_engineer() {
+    fail calls.forbidden("Only {saved.team.label} or an engineer can withdraw this script.")
+  }
+
+  saved
+}

@@ -5,11 +5,16 @@
 //     Scripts   Ads 60 + Consent, Comments 25 + React, Poll 10 + React,
 //               Video 50 + React + Consent, Counter 2.5
 //     Pages     Article, with a limit of 150, and Front page, with a limit of 100
+import calls { ExportCall, Seen }
 import server/scenarios { TestClient }
 import ../share/catalog { Helper, Script }
 import ../share/forms { HelperDetails, PageDetails, ScriptDetails }
 import ../share/page_kinds { PageKind }
+import ../share/sizes { Kb }
 import ../share/website { Website }
+import ../share/words { Message }
+import ./decisions
+import ./decisions { Terms }
 import ./helpers
 import ./inbox
 import ./inbox { RequestFile }
@@ -66,3 +71,21 @@ pub fn Newsroom.ask(self, person: TestClient, script: Str, page: Str) -> Text {
 }
 
 pub fn Newsroom.file(self, id: Str) -> RequestFile { @eve.send(Server.inbox.one(id)) }
+
+pub fn Newsroom.weight(self, page: Str) -> Kb { @page(page).weight(@website().catalog) }
+
+// The calls that a screen makes when it has shown this amount.
+pub fn approval(request_id: Str, adds: Kb) -> ExportCall<()> {
+  Server.decisions.approve(Seen.of(Terms { request_id, amount: adds }))
+}
+
+pub fn withdrawal(request_id: Str, frees: Kb, reason: Message? = none) -> ExportCall<()> {
+  Server.decisions.withdraw(Seen.of(Terms { request_id, amount: frees }), reason)
+}
+
+// Has someone ask for a script and Eve approve it, and returns the request's id.
+pub fn Newsroom.place(self, sponsor: TestClient, script: Str, page: Str) -> Text {
+  id = @ask(sponsor, script, page)
+  @eve.send(approval(id, @page(page).quote(@website().catalog, @script(script).id).added.total()))
+  id
+}

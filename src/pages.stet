@@ -40,6 +40,10 @@ export mutation delete(edit db: State, edit tx: Tx, id: Text, seen: Seen<PageDet
   engineer = access.engineer(tx, "delete a kind of page")
   page = access.page(db, engineer, id)
   seen.check_unchanged(PageDetails(page))
+  if not page.placements.is_empty() {
+    fail calls.invalid("{page.name} can't be deleted while it has scripts on it.")
+  }
+
   if access.waiting_requests(db, engineer).any(((_, request)) => request.page_id == id) {
     fail calls.invalid("{page.name} can't be deleted while a request for it is waiting.")
   }

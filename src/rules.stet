@@ -2,6 +2,7 @@
 // change and after it, and knows nothing of the mutation that made it.
 import server/saved_state { Tx }
 import ../share/forms { PageDetails }
+import ../share/page_kinds { Placement }
 import ../share/roles
 import ../share/statuses { Status }
 import ../share/teams { Team }
@@ -49,6 +50,15 @@ table may_move(old_status: Status, new_status: Status, is_engineer: Bool, is_own
   _         | _                      | _    | _    => false
 }
 
+pub fn placements_are_by_engineers(before: State, after: State, tx: Tx) -> Bool {
+  if is_engineer(tx) { return true }
+
+  after.pages.all_changes(before.pages, (_, was, now) => {
+    page = now else return true
+    page.placements.all(placement => was is some(old_page) and old_page.placements.has(placement))
+  })
+}
+
 pub fn threads_are_honest(before: State, after: State, tx: Tx) -> Bool {
   after.threads.all_changes(before.threads, (_, was, now) => {
     was is none
@@ -75,4 +85,16 @@ pub fn helpers_exist(state: State) -> Bool {
 pub fn open_requests_refer(state: State) -> Bool {
   open = state.requests.all_by(it => it.open).values()
   open.all(request => state.scripts.has(request.script_id) and state.pages.has(request.page_id))
+}
+
+// With `requests_follow_steps`, this also limits who can take a script off a page.
+pub fn pages_match_requests(state: State) -> Bool {
+  approved =
+    state.requests.all_by(it => it.open).to_list().filter(((_, it)) => it.status is :approved)
+  each_is_placed = approved.all(((id, request)) => {
+    placement = Placement { script_id: request.script_id, sponsor: request.team, request_id: id }
+    state.pages.get(request.page_id) is some(page) and page.placements.has(placement)
+  })
+
+  each_is_placed and state.pages.all().values().sum(page => page.placements.size) == approved.size
 }

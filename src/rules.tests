@@ -10,7 +10,14 @@ import ./rows { Entry }
 const react = Helper { id: "react", name: "React", size: 40.0 }
 const player = Script { id: "player", name: "Player", size: 30.0, helper_ids: ["react"] }
 const poll = Script { id: "poll", name: "Poll", size: 10.0, helper_ids: ["react"] }
-const article = PageKind { id: "article", name: "Article", limit: 80.0 }
+
+// Audience has the player on the article, and Editorial is waiting for the poll to join it.
+const article = PageKind {
+  id: "article",
+  name: "Article",
+  limit: 80.0,
+  placements: [Placement { script_id: "player", sponsor: :audience, request_id: "for-player" }],
+}
 
 const for_poll = Request {
   script_id: "poll",
@@ -35,8 +42,16 @@ fn sample() -> State {
   db.helpers.put("react", react)
   db.scripts.put("player", player)
   db.scripts.put("poll", poll)
+  db.scripts.put("quiz", Script { id: "quiz", name: "Quiz", size: 0.1 })
   db.pages.put("article", article)
   db.requests.put("for-poll", for_poll)
+  db.requests.put("for-player", Request {
+    ..for_poll,
+    script_id: "player",
+    team: :audience,
+    status: :approved,
+  })
+
   db.threads.put(("for-poll", "1"), entry("ann", :editorial))
   db
 }
@@ -72,7 +87,7 @@ test "only engineers change the catalog, the pages and their limits" {
 }
 
 test "a request is made as waiting, by its own requester and team" {
-  request = Request { ..for_poll, script_id: "player", page_id: "article", team: :audience }
+  request = Request { ..for_poll, script_id: "quiz", team: :audience }
   expect broken_by(:audience, db => db.requests.put("new", request)) == ""
   expect broken_by(each(:waiting, :editorial, :lead), db => db.requests.put("new", request))
     .contains("decided once")
@@ -93,6 +108,46 @@ test "nobody removes a request, or changes what it asks for" {
   expect broken_by(:lead, db => db.requests.remove("for-poll")).contains("decided once")
   moved = Request { ..for_poll, team: :audience, status: :declined }
   expect broken_by(:lead, db => db.requests.put("for-poll", moved)).contains("decided once")
+}
+
+fn place_poll(edit db: State) {
+  placement = Placement { script_id: "poll", sponsor: :editorial, request_id: "for-poll" }
+  db.pages.put("article", PageKind { ..article, placements: article.placements + [placement] })
+}
+
+fn take_off_player(edit db: State) { db.pages.put("article", article.without(["player"])) }
+
+test "only engineers approve a request" {
+  role = each(Role.all)
+  rule = broken_by(role, db => {
+    place_poll(edit db)
+    set_status(edit db, "for-poll", :approved)
+  })
+
+  expect (rule == "") == (role is :engineer | :lead)
+  expect broken_by(:editorial, db => place_poll(edit db)).contains("only engineers put a script")
+}
+
+test "only its sponsor or an engineer withdraws a script" {
+  role = each(Role.all)
+  rule = broken_by(role, db => {
+    take_off_player(edit db)
+    set_status(edit db, "for-player", :withdrawn)
+  })
+
+  expect (rule == "") == (role is :audience | :engineer | :lead)
+}
+
+test "a decision is never taken back" {
+  status: Status = each(:waiting, :declined, :canceled)
+  expect broken_by(:lead, db => set_status(edit db, "for-player", status)).contains("decided once")
+}
+
+test "pages load exactly what's approved" {
+  expect broken_by(:lead, db => place_poll(edit db)).contains("exactly what's approved")
+  expect broken_by(:editorial, db => take_off_player(edit db)).contains("exactly what's approved")
+  expect broken_by(:lead, db => set_status(edit db, "for-poll", :approved)).contains("exactly")
+  expect broken_by(:lead, db => set_status(edit db, "for-player", :withdrawn)).contains("exactly")
 }
 
 test "a thread is only added to, in one's own name" {

@@ -40,6 +40,10 @@ export mutation delete(edit db: State, edit tx: Tx, id: Text, seen: Seen<ScriptD
   engineer = access.engineer(tx, "delete a script")
   script = access.script(db, engineer, id)
   seen.check_unchanged(ScriptDetails(script))
+  if db.pages.all().values().first_where(it => it.loaded().has(id)) is some(page) {
+    fail calls.invalid("{script.name} can't be deleted while it's on {page.name}.")
+  }
+
   if access.waiting_requests(db, engineer).any(((_, request)) => request.script_id == id) {
     fail calls.invalid("{script.name} can't be deleted while a request for it is waiting.")
   }

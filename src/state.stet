@@ -68,6 +68,12 @@ pub State is saved_state.Stored {
     )
     proved require kept_steps
 
+    kept_placements = tx.keeps_rule(
+      "only engineers put a script on a page",
+      rules.placements_are_by_engineers(before, after, tx),
+    )
+    proved require kept_placements
+
     kept_threads = tx.keeps_rule(
       "a thread is only added to, in one's own name",
       rules.threads_are_honest(before, after, tx),
@@ -80,5 +86,6 @@ pub State is saved_state.Stored {
     checks.guard_rule("each row is saved under its own id", rules.ids_are_keys(before, after))
     checks.guard_rule("a script's helpers exist", rules.helpers_exist(after))
     checks.guard_rule("an open request's script and page exist", rules.open_requests_refer(after))
+    checks.guard_rule("pages load exactly what's approved", rules.pages_match_requests(after))
   }
 }

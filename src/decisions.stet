@@ -1,0 +1,80 @@
+// Approving and declining requests, and withdrawing a script. Mutations run one at a time, so each
+// is judged against the page as the one before it left it.
+import calls { Seen }
+import server/backend { Tx }
+import ../share/catalog { Catalog }
+import ../share/page_kinds { PageKind, Placement }
+import ../share/sizes { Kb, kb }
+import ../share/words { Message }
+import ./access
+import ./requests
+import ./rows { Request }
+import ./state { State }
+
+// What someone saw when they decided: how much the script would add to its page, or free there.
+pub data Terms { request_id: Text, amount: Kb }
+
+export mutation approve(edit db: State, edit tx: Tx, seen: Seen<Terms>) {
+  id = seen.value.request_id
+  engineer = access.engineer(tx, "approve a request")
+  request = access.request(db, engineer, id)
+  requests.check_is_waiting(request)
+
+  (page, catalog) = (access.page(db, engineer, request.page_id), db.catalog())
+  placement = Placement { script_id: request.script_id, sponsor: request.team, request_id: id }
+  fuller = with_script(page, catalog, placement)
+  adds = page.quote(catalog, request.script_id).added.total()
+  seen.check_unchanged(
+    Terms { request_id: id, amount: adds },
+    message: "This would now add {kb(adds)}. Look again before you approve it.",
+  )
+
+  db.pages.put(request.page_id, fuller)
+  db.requests.put(id, Request { ..request, status: :approved })
+  requests.add_to_thread(edit db, edit tx, engineer, id, :approved, none)
+}
+
+// Refusing everything would keep each page within its limit too, so this claims exactly when a
+// script is let on.
+fn with_script(page: PageKind, catalog: Catalog, placement: Placement) -> PageKind {
+  claim succeeds == (catalog.weight(page.loaded() + [placement.script_id]) <= page.limit)
+  claim if succeeds { result.fits(catalog) }
+
+  quote = page.quote(catalog, placement.script_id)
+  if not quote.fits() {
+    fail calls.invalid(
+      "It doesn't fit now: {page.name} would be {kb(-quote.room_after)} over its limit."
+    )
+  }
+
+  PageKind { ..page, placements: page.placements + [placement] }
+}
+
+export mutation decline(edit db: State, edit tx: Tx, id: Text, reason: Message) {
+  engineer = access.engineer(tx, "decline a request")
+  request = access.request(db, engineer, id)
+  requests.check_is_waiting(request)
+  db.requests.put(id, Request { ..request, status: :declined })
+  requests.add_to_thread(edit db, edit tx, engineer, id, :declined, reason)
+}
+
+export mutation withdraw(edit db: State, edit tx: Tx, seen: Seen<Terms>, reason: Message?) {
+  id = seen.value.request_id
+  caller = access.actor(tx)
+  request = access.request_to_withdraw(db, caller, id)
+  if request.status is not :approved { fail calls.invalid("That script isn't on the page now.") }
+  if request.team != caller.team and reason is none {
+    fail calls.invalid("Tell {request.team.label} why you're taking it off.", field: "reason")
+  }
+
+  (page, catalog) = (access.page(db, caller, request.page_id), db.catalog())
+  frees = page.freed_by(catalog, [request.script_id]).total()
+  seen.check_unchanged(
+    Terms { request_id: id, amount: frees },
+    message: "This would now free {kb(frees)}. Look again before you withdraw it.",
+  )
+
+  db.pages.put(request.page_id, page.without([request.script_id]))
+  db.requests.put(id, Request { ..request, status: :withdrawn })
+  requests.add_to_thread(edit db, edit tx, caller, id, :withdrawn, reason)
+}
