@@ -4,6 +4,7 @@ import server/backend { Tx }
 import ../share/catalog { Helper }
 import ../share/forms { HelperDetails }
 import ./access
+import ./limits
 import ./naming
 import ./state { State }
 
@@ -30,6 +31,7 @@ fn save(edit db: State, helper: Helper) {
   others = db.helpers.all().values().filter(other => other.id != helper.id)
   naming.check_is_free(helper.name, others.map(other => Text(other.name)), "helper")
   db.helpers.put(helper.id, helper)
+  limits.check_pages_fit(db)
 }
 
 export mutation delete(edit db: State, edit tx: Tx, id: Text, seen: Seen<HelperDetails>) {
@@ -40,4 +42,5 @@ export mutation delete(edit db: State, edit tx: Tx, id: Text, seen: Seen<HelperD
   }
 
   db.helpers.remove(id)
+  limits.check_pages_fit(db)
 }

@@ -3,6 +3,7 @@ import calls { Edit, Seen }
 import server/backend { Tx, User }
 import ../share/forms { PageDetails }
 import ../share/page_kinds { PageKind }
+import ../share/sizes { kb }
 import ../share/website { Website }
 import ./access
 import ./naming
@@ -33,6 +34,12 @@ export mutation update(
 fn save(edit db: State, page: PageKind) {
   others = db.pages.all().values().filter(other => other.id != page.id)
   naming.check_is_free(page.name, others.map(other => Text(other.name)), "kind of page")
+  catalog = db.catalog()
+  if not page.fits(catalog) {
+    weight = kb(page.weight(catalog))
+    fail calls.invalid("It already weighs {weight}. Withdraw a script first.", field: "limit")
+  }
+
   db.pages.put(page.id, page)
 }
 

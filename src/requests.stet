@@ -5,6 +5,7 @@ import server/backend { Tx }
 import server/private_rows { Private }
 import ../share/catalog { Script }
 import ../share/page_kinds { PageKind }
+import ../share/roles
 import ../share/statuses { Status }
 import ../share/words { Message }
 import ./access
@@ -33,6 +34,9 @@ export mutation make(
 
   var ids = List<Text>()
   for page_id in Set.of(page_ids) {
+    invariant tx.user_id == caller.id and roles.with_rank(tx.role).team == caller.team
+    invariant has_only_added(old db, db, caller)
+
     page = access.page(db, caller, page_id)
     check_is_new(db, page, script)
     id = tx.new_id()
@@ -52,6 +56,28 @@ export mutation make(
   }
 
   ids
+}
+
+// For the proof of `State.rules`: the only new rows are the caller's, and the old ones are intact.
+spec fn has_only_added(before: State, after: State, caller: Member) -> Bool {
+  requests = every id: Text {
+    identical(after.requests.row(id), before.requests.row(id))
+      or (before.requests.row(id) is none
+        and after.requests.row(id) is some(request)
+        and request.status is :waiting
+        and request.team == caller.team
+        and request.requester_id == caller.id)
+  }
+
+  threads = every key: (Text, Text) {
+    identical(after.threads.row(key), before.threads.row(key))
+      or (before.threads.row(key) is none
+        and after.threads.row(key) is some(entry)
+        and entry.team == caller.team
+        and entry.author_id == caller.id)
+  }
+
+  requests and threads
 }
 
 // The server doesn't know the caller's time zone, so a day has passed once it has everywhere.

@@ -138,6 +138,24 @@ test "only its sponsor or an engineer withdraws a script" {
   expect (rule == "") == (role is :audience | :engineer | :lead)
 }
 
+test "no page is over its limit" {
+  over = "over its limit"
+  expect broken_by(:lead, db => db.pages.put("article", PageKind { ..article, limit: 70.0 })) == ""
+  expect broken_by(:lead, db => db.pages.put("article", PageKind { ..article, limit: 69.9 }))
+    .contains(over)
+  expect broken_by(:lead, db => db.helpers.put("react", Helper { ..react, size: 50.1 }))
+    .contains(over)
+  expect broken_by(:lead, db => db.scripts.put("player", Script { ..player, size: 40.1 }))
+    .contains(over)
+  rule = broken_by(:lead, db => {
+    db.scripts.put("poll", Script { ..poll, size: 10.1 })
+    place_poll(edit db)
+    set_status(edit db, "for-poll", :approved)
+  })
+
+  expect rule.contains(over)
+}
+
 test "a decision is never taken back" {
   status: Status = each(:waiting, :declined, :canceled)
   expect broken_by(:lead, db => set_status(edit db, "for-player", status)).contains("decided once")

@@ -4,6 +4,7 @@ import server/backend { Tx }
 import ../share/catalog { Script }
 import ../share/forms { ScriptDetails }
 import ./access
+import ./limits
 import ./naming
 import ./state { State }
 
@@ -34,6 +35,7 @@ fn save(edit db: State, script: Script) {
   }
 
   db.scripts.put(script.id, script)
+  limits.check_pages_fit(db)
 }
 
 export mutation delete(edit db: State, edit tx: Tx, id: Text, seen: Seen<ScriptDetails>) {
@@ -49,4 +51,5 @@ export mutation delete(edit db: State, edit tx: Tx, id: Text, seen: Seen<ScriptD
   }
 
   db.scripts.remove(id)
+  limits.check_pages_fit(db)
 }

@@ -34,6 +34,11 @@ pub fn State.catalog(self) -> Catalog {
   Catalog { scripts: @scripts.all().values(), helpers: @helpers.all().values() }
 }
 
+pub fn State.pages_fit(self) -> Bool {
+  catalog = @catalog()
+  @pages.all().values().all(page => page.fits(catalog))
+}
+
 pub const database = saved_state.Database<State>.new()
 
 // Users sign in with an email address that they've shown is theirs. Their session is in a cookie.
@@ -87,5 +92,10 @@ pub State is saved_state.Stored {
     checks.guard_rule("a script's helpers exist", rules.helpers_exist(after))
     checks.guard_rule("an open request's script and page exist", rules.open_requests_refer(after))
     checks.guard_rule("pages load exactly what's approved", rules.pages_match_requests(after))
+
+    // A server starts with no pages, and every change from there keeps them within their limits.
+    kept_limits =
+      checks.keeps_rule("no page is over its limit", after.pages_fit() or not before.pages_fit())
+    proved require kept_limits
   }
 }
