@@ -24,6 +24,17 @@ h1, h2, h3 { font-weight: 700; overflow-wrap: anywhere }
 .masthead svg { width: 2.25rem; height: 2.25rem; margin-inline: auto }
 .masthead .nameplate { font: 700 clamp(1.7rem, 7vw, 2.6rem) var(--font-heading); color: var(--foreground) }
 
+/* Tables and forms */
+
+.titled { display: grid; padding-block: 0.2rem }
+.titled small { color: var(--muted-foreground) }
+b { font-weight: 600 }
+.row-actions { display: flex; gap: 0.25rem; align-items: center; justify-content: end }
+.picker { display: grid; gap: 0.4rem }
+.form-buttons { display: flex }
+.form-buttons > span { margin-inline-end: auto }
+.impact { padding-inline: 0.75rem; border-radius: var(--radius); background: var(--muted) }
+
 /* Signing in */
 
 .sign-in { width: 100%; max-width: 24rem; margin-inline: auto }

@@ -4,6 +4,7 @@ import calls { CallError }
 import site
 import ./layout { Lobby, Shell }
 import ./account_screen
+import ./catalog_screen
 import ./overview_screen
 import ./people_screen
 import ./reset_screens

@@ -54,6 +54,10 @@ pub view Shell(children: view()) in Layout {
           <Icon name={icons.newspaper}/>
           "Pages"
         </a>
+        <a href="/catalog" aria-current={if @section == "catalog" { "page" }}>
+          <Icon name={icons.library}/>
+          "Catalog"
+        </a>
         if @me.role.is_engineer() {
           <a href="/people" aria-current={if @section == "people" { "page" }}>
             <Icon name={icons.users}/>

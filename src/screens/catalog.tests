@@ -1,0 +1,79 @@
+import test_tabs { css }
+import server/scenarios
+import ../main { play }
+import ../newsroom { newsroom, rows }
+
+with scenarios, test_tabs
+
+test "the catalog shows each file's size, what it needs and where it's loaded" {
+  play(() => {
+    desk = newsroom()
+    _ = desk.place(desk.bo, "Video", "Article")
+    _ = desk.place(desk.ada, "Ads", "Front page")
+    tab = desk.cy.open_tab("/catalog")
+    expect rows(tab, "Scripts") == [
+      "Ads | 60 kB | 72.5 kB | Consent | Front page | Request",
+      "Comments | 25 kB | 65 kB | React | — | Request",
+      "Counter | 2.5 kB | 2.5 kB | — | — | Request",
+      "Poll | 10 kB | 50 kB | React | — | Request",
+      "Video | 50 kB | 102.5 kB | React, Consent | Article | Request",
+    ]
+    expect not tab.is_visible("Add a script") and not tab.is_visible("Edit Ads")
+
+    tab.click("Helpers")
+    expect rows(tab, "Helpers") == [
+      "Consent | 12.5 kB | Ads, Video | Article, Front page",
+      "React | 40 kB | Comments, Poll, Video | Article",
+    ]
+  })
+}
+
+test "an engineer adds a helper and a script that needs it, and deletes the script" {
+  play(() => {
+    tab = newsroom().eve.open_tab("/catalog?tab=helpers")
+    tab.click("Add a helper")
+    tab.type("Name", "D3")
+    tab.type("Size", "0")
+    tab.click("Save")
+    expect tab.is_visible("Enter a size from 0.1 to 100,000 kB.")
+    tab.type("Size", "88.4")
+    tab.click("Save")
+
+    tab.click("Scripts")
+    tab.click("Add a script")
+    tab.type("Name", "A map")
+    tab.type("Own size", "7")
+    tab.type("Helpers it needs", "d3")
+    tab.click(css("[role=option]", text: "D3 (88.4 kB)"))
+    tab.click("Save")
+    expect rows(tab, "Scripts")[0] == "A map | 7 kB | 95.4 kB | D3 | — | Request"
+
+    tab.click("Edit A map")
+    tab.click("Delete A map")
+    tab.click(css("dialog.confirm button", text: "Delete"))
+    expect rows(tab, "Scripts").size == 5 and not tab.is_visible("Save")
+  })
+}
+
+test "an edit shows what it would do to each page before it's saved" {
+  play(() => {
+    desk = newsroom()
+    for page in ["Article", "Front page"] { _ = desk.place(desk.ada, "Ads", page) }
+    tab = desk.eve.open_tab("/catalog")
+    tab.click("Edit Ads")
+    tab.type("Own size", "90")
+    expect tab.texts(css(".impact div"))
+      == ["Article: 72.5 kB → 102.5 kB", "Front page: 72.5 kB → 102.5 kB"]
+    expect tab.texts(css(".impact .badge")) == ["2.5 kB over"]
+    tab.click("Save")
+    expect tab.has_text(css("form"), "That would put Front page 2.5 kB over its limit.")
+    tab.click("Cancel")
+
+    tab.click("Helpers")
+    tab.click("Edit Consent")
+    tab.type("Size", "10")
+    expect tab.texts(css(".impact div"))[0] == "Article: 72.5 kB → 70 kB"
+    tab.click("Save")
+    expect desk.weight("Article") == 70.0
+  })
+}
