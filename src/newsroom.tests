@@ -6,7 +6,6 @@
 //               Video 50 + React + Consent, Counter 2.5
 //     Pages     Article, with a limit of 150, and Front page, with a limit of 100
 import calls { ExportCall, Seen }
-import test_tabs { BrowserTab, css }
 import server/scenarios { TestClient }
 import ../share/catalog { Helper, Script }
 import ../share/forms { HelperDetails, PageDetails, ScriptDetails }
@@ -89,14 +88,4 @@ pub fn Newsroom.place(self, sponsor: TestClient, script: Str, page: Str) -> Text
   id = @ask(sponsor, script, page)
   @eve.send(approval(id, @page(page).quote(@website().catalog, @script(script).id).added.total()))
   id
-}
-
-// The rows of the table that has this label, each as its cells with " | " between them.
-pub fn rows(tab: BrowserTab, label: Str) -> List<Text> {
-  selector: Text = "table[aria-label='{label}'] tbody tr"
-  List.filled_by(tab.count(css(selector)), i => {
-    tab.texts(css("{selector}:nth-of-type({i + 1}) > *"))
-      .filter(it => not it.is_empty())
-      .join(" | ")
-  })
 }

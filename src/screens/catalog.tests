@@ -1,7 +1,8 @@
 import test_tabs { css }
 import server/scenarios
 import ../main { play }
-import ../newsroom { newsroom, rows }
+import ../newsroom { newsroom }
+import ./reading { rows }
 
 with scenarios, test_tabs
 

@@ -1,0 +1,38 @@
+import test_tabs { css }
+import server/scenarios { becomes_true }
+import ../account { signed_in }
+import ../main { play }
+import ../newsroom { newsroom }
+import ../people { invited }
+import ./reading { bar }
+
+with scenarios, test_tabs
+
+test "an engineer adds the first page, and everyone sees it with its limit" {
+  play(() => {
+    reader = invited("cy").0.open_tab("/")
+    expect reader.is_visible("The engineers haven't set up any pages yet.")
+    expect not reader.is_visible("Add a kind of page")
+
+    tab = signed_in("admin").open_tab("/")
+    tab.click("Add a kind of page")
+    tab.type("Name", "Article")
+    tab.type("Limit", "120.5")
+    tab.click("Save")
+    expect becomes_true(15s, () => reader.is_visible("0 kB of 120.5 kB"))
+  })
+}
+
+test "each page shows its weight and its room, and its bar has each file once" {
+  play(() => {
+    desk = newsroom()
+    _ = desk.place(desk.cy, "Poll", "Front page")
+    _ = desk.place(desk.bo, "Comments", "Front page")
+    tab = desk.ada.open_tab("/")
+    expect tab.texts(css(".page-card .room")) == ["150 kB left", "25 kB left"]
+    expect tab.texts(css(".page-card small"))
+      == ["0 scripts", "0 kB of 150 kB", "2 scripts", "75 kB of 100 kB"]
+    expect bar(tab) == ["audience 25%", "editorial 10%", "shared 40%"]
+    expect tab.texts(css(".legend li")) == ["Audience", "Editorial", "Helpers"]
+  })
+}
