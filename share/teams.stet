@@ -5,3 +5,7 @@ pub table Team | label: Str {
   editorial    | "Editorial"
   engineering  | "Engineering"
 }
+
+pub fn Team.may_withdraw_for(self, sponsor: Team) -> Bool {
+  self == sponsor or self is :engineering
+}

@@ -28,11 +28,16 @@ h1, h2, h3 { font-weight: 700; overflow-wrap: anywhere }
 
 .titled { display: grid; padding-block: 0.2rem }
 .titled small { color: var(--muted-foreground) }
+.titled a { justify-self: start; font-weight: 600; color: inherit; text-decoration-color: var(--border) }
 b { font-weight: 600 }
 .row-actions { display: flex; gap: 0.25rem; align-items: center; justify-content: end }
 .picker { display: grid; gap: 0.4rem }
 .form-buttons { display: flex }
 .form-buttons > span { margin-inline-end: auto }
+.large-bar { --bar-height: 2rem }
+
+/* A dialog that's drawn in a table's cell would inherit its layout. */
+dialog.question { text-align: start; white-space: normal }
 .impact { padding-inline: 0.75rem; border-radius: var(--radius); background: var(--muted) }
 
 /* Signing in */

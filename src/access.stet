@@ -3,7 +3,7 @@
 import calls
 import server/backend { Tx, User }
 import server/private_rows
-import ../share/catalog { Helper, Script }
+import ../share/catalog { Catalog, Helper, Script }
 import ../share/page_kinds { PageKind }
 import ../share/roles
 import ../share/teams { Team }
@@ -45,6 +45,8 @@ pub fn engineer(tx: Tx, doing: Str) -> Member {
 pub fn website(db: State, _: Member) -> Website {
   Website { catalog: db.catalog(), pages: db.pages.all().values() }
 }
+
+pub fn catalog(db: State, _: Member) -> Catalog { db.catalog() }
 
 pub fn page(db: State, _: Member, id: Str) -> PageKind {
   db.pages.get(id) else fail calls.not_found("That kind of page has been deleted.")
@@ -92,7 +94,7 @@ pub fn request_to_cancel(db: State, caller: Member, id: Str) -> Request {
 
 pub fn request_to_withdraw(db: State, caller: Member, id: Str) -> Request {
   saved = request(db, caller, id)
-  if saved.team != caller.team and not caller.is_engineer() {
+  if not caller.team.may_withdraw_for(saved.team) {
     fail calls.forbidden("Only {saved.team.label} or an engineer can withdraw this script.")
   }
 

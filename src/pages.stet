@@ -1,6 +1,7 @@
 // The kinds of page, and their limits.
 import calls { Edit, Seen }
 import server/backend { Tx, User }
+import ../share/catalog { Catalog }
 import ../share/forms { PageDetails }
 import ../share/page_kinds { PageKind }
 import ../share/sizes { kb }
@@ -10,6 +11,13 @@ import ./naming
 import ./state { State }
 
 export query website(user: User, db: State) -> Website { access.website(db, access.viewer(user)) }
+
+pub data PageFile { page: PageKind, catalog: Catalog }
+
+export query one(user: User, db: State, id: Text) -> PageFile {
+  viewer = access.viewer(user)
+  PageFile { page: access.page(db, viewer, id), catalog: access.catalog(db, viewer) }
+}
 
 export mutation add(edit db: State, edit tx: Tx, details: PageDetails) -> Text {
   _ = access.engineer(tx, "add a kind of page")

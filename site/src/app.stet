@@ -6,6 +6,7 @@ import ./layout { Lobby, Shell }
 import ./account_screen
 import ./catalog_screen
 import ./overview_screen
+import ./page_screen
 import ./people_screen
 import ./reset_screens
 import ./sign_in { SignInForm }

@@ -1,0 +1,77 @@
+import test_tabs { css }
+import server/scenarios
+import ../main { play }
+import ../newsroom { Newsroom, newsroom }
+import ./reading { rows }
+
+with scenarios, test_tabs
+
+// Puts 147.5 kB on Article, where Comments and Poll share React, and returns its address.
+fn fill_article(desk: Newsroom) -> Text {
+  _ = desk.place(desk.ada, "Ads", "Article")
+  _ = desk.place(desk.bo, "Comments", "Article")
+  _ = desk.place(desk.cy, "Poll", "Article")
+  "/pages/{desk.page("Article").id}"
+}
+
+test "a page shows what each script would free, and each helper once" {
+  play(() => {
+    desk = newsroom()
+    tab = desk.bo.open_tab(fill_article(desk))
+    expect tab.texts(css(".stats dd")) == ["147.5 kB", "150 kB", "2.5 kB", "40 kB"]
+    expect rows(tab, "Scripts") == [
+      "Ads Consent goes with it. | Advertising | 60 kB | 72.5 kB",
+      "Comments React stays for others. | Audience | 25 kB | 25 kB | Withdraw",
+      "Poll React stays for others. | Editorial | 10 kB | 10 kB",
+    ]
+    expect rows(tab, "Helpers") == ["React | Comments, Poll | 40 kB", "Consent | Ads | 12.5 kB"]
+    expect not tab.is_visible("Edit page or limit")
+  })
+}
+
+test "once a sponsor withdraws, the last script that needs the helper would free it" {
+  play(() => {
+    desk = newsroom()
+    tab = desk.bo.open_tab(fill_article(desk))
+    tab.click("Withdraw Comments")
+    expect tab.has_text(css("dialog"), "That frees 25 kB.")
+    tab.click("Take it off")
+    expect tab.is_visible("Comments is off Article.") and not tab.is_visible("Take it off")
+    expect tab.texts(css(".stats dd")) == ["122.5 kB", "150 kB", "27.5 kB", "0 kB"]
+    expect rows(tab, "Scripts")[1] == "Poll React goes with it. | Editorial | 10 kB | 50 kB"
+  })
+}
+
+test "an engineer takes off another team's script, with a reason, and lowers the limit" {
+  play(() => {
+    desk = newsroom()
+    tab = desk.eve.open_tab(fill_article(desk))
+    tab.click("Take off Ads")
+    tab.click("Take it off")
+    expect desk.weight("Article") == 147.5
+    tab.type("Reason, for Advertising", "It's serving malware.")
+    tab.click("Take it off")
+
+    tab.click("Edit page or limit")
+    tab.type("Limit", "74")
+    tab.click("Save")
+    expect tab.is_visible("It already weighs 75 kB. Withdraw a script first.")
+    tab.type("Limit", "80")
+    tab.click("Save")
+    expect tab.texts(css(".stats dd"))[..3] == ["75 kB", "80 kB", "5 kB"]
+  })
+}
+
+test "an empty page says so, and an engineer can delete it" {
+  play(() => {
+    desk = newsroom()
+    address = "/pages/{desk.page("Article").id}"
+    tab = desk.eve.open_tab(address)
+    expect tab.is_visible("This page loads no scripts yet.")
+    tab.click("Edit page or limit")
+    tab.click("Delete Article")
+    tab.click(css("dialog.confirm button", text: "Delete"))
+    expect tab.address() == "/" and tab.texts(css(".page-card h2")) == ["Front page"]
+    expect desk.cy.open_tab(address).is_visible("That kind of page has been deleted.")
+  })
+}
