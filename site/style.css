@@ -24,6 +24,17 @@ h1, h2, h3 { font-weight: 700; overflow-wrap: anywhere }
 .masthead svg { width: 2.25rem; height: 2.25rem; margin-inline: auto }
 .masthead .nameplate { font: 700 clamp(1.7rem, 7vw, 2.6rem) var(--font-heading); color: var(--foreground) }
 
+/* A screen's main column and the narrow one beside it, which goes below on a phone. */
+.with-aside { display: grid; grid-template-columns: minmax(0, 1fr); gap: 2rem; align-items: start }
+@media (min-width: 60rem) {
+  .with-aside { grid-template-columns: minmax(0, 1fr) 21rem }
+  .with-aside > aside { padding-inline-start: 2rem; border-inline-start: 1px solid var(--border) }
+}
+
+h1 a { color: inherit; text-decoration-color: var(--border) }
+.byline { display: inline-flex; flex-wrap: wrap; gap: 0.1rem 0.9rem }
+.decision { padding-top: 1rem; border-top: 1px solid var(--border) }
+
 /* Tables and forms */
 
 .titled { display: grid; padding-block: 0.2rem }

@@ -8,6 +8,7 @@ import ./catalog_screen
 import ./overview_screen
 import ./page_screen
 import ./people_screen
+import ./request_screen
 import ./reset_screens
 import ./sign_in { SignInForm }
 

@@ -64,13 +64,7 @@ view ScriptsOnPage(page: PageKind, catalog: Catalog, my_team: Team?) {
     data_table.column("frees", "Frees if withdrawn"),
     data_table.actions_column("Actions", width: 120),
   ]
-  live table = data_table.table(
-    @rows,
-    row => row.request_id,
-    @columns,
-    default_sort: "-frees",
-    is_paged: false,
-  )
+  live table = data_table.table(@rows, row => row.request_id, @columns, default_sort: "-frees")
 
   <Table table={@table} label="Scripts" empty="This page loads no scripts yet.">
     view cell(row, field) {
@@ -83,6 +77,7 @@ view ScriptsOnPage(page: PageKind, catalog: Catalog, my_team: Team?) {
       }
     }
   </Table>
+  if @table.page_count > 1 { <data_table.Footer table={@table}/> }
 }
 
 data LoadedHelper { id: Text, name: Text, size: Kb, needed_by: Text }
@@ -106,12 +101,12 @@ view HelpersOnPage(page: PageKind, catalog: Catalog) {
     data_table.column("needed_by", "Needed here by", cell_class: "wrap"),
     data_table.column("size", "Counted once"),
   ]
-  live table =
-    data_table.table(@rows, row => row.id, @columns, default_sort: "-size", is_paged: false)
+  live table = data_table.table(@rows, row => row.id, @columns, default_sort: "-size")
 
   <Table table={@table} label="Helpers" empty="No script here needs a helper.">
     view cell(row, field) {
       if field == "size" { "{kb(row.size)}" } else { "{@table.cell_text(row, field)}" }
     }
   </Table>
+  if @table.page_count > 1 { <data_table.Footer table={@table}/> }
 }

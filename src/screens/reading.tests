@@ -25,3 +25,9 @@ pub fn bar(tab: BrowserTab) -> List<Text> {
 pub fn width(tab: BrowserTab, target: Str) -> Text {
   (tab.attribute(target, "style") else "").replace("width: ", "").replace(";", "")
 }
+
+// The lines of a bill, each as what it's for and its amount.
+pub fn bill(tab: BrowserTab) -> List<Text> {
+  amounts = tab.texts(css(".bill dd"))
+  List.filled_by(amounts.size, i => "{tab.texts(css(".bill dt"))[i]} | {amounts[i]}")
+}

@@ -1,0 +1,156 @@
+// One request: what it costs, what can be done about it, and its thread.
+import calls
+import widgets/dialog
+import widgets/toasts
+import ../../share/catalog { Catalog, Script }
+import ../../share/page_kinds { PageKind, Quote }
+import ../../share/roles { Role }
+import ../../share/sizes { kb }
+import ../../src/account
+import ../../src/decisions { Terms }
+import ../../src/inbox { ShownRequest }
+import ../../src/requests
+import ./layout { Shell }
+import ./placed { WithdrawButton, placed_on }
+import ./quote { Bill, Verdict }
+import ./request_parts { Byline, StatusBadge }
+import ./thread { Thread }
+import ./weight_bar { Legend, WeightBar }
+
+view RequestScreen(id: Text) at "/requests/{id}" in Shell {
+  live file = await Server.inbox.one(id)
+  live me = await Server.account.me()
+  live request = @file.request
+  live catalog = @file.website.catalog
+
+  <title>"{@request.script} on {@request.page}"</title>
+  <hgroup>
+    <h1>"{@request.script} on " <a href="/pages/{@request.page_id}">{@request.page}</a></h1>
+    <p class="row"><StatusBadge status={@request.status}/><Byline request={@request}/></p>
+  </hgroup>
+  <div class="with-aside">
+    <div class="stack">
+      if @file.website.page(@request.page_id) is some(page)
+          and @catalog.script(@request.script_id) is some(script) {
+        match @request.status {
+          :waiting => <Waiting
+            request={@request}
+            page={page}
+            catalog={@catalog}
+            script={script}
+            role={@me.role}
+          />
+          :approved => <OnThePage
+            request={@request}
+            page={page}
+            catalog={@catalog}
+            role={@me.role}
+          />
+          else => <Closed request={@request}/>
+        }
+      } else {
+        <p class="empty">"Its script or its page has since been deleted."</p>
+      }
+    </div>
+    <aside class="stack">
+      <h2>"Thread"</h2>
+      <Thread request_id={id} entries={@file.thread}/>
+    </aside>
+  </div>
+}
+
+view Waiting(request: ShownRequest, page: PageKind, catalog: Catalog, script: Script, role: Role) {
+  live quote = page.quote(catalog, script.id)
+
+  <div class="card stack large-bar">
+    <div class="row">
+      <h2>"What it would add"</h2><span class="end"><Verdict quote={@quote}/></span>
+    </div>
+    <WeightBar page={page} catalog={catalog} adding={@quote.added.total()}/>
+    <Legend pages={[page]} has_request={true}/>
+    <Bill page={page} catalog={catalog} script={script}/>
+    <div class="row decision">
+      if role.is_engineer() {
+        <Decision request={request} quote={@quote}/>
+      } else {
+        <span class="muted">"An engineer decides."</span>
+      }
+      if role.team == request.team { <CancelButton request={request}/> }
+    </div>
+  </div>
+}
+
+view Decision(request: ShownRequest, quote: Quote) {
+  live decision = calls.deciding_on(Terms { request_id: request.id, amount: quote.added.total() })
+  var is_declining = false
+
+  <button
+    class="primary"
+    disabled={not quote.fits()}
+    on.click={
+      done = "{request.script} is on {request.page}."
+      await Server.decisions.approve(@decision.seen)
+      toasts.show(done, kind: :success)
+    }
+  >
+    "Approve"
+  </button>
+  <button on.click={@is_declining = true}>"Decline"</button>
+  if not quote.fits() {
+    <span class="muted">"It can't be approved until there's room."</span>
+  }
+  if @is_declining {
+    <dialog.Dialog aria-label="Declining" on.close={@is_declining = false}>
+      <h2>"Decline {request.script} on {request.page}?"</h2>
+      <form on.submit={await Server.decisions.decline(request.id, form)}>
+        <label>
+          "Reason, for {request.team.label}" <textarea name="reason" required></textarea>
+        </label>
+        <footer>
+          <button type="button" on.click={@is_declining = false}>"Leave it waiting"</button>
+          <button class="danger">"Decline it"</button>
+        </footer>
+      </form>
+    </dialog.Dialog>
+  }
+}
+
+view CancelButton(request: ShownRequest) {
+  <button
+    class="ghost end"
+    on.click={
+      if await dialog.confirm("Cancel this request?", accept: "Cancel it", decline: "Keep it") {
+        await Server.requests.cancel(request.id)
+      }
+    }
+  >
+    "Cancel request"
+  </button>
+}
+
+view OnThePage(request: ShownRequest, page: PageKind, catalog: Catalog, role: Role) {
+  script = placed_on(page, catalog).first_where(it => it.request_id == request.id) else return
+
+  <div class="card stack large-bar">
+    <h2>"{page.name} now has {kb(page.room(catalog))} left"</h2>
+    <WeightBar page={page} catalog={catalog}/>
+    <Legend pages={[page]}/>
+    <div class="row decision">
+      <p>
+        "Withdrawing this script would free " <b>{kb(script.frees)}</b> ". {script.about_helpers}"
+      </p>
+      <span class="end">
+        <WithdrawButton script={script} page_name={page.name} my_team={role.team}/>
+      </span>
+    </div>
+  </div>
+}
+
+view Closed(request: ShownRequest) {
+  <div class="empty">
+    <p>"This request was {request.status.name}, so it adds nothing to the page."</p>
+    <a class="button" href="/new-request?script={request.script_id}&page={request.page_id}">
+      "Ask again"
+    </a>
+  </div>
+}

@@ -1,0 +1,34 @@
+// All that has been said and done about a request, oldest first.
+import avatar { Avatar }
+import widgets/relative_time { RelativeTime }
+import ../../src/inbox { ShownEntry }
+import ../../src/requests
+
+pub view Thread(request_id: Text, entries: List<ShownEntry>) {
+  <ol class="thread">
+    for i, entry in entries key i {
+      <li>
+        <Avatar name={entry.author}/>
+        <div>
+          <p class="who"><b>{entry.author}</b> " {entry.status?.verb else "commented"}"</p>
+          <small>"{entry.team.label} · " <RelativeTime at={entry.at} is_past={true}/></small>
+          if entry.words is some(words) { <p class="words">{words}</p> }
+        </div>
+      </li>
+    }
+  </ol>
+  <form
+    on.submit={
+      await Server.requests.comment(request_id, form)
+      form.reset()
+    }
+  >
+    <textarea
+      name="words"
+      aria-label="Your comment"
+      placeholder="Ask a question, or offer to make room"
+      required
+    ></textarea>
+    <button>"Comment"</button>
+  </form>
+}
