@@ -33,6 +33,8 @@ h1, h2, h3 { font-weight: 700; overflow-wrap: anywhere }
 
 h1 a { color: inherit; text-decoration-color: var(--border) }
 .byline { display: inline-flex; flex-wrap: wrap; gap: 0.1rem 0.9rem }
+.make-room { margin-top: 1rem }
+.plan { display: grid; gap: 0.5rem; padding: 0.75rem 1rem; border-radius: var(--radius); background: var(--secondary) }
 .decision { padding-top: 1rem; border-top: 1px solid var(--border) }
 
 /* Tables and forms */

@@ -11,6 +11,7 @@ import ../../src/decisions { Terms }
 import ../../src/inbox { ShownRequest }
 import ../../src/requests
 import ./layout { Shell }
+import ./make_room { MakeRoom }
 import ./placed { WithdrawButton, placed_on }
 import ./quote { Bill, Verdict }
 import ./request_parts { Byline, StatusBadge }
@@ -78,6 +79,9 @@ view Waiting(request: ShownRequest, page: PageKind, catalog: Catalog, script: Sc
       if role.team == request.team { <CancelButton request={request}/> }
     </div>
   </div>
+  if not @quote.fits() {
+    <MakeRoom page={page} catalog={catalog} script={script} my_team={role.team}/>
+  }
 }
 
 view Decision(request: ShownRequest, quote: Quote) {

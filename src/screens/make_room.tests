@@ -1,0 +1,58 @@
+import test_tabs { BrowserTab, css }
+import server/scenarios
+import ../main { play }
+import ../newsroom { Newsroom, newsroom }
+import ./reading { rows }
+
+with scenarios, test_tabs
+
+// Article has 147.5 kB of its 150, and Video would add 50. This opens that request for Advertising.
+fn open_crowded_request(desk: Newsroom) -> BrowserTab {
+  _ = desk.place(desk.ada, "Ads", "Article")
+  _ = desk.place(desk.bo, "Comments", "Article")
+  _ = desk.place(desk.cy, "Poll", "Article")
+  desk.ada.open_tab("/requests/{desk.ask(desk.cy, "Video", "Article")}")
+}
+
+test "each script shows what it would free, and where that would leave the request" {
+  play(() => {
+    tab = open_crowded_request(newsroom())
+    expect tab.texts(css(".card .verdict")) == ["47.5 kB over"]
+    expect rows(tab, "Scripts on Article") == [
+      "Ads Consent goes with it. | Advertising | 72.5 kB | Fits, 12.5 kB to spare It would bring back Consent. | Withdraw",
+      "Comments React stays for others. | Audience | 25 kB | 22.5 kB over",
+      "Poll React stays for others. | Editorial | 10 kB | 37.5 kB over",
+    ]
+  })
+}
+
+test "two scripts together free the helper that they share, though this request needs it back" {
+  play(() => {
+    tab = open_crowded_request(newsroom())
+    tab.click("Select Comments")
+    expect tab.texts(css(".plan p")) == ["That would free 25 kB: Comments."]
+    tab.click("Select Poll")
+    expect tab.texts(css(".plan p")) == ["That would free 75 kB: Comments, Poll, React."]
+    expect tab.texts(css(".plan .titled")) == ["12.5 kB over It would bring back React."]
+    expect tab.attribute(css(".plan .weight-bar"), "aria-label")
+      == "72.5 kB of 150 kB used, and 90 kB requested"
+  })
+}
+
+test "a sponsor makes room from the request's own screen" {
+  play(() => {
+    tab = open_crowded_request(newsroom())
+    tab.click("Withdraw Ads")
+    tab.click("Take it off")
+    expect tab.texts(css(".verdict")) == ["Fits, 12.5 kB to spare"]
+      and not tab.is_visible(css(".make-room"))
+  })
+}
+
+test "a script that's too heavy for an empty page says that withdrawals won't help" {
+  play(() => {
+    desk = newsroom()
+    tab = desk.cy.open_tab("/requests/{desk.ask(desk.cy, "Video", "Front page")}")
+    expect tab.has_text(css(".make-room"), "Even alone on the page it's 2.5 kB over")
+  })
+}
