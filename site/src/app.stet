@@ -5,6 +5,7 @@ import site
 import ./layout { Lobby, Shell }
 import ./account_screen
 import ./catalog_screen
+import ./new_request_screen
 import ./overview_screen
 import ./page_screen
 import ./people_screen

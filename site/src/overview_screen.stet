@@ -23,6 +23,9 @@ view OverviewScreen() at "/" in Shell {
         "Add a kind of page"
       </button>
     }
+    if not @website.pages.is_empty() {
+      <a class="button primary" href="/new-request">"Request a script"</a>
+    }
   </header>
   if @website.pages.is_empty() {
     <GettingStarted is_engineer={@me.role.is_engineer()}/>

@@ -1,0 +1,161 @@
+// Asking for a script, with what it would cost on each page shown before it's sent.
+import router
+import text_search
+import widgets/combobox { Combobox }
+import widgets/toasts
+import ../../share/catalog { Catalog, Script }
+import ../../share/page_kinds { PageKind }
+import ../../share/sizes { kb }
+import ../../src/inbox { WaitingRequest }
+import ../../src/pages
+import ../../src/requests
+import ./layout { Shell }
+import ./make_room { MakeRoom }
+import ./quote { Bill, Verdict }
+import ./weight_bar { WeightBar }
+
+// A link may choose the script, and tick a page.
+view NewRequestScreen(edit script: Text = "", page: Text = "") at "/new-request" in Shell {
+  live website = await Server.pages.website()
+  live waiting = await Server.inbox.waiting()
+  live chosen = @website.catalog.script(@script)
+  var ticked: List<Text> = [page]
+
+  // A page stays ticked while another script is tried, but isn't sent if it can't take that one.
+  live page_ids = @website.pages
+    .filter(it => @ticked.has(it.id) and obstacle(it, @script, @waiting) is none)
+    .map(it => it.id)
+
+  <title>"Request a script"</title>
+  <hgroup>
+    <h1>"Request a script"</h1>
+    <p>"Choose one to see what it would really add to each page, given what's already there."</p>
+  </hgroup>
+  <form
+    class="with-aside"
+    on.submit={
+      ids = await Server.requests.make(@script, @page_ids, form)
+      toasts.show("Sent to the engineers.", kind: :success)
+      if ids is [id] { router.push("/requests/{id}") } else { router.push("/requests") }
+    }
+  >
+    <div class="stack">
+      <ScriptPicker catalog={@website.catalog} chosen={@chosen} on.pick={@script = value}/>
+      if @chosen is some(picked) {
+        for kind in @website.pages {
+          <PageChoice
+            page={kind}
+            catalog={@website.catalog}
+            script={picked}
+            obstacle={obstacle(kind, picked.id, @waiting)}
+            is_ticked={@page_ids.has(kind.id)}
+            on.tick={
+              if value { @ticked.push(kind.id) } else { @ticked.retain(id => id != kind.id) }
+            }
+          />
+        }
+      } else {
+        <p class="empty">
+          "If the script that you need isn't listed, ask an engineer to add it to the catalog."
+        </p>
+      }
+    </div>
+    <aside class="stack sending">
+      <label>"Why do you need it?" <textarea name="reason" rows="4" required></textarea></label>
+      <label>"Needed by (optional)" <input name="needed_by" type="date"/></label>
+      <button class="primary" disabled={@chosen is none or @page_ids.is_empty()}>
+        if @page_ids.size > 1 { "Send {@page_ids.size} requests" } else { "Send request" }
+      </button>
+      <small class="muted">
+        "Tick at least one page. Each is decided by itself, and a request that doesn't fit can wait for room."
+      </small>
+    </aside>
+  </form>
+}
+
+// Returns why this script can't be requested for this page, if it can't.
+fn obstacle(page: PageKind, script_id: Str, waiting: [WaitingRequest]) -> Text? {
+  if page.placement(script_id) is some(it) { return "Already here, for {it.sponsor.label}" }
+  other = try waiting.first_where(
+    it => it.request.page_id == page.id and it.request.script_id == script_id
+  )
+  "{other.request.team.label} has already asked"
+}
+
+// `on.pick` is given a script's id, or "" once its name has been typed over.
+view ScriptPicker(catalog: Catalog, chosen: Script?, on.pick: Text) {
+  var search = ""
+  live matches = catalog.scripts
+    .filter(it => text_search.contains("{it.name} {it.purpose}", @search))
+    .sorted_by(it => it.name.lower_ascii())
+
+  <div class="picker">
+    <label for="script-picker">"Script"</label>
+    <Combobox
+      id="script-picker"
+      placeholder="Search the catalog"
+      mode={:auto_highlight}
+      text={chosen?.name else @search}
+      options={@matches}
+      on.input={
+        @search = value
+        on.pick("")
+      }
+      on.pick={
+        @search = ""
+        on.pick(value.id)
+      }
+    >
+      view row(script) {
+        <div class="titled"><b>{script.name}</b><small>{script.purpose}</small></div>
+      }
+    </Combobox>
+    if chosen is some(script) {
+      <small class="muted">
+        "{script.purpose} With its helpers it weighs {kb(catalog.weight([script.id]))}."
+      </small>
+    }
+  </div>
+}
+
+view PageChoice(
+  page: PageKind,
+  catalog: Catalog,
+  script: Script,
+  obstacle: Text?,
+  is_ticked: Bool,
+  on.tick: Bool,
+) {
+  live quote = page.quote(catalog, script.id)
+
+  <div class="card stack page-choice" class.ticked={is_ticked}>
+    <div class="row">
+      <label>
+        <input
+          type="checkbox"
+          checked={is_ticked}
+          disabled={obstacle is not none}
+          on.change={on.tick(checked)}
+        />
+        {page.name}
+      </label>
+      <span class="end row cost">
+        if obstacle is some(why) {
+          <span class="muted">{why}</span>
+        } else {
+          <span>"Adds " <b>{kb(@quote.added.total())}</b></span>
+          <Verdict quote={@quote}/>
+        }
+      </span>
+    </div>
+    if obstacle is none {
+      <WeightBar page={page} catalog={catalog} adding={@quote.added.total()}/>
+    }
+    if is_ticked {
+      <Bill page={page} catalog={catalog} script={script}/>
+      if not @quote.fits() {
+        <MakeRoom page={page} catalog={catalog} script={script}/>
+      }
+    }
+  </div>
+}

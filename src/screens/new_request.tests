@@ -1,0 +1,84 @@
+import test_tabs { BrowserTab, css }
+import server/scenarios { wait }
+import ../inbox
+import ../main { play }
+import ../newsroom { newsroom }
+import ./reading { bill, rows }
+
+with scenarios, test_tabs
+
+fn pick(tab: BrowserTab, script: Str) {
+  tab.type("Script", script)
+  tab.click(css("[role=option]"))
+}
+
+test "the same script costs less on a page that has its helper, and both can be asked for" {
+  play(() => {
+    desk = newsroom()
+    _ = desk.place(desk.bo, "Comments", "Article")
+    tab = desk.cy.open_tab("/")
+    tab.click("Request a script")
+    pick(tab, "poll")
+    expect tab.texts(css(".cost"))
+      == ["Adds 10 kB Fits, 75 kB to spare", "Adds 50 kB Fits, 50 kB to spare"]
+    expect tab.is_disabled("Send request")
+
+    for page in ["Article", "Front page"] { tab.click(page) }
+    tab.type("Why do you need it?", "For the election.")
+    tab.click("Send 2 requests")
+    waiting = desk.eve.send(Server.inbox.waiting())
+    expect waiting.map(it => "{it.request.script} on {it.request.page}")
+      == ["Poll on Article", "Poll on Front page"]
+  })
+}
+
+test "a page where it doesn't fit shows what would make room, and can still be asked for" {
+  play(() => {
+    desk = newsroom()
+    _ = desk.place(desk.ada, "Ads", "Front page")
+    tab = desk.cy.open_tab("/pages/{desk.page("Front page").id}")
+    tab.click("Request a script")
+    pick(tab, "poll")
+    expect tab.is_checked("Front page") and bill(tab).has("Room on Front page | 27.5 kB")
+    expect rows(tab, "Scripts on Front page")
+      == ["Ads Consent goes with it. | Advertising | 72.5 kB | Fits, 50 kB to spare"]
+
+    tab.type("Why do you need it?", "For the election.")
+    tab.click("Send request")
+    expect tab.texts(css("h1")) == ["Poll on Front page"]
+  })
+}
+
+test "a page that has the script, or a request for it, can't be ticked" {
+  play(() => {
+    desk = newsroom()
+    _ = desk.place(desk.bo, "Poll", "Article")
+    _ = desk.ask(desk.ada, "Poll", "Front page")
+    tab = desk.cy.open_tab(
+      "/new-request?script={desk.script("Poll").id}&page={desk.page("Article").id}"
+    )
+    expect tab.texts(css(".cost"))
+      == ["Already here, for Audience", "Advertising has already asked"]
+    expect tab.is_disabled(each("Article", "Front page", "Send request"))
+  })
+}
+
+test "a date that has passed is explained, and a lost reply doesn't make a second request" {
+  play(() => {
+    desk = newsroom()
+    tab = desk.cy.open_tab("/catalog")
+    tab.click("Request Poll")
+    tab.click("Article")
+    tab.type("Why do you need it?", "For the election.")
+    tab.type("Needed by (optional)", "2027-02-01")
+    tab.click("Send request")
+    expect tab.is_visible("That date has already passed.")
+
+    tab.type("Needed by (optional)", "2027-05-06")
+    tab.set_network(:lost_reply(1))
+    tab.click("Send request")
+    wait(45s)
+    expect tab.texts(css("h1")) == ["Poll on Article"]
+      and desk.eve.send(Server.inbox.waiting()).size == 1
+  })
+}
