@@ -70,6 +70,11 @@ pub fn waiting_requests(db: State, _: Member) -> List<(Text, Request)> {
   open.filter(((_, it)) => it.status is :waiting).sorted_by(((id, _)) => id)
 }
 
+// Gives them with their ids, oldest first.
+pub fn decided_requests(db: State, _: Member) -> List<(Text, Request)> {
+  db.requests.all().to_list().filter(((_, it)) => it.status is not :waiting)
+}
+
 // Gives a request's entries with their words, oldest first.
 pub fn thread(db: State, user: User, request_id: Str) -> List<(Entry, Text?)> {
   claim if succeeds { roles.with_rank(user.role) is not :waiting }

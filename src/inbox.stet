@@ -1,6 +1,9 @@
-// Reading requests: those that are waiting, and one with its thread.
+// Reading requests: those that are waiting, those that are decided, and one with its thread.
 import fields
+import text_search
 import time
+import extra/data_table { Query, ServerPage }
+import extra/text_order
 import server/backend { User }
 import ../share/page_kinds { Quote }
 import ../share/statuses { Status }
@@ -54,6 +57,32 @@ export query waiting(user: User, db: State) -> List<WaitingRequest> {
       quote: page.quote(website.catalog, request.script_id),
     }
   })
+}
+
+// Gives one page of the requests that are no longer waiting.
+export query decided(user: User, db: State, query: Query) -> ServerPage<ShownRequest> {
+  (teams, statuses) = (query.filter_values("team"), query.filter_values("status"))
+  words = query.search_words()
+  var found = access.decided_requests(db, access.viewer(user)).map(((id, it)) => shown(db, id, it))
+  found.retain(it => teams.is_empty() or teams.has(it.team.name))
+  found.retain(it => statuses.is_empty() or statuses.has(it.status.name))
+  found.retain(
+    it => words.all(word => text_search.contains("{it.script} {it.page} {it.requester}", word))
+  )
+
+  // They're oldest first already, which is also how ties are left.
+  order = query.order("-made_at")
+  match order.field {
+    "script" => text_order.sort_by(edit found, it => it.script)
+    "page" => text_order.sort_by(edit found, it => it.page)
+    "requester" => text_order.sort_by(edit found, it => it.requester)
+    "team" => found.sort_by(it => Int(it.team))
+    "status" => found.sort_by(it => Int(it.status))
+    else => {}
+  }
+
+  if order.is_descending { found.reverse() }
+  query.page_of(found)
 }
 
 pub data ShownEntry { at: Moment, author: Text, team: Team, status: Status?, words: Text? }

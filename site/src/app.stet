@@ -10,6 +10,7 @@ import ./overview_screen
 import ./page_screen
 import ./people_screen
 import ./request_screen
+import ./requests_screen
 import ./reset_screens
 import ./sign_in { SignInForm }
 

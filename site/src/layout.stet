@@ -54,6 +54,10 @@ pub view Shell(children: view()) in Layout {
           <Icon name={icons.newspaper}/>
           "Pages"
         </a>
+        <a href="/requests" aria-current={if @section is "requests" | "new-request" { "page" }}>
+          <Icon name={icons.inbox}/>
+          "Requests"
+        </a>
         <a href="/catalog" aria-current={if @section == "catalog" { "page" }}>
           <Icon name={icons.library}/>
           "Catalog"

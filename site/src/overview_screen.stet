@@ -3,13 +3,16 @@ import ../../share/catalog { Catalog }
 import ../../share/page_kinds { PageKind }
 import ../../share/sizes { kb }
 import ../../src/account
+import ../../src/inbox
 import ../../src/pages
 import ./layout { Shell }
 import ./page_form { PageDialog }
+import ./queue { CouldMakeRoom, Queue }
 import ./weight_bar { Legend, WeightBar }
 
 view OverviewScreen() at "/" in Shell {
   live website = await Server.pages.website()
+  live waiting = await Server.inbox.waiting()
   live me = await Server.account.me()
   var is_adding = false
 
@@ -30,11 +33,27 @@ view OverviewScreen() at "/" in Shell {
   if @website.pages.is_empty() {
     <GettingStarted is_engineer={@me.role.is_engineer()}/>
   } else {
-    <div class="stack">
-      <ul class="page-cards">
-        for page in @website.pages { <PageCard page={page} catalog={@website.catalog}/> }
-      </ul>
-      <Legend pages={@website.pages}/>
+    <div class="with-aside">
+      <div class="stack">
+        <CouldMakeRoom website={@website} waiting={@waiting} my_team={@me.role.team}/>
+        <Legend pages={@website.pages}/>
+        <ul class="page-cards">
+          for page in @website.pages { <PageCard page={page} catalog={@website.catalog}/> }
+        </ul>
+      </div>
+      <aside class="stack">
+        if @me.role.is_engineer() {
+          <h2>"Waiting for a decision"</h2>
+          <Queue waiting={@waiting} empty="Nothing is waiting."/>
+        } else {
+          <h2>"Your team's requests"</h2>
+          <Queue
+            waiting={@waiting.filter(it => @me.role.team == it.request.team)}
+            empty="None of them is waiting."
+          />
+        }
+        <a href="/requests">"All requests"</a>
+      </aside>
     </div>
   }
   if @is_adding { <PageDialog page={none} on.close={@is_adding = false}/> }

@@ -36,3 +36,30 @@ test "each page shows its weight and its room, and its bar has each file once" {
     expect tab.texts(css(".legend li")) == ["Audience", "Editorial", "Helpers"]
   })
 }
+
+test "a desk sees its own waiting requests, and an engineer sees everyone's" {
+  play(() => {
+    desk = newsroom()
+    _ = desk.ask(desk.cy, "Poll", "Article")
+    _ = desk.ask(desk.ada, "Ads", "Article")
+    expect desk.ada.open_tab("/").texts(css(".queue a")) == ["Ads on Article"]
+    expect desk.eve.open_tab("/").texts(css(".queue a")) == ["Poll on Article", "Ads on Article"]
+    expect desk.bo.open_tab("/").is_visible("None of them is waiting.")
+  })
+}
+
+test "a sponsor is told when withdrawing one of their scripts would let a request fit" {
+  play(() => {
+    desk = newsroom()
+    _ = desk.place(desk.ada, "Ads", "Article")
+    _ = desk.place(desk.bo, "Comments", "Article")
+    _ = desk.ask(desk.cy, "Video", "Article")
+    _ = desk.ask(desk.cy, "Counter", "Article")
+    expect desk.ada.open_tab("/").texts(css(".could-make-room")) == [
+      "Editorial is waiting for room for Video on Article. It would fit if your team withdrew Ads.",
+    ]
+
+    // Comments would free 65 kB, but Video needs 40 of those back and is 37.5 over.
+    expect desk.bo.open_tab("/").count(css(".could-make-room")) == 0
+  })
+}

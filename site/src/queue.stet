@@ -1,0 +1,47 @@
+// Lists of waiting requests.
+import ../../share/sizes { kb }
+import ../../share/teams { Team }
+import ../../share/website { Website }
+import ../../src/inbox { WaitingRequest }
+import ./placed { Placed, placed_on }
+import ./quote { Verdict }
+import ./request_parts { Byline }
+
+pub view Queue(waiting: List<WaitingRequest>, empty: Str) {
+  if waiting.is_empty() { <p class="muted">{empty}</p> }
+  <ul class="queue">
+    for it in waiting key it.request.id {
+      <li>
+        <a href="/requests/{it.request.id}">"{it.request.script} on {it.request.page}"</a>
+        <p class="cost">"Adds {kb(it.quote.added.total())} " <Verdict quote={it.quote}/></p>
+        <small><Byline request={it.request}/></small>
+      </li>
+    }
+  </ul>
+}
+
+// The team's scripts whose withdrawal would, each by itself, let a stuck request fit.
+fn in_the_way(website: Website, waiting: WaitingRequest, team: Team?) -> List<Placed> {
+  if waiting.quote.fits() { return [] }
+  page = website.page(waiting.request.page_id) else return []
+  placed_on(page, website.catalog).filter(it => {
+    team == it.sponsor
+      and page.without([it.script_id]).quote(website.catalog, waiting.request.script_id).fits()
+  })
+}
+
+// Tells a sponsor when they could let a request through, since they may never open it.
+pub view CouldMakeRoom(website: Website, waiting: List<WaitingRequest>, my_team: Team?) {
+  for it in waiting key it.request.id {
+    names = in_the_way(website, it, my_team).map(script => script.name)
+    if not names.is_empty() {
+      <p class="alert warning could-make-room">
+        <span>
+          "{it.request.team.label} is waiting for room for "
+          <a href="/requests/{it.request.id}">"{it.request.script} on {it.request.page}"</a>
+          ". It would fit if your team withdrew {names.join(" or ")}."
+        </span>
+      </p>
+    }
+  }
+}
