@@ -31,6 +31,7 @@ h1, h2, h3 { font-weight: 700; overflow-wrap: anywhere }
   .with-aside > aside { padding-inline-start: 2rem; border-inline-start: 1px solid var(--border) }
 }
 
+.stack > * + h2 { margin-top: 1.25rem }
 h1 a { color: inherit; text-decoration-color: var(--border) }
 .byline { display: inline-flex; flex-wrap: wrap; gap: 0.1rem 0.9rem }
 .make-room { margin-top: 1rem }

@@ -3,12 +3,13 @@
 import calls
 import server/backend { Tx, User }
 import server/private_rows
+import server/store
 import ../share/catalog { Catalog, Helper, Script }
 import ../share/page_kinds { PageKind }
 import ../share/roles
 import ../share/teams { Team }
 import ../share/website { Website }
-import ./rows { Entry, Request }
+import ./rows { Entry, Event, Request }
 import ./state { State }
 
 // A caller who is on a team. Only this module can make one, so an export can't skip the check.
@@ -84,6 +85,17 @@ pub fn thread(db: State, user: User, request_id: Str) -> List<(Entry, Text?)> {
     words = entry.words.read(private_rows.read_as(entry.words.owner)) else panic("it's their own")
     (copy entry, words.map(it => Text(it)))
   })
+}
+
+pub fn history(
+  db: State,
+  _: Member,
+  page_id: Str,
+) -> store.Iter<(Text, Text), Event, store.InMemory> {
+  from db
+  claim not result.has_started
+
+  db.history.all().under(page_id)
 }
 
 // ## What only some may change

@@ -31,7 +31,7 @@ test "only engineers can tell what a member's email address is" with scenarios {
 const needs_a_team =
   "/_calls/* except /_calls/account/* /_calls/reset/* /_calls/session /_calls/sign_out"
 
-const needs_an_engineer = "{needs_a_team} /_calls/pages/website /_calls/pages/one /_calls/inbox/* /_calls/requests/* /_calls/decisions/withdraw"
+const needs_an_engineer = "{needs_a_team} /_calls/pages/website /_calls/pages/one /_calls/history/* /_calls/inbox/* /_calls/requests/* /_calls/decisions/withdraw"
 
 // This is called for each of two users, on one server.
 fn set_up_users(name: Str) -> Customer {

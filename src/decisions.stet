@@ -3,10 +3,12 @@
 import calls { Seen }
 import server/backend { Tx }
 import ../share/catalog { Catalog }
+import ../share/changes { Change }
 import ../share/page_kinds { PageKind, Placement }
 import ../share/sizes { Kb, kb }
 import ../share/words { Message }
 import ./access
+import ./history
 import ./requests
 import ./rows { Request }
 import ./state { State }
@@ -32,6 +34,15 @@ export mutation approve(edit db: State, edit tx: Tx, seen: Seen<Terms>) {
   db.pages.put(request.page_id, fuller)
   db.requests.put(id, Request { ..request, status: :approved })
   requests.add_to_thread(edit db, edit tx, engineer, id, :approved, none)
+  change: Change = :approved(access.script(db, engineer, request.script_id).name)
+  history.record(
+    edit db.history,
+    edit tx,
+    page.id,
+    change,
+    page.weight(catalog),
+    fuller.weight(catalog),
+  )
 }
 
 // Refusing everything would keep each page within its limit too, so this claims exactly when a
@@ -74,7 +85,17 @@ export mutation withdraw(edit db: State, edit tx: Tx, seen: Seen<Terms>, reason:
     message: "This would now free {kb(frees)}. Look again before you withdraw it.",
   )
 
-  db.pages.put(request.page_id, page.without([request.script_id]))
+  lighter = page.without([request.script_id])
+  db.pages.put(request.page_id, lighter)
   db.requests.put(id, Request { ..request, status: :withdrawn })
   requests.add_to_thread(edit db, edit tx, caller, id, :withdrawn, reason)
+  change: Change = :withdrawn(access.script(db, caller, request.script_id).name)
+  history.record(
+    edit db.history,
+    edit tx,
+    page.id,
+    change,
+    page.weight(catalog),
+    lighter.weight(catalog),
+  )
 }

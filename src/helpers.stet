@@ -4,6 +4,7 @@ import server/backend { Tx }
 import ../share/catalog { Helper }
 import ../share/forms { HelperDetails }
 import ./access
+import ./history
 import ./limits
 import ./naming
 import ./state { State }
@@ -23,7 +24,9 @@ export mutation update(
 ) -> HelperDetails {
   engineer = access.engineer(tx, "edit a helper")
   details = change.over(HelperDetails(access.helper(db, engineer, id)))
+  old_catalog = db.catalog()
   save(edit db, details.with_id(id))
+  history.record_edit(edit db, edit tx, details.name, old_catalog)
   details
 }
 

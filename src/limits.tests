@@ -1,34 +1,22 @@
 // Every way that a page might get past its limit, including people acting at once and crashes.
-import calls { Edit, ExportCall }
+import calls { Edit }
 import tasks
 import server/scenarios { kill, start }
-import ../share/forms { HelperDetails, PageDetails, ScriptDetails }
-import ../share/sizes { FileSize, Limit }
+import ../share/forms { HelperDetails, ScriptDetails }
 import ./account { signed_in }
 import ./helpers
 import ./main { play }
-import ./newsroom { Newsroom, approval, newsroom }
-import ./pages
+import ./newsroom { approval, newsroom }
 import ./scripts
 
 with scenarios
-
-fn resizing(desk: Newsroom, script: Str, size: FileSize) -> ExportCall<ScriptDetails> {
-  seen = ScriptDetails(desk.script(script))
-  Server.scripts.update(desk.script(script).id, Edit.of(seen, ScriptDetails { ..seen, size }))
-}
-
-fn setting_limit(desk: Newsroom, page: Str, limit: Limit) -> ExportCall<PageDetails> {
-  seen = PageDetails(desk.page(page))
-  Server.pages.update(desk.page(page).id, Edit.of(seen, PageDetails { ..seen, limit }))
-}
 
 test "a script can grow until a page is exactly full, and no further" {
   play(() => {
     desk = newsroom()
     for page in ["Article", "Front page"] { _ = desk.place(desk.ada, "Ads", page) }
-    _ = desk.eve.send(resizing(desk, "Ads", 87.5))
-    expect desk.eve.send(resizing(desk, "Ads", 87.6)) fails e
+    _ = desk.eve.send(desk.resizing("Ads", 87.5))
+    expect desk.eve.send(desk.resizing("Ads", 87.6)) fails e
       and e.message.starts_with("That would put Front page 0.1 kB over its limit.")
     expect desk.weight("Article") == 100.0
   })
@@ -58,9 +46,9 @@ test "a limit can come down to a page's weight, and no further" {
   play(() => {
     desk = newsroom()
     _ = desk.place(desk.ada, "Ads", "Article")
-    expect desk.eve.send(setting_limit(desk, "Article", 72.4)) fails e
+    expect desk.eve.send(desk.setting_limit("Article", 72.4)) fails e
       and e.message == "It already weighs 72.5 kB. Withdraw a script first."
-    _ = desk.eve.send(setting_limit(desk, "Article", 72.5))
+    _ = desk.eve.send(desk.setting_limit("Article", 72.5))
     expect desk.weight("Article") == 72.5
   })
 }
@@ -88,7 +76,7 @@ test "of two approvals at once that each fit alone, exactly one is made" {
 test "of an approval and a lower limit at once, exactly one is made" {
   play(() => {
     (desk, lead) = (newsroom(), signed_in("admin"))
-    (ads, lowering) = (desk.ask(desk.ada, "Ads", "Article"), setting_limit(desk, "Article", 70.0))
+    (ads, lowering) = (desk.ask(desk.ada, "Ads", "Article"), desk.setting_limit("Article", 70.0))
     simulate(only: [], () => {
       replies = tasks.map_index(2, i => {
         if i == 0 { desk.eve.post_call(approval(ads, 72.5)) } else { lead.post_call(lowering) }

@@ -5,12 +5,12 @@
 //     Scripts   Ads 60 + Consent, Comments 25 + React, Poll 10 + React,
 //               Video 50 + React + Consent, Counter 2.5
 //     Pages     Article, with a limit of 150, and Front page, with a limit of 100
-import calls { ExportCall, Seen }
+import calls { Edit, ExportCall, Seen }
 import server/scenarios { TestClient }
 import ../share/catalog { Helper, Script }
 import ../share/forms { HelperDetails, PageDetails, ScriptDetails }
 import ../share/page_kinds { PageKind }
-import ../share/sizes { Kb }
+import ../share/sizes { FileSize, Kb, Limit }
 import ../share/website { Website }
 import ../share/words { Message }
 import ./decisions
@@ -88,4 +88,14 @@ pub fn Newsroom.place(self, sponsor: TestClient, script: Str, page: Str) -> Text
   id = @ask(sponsor, script, page)
   @eve.send(approval(id, @page(page).quote(@website().catalog, @script(script).id).added.total()))
   id
+}
+
+pub fn Newsroom.resizing(self, script: Str, size: FileSize) -> ExportCall<ScriptDetails> {
+  seen = ScriptDetails(@script(script))
+  Server.scripts.update(@script(script).id, Edit.of(seen, ScriptDetails { ..seen, size }))
+}
+
+pub fn Newsroom.setting_limit(self, page: Str, limit: Limit) -> ExportCall<PageDetails> {
+  seen = PageDetails(@page(page))
+  Server.pages.update(@page(page).id, Edit.of(seen, PageDetails { ..seen, limit }))
 }

@@ -7,6 +7,7 @@ import ../share/page_kinds { PageKind }
 import ../share/sizes { kb }
 import ../share/website { Website }
 import ./access
+import ./history
 import ./naming
 import ./state { State }
 
@@ -36,6 +37,10 @@ export mutation update(
   page = access.page(db, access.engineer(tx, "change a page or its limit"), id)
   PageDetails { name, description, limit } = change.over(PageDetails(page))
   save(edit db, PageKind { ..page, name, description, limit })
+  if limit != page.limit {
+    history.record(edit db.history, edit tx, id, :limit_set, page.limit, limit)
+  }
+
   PageDetails { name, description, limit }
 }
 

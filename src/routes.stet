@@ -5,6 +5,7 @@ import ./account
 import ./account_mail
 import ./decisions
 import ./helpers
+import ./history
 import ./inbox
 import ./pages
 import ./people
@@ -25,6 +26,7 @@ pub fn add(edit router: backend.Router) {
   account.add_routes(edit router)
   decisions.add_routes(edit router)
   helpers.add_routes(edit router)
+  history.add_routes(edit router)
   inbox.add_routes(edit router)
   pages.add_routes(edit router)
   people.add_routes(edit router)

@@ -2,6 +2,8 @@
 import time
 import server/private_rows { Private }
 import server/store
+import ../share/changes { Change }
+import ../share/sizes { Kb }
 import ../share/statuses { Status }
 import ../share/teams { Team }
 import ../share/words { Message }
@@ -40,3 +42,10 @@ pub data Entry {
   status: Status?,
   words: Private<Message?>,
 }
+
+// A line of a page's history. `was` and `now` are limits for a change of limit, and otherwise
+// weights.
+pub data Event { at: Moment, author_id: Text, change: Change, was: Kb, now: Kb }
+
+// By page, and then in order.
+pub type History = store.Table<(Text, Text), Event>

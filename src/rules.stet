@@ -68,6 +68,10 @@ pub fn threads_are_honest(before: State, after: State, tx: Tx) -> Bool {
   })
 }
 
+pub fn history_is_kept(before: State, after: State) -> Bool {
+  after.history.all_old_rows(before.history, _ => false)
+}
+
 // ## How rows agree with one another
 
 // So no file is in the catalog twice, where it would be weighed twice.

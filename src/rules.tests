@@ -5,7 +5,7 @@ import server/saved_state
 import ../share/catalog { Helper, Script }
 import ../share/page_kinds { PageKind }
 import ../share/roles { Role }
-import ./rows { Entry }
+import ./rows { Entry, Event }
 
 const react = Helper { id: "react", name: "React", size: 40.0 }
 const player = Script { id: "player", name: "Player", size: 30.0, helper_ids: ["react"] }
@@ -33,6 +33,14 @@ fn entry(author_id: Str, team: Team) -> Entry {
   Entry { at: Moment.epoch(), author_id, team, status: none, words: Private(author_id, none) }
 }
 
+const raise = Event {
+  at: Moment.epoch(),
+  author_id: "ann",
+  change: :limit_set,
+  was: 1.0,
+  now: 80.0,
+}
+
 fn set_status(edit db: State, id: Str, status: Status) {
   _ = db.requests.update(id, request => { request.status = status })
 }
@@ -53,6 +61,7 @@ fn sample() -> State {
   })
 
   db.threads.put(("for-poll", "1"), entry("ann", :editorial))
+  db.history.put(("article", "1"), raise)
   db
 }
 
@@ -176,6 +185,12 @@ test "a thread is only added to, in one's own name" {
   expect broken_by(:audience, db => db.threads.put(second, entry("ann", :editorial))) != ""
   expect broken_by(:audience, db => db.threads.put(first, entry("ann", :audience))) != ""
   expect broken_by(:editorial, db => db.threads.remove(first)) != ""
+}
+
+test "a page's history is only added to" {
+  expect broken_by(:lead, db => db.history.put(("article", "2"), raise)) == ""
+  expect broken_by(:lead, db => db.history.put(("article", "1"), Event { ..raise, was: 2.0 })) != ""
+  expect broken_by(:lead, db => db.history.remove(("article", "1"))) != ""
 }
 
 test "an open request's script and page exist" {

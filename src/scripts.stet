@@ -4,6 +4,7 @@ import server/backend { Tx }
 import ../share/catalog { Script }
 import ../share/forms { ScriptDetails }
 import ./access
+import ./history
 import ./limits
 import ./naming
 import ./state { State }
@@ -23,7 +24,9 @@ export mutation update(
 ) -> ScriptDetails {
   engineer = access.engineer(tx, "edit a script")
   script = change.over(ScriptDetails(access.script(db, engineer, id))).with_id(id)
+  old_catalog = db.catalog()
   save(edit db, script)
+  history.record_edit(edit db, edit tx, script.name, old_catalog)
   ScriptDetails(script)
 }
 

@@ -7,7 +7,7 @@ import ../share/catalog { Catalog, Helper, Script }
 import ../share/page_kinds { PageKind }
 import ../share/roles
 import ../share/roles { Role }
-import ./rows { Entry, Request, RequestIndexes }
+import ./rows { Entry, History, Request, RequestIndexes }
 import ./rules
 
 // A form shows the message that follows each `where`.
@@ -26,6 +26,7 @@ pub type State {
   // by id
   pub requests: store.Table<Text, Request, store.InMemory, RequestIndexes> = store.Table(),
   pub threads: store.Table<(Text, Text), Entry> = store.Table(),  // by request, and then in order
+  pub history: History = store.Table(),
 }
 
 pub State is store.Tables
@@ -84,6 +85,8 @@ pub State is saved_state.Stored {
       rules.threads_are_honest(before, after, tx),
     )
     proved require kept_threads
+
+    tx.guard_rule("a page's history is only added to", rules.history_is_kept(before, after))
   }
 
   // These are also tested on the rows that a new release starts with.

@@ -34,6 +34,7 @@ view NewRequestScreen(edit script: Text = "", page: Text = "") at "/new-request"
   <form
     class="with-aside"
     on.submit={
+      // allow(unchecked-edit): it only adds requests, and replaces nothing that is saved.
       ids = await Server.requests.make(@script, @page_ids, form)
       toasts.show("Sent to the engineers.", kind: :success)
       if ids is [id] { router.push("/requests/{id}") } else { router.push("/requests") }

@@ -6,14 +6,21 @@ import ../../share/page_kinds { PageKind }
 import ../../share/sizes { Kb, kb }
 import ../../share/teams { Team }
 import ../../src/account
+import ../../src/history
+import ../../src/inbox
 import ../../src/pages
 import ./layout { Shell }
 import ./page_form { PageDialog }
+import ./page_history { PageHistory }
 import ./placed { PlacedName, WithdrawButton, placed_on }
+import ./queue { Queue }
 import ./weight_bar { Legend, TeamTag, WeightBar }
 
-view PageScreen(id: Text) at "/pages/{id}" in Shell {
+// `before` pages through the history.
+view PageScreen(id: Text, before: Text? = none) at "/pages/{id}" in Shell {
   live file = await Server.pages.one(id)
+  live waiting = await Server.inbox.waiting()
+  live past = await Server.history.of_page(id, before)
   live me = await Server.account.me()
   live page = @file.page
   var is_editing = false
@@ -27,14 +34,23 @@ view PageScreen(id: Text) at "/pages/{id}" in Shell {
     <a class="button primary" href="/new-request?page={id}">"Request a script"</a>
   </header>
   <Figures page={@page} catalog={@file.catalog}/>
-  <section>
-    <h2>"Scripts"</h2>
-    <ScriptsOnPage page={@page} catalog={@file.catalog} my_team={@me.role.team}/>
-  </section>
-  <section>
-    <h2>"Helpers"</h2>
-    <HelpersOnPage page={@page} catalog={@file.catalog}/>
-  </section>
+  <div class="with-aside">
+    <div class="stack">
+      <h2>"Scripts"</h2>
+      <ScriptsOnPage page={@page} catalog={@file.catalog} my_team={@me.role.team}/>
+      <h2>"Helpers"</h2>
+      <HelpersOnPage page={@page} catalog={@file.catalog}/>
+    </div>
+    <aside class="stack">
+      <h2>"Waiting"</h2>
+      <Queue
+        waiting={@waiting.filter(it => it.request.page_id == id)}
+        empty="No request for this page is waiting."
+      />
+      <h2>"History"</h2>
+      <PageHistory page_id={id} found={@past} is_newest={before is none}/>
+    </aside>
+  </div>
   if @is_editing {
     <PageDialog page={@page} on.close={@is_editing = false}/>
   }

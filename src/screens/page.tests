@@ -1,7 +1,11 @@
+import calls { Edit }
 import test_tabs { css }
 import server/scenarios
+import ../../share/forms { HelperDetails }
+import ../../share/sizes { Kb }
+import ../helpers
 import ../main { play }
-import ../newsroom { Newsroom, newsroom }
+import ../newsroom { Newsroom, newsroom, withdrawal }
 import ./reading { rows }
 
 with scenarios, test_tabs
@@ -73,5 +77,47 @@ test "an empty page says so, and an engineer can delete it" {
     tab.click(css("dialog.confirm button", text: "Delete"))
     expect tab.address() == "/" and tab.texts(css(".page-card h2")) == ["Front page"]
     expect desk.cy.open_tab(address).is_visible("That kind of page has been deleted.")
+  })
+}
+
+test "a page lists its own waiting requests, and each change to its weight or its limit" {
+  play(() => {
+    desk = newsroom()
+    (comments, _) =
+      (desk.place(desk.bo, "Comments", "Article"), desk.place(desk.cy, "Poll", "Article"))
+    desk.bo.send(withdrawal(comments, 25.0))
+    for script in ["Poll", "Ads"] { _ = desk.eve.send(desk.resizing(script, 12.0)) }
+    react = desk.helper("React")
+    smaller = Edit.of(HelperDetails(react), HelperDetails { name: "Preact", size: 4.0 })
+    _ = desk.eve.send(Server.helpers.update(react.id, smaller))
+    for page in ["Article", "Front page"] {
+      _ = desk.eve.send(desk.setting_limit(page, 90.0))
+      _ = desk.ask(desk.ada, "Counter", page)
+    }
+
+    tab = desk.ada.open_tab("/pages/{desk.page("Article").id}")
+    expect tab.texts(css(".queue a")) == ["Counter on Article"]
+    expect tab.texts(css(".history p, .history .figures")) == [
+      "eve changed the limit", "150 kB → 90 kB",
+      "eve edited Preact", "52 kB → 16 kB",
+      "eve edited Poll", "50 kB → 52 kB",
+      "bo took off Comments", "75 kB → 50 kB",
+      "eve approved Poll", "65 kB → 75 kB",
+      "eve approved Comments", "0 kB → 65 kB",
+    ]
+  })
+}
+
+test "a long history goes on where its first part ends" {
+  play(() => {
+    desk = newsroom()
+    for limit in 1..=13 {
+      _ = desk.eve.send(desk.setting_limit("Article", Kb.units(limit * 10)))
+    }
+
+    tab = desk.ada.open_tab("/pages/{desk.page("Article").id}")
+    expect tab.texts(css(".history .figures")).last() == "1 kB → 2 kB"
+    tab.click("Older")
+    expect tab.texts(css(".history .figures")) == ["150 kB → 1 kB"] and tab.is_visible("Newest")
   })
 }

@@ -1,0 +1,29 @@
+// A page's history, newest first.
+import widgets/relative_time { RelativeTime }
+import ../../share/sizes { kb }
+import ../../src/history { HistoryPage }
+
+// `is_newest` says that these are the latest events, and not older ones that were paged to.
+pub view PageHistory(page_id: Text, found: HistoryPage, is_newest: Bool) {
+  if found.events.is_empty() {
+    <p class="muted">"Nothing has happened to this page yet."</p>
+  }
+  <ol class="history">
+    for past in found.events {
+      <li>
+        <p>"{past.author} {past.change.phrase()}"</p>
+        <small>
+          <span class="figures">"{kb(past.was)} → {kb(past.now)}"</span>
+          " · "
+          <RelativeTime at={past.at} is_past={true}/>
+        </small>
+      </li>
+    }
+  </ol>
+  <div class="row">
+    if not is_newest { <a href="/pages/{page_id}">"Newest"</a> }
+    if found.next is some(next) {
+      <a class="end" href="/pages/{page_id}?before={next}">"Older"</a>
+    }
+  </div>
+}

@@ -1,0 +1,47 @@
+// The record of how each page came to have its weight and its limit.
+import server/backend { Tx, User }
+import ../share/catalog { Catalog }
+import ../share/changes { Change }
+import ../share/sizes { Kb }
+import ./access
+import ./account
+import ./rows { Event, History }
+import ./state { State }
+
+pub fn record(edit history: History, edit tx: Tx, page_id: Str, change: Change, was: Kb, now: Kb) {
+  history.insert((page_id, tx.new_id()), Event {
+    at: tx.now,
+    author_id: tx.user_id,
+    change,
+    was,
+    now,
+  })
+}
+
+// Records an edit to the script or helper with this name, on each page whose weight it changed.
+pub fn record_edit(edit db: State, edit tx: Tx, name: Str, old_catalog: Catalog) {
+  new_catalog = db.catalog()
+  for page in db.pages.all().values() {
+    (was, now) = (page.weight(old_catalog), page.weight(new_catalog))
+    if was != now {
+      record(edit db.history, edit tx, page.id, :edited(name), was, now)
+    }
+  }
+}
+
+pub data ShownEvent { key id: Text, at: Moment, author: Text, change: Change, was: Kb, now: Kb }
+
+// `next` is what to pass as `before` for older events, if there are any.
+pub data HistoryPage { events: List<ShownEvent>, next: Text? }
+
+const page_size = 12
+
+export query of_page(user: User, db: State, page_id: Text, before: Text?) -> HistoryPage {
+  newest_first = access.history(db, access.viewer(user), page_id).reversed()
+  found = newest_first.page(before else "", page_size, (key, event) => {
+    Event { at, author_id, change, was, now } = event
+    ShownEvent { id: key.1, at, author: account.name_of(db, author_id), change, was, now }
+  })
+
+  HistoryPage { events: found.items, next: found.next }
+}
