@@ -10,7 +10,8 @@
 
 h1 { font-size: 2.1rem; letter-spacing: -0.01em }
 h2 { font-size: 1.35rem }
-h1, h2, h3 { font-weight: 700; overflow-wrap: anywhere }
+h3 { font-size: 1.15rem }
+h1, h2, h3 { font-family: var(--font-heading); font-weight: 700; overflow-wrap: anywhere }
 
 /* The frame */
 
@@ -25,7 +26,7 @@ h1, h2, h3 { font-weight: 700; overflow-wrap: anywhere }
 .masthead .nameplate { font: 700 clamp(1.7rem, 7vw, 2.6rem) var(--font-heading); color: var(--foreground) }
 
 /* A screen's main column and the narrow one beside it, which goes below on a phone. */
-.with-aside { display: grid; grid-template-columns: minmax(0, 1fr); gap: 2rem; align-items: start }
+.with-aside { display: grid; grid-template-columns: minmax(0, 1fr); gap: 2rem; align-items: start; margin-top: 1.75rem }
 @media (min-width: 60rem) {
   .with-aside { grid-template-columns: minmax(0, 1fr) 21rem }
   .with-aside > aside { padding-inline-start: 2rem; border-inline-start: 1px solid var(--border) }
@@ -35,7 +36,8 @@ h1, h2, h3 { font-weight: 700; overflow-wrap: anywhere }
 h1 a { color: inherit; text-decoration-color: var(--border) }
 .byline { display: inline-flex; flex-wrap: wrap; gap: 0.1rem 0.9rem }
 .make-room { margin-top: 1rem }
-.plan { display: grid; gap: 0.5rem; padding: 0.75rem 1rem; border-radius: var(--radius); background: var(--secondary) }
+.plan { display: grid; gap: 0.5rem; padding: 0.75rem 1rem; border: 1px dashed var(--input); border-radius: var(--radius); background: var(--card) }
+.alert { max-width: none }
 .decision { padding-top: 1rem; border-top: 1px solid var(--border) }
 
 /* Tables and forms */
@@ -45,10 +47,11 @@ h1 a { color: inherit; text-decoration-color: var(--border) }
 .titled a { justify-self: start; font-weight: 600; color: inherit; text-decoration-color: var(--border) }
 b { font-weight: 600 }
 .row-actions { display: flex; gap: 0.25rem; align-items: center; justify-content: end }
+.picker > * { margin: 0 }
 .picker { display: grid; gap: 0.4rem }
 .form-buttons { display: flex }
 .form-buttons > span { margin-inline-end: auto }
-.large-bar { --bar-height: 2rem }
+.large-bar { --bar-height: 2rem; --gap: 0.75rem }
 
 /* A dialog that's drawn in a table's cell would inherit its layout. */
 dialog.question { text-align: start; white-space: normal }

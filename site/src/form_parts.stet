@@ -7,7 +7,8 @@ pub view SizeField(label: Str, hint: Str, ...input) {
     <label>
       {label}
       <span class="input">
-        <input aria-label={label} inputmode="decimal" required autocomplete="off" .../>"kB"
+        <input aria-label={label} inputmode="decimal" required autocomplete="off" .../>
+        <span>"kB"</span>
       </span>
       <small>{hint}</small>
     </label>

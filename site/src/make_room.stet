@@ -5,6 +5,7 @@ import ../../share/catalog { Catalog, Script }
 import ../../share/page_kinds { PageKind }
 import ../../share/sizes { kb }
 import ../../share/teams { Team }
+import ../../share/words { listed }
 import ./placed { Placed, PlacedName, WithdrawButton, placed_on }
 import ./quote { Verdict }
 import ./weight_bar { TeamTag, WeightBar }
@@ -32,7 +33,7 @@ view Choices(page: PageKind, catalog: Catalog, script: Script, my_team: Team?) {
     data_table.column("name", "If this were withdrawn", cell_class: "wrap"),
     data_table.column("sponsor", "Sponsor"),
     data_table.column("frees", "It frees"),
-    data_table.column("outcome", "The request is then", cell_class: "wrap", has_data: false),
+    data_table.column("outcome", "The request, after that", cell_class: "wrap", has_data: false),
     data_table.actions_column("Actions", width: if my_team is none { 48 } else { 100 }),
   ]
   live table = data_table.table(
@@ -72,7 +73,7 @@ view Outcome(page: PageKind, catalog: Catalog, script: Script, withdrawn: List<T
   <div class="titled">
     <span><Verdict quote={page.without(withdrawn).quote(catalog, script.id)}/></span>
     if not @returning.is_empty() {
-      <small>"It would bring back {@returning.map(it => it.name).join(", ")}."</small>
+      <small>"It would bring back {listed(@returning.map(it => it.name))}."</small>
     }
   </div>
 }
@@ -90,7 +91,7 @@ view Plan(page: PageKind, catalog: Catalog, script: Script, chosen: List<Placed>
     } else {
       names = @freed.scripts.map(it => it.name) + @freed.helpers.map(it => it.name)
       <div class="row">
-        <p>"That would free " <b>{kb(@freed.total())}</b> ": {names.join(", ")}."</p>
+        <p>"That would free " <b>{kb(@freed.total())}</b> ": {listed(names)}."</p>
         <span class="end">
           <Outcome page={page} catalog={catalog} script={script} withdrawn={@withdrawn}/>
         </span>

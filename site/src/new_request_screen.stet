@@ -112,9 +112,7 @@ view ScriptPicker(catalog: Catalog, chosen: Script?, on.pick: Text) {
       }
     </Combobox>
     if chosen is some(script) {
-      <small class="muted">
-        "{script.purpose} With its helpers it weighs {kb(catalog.weight([script.id]))}."
-      </small>
+      <small class="muted">{script.purpose}</small>
     }
   </div>
 }

@@ -7,6 +7,7 @@ import ../../share/catalog { Catalog }
 import ../../share/page_kinds { PageKind }
 import ../../share/sizes { Kb, kb }
 import ../../share/teams { Team }
+import ../../share/words { listed }
 import ../../src/decisions { Terms }
 
 pub data Placed {
@@ -40,9 +41,16 @@ pub fn placed_on(page: PageKind, catalog: Catalog) -> List<Placed> {
 fn about_helpers(page: PageKind, catalog: Catalog, script_id: Text) -> Text {
   going = page.freed_by(catalog, [script_id]).helpers
   staying = catalog.files([script_id]).helpers.filter(it => not going.has(it))
-  (
-    going.map(it => "{it.name} goes with it.") + staying.map(it => "{it.name} stays for others.")
-  ).join(" ")
+  var sentences = List<Text>()
+  if not going.is_empty() {
+    sentences.push("Takes {listed(going.map(it => it.name))} with it.")
+  }
+
+  if not staying.is_empty() {
+    sentences.push("Others still need {listed(staying.map(it => it.name))}.")
+  }
+
+  sentences.join(" ")
 }
 
 // A script's name, which links to its request, and under it what would happen to its helpers.

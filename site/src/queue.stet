@@ -2,6 +2,7 @@
 import ../../share/sizes { kb }
 import ../../share/teams { Team }
 import ../../share/website { Website }
+import ../../share/words { listed }
 import ../../src/inbox { WaitingRequest }
 import ./placed { Placed, placed_on }
 import ./quote { Verdict }
@@ -20,9 +21,9 @@ pub view Queue(waiting: List<WaitingRequest>, empty: Str) {
   </ul>
 }
 
-// The team's scripts whose withdrawal would, each by itself, let a stuck request fit.
+// The team's scripts whose withdrawal would, each by itself, let another team's request fit.
 fn in_the_way(website: Website, waiting: WaitingRequest, team: Team?) -> List<Placed> {
-  if waiting.quote.fits() { return [] }
+  if waiting.quote.fits() or team == waiting.request.team { return [] }
   page = website.page(waiting.request.page_id) else return []
   placed_on(page, website.catalog).filter(it => {
     team == it.sponsor
@@ -39,7 +40,7 @@ pub view CouldMakeRoom(website: Website, waiting: List<WaitingRequest>, my_team:
         <span>
           "{it.request.team.label} is waiting for room for "
           <a href="/requests/{it.request.id}">"{it.request.script} on {it.request.page}"</a>
-          ". It would fit if your team withdrew {names.join(" or ")}."
+          ". It would fit if your team withdrew {listed(names, "or")}."
         </span>
       </p>
     }

@@ -2,6 +2,7 @@
 import ../../share/catalog { Catalog, Script }
 import ../../share/page_kinds { PageKind, Quote }
 import ../../share/sizes { kb }
+import ../../share/words { listed }
 
 pub view Verdict(quote: Quote) {
   if not quote.fits() {
@@ -27,10 +28,12 @@ pub view Bill(page: PageKind, catalog: Catalog, script: Script) {
           <dd>{kb(needed.size)}</dd>
         </div>
       } else {
-        users = @on_page.filter(it => it.helper_ids.has(needed.id)).map(it => it.name).join(", ")
+        users = @on_page.filter(it => it.helper_ids.has(needed.id)).map(it => it.name)
         <div>
           <dt>
-            {needed.name} <small>"Its {kb(needed.size)} is already loaded, for {users}"</small>
+            {needed.name} <small>
+              "Its {kb(needed.size)} is already loaded, for {listed(users)}"
+            </small>
           </dt>
           <dd class="success">"0 kB"</dd>
         </div>

@@ -7,7 +7,7 @@
 /* What isn't on the page yet is hatched. */
 .requested, .overrun {
   --ink: var(--foreground);
-  background: repeating-linear-gradient(135deg, var(--ink) 0 1.5px, var(--card) 1.5px 5px);
+  background: repeating-linear-gradient(135deg, var(--ink) 0 12.5%, var(--card) 0 50%) 0 0 / 8px 8px;
   box-shadow: inset 0 0 0 1px var(--ink);
 }
 .overrun { --ink: var(--destructive); min-width: 3px }

@@ -19,9 +19,9 @@ test "each script shows what it would free, and where that would leave the reque
     tab = open_crowded_request(newsroom())
     expect tab.texts(css(".card .verdict")) == ["47.5 kB over"]
     expect rows(tab, "Scripts on Article") == [
-      "Ads Consent goes with it. | Advertising | 72.5 kB | Fits, 12.5 kB to spare It would bring back Consent. | Withdraw",
-      "Comments React stays for others. | Audience | 25 kB | 22.5 kB over",
-      "Poll React stays for others. | Editorial | 10 kB | 37.5 kB over",
+      "Ads Takes Consent with it. | Advertising | 72.5 kB | Fits, 12.5 kB to spare It would bring back Consent. | Withdraw",
+      "Comments Others still need React. | Audience | 25 kB | 22.5 kB over",
+      "Poll Others still need React. | Editorial | 10 kB | 37.5 kB over",
     ]
   })
 }
@@ -32,7 +32,7 @@ test "two scripts together free the helper that they share, though this request 
     tab.click("Select Comments")
     expect tab.texts(css(".plan p")) == ["That would free 25 kB: Comments."]
     tab.click("Select Poll")
-    expect tab.texts(css(".plan p")) == ["That would free 75 kB: Comments, Poll, React."]
+    expect tab.texts(css(".plan p")) == ["That would free 75 kB: Comments, Poll and React."]
     expect tab.texts(css(".plan .titled")) == ["12.5 kB over It would bring back React."]
     expect tab.attribute(css(".plan .weight-bar"), "aria-label")
       == "72.5 kB of 150 kB used, and 90 kB requested"

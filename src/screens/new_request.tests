@@ -41,7 +41,7 @@ test "a page where it doesn't fit shows what would make room, and can still be a
     pick(tab, "poll")
     expect tab.is_checked("Front page") and bill(tab).has("Room on Front page | 27.5 kB")
     expect rows(tab, "Scripts on Front page")
-      == ["Ads Consent goes with it. | Advertising | 72.5 kB | Fits, 50 kB to spare"]
+      == ["Ads Takes Consent with it. | Advertising | 72.5 kB | Fits, 50 kB to spare"]
 
     tab.type("Why do you need it?", "For the election.")
     tab.click("Send request")

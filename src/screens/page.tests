@@ -24,9 +24,9 @@ test "a page shows what each script would free, and each helper once" {
     tab = desk.bo.open_tab(fill_article(desk))
     expect tab.texts(css(".stats dd")) == ["147.5 kB", "150 kB", "2.5 kB", "40 kB"]
     expect rows(tab, "Scripts") == [
-      "Ads Consent goes with it. | Advertising | 60 kB | 72.5 kB",
-      "Comments React stays for others. | Audience | 25 kB | 25 kB | Withdraw",
-      "Poll React stays for others. | Editorial | 10 kB | 10 kB",
+      "Ads Takes Consent with it. | Advertising | 60 kB | 72.5 kB",
+      "Comments Others still need React. | Audience | 25 kB | 25 kB | Withdraw",
+      "Poll Others still need React. | Editorial | 10 kB | 10 kB",
     ]
     expect rows(tab, "Helpers") == ["React | Comments, Poll | 40 kB", "Consent | Ads | 12.5 kB"]
     expect not tab.is_visible("Edit page or limit")
@@ -42,7 +42,7 @@ test "once a sponsor withdraws, the last script that needs the helper would free
     tab.click("Take it off")
     expect tab.is_visible("Comments is off Article.") and not tab.is_visible("Take it off")
     expect tab.texts(css(".stats dd")) == ["122.5 kB", "150 kB", "27.5 kB", "0 kB"]
-    expect rows(tab, "Scripts")[1] == "Poll React goes with it. | Editorial | 10 kB | 50 kB"
+    expect rows(tab, "Scripts")[1] == "Poll Takes React with it. | Editorial | 10 kB | 50 kB"
   })
 }
 

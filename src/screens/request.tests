@@ -26,7 +26,10 @@ test "a request is charged only for the helpers that are new, and an engineer ap
 
     tab.click("Approve")
     expect tab.is_visible("Article now has 37.5 kB left")
-    expect tab.has_text(css(".decision"), "would free 62.5 kB. Consent goes with it. React stays")
+    expect tab.has_text(
+      css(".decision"),
+      "would free 62.5 kB. Takes Consent with it. Others still need React.",
+    )
   })
 }
 
