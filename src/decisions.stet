@@ -10,7 +10,6 @@ import ../share/words { Message }
 import ./access
 import ./history
 import ./requests
-import ./rows { Request }
 import ./state { State }
 
 // What someone saw when they decided: how much the script would add to its page, or free there.
@@ -32,7 +31,7 @@ export mutation approve(edit db: State, edit tx: Tx, seen: Seen<Terms>) {
   )
 
   db.pages.put(request.page_id, fuller)
-  db.requests.put(id, Request { ..request, status: :approved })
+  db.requests.put(id, request.moved_to(:approved, tx.now))
   requests.add_to_thread(edit db, edit tx, engineer, id, :approved, none)
   change: Change = :approved(access.script(db, engineer, request.script_id).name)
   history.record(
@@ -65,7 +64,7 @@ export mutation decline(edit db: State, edit tx: Tx, id: Text, reason: Message) 
   engineer = access.engineer(tx, "decline a request")
   request = access.request(db, engineer, id)
   requests.check_is_waiting(request)
-  db.requests.put(id, Request { ..request, status: :declined })
+  db.requests.put(id, request.moved_to(:declined, tx.now))
   requests.add_to_thread(edit db, edit tx, engineer, id, :declined, reason)
 }
 
@@ -87,7 +86,7 @@ export mutation withdraw(edit db: State, edit tx: Tx, seen: Seen<Terms>, reason:
 
   lighter = page.without([request.script_id])
   db.pages.put(request.page_id, lighter)
-  db.requests.put(id, Request { ..request, status: :withdrawn })
+  db.requests.put(id, request.moved_to(:withdrawn, tx.now))
   requests.add_to_thread(edit db, edit tx, caller, id, :withdrawn, reason)
   change: Change = :withdrawn(access.script(db, caller, request.script_id).name)
   history.record(

@@ -25,6 +25,7 @@ pub data ShownRequest {
   made_at: Moment,
   needed_by: time.Date?,
   status: Status,
+  status_since: Moment,
 }
 
 pub ShownRequest is fields.Fields
@@ -41,6 +42,7 @@ fn shown(db: State, id: Str, request: Request) -> ShownRequest {
     made_at: request.made_at,
     needed_by: request.needed_by,
     status: request.status,
+    status_since: request.status_since,
   }
 }
 
@@ -70,19 +72,30 @@ export query decided(user: User, db: State, query: Query) -> ServerPage<ShownReq
     it => words.all(word => text_search.contains("{it.script} {it.page} {it.requester}", word))
   )
 
-  // They're oldest first already, which is also how ties are left.
-  order = query.order("-made_at")
+  order = query.order("-status_since")
   match order.field {
     "script" => text_order.sort_by(edit found, it => it.script)
     "page" => text_order.sort_by(edit found, it => it.page)
     "requester" => text_order.sort_by(edit found, it => it.requester)
     "team" => found.sort_by(it => Int(it.team))
     "status" => found.sort_by(it => Int(it.status))
-    else => {}
+    else => found.sort_by(it => it.status_since)
   }
 
   if order.is_descending { found.reverse() }
   query.page_of(found)
+}
+
+const max_news = 5
+
+// Gives the requests of the caller's team that were most recently decided or withdrawn.
+export query news(user: User, db: State) -> List<ShownRequest> {
+  viewer = access.viewer(user)
+  var own = access.decided_requests(db, viewer).filter(((_, it)) => it.team == viewer.team)
+  own.sort_by(((_, it)) => it.status_since)
+  own.reverse()
+  own.truncate(max_news)
+  own.map(((id, it)) => shown(db, id, it))
 }
 
 pub data ShownEntry { at: Moment, author: Text, team: Team, status: Status?, words: Text? }

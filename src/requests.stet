@@ -49,6 +49,7 @@ export mutation make(
       requester_id: caller.id,
       made_at: tx.now,
       needed_by,
+      status_since: tx.now,
     })
 
     add_to_thread(edit db, edit tx, caller, id, :waiting, reason)
@@ -103,7 +104,7 @@ export mutation cancel(edit db: State, edit tx: Tx, id: Text) {
   caller = access.actor(tx)
   request = access.request_to_cancel(db, caller, id)
   check_is_waiting(request)
-  db.requests.put(id, Request { ..request, status: :canceled })
+  db.requests.put(id, request.moved_to(:canceled, tx.now))
   add_to_thread(edit db, edit tx, caller, id, :canceled, none)
 }
 

@@ -20,6 +20,11 @@ pub data Request {
   made_at: Moment,
   needed_by: time.Date? = none,
   status: Status = :waiting,
+  status_since: Moment,
+}
+
+pub fn Request.moved_to(self, status: Status, now: Moment) -> Request {
+  Request { ..self, status, status_since: now }
 }
 
 // `open` has those that are waiting or approved, by page and script.

@@ -36,7 +36,7 @@ pub fn requests_follow_steps(before: State, after: State, tx: Tx) -> Bool {
     old_request =
       was else return request.status is :waiting and is_own and request.requester_id == tx.user_id
 
-    request == Request { ..old_request, status: request.status }
+    request == Request { ..old_request, status: request.status, status_since: tx.now }
       and may_move(old_request.status, request.status, is_engineer(tx), is_own)
   })
 }

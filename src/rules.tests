@@ -27,6 +27,7 @@ const for_poll = Request {
   team: :editorial,
   requester_id: "ann",
   made_at: Moment.epoch(),
+  status_since: Moment.epoch(),
 }
 
 fn entry(author_id: Str, team: Team) -> Entry {

@@ -7,12 +7,13 @@ import ../../src/inbox
 import ../../src/pages
 import ./layout { Shell }
 import ./page_form { PageDialog }
-import ./queue { CouldMakeRoom, Queue }
+import ./queue { CouldMakeRoom, Outcomes, Queue }
 import ./weight_bar { Legend, WeightBar }
 
 view OverviewScreen() at "/" in Shell {
   live website = await Server.pages.website()
   live waiting = await Server.inbox.waiting()
+  live news = await Server.inbox.news()
   live me = await Server.account.me()
   var is_adding = false
 
@@ -51,6 +52,10 @@ view OverviewScreen() at "/" in Shell {
             waiting={@waiting.filter(it => @me.role.team == it.request.team)}
             empty="None of them is waiting."
           />
+        }
+        if not @news.is_empty() {
+          <h2>"Lately, for your team"</h2>
+          <Outcomes decided={@news}/>
         }
         <a href="/requests">"All requests"</a>
       </aside>

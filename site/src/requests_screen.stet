@@ -42,7 +42,7 @@ view RequestsScreen(
     data_table.column("page", "Page"),
     data_table.column("team", "Team", options: @teams),
     data_table.column("requester", "Asked by"),
-    data_table.column("made_at", "Asked on"),
+    data_table.column("status_since", "Decided on"),
     data_table.column("status", "Outcome", options: @outcomes),
   ]
   live table = data_table.table(
@@ -50,7 +50,7 @@ view RequestsScreen(
     request => request.id,
     @columns,
     @query,
-    default_sort: "-made_at",
+    default_sort: "-status_since",
     server_total: @found.total,
     is_loading: @found.query != @query,
     on.query: (@search, @filter, @sort, @page, @page_size) = value.parts(),
@@ -87,7 +87,9 @@ view RequestsScreen(
         match field {
           "script" => <a class="row-link" href="/requests/{request.id}"><b>{request.script}</b></a>
           "team" => <TeamTag team={request.team}/>
-          "made_at" => if locale.local_date(request.made_at) is some(day) { "{locale.date(day)}" }
+          "status_since" => if locale.local_date(request.status_since) is some(day) {
+            "{locale.date(day)}"
+          }
           "status" => <StatusBadge status={request.status}/>
           else => "{@table.cell_text(request, field)}"
         }

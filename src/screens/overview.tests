@@ -1,8 +1,9 @@
 import test_tabs { css }
-import server/scenarios { becomes_true }
+import server/scenarios { becomes_true, wait }
 import ../account { signed_in }
+import ../decisions
 import ../main { play }
-import ../newsroom { newsroom }
+import ../newsroom { newsroom, withdrawal }
 import ../people { invited }
 import ./reading { bar }
 
@@ -61,5 +62,20 @@ test "a sponsor is told when withdrawing one of their scripts would let a reques
 
     // Comments would free 65 kB, but Video needs 40 of those back and is 37.5 over.
     expect desk.bo.open_tab("/").count(css(".could-make-room")) == 0
+  })
+}
+
+test "a team sees what has lately become of its requests, the latest first" {
+  play(() => {
+    desk = newsroom()
+    (poll, video) = (desk.place(desk.cy, "Poll", "Article"), desk.ask(desk.cy, "Video", "Article"))
+    _ = desk.place(desk.ada, "Ads", "Article")
+    wait(1m)
+    desk.eve.send(Server.decisions.decline(video, "Too heavy."))
+    wait(1m)
+    desk.eve.send(withdrawal(poll, 50.0, "It's broken."))
+    expect desk.cy.open_tab("/").texts(css(".outcomes a, .outcomes .badge"))
+      == ["Poll on Article", "Withdrawn", "Video on Article", "Declined"]
+    expect desk.cy.open_tab("/requests").texts(css(".row-link")) == ["Poll", "Video", "Ads"]
   })
 }
