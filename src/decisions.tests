@@ -1,10 +1,12 @@
 import calls { Seen }
 import server/scenarios
 import ../share/forms { PageDetails, ScriptDetails }
+import ./account { signed_in }
 import ./main { play }
 import ./newsroom { approval, newsroom, withdrawal }
 import ./scripts
 import ./pages
+import ./people { id_of }
 
 with scenarios
 
@@ -104,5 +106,17 @@ test "a script that's on a page can't be deleted, and nor can the page" {
       and e.message == "Ads can't be deleted while it's on Article."
     expect desk.eve.send(Server.pages.delete(article.id, Seen.of(PageDetails(article)))) fails e
       and e.message == "Article can't be deleted while it has scripts on it."
+  })
+}
+
+test "a script stays with its team, and a right goes with its role, when people move" {
+  play(() => {
+    (desk, lead) = (newsroom(), signed_in("admin"))
+    (ads, poll) = (desk.place(desk.ada, "Ads", "Article"), desk.ask(desk.cy, "Poll", "Article"))
+    lead.send(Server.people.set_role(id_of(lead, "ada"), :editorial))
+    lead.send(Server.people.set_role(id_of(lead, "eve"), :advertising))
+    expect desk.ada.send(withdrawal(ads, 72.5)) fails e and e.kind is :forbidden
+    expect desk.eve.send(approval(poll, 50.0)) fails e and e.kind is :forbidden
+    desk.eve.send(withdrawal(ads, 72.5))
   })
 }

@@ -1,7 +1,7 @@
 import test_tabs { open_tab }
-import server/scenarios { TestClient, anonymous, checkpoint }
+import server/scenarios { TestClient, anonymous, becomes_true, checkpoint }
 import ../share/roles { Role }
-import ./account { joined, mailed_code, signed_in }
+import ./account { join_by_form, joined, mailed_code, signed_in }
 import ./main { play }
 import ./people
 import ./reset
@@ -15,7 +15,7 @@ pub fn invited(name: Str, role: Role = :editorial) -> (TestClient, Text) {
   (signed_in(name), id_of(admin, name))
 }
 
-fn id_of(staff: TestClient, name: Str) -> Text {
+pub fn id_of(staff: TestClient, name: Str) -> Text {
   everyone = staff.send(Server.people.list())
   copy (everyone.first_where(it => it.email == "{name}@example.com") else panic("not listed")).id
 }
@@ -74,5 +74,18 @@ test "someone who joins sees nothing until an engineer puts them on a team" with
 
     eve.send(Server.people.set_role(ann_id, :audience))
     expect ann.send(Server.pages.website()).pages.is_empty()
+  })
+}
+
+test "a newcomer's page opens up once they're put on a team" with scenarios, test_tabs {
+  play(() => {
+    tab = open_tab("/")
+    join_by_form(tab, "ann")
+    expect tab.is_visible("You're nearly in")
+    office = signed_in("admin").open_tab("/people")
+    office.click("Change ann@example.com")
+    office.click("Editorial")
+    expect becomes_true(30s, () => tab.is_visible("The engineers haven't set up any pages yet."))
+    expect not tab.is_visible("People")
   })
 }
