@@ -1,3 +1,4 @@
+import calls { Edit, Seen }
 import server/access_test { Customer }
 import server/request_search
 import server/scenarios { TestClient, anonymous }
@@ -80,6 +81,33 @@ fn set_up_pages(lead: TestClient, desk: TestClient, name: Str) {
   _ = desk.send(Server.pages.one(pages[0]))
 }
 
+// Adds, edits and deletes one of each thing, which gives the search those calls to vary.
+fn set_up_edits(lead: TestClient, name: Str) {
+  shared = HelperDetails { name: "{name} spare", size: 1.0 }
+  helper_id = lead.send(Server.helpers.add(shared))
+  grown = lead.send(Server.helpers.update(helper_id, Edit.of(shared, HelperDetails {
+    ..shared,
+    size: 2.0,
+  })))
+
+  lead.send(Server.helpers.delete(helper_id, Seen.of(grown)))
+
+  script = ScriptDetails { name: "{name} spare", size: 1.0 }
+  script_id = lead.send(Server.scripts.add(script))
+  heavier = lead.send(Server.scripts.update(script_id, Edit.of(script, ScriptDetails {
+    ..script,
+    size: 2.0,
+  })))
+
+  lead.send(Server.scripts.delete(script_id, Seen.of(heavier)))
+
+  page = PageDetails { name: "{name} spare", limit: 2.0 }
+  page_id = lead.send(Server.pages.add(page))
+  tighter =
+    lead.send(Server.pages.update(page_id, Edit.of(page, PageDetails { ..page, limit: 1.0 })))
+  lead.send(Server.pages.delete(page_id, Seen.of(tighter)))
+}
+
 // This is called for each of two users, on one server.
 fn set_up_users(name: Str) -> Customer {
   (lead, (desk, _)) = (signed_in("admin"), invited(name))
@@ -88,6 +116,7 @@ fn set_up_users(name: Str) -> Customer {
   (leaver, leaver_id) = invited("left-{name}", :engineer)
   lead.send(Server.people.set_disabled(leaver_id, true))
   set_up_pages(lead, desk, name)
+  set_up_edits(lead, name)
   Customer {
     people: [copy desk],
     staff: [lead],

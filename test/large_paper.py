@@ -1,0 +1,104 @@
+#!/usr/bin/env python3
+"""Runs the built server at the size of a large newspaper, and has many approvals race for room.
+
+It fails if a page ends up over its limit by this script's own sums, or if a request that was
+refused would have fitted after all.
+"""
+import json, os, random, subprocess, time, urllib.error, urllib.request, uuid
+from concurrent.futures import ThreadPoolExecutor
+from decimal import Decimal
+
+HELPERS, SCRIPTS, PAGES, REQUESTS_PER_PAGE, LIMIT = 50, 200, 12, 50, 2000
+URL = os.environ["URL"]
+LOGIN = {"email": "lead@example.com", "password": "a-long-password"}
+browser = urllib.request.build_opener(
+    urllib.request.ProxyHandler({}), urllib.request.HTTPCookieProcessor()
+)
+
+
+class Refused(Exception):
+    pass
+
+
+def call(path, **arguments):
+    headers = {"Content-Type": "application/json", "Origin": URL, "Idempotency-Key": str(uuid.uuid4())}
+    request = urllib.request.Request(f"{URL}/_calls/{path}", json.dumps(arguments).encode(), headers)
+    try:
+        return json.loads(browser.open(request, timeout=30).read() or "null", parse_float=Decimal)
+    except urllib.error.HTTPError as error:
+        raise Refused(f"{path}: {error.code} {error.read().decode()}") from None
+
+
+def wait_for_server():
+    for _ in range(200):
+        try:
+            return browser.open(f"{URL}/healthz", timeout=5).close()
+        except OSError:
+            time.sleep(0.1)
+    raise SystemExit("the server didn't start")
+
+
+def set_up():
+    """Returns the size of each file, the helpers of each script and the pages, all by id."""
+    rng, sizes, needs = random.Random(1), {}, {}
+    for n in range(HELPERS):
+        size = rng.randint(5, 60)
+        sizes[call("helpers/add", details={"name": f"Helper {n}", "size": size})] = size
+    helpers = list(sizes)
+    for n in range(SCRIPTS):
+        size, needed = rng.randint(5, 60), rng.sample(helpers, 3)
+        script = call("scripts/add", details={"name": f"Script {n}", "size": size, "helper_ids": needed})
+        sizes[script], needs[script] = size, needed
+    pages = [call("pages/add", details={"name": f"Page {n}", "limit": LIMIT}) for n in range(PAGES)]
+    for script in rng.sample(list(needs), REQUESTS_PER_PAGE):
+        call("requests/make", script_id=script, page_ids=pages, reason="We need it.")
+    return sizes, needs
+
+
+def main():
+    wait_for_server()
+    call("account/sign_in", **LOGIN)
+    sizes, needs = set_up()
+
+    def weight(scripts):
+        return sum(sizes[file] for file in set(scripts).union(*(needs[it] for it in scripts)))
+
+    def loaded(page):
+        return [it["script_id"] for it in page["placements"]]
+
+    def approve(request):
+        """Looks again whenever the cost has changed, as an engineer would."""
+        while True:
+            on_page = loaded(call("pages/one", id=request["page_id"])["page"])
+            adds = weight(on_page + [request["script_id"]]) - weight(on_page)
+            try:
+                return call("decisions/approve", seen={"request_id": request["id"], "amount": adds})
+            except Refused as refusal:
+                if "over its limit" in str(refusal):
+                    return
+                if "changed_elsewhere" not in str(refusal):
+                    raise
+
+    requests = [it["request"] for it in call("inbox/waiting")]
+    assert len(requests) == PAGES * REQUESTS_PER_PAGE
+    with ThreadPoolExecutor(8) as engineers:
+        list(engineers.map(approve, sorted(requests, key=lambda it: it["page_id"])))
+
+    began = time.time()
+    waiting = call("inbox/waiting")
+    print(f"{len(waiting)} requests are still waiting, and were priced in {time.time() - began:.2f} s")
+    pages = {page["id"]: loaded(page) for page in call("pages/website")["pages"]}
+    assert waiting and all(weight(scripts) <= LIMIT for scripts in pages.values())
+    for it in waiting:
+        room_after = LIMIT - weight(pages[it["request"]["page_id"]] + [it["request"]["script_id"]])
+        assert room_after < 0 and Decimal(it["quote"]["room_after"]) == room_after
+
+
+settings = {"ADMIN_EMAIL": LOGIN["email"], "ADMIN_PASSWORD": LOGIN["password"], "DATA": "data"}
+with open("server.log", "w") as log:
+    server = subprocess.Popen([os.environ["PROGRAM"]], env=os.environ | settings, stderr=log)
+    try:
+        main()
+    finally:
+        server.terminate()
+        server.wait()
