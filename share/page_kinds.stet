@@ -20,7 +20,13 @@ pub data PageKind {
 pub PageKind is Json
 
 // The ids of its scripts.
-pub fn PageKind.loaded(self) -> List<Text> { @placements.map(placement => placement.script_id) }
+pub fn PageKind.loaded(self) -> List<Text> {
+  claim every id: Text {
+    result.has(id) == any placement in @placements { placement.script_id == id }
+  }
+
+  @placements.map(placement => placement.script_id)
+}
 
 pub fn PageKind.placement(self, script_id: Str) -> Placement? {
   @placements.first_where(placement => placement.script_id == script_id)

@@ -26,6 +26,10 @@ claim every role: Role { with_rank(role.rank) == role }
 
 pub fn Role.is_engineer(self) -> Bool { self is :engineer | :lead }
 
+// The rules and the mutations both ask that, so this says who it means.
+claim every role: Role { role.is_engineer() == (role.team == Team.engineering) }
+claim every role: Role { role.is_engineer() == (role.rank >= Role.engineer.rank) }
+
 // An engineer can put people on the desks, and only a lead can make another engineer.
 pub fn Role.may_give(self, role: Role) -> Bool {
   self is :lead or (self is :engineer and not role.is_engineer())

@@ -32,10 +32,24 @@ pub type State {
 pub State is store.Tables
 
 pub fn State.catalog(self) -> Catalog {
+  // A file that was left out would weigh nothing.
+  claim every id: Text {
+    if @scripts.row(id) is some(script) { result.scripts.has(script) }
+  }
+
+  claim every id: Text {
+    if @helpers.row(id) is some(shared) { result.helpers.has(shared) }
+  }
+
   Catalog { scripts: @scripts.all().values(), helpers: @helpers.all().values() }
 }
 
 pub fn State.pages_fit(self) -> Bool {
+  // The rule and the mutations both call this, so only this claim would notice a mistake in it.
+  claim result == every id: Text {
+    if @pages.row(id) is some(page) { @catalog().weight(page.loaded()) <= page.limit }
+  }
+
   catalog = @catalog()
   @pages.all().values().all(page => page.fits(catalog))
 }
