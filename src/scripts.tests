@@ -1,7 +1,8 @@
 import server/scenarios
-import ../share/forms { HelperDetails }
+import ../share/forms { HelperDetails, PageDetails }
 import ./main { play }
 import ./newsroom { newsroom }
+import ./pages
 import ./helpers
 
 with scenarios
@@ -13,6 +14,8 @@ test "a name that differs only by capitals or spaces is taken" {
       and e.message == "There's already a script with that name."
     expect desk.eve.send(Server.helpers.add(HelperDetails { name: "react", size: 1.0 })) fails e
       and e.message == "There's already a helper with that name."
+    expect desk.eve.send(Server.pages.add(PageDetails { name: "article ", limit: 1.0 })) fails e
+      and e.message == "There's already a kind of page with that name."
   })
 }
 

@@ -82,3 +82,17 @@ test "a date that has passed is explained, and a lost reply doesn't make a secon
       and desk.eve.send(Server.inbox.waiting()).size == 1
   })
 }
+
+test "trying another script redraws each bar, and a page can be unticked" {
+  play(() => {
+    desk = newsroom()
+    _ = desk.place(desk.bo, "Comments", "Article")
+    tab = desk.cy.open_tab("/new-request")
+    pick(tab, "counter")
+    for page in ["Article", "Front page", "Front page"] { tab.click(page) }
+    pick(tab, "poll")
+    expect tab.is_checked("Article") and not tab.is_checked("Front page")
+    expect tab.attribute(css(".ticked .weight-bar"), "aria-label")
+      == "65 kB of 150 kB used, and 10 kB requested"
+  })
+}

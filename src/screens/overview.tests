@@ -5,6 +5,7 @@ import ../decisions
 import ../main { play }
 import ../newsroom { newsroom, withdrawal }
 import ../people { invited }
+import ../requests
 import ./reading { bar }
 
 with scenarios, test_tabs
@@ -77,5 +78,31 @@ test "a team sees what has lately become of its requests, the latest first" {
     expect desk.cy.open_tab("/").texts(css(".outcomes a, .outcomes .badge"))
       == ["Poll on Article", "Withdrawn", "Video on Article", "Declined"]
     expect desk.cy.open_tab("/requests").texts(css(".row-link")) == ["Poll", "Video", "Ads"]
+  })
+}
+
+test "a page stands out once it has a tenth of its room left, or less" {
+  play(() => {
+    desk = newsroom()
+    for page in ["Article", "Front page"] { _ = desk.place(desk.ada, "Ads", page) }
+    _ = desk.eve.send(desk.setting_limit("Article", 80.6))
+    _ = desk.eve.send(desk.setting_limit("Front page", 80.5))
+    expect desk.cy.open_tab("/").texts(css(".room.warning")) == ["8 kB left"]
+  })
+}
+
+test "a team isn't asked to make room for itself, and sees only its five latest outcomes" {
+  play(() => {
+    desk = newsroom()
+    for _ in 0..5 {
+      desk.ada.send(Server.requests.cancel(desk.ask(desk.ada, "Counter", "Article")))
+    }
+
+    _ = desk.place(desk.ada, "Ads", "Front page")
+    _ = desk.ask(desk.ada, "Poll", "Front page")
+    tab = desk.ada.open_tab("/")
+    expect tab.count(css(".could-make-room")) == 0
+    expect tab.texts(css(".outcomes .badge"))
+      == ["On the page", "Canceled", "Canceled", "Canceled", "Canceled"]
   })
 }

@@ -1,10 +1,13 @@
+import calls { Edit }
 import test_tabs { css }
 import time
 import server/scenarios { becomes_true, wait }
+import ../../share/forms { ScriptDetails }
 import ../account { signed_in }
 import ../main { play }
 import ../newsroom { newsroom, withdrawal }
 import ../requests
+import ../scripts
 import ./reading { bar, bill, width }
 
 with scenarios, test_tabs
@@ -124,5 +127,24 @@ test "a request says when its date has gone by, and can still be approved" {
     expect tab.texts(css(".needed-by"))[0].starts_with("Was needed by Mar")
     tab.click("Approve")
     expect desk.weight("Article") == 50.0
+  })
+}
+
+test "a request that fills a page exactly can be approved, under the names of today" {
+  play(() => {
+    desk = newsroom()
+    for script in ["Counter", "Comments"] { _ = desk.place(desk.bo, script, "Article") }
+    _ = desk.eve.send(desk.setting_limit("Article", 77.5))
+    (id, poll) = (desk.ask(desk.cy, "Poll", "Article"), desk.script("Poll"))
+    renaming = Edit.of(ScriptDetails(poll), ScriptDetails { ..ScriptDetails(poll), name: "Survey" })
+    _ = desk.eve.send(Server.scripts.update(poll.id, renaming))
+
+    tab = desk.eve.open_tab("/requests/{id}")
+    expect tab.texts(css("h1")) == ["Survey on Article"]
+      and tab.texts(css(".verdict")) == ["Fits exactly"]
+    expect bill(tab)[1] == "React Its 40 kB is already loaded, for Comments | 0 kB"
+    tab.click("Approve")
+    expect tab.is_visible("Article now has 0 kB left")
+    expect tab.texts(css(".thread small")) == ["Editorial · now", "Engineering · now"]
   })
 }
