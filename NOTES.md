@@ -33,12 +33,12 @@ The brief is silent on these. Each has today's answer.
 8. Only a request's team cancels it. Only its sponsor or an engineer takes a script off a page.
 9. A request is decided once, and what it asks for never changes.
 10. A page loads exactly the scripts whose requests are approved and not withdrawn, and each has one sponsor there.
-11. Nothing that's in use is deleted.
+11. Nothing that's in use is deleted: a helper that a script needs, or a script or page with a waiting or approved request.
 12. Comments and a page's history are never rewritten.
 13. Someone with no team sees nothing of the newspaper's.
 
 ## Other rules that a user would notice
-- Sizes and limits are in kB, to one decimal place.
+- Sizes and limits are in kB, to one decimal place, and up to 100,000. A limit may be 0, for a page that takes no scripts.
 - Asking for several pages at once makes a request for each, and each is decided by itself.
 - A request that doesn't fit can still be made. It waits until there's room, and a waiting request reserves none.
 - Two scripts, two helpers or two kinds of page can't have the same name, whatever its capitals.
@@ -47,3 +47,5 @@ The brief is silent on these. Each has today's answer.
 - Old requests stay when their script or page is deleted, under the names that they were made with.
 - An approval or a withdrawal is stopped once if the amount that it adds or frees has changed since it was shown.
 - Declining takes a reason. A team that's declined, or has withdrawn a script, can ask again.
+- The first screen tells a team when withdrawing one of its scripts would let another team's request fit, and shows its five latest outcomes. No mail is sent about requests.
+- A page's room is highlighted once a tenth of its limit is left, or less.

@@ -23,7 +23,7 @@ pub type State {
   pub scripts: store.Table<Text, Script> = store.Table(),
   pub pages: store.Table<Text, PageKind> = store.Table(),
 
-  // by id
+  // Requests are kept for good, by id.
   pub requests: store.Table<Text, Request, store.InMemory, RequestIndexes> = store.Table(),
   pub threads: store.Table<(Text, Text), Entry> = store.Table(),  // by request, and then in order
   pub history: History = store.Table(),
@@ -74,6 +74,10 @@ pub State is saved_state.Stored {
   // These run after every change, whichever mutation, job or sign-up made it, and if one is broken,
   // nothing is saved. `proved require` also has `stet prove` show that no mutation can break it.
   fn rules(before: State, after: State, edit tx: saved_state.Tx) {
+    // A new table won't compile until it's listed here, which is a reminder to give it a rule.
+    State { names: _, helpers: _, scripts: _, pages: _, requests: _, threads: _, history: _ } =
+      after
+
     tx.guard_rule("only engineers set someone else's name", rules.names_are_own(before, after, tx))
 
     kept_setup = tx.keeps_rule(

@@ -42,7 +42,9 @@ view NewRequestScreen(edit script: Text = "", page: Text = "") at "/new-request"
   >
     <div class="stack">
       <ScriptPicker catalog={@website.catalog} chosen={@chosen} on.pick={@script = value}/>
-      if @chosen is some(picked) {
+      if @website.pages.is_empty() {
+        <p class="empty">"The engineers haven't set up any pages yet."</p>
+      } else if @chosen is some(picked) {
         for kind in @website.pages {
           <PageChoice
             page={kind}

@@ -82,6 +82,11 @@ view GettingStarted(is_engineer: Bool) {
     <div class="card stack getting-started">
       <h2>"Set up the desk"</h2>
       <ol>
+        <li>
+          "Put your name on "
+          <a href="/account">"your account"</a>
+          ", since it's shown with what you approve."
+        </li>
         <li>"Add each kind of page, such as the front page or an article, with its limit."</li>
         <li>
           "List the helpers and scripts that they can load, in the "

@@ -15,6 +15,9 @@ test "an engineer adds the first page, and everyone sees it with its limit" {
     reader = invited("cy").0.open_tab("/")
     expect reader.is_visible("The engineers haven't set up any pages yet.")
     expect not reader.is_visible("Add a kind of page")
+    reader.visit("/new-request")
+    expect reader.is_visible("The engineers haven't set up any pages yet.")
+    reader.visit("/")
 
     tab = signed_in("admin").open_tab("/")
     tab.click("Add a kind of page")
