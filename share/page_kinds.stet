@@ -41,6 +41,10 @@ pub fn PageKind.fits(self, catalog: Catalog) -> Bool { @weight(catalog) <= @limi
 // The page as it would be if these scripts were withdrawn.
 pub fn PageKind.without(self, script_ids: [Text]) -> PageKind {
   claim result.limit == @limit
+  claim if @placements.all_distinct(it => it.script_id) {
+    result.placements.all_distinct(it => it.script_id)
+  }
+
   claim every id: Text {
     result.loaded().has(id) == (@loaded().has(id) and not script_ids.has(id))
   }

@@ -67,6 +67,11 @@ pub fn request(db: State, _: Member, id: Str) -> Request {
 
 // Gives them with their ids, oldest first.
 pub fn waiting_requests(db: State, _: Member) -> List<(Text, Request)> {
+  // A deletion looks here for what's in use, so none may be left out.
+  claim every id: Text {
+    if db.requests.row(id) is some(saved) and saved.status is :waiting { result.has((id, saved)) }
+  }
+
   open = db.requests.all_by(it => it.open).to_list()
   open.filter(((_, it)) => it.status is :waiting).sorted_by(((id, _)) => id)
 }

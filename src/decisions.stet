@@ -49,6 +49,9 @@ export mutation approve(edit db: State, edit tx: Tx, seen: Seen<Terms>) {
 fn with_script(page: PageKind, catalog: Catalog, placement: Placement) -> PageKind {
   claim succeeds == (catalog.weight(page.loaded() + [placement.script_id]) <= page.limit)
   claim if succeeds { result.fits(catalog) }
+  claim if succeeds {
+    result == PageKind { ..page, placements: page.placements + [placement] }
+  }
 
   quote = page.quote(catalog, placement.script_id)
   if not quote.fits() {

@@ -24,7 +24,9 @@ export mutation add(edit db: State, edit tx: Tx, details: PageDetails) -> Text {
   _ = access.engineer(tx, "add a kind of page")
   id = tx.new_id()
   PageDetails { name, description, limit } = details
-  save(edit db, PageKind { id, name, description, limit })
+  page = PageKind { id, name, description, limit }
+  check_can_save(db, page)
+  db.pages.insert(id, page)
   id
 }
 
@@ -36,7 +38,9 @@ export mutation update(
 ) -> PageDetails {
   page = access.page(db, access.engineer(tx, "change a page or its limit"), id)
   PageDetails { name, description, limit } = change.over(PageDetails(page))
-  save(edit db, PageKind { ..page, name, description, limit })
+  edited = PageKind { ..page, name, description, limit }
+  check_can_save(db, edited)
+  db.pages.put(id, edited)
   if limit != page.limit {
     history.record(edit db.history, edit tx, id, :limit_set, page.limit, limit)
   }
@@ -44,7 +48,7 @@ export mutation update(
   PageDetails { name, description, limit }
 }
 
-fn save(edit db: State, page: PageKind) {
+fn check_can_save(db: State, page: PageKind) {
   others = db.pages.all().values().filter(other => other.id != page.id)
   naming.check_is_free(page.name, others.map(other => Text(other.name)), "kind of page")
   catalog = db.catalog()
@@ -52,8 +56,6 @@ fn save(edit db: State, page: PageKind) {
     weight = kb(page.weight(catalog))
     fail calls.invalid("It already weighs {weight}. Withdraw a script first.", field: "limit")
   }
-
-  db.pages.put(page.id, page)
 }
 
 export mutation delete(edit db: State, edit tx: Tx, id: Text, seen: Seen<PageDetails>) {

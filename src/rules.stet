@@ -6,6 +6,7 @@ import ../share/page_kinds { Placement }
 import ../share/roles
 import ../share/statuses { Status }
 import ../share/teams { Team }
+import ./consistency
 import ./rows { Request }
 import ./state { State }
 
@@ -73,32 +74,76 @@ pub fn history_is_kept(before: State, after: State) -> Bool {
 }
 
 // ## How rows agree with one another
+// These test each part of `consistency.is_consistent`, for the rows that a server starts on.
 
 // So no file is in the catalog twice, where it would be weighed twice.
-pub fn ids_are_keys(before: State, after: State) -> Bool {
-  after.helpers.all_changes(before.helpers, (id, _, row) => row is none or row?.id == id)
-    and after.scripts.all_changes(before.scripts, (id, _, row) => row is none or row?.id == id)
-    and after.pages.all_changes(before.pages, (id, _, row) => row is none or row?.id == id)
+pub fn ids_are_keys(state: State) -> Bool {
+  claim if result { consistency.ids_are_keys(state) }
+
+  state.helpers.all().to_list().all(((id, it)) => it.id == id)
+    and state.scripts.all().to_list().all(((id, it)) => it.id == id)
+    and state.pages.all().to_list().all(((id, it)) => it.id == id)
 }
 
 // A helper that was missing would weigh nothing.
 pub fn helpers_exist(state: State) -> Bool {
+  claim result == consistency.helpers_exist(state)
+
   state.scripts.all().values().all(script => script.helper_ids.all(id => state.helpers.has(id)))
 }
 
 pub fn open_requests_refer(state: State) -> Bool {
+  claim result == consistency.open_requests_refer(state)
+
   open = state.requests.all_by(it => it.open).values()
   open.all(request => state.scripts.has(request.script_id) and state.pages.has(request.page_id))
 }
 
-// With `requests_follow_steps`, this also limits who can take a script off a page.
-pub fn pages_match_requests(state: State) -> Bool {
-  approved =
-    state.requests.all_by(it => it.open).to_list().filter(((_, it)) => it.status is :approved)
-  each_is_placed = approved.all(((id, request)) => {
+pub fn open_requests_differ(state: State) -> Bool {
+  claim if result { consistency.open_requests_differ(state) }
+
+  open = state.requests.all_by(it => it.open).values()
+  open.all(
+    request => state.requests.count_by(it => it.open, (request.page_id, request.script_id)) == 1
+  )
+}
+
+pub fn approved_are_placed(state: State) -> Bool {
+  claim result == consistency.approved_are_placed(state)
+
+  state.requests.all_by(it => it.open).to_list().all(((id, request)) => {
+    if request.status is not :approved { return true }
     placement = Placement { script_id: request.script_id, sponsor: request.team, request_id: id }
     state.pages.get(request.page_id) is some(page) and page.placements.has(placement)
   })
+}
 
-  each_is_placed and state.pages.all().values().sum(page => page.placements.size) == approved.size
+pub fn placements_are_approved(state: State) -> Bool {
+  claim if result { consistency.placements_are_approved(state) }
+
+  state.pages.all().to_list().all(((page_id, page)) => page.placements.all(placement => {
+    state.requests.get(placement.request_id) is some(request)
+      and request.status is :approved
+      and request.page_id == page_id
+      and request.script_id == placement.script_id
+      and request.team == placement.sponsor
+  }))
+}
+
+pub fn placements_differ(state: State) -> Bool {
+  claim result == consistency.placements_differ(state)
+
+  state.pages.all().values().all(page => has_no_repeats(page.placements))
+}
+
+fn has_no_repeats(placements: [Placement]) -> Bool {
+  claim result == placements.all_distinct(it => it.script_id)
+
+  for at, placement in placements {
+    invariant placements[..at].all_distinct(it => it.script_id)
+
+    if placements[..at].any(it => it.script_id == placement.script_id) { return false }
+  }
+
+  true
 }

@@ -178,6 +178,24 @@ test "pages load exactly what's approved" {
   expect broken_by(:lead, db => set_status(edit db, "for-player", :withdrawn)).contains("exactly")
 }
 
+test "a script's sponsor is the team that asked for it" {
+  stolen = Placement { ..article.placements[0], sponsor: :editorial }
+  expect broken_by(:lead, db => db.pages.put("article", PageKind {
+    ..article,
+    placements: [stolen],
+  })).contains("exactly what's approved")
+}
+
+test "an approval for one page doesn't put a script on another" {
+  expect broken_by(:lead, db => db.pages.put("front", PageKind { ..article, id: "front" }))
+    .contains("exactly what's approved")
+}
+
+test "no script is on a page twice" {
+  doubled = PageKind { ..article, placements: article.placements + article.placements }
+  expect broken_by(:lead, db => db.pages.put("article", doubled)).contains("on a page twice")
+}
+
 test "a thread is only added to, in one's own name" {
   first: (Text, Text) = ("for-poll", "1")
   second: (Text, Text) = ("for-poll", "2")
@@ -197,6 +215,11 @@ test "a page's history is only added to" {
 test "an open request's script and page exist" {
   expect broken_by(:engineer, db => db.scripts.remove("poll")).contains("script and page exist")
   expect broken_by(:engineer, db => db.pages.remove("article")).contains("script and page exist")
+}
+
+test "a script has one open request for a page" {
+  again = Request { ..for_poll, script_id: each("poll", "player") }
+  expect broken_by(:editorial, db => db.requests.put("again", again)).contains("one open request")
 }
 
 test "each row is saved under its own id" {

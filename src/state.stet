@@ -7,6 +7,7 @@ import ../share/catalog { Catalog, Helper, Script }
 import ../share/page_kinds { PageKind }
 import ../share/roles
 import ../share/roles { Role }
+import ./consistency { is_consistent }
 import ./rows { Entry, History, Request, RequestIndexes }
 import ./rules
 
@@ -105,14 +106,36 @@ pub State is saved_state.Stored {
     proved require kept_threads
 
     tx.guard_rule("a page's history is only added to", rules.history_is_kept(before, after))
+
+    // The `if` leaves out the tests that break a rule on purpose.
+    if not tx.skips_proof {
+      proved require if is_consistent(before) { is_consistent(after) }
+    }
   }
 
   // These are also tested on the rows that a new release starts with.
   fn invariants(before: State, after: State, edit checks: saved_state.Checks) {
-    checks.guard_rule("each row is saved under its own id", rules.ids_are_keys(before, after))
-    checks.guard_rule("a script's helpers exist", rules.helpers_exist(after))
-    checks.guard_rule("an open request's script and page exist", rules.open_requests_refer(after))
-    checks.guard_rule("pages load exactly what's approved", rules.pages_match_requests(after))
+    has_own_ids = rules.ids_are_keys(after)
+    checks.guard_rule("each row is saved under its own id", has_own_ids)
+
+    has_helpers = rules.helpers_exist(after)
+    checks.guard_rule("a script's helpers exist", has_helpers)
+
+    requests_refer = rules.open_requests_refer(after)
+    checks.guard_rule("an open request's script and page exist", requests_refer)
+
+    requests_differ = rules.open_requests_differ(after)
+    checks.guard_rule("a script has one open request for a page", requests_differ)
+
+    pages_match = rules.approved_are_placed(after) and rules.placements_are_approved(after)
+    checks.guard_rule("pages load exactly what's approved", pages_match)
+
+    placements_differ = rules.placements_differ(after)
+    checks.guard_rule("no script is on a page twice", placements_differ)
+
+    // So a server only starts on consistent rows, which the proofs in `rules` take for granted.
+    spec rows_passed = has_own_ids and has_helpers and requests_refer and requests_differ
+    proved require if rows_passed and pages_match and placements_differ { is_consistent(after) }
 
     // A server starts with no pages, and every change from there keeps them within their limits.
     kept_limits =
