@@ -22,10 +22,24 @@ pub fn record(edit history: History, edit tx: Tx, page_id: Str, change: Change, 
 pub fn record_edit(edit db: State, edit tx: Tx, name: Str, old_catalog: Catalog) {
   new_catalog = db.catalog()
   for page in db.pages.all().values() {
+    invariant tx.user_id == (old tx).user_id and tx.role == (old tx).role
+    invariant has_only_added(old db.history, db.history, tx.user_id)
+
     (was, now) = (page.weight(old_catalog), page.weight(new_catalog))
     if was != now {
       record(edit db.history, edit tx, page.id, :edited(name), was, now)
     }
+  }
+}
+
+// For the proof of `State.rules`: the only new events are the author's, and the old ones are
+// intact.
+spec fn has_only_added(before: History, after: History, author_id: Str) -> Bool {
+  every key: (Text, Text) {
+    identical(after.row(key), before.row(key))
+      or (before.row(key) is none
+        and after.row(key) is some(event)
+        and event.author_id == author_id)
   }
 }
 

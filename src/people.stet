@@ -10,6 +10,7 @@ import server/members
 import server/password_reset
 import ../share/roles
 import ../share/roles { Role }
+import ./access
 import ./account
 import ./account { UserName }
 import ./account_mail
@@ -73,6 +74,7 @@ Invitation is backend.Change {
 
 // Removes someone who hasn't accepted, which ends their link and frees their address.
 export mutation withdraw(staff: Staff, edit db: State, edit tx: Tx, id: Text) {
+  _ = access.engineer(tx, "cancel an invitation")
   members.withdraw_invitation(edit tx, id, members.as_staff(staff), database)
   db.names.remove(id)
 }

@@ -60,6 +60,17 @@ pub fn placements_are_by_engineers(before: State, after: State, tx: Tx) -> Bool 
   })
 }
 
+pub fn removals_are_by_sponsors(before: State, after: State, tx: Tx) -> Bool {
+  if is_engineer(tx) { return true }
+
+  after.pages.all_changes(before.pages, (_, was, now) => {
+    old_page = was else return true
+    old_page.placements.all(placement => {
+      team_of(tx) == placement.sponsor or (now is some(page) and page.placements.has(placement))
+    })
+  })
+}
+
 pub fn threads_are_honest(before: State, after: State, tx: Tx) -> Bool {
   after.threads.all_changes(before.threads, (_, was, now) => {
     was is none
@@ -69,8 +80,10 @@ pub fn threads_are_honest(before: State, after: State, tx: Tx) -> Bool {
   })
 }
 
-pub fn history_is_kept(before: State, after: State) -> Bool {
-  after.history.all_old_rows(before.history, _ => false)
+pub fn history_is_honest(before: State, after: State, tx: Tx) -> Bool {
+  after.history.all_changes(before.history, (_, was, now) => {
+    was is none and now is some(event) and event.author_id == tx.user_id and team_of(tx) is not none
+  })
 }
 
 // ## How rows agree with one another

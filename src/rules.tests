@@ -148,6 +148,11 @@ test "only its sponsor or an engineer withdraws a script" {
   expect (rule == "") == (role is :audience | :engineer | :lead)
 }
 
+test "another desk can't take a script off, even if it leaves the request alone" {
+  role: Role = each(:waiting, :advertising, :editorial)
+  expect broken_by(role, db => take_off_player(edit db)).contains("only its sponsor or an engineer")
+}
+
 test "no page is over its limit" {
   over = "over its limit"
   expect broken_by(:lead, db => db.pages.put("article", PageKind { ..article, limit: 70.0 })) == ""
@@ -173,7 +178,7 @@ test "a decision is never taken back" {
 
 test "pages load exactly what's approved" {
   expect broken_by(:lead, db => place_poll(edit db)).contains("exactly what's approved")
-  expect broken_by(:editorial, db => take_off_player(edit db)).contains("exactly what's approved")
+  expect broken_by(:audience, db => take_off_player(edit db)).contains("exactly what's approved")
   expect broken_by(:lead, db => set_status(edit db, "for-poll", :approved)).contains("exactly")
   expect broken_by(:lead, db => set_status(edit db, "for-player", :withdrawn)).contains("exactly")
 }
@@ -206,10 +211,16 @@ test "a thread is only added to, in one's own name" {
   expect broken_by(:editorial, db => db.threads.remove(first)) != ""
 }
 
-test "a page's history is only added to" {
+test "a page's history is only added to, in one's own name" {
   expect broken_by(:lead, db => db.history.put(("article", "2"), raise)) == ""
   expect broken_by(:lead, db => db.history.put(("article", "1"), Event { ..raise, was: 2.0 })) != ""
   expect broken_by(:lead, db => db.history.remove(("article", "1"))) != ""
+  expect broken_by(:lead, db => db.history.put(("article", "2"), Event {
+    ..raise,
+    author_id: "bo",
+  })) != ""
+
+  expect broken_by(:waiting, db => db.history.put(("article", "2"), raise)) != ""
 }
 
 test "an open request's script and page exist" {

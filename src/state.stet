@@ -79,7 +79,11 @@ pub State is saved_state.Stored {
     State { names: _, helpers: _, scripts: _, pages: _, requests: _, threads: _, history: _ } =
       after
 
-    tx.guard_rule("only engineers set someone else's name", rules.names_are_own(before, after, tx))
+    kept_names = tx.keeps_rule(
+      "only engineers set someone else's name",
+      rules.names_are_own(before, after, tx),
+    )
+    proved require kept_names
 
     kept_setup = tx.keeps_rule(
       "only engineers change the catalog, the pages and their limits",
@@ -105,11 +109,19 @@ pub State is saved_state.Stored {
     )
     proved require kept_threads
 
-    tx.guard_rule("a page's history is only added to", rules.history_is_kept(before, after))
+    kept_history = tx.keeps_rule(
+      "a page's history is only added to, in one's own name",
+      rules.history_is_honest(before, after, tx),
+    )
+    proved require kept_history
+
+    spares_others = rules.removals_are_by_sponsors(before, after, tx)
+    tx.guard_rule("only its sponsor or an engineer takes a script off a page", spares_others)
 
     // The `if` leaves out the tests that break a rule on purpose.
     if not tx.skips_proof {
       proved require if is_consistent(before) { is_consistent(after) }
+      proved require if is_consistent(before) { spares_others }
     }
   }
 
