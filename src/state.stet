@@ -42,7 +42,19 @@ pub fn State.catalog(self) -> Catalog {
     if @helpers.row(id) is some(shared) { result.helpers.has(shared) }
   }
 
+  // One that was listed twice would be weighed twice.
+  claim @has_catalog(result)
+  claim if consistency.ids_are_keys(self) {
+    result.scripts.all_distinct(it => it.id) and result.helpers.all_distinct(it => it.id)
+  }
+
   Catalog { scripts: @scripts.all().values(), helpers: @helpers.all().values() }
+}
+
+// The catalog has each saved script and helper once, and nothing else.
+pub spec fn State.has_catalog(self, catalog: Catalog) -> Bool {
+  catalog.scripts == @scripts.entries().map(((_, script)) => script)
+    and catalog.helpers == @helpers.entries().map(((_, shared)) => shared)
 }
 
 pub fn State.pages_fit(self) -> Bool {
