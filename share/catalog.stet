@@ -26,6 +26,13 @@ pub data Catalog { scripts: List<Script>, helpers: List<Helper> }
 pub data Files { scripts: List<Script>, helpers: List<Helper> }
 
 pub fn Files.total(self) -> Kb {
+  claim result == @exact_total()
+
+  @scripts.sum(script => Kb(script.size)) + @helpers.sum(helper => Kb(helper.size))
+}
+
+// What the claims mean by a total. It's kept apart from `total`, which they check.
+pub spec fn Files.exact_total(self) -> Kb {
   @scripts.sum(script => Kb(script.size)) + @helpers.sum(helper => Kb(helper.size))
 }
 
@@ -46,16 +53,16 @@ pub fn Catalog.files(self, loaded: [Text]) -> Files {
 }
 
 pub fn Catalog.weight(self, loaded: [Text]) -> Kb {
-  // Each file in the catalog counts once if it's wanted, and otherwise not at all.
-  claim result
-    == @scripts.sum(script => if loaded.has(script.id) { Kb(script.size) } else { Kb.units(0) })
-      + @helpers.sum(helper => if @is_wanted(loaded, helper) {
-        Kb(helper.size)
-      } else {
-        Kb.units(0)
-      })
+  claim result == @wanted_size(loaded)
 
   @files(loaded).total()
+}
+
+// What the claims mean by a weight. Each file in the catalog counts once if it's wanted, and
+// otherwise not at all.
+pub spec fn Catalog.wanted_size(self, loaded: [Text]) -> Kb {
+  @scripts.sum(script => if loaded.has(script.id) { Kb(script.size) } else { Kb.units(0) })
+    + @helpers.sum(helper => if @is_wanted(loaded, helper) { Kb(helper.size) } else { Kb.units(0) })
 }
 
 // What the claims mean by a helper being needed. It's kept apart from `needs`, which they check.
@@ -67,7 +74,11 @@ pub spec fn Catalog.is_wanted(self, loaded: [Text], helper: Helper) -> Bool {
 // adds and what a withdrawal frees.
 pub fn Catalog.difference(self, fewer: [Text], more: [Text]) -> Files {
   proved require every id in fewer { more.has(id) }
-  claim @weight(fewer) + result.total() == @weight(more)
+  claim @wanted_size(fewer) + result.exact_total() == @wanted_size(more)
+  claim every script in @scripts {
+    result.scripts.has(script) == (more.has(script.id) and not fewer.has(script.id))
+  }
+
   claim every helper in @helpers {
     result.helpers.has(helper) == (@is_wanted(more, helper) and not @is_wanted(fewer, helper))
   }
@@ -75,16 +86,14 @@ pub fn Catalog.difference(self, fewer: [Text], more: [Text]) -> Files {
   scripts = @scripts.filter(it => more.has(it.id) and not fewer.has(it.id))
   helpers = @helpers.filter(it => @needs(more, it) and not @needs(fewer, it))
 
-  prove @files(fewer).scripts.sum(it => Kb(it.size)) + scripts.sum(it => Kb(it.size))
-      == @files(more).scripts.sum(it => Kb(it.size)) by {
-    sum_splits(@scripts, it => Kb(it.size), it => fewer.has(it.id), it => more.has(it.id))
-  }
-
-  prove @files(fewer).helpers.sum(it => Kb(it.size)) + helpers.sum(it => Kb(it.size))
-      == @files(more).helpers.sum(it => Kb(it.size)) by {
-    sum_splits(@helpers, it => Kb(it.size), it => @needs(fewer, it), it => @needs(more, it))
-  }
-
+  proof sum_splits(@scripts, it => Kb(it.size), it => fewer.has(it.id), it => more.has(it.id))
+  proof sum_splits(
+    @helpers,
+    it => Kb(it.size),
+    it => @is_wanted(fewer, it),
+    it => @is_wanted(more, it),
+  )
+  prove helpers == @helpers.filter(it => @is_wanted(more, it) and not @is_wanted(fewer, it))
   Files { scripts, helpers }
 }
 
@@ -99,9 +108,9 @@ proof fn sum_splits<T: Exact + Copy + Owned>(
     if in_part(item) { in_whole(item) }
   }
 
-  claim items.filter(in_part).sum(size)
+  claim items.sum(it => if in_part(it) { size(it) } else { Kb.units(0) })
       + items.filter(it => in_whole(it) and not in_part(it)).sum(size)
-    == items.filter(in_whole).sum(size)
+    == items.sum(it => if in_whole(it) { size(it) } else { Kb.units(0) })
 
   if items.size > 0 { sum_splits(items[..items.size - 1], size, in_part, in_whole) }
 }

@@ -55,7 +55,8 @@ pub fn PageKind.without(self, script_ids: [Text]) -> PageKind {
 // What the page would stop loading if these scripts were withdrawn together. That can be more than
 // the sum of what each frees alone, since they may be the last to need a helper.
 pub fn PageKind.freed_by(self, catalog: Catalog, script_ids: [Text]) -> Files {
-  claim @without(script_ids).weight(catalog) == @weight(catalog) - result.total()
+  claim catalog.wanted_size(@without(script_ids).loaded())
+    == catalog.wanted_size(@loaded()) - result.exact_total()
 
   // A helper is freed exactly when the page loads it, and no remaining script needs it.
   claim every helper in catalog.helpers {
@@ -73,14 +74,24 @@ pub data Quote { added: Files, room_after: Kb }
 pub fn Quote.fits(self) -> Bool { @room_after >= 0.0 }
 
 pub fn PageKind.quote(self, catalog: Catalog, script_id: Text) -> Quote {
-  spec weight_after = catalog.weight(@loaded() + [script_id])
-  claim @weight(catalog) + result.added.total() == weight_after
+  spec weight_after = catalog.wanted_size(@loaded() + [script_id])
+  claim catalog.wanted_size(@loaded()) + result.added.exact_total() == weight_after
   claim result.room_after == Kb(@limit) - weight_after
   claim result.fits() == (weight_after <= @limit)
 
   // Nobody is charged for a helper that the page loads already.
   claim every helper in catalog.helpers {
     if catalog.is_wanted(@loaded(), helper) { not result.added.helpers.has(helper) }
+  }
+
+  // What's listed as added is this script, and the helpers that the page would only then need.
+  claim every script in catalog.scripts {
+    result.added.scripts.has(script) == (script.id == script_id and not @loaded().has(script_id))
+  }
+
+  claim every helper in catalog.helpers {
+    result.added.helpers.has(helper)
+      == (catalog.is_wanted([script_id], helper) and not catalog.is_wanted(@loaded(), helper))
   }
 
   with_script = @loaded() + [script_id]

@@ -5,17 +5,24 @@ import server/backend { Tx }
 import ../share/catalog { Catalog }
 import ../share/changes { Change }
 import ../share/page_kinds { PageKind, Placement }
+import ../share/roles
 import ../share/sizes { Kb, kb }
 import ../share/words { Message }
 import ./access
+import ./consistency { is_consistent }
 import ./history
 import ./requests
 import ./state { State }
+import ./weighing { true_weight }
 
 // What someone saw when they decided: how much the script would add to its page, or free there.
 pub data Terms { request_id: Text, amount: Kb }
 
 export mutation approve(edit db: State, edit tx: Tx, seen: Seen<Terms>) {
+  // Refusing everything would keep each rule too, so this says exactly when it's accepted.
+  claim if is_consistent(old db) { succeeds == may_approve(old db, (old tx).role, seen.value) }
+  claim if succeeds { has_approved(old db, db, seen.value.request_id) }
+
   id = seen.value.request_id
   engineer = access.engineer(tx, "approve a request")
   request = access.request(db, engineer, id)
@@ -23,8 +30,22 @@ export mutation approve(edit db: State, edit tx: Tx, seen: Seen<Terms>) {
 
   (page, catalog) = (access.page(db, engineer, request.page_id), db.catalog())
   placement = Placement { script_id: request.script_id, sponsor: request.team, request_id: id }
-  fuller = with_script(page, catalog, placement)
   adds = page.quote(catalog, request.script_id).added.total()
+  prove if is_consistent(db) {
+    catalog.wanted_size(page.loaded()) == true_weight(db, page.placements)
+      and catalog.wanted_size(page.loaded() + [request.script_id])
+        == true_weight(db, page.placements + [placement])
+  } by {
+    weighing.weight_is_true(db, catalog, page.placements, page.loaded())
+    weighing.weight_is_true(
+      db,
+      catalog,
+      page.placements + [placement],
+      page.loaded() + [request.script_id],
+    )
+  }
+
+  fuller = with_script(page, catalog, placement)
   seen.check_unchanged(
     Terms { request_id: id, amount: adds },
     message: "This would now add {kb(adds)}. Look again before you approve it.",
@@ -44,10 +65,45 @@ export mutation approve(edit db: State, edit tx: Tx, seen: Seen<Terms>) {
   )
 }
 
-// Refusing everything would keep each page within its limit too, so this claims exactly when a
-// script is let on.
+// An engineer approves a waiting request if the page would be within its limit, and would grow by
+// just the amount that they saw.
+spec fn may_approve(db: State, rank: Int, seen: Terms) -> Bool {
+  request = db.requests.row(seen.request_id) else return false
+  page = db.pages.row(request.page_id) else return false
+  placement = Placement {
+    script_id: request.script_id,
+    sponsor: request.team,
+    request_id: seen.request_id,
+  }
+
+  weight = true_weight(db, page.placements + [placement])
+  roles.with_rank(rank).is_engineer()
+    and request.status is :waiting
+    and weight <= page.limit
+    and weight == true_weight(db, page.placements) + seen.amount
+}
+
+// The page has the new script and all of its old ones, and no other page or request has changed.
+spec fn has_approved(before: State, after: State, id: Text) -> Bool {
+  request = before.requests.row(id) else return false
+  old_page = before.pages.row(request.page_id) else return false
+  page = after.pages.row(request.page_id) else return false
+  placement = Placement { script_id: request.script_id, sponsor: request.team, request_id: id }
+  page.placements == old_page.placements + [placement]
+    and after.requests.row(id)?.status == :approved
+    and changes_only(before, after, id, request.page_id)
+}
+
+spec fn changes_only(before: State, after: State, request_id: Text, page_id: Text) -> Bool {
+  after.requests.differs_only_at(before.requests, request_id)
+    and after.pages.differs_only_at(before.pages, page_id)
+    and after.pages.row(page_id)?.limit == before.pages.row(page_id)?.limit
+    and identical(after.scripts, before.scripts)
+    and identical(after.helpers, before.helpers)
+}
+
 fn with_script(page: PageKind, catalog: Catalog, placement: Placement) -> PageKind {
-  claim succeeds == (catalog.weight(page.loaded() + [placement.script_id]) <= page.limit)
+  claim succeeds == (catalog.wanted_size(page.loaded() + [placement.script_id]) <= page.limit)
   claim if succeeds { result.fits(catalog) }
   claim if succeeds {
     result == PageKind { ..page, placements: page.placements + [placement] }

@@ -16,7 +16,6 @@ import ./access
 import ./people
 import ./routes
 import ./state { database }
-import ./weighing  // Nothing calls this, and importing it has it proved.
 
 // Only access.thread can look at the words of a reason or a comment.
 claim never uses private_rows.read_as except [access.thread]

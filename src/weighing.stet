@@ -8,18 +8,21 @@ import ./consistency { is_consistent }
 import ./state { State }
 
 // The size of each script on the page, and of each helper that any of them needs.
-pub spec fn true_weight(db: State, page: PageKind) -> Kb {
-  page.placements.sum(placement => size_of(db, placement.script_id))
-    + db.helpers.entries()
-      .sum(((id, shared)) => if is_needed(db, page, id) { Kb(shared.size) } else { Kb.units(0) })
+pub spec fn true_weight(db: State, placements: [Placement]) -> Kb {
+  placements.sum(placement => size_of(db, placement.script_id))
+    + db.helpers.entries().sum(((id, shared)) => if is_needed(db, placements, id) {
+      Kb(shared.size)
+    } else {
+      Kb.units(0)
+    })
 }
 
 spec fn size_of(db: State, script_id: Text) -> Kb {
   if db.scripts.row(script_id) is some(script) { Kb(script.size) } else { Kb.units(0) }
 }
 
-spec fn is_needed(db: State, page: PageKind, helper_id: Text) -> Bool {
-  any placement in page.placements {
+spec fn is_needed(db: State, placements: [Placement], helper_id: Text) -> Bool {
+  any placement in placements {
     db.scripts.row(placement.script_id) is some(script) and script.helper_ids.has(helper_id)
   }
 }
@@ -38,34 +41,35 @@ pub proof fn saved_page_weighs_all_it_loads(
       and every id in script.helper_ids { db.helpers.row(id) is not none }
   }
 
-  claim page.weight(catalog) == true_weight(db, page)
+  claim page.weight(catalog) == true_weight(db, page.placements)
 
-  weight_is_true(db, catalog, page)
+  weight_is_true(db, catalog, page.placements, page.loaded())
 }
 
 // The same, for a page as it would be after an approval or a withdrawal.
-pub proof fn weight_is_true(db: State, catalog: Catalog, page: PageKind) {
+pub proof fn weight_is_true(db: State, catalog: Catalog, placements: [Placement], loaded: [Text]) {
   require consistency.ids_are_keys(db), db.has_catalog(catalog)
-  require page.placements.all_distinct(it => it.script_id)
-  require every placement in page.placements { db.scripts.row(placement.script_id) is not none }
-  claim page.weight(catalog) == true_weight(db, page)
-
-  spec loaded = page.loaded()
-  prove every script in catalog.scripts { db.scripts.row(script.id) == script }
-  prove every shared in catalog.helpers { db.helpers.row(shared.id) == shared }
-  prove every script in catalog.scripts {
-    loaded.has(script.id) == is_placed(page.placements, script)
+  require placements.all_distinct(it => it.script_id)
+  require every placement in placements { db.scripts.row(placement.script_id) is not none }
+  require every id: Text {
+    loaded.has(id) == any placement in placements { placement.script_id == id }
   }
 
-  each_script_counts_once(db, catalog.scripts, page.placements)
+  claim catalog.wanted_size(loaded) == true_weight(db, placements)
+
+  prove every script in catalog.scripts { db.scripts.row(script.id) == script }
+  prove every shared in catalog.helpers { db.helpers.row(shared.id) == shared }
+  prove every script in catalog.scripts { loaded.has(script.id) == is_placed(placements, script) }
+
+  each_script_counts_once(db, catalog.scripts, placements)
   prove catalog.scripts.sum(script => if loaded.has(script.id) {
     Kb(script.size)
   } else {
     Kb.units(0)
-  }) == placed_size(catalog.scripts, page.placements)
+  }) == placed_size(catalog.scripts, placements)
 
   prove every shared in catalog.helpers {
-    catalog.is_wanted(loaded, shared) == is_needed(db, page, shared.id)
+    catalog.is_wanted(loaded, shared) == is_needed(db, placements, shared.id)
   }
 
   prove every (id, shared) in db.helpers.entries() {
@@ -77,8 +81,11 @@ pub proof fn weight_is_true(db: State, catalog: Catalog, page: PageKind) {
   } else {
     Kb.units(0)
   })
-    == db.helpers.entries()
-      .sum(((id, shared)) => if is_needed(db, page, id) { Kb(shared.size) } else { Kb.units(0) })
+    == db.helpers.entries().sum(((id, shared)) => if is_needed(db, placements, id) {
+      Kb(shared.size)
+    } else {
+      Kb.units(0)
+    })
 }
 
 spec fn is_placed(placements: [Placement], script: Script) -> Bool {
