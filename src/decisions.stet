@@ -65,6 +65,91 @@ export mutation approve(edit db: State, edit tx: Tx, seen: Seen<Terms>) {
   )
 }
 
+// Returns the page with this script on it, or refuses if it would be over its limit.
+fn with_script(page: PageKind, catalog: Catalog, placement: Placement) -> PageKind {
+  claim succeeds == (catalog.wanted_size(page.loaded() + [placement.script_id]) <= page.limit)
+  claim if succeeds { result.fits(catalog) }
+  claim if succeeds {
+    result == PageKind { ..page, placements: page.placements + [placement] }
+  }
+
+  quote = page.quote(catalog, placement.script_id)
+  if not quote.fits() {
+    fail calls.invalid(
+      "It doesn't fit now: {page.name} would be {kb(-quote.room_after)} over its limit."
+    )
+  }
+
+  PageKind { ..page, placements: page.placements + [placement] }
+}
+
+export mutation decline(edit db: State, edit tx: Tx, id: Text, reason: Message) {
+  claim succeeds
+    == (roles.with_rank((old tx).role).is_engineer()
+      and (old db).requests.row(id)?.status == :waiting)
+  claim if succeeds { db.requests.row(id)?.status == :declined }
+
+  engineer = access.engineer(tx, "decline a request")
+  request = access.request(db, engineer, id)
+  requests.check_is_waiting(request)
+  db.requests.put(id, request.moved_to(:declined, tx.now))
+  requests.add_to_thread(edit db, edit tx, engineer, id, :declined, reason)
+}
+
+export mutation withdraw(edit db: State, edit tx: Tx, seen: Seen<Terms>, reason: Message?) {
+  claim if is_consistent(old db) {
+    succeeds == may_withdraw(old db, (old tx).role, seen.value, reason is not none)
+  }
+
+  claim if succeeds and is_consistent(old db) { has_withdrawn(old db, db, seen.value.request_id) }
+
+  id = seen.value.request_id
+  caller = access.actor(tx)
+  request = access.request_to_withdraw(db, caller, id)
+  if request.status is not :approved { fail calls.invalid("That script isn't on the page now.") }
+  if request.team != caller.team and reason is none {
+    fail calls.invalid("Tell {request.team.label} why you're taking it off.", field: "reason")
+  }
+
+  (page, catalog) = (access.page(db, caller, request.page_id), db.catalog())
+  frees = page.freed_by(catalog, [request.script_id]).total()
+  lighter = page.without([request.script_id])
+  prove if is_consistent(db) {
+    lighter.placements == page.placements.filter(it => it.request_id != id)
+  } by {
+    prove every it in page.placements {
+      (it.request_id == id) == (it.script_id == request.script_id)
+    }
+  }
+
+  prove if is_consistent(db) {
+    frees == true_weight(db, page.placements) - true_weight(db, lighter.placements)
+  } by {
+    weighing.weight_is_true(db, catalog, page.placements, page.loaded())
+    weighing.weight_is_true(db, catalog, lighter.placements, lighter.loaded())
+  }
+
+  seen.check_unchanged(
+    Terms { request_id: id, amount: frees },
+    message: "This would now free {kb(frees)}. Look again before you withdraw it.",
+  )
+
+  db.pages.put(request.page_id, lighter)
+  db.requests.put(id, request.moved_to(:withdrawn, tx.now))
+  requests.add_to_thread(edit db, edit tx, caller, id, :withdrawn, reason)
+  change: Change = :withdrawn(access.script(db, caller, request.script_id).name)
+  history.record(
+    edit db.history,
+    edit tx,
+    page.id,
+    change,
+    page.weight(catalog),
+    lighter.weight(catalog),
+  )
+}
+
+// ## What the claims mean
+
 // An engineer approves a waiting request if the page would be within its limit, and would grow by
 // just the amount that they saw.
 spec fn may_approve(db: State, rank: Int, seen: Terms) -> Bool {
@@ -94,66 +179,32 @@ spec fn has_approved(before: State, after: State, id: Text) -> Bool {
     and changes_only(before, after, id, request.page_id)
 }
 
+// Its sponsor withdraws a script, or an engineer who says why, if it frees the amount that they
+// saw.
+spec fn may_withdraw(db: State, rank: Int, seen: Terms, has_reason: Bool) -> Bool {
+  request = db.requests.row(seen.request_id) else return false
+  page = db.pages.row(request.page_id) else return false
+  role = roles.with_rank(rank)
+  remaining = page.placements.filter(it => it.request_id != seen.request_id)
+  (role.team == request.team or (role.is_engineer() and has_reason))
+    and request.status is :approved
+    and true_weight(db, remaining) == true_weight(db, page.placements) - seen.amount
+}
+
+// The page has lost that request's script and no other.
+spec fn has_withdrawn(before: State, after: State, id: Text) -> Bool {
+  request = before.requests.row(id) else return false
+  old_page = before.pages.row(request.page_id) else return false
+  page = after.pages.row(request.page_id) else return false
+  page.placements == old_page.placements.filter(it => it.request_id != id)
+    and after.requests.row(id)?.status == :withdrawn
+    and changes_only(before, after, id, request.page_id)
+}
+
 spec fn changes_only(before: State, after: State, request_id: Text, page_id: Text) -> Bool {
   after.requests.differs_only_at(before.requests, request_id)
     and after.pages.differs_only_at(before.pages, page_id)
     and after.pages.row(page_id)?.limit == before.pages.row(page_id)?.limit
     and identical(after.scripts, before.scripts)
     and identical(after.helpers, before.helpers)
-}
-
-fn with_script(page: PageKind, catalog: Catalog, placement: Placement) -> PageKind {
-  claim succeeds == (catalog.wanted_size(page.loaded() + [placement.script_id]) <= page.limit)
-  claim if succeeds { result.fits(catalog) }
-  claim if succeeds {
-    result == PageKind { ..page, placements: page.placements + [placement] }
-  }
-
-  quote = page.quote(catalog, placement.script_id)
-  if not quote.fits() {
-    fail calls.invalid(
-      "It doesn't fit now: {page.name} would be {kb(-quote.room_after)} over its limit."
-    )
-  }
-
-  PageKind { ..page, placements: page.placements + [placement] }
-}
-
-export mutation decline(edit db: State, edit tx: Tx, id: Text, reason: Message) {
-  engineer = access.engineer(tx, "decline a request")
-  request = access.request(db, engineer, id)
-  requests.check_is_waiting(request)
-  db.requests.put(id, request.moved_to(:declined, tx.now))
-  requests.add_to_thread(edit db, edit tx, engineer, id, :declined, reason)
-}
-
-export mutation withdraw(edit db: State, edit tx: Tx, seen: Seen<Terms>, reason: Message?) {
-  id = seen.value.request_id
-  caller = access.actor(tx)
-  request = access.request_to_withdraw(db, caller, id)
-  if request.status is not :approved { fail calls.invalid("That script isn't on the page now.") }
-  if request.team != caller.team and reason is none {
-    fail calls.invalid("Tell {request.team.label} why you're taking it off.", field: "reason")
-  }
-
-  (page, catalog) = (access.page(db, caller, request.page_id), db.catalog())
-  frees = page.freed_by(catalog, [request.script_id]).total()
-  seen.check_unchanged(
-    Terms { request_id: id, amount: frees },
-    message: "This would now free {kb(frees)}. Look again before you withdraw it.",
-  )
-
-  lighter = page.without([request.script_id])
-  db.pages.put(request.page_id, lighter)
-  db.requests.put(id, request.moved_to(:withdrawn, tx.now))
-  requests.add_to_thread(edit db, edit tx, caller, id, :withdrawn, reason)
-  change: Change = :withdrawn(access.script(db, caller, request.script_id).name)
-  history.record(
-    edit db.history,
-    edit tx,
-    page.id,
-    change,
-    page.weight(catalog),
-    lighter.weight(catalog),
-  )
 }

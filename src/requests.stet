@@ -101,6 +101,12 @@ export mutation comment(edit db: State, edit tx: Tx, id: Text, words: Message) {
 
 // A request never comes back to waiting, so its id is all that a late click needs to be judged by.
 export mutation cancel(edit db: State, edit tx: Tx, id: Text) {
+  claim succeeds
+    == ((old db).requests.row(id) is some(saved)
+      and saved.status is :waiting
+      and roles.with_rank((old tx).role).team == saved.team)
+  claim if succeeds { db.requests.row(id)?.status == :canceled }
+
   caller = access.actor(tx)
   request = access.request_to_cancel(db, caller, id)
   check_is_waiting(request)
