@@ -9,6 +9,8 @@ limits src/main.stet
   may edit ($DATA or data) including $MORE_DATA
   // That would let a change out of the proofs in src/state.stet.
   nobody may use saved_state.Tx.skip_proof
+  // These would let someone change an account above their own rank, or sign in as its owner.
+  nobody may use members.allowed_by_app, members.set_password, members.set_name
 
 // The sites that the page may load from or send to. It checks each address against this as it runs (stet doc NEEDS, Pages).
 limits site

@@ -24,6 +24,9 @@ pub table with_rank(rank: Int) -> Role {
 
 claim every role: Role { with_rank(role.rank) == role }
 
+// A rank that this build doesn't know gives no rights.
+claim every rank: Int { with_rank(rank).rank == rank or with_rank(rank) is :waiting }
+
 pub fn Role.is_engineer(self) -> Bool { self is :engineer | :lead }
 
 // The rules and the mutations both ask that, so this says who it means.

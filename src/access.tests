@@ -10,7 +10,7 @@ import ./inbox
 import ./main { play }
 import ./newsroom { approval, newsroom }
 import ./pages
-import ./people { invited }
+import ./people { id_of, invited }
 import ./requests
 import ./scripts
 
@@ -115,6 +115,8 @@ fn set_up_users(name: Str) -> Customer {
   expect signed_out.post("/_calls/sign_out", "").status() == 204
   (leaver, leaver_id) = invited("left-{name}", :engineer)
   lead.send(Server.people.set_disabled(leaver_id, true))
+  lead.send(Server.people.invite(name, "asked-{name}@example.com", :engineer))
+  lead.send(Server.people.withdraw(id_of(lead, "asked-{name}")))
   set_up_pages(lead, desk, name)
   set_up_edits(lead, name)
   Customer {

@@ -22,6 +22,7 @@ export mutation approve(edit db: State, edit tx: Tx, seen: Seen<Terms>) {
   // Refusing everything would keep each rule too, so this says exactly when it's accepted.
   claim if is_consistent(old db) { succeeds == may_approve(old db, (old tx).role, seen.value) }
   claim if succeeds { has_approved(old db, db, seen.value.request_id) }
+  claim if succeeds and is_consistent(old db) { is_consistent(db) }
 
   id = seen.value.request_id
   engineer = access.engineer(tx, "approve a request")
@@ -102,6 +103,7 @@ export mutation withdraw(edit db: State, edit tx: Tx, seen: Seen<Terms>, reason:
   }
 
   claim if succeeds and is_consistent(old db) { has_withdrawn(old db, db, seen.value.request_id) }
+  claim if succeeds and is_consistent(old db) { is_consistent(db) }
 
   id = seen.value.request_id
   caller = access.actor(tx)

@@ -10,6 +10,7 @@ import server/compression
 import server/config
 import server/earlier_pages
 import server/http
+import server/members
 import server/private_rows
 import server/saved_state
 import ./access
@@ -19,6 +20,9 @@ import ./state { database }
 
 // Only access.thread can look at the words of a reason or a comment.
 claim never uses private_rows.read_as except [access.thread]
+
+// Roles are only given by people.give_role, whose claim says who may, and to the first lead.
+claim never uses members.set_role except [people.give_role, people.add_first_admin]
 
 fn main() {
   system.private_file_modes()  // so that this machine's other users can't read what it saves

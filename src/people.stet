@@ -8,6 +8,7 @@ import fields
 import server/backend { After, Staff, Tx }
 import server/members
 import server/password_reset
+import server/saved_state
 import ../share/roles
 import ../share/roles { Role }
 import ./access
@@ -65,9 +66,10 @@ data Invitation { name: UserName, email: Text, role: Role }
 
 Invitation is backend.Change {
   fn save(self, staff: Staff, edit db: State, edit tx: Tx) {
-    check_may_give(staff, @role)
+    // first, so that it's the refusal whether or not the address is taken
+    check_may_give(tx, @role)
     member = password_reset.invite(edit tx, @email, members.as_staff(staff), database)
-    members.set_role(edit tx, member.id, @role.rank, members.as_staff(staff), database)
+    give_role(staff, edit tx, member.id, @role)
     db.names.put(member.id, @name)
   }
 }
@@ -80,12 +82,22 @@ export mutation withdraw(staff: Staff, edit db: State, edit tx: Tx, id: Text) {
 }
 
 export mutation set_role(staff: Staff, edit _db: State, edit tx: Tx, id: Text, role: Role) {
-  check_may_give(staff, role)
+  give_role(staff, edit tx, id, role)
+}
+
+pub fn give_role(staff: Staff, edit tx: Tx, id: Str, role: Role) {
+  // Only an engineer gives a role, and only a lead makes an engineer or another lead.
+  spec giver = (old tx).role
+  claim before members.set_role<saved_state.Database<State>>(_, _, rank, _, _) {
+    giver == Role.lead.rank or (giver == Role.engineer.rank and rank < Role.engineer.rank)
+  }
+
+  check_may_give(tx, role)
   members.set_role(edit tx, id, role.rank, members.as_staff(staff), database)
 }
 
-fn check_may_give(staff: Staff, role: Role) {
-  if not roles.with_rank(staff.role).may_give(role) {
+fn check_may_give(tx: Tx, role: Role) {
+  if not roles.with_rank(tx.role).may_give(role) {
     fail calls.forbidden("Only a lead engineer can make someone an engineer.")
   }
 }

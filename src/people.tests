@@ -1,3 +1,4 @@
+import tasks
 import test_tabs { open_tab }
 import server/scenarios { TestClient, anonymous, becomes_true, checkpoint }
 import ../share/roles { Role }
@@ -87,5 +88,71 @@ test "a newcomer's page opens up once they're put on a team" with scenarios, tes
     office.click("Editorial")
     expect becomes_true(30s, () => tab.is_visible("The engineers haven't set up any pages yet."))
     expect not tab.is_visible("People")
+  })
+}
+
+// This is written from the table in NOTES.md, and not from the ranks.
+table may_change(caller: Role, target: Role) -> Bool {
+  :lead     | _                  => true
+  :engineer | :engineer or :lead => false
+  :engineer | _                  => true
+  _         | _                  => false
+}
+
+fn listed(lead: TestClient, id: Str) -> Person {
+  lead.send(Server.people.list()).first_where(it => it.id == id) else panic("not listed")
+}
+
+test "each role can give, take and disable just the roles that it should" with scenarios {
+  role = each(Role.all)
+  play(() => {
+    (lead, (ann, ann_id), (_, bo_id)) = (signed_in("admin"), invited("ann", role), invited("bo"))
+    for target in Role.all {
+      for given in Role.all {
+        lead.send(Server.people.set_role(bo_id, target))
+        is_allowed = may_change(role, target) and may_change(role, given)
+        status = ann.post_call(Server.people.set_role(bo_id, given)).status()
+        expect status == if is_allowed { 200 } else { 403 }
+        expect listed(lead, bo_id).role == if is_allowed { given } else { target }
+      }
+
+      lead.send(Server.people.set_role(bo_id, target))
+      if role.is_engineer() {
+        expect listed(ann, bo_id).may_change == may_change(role, target)
+      }
+
+      for is_disabled in [true, false] {
+        _ = ann.post_call(Server.people.set_disabled(bo_id, is_disabled))
+        expect (listed(lead, bo_id).is_disabled == is_disabled) == may_change(role, target)
+        lead.send(Server.people.set_disabled(bo_id, is_disabled))
+      }
+
+      // Nobody changes their own role.
+      if target != role {
+        expect ann.send(Server.people.set_role(ann_id, target)) fails e and e.kind is :forbidden
+      }
+
+      status =
+        ann.post_call(Server.people.invite("New", "{target.name}@example.com", target)).status()
+      expect status == if may_change(role, target) { 200 } else { 403 }
+    }
+  })
+}
+
+test "of two leads who demote each other at once, one is left" with scenarios {
+  play(() => {
+    (first, (ann, ann_id)) = (signed_in("admin"), invited("ann", :lead))
+    first_id = id_of(ann, "admin")
+    simulate(only: [], () => {
+      _ = tasks.map_index(2, i => {
+        if i == 0 {
+          first.post_call(Server.people.set_role(ann_id, :editorial))
+        } else {
+          ann.post_call(Server.people.set_role(first_id, :editorial))
+        }
+      })
+
+      expect [first, ann].count(it => it.send(Server.account.me()).role is :lead) == 1
+    })
   })
 }

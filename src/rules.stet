@@ -4,6 +4,7 @@ import server/saved_state { Tx }
 import ../share/forms { PageDetails }
 import ../share/page_kinds { Placement }
 import ../share/roles
+import ../share/roles { Role }
 import ../share/statuses { Status }
 import ../share/teams { Team }
 import ./consistency
@@ -15,6 +16,13 @@ fn is_engineer(tx: Tx) -> Bool { roles.with_rank(tx.role).is_engineer() }
 fn team_of(tx: Tx) -> Team? { roles.with_rank(tx.role).team }
 
 // ## Who may change what
+
+// This doesn't ask `Role.may_give`, since the mutations do, and a mistake there would be in both.
+pub fn roles_are_given_rightly(tx: Tx) -> Bool {
+  tx.members.new_roles().all(given => {
+    tx.role == Role.lead.rank or (is_engineer(tx) and given.role < Role.engineer.rank)
+  })
+}
 
 pub fn names_are_own(before: State, after: State, tx: Tx) -> Bool {
   is_engineer(tx) or after.names.all_changes(before.names, (id, _, _) => id == tx.user_id)

@@ -1,10 +1,10 @@
 // These tests break each rule on purpose. The mutations never do, so nothing else would notice if
 // one were weakened or removed.
+import server/members
 import server/private_rows { Private }
 import server/saved_state
 import ../share/catalog { Helper, Script }
 import ../share/page_kinds { PageKind }
-import ../share/roles { Role }
 import ./rows { Entry, Event }
 
 const react = Helper { id: "react", name: "React", size: 40.0 }
@@ -73,6 +73,16 @@ fn broken_by(role: Role, make_edit: fn(edit State)) -> Text {
   make_edit(edit after)
   saved_state.run_rules(before, after, edit tx)
   if tx.broken_rule is some(rule) { "{rule.text()}" } else { "" }
+}
+
+test "only an engineer gives a role, and only a lead makes an engineer" {
+  (role, given) = (each(Role.all), each(Role.all))
+  var tx = saved_state.fake_tx("ann", Moment.epoch(), role.rank)
+  bo = members.add_account(edit tx, "bo@example.com", members.no_password(), state.database)
+  members.set_role(edit tx, bo.id, given.rank, members.allowed_by_app(), state.database)
+  saved_state.run_rules(sample(), sample(), edit tx)
+  expect (tx.broken_rule is none)
+    == (role is :lead or (role is :engineer and given is not :engineer | :lead))
 }
 
 test "only engineers set someone else's name" {

@@ -91,6 +91,12 @@ pub State is saved_state.Stored {
     State { names: _, helpers: _, scripts: _, pages: _, requests: _, threads: _, history: _ } =
       after
 
+    // The prover can't follow this one, so its claims are on people.give_role and in main.stet.
+    tx.guard_rule(
+      "only an engineer gives a role, and only a lead makes an engineer",
+      rules.roles_are_given_rightly(tx),
+    )
+
     kept_names = tx.keeps_rule(
       "only engineers set someone else's name",
       rules.names_are_own(before, after, tx),

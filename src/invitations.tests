@@ -1,0 +1,115 @@
+// An invitation carries a role, so it's one of the two ways to become an engineer.
+import calls { ExportCall }
+import test_tabs
+import server/scenarios { TestClient, anonymous, checkpoint, wait }
+import ../share/roles { Role }
+import ./account { joined, mailed_code, signed_in }
+import ./main { play }
+import ./people { id_of, invited }
+import ./reset
+
+with scenarios
+
+// Returns the code in the link that Ann is mailed.
+fn invite_ann(staff: TestClient, role: Role) -> Text {
+  since = checkpoint()
+  staff.send(Server.people.invite("Ann", "ann@example.com", role))
+  mailed_code("ann", since)
+}
+
+fn accepting(code: Str) -> ExportCall<()> { Server.reset.set_password(code, "a-password") }
+
+fn role_of(person: TestClient) -> Role { person.send(Server.account.me()).role }
+
+test "canceling an invitation ends its link, and its role doesn't go with the address"
+    with test_tabs {
+  play(() => {
+    lead = signed_in("admin")
+    code = invite_ann(lead, :engineer)
+    office = lead.open_tab("/people")
+    office.click("Change ann@example.com")
+    office.click("Cancel the invitation")
+    expect lead.send(Server.people.list()).map(it => it.email) == ["admin@example.com"]
+    expect anonymous().send(accepting(code)) fails _
+
+    ann = joined("ann")
+    expect role_of(ann) is :waiting
+    expect anonymous().send(accepting(code)) fails _
+  })
+}
+
+test "an invitation is only canceled by someone who could have sent it" {
+  (role, invited_as) =
+    (each(Role.editorial, Role.engineer), each(Role.audience, Role.engineer, Role.lead))
+  play(() => {
+    (lead, (bo, _)) = (signed_in("admin"), invited("bo", role))
+    code = invite_ann(lead, invited_as)
+    canceling = Server.people.withdraw(id_of(lead, "ann"))
+    if role is :engineer and invited_as is :audience {
+      bo.send(canceling)
+      expect anonymous().send(accepting(code)) fails _
+    } else {
+      expect bo.send(canceling) fails e and e.kind is :forbidden
+      anonymous().send(accepting(code))
+      expect role_of(signed_in("ann")) == invited_as
+    }
+  })
+}
+
+test "a late cancellation doesn't remove someone who has accepted" {
+  play(() => {
+    (ann, id) = invited("ann", :engineer)
+    expect signed_in("admin").send(Server.people.withdraw(id)) fails e and e.code == "in_use"
+    expect ann.send(Server.account.me()) == account.Me { name: "ann", role: :engineer }
+  })
+}
+
+test "a second invitation replaces the first one's link and role" {
+  play(() => {
+    lead = signed_in("admin")
+    (first, second) = (invite_ann(lead, :lead), invite_ann(lead, :audience))
+    expect anonymous().send(accepting(first)) fails _
+    anonymous().send(accepting(second))
+    expect role_of(signed_in("ann")) is :audience
+  })
+}
+
+test "an engineer can't use an invitation to change an equal, or someone who has accepted" {
+  play(() => {
+    ((eve, _), (bo, _)) = (invited("eve", :engineer), invited("bo", :editorial))
+    code = invite_ann(signed_in("admin"), :engineer)
+    expect invite_ann(eve, :audience) fails e and e.kind is :forbidden
+    expect eve.send(Server.people.invite("Bo", "bo@example.com", :audience)) fails e
+      and e.code == "taken"
+    anonymous().send(accepting(code))
+    expect role_of(signed_in("ann")) is :engineer and role_of(bo) is :editorial
+  })
+}
+
+test "an invitation's link doesn't let in someone who's disabled, or a week late" {
+  is_late = each(false, true)
+  play(() => {
+    lead = signed_in("admin")
+    code = invite_ann(lead, :engineer)
+    if is_late {
+      wait(169h)
+    } else {
+      lead.send(Server.people.set_disabled(id_of(lead, "ann"), true))
+    }
+
+    expect anonymous().send(accepting(code)) fails _
+    expect anonymous().send(Server.account.sign_in("ann@example.com", "a-password")) fails _
+  })
+}
+
+test "an invitation outlasts the lead who sent it, and stays listed for another to cancel" {
+  play(() => {
+    (lead, (bo, bo_id)) = (signed_in("admin"), invited("bo", :lead))
+    code = invite_ann(bo, :engineer)
+    lead.send(Server.people.set_disabled(bo_id, true))
+    pending = lead.send(Server.people.list()).filter(it => it.is_invited)
+    expect pending.map(it => (it.name, it.role, it.may_change)) == [("Ann", Role.engineer, true)]
+    anonymous().send(accepting(code))
+    expect role_of(signed_in("ann")) is :engineer
+  })
+}
