@@ -1,14 +1,15 @@
 import calls { Edit, Seen }
 import server/access_test { Customer }
 import server/request_search
-import server/scenarios { TestClient, anonymous }
+import server/scenarios { Reply, TestClient, anonymous }
 import server/two_worlds
 import ../share/forms { HelperDetails, PageDetails, ScriptDetails }
 import ./account { joined, signed_in }
+import ./decisions
 import ./helpers
 import ./inbox
 import ./main { play }
-import ./newsroom { approval, newsroom }
+import ./newsroom { Newsroom, approval, newsroom, withdrawal }
 import ./pages
 import ./people { id_of, invited }
 import ./requests
@@ -27,19 +28,60 @@ test "no sequence of calls breaks a rule or gets a 500" (seed: request_search.Se
   request_search.run(play, seed, set_up_users)
 }
 
+// Each secret takes some 60 runs, so changes that can't hide one another share one.
+type Secret = catalog | limits | discussion | approval | endings
+
+// `poll` and `video` are waiting requests of Cy's, and `ads` is an approved one of Ada's.
+data Requests { poll: Text, video: Text, ads: Text }
+
+fn make_secret(desk: Newsroom, secret: Secret, ids: Requests) -> Reply {
+  eve = desk.eve
+  match secret {
+    :catalog => {
+      _ = eve.send(Server.helpers.add(HelperDetails { name: "Maps", size: 9.0 }))
+      _ = eve.send(desk.resizing("Ads", 61.0))
+      eve.post_call(Server.scripts.add(ScriptDetails { name: "Quiz", size: 9.0 }))
+    }
+    :limits => {
+      _ = eve.send(desk.setting_limit("Article", 100.0))
+      eve.post_call(Server.pages.add(PageDetails { name: "Election", limit: 9.0 }))
+    }
+    :discussion => {
+      desk.bo.send(Server.requests.comment(ids.poll, "The story runs on Friday."))
+      (counter, article) = (desk.script("Counter").id, desk.page("Article").id)
+      desk.ada.post_call(Server.requests.make(counter, [article], "A new deal.", none))
+    }
+    :approval => eve.post_call(approval(ids.poll, 50.0))
+    :endings => {
+      desk.cy.send(Server.requests.cancel(ids.video))
+      desk.ada.send(withdrawal(ids.ads, 72.5))
+      eve.post_call(Server.decisions.decline(ids.poll, "The vendor is being sued."))
+    }
+  }
+}
+
 // These play a scene twice, changing only a secret, and fail if any route then sends an outsider
 // something different.
-test "someone with no team can't tell that a request was made" with scenarios {
+test "someone with no team can't tell that anything has happened" with scenarios {
   set_time_limit(5m)
+  secret = each(Secret.all)
   two_worlds.run(play, worlds => {
-    (desk, stranger) = (newsroom(), joined("mal"))
-    making =
-      Server.requests.make(desk.script("Ads").id, [desk.page("Article").id], "A new deal.", none)
-    _ = worlds.secretly(
-      owner: desk.ada,
-      outsiders: [stranger, anonymous()],
-      () => desk.ada.post_call(making),
-    )
+    (desk, stranger, (former, former_id)) = (newsroom(), joined("mal"), invited("nat"))
+    desk.eve.send(Server.people.set_role(former_id, :waiting))
+    ids = Requests {
+      poll: desk.ask(desk.cy, "Poll", "Article"),
+      video: desk.ask(desk.cy, "Video", "Article"),
+      ads: desk.place(desk.ada, "Ads", "Article"),
+    }
+
+    outsiders = [stranger, former, anonymous()]
+    _ = worlds.secretly(owner: desk.eve, outsiders: outsiders, () => make_secret(desk, secret, ids))
+
+    // A decision's id and amount have to agree, which two_worlds can't arrange by itself.
+    for outsider in outsiders {
+      _ = outsider.post_call(approval(ids.poll, 50.0))
+      _ = outsider.post_call(withdrawal(ids.ads, 72.5, "Guessing."))
+    }
   })
 }
 

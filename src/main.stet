@@ -15,6 +15,7 @@ import server/private_rows
 import server/saved_state
 import ./access
 import ./people
+import ./privacy  // Nothing calls this, but importing it has it proved.
 import ./routes
 import ./state { database }
 
