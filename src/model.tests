@@ -1,0 +1,292 @@
+// Runs generated days at the desk on the real server and on a plain model, which is written from
+// NOTES.md and shares no arithmetic with the server. The rules say what may never be saved, and
+// this checks the other half: that a fair call is accepted, and that what's read back is right.
+import calls { Edit }
+import server/scenarios { Reply, TestClient, kill, start }
+import ../share/changes { Change }
+import ../share/forms { HelperDetails, ScriptDetails }
+import ../share/sizes { FileSize, Kb, Limit }
+import ../share/statuses { Status }
+import ../share/teams { Team }
+import ./decisions
+import ./helpers
+import ./history
+import ./inbox
+import ./main { play }
+import ./newsroom { Newsroom, approval, newsroom, withdrawal }
+import ./requests
+import ./scripts
+
+// These are some of the newsroom's, and so few that two steps often name the same one.
+table Tag  | title: Str {
+  ads      | "Ads"
+  comments | "Comments"
+  poll     | "Poll"
+  video    | "Video"
+}
+
+table Library | title: Str {
+  react       | "React"
+  consent     | "Consent"
+}
+
+table Section | title: Str {
+  article     | "Article"
+  front       | "Front page"
+}
+
+table Bulk | size: FileSize {
+  tiny     | 0.1
+  small    | 12.5
+  large    | 60.0
+}
+
+// A new limit is set this far from the page's weight, so that it's often on the edge.
+table Slack    | room: Kb {
+  short        | -0.1
+  exact        | 0.0
+  for_the_poll | 10.0
+  ample        | 100.0
+}
+
+type Decision = approve | decline | cancel | withdraw
+
+type Step =
+  | ask(Team, Tag, Section)
+  | place(Team, Tag, Section)  // It's asked for, and an engineer tries to approve it at once.
+  | decide(Team, Decision, nth: u8)
+  | resize(Tag, Bulk)
+  | resize_library(Library, Bulk)
+  | toggle_need(Tag, Library)
+  | set_limit(Section, Slack)
+  | restart
+
+type Day = List<Step> where it.size <= 24
+
+// ## The model
+
+data Asked { id: Text, team: Team, tag: Tag, section: Section, status: Status = :waiting }
+data Line { section: Section, change: Change, was: Kb, now: Kb }
+
+data Model {
+  tag_sizes: List<Kb> = [60.0, 25.0, 10.0, 50.0],
+  library_sizes: List<Kb> = [40.0, 12.5],
+  needs: List<List<Library>> = [[:consent], [:react], [:react], [:react, :consent]],
+  limits: List<Kb> = [150.0, 100.0],
+  asked: List<Asked> = [],
+  history: List<Line> = [],
+}
+
+fn Model.placed(self, section: Section) -> List<Asked> {
+  @asked.filter(it => it.section == section and it.status is :approved)
+}
+
+// Loads the scripts one at a time, as a browser with a cache would.
+fn Model.weight(self, section: Section) -> Kb {
+  var total: Kb = 0.0, cache = Set<Library>()
+  for it in @placed(section) {
+    total += @tag_sizes[Int(it.tag)]
+    for library in @needs[Int(it.tag)] {
+      if not cache.has(library) { total += @library_sizes[Int(library)] }
+      _ = cache.add(library)
+    }
+  }
+
+  total
+}
+
+fn Model.room(self, section: Section) -> Kb { @limits[Int(section)] - @weight(section) }
+
+fn Model.moved(self, at: Size, status: Status) -> Model {
+  var next = copy self
+  next.asked[at].status = status
+  next
+}
+
+// The server has to accept the call exactly if it's allowed and every page would fit. If so, the
+// model moves on to `next`, and notes the change in the history of each page whose weight moved.
+fn Model.settle(edit self, reply: Reply, is_allowed: Bool, take next: Model, change: Change?) {
+  is_accepted = is_allowed and Section.all.all(it => next.room(it) >= 0.0)
+  expect if is_accepted { reply.status() == 200 } else { reply.status() is 400 | 403 }
+  if not is_accepted { return }
+
+  for section in Section.all {
+    (was, now) = (@weight(section), next.weight(section))
+    if was != now and change is some(it) {
+      next.history.push(Line { section, change: it, was, now })
+    }
+  }
+
+  self = next
+}
+
+// ## Taking a step on both
+
+fn member_of(desk: Newsroom, team: Team) -> TestClient {
+  match team {
+    :advertising => desk.ada
+    :audience => desk.bo
+    :editorial => desk.cy
+    :engineering => desk.eve
+  }
+}
+
+fn Model.ask(edit self, desk: Newsroom, team: Team, tag: Tag, section: Section) -> Bool {
+  is_open =
+    @asked.any(it => it.tag == tag and it.section == section and it.status is :waiting | :approved)
+  if is_open {
+    expect desk.ask(member_of(desk, team), tag.title, section.title) fails e and e.kind is :invalid
+    return false
+  }
+
+  id = desk.ask(member_of(desk, team), tag.title, section.title)
+  @asked.push(Asked { id, team, tag, section })
+  true
+}
+
+fn Model.decide(edit self, desk: Newsroom, team: Team, decision: Decision, at: Size) {
+  Asked { id, team: sponsor, tag, section, status } = copy @asked[at]
+  (person, is_engineer) = (member_of(desk, team), team is :engineering)
+  match decision {
+    :approve => {
+      next = @moved(at, :approved)
+      reply = person.post_call(approval(id, next.weight(section) - @weight(section)))
+      @settle(reply, is_engineer and status is :waiting, next, Change.approved(tag.title))
+    }
+    :decline => {
+      reply = person.post_call(Server.decisions.decline(id, "No."))
+      @settle(reply, is_engineer and status is :waiting, @moved(at, :declined), none)
+    }
+    :cancel => {
+      reply = person.post_call(Server.requests.cancel(id))
+      @settle(reply, team == sponsor and status is :waiting, @moved(at, :canceled), none)
+    }
+    :withdraw => {
+      next = @moved(at, :withdrawn)
+      reply = person.post_call(withdrawal(id, @weight(section) - next.weight(section), "Done."))
+      is_allowed = (is_engineer or team == sponsor) and status is :approved
+      @settle(reply, is_allowed, next, Change.withdrawn(tag.title))
+    }
+  }
+}
+
+fn Model.take_step(edit self, desk: Newsroom, step: Step) {
+  var next = copy self
+  match step {
+    :ask(team, tag, section) => { _ = @ask(desk, team, tag, section) }
+    :place(team, tag, section) => if @ask(desk, team, tag, section) {
+      @decide(desk, :engineering, :approve, @asked.size - 1)
+    }
+    :decide(team, decision, nth) => @decide(desk, team, decision, Int(nth) % @asked.size)
+    :resize(tag, bulk) => {
+      next.tag_sizes[Int(tag)] = bulk.size
+      reply = desk.eve.post_call(desk.resizing(tag.title, bulk.size))
+      @settle(reply, true, next, Change.edited(tag.title))
+    }
+    :resize_library(library, bulk) => {
+      next.library_sizes[Int(library)] = bulk.size
+      saved = desk.helper(library.title)
+      change = Edit.of(HelperDetails(saved), HelperDetails { name: saved.name, size: bulk.size })
+      reply = desk.eve.post_call(Server.helpers.update(saved.id, change))
+      @settle(reply, true, next, Change.edited(library.title))
+    }
+    :toggle_need(tag, library) => {
+      needs = Library.all.filter(it => @needs[Int(tag)].has(it) != (it == library))
+      (saved, helper_ids) = (desk.script(tag.title), needs.map(it => desk.helper(it.title).id))
+      change = Edit.of(ScriptDetails(saved), ScriptDetails { ..ScriptDetails(saved), helper_ids })
+      next.needs[Int(tag)] = needs
+      reply = desk.eve.post_call(Server.scripts.update(saved.id, change))
+      @settle(reply, true, next, Change.edited(tag.title))
+    }
+    :set_limit(section, slack) => {
+      (was, now) = (@limits[Int(section)], Limit.of(@weight(section) + slack.room) else return)
+      next.limits[Int(section)] = now
+      if was != now {
+        next.history.push(Line { section, change: :limit_set, was, now })
+      }
+
+      @settle(desk.eve.post_call(desk.setting_limit(section.title, now)), true, next, none)
+    }
+    :restart => {
+      kill()
+      start([])
+    }
+  }
+}
+
+// ## Reading back
+
+fn Model.check_pages(self, desk: Newsroom) {
+  website = desk.website()
+  for section in Section.all {
+    page = website.pages[Int(section)]
+    expect (page.weight(website.catalog), page.room(website.catalog))
+      == (@weight(section), @room(section))
+    expect page.placements.sorted_by(it => it.request_id[..]).map(it => (it.request_id, it.sponsor))
+      == @placed(section).map(it => (it.id, it.team))
+  }
+
+  var quotes = List<(Text, Kb, Kb)>()
+  for at, it in @asked {
+    if it.status is not :waiting { continue }
+    next = @moved(at, :approved)
+    quotes.push((it.id, next.weight(it.section) - @weight(it.section), next.room(it.section)))
+  }
+
+  waiting = desk.cy.send(Server.inbox.waiting())
+  expect waiting.map(it => (it.request.id, it.quote.added.total(), it.quote.room_after)) == quotes
+}
+
+fn Model.check_records(self, desk: Newsroom) {
+  for it in @asked {
+    file = desk.file(it.id)
+    expect (file.request.script, file.request.page) == (Text(it.tag.title), Text(it.section.title))
+    expect (file.request.team, file.request.status) == (it.team, it.status)
+    steps: List<Status> = match it.status {
+      :waiting => [:waiting]
+      :withdrawn => [:waiting, :approved, :withdrawn]
+      else => [:waiting, it.status]
+    }
+
+    expect file.thread.filter_map(entry => entry.status) == steps
+  }
+
+  for section in Section.all {
+    var lines = List<Line>(), before: Text? = none
+    loop {
+      part = desk.cy.send(Server.history.of_page(desk.page(section.title).id, before))
+      lines.extend(part.events.map(it => Line {
+        section,
+        change: it.change,
+        was: it.was,
+        now: it.now,
+      }))
+
+      before = part.next else break
+    }
+
+    expect lines.reversed() == @history.filter(it => it.section == section)
+  }
+}
+
+// Every day starts with a shared helper on the article, and a request that doesn't fit beside it.
+const morning: List<Step> = [
+  :place(:audience, :comments, :article),
+  :place(:editorial, :poll, :article),
+  :place(:advertising, :ads, :article),
+  :ask(:editorial, :video, :article),
+]
+
+test "the server agrees with a plain model" (day: Day) with scenarios {
+  set_time_limit(2m)
+  play(() => {
+    desk = newsroom()
+    var model = Model {}
+    for step in morning + day {
+      model.take_step(desk, step)
+      model.check_pages(desk)
+    }
+
+    model.check_records(desk)
+  })
+}
