@@ -277,8 +277,7 @@ const morning: List<Step> = [
   :ask(:editorial, :video, :article),
 ]
 
-test "the server agrees with a plain model" (day: Day) with scenarios {
-  set_time_limit(2m)
+fn play_day(day: [Step]) {
   play(() => {
     desk = newsroom()
     var model = Model {}
@@ -289,4 +288,30 @@ test "the server agrees with a plain model" (day: Day) with scenarios {
 
     model.check_records(desk)
   })
+}
+
+test "the server agrees with a plain model" (day: Day) with scenarios {
+  set_time_limit(2m)
+  play_day(day)
+}
+
+// A plain `stet test` only tries a few days, so this one has each kind of step.
+test "the server agrees with the model as room is made and used up" with scenarios {
+  play_day([
+    :decide(:engineering, :approve, 3),
+    :resize_library(:react, :tiny),
+    :decide(:audience, :withdraw, 2),
+    :decide(:advertising, :withdraw, 2),
+    :decide(:engineering, :approve, 3),
+    :set_limit(:article, :short),
+    :set_limit(:article, :exact),
+    :restart,
+    :resize(:poll, :small),
+    :toggle_need(:video, :consent),
+    :resize(:poll, :small),
+    :ask(:audience, :ads, :front),
+    :decide(:audience, :cancel, 4),
+    :ask(:audience, :ads, :front),
+    :decide(:engineering, :decline, 5),
+  ])
 }

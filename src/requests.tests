@@ -78,3 +78,10 @@ test "a script or a page can be deleted once no request is waiting, and the requ
     expect desk.file(id).request.script == "Poll" and desk.file(id).request.page == "Article"
   })
 }
+
+test "a comment needs a request to be on" {
+  play(() => {
+    expect newsroom().cy.send(Server.requests.comment("no-such-id", "Hello?")) fails e
+      and e.kind is :not_found
+  })
+}

@@ -50,3 +50,68 @@ test "an edit or a deletion from a screen that's behind doesn't undo a newer edi
     expect desk.script("Poll").size == 11.0
   })
 }
+
+test "nothing can be renamed to another's name, but it can change its own capitals" {
+  (page_name, script_name, helper_name, is_free): (Text, Text, Text, Bool) =
+    each(("FRONT PAGE", "ADS", "CONSENT", false), ("ARTICLE", "POLL", "REACT", true))
+  play(() => {
+    desk = newsroom()
+    (page, script, react) = (desk.page("Article"), desk.script("Poll"), desk.helper("React"))
+    page_edit = Edit.of(PageDetails(page), PageDetails { ..PageDetails(page), name: page_name })
+    script_edit =
+      Edit.of(ScriptDetails(script), ScriptDetails { ..ScriptDetails(script), name: script_name })
+    helper_edit =
+      Edit.of(HelperDetails(react), HelperDetails { name: helper_name, size: react.size })
+    for reply in [
+      desk.eve.post_call(Server.pages.update(page.id, page_edit)),
+      desk.eve.post_call(Server.scripts.update(script.id, script_edit)),
+      desk.eve.post_call(Server.helpers.update(react.id, helper_edit)),
+    ] {
+      expect if is_free { reply.status() == 200 } else { reply.contains("There's already a") }
+    }
+  })
+}
+
+test "a screen that's behind doesn't undo an edit to a page" {
+  play(() => {
+    desk = newsroom()
+    (id, seen) = (desk.page("Article").id, PageDetails(desk.page("Article")))
+    newer = PageDetails { name: "Story", description: "Any piece of news.", limit: 120.0 }
+    _ = desk.eve.send(Server.pages.update(id, Edit.of(seen, newer)))
+
+    late = Edit.of(seen, PageDetails { ..seen, limit: 200.0 })
+    expect desk.eve.send(Server.pages.update(id, late)) fails e and e.code == "changed_elsewhere"
+    expect desk.eve.send(Server.pages.delete(id, Seen.of(seen))) fails e
+      and e.code == "changed_elsewhere"
+    expect PageDetails(desk.page("Story")) == newer
+  })
+}
+
+test "a screen that's behind doesn't undo an edit to a helper" {
+  play(() => {
+    desk = newsroom()
+    seen = HelperDetails { name: "Spare", size: 1.0 }
+    id = desk.eve.send(Server.helpers.add(seen))
+    _ = desk.eve.send(Server.helpers.update(id, Edit.of(seen, HelperDetails { ..seen, size: 2.0 })))
+
+    late = Edit.of(seen, HelperDetails { ..seen, size: 3.0 })
+    expect desk.eve.send(Server.helpers.update(id, late)) fails e and e.code == "changed_elsewhere"
+    expect desk.eve.send(Server.helpers.delete(id, Seen.of(seen))) fails e
+      and e.code == "changed_elsewhere"
+    expect desk.helper("Spare").size == 2.0
+  })
+}
+
+test "a helper that's listed twice for a script is kept once" {
+  play(() => {
+    desk = newsroom()
+    react = desk.helper("React").id
+    _ = desk.eve.send(Server.scripts.add(ScriptDetails {
+      name: "Quiz",
+      size: 1.0,
+      helper_ids: [react, react],
+    }))
+
+    expect desk.script("Quiz").helper_ids == [react]
+  })
+}
