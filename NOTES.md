@@ -7,6 +7,8 @@ The brief is silent on these. Each has today's answer.
 - **May engineers take off another team's script?** Yes, since a broken or hijacked script can't wait. They have to give a reason, which everyone sees.
 - **What if a script grows while it's on a full page?** The new size is refused until that page has room or a higher limit. So the limit always holds, but the catalog can lag behind a vendor until an engineer acts.
 - **May an engineer approve a request from Engineering, even their own?** Yes, since a small paper may have only one.
+- **Does an invitation end when whoever sent it is demoted or disabled?** No. It keeps its role, even an engineer's, and its link works for its week. So after removing a lead, look under People for invitations to cancel.
+- **May two people have the same name?** Yes. People choose their own, so a comment can look like a colleague's, though it's saved under its real author and shows their team.
 - **Can a helper need another helper?** No. List both on the script.
 
 ## Rules that always hold
@@ -37,6 +39,9 @@ The brief is silent on these. Each has today's answer.
 12. Comments and a page's history are never rewritten.
 13. Someone with no team sees nothing of the newspaper's.
 
+### People
+14. Only engineers give someone a role, and only a lead makes an engineer or another lead. Nobody changes their own.
+
 ## Other rules that a user would notice
 - Sizes and limits are in kB, to one decimal place, and up to 100,000. A limit may be 0, for a page that takes no scripts.
 - Asking for several pages at once makes a request for each, and each is decided by itself.
@@ -48,4 +53,5 @@ The brief is silent on these. Each has today's answer.
 - An approval or a withdrawal is stopped once if the amount that it adds or frees has changed since it was shown.
 - Declining takes a reason. A team that's declined, or has withdrawn a script, can ask again.
 - The first screen tells a team when withdrawing one of its scripts would let another team's request fit, and shows its five latest outcomes. No mail is sent about requests.
+- Canceling an invitation ends its link, and whoever then joins with that address has no team. Inviting someone again replaces their link and their role.
 - A page's room is highlighted once a tenth of its limit is left, or less.

@@ -10,25 +10,38 @@ Open http://127.0.0.1:8081 and sign in. That account is a lead engineer, and the
 The checks are `stet prove --thorough` and `stet test --thorough --scripts`. They need Node 22.15 or later, Python 3.9 or later and Chromium.
 
 ## How we know that it's right
-**Proved,** for every input and every mutation:
-- No change leaves a page over its limit. An approval is refused for weight exactly when it would. For an edit to a size or a limit, the rule is checked on every call, and the edit is refused.
-- A page's weight counts each of the catalog's scripts and helpers at most once, and a helper only if a script there needs it.
-- What a request adds, or a withdrawal frees, is exactly the change in that weight. A helper that's already loaded is never charged, and one is freed exactly when no remaining script needs it.
-- Only engineers change the catalog, the pages and their limits, approve or decline a request, or put a script on a page.
-- A request is made in its requester's own name and team, is decided once, and never changes what it asks for. Only its team cancels it, and only its team or an engineer marks it withdrawn.
-- A thread is only added to, in the writer's own name. Its words are read back by one function, which refuses anyone who has no team.
+**Proved,** for every input:
+- **Weight.** A page weighs the size of each script on it, plus the size of each helper that any of them needs, once. Every one of those is in the catalog, so none weighs nothing.
+- **Adding and freeing.** What a request adds, or a withdrawal frees, is exactly the change in that weight. A helper that's already loaded is never charged, and one is freed exactly when no remaining script needs it.
+- **Approving.** An approval is accepted exactly when an engineer makes it, the request is waiting, the page would be within its limit, and the amount that they saw is what it adds. The page then has the new script and all of its old ones. No other page or request changes, and nor does the limit or the catalog.
+- **Withdrawing.** A withdrawal is accepted exactly when the request is approved, the amount that was seen is what it frees, and it's made by the sponsor or by an engineer who gives a reason. It takes off that script and no other. An engineer can always decline a waiting request, and its team can always cancel it.
+- **Roles.** Only an engineer gives a role, and only a lead makes an engineer or another lead. The one exception is the lead that ADMIN_EMAIL adds.
+- **Strangers.** Someone with no team is refused by each query and mutation about the catalog, the pages and the requests, and the refusal is the same whatever is saved. That covers the calls that src/privacy.stet lists, which are all of today's. The words in a thread are read back by one function, which refuses them too.
 
-The proofs take Stet's store on trust, including that it makes changes one at a time.
+**Proved of every mutation,** including any that's added later:
+- No change leaves a page over its limit. For an edit to a size or a limit, the rule is checked on every call, and the edit is refused.
+- Only engineers change the catalog, the pages and their limits, approve or decline a request, put a script on a page, or set someone else's name. Only its sponsor or an engineer takes a script off.
+- A page loads exactly the scripts whose requests for it are approved, each once, and each is sponsored by the team that asked. A script has at most one waiting or approved request for a page.
+- Nothing is deleted while it's in use: a helper that a script needs, or a script or page with a waiting or approved request.
+- A request is made in its requester's own name and team, is decided once, and never changes what it asks for. Only its team cancels it.
+- Threads and histories are only added to, in the writer's own name.
 
-**Checked on every change, and tested:** a page loads exactly its approved requests, so a script only comes off with its request. Nothing is in the catalog twice, nothing that's in use is deleted, and history is never rewritten.
+**Where the proofs stop.** They take Stet's libraries on trust: that the store makes changes one at a time, and that sign-in finds the right person and role. They're about the calls that return, so they don't rule out a panic, or a full disk. They begin from rows that agree with one another, as an empty server's do. Rows from another build are checked when the server starts, and it won't start if they disagree or a page is over its limit. No change skips its proof.
 
-**Only tested:** all that the screens show, including each figure and bar; that strangers see nothing; what the history records; and accounts. The tests also try stale screens, lost replies, crashes and approvals at the same moment. test/large_paper.py races 600 approvals on the built server, with 200 scripts.
+**Checked at run time:** the rules about every mutation, and the one about roles, are also checked on every change, which saves nothing if one is broken.
+
+**Only tested:**
+- All that the screens show, including each figure and bar, and the queries that feed them.
+- That a fair request, comment or edit is accepted and saved as it was typed, that names differ, and what the threads and histories record. src/model.tests compares the server with a plain model over generated days.
+- Who may demote or disable whom, invitations, signing in, and who sees email addresses.
+- That a visitor or a disabled account is refused, and that a route which is added later refuses strangers.
+- Stale screens, lost replies, crashes and calls at the same moment. test/large_paper.py races 600 approvals on the built server, with 200 scripts.
 
 The app believes the sizes that engineers type. It doesn't measure the real website, or change it.
 
 ## Finding your way
 - **share/** is used by both the server and the page. Start with catalog.stet and page_kinds.stet, which have all of the arithmetic.
-- **src/** is the server. state.stet has the tables, rules.stet what every change must keep, and access.stet who may do what. decisions.stet approves and withdraws.
+- **src/** is the server. state.stet has the tables, rules.stet what every change must keep, and access.stet who may do what. decisions.stet approves and withdraws. Only the proofs use consistency.stet, weighing.stet and privacy.stet.
 - **site/** is the page, which starts in site/src/app.stet.
 - Tests are in the .tests files, and those of the screens in src/screens/. Most start from the small newspaper in src/newsroom.tests.
 
