@@ -102,14 +102,19 @@ test "an invitation's link doesn't let in someone who's disabled, or a week late
   })
 }
 
-test "an invitation outlasts the lead who sent it, and stays listed for another to cancel" {
+test "a lead who has been removed can't come back by an invitation that they sent" {
+  is_disabled = each(false, true)
   play(() => {
     (lead, (bo, bo_id)) = (signed_in("admin"), invited("bo", :lead))
-    code = invite_ann(bo, :engineer)
-    lead.send(Server.people.set_disabled(bo_id, true))
-    pending = lead.send(Server.people.list()).filter(it => it.is_invited)
-    expect pending.map(it => (it.name, it.role, it.may_change)) == [("Ann", Role.engineer, true)]
-    anonymous().send(accepting(code))
-    expect role_of(signed_in("ann")) is :engineer
+    code = invite_ann(bo, :lead)
+    if is_disabled {
+      lead.send(Server.people.set_disabled(bo_id, true))
+    } else {
+      lead.send(Server.people.set_role(bo_id, :editorial))
+    }
+
+    expect anonymous().send(accepting(code)) fails _
+    expect not lead.send(Server.people.list()).any(it => it.is_invited)
+    expect role_of(joined("ann")) is :waiting
   })
 }
