@@ -118,3 +118,89 @@ test "a lead who has been removed can't come back by an invitation that they sen
     expect role_of(joined("ann")) is :waiting
   })
 }
+
+// ## Any order of invitations and removals
+
+type Sender = bo | cy
+type Guest = ann | dee
+
+type Step =
+  | invite(Sender, Guest, Role)
+  | set_role(Sender, Role)
+  | set_disabled(Sender, Bool)
+  | accept(Guest)
+
+type Steps = List<Step> where it.size <= 8
+
+// `stands` says that nothing has been taken from its sender since they sent it.
+data Link { sender: Sender, code: Text, stands: Bool = true }
+
+fn forfeit(edit links: Map<Guest, Link>, sender: Sender) {
+  for guest in links.keys() {
+    if edit links.get(guest) is some(link) and link.sender == sender { link.stands = false }
+  }
+}
+
+// Both senders start as leads who have invited someone, and every link is tried at the end.
+fn play_steps(steps: [Step]) {
+  opening: List<Step> = [:invite(:bo, :ann, :lead), :invite(:cy, :dee, :audience)]
+  play(() => {
+    lead = signed_in("admin")
+    var senders = Map.of(Sender.all, it => (it, invited(it.name, :lead).0))
+    var held = Map.of(Sender.all, it => (it, Role.lead))
+    var links = Map<Guest, Link>(), arrived = Set<Guest>()
+    for step in opening + steps + Guest.all.map(it => Step.accept(it)) {
+      match step {
+        :invite(sender, guest, role) => {
+          since = checkpoint()
+          inviting = Server.people.invite(guest.name, "{guest.name}@example.com", role)
+          if senders[sender].post_call(inviting).status() == 200 {
+            links[guest] = Link { sender, code: mailed_code(guest.name, since) }
+          }
+        }
+        :set_role(sender, role) => {
+          lead.send(Server.people.set_role(id_of(lead, sender.name), role))
+          if role.rank < held[sender].rank { forfeit(edit links, sender) }
+          held[sender] = role
+        }
+        :set_disabled(sender, is_disabled) => {
+          lead.send(Server.people.set_disabled(id_of(lead, sender.name), is_disabled))
+          if is_disabled {
+            forfeit(edit links, sender)
+          } else {
+            senders[sender] = signed_in(sender.name)
+          }
+        }
+        :accept(guest) => {
+          link = links.swap_remove(guest) else continue
+          expect (anonymous().post_call(accepting(link.code)).status() == 200) == link.stands
+          if link.stands { arrived.add(guest) }
+        }
+      }
+    }
+
+    // Whoever has accepted stays, whatever became of the person who invited them.
+    everyone = lead.send(Server.people.list())
+    for guest in Guest.all {
+      expect everyone.any(it => it.name == guest.name) == arrived.has(guest)
+    }
+  })
+}
+
+test "a link works until its latest sender is demoted or disabled, and no longer" (steps: Steps) {
+  play_steps(steps)
+}
+
+test "a link ends with its own sender's standing, and not with anyone else's" {
+  steps: List<Step> = each(
+    [:set_role(:bo, :engineer)],
+    [:set_role(:bo, :lead), :set_disabled(:bo, false)],
+    [:set_disabled(:bo, true), :set_disabled(:bo, false)],
+    [:invite(:cy, :ann, :lead), :set_disabled(:bo, true)],
+    [:invite(:cy, :ann, :lead), :set_disabled(:cy, true)],
+    [:accept(:ann), :set_disabled(:bo, true)],
+    [:set_role(:bo, :engineer), :invite(:bo, :ann, :editorial), :set_role(:bo, :lead)],
+  )
+
+  play_steps(steps)
+}
