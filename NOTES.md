@@ -7,7 +7,7 @@ The brief is silent on these. Each has today's answer.
 - **May engineers take off another team's script?** Yes, since a broken or hijacked script can't wait. They have to give a reason, which everyone sees.
 - **What if a script grows while it's on a full page?** The new size is refused until that page has room or a higher limit. So the limit always holds, but the catalog can lag behind a vendor until an engineer acts.
 - **May an engineer approve a request from Engineering, even their own?** Yes, since a small paper may have only one.
-- **Does an invitation end when whoever sent it is demoted or disabled?** No. It keeps its role, even an engineer's, and its link works for its week. So after removing a lead, look under People for invitations to cancel.
+- **Does an account end when whoever invited it is removed?** Only if the invitation hasn't been accepted (rule 15). A lead who has already let in a second address of their own keeps that one, and could disable the other leads with it. So when you remove a lead, check the engineers and leads under People.
 - **May two people have the same name?** Yes. People choose their own, so a comment can look like a colleague's, though it's saved under its real author and shows their team.
 - **Can a helper need another helper?** No. List both on the script.
 
@@ -41,6 +41,7 @@ The brief is silent on these. Each has today's answer.
 
 ### People
 14. Only engineers give someone a role, and only a lead makes an engineer or another lead. Nobody changes their own.
+15. Demoting or disabling someone cancels every invitation of theirs that hasn't been accepted. An invitation is from whoever sent it last.
 
 ## Other rules that a user would notice
 - Sizes and limits are in kB, to one decimal place, and up to 100,000. A limit may be 0, for a page that takes no scripts.

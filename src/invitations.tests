@@ -1,5 +1,6 @@
 // An invitation carries a role, so it's one of the two ways to become an engineer.
 import calls { ExportCall }
+import tasks
 import test_tabs
 import server/scenarios { TestClient, anonymous, checkpoint, wait }
 import ../share/roles { Role }
@@ -116,6 +117,35 @@ test "a lead who has been removed can't come back by an invitation that they sen
     expect anonymous().send(accepting(code)) fails _
     expect not lead.send(Server.people.list()).any(it => it.is_invited)
     expect role_of(joined("ann")) is :waiting
+  })
+}
+
+test "no invitation is left from a lead who is removed just as they send it" {
+  is_disabled = each(false, true)
+  play(() => {
+    (lead, (bo, bo_id)) = (signed_in("admin"), invited("bo", :lead))
+    simulate(only: [], () => {
+      _ = tasks.map_index(2, i => {
+        if i == 0 {
+          bo.post_call(Server.people.invite("Ann", "ann@example.com", :lead))
+        } else if is_disabled {
+          lead.post_call(Server.people.set_disabled(bo_id, true))
+        } else {
+          lead.post_call(Server.people.set_role(bo_id, :engineer))
+        }
+      })
+
+      expect not lead.send(Server.people.list()).any(it => it.is_invited)
+    })
+  })
+}
+
+test "an invitee who is disabled doesn't keep their sender from being removed" {
+  play(() => {
+    (lead, (bo, bo_id)) = (signed_in("admin"), invited("bo", :lead))
+    _ = invite_ann(bo, :lead)
+    for id in [id_of(lead, "ann"), bo_id] { lead.send(Server.people.set_disabled(id, true)) }
+    expect not lead.send(Server.people.list()).any(it => it.is_invited)
   })
 }
 

@@ -25,6 +25,9 @@ claim never uses private_rows.read_as except [access.thread]
 // Roles are only given by people.give_role, whose claim says who may, and to the first lead.
 claim never uses members.set_role except [people.give_role, people.add_first_admin]
 
+// Both that and people.set_disabled cancel the invitations of whoever is losing their rights.
+claim never uses members.disable except [people.set_disabled]
+
 fn main() {
   system.private_file_modes()  // so that this machine's other users can't read what it saves
   host = settings.host("HOST") else "127.0.0.1"

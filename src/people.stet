@@ -69,8 +69,9 @@ Invitation is backend.Change {
     // first, so that it's the refusal whether or not the address is taken
     check_may_give(tx, @role)
     member = password_reset.invite(edit tx, @email, members.as_staff(staff), database)
-    give_role(staff, edit tx, member.id, @role)
+    give_role(staff, edit db, edit tx, member.id, @role)
     db.names.put(member.id, @name)
+    db.invited_by.put(member.id, staff.id)
   }
 }
 
@@ -79,13 +80,24 @@ export mutation withdraw(staff: Staff, edit db: State, edit tx: Tx, id: Text) {
   _ = access.engineer(tx, "cancel an invitation")
   members.withdraw_invitation(edit tx, id, members.as_staff(staff), database)
   db.names.remove(id)
+  db.invited_by.remove(id)
 }
 
-export mutation set_role(staff: Staff, edit _db: State, edit tx: Tx, id: Text, role: Role) {
-  give_role(staff, edit tx, id, role)
+// Someone who is demoted or disabled could otherwise come back, by a link that they'd sent to
+// another address of their own.
+fn cancel_invitations_from(staff: Staff, edit db: State, edit tx: Tx, sender_id: Str) {
+  for (id, invited_by) in db.invited_by.all().to_list() {
+    if invited_by == sender_id and tx.members.get(id)?.invited == true {
+      withdraw(staff, edit db, edit tx, id)
+    }
+  }
 }
 
-pub fn give_role(staff: Staff, edit tx: Tx, id: Str, role: Role) {
+export mutation set_role(staff: Staff, edit db: State, edit tx: Tx, id: Text, role: Role) {
+  give_role(staff, edit db, edit tx, id, role)
+}
+
+pub fn give_role(staff: Staff, edit db: State, edit tx: Tx, id: Str, role: Role) {
   // Only an engineer gives a role, and only a lead makes an engineer or another lead.
   spec giver = (old tx).role
   claim before members.set_role<saved_state.Database<State>>(_, _, rank, _, _) {
@@ -93,7 +105,9 @@ pub fn give_role(staff: Staff, edit tx: Tx, id: Str, role: Role) {
   }
 
   check_may_give(tx, role)
+  is_demotion = tx.members.get(id) is some(member) and role.rank < member.role
   members.set_role(edit tx, id, role.rank, members.as_staff(staff), database)
+  if is_demotion { cancel_invitations_from(staff, edit db, edit tx, id) }
 }
 
 fn check_may_give(tx: Tx, role: Role) {
@@ -105,13 +119,14 @@ fn check_may_give(tx: Tx, role: Role) {
 // For someone who has left. They're signed out and can't sign in, and their rows stay.
 export mutation set_disabled(
   staff: Staff,
-  edit _db: State,
+  edit db: State,
   edit tx: Tx,
   id: Text,
   is_disabled: Bool,
 ) {
   if is_disabled {
     members.disable(edit tx, id, members.as_staff(staff), database)
+    cancel_invitations_from(staff, edit db, edit tx, id)
   } else {
     members.enable(edit tx, id, members.as_staff(staff), database)
   }

@@ -19,6 +19,9 @@ pub type State {
   // By user id. Show these to others, and not email addresses.
   pub names: store.Table<Text, UserName> = store.Table(),
 
+  // The id of whoever last invited each person, by that person's id.
+  pub invited_by: store.Table<Text, Text> = store.Table(),
+
   // Each of these is keyed by its rows' ids.
   pub helpers: store.Table<Text, Helper> = store.Table(),
   pub scripts: store.Table<Text, Script> = store.Table(),
@@ -88,7 +91,7 @@ pub State is saved_state.Stored {
   // nothing is saved. `proved require` also has `stet prove` show that no mutation can break it.
   fn rules(before: State, after: State, edit tx: saved_state.Tx) {
     // A new table won't compile until it's listed here, which is a reminder to give it a rule.
-    State { names: _, helpers: _, scripts: _, pages: _, requests: _, threads: _, history: _ } =
+    State { names: _, invited_by: _, helpers: _, scripts: _, pages: _, requests: _, threads: _, history: _ } =
       after
 
     // The prover can't follow this one, so its claims are on people.give_role and in main.stet.
