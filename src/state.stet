@@ -91,8 +91,16 @@ pub State is saved_state.Stored {
   // nothing is saved. `proved require` also has `stet prove` show that no mutation can break it.
   fn rules(before: State, after: State, edit tx: saved_state.Tx) {
     // A new table won't compile until it's listed here, which is a reminder to give it a rule.
-    State { names: _, invited_by: _, helpers: _, scripts: _, pages: _, requests: _, threads: _, history: _ } =
-      after
+    State {
+      names: _,
+      invited_by: _,
+      helpers: _,
+      scripts: _,
+      pages: _,
+      requests: _,
+      threads: _,
+      history: _,
+    } = after
 
     // The prover can't follow this one, so its claims are on people.give_role and in main.stet.
     tx.guard_rule(
