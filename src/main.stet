@@ -4,6 +4,7 @@
 import cores
 import settings
 import system
+import extra/data_table { Query }
 import server/backend
 import server/built_page
 import server/compression
@@ -27,6 +28,11 @@ claim never uses members.set_role except [people.give_role, people.add_first_adm
 
 // Both that and people.set_disabled cancel the invitations of whoever is losing their rights.
 claim never uses members.disable except [people.set_disabled]
+
+// Reading a table's query takes time by the square of its length, so no route reads a long one.
+claim before Query.search_words(query) { query.search.size <= 2_000 }
+claim before Query.filter_values(query, _) { query.filter.size <= 2_000 }
+claim before Query.order(query, _) { query.sort.size <= 2_000 }
 
 fn main() {
   system.private_file_modes()  // so that this machine's other users can't read what it saves
