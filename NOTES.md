@@ -45,6 +45,7 @@ The brief is silent on these. Each has today's answer.
 
 ## Other rules that a user would notice
 - Sizes and limits are in kB, to one decimal place, and up to 100,000. A limit may be 0, for a page that takes no scripts.
+- A search of the decided requests is refused if it's over 1,000 bytes.
 - Asking for several pages at once makes a request for each, and each is decided by itself.
 - A request that doesn't fit can still be made. It waits until there's room, and a waiting request reserves none.
 - Two scripts, two helpers or two kinds of page can't have the same name, whatever its capitals.

@@ -1,4 +1,5 @@
 // Reading requests: those that are waiting, those that are decided, and one with its thread.
+import calls
 import fields
 import text_search
 import time
@@ -61,11 +62,18 @@ export query waiting(user: User, db: State) -> List<WaitingRequest> {
   })
 }
 
+const max_query_bytes = 1_000
+
 // Gives one page of the requests that are no longer waiting.
 export query decided(user: User, db: State, query: Query) -> ServerPage<ShownRequest> {
+  viewer = access.viewer(user)
+  if max(query.search.size, max(query.filter.size, query.sort.size)) > max_query_bytes {
+    fail calls.invalid("That search is too long.")
+  }
+
   (teams, statuses) = (query.filter_values("team"), query.filter_values("status"))
   words = query.search_words()
-  var found = access.decided_requests(db, access.viewer(user)).map(((id, it)) => shown(db, id, it))
+  var found = access.decided_requests(db, viewer).map(((id, it)) => shown(db, id, it))
   found.retain(it => teams.is_empty() or teams.has(it.team.name))
   found.retain(it => statuses.is_empty() or statuses.has(it.status.name))
   found.retain(
