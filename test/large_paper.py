@@ -2,29 +2,37 @@
 """Runs the built server at the size of a large newspaper, and has many approvals race for room.
 
 It fails if a page ends up over its limit by this script's own sums, or if a request that was
-refused would have fitted after all.
+refused would have fitted after all. It then fails if the first screen is slow to draw in Chromium.
 """
-import json, os, random, subprocess, time, urllib.error, urllib.request, uuid
+import http.cookiejar, json, os, random, re, subprocess, time, urllib.error, urllib.request, uuid
 from concurrent.futures import ThreadPoolExecutor
 from decimal import Decimal
+from chromium import Chromium
 
 HELPERS, SCRIPTS, PAGES, REQUESTS_PER_PAGE, LIMIT = 50, 200, 12, 50, 2000
 URL = os.environ["URL"]
 LOGIN = {"email": "lead@example.com", "password": "a-long-password"}
-browser = urllib.request.build_opener(
-    urllib.request.ProxyHandler({}), urllib.request.HTTPCookieProcessor()
-)
+MAX_SECONDS_TO_DRAW = 1.5
+
+# The cookies of the lead, and of Ada in Advertising.
+lead, ada = http.cookiejar.CookieJar(), http.cookiejar.CookieJar()
+
+
+def browser(person):
+    return urllib.request.build_opener(
+        urllib.request.ProxyHandler({}), urllib.request.HTTPCookieProcessor(person)
+    )
 
 
 class Refused(Exception):
     pass
 
 
-def call(path, **arguments):
+def call(path, person=lead, **arguments):
     headers = {"Content-Type": "application/json", "Origin": URL, "Idempotency-Key": str(uuid.uuid4())}
     request = urllib.request.Request(f"{URL}/_calls/{path}", json.dumps(arguments).encode(), headers)
     try:
-        return json.loads(browser.open(request, timeout=30).read() or "null", parse_float=Decimal)
+        return json.loads(browser(person).open(request, timeout=30).read() or "null", parse_float=Decimal)
     except urllib.error.HTTPError as error:
         raise Refused(f"{path}: {error.code} {error.read().decode()}") from None
 
@@ -32,10 +40,21 @@ def call(path, **arguments):
 def wait_for_server():
     for _ in range(200):
         try:
-            return browser.open(f"{URL}/healthz", timeout=5).close()
+            return browser(lead).open(f"{URL}/healthz", timeout=5).close()
         except OSError:
             time.sleep(0.1)
     raise SystemExit("the server didn't start")
+
+
+def invite_ada():
+    call("people/invite", name="Ada", email="ada@example.com", role="advertising")
+    for _ in range(200):
+        with open("server.log") as mail:
+            if link := re.search(r"/reset#([\w-]+)", mail.read()):
+                call("reset/set_password", ada, code=link[1], password=LOGIN["password"])
+                return call("account/sign_in", ada, email="ada@example.com", password=LOGIN["password"])
+        time.sleep(0.1)
+    raise SystemExit("the invitation wasn't mailed")
 
 
 def set_up():
@@ -50,14 +69,25 @@ def set_up():
         script = call("scripts/add", details={"name": f"Script {n}", "size": size, "helper_ids": needed})
         sizes[script], needs[script] = size, needed
     pages = [call("pages/add", details={"name": f"Page {n}", "limit": LIMIT}) for n in range(PAGES)]
-    for script in rng.sample(list(needs), REQUESTS_PER_PAGE):
-        call("requests/make", script_id=script, page_ids=pages, reason="We need it.")
+    for n, script in enumerate(rng.sample(list(needs), REQUESTS_PER_PAGE)):
+        call("requests/make", ada if n % 2 else lead, script_id=script, page_ids=pages, reason="We need it.")
     return sizes, needs
+
+
+def check_screens():
+    chromium = Chromium()
+    try:
+        seconds = chromium.seconds_to_draw(f"{URL}/", ada, ".page-card")
+        print(f"the first screen took {seconds:.2f} s to draw")
+        assert seconds <= MAX_SECONDS_TO_DRAW
+    finally:
+        chromium.close()
 
 
 def main():
     wait_for_server()
     call("account/sign_in", **LOGIN)
+    invite_ada()
     sizes, needs = set_up()
 
     def weight(scripts):
@@ -93,8 +123,10 @@ def main():
         room_after = LIMIT - weight(pages[it["request"]["page_id"]] + [it["request"]["script_id"]])
         assert room_after < 0 and Decimal(it["quote"]["room_after"]) == room_after
 
+    check_screens()
 
-settings = {"ADMIN_EMAIL": LOGIN["email"], "ADMIN_PASSWORD": LOGIN["password"], "DATA": "data"}
+
+settings = {"ADMIN_EMAIL": LOGIN["email"], "ADMIN_PASSWORD": LOGIN["password"], "DATA": "data", "SMTP": "log"}
 with open("server.log", "w") as log:
     server = subprocess.Popen([os.environ["PROGRAM"]], env=os.environ | settings, stderr=log)
     try:
