@@ -36,7 +36,7 @@ class Chromium:
                 return reply.get("result", {})
 
     def seconds_to_draw(self, url, cookies, selector):
-        """Gives the page's own CPU time until `selector` appears, so a busy machine doesn't count."""
+        """Gives the page's own CPU time to show `selector`, so a busy machine hardly counts."""
         tab = self.send("Target.createTarget", url="about:blank")["targetId"]
         session = self.send("Target.attachToTarget", targetId=tab, flatten=True)["sessionId"]
         for cookie in cookies:
@@ -47,6 +47,8 @@ class Chromium:
         while not self.send("Runtime.evaluate", session, expression=question).get("result", {}).get("value"):
             assert time.time() < deadline, f"{url} never showed {selector}"
             time.sleep(0.05)
+        time.sleep(0.3)  # Some of the drawing may come after that.
+        self.send("Runtime.evaluate", session, expression="0")
         metrics = self.send("Performance.getMetrics", session)["metrics"]
         self.send("Target.closeTarget", targetId=tab)
         return next(it["value"] for it in metrics if it["name"] == "TaskDuration")

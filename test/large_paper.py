@@ -2,7 +2,7 @@
 """Runs the built server at the size of a large newspaper, and has many approvals race for room.
 
 It fails if a page ends up over its limit by this script's own sums, or if a request that was
-refused would have fitted after all. It then fails if the first screen is slow to draw in Chromium.
+refused would have fitted after all. It then fails if any screen is slow to draw in Chromium.
 """
 import http.cookiejar, json, os, random, re, subprocess, time, urllib.error, urllib.request, uuid
 from concurrent.futures import ThreadPoolExecutor
@@ -74,12 +74,25 @@ def set_up():
     return sizes, needs
 
 
-def check_screens():
+def check_screens(stuck, unasked_script):
+    """`stuck` is a request that doesn't fit."""
+    page = stuck["page_id"]
+    screens = {
+        "/": ".page-card",
+        f"/pages/{page}": ".stats",
+        "/requests": ".queue",
+        f"/requests/{stuck['id']}": ".bill",
+        f"/new-request?script={unasked_script}&page={page}": ".bill",
+        "/catalog": "tbody tr",
+        "/catalog?tab=helpers": "tbody tr",
+    }
     chromium = Chromium()
     try:
-        seconds = chromium.seconds_to_draw(f"{URL}/", ada, ".page-card")
-        print(f"the first screen took {seconds:.2f} s to draw")
-        assert seconds <= MAX_SECONDS_TO_DRAW
+        for name, person in [("Ada", ada), ("the lead", lead)]:
+            for path, selector in screens.items():
+                seconds = chromium.seconds_to_draw(URL + path, person, selector)
+                print(f"{path} took {seconds:.2f} s to draw for {name}")
+                assert seconds <= MAX_SECONDS_TO_DRAW
     finally:
         chromium.close()
 
@@ -123,7 +136,8 @@ def main():
         room_after = LIMIT - weight(pages[it["request"]["page_id"]] + [it["request"]["script_id"]])
         assert room_after < 0 and Decimal(it["quote"]["room_after"]) == room_after
 
-    check_screens()
+    asked_for = {request["script_id"] for request in requests}
+    check_screens(waiting[0]["request"], next(it for it in needs if it not in asked_for))
 
 
 settings = {"ADMIN_EMAIL": LOGIN["email"], "ADMIN_PASSWORD": LOGIN["password"], "DATA": "data", "SMTP": "log"}
