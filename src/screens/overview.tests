@@ -1,5 +1,6 @@
 import test_tabs { css }
 import server/scenarios { becomes_true, wait }
+import ../../share/sizes { Limit }
 import ../account { signed_in }
 import ../decisions
 import ../main { play }
@@ -66,6 +67,19 @@ test "a sponsor is told when withdrawing one of their scripts would let a reques
 
     // Comments would free 65 kB, but Video needs 40 of those back and is 37.5 over.
     expect desk.bo.open_tab("/").count(css(".could-make-room")) == 0
+  })
+}
+
+// With Comments, Article would weigh 150 kB. It would be 140 without Poll, whose React is still
+// needed, 77.5 without Ads and 147.5 without Counter.
+test "a sponsor is told of each script that would make enough room, even exactly enough" {
+  (limit, names): (Limit, Text) = each((140.0, "Poll or Ads"), (139.9, "Ads"))
+  play(() => {
+    desk = newsroom()
+    for script in ["Poll", "Counter", "Ads"] { _ = desk.place(desk.ada, script, "Article") }
+    _ = desk.eve.send(desk.setting_limit("Article", limit))
+    _ = desk.ask(desk.bo, "Comments", "Article")
+    expect desk.ada.open_tab("/").has_text(css(".could-make-room"), "your team withdrew {names}.")
   })
 }
 
