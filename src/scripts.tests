@@ -19,6 +19,15 @@ test "a name that differs only by capitals or spaces is taken" {
   })
 }
 
+test "a helper can't be listed twice by doubling a space" {
+  play(() => {
+    eve = newsroom().eve
+    _ = eve.send(Server.helpers.add(HelperDetails { name: "Video player", size: 80.0 }))
+    expect eve.send(Server.helpers.add(HelperDetails { name: "Video  player", size: 80.0 })) fails e
+      and e.message == "There's already a helper with that name."
+  })
+}
+
 test "a helper can't be deleted while a script needs it, or be needed once it's deleted" {
   play(() => {
     desk = newsroom()
