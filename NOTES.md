@@ -48,7 +48,7 @@ The brief is silent on these. Each has today's answer.
 - A search of the decided requests is refused if it's over 1,000 bytes.
 - Asking for several pages at once makes a request for each, and each is decided by itself.
 - A request that doesn't fit can still be made. It waits until there's room, and a waiting request reserves none.
-- Two scripts, two helpers or two kinds of page can't have the same name, whatever its capitals.
+- Two scripts, two helpers or two kinds of page can't have the same name, whatever its capitals, the spacing between its words or any invisible characters.
 - While a script is on a page, or a request for it there is waiting, nobody can ask for it there again.
 - A request's "needed by" date is only a reminder. It's refused if that day is over in every time zone.
 - Old requests stay when their script or page is deleted, under the names that they were made with.
