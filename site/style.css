@@ -13,6 +13,10 @@ h2 { font-size: 1.35rem }
 h3 { font-size: 1.15rem }
 h1, h2, h3 { font-family: var(--font-heading); font-weight: 700; overflow-wrap: anywhere }
 
+/* A name may be an address, with nowhere to break. A table sizes its own columns by whole words. */
+main { overflow-wrap: anywhere }
+main table { overflow-wrap: break-word }
+
 /* The frame */
 
 .shell > header { border-bottom: 3px double var(--foreground) }

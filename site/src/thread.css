@@ -2,4 +2,4 @@
 .thread li { display: grid; grid-template-columns: auto minmax(0, 1fr); gap: 0.75rem; margin: 0 }
 .who { margin: 0 }
 .thread small { margin: 0; color: var(--muted-foreground) }
-.words { margin-top: 0.35rem; white-space: pre-wrap; overflow-wrap: anywhere }
+.words { margin-top: 0.35rem; white-space: pre-wrap }
