@@ -1,6 +1,6 @@
 import tasks
 import test_tabs { open_tab }
-import server/scenarios { TestClient, anonymous, becomes_true, checkpoint }
+import server/scenarios { TestClient, anonymous, becomes_true, checkpoint, wait }
 import ../share/roles { Role }
 import ./account { join_by_form, joined, mailed_code, signed_in }
 import ./main { play }
@@ -88,6 +88,19 @@ test "a newcomer's page opens up once they're put on a team" with scenarios, tes
     office.click("Editorial")
     expect becomes_true(30s, () => tab.is_visible("The engineers haven't set up any pages yet."))
     expect not tab.is_visible("People")
+  })
+}
+
+test "people are found by their role, in the words that the screen has for it"
+    with scenarios, test_tabs {
+  role = each(Role.all)
+  play(() => {
+    _ = invited("ann", role)
+    office = signed_in("admin").open_tab("/people")
+    office.type("Search", role.label)
+    wait(1s)
+    expect office.is_visible("ann@example.com")
+    expect office.is_visible("admin@example.com") == role.is_engineer()
   })
 }
 
