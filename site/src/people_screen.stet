@@ -1,7 +1,7 @@
 // The engineers' list of accounts. For anyone else the query is refused, and they get the error
 // page.
 import icons { Icon }
-import extra/data_table { DataTable }
+import extra/data_table { DataTable, FilterOption }
 import widgets/dialog
 import widgets/menus
 import widgets/toasts
@@ -14,10 +14,11 @@ view PeopleScreen() at "/people" in Shell {
   live everyone = await Server.people.list()
   live me = await Server.account.me()
   live roles = Role.all.filter(role => @me.role.may_give(role) and role is not :waiting)
+  live labels = Role.all.map(it => FilterOption { value: it.name, label: it.label })
   live columns = [
     data_table.column("name", "Name"),
     data_table.column("email", "Email"),
-    data_table.column("role", "Role"),
+    data_table.column("role", "Role", options: @labels),
     data_table.actions_column("Change"),
   ]
   live table = data_table.table(@everyone, person => person.id, @columns, default_sort: "role,name")
