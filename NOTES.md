@@ -5,10 +5,11 @@ The brief is silent on these. Each has today's answer.
 
 - **Is a sponsor a person or a team?** A team, so that a script isn't orphaned when someone leaves. Anyone on the team that asked for it can withdraw it.
 - **May engineers take off another team's script?** Yes, since a broken or hijacked script can't wait. They have to give a reason, which everyone sees.
-- **What if a script grows while it's on a full page?** The new size is refused until that page has room or a higher limit. So the limit always holds, but the catalog can lag behind a vendor until an engineer acts.
+- **What if a script grows while it's on a full page?** The new size is refused until that page has room or a higher limit. So the limit always holds, but until an engineer acts, the catalog lags behind the vendor, and requests for every page are priced by the old size.
 - **May an engineer approve a request from Engineering, even their own?** Yes, since a small paper may have only one.
 - **Does an account end when whoever invited it is removed?** Only if the invitation hasn't been accepted (rule 15). A lead who has already let in a second address of their own keeps that one, and could disable the other leads with it. So when you remove a lead, check the engineers and leads under People.
-- **May two people have the same name?** Yes. People choose their own, so a comment can look like a colleague's, though it's saved under its real author and shows their team.
+- **May two people have the same name?** Yes. People choose their own, and threads and histories show today's. So someone can take a teammate's name, and then comment or withdraw a script, and no screen tells the two apart. A page's history shows no team, so there they can pass for an engineer too. The real account is saved. The alternatives are that only engineers set names, or that engineers see each author's address.
+- **Should the first screen limit its notices about making room?** It has one for each request that a team could let through, above the pages. With dozens of requests stuck, the pages are far down.
 - **Can a helper need another helper?** No. List both on the script.
 
 ## Rules that always hold
@@ -31,7 +32,7 @@ The brief is silent on these. Each has today's answer.
 ### Requests
 5. Only engineers change the catalog, the kinds of page and their limits.
 6. Only engineers approve or decline requests, and a script gets onto a page in no other way.
-7. Nobody makes a request or a comment in the name of another person or team.
+7. Nobody makes a request or a comment from another person's account, or for another team.
 8. Only a request's team cancels it. Only its sponsor or an engineer takes a script off a page.
 9. A request is decided once, and what it asks for never changes.
 10. A page loads exactly the scripts whose requests are approved and not withdrawn, and each has one sponsor there.

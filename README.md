@@ -17,14 +17,15 @@ The checks are `stet prove --thorough` and `stet test --thorough --scripts`. The
 - **Withdrawing.** A withdrawal is accepted exactly when the request is approved, the amount that was seen is what it frees, and it's made by the sponsor or by an engineer who gives a reason. It takes off that script and no other. An engineer can always decline a waiting request, and its team can always cancel it.
 - **Roles.** Only an engineer gives a role, and only a lead makes an engineer or another lead. The one exception is the lead that ADMIN_EMAIL adds.
 - **Strangers.** Someone with no team is refused by each query and mutation about the catalog, the pages and the requests, and the refusal is the same whatever is saved. That covers the calls that src/privacy.stet lists, which are all of today's. The words in a thread are read back by one function, which refuses them too.
+- **Long searches.** No route works through a table's search, filter or order that's over 2,000 bytes.
 
 **Proved of every mutation,** including any that's added later:
 - No change leaves a page over its limit. For an edit to a size or a limit, the rule is checked on every call, and the edit is refused.
 - Only engineers change the catalog, the pages and their limits, approve or decline a request, put a script on a page, or set someone else's name. Only its sponsor or an engineer takes a script off.
 - A page loads exactly the scripts whose requests for it are approved, each once, and each is sponsored by the team that asked. A script has at most one waiting or approved request for a page.
 - Nothing is deleted while it's in use: a helper that a script needs, or a script or page with a waiting or approved request.
-- A request is made in its requester's own name and team, is decided once, and never changes what it asks for. Only its team cancels it.
-- Threads and histories are only added to, in the writer's own name.
+- A request is saved under its requester's own account and team, is decided once, and never changes what it asks for. Only its team cancels it.
+- Threads and histories are only added to, under the writer's own account. The name that's shown for an account is whatever its owner calls it today, and may be the same as a colleague's.
 
 **Where the proofs stop.** They take Stet's libraries on trust: that the store makes changes one at a time, and that sign-in finds the right person and role. They're about the calls that return, so they don't rule out a panic, or a full disk. They begin from rows that agree with one another, as an empty server's do. Rows from another build are checked when the server starts, and it won't start if they disagree or a page is over its limit. No change skips its proof.
 
@@ -33,9 +34,9 @@ The checks are `stet prove --thorough` and `stet test --thorough --scripts`. The
 **Only tested:**
 - All that the screens show, including each figure and bar, and the queries that feed them.
 - That a fair request, comment or edit is accepted and saved as it was typed, that names differ, and what the threads and histories record. src/model.tests compares the server with a plain model over generated days.
-- Who may demote or disable whom, invitations, signing in, and who sees email addresses.
+- Who may demote or disable whom, invitations and their ending when the sender is removed, signing in, and who sees email addresses.
 - That a visitor or a disabled account is refused, and that a route which is added later refuses strangers.
-- Stale screens, lost replies, crashes and calls at the same moment. test/large_paper.py races 600 approvals on the built server, with 200 scripts.
+- Stale screens, lost replies, crashes and calls at the same moment. test/large_paper.py races 600 approvals on the built server, with 200 scripts, and then times the screens in Chromium.
 
 The app believes the sizes that engineers type. It doesn't measure the real website, or change it.
 
