@@ -36,8 +36,8 @@ pub view Outcomes(decided: List<ShownRequest>) {
   </ul>
 }
 
-// The names of the team's scripts whose withdrawal would, each by itself, let another team's request
-// fit.
+// The names of the team's scripts whose withdrawal would, each by itself, let another team's
+// request fit.
 fn in_the_way(website: Website, waiting: WaitingRequest, team: Team?) -> List<Text> {
   if waiting.quote.fits() or team == waiting.request.team { return [] }
   page = website.page(waiting.request.page_id) else return []
