@@ -3,14 +3,9 @@
 ## Open questions
 The brief is silent on these. Each has today's answer.
 
-- **Is a sponsor a person or a team?** A team, so that a script isn't orphaned when someone leaves. Anyone on the team that asked for it can withdraw it.
-- **May engineers take off another team's script?** Yes, since a broken or hijacked script can't wait. They have to give a reason, which everyone sees.
 - **What if a script grows while it's on a full page?** The new size is refused until that page has room or a higher limit. So the limit always holds, but until an engineer acts, the catalog lags behind the vendor, and requests for every page are priced by the old size.
-- **May an engineer approve a request from Engineering, even their own?** Yes, since a small paper may have only one.
-- **Does an account end when whoever invited it is removed?** Only if the invitation hasn't been accepted (rule 15). A lead who has already let in a second address of their own keeps that one, and could disable the other leads with it. So when you remove a lead, check the engineers and leads under People.
 - **May two people have the same name?** Yes. People choose their own, and threads and histories show today's. So someone can take a teammate's name, and then comment or withdraw a script, and no screen tells the two apart. A page's history shows no team, so there they can pass for an engineer too. The real account is saved. The alternatives are that only engineers set names, or that engineers see each author's address.
 - **Should the first screen limit its notices about making room?** It has one for each request that a team could let through, above the pages. With dozens of requests stuck, the pages are far down.
-- **Can a helper need another helper?** No. List both on the script.
 
 ## Rules that always hold
 
@@ -45,6 +40,11 @@ The brief is silent on these. Each has today's answer.
 15. Demoting or disabling someone cancels every invitation of theirs that hasn't been accepted. An invitation is from whoever sent it last.
 
 ## Other rules that a user would notice
+- A script's sponsor is the team that asked for it, so anyone on that team can withdraw it.
+- An engineer may take off any script. For another team's they have to give a reason, which everyone sees.
+- An engineer may approve a request from Engineering, even their own.
+- An account that has been accepted outlasts whoever invited it. So when you remove a lead, check the engineers and leads under People.
+- A helper can't need another helper. List both on the script.
 - Sizes and limits are in kB, to one decimal place, and up to 100,000. A limit may be 0, for a page that takes no scripts.
 - A search of the decided requests is refused if it's over 1,000 bytes.
 - Asking for several pages at once makes a request for each, and each is decided by itself.
