@@ -26,8 +26,18 @@ import ./scripts
 // Eve is an engineer, Ada is in Advertising, Bo is in Audience and Cy is in Editorial.
 pub data Newsroom { eve: TestClient, ada: TestClient, bo: TestClient, cy: TestClient }
 
+fn empty_newsroom() -> Newsroom {
+  Newsroom {
+    eve: invited("eve", :engineer).0,
+    ada: invited("ada", :advertising).0,
+    bo: invited("bo", :audience).0,
+    cy: invited("cy", :editorial).0,
+  }
+}
+
 pub fn newsroom() -> Newsroom {
-  eve = invited("eve", :engineer).0
+  desk = empty_newsroom()
+  eve = desk.eve
   react = eve.send(Server.helpers.add(HelperDetails { name: "React", size: 40.0 }))
   consent = eve.send(Server.helpers.add(HelperDetails { name: "Consent", size: 12.5 }))
   for script in [
@@ -42,12 +52,32 @@ pub fn newsroom() -> Newsroom {
 
   _ = eve.send(Server.pages.add(PageDetails { name: "Article", limit: 150.0 }))
   _ = eve.send(Server.pages.add(PageDetails { name: "Front page", limit: 100.0 }))
-  Newsroom {
-    eve,
-    ada: invited("ada", :advertising).0,
-    bo: invited("bo", :audience).0,
-    cy: invited("cy", :editorial).0,
+  desk
+}
+
+// A second paper, whose Article is exactly full. Returns it with Cy's waiting request for Podcast.
+//
+//     Helpers   Player 40
+//     Scripts   Video 60 + Player, Podcast 10 + Player, Ads 30, Counter 5
+//     Pages     Article has Editorial's Video, and Front page has Advertising's Ads. Both allow 100.
+pub fn full_article() -> (Newsroom, Text) {
+  desk = empty_newsroom()
+  player = desk.eve.send(Server.helpers.add(HelperDetails { name: "Player", size: 40.0 }))
+  for script in [
+    ScriptDetails { name: "Video", size: 60.0, helper_ids: [player] },
+    ScriptDetails { name: "Podcast", size: 10.0, helper_ids: [player] },
+    ScriptDetails { name: "Ads", size: 30.0 },
+    ScriptDetails { name: "Counter", size: 5.0 },
+  ] {
+    _ = desk.eve.send(Server.scripts.add(script))
   }
+
+  _ = desk.eve.send(Server.pages.add(PageDetails { name: "Article", limit: 100.0 }))
+  _ = desk.eve.send(Server.pages.add(PageDetails { name: "Front page", limit: 100.0 }))
+  _ = desk.place(desk.cy, "Video", "Article")
+  _ = desk.place(desk.ada, "Ads", "Front page")
+  podcast = desk.ask(desk.cy, "Podcast", "Front page")
+  (desk, podcast)
 }
 
 pub fn Newsroom.website(self) -> Website { @eve.send(Server.pages.website()) }
