@@ -43,6 +43,7 @@ table Bulk | size: FileSize {
 
 // A new limit is set this far from the page's weight, so that it's often on the edge.
 table Slack    | room: Kb {
+  far_short    | -10.0
   short        | -0.1
   exact        | 0.0
   for_the_poll | 10.0
@@ -68,6 +69,7 @@ type Day = List<Step> where it.size <= 24
 data Asked { id: Text, team: Team, tag: Tag, section: Section, status: Status = :waiting }
 data Line { section: Section, change: Change, was: Kb, now: Kb }
 
+// The sizes and needs are the vendors' real ones, which change whether or not there's room.
 data Model {
   tag_sizes: List<Kb> = [60.0, 25.0, 10.0, 50.0],
   library_sizes: List<Kb> = [40.0, 12.5],
@@ -103,12 +105,11 @@ fn Model.moved(self, at: Size, status: Status) -> Model {
   next
 }
 
-// The server has to accept the call exactly if it's allowed and every page would fit. If so, the
-// model moves on to `next`, and notes the change in the history of each page whose weight moved.
+// The server has to accept the call exactly if it's allowed. If so, the model moves on to `next`,
+// and notes the change in the history of each page whose weight moved.
 fn Model.settle(edit self, reply: Reply, is_allowed: Bool, take next: Model, change: Change?) {
-  is_accepted = is_allowed and Section.all.all(it => next.room(it) >= 0.0)
-  expect if is_accepted { reply.status() == 200 } else { reply.status() is 400 | 403 }
-  if not is_accepted { return }
+  expect if is_allowed { reply.status() == 200 } else { reply.status() is 400 | 403 }
+  if not is_allowed { return }
 
   for section in Section.all {
     (was, now) = (@weight(section), next.weight(section))
@@ -151,7 +152,8 @@ fn Model.decide(edit self, desk: Newsroom, team: Team, decision: Decision, at: S
     :approve => {
       next = @moved(at, :approved)
       reply = person.post_call(approval(id, next.weight(section) - @weight(section)))
-      @settle(reply, is_engineer and status is :waiting, next, Change.approved(tag.title))
+      is_allowed = is_engineer and status is :waiting and next.room(section) >= 0.0
+      @settle(reply, is_allowed, next, Change.approved(tag.title))
     }
     :decline => {
       reply = person.post_call(Server.decisions.decline(id, "No."))
@@ -205,7 +207,8 @@ fn Model.take_step(edit self, desk: Newsroom, step: Step) {
         next.history.push(Line { section, change: :limit_set, was, now })
       }
 
-      @settle(desk.eve.post_call(desk.setting_limit(section.title, now)), true, next, none)
+      reply = desk.eve.post_call(desk.setting_limit(section.title, now))
+      @settle(reply, now >= was or now >= @weight(section), next, none)
     }
     :restart => {
       kill()
@@ -313,5 +316,22 @@ test "the server agrees with the model as room is made and used up" with scenari
     :decide(:audience, :cancel, 4),
     :ask(:audience, :ads, :front),
     :decide(:engineering, :decline, 5),
+  ])
+}
+
+test "the server agrees with the model while a page is over its limit" with scenarios {
+  play_day([
+    :resize_library(:consent, :large),
+    :place(:audience, :comments, :front),
+    :toggle_need(:comments, :consent),
+    :resize(:poll, :small),
+    :resize(:poll, :tiny),
+    :restart,
+    :decide(:engineering, :approve, 3),
+    :set_limit(:article, :short),
+    :set_limit(:article, :far_short),
+    :resize(:poll, :large),
+    :decide(:audience, :withdraw, 0),
+    :decide(:advertising, :withdraw, 2),
   ])
 }
