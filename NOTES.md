@@ -3,7 +3,6 @@
 ## Open questions
 The brief is silent on these. Each has today's answer.
 
-- **What if a script grows while it's on a full page?** The new size is refused until that page has room or a higher limit. So the limit always holds, but until an engineer acts, the catalog lags behind the vendor, and requests for every page are priced by the old size.
 - **May two people have the same name?** Yes. People choose their own, and threads and histories show today's. So someone can take a teammate's name, and then comment or withdraw a script, and no screen tells the two apart. A page's history shows no team, so there they can pass for an engineer too. The real account is saved. The alternatives are that only engineers set names, or that engineers see each author's address.
 - **Should the first screen limit its notices about making room?** It has one for each request that a team could let through, above the pages. With dozens of requests stuck, the pages are far down.
 
@@ -22,7 +21,7 @@ The brief is silent on these. Each has today's answer.
 1. A page's weight is the size of its scripts plus the size of the helpers that they need. A helper counts once per page.
 2. A request adds its script, and only those helpers that the page doesn't load already.
 3. Withdrawing a script frees its own size, and a helper's size only when no remaining script needs that helper.
-4. No page is ever over its limit: not after two approvals at once, nor after a size or a limit is edited. Exactly at the limit is allowed.
+4. No approval leaves a page over its limit, even at the same moment as another approval or an edit. Exactly at the limit is allowed. Only an engineer's confirmed edit to the catalog can put a page over its limit, or further over. A limit is never lowered to less than its page's weight.
 
 ### Requests
 5. Only engineers change the catalog, the kinds of page and their limits.
@@ -46,6 +45,8 @@ The brief is silent on these. Each has today's answer.
 - An account that has been accepted outlasts whoever invited it. So when you remove a lead, check the engineers and leads under People.
 - A helper can't need another helper. List both on the script.
 - Sizes and limits are in kB, to one decimal place, and up to 100,000. A limit may be 0, for a page that takes no scripts.
+- An edit to a script's size or helpers, or to a helper's size, is stopped if it would leave a page both heavier and over its limit. Nothing is saved, and the stop names each such page and how far over it would be. The engineer can confirm it. If those pages or amounts have changed meanwhile, and there's still such a page, it's stopped again. No other change to the catalog needs confirming.
+- Nothing comes off a page that's over by itself. Its scripts can be withdrawn, and its limit raised or left alone, even if it stays over. A request there can still be made, and its shortfall includes the excess. The server starts on such a page.
 - A search of the decided requests is refused if it's over 1,000 bytes.
 - Asking for several pages at once makes a request for each, and each is decided by itself.
 - A request that doesn't fit can still be made. It waits until there's room, and a waiting request reserves none.

@@ -38,6 +38,13 @@ pub fn PageKind.room(self, catalog: Catalog) -> Kb { Kb(@limit) - @weight(catalo
 
 pub fn PageKind.fits(self, catalog: Catalog) -> Bool { @weight(catalog) <= @limit }
 
+// How far it's over its limit, or 0 if it fits.
+pub fn PageKind.excess(self, catalog: Catalog) -> Kb {
+  claim result == max(catalog.wanted_size(@loaded()) - Kb(@limit), Kb.units(0))
+
+  max(-@room(catalog), Kb.units(0))
+}
+
 // The page as it would be if these scripts were withdrawn.
 pub fn PageKind.without(self, script_ids: [Text]) -> PageKind {
   claim result.limit == @limit

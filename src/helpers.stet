@@ -3,6 +3,7 @@ import calls { Edit, Seen }
 import server/backend { Tx }
 import ../share/catalog { Helper }
 import ../share/forms { HelperDetails }
+import ../share/overruns { Overrun }
 import ./access
 import ./history
 import ./limits
@@ -12,7 +13,7 @@ import ./state { State }
 export mutation add(edit db: State, edit tx: Tx, details: HelperDetails) -> Text {
   _ = access.engineer(tx, "add a helper")
   id = tx.new_id()
-  save(edit db, details.with_id(id))
+  save(edit db, details.with_id(id), confirmed: [])
   id
 }
 
@@ -21,20 +22,22 @@ export mutation update(
   edit tx: Tx,
   id: Text,
   change: Edit<HelperDetails>,
+  confirmed: List<Overrun> = [],
 ) -> HelperDetails {
   engineer = access.engineer(tx, "edit a helper")
   details = change.over(HelperDetails(access.helper(db, engineer, id)))
   old_catalog = db.catalog()
-  save(edit db, details.with_id(id))
-  history.record_edit(edit db, edit tx, details.name, old_catalog)
+  save(edit db, details.with_id(id), confirmed)
+  history.record_edit(edit db, edit tx, details.name, old_catalog, confirmed)
   details
 }
 
-fn save(edit db: State, helper: Helper) {
+fn save(edit db: State, helper: Helper, confirmed: [Overrun]) {
   others = db.helpers.all().values().filter(other => other.id != helper.id)
   naming.check_is_free(helper.name, others.map(other => Text(other.name)), "helper")
+  old_catalog = db.catalog()
   db.helpers.put(helper.id, helper)
-  limits.check_pages_fit(db)
+  limits.check_confirmed(db, old_catalog, confirmed)
 }
 
 export mutation delete(edit db: State, edit tx: Tx, id: Text, seen: Seen<HelperDetails>) {
@@ -44,6 +47,7 @@ export mutation delete(edit db: State, edit tx: Tx, id: Text, seen: Seen<HelperD
     fail calls.invalid("{helper.name} can't be deleted, since {script.name} needs it.")
   }
 
+  old_catalog = db.catalog()
   db.helpers.remove(id)
-  limits.check_pages_fit(db)
+  limits.check_confirmed(db, old_catalog, confirmed: [])
 }

@@ -2,24 +2,40 @@
 import server/backend { Tx, User }
 import ../share/catalog { Catalog }
 import ../share/changes { Change }
+import ../share/overruns { Overrun }
 import ../share/sizes { Kb }
 import ./access
 import ./account
 import ./rows { Event, History }
 import ./state { State }
 
-pub fn record(edit history: History, edit tx: Tx, page_id: Str, change: Change, was: Kb, now: Kb) {
+pub fn record(
+  edit history: History,
+  edit tx: Tx,
+  page_id: Str,
+  change: Change,
+  was: Kb,
+  now: Kb,
+  confirmed_excess: Kb? = none,
+) {
   history.insert((page_id, tx.new_id()), Event {
     at: tx.now,
     author_id: tx.user_id,
     change,
     was,
     now,
+    confirmed_excess,
   })
 }
 
 // Records an edit to the script or helper with this name, on each page whose weight it changed.
-pub fn record_edit(edit db: State, edit tx: Tx, name: Str, old_catalog: Catalog) {
+pub fn record_edit(
+  edit db: State,
+  edit tx: Tx,
+  name: Str,
+  old_catalog: Catalog,
+  confirmed: [Overrun],
+) {
   new_catalog = db.catalog()
   for page in db.pages.all().values() {
     invariant tx.user_id == (old tx).user_id and tx.role == (old tx).role
@@ -27,7 +43,9 @@ pub fn record_edit(edit db: State, edit tx: Tx, name: Str, old_catalog: Catalog)
 
     (was, now) = (page.weight(old_catalog), page.weight(new_catalog))
     if was != now {
-      record(edit db.history, edit tx, page.id, :edited(name), was, now)
+      excess = page.excess(new_catalog)
+      agreed = if confirmed.has(Overrun { page_id: page.id, excess }) { some(excess) } else { none }
+      record(edit db.history, edit tx, page.id, :edited(name), was, now, confirmed_excess: agreed)
     }
   }
 }
@@ -53,7 +71,7 @@ const page_size = 12
 export query of_page(user: User, db: State, page_id: Text, before: Text?) -> HistoryPage {
   newest_first = access.history(db, access.viewer(user), page_id).reversed()
   found = newest_first.page(before else "", page_size, (key, event) => {
-    Event { at, author_id, change, was, now } = event
+    Event { at, author_id, change, was, now, .. } = event
     ShownEvent { id: key.1, at, author: account.name_of(db, author_id), change, was, now }
   })
 

@@ -1,16 +1,15 @@
-// Keeps an edit to the catalog from pushing a page past its limit.
+// Keeps an edit to the catalog from pushing a page past its limit, unless it's been confirmed.
 import calls
-import ../share/sizes { kb }
-import ../share/words { listed }
+import ../share/catalog { Catalog }
+import ../share/overruns { Overrun }
+import ../share/website { Website }
 import ./state { State }
 
-// Every edit to the catalog ends with this, and failing discards the edit.
-pub fn check_pages_fit(db: State) {
-  claim succeeds == db.pages_fit()
-
-  if db.pages_fit() { return }
-  catalog = db.catalog()
-  overfull = db.pages.all().values().filter(page => not page.fits(catalog))
-  overruns = overfull.map(page => "{page.name} {kb(-page.room(catalog))} over its limit")
-  fail calls.invalid("That would put {listed(overruns)}. Make room, or raise the limit first.")
+// Every change to the catalog ends with this, and failing discards the change. `confirmed` is what
+// the engineer has been shown and has agreed to, which is nothing on a first try.
+pub fn check_confirmed(db: State, old_catalog: Catalog, confirmed: [Overrun]) {
+  website = Website { catalog: old_catalog, pages: db.pages.all().values() }
+  found = overruns.caused_by(website, db.catalog())
+  if found.is_empty() or found == confirmed { return }
+  fail calls.invalid(overruns.in_words(website, found)).with_code(overruns.stop_code)
 }

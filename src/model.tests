@@ -1,15 +1,15 @@
 // Runs generated days at the desk on the real server and on a plain model, which is written from
 // NOTES.md and shares no arithmetic with the server. The rules say what may never be saved, and
 // this checks the other half: that a fair call is accepted, and that what's read back is right.
-import calls { Edit }
+import calls { Edit, ExportCall }
 import server/scenarios { Reply, TestClient, kill, start }
 import ../share/changes { Change }
-import ../share/forms { HelperDetails, ScriptDetails }
-import ../share/sizes { FileSize, Kb, Limit }
+import ../share/forms { ScriptDetails }
+import ../share/overruns { Overrun }
+import ../share/sizes { FileSize, Kb, Limit, kb }
 import ../share/statuses { Status }
 import ../share/teams { Team }
 import ./decisions
-import ./helpers
 import ./history
 import ./inbox
 import ./main { play }
@@ -172,6 +172,27 @@ fn Model.decide(edit self, desk: Newsroom, team: Team, decision: Decision, at: S
   }
 }
 
+// An edit to the catalog has to be stopped exactly if it leaves a page both heavier and over, and
+// then be saved once those pages and amounts are confirmed.
+fn Model.edit_catalog<T: Owned>(
+  edit self,
+  desk: Newsroom,
+  take next: Model,
+  name: Str,
+  call: fn(List<Overrun>) -> ExportCall<T>,
+) {
+  worse = Section.all.filter(it => next.room(it) < 0.0 and next.weight(it) > @weight(it))
+  if not worse.is_empty() {
+    phrases = worse.map(it => "{it.title} {kb(-next.room(it))} over its limit")
+    expect desk.eve.send(call([])) fails e
+      and e.message == "That would put {phrases.join(" and ")}."
+    @check_pages(desk)
+  }
+
+  confirmed = worse.map(it => desk.over(it.title, -next.room(it)))
+  @settle(desk.eve.post_call(call(confirmed)), true, next, Change.edited(name))
+}
+
 fn Model.take_step(edit self, desk: Newsroom, step: Step) {
   var next = copy self
   match step {
@@ -182,23 +203,22 @@ fn Model.take_step(edit self, desk: Newsroom, step: Step) {
     :decide(team, decision, nth) => @decide(desk, team, decision, Int(nth) % @asked.size)
     :resize(tag, bulk) => {
       next.tag_sizes[Int(tag)] = bulk.size
-      reply = desk.eve.post_call(desk.resizing(tag.title, bulk.size))
-      @settle(reply, true, next, Change.edited(tag.title))
+      @edit_catalog(desk, next, tag.title, it => desk.resizing(tag.title, bulk.size, confirmed: it))
     }
     :resize_library(library, bulk) => {
       next.library_sizes[Int(library)] = bulk.size
-      saved = desk.helper(library.title)
-      change = Edit.of(HelperDetails(saved), HelperDetails { name: saved.name, size: bulk.size })
-      reply = desk.eve.post_call(Server.helpers.update(saved.id, change))
-      @settle(reply, true, next, Change.edited(library.title))
+      @edit_catalog(desk, next, library.title, it => {
+        desk.resizing_helper(library.title, bulk.size, confirmed: it)
+      })
     }
     :toggle_need(tag, library) => {
       needs = Library.all.filter(it => @needs[Int(tag)].has(it) != (it == library))
       (saved, helper_ids) = (desk.script(tag.title), needs.map(it => desk.helper(it.title).id))
       change = Edit.of(ScriptDetails(saved), ScriptDetails { ..ScriptDetails(saved), helper_ids })
       next.needs[Int(tag)] = needs
-      reply = desk.eve.post_call(Server.scripts.update(saved.id, change))
-      @settle(reply, true, next, Change.edited(tag.title))
+      @edit_catalog(desk, next, tag.title, it => {
+        Server.scripts.update(saved.id, change, confirmed: it)
+      })
     }
     :set_limit(section, slack) => {
       (was, now) = (@limits[Int(section)], Limit.of(@weight(section) + slack.room) else return)

@@ -9,6 +9,7 @@ import calls { Edit, ExportCall, Seen }
 import server/scenarios { TestClient }
 import ../share/catalog { Helper, Script }
 import ../share/forms { HelperDetails, PageDetails, ScriptDetails }
+import ../share/overruns { Overrun }
 import ../share/page_kinds { PageKind }
 import ../share/sizes { FileSize, Kb, Limit }
 import ../share/website { Website }
@@ -120,9 +121,35 @@ pub fn Newsroom.place(self, sponsor: TestClient, script: Str, page: Str) -> Text
   id
 }
 
-pub fn Newsroom.resizing(self, script: Str, size: FileSize) -> ExportCall<ScriptDetails> {
+pub fn Newsroom.resizing(
+  self,
+  script: Str,
+  size: FileSize,
+  confirmed: List<Overrun> = [],
+) -> ExportCall<ScriptDetails> {
   seen = ScriptDetails(@script(script))
-  Server.scripts.update(@script(script).id, Edit.of(seen, ScriptDetails { ..seen, size }))
+  change = Edit.of(seen, ScriptDetails { ..seen, size })
+  Server.scripts.update(@script(script).id, change, confirmed: confirmed)
+}
+
+pub fn Newsroom.resizing_helper(
+  self,
+  name: Str,
+  size: FileSize,
+  confirmed: List<Overrun> = [],
+) -> ExportCall<HelperDetails> {
+  seen = HelperDetails(@helper(name))
+  change = Edit.of(seen, HelperDetails { ..seen, size })
+  Server.helpers.update(@helper(name).id, change, confirmed: confirmed)
+}
+
+pub fn Newsroom.over(self, page: Str, excess: Kb) -> Overrun {
+  Overrun { page_id: @page(page).id, excess }
+}
+
+// Has Player grow to 70 kB in the second paper, which puts Article 30 kB over.
+pub fn Newsroom.grow_player(self) {
+  _ = @eve.send(@resizing_helper("Player", 70.0, confirmed: [@over("Article", 30.0)]))
 }
 
 pub fn Newsroom.setting_limit(self, page: Str, limit: Limit) -> ExportCall<PageDetails> {

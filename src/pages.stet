@@ -25,7 +25,7 @@ export mutation add(edit db: State, edit tx: Tx, details: PageDetails) -> Text {
   id = tx.new_id()
   PageDetails { name, description, limit } = details
   page = PageKind { id, name, description, limit }
-  check_can_save(db, page)
+  check_name_is_free(db, page)
   db.pages.insert(id, page)
   id
 }
@@ -39,7 +39,13 @@ export mutation update(
   page = access.page(db, access.engineer(tx, "change a page or its limit"), id)
   PageDetails { name, description, limit } = change.over(PageDetails(page))
   edited = PageKind { ..page, name, description, limit }
-  check_can_save(db, edited)
+  check_name_is_free(db, edited)
+  catalog = db.catalog()
+  if limit < page.limit and not edited.fits(catalog) {
+    weight = kb(page.weight(catalog))
+    fail calls.invalid("It already weighs {weight}. Withdraw a script first.", field: "limit")
+  }
+
   db.pages.put(id, edited)
   if limit != page.limit {
     history.record(edit db.history, edit tx, id, :limit_set, page.limit, limit)
@@ -48,14 +54,9 @@ export mutation update(
   PageDetails { name, description, limit }
 }
 
-fn check_can_save(db: State, page: PageKind) {
+fn check_name_is_free(db: State, page: PageKind) {
   others = db.pages.all().values().filter(other => other.id != page.id)
   naming.check_is_free(page.name, others.map(other => Text(other.name)), "kind of page")
-  catalog = db.catalog()
-  if not page.fits(catalog) {
-    weight = kb(page.weight(catalog))
-    fail calls.invalid("It already weighs {weight}. Withdraw a script first.", field: "limit")
-  }
 }
 
 export mutation delete(edit db: State, edit tx: Tx, id: Text, seen: Seen<PageDetails>) {

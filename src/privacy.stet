@@ -5,6 +5,7 @@ import time
 import extra/data_table { Query }
 import server/backend { Tx, User }
 import ../share/forms { HelperDetails, PageDetails, ScriptDetails }
+import ../share/overruns { Overrun }
 import ../share/roles
 import ../share/words { Message }
 import ./account
@@ -43,10 +44,10 @@ fn try_read(user: User, db: State, call: Read) {
 // Every mutation that uses those rows. Add a case for each new one.
 pub type Write =
   | add_helper(HelperDetails)
-  | update_helper(id: Text, change: Edit<HelperDetails>)
+  | update_helper(id: Text, change: Edit<HelperDetails>, confirmed: List<Overrun>)
   | delete_helper(id: Text, seen: Seen<HelperDetails>)
   | add_script(ScriptDetails)
-  | update_script(id: Text, change: Edit<ScriptDetails>)
+  | update_script(id: Text, change: Edit<ScriptDetails>, confirmed: List<Overrun>)
   | delete_script(id: Text, seen: Seen<ScriptDetails>)
   | add_page(PageDetails)
   | update_page(id: Text, change: Edit<PageDetails>)
@@ -61,10 +62,14 @@ pub type Write =
 fn try_write(edit db: State, edit tx: Tx, call: Write) {
   match call {
     :add_helper(details) => { _ = helpers.add(edit db, edit tx, details) }
-    :update_helper(id, change) => { _ = helpers.update(edit db, edit tx, id, change) }
+    :update_helper(id, change, confirmed) => {
+      _ = helpers.update(edit db, edit tx, id, change, confirmed: confirmed)
+    }
     :delete_helper(id, seen) => helpers.delete(edit db, edit tx, id, seen)
     :add_script(details) => { _ = scripts.add(edit db, edit tx, details) }
-    :update_script(id, change) => { _ = scripts.update(edit db, edit tx, id, change) }
+    :update_script(id, change, confirmed) => {
+      _ = scripts.update(edit db, edit tx, id, change, confirmed: confirmed)
+    }
     :delete_script(id, seen) => scripts.delete(edit db, edit tx, id, seen)
     :add_page(details) => { _ = pages.add(edit db, edit tx, details) }
     :update_page(id, change) => { _ = pages.update(edit db, edit tx, id, change) }

@@ -50,7 +50,16 @@ pub data Entry {
 
 // A line of a page's history. `was` and `now` are limits for a change of limit, and otherwise
 // weights.
-pub data Event { at: Moment, author_id: Text, change: Change, was: Kb, now: Kb }
+pub data Event {
+  at: Moment,
+  author_id: Text,
+  change: Change,
+  was: Kb,
+  now: Kb,
+
+  // How far over its limit the author agreed to put the page. `State.rules` holds them to that.
+  confirmed_excess: Kb? = none,
+}
 
 // By page, and then in order.
 pub type History = store.Table<(Text, Text), Event>

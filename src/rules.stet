@@ -5,6 +5,7 @@ import ../share/forms { PageDetails }
 import ../share/page_kinds { Placement }
 import ../share/roles
 import ../share/roles { Role }
+import ../share/sizes { Kb }
 import ../share/statuses { Status }
 import ../share/teams { Team }
 import ./consistency
@@ -91,6 +92,41 @@ pub fn threads_are_honest(before: State, after: State, tx: Tx) -> Bool {
 pub fn history_is_honest(before: State, after: State, tx: Tx) -> Bool {
   after.history.all_changes(before.history, (_, was, now) => {
     was is none and now is some(event) and event.author_id == tx.user_id and team_of(tx) is not none
+  })
+}
+
+// ## Limits
+
+pub fn approvals_fit(before: State, after: State) -> Bool {
+  after.pages.all_changes(before.pages, (_, was, now) => {
+    page = now else return true
+    page.placements.all(placement => was is some(old_page) and old_page.placements.has(placement))
+      or page.fits(after.catalog())
+  })
+}
+
+pub fn lowered_limits_fit(before: State, after: State) -> Bool {
+  after.pages.all_changes(before.pages, (_, was, now) => {
+    (some(old_page), some(page)) = (was, now) else return true
+    page.limit >= old_page.limit or page.fits(after.catalog())
+  })
+}
+
+// With those two, nothing but a change to the catalog is left to take a page further over.
+pub fn overruns_are_confirmed(before: State, after: State, tx: Tx) -> Bool {
+  catalog = after.catalog()
+  after.pages.all().to_list().all(((id, page)) => {
+    excess = page.excess(catalog)
+    excess == 0.0
+      or (before.pages.get(id) is some(old_page) and excess <= old_page.excess(before.catalog()))
+      or (is_engineer(tx) and has_confirmed(before, after, id, excess))
+  })
+}
+
+// Whether this change has added a line to the page's history that confirms just this excess.
+fn has_confirmed(before: State, after: State, page_id: Str, excess: Kb) -> Bool {
+  after.history.all().under(page_id).to_list().any(((key, event)) => {
+    event.confirmed_excess == excess and not before.history.has(key)
   })
 }
 

@@ -5,6 +5,7 @@ import server/private_rows { Private }
 import server/saved_state
 import ../share/catalog { Helper, Script }
 import ../share/page_kinds { PageKind }
+import ../share/sizes { Limit }
 import ./rows { Entry, Event }
 
 const react = Helper { id: "react", name: "React", size: 40.0 }
@@ -68,7 +69,10 @@ fn sample() -> State {
 
 // Returns the name of the rule that stops Ann making this edit in that role, or "" if none does.
 fn broken_by(role: Role, make_edit: fn(edit State)) -> Text {
-  before = sample()
+  broken_from(sample(), role, make_edit)
+}
+
+fn broken_from(before: State, role: Role, make_edit: fn(edit State)) -> Text {
   var after = copy before, tx = saved_state.fake_tx("ann", Moment.epoch(), role.rank)
   make_edit(edit after)
   saved_state.run_rules(before, after, edit tx)
@@ -163,22 +167,56 @@ test "another desk can't take a script off, even if it leaves the request alone"
   expect broken_by(role, db => take_off_player(edit db)).contains("only its sponsor or an engineer")
 }
 
-test "no page is over its limit" {
-  over = "over its limit"
+test "no limit is lowered below its page's weight" {
   expect broken_by(:lead, db => db.pages.put("article", PageKind { ..article, limit: 70.0 })) == ""
   expect broken_by(:lead, db => db.pages.put("article", PageKind { ..article, limit: 69.9 }))
-    .contains(over)
-  expect broken_by(:lead, db => db.helpers.put("react", Helper { ..react, size: 50.1 }))
-    .contains(over)
-  expect broken_by(:lead, db => db.scripts.put("player", Script { ..player, size: 40.1 }))
-    .contains(over)
+    .contains("no limit is lowered")
+}
+
+test "no approval leaves a page over its limit, even with a confirmation" {
   rule = broken_by(:lead, db => {
     db.scripts.put("poll", Script { ..poll, size: 10.1 })
+    confirm(edit db, "article", 0.1)
     place_poll(edit db)
     set_status(edit db, "for-poll", :approved)
   })
 
-  expect rule.contains(over)
+  expect rule.contains("no approval leaves")
+}
+
+fn confirm(edit db: State, page_id: Text, excess: Kb) {
+  db.history.put((page_id, "2"), Event { ..raise, confirmed_excess: excess })
+}
+
+test "only an edit that's confirmed, for that page and that amount, puts a page over" {
+  (is_helper, page_id, excess): (Bool, Text, Kb?) =
+    (each(true, false), each("article", "front"), each(none, 0.1, 0.2))
+  rule = broken_by(:lead, db => {
+    if is_helper {
+      db.helpers.put("react", Helper { ..react, size: 50.1 })
+    } else {
+      db.scripts.put("player", Script { ..player, size: 40.1 })
+    }
+
+    if excess is some(it) { confirm(edit db, page_id, it) }
+  })
+
+  expect if page_id == "article" and excess == 0.1 {
+    rule == ""
+  } else {
+    rule.contains("confirmed")
+  }
+}
+
+test "a page that's over may stay so, but an old confirmation doesn't take it further" {
+  var over = sample()
+  over.helpers.put("react", Helper { ..react, size: 60.0 })
+  confirm(edit over, "article", 10.1)
+  limit: Limit = each(80.0, 85.0)
+  expect broken_from(over, :lead, db => db.pages.put("article", PageKind { ..article, limit }))
+    == ""
+  expect broken_from(over, :lead, db => db.helpers.put("react", Helper { ..react, size: 60.1 }))
+    .contains("confirmed")
 }
 
 test "a decision is never taken back" {
@@ -244,7 +282,10 @@ test "a script has one open request for a page" {
 }
 
 test "each row is saved under its own id" {
-  expect broken_by(:engineer, db => db.helpers.put("copy", react)).contains("its own id")
+  // With room for React twice, so that the rule about limits isn't broken first.
+  var roomy = sample()
+  roomy.pages.put("article", PageKind { ..article, limit: 110.0 })
+  expect broken_from(roomy, :engineer, db => db.helpers.put("copy", react)).contains("its own id")
   expect broken_by(:engineer, db => db.scripts.put("copy", poll)).contains("its own id")
   expect broken_by(:engineer, db => db.pages.put("copy", article)).contains("its own id")
 }

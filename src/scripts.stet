@@ -3,6 +3,7 @@ import calls { Edit, Seen }
 import server/backend { Tx }
 import ../share/catalog { Script }
 import ../share/forms { ScriptDetails }
+import ../share/overruns { Overrun }
 import ./access
 import ./history
 import ./limits
@@ -12,7 +13,7 @@ import ./state { State }
 export mutation add(edit db: State, edit tx: Tx, details: ScriptDetails) -> Text {
   _ = access.engineer(tx, "add a script")
   id = tx.new_id()
-  save(edit db, details.with_id(id))
+  save(edit db, details.with_id(id), confirmed: [])
   id
 }
 
@@ -21,24 +22,26 @@ export mutation update(
   edit tx: Tx,
   id: Text,
   change: Edit<ScriptDetails>,
+  confirmed: List<Overrun> = [],
 ) -> ScriptDetails {
   engineer = access.engineer(tx, "edit a script")
   script = change.over(ScriptDetails(access.script(db, engineer, id))).with_id(id)
   old_catalog = db.catalog()
-  save(edit db, script)
-  history.record_edit(edit db, edit tx, script.name, old_catalog)
+  save(edit db, script, confirmed)
+  history.record_edit(edit db, edit tx, script.name, old_catalog, confirmed)
   ScriptDetails(script)
 }
 
-fn save(edit db: State, script: Script) {
+fn save(edit db: State, script: Script, confirmed: [Overrun]) {
   others = db.scripts.all().values().filter(other => other.id != script.id)
   naming.check_is_free(script.name, others.map(other => Text(other.name)), "script")
   if not script.helper_ids.all(id => db.helpers.has(id)) {
     fail calls.invalid("One of those helpers has just been deleted. Take it off, and save again.")
   }
 
+  old_catalog = db.catalog()
   db.scripts.put(script.id, script)
-  limits.check_pages_fit(db)
+  limits.check_confirmed(db, old_catalog, confirmed)
 }
 
 export mutation delete(edit db: State, edit tx: Tx, id: Text, seen: Seen<ScriptDetails>) {
@@ -53,6 +56,7 @@ export mutation delete(edit db: State, edit tx: Tx, id: Text, seen: Seen<ScriptD
     fail calls.invalid("{script.name} can't be deleted while a request for it is waiting.")
   }
 
+  old_catalog = db.catalog()
   db.scripts.remove(id)
-  limits.check_pages_fit(db)
+  limits.check_confirmed(db, old_catalog, confirmed: [])
 }

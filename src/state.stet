@@ -60,16 +60,6 @@ pub spec fn State.has_catalog(self, catalog: Catalog) -> Bool {
     and catalog.helpers == @helpers.entries().map(((_, shared)) => shared)
 }
 
-pub fn State.pages_fit(self) -> Bool {
-  // The rule and the mutations both call this, so only this claim would notice a mistake in it.
-  claim result == every id: Text {
-    if @pages.row(id) is some(page) { @catalog().weight(page.loaded()) <= page.limit }
-  }
-
-  catalog = @catalog()
-  @pages.all().values().all(page => page.fits(catalog))
-}
-
 pub const database = saved_state.Database<State>.new()
 
 // Users sign in with an email address that they've shown is theirs. Their session is in a cookie.
@@ -144,6 +134,20 @@ pub State is saved_state.Stored {
     )
     proved require kept_history
 
+    // These three aren't invariants, since a server has to start on a page that's over.
+    kept_approvals =
+      tx.keeps_rule("no approval leaves a page over its limit", rules.approvals_fit(before, after))
+    proved require kept_approvals
+
+    kept_limits = tx.keeps_rule(
+      "no limit is lowered below its page's weight",
+      rules.lowered_limits_fit(before, after),
+    )
+    proved require kept_limits
+
+    were_confirmed = rules.overruns_are_confirmed(before, after, tx)
+    tx.guard_rule("only an engineer's confirmed edit takes a page further over", were_confirmed)
+
     spares_others = rules.removals_are_by_sponsors(before, after, tx)
     tx.guard_rule("only its sponsor or an engineer takes a script off a page", spares_others)
 
@@ -151,6 +155,7 @@ pub State is saved_state.Stored {
     if not tx.skips_proof {
       proved require if is_consistent(before) { is_consistent(after) }
       proved require if is_consistent(before) { spares_others }
+      proved require if is_consistent(before) { were_confirmed }
     }
   }
 
@@ -177,10 +182,5 @@ pub State is saved_state.Stored {
     // So a server only starts on consistent rows, which the proofs in `rules` take for granted.
     spec rows_passed = has_own_ids and has_helpers and requests_refer and requests_differ
     proved require if rows_passed and pages_match and placements_differ { is_consistent(after) }
-
-    // A server starts with no pages, and every change from there keeps them within their limits.
-    kept_limits =
-      checks.keeps_rule("no page is over its limit", after.pages_fit() or not before.pages_fit())
-    proved require kept_limits
   }
 }

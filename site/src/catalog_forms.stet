@@ -1,14 +1,17 @@
 // The dialogs in which an engineer adds, edits or deletes a script or a helper.
-import calls
+import calls { Edit }
 import editing { Draft }
+import form_state
 import text_search
 import widgets/combobox { MultiSelect, Option }
 import widgets/dialog
 import ../../share/catalog { Catalog, Helper, Script }
 import ../../share/forms { HelperDetails, ScriptDetails }
+import ../../share/overruns { Overrun }
 import ../../share/sizes { kb }
 import ../../share/website { Website }
 import ../../src/helpers
+import ../../src/pages
 import ../../src/scripts
 import ./form_parts { DeleteButton, FormButtons, SizeField }
 import ./layout { Field }
@@ -27,7 +30,7 @@ pub view ScriptDialog(website: Website, script: Script?, on.close) {
       key={script?.id}
       on.submit={
         if script is some(it) {
-          await Server.scripts.update(it.id, form)
+          if not await update_script(it.id, form) { return }
         } else {
           _ = await Server.scripts.add(form)
         }
@@ -100,7 +103,7 @@ pub view HelperDialog(website: Website, shared: Helper?, on.close) {
       key={shared?.id}
       on.submit={
         if shared is some(it) {
-          await Server.helpers.update(it.id, form)
+          if not await update_helper(it.id, form) { return }
         } else {
           _ = await Server.helpers.add(form)
         }
@@ -132,6 +135,51 @@ view DeleteHelper(shared: Helper) {
   />
 }
 
+fn update_script(id: Text, change: Edit<ScriptDetails>) -> Bool {
+  await save_confirming(
+    catalog => with_script(catalog, form_state.typed(change).with_id(id)),
+    confirmed => await Server.scripts.update(id, change, confirmed: confirmed),
+  )
+}
+
+fn update_helper(id: Text, change: Edit<HelperDetails>) -> Bool {
+  await save_confirming(
+    catalog => with_helper(catalog, form_state.typed(change).with_id(id)),
+    confirmed => await Server.helpers.update(id, change, confirmed: confirmed),
+  )
+}
+
+// Saves an edit, and asks each time that the server stops it. Returns false if they go back.
+fn save_confirming(
+  edited: fn(Catalog) -> Catalog,
+  save: fn(List<Overrun>) fails calls.CallError,
+) -> Bool {
+  var confirmed = List<Overrun>()
+  loop {
+    await save(confirmed) catch refusal {
+      if refusal.code != overruns.stop_code { fail refusal }
+
+      // The screen may be behind, so this looks afresh. What it shows is just what gets confirmed.
+      website = await Server.pages.website()
+      found = overruns.caused_by(website, edited(website.catalog))
+      if found.is_empty() { fail refusal }
+      is_agreed = await dialog.confirm(
+        if confirmed.is_empty() { "Go over the limit?" } else { "The figures have changed" },
+        detail: overruns.in_words(website, found),
+        accept: "Save anyway",
+        decline: "Go back",
+        is_destructive: true,
+      )
+
+      if not is_agreed { return false }
+      confirmed = found
+      continue
+    }
+
+    return true
+  }
+}
+
 fn with_script(catalog: Catalog, edited: Script) -> Catalog {
   Catalog {
     ..catalog,
@@ -156,7 +204,7 @@ view Impact(website: Website, edited: Catalog) {
         <li>
           <div>"{page.name}: {kb(page.weight(website.catalog))} → {kb(page.weight(edited))}"</div>
           if not page.fits(edited) {
-            <span class="badge danger">"{kb(-page.room(edited))} over"</span>
+            <span class="badge danger">"{kb(page.excess(edited))} over"</span>
           }
         </li>
       }

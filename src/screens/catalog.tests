@@ -67,7 +67,9 @@ test "an edit shows what it would do to each page before it's saved" {
       == ["Article: 72.5 kB → 102.5 kB", "Front page: 72.5 kB → 102.5 kB"]
     expect tab.texts(css(".impact .badge")) == ["2.5 kB over"]
     tab.click("Save")
-    expect tab.has_text(css("form"), "That would put Front page 2.5 kB over its limit.")
+    expect tab.has_text(css("dialog.confirm"), "That would put Front page 2.5 kB over its limit.")
+    tab.click("Go back")
+    expect tab.value("Own size") == "90" and desk.weight("Front page") == 72.5
     tab.click("Cancel")
 
     tab.click("Helpers")
