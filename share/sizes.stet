@@ -20,3 +20,10 @@ expect kb(0.0) == "0 kB"
 expect kb(0.4) == "0.4 kB"
 expect kb(-0.4) == "−0.4 kB"
 expect kb(1042.5) == "1,042.5 kB"
+
+// Writes a page's room, which is negative if it's over its limit.
+pub fn room_in_words(room: Kb) -> Text {
+  if room < 0.0 { "{kb(-room)} over" } else { kb(room) }
+}
+
+expect room_in_words(0.0) == "0 kB" and room_in_words(-0.1) == "0.1 kB over"

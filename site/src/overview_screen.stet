@@ -37,7 +37,7 @@ view OverviewScreen() at "/" in Shell {
     <div class="with-aside">
       <div class="stack">
         <CouldMakeRoom website={@website} waiting={@waiting} my_team={@me.role.team}/>
-        <Legend pages={@website.pages}/>
+        <Legend pages={@website.pages} catalog={@website.catalog}/>
         <ul class="page-cards">
           for page in @website.pages { <PageCard page={page} catalog={@website.catalog}/> }
         </ul>
@@ -70,7 +70,11 @@ view PageCard(page: PageKind, catalog: Catalog) {
 
   <li class="card page-card">
     <h2><a href="/pages/{page.id}">{page.name}</a></h2>
-    <p class="room" class.warning={@is_tight}><b>{kb(@room)}</b> " left"</p>
+    if @room < 0.0 {
+      <p class="room danger"><b>{kb(-@room)}</b> " over"</p>
+    } else {
+      <p class="room" class.warning={@is_tight}><b>{kb(@room)}</b> " left"</p>
+    }
     <WeightBar page={page} catalog={catalog}/>
     <small>"{page.placements.size.with_noun("script", "scripts")}"</small>
     <small>"{kb(page.weight(catalog))} of {kb(page.limit)}"</small>

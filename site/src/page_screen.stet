@@ -3,7 +3,7 @@ import fields
 import extra/data_table { Table }
 import ../../share/catalog { Catalog }
 import ../../share/page_kinds { PageKind }
-import ../../share/sizes { Kb, kb }
+import ../../share/sizes { Kb, kb, room_in_words }
 import ../../share/teams { Team }
 import ../../src/account
 import ../../src/history
@@ -57,17 +57,18 @@ view PageScreen(id: Text, before: Text? = none) at "/pages/{id}" in Shell {
 }
 
 view Figures(page: PageKind, catalog: Catalog) {
+  live room = page.room(catalog)
   live unshared = page.loaded().sum(id => catalog.weight([id]))
 
   <div class="stack large-bar">
     <dl class="stats">
       <div><dt>"Weight"</dt><dd>{kb(page.weight(catalog))}</dd></div>
       <div><dt>"Limit"</dt><dd>{kb(page.limit)}</dd></div>
-      <div><dt>"Room left"</dt><dd>{kb(page.room(catalog))}</dd></div>
+      <div><dt>"Room left"</dt><dd class.danger={@room < 0.0}>{room_in_words(@room)}</dd></div>
       <div><dt>"Saved by sharing helpers"</dt><dd>{kb(@unshared - page.weight(catalog))}</dd></div>
     </dl>
     <WeightBar page={page} catalog={catalog}/>
-    <Legend pages={[page]}/>
+    <Legend pages={[page]} catalog={catalog}/>
   </div>
 }
 

@@ -1,7 +1,7 @@
 // What a request would really add to a page, and whether it fits.
 import ../../share/catalog { Catalog, Script }
 import ../../share/page_kinds { PageKind, Quote }
-import ../../share/sizes { kb }
+import ../../share/sizes { kb, room_in_words }
 import ../../share/words { listed }
 
 pub view Verdict(quote: Quote) {
@@ -40,6 +40,6 @@ pub view Bill(page: PageKind, catalog: Catalog, script: Script) {
       }
     }
     <div class="total"><dt>"Really adds"</dt><dd>{kb(@quote.added.total())}</dd></div>
-    <div><dt>"Room on {page.name}"</dt><dd>{kb(page.room(catalog))}</dd></div>
+    <div><dt>"Room on {page.name}"</dt><dd>{room_in_words(page.room(catalog))}</dd></div>
   </dl>
 }

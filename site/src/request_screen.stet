@@ -68,7 +68,7 @@ view Waiting(request: ShownRequest, page: PageKind, catalog: Catalog, script: Sc
       <h2>"What it would add"</h2><span class="end"><Verdict quote={@quote}/></span>
     </div>
     <WeightBar page={page} catalog={catalog} adding={@quote.added.total()}/>
-    <Legend pages={[page]} has_request={true}/>
+    <Legend pages={[page]} catalog={catalog} has_request={true}/>
     <Bill page={page} catalog={catalog} script={script}/>
     <div class="row decision">
       if role.is_engineer() {
@@ -136,9 +136,13 @@ view OnThePage(request: ShownRequest, page: PageKind, catalog: Catalog, role: Ro
   script = placed_on(page, catalog).first_where(it => it.request_id == request.id) else return
 
   <div class="card stack large-bar">
-    <h2>"{page.name} now has {kb(page.room(catalog))} left"</h2>
+    if page.fits(catalog) {
+      <h2>"{page.name} now has {kb(page.room(catalog))} left"</h2>
+    } else {
+      <h2 class="danger">"{page.name} is now {kb(page.excess(catalog))} over its limit"</h2>
+    }
     <WeightBar page={page} catalog={catalog}/>
-    <Legend pages={[page]}/>
+    <Legend pages={[page]} catalog={catalog}/>
     <div class="row decision">
       <p>
         "Withdrawing this script would free " <b>{kb(script.frees)}</b> ". {script.about_helpers}"

@@ -12,13 +12,16 @@
 }
 .overrun { --ink: var(--destructive); min-width: 3px }
 
-.weight-bar { display: flex; height: var(--bar-height, 1.25rem); margin-block: 0.25rem; print-color-adjust: exact }
+/* On a page that's over, the pieces run on past the limit, and this covers that part of them. */
+.excess { position: relative; min-width: 3px; background: var(--destructive) }
+
+.weight-bar { isolation: isolate; display: flex; height: var(--bar-height, 1.25rem); margin-block: 0.25rem; print-color-adjust: exact }
 .allowance { position: relative; display: flex; background: var(--accent) }
 .piece { flex: none }
 .piece:not(.requested) { box-shadow: inset -1px 0 var(--card) }
 
 /* The limit */
-.allowance::after { content: ""; position: absolute; inset: -0.25rem -1px -0.25rem auto; width: 2px; background: var(--foreground) }
+.allowance::after { content: ""; position: absolute; z-index: 1; inset: -0.25rem -1px -0.25rem auto; width: 2px; background: var(--foreground) }
 
 .legend { display: flex; flex-wrap: wrap; gap: 0.25rem 1rem; padding: 0; list-style: none; font-size: 0.9em; color: var(--muted-foreground) }
 .legend li { margin: 0 }

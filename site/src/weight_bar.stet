@@ -23,14 +23,17 @@ fn percent(part: Kb, whole: Kb) -> F64 {
   if whole == 0.0 { 0.0 } else { F64(part.units) * 100.0 / F64(whole.units) }
 }
 
-// `adding` is what a request would add. If that doesn't fit, the bar runs on past the limit.
+// `adding` is what a request would add. The bar runs on past the limit, first by the page's own
+// excess, and then by whatever of the request doesn't fit.
 pub view WeightBar(page: PageKind, catalog: Catalog, adding: Kb = 0.0) {
   live weight = page.weight(catalog)
   live overrun = max(@weight + adding - Kb(page.limit), Kb.units(0))
+  live excess = page.excess(catalog)
   live span = Kb(page.limit) + @overrun
+  live over: Text = if @excess > 0.0 { ", {kb(@excess)} over" } else { "" }
   live request: Text = if adding > 0.0 { ", and {kb(adding)} requested" } else { "" }
 
-  <div class="weight-bar" role="img" aria-label="{kb(@weight)} of {kb(page.limit)} used{@request}">
+  <div class="weight-bar" role="img" aria-label="{kb(@weight)} of {kb(page.limit)} used{@over}{@request}">
     <div class="allowance" style.width="{percent(page.limit, @span)}%">
       for piece in pieces(page, catalog) {
         <span
@@ -48,24 +51,30 @@ pub view WeightBar(page: PageKind, catalog: Catalog, adding: Kb = 0.0) {
         ></span>
       }
     </div>
-    if @overrun > 0.0 {
+    if @excess > 0.0 {
+      <span class="excess" data-tip="{kb(@excess)} over" style.width="{percent(@excess, @span)}%"></span>
+    }
+    if @overrun > @excess {
       <span
         class="overrun"
         data-tip="{kb(@overrun)} over"
-        style.width="{percent(@overrun, @span)}%"
+        style.width="{percent(@overrun - @excess, @span)}%"
       ></span>
     }
   </div>
 }
 
 // Names the colors in the bars of these pages.
-pub view Legend(pages: List<PageKind>, has_request: Bool = false) {
+pub view Legend(pages: List<PageKind>, catalog: Catalog, has_request: Bool = false) {
   live teams =
     Team.all.filter(team => pages.any(page => page.placements.any(it => it.sponsor == team)))
 
   <ul class="legend" aria-label="Key">
     for team in @teams key team { <li><TeamTag team={team}/></li> }
     if not @teams.is_empty() { <li><span class="swatch shared"></span>"Helpers"</li> }
+    if pages.any(page => not page.fits(catalog)) {
+      <li><span class="swatch excess"></span>"Over the limit"</li>
+    }
     if has_request {
       <li><span class="swatch requested"></span>"This request"</li>
     }
