@@ -56,6 +56,7 @@ The brief is silent on these. Each has today's answer.
 - Old requests stay when their script or page is deleted, under the names that they were made with.
 - An approval or a withdrawal is stopped once if the amount that it adds or frees has changed since it was shown.
 - Declining takes a reason. A team that's declined, or has withdrawn a script, can ask again.
+- The first screen tells engineers, and each team with a script there, of a page that's over, with a link to it.
 - The first screen tells a team when withdrawing one of its scripts would let another team's request fit, and shows its five latest outcomes. No mail is sent about requests.
 - Canceling an invitation ends its link, and whoever then joins with that address has no team. Inviting someone again replaces their link and their role.
 - A page's room is highlighted once a tenth of its limit is left, or less. A page that's over says so wherever its room is shown, as "30 kB over", and its bar shows the excess.

@@ -7,7 +7,8 @@ import ../../src/inbox
 import ../../src/pages
 import ./layout { Shell }
 import ./page_form { PageDialog }
-import ./queue { CouldMakeRoom, Outcomes, Queue }
+import ./queue { Outcomes, Queue }
+import ./room_notices { CouldMakeRoom, OverLimit }
 import ./weight_bar { Legend, WeightBar }
 
 view OverviewScreen() at "/" in Shell {
@@ -36,6 +37,7 @@ view OverviewScreen() at "/" in Shell {
   } else {
     <div class="with-aside">
       <div class="stack">
+        <OverLimit website={@website} my_team={@me.role.team}/>
         <CouldMakeRoom website={@website} waiting={@waiting} my_team={@me.role.team}/>
         <Legend pages={@website.pages} catalog={@website.catalog}/>
         <ul class="page-cards">

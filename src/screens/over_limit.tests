@@ -1,6 +1,6 @@
 // A page that a vendor's growth has put over its limit, on each screen that shows it.
 import test_tabs { BrowserTab, css }
-import server/scenarios { wait }
+import server/scenarios { becomes_true, wait }
 import ../account { signed_in }
 import ../main { play }
 import ../newsroom { Newsroom, approval, full_article }
@@ -127,5 +127,30 @@ test "a request for a page that's over is short by the excess too" {
     widths = [".allowance", ".excess", ".overrun"].map(it => width(tab, css(".weight-bar {it}")))
     expect widths.map(it => Text(it.first_bytes(4))) == ["74.0", "22.2", "3.70"]
     expect desk.eve.open_tab(tab.address()).is_disabled("Approve")
+  })
+}
+
+test "engineers and a page's sponsors are told that it's over, until it no longer is" {
+  play(() => {
+    (desk, _) = full_article()
+    desk.grow_player()
+    counter = desk.ask(desk.bo, "Counter", "Article")
+    (engineer, sponsor) = (desk.eve.open_tab("/"), desk.cy.open_tab("/"))
+    for tab in [engineer, sponsor] {
+      expect tab.texts(css(".over-limit")) == ["Article is 30 kB over its limit."]
+    }
+
+    for tab in [desk.ada.open_tab("/"), desk.bo.open_tab("/")] {
+      expect tab.count(css(".over-limit")) == 0 and tab.texts(css(".room"))[0] == "30 kB over"
+    }
+
+    sponsor.click(css(".over-limit a"))
+    sponsor.click("Withdraw Video")
+    expect sponsor.has_text(css("dialog"), "That frees 130 kB.")
+    sponsor.click("Take it off")
+    expect becomes_true(15s, () => engineer.count(css(".over-limit")) == 0)
+    engineer.visit("/requests/{counter}")
+    engineer.click("Approve")
+    expect desk.weight("Article") == 5.0
   })
 }
