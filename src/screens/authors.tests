@@ -2,10 +2,13 @@
 import calls { Edit }
 import test_tabs { BrowserTab, css }
 import server/scenarios { TestClient }
-import ../account
+import ../../share/roles { Role }
+import ../../share/sizes { Kb }
+import ../account { signed_in }
 import ../main { play }
-import ../newsroom { full_article, withdrawal }
+import ../newsroom { approval, full_article, withdrawal }
 import ../people { invited }
+import ../requests
 
 with scenarios, test_tabs
 
@@ -48,4 +51,62 @@ test "someone who takes the lead's name is still shown with their own team and a
     expect editor.received_text().contains("Lead engineer")
     expect not editor.received_text().contains("@example.com")
   })
+}
+
+// Two people who both go by the lead's name take turns, each in any role on a team.
+type Twin = al | amy
+type Turn { twin: Twin, role: Role } where role is not :waiting
+type Turns = List<Turn> where 1 <= it.size <= 2
+
+test "each entry shows its author's team at the time, and their address only to engineers" (
+  turns: Turns,
+  are_disabled: Bool,
+) {
+  set_time_limit(2m)
+  play(() => {
+    ((desk, podcast), lead) = (full_article(), signed_in("admin"))
+    twins = Twin.all.map(it => invited(it.name))
+    for (person, _) in twins { pose_as_lead(person) }
+
+    // Each is a team and an account, oldest first.
+    var thread: List<(Text, Text)> = [("Editorial", "cy")]
+    var history: List<(Text, Text)> = [("Engineering", "eve")]
+    for at, turn in turns {
+      (person, id) = twins[Int(turn.twin)]
+      lead.send(Server.people.set_role(id, turn.role))
+      author: (Text, Text) = (turn.role.team?.label else panic("no team"), turn.twin.name)
+      person.send(Server.requests.comment(podcast, "Trust me."))
+      thread.push(author)
+      counter = desk.ask(person, "Counter", "Front page")
+      if turn.role.is_engineer() {
+        person.send(approval(counter, 5.0))
+        _ = person.send(desk.resizing("Ads", Kb.units(310 + at)))
+        _ = person.send(desk.setting_limit("Front page", Kb.units(900 + at)))
+        history.extend([author, author, author])
+      } else {
+        lead.send(approval(counter, 5.0))
+        history.push(("Engineering", "admin"))
+      }
+
+      person.send(withdrawal(counter, 5.0))
+      history.push(author)
+    }
+
+    for (_, id) in twins {
+      lead.send(Server.people.set_role(id, :waiting))
+      lead.send(Server.people.set_disabled(id, are_disabled))
+    }
+
+    for (reader, is_engineer) in [(desk.eve, true), (desk.ada, false), (desk.bo, false)] {
+      tab = reader.open_tab("/pages/{desk.page("Front page").id}")
+      expect credits(tab, ".history").reversed() == history.map(it => credit(it, is_engineer))
+      tab.visit("/requests/{podcast}")
+      expect credits(tab, ".thread") == thread.map(it => credit(it, is_engineer))
+      expect tab.received_text().contains("@example.com") == is_engineer
+    }
+  })
+}
+
+fn credit(author: (Text, Text), has_address: Bool) -> Text {
+  if has_address { "{author.0} · {author.1}@example.com" } else { copy author.0 }
 }
