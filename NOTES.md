@@ -3,7 +3,6 @@
 ## Open questions
 The brief is silent on these. Each has today's answer.
 
-- **May two people have the same name?** Yes. People choose their own, and threads and histories show today's. So someone can take a teammate's name, and then comment or withdraw a script, and no screen tells the two apart. A page's history shows no team, so there they can pass for an engineer too. The real account is saved. The alternatives are that only engineers set names, or that engineers see each author's address.
 - **Should the first screen limit its notices about making room?** It has one for each request that a team could let through, above the pages. With dozens of requests stuck, the pages are far down.
 
 ## Rules that always hold
@@ -37,6 +36,7 @@ The brief is silent on these. Each has today's answer.
 ### People
 14. Only engineers give someone a role, and only a lead makes an engineer or another lead. Nobody changes their own.
 15. Demoting or disabling someone cancels every invitation of theirs that hasn't been accepted. An invitation is from whoever sent it last.
+16. Only engineers are sent other people's email addresses.
 
 ## Other rules that a user would notice
 - A script's sponsor is the team that asked for it, so anyone on that team can withdraw it.
@@ -58,5 +58,6 @@ The brief is silent on these. Each has today's answer.
 - Declining takes a reason. A team that's declined, or has withdrawn a script, can ask again.
 - The first screen tells engineers, and each team with a script there, of a page that's over, with a link to it.
 - The first screen tells a team when withdrawing one of its scripts would let another team's request fit, and shows its five latest outcomes. No mail is sent about requests.
+- People choose their names, and may share one. Threads and histories show today's name, with the team that the author was on at the time. History that's older than that rule shows no team. Engineers also see each author's email address there, even a disabled author's, and nobody else is sent it.
 - Canceling an invitation ends its link, and whoever then joins with that address has no team. Inviting someone again replaces their link and their role.
 - A page's room is highlighted once a tenth of its limit is left, or less. A page that's over says so wherever its room is shown, as "30 kB over", and its bar shows the excess.

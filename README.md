@@ -7,6 +7,8 @@ A request desk for the scripts on a newspaper's website. Engineers list the scri
 
 Open http://127.0.0.1:8081 and sign in. That account is a lead engineer, and the first screen says how to set up. Invite the others under People, or let them join and then put them on a team. `stet run` prints the mail that it would send. Any lead can demote or disable any other.
 
+People choose their own names, and may share one. Threads and histories show each author's team to everyone, and their email address to engineers. So only engineers can tell two teammates of one name apart.
+
 The checks are `stet prove --thorough` and `stet test --thorough --scripts`. They need Node 22.15 or later, Python 3.9 or later and Chromium.
 
 ## How we know that it's right

@@ -4,6 +4,7 @@ import server/request_search
 import server/scenarios { Reply, TestClient, anonymous }
 import server/two_worlds
 import ../share/forms { HelperDetails, PageDetails, ScriptDetails }
+import ./account
 import ./account { joined, signed_in }
 import ./decisions
 import ./helpers
@@ -94,6 +95,21 @@ test "only engineers can tell what a member's email address is" with scenarios {
       outsiders: [bo, anonymous()],
       () => lead.post_call(Server.people.invite("Ann", "ann@example.com", :audience)),
       () => lead.post_call(Server.people.invite("Ann", "amy@example.com", :audience)),
+    )
+  })
+}
+
+test "only engineers can tell which of two teammates of one name acted" with scenarios {
+  set_time_limit(5m)
+  two_worlds.run(play, worlds => {
+    (desk, ann, amy) = (newsroom(), invited("ann", :advertising).0, invited("amy", :advertising).0)
+    _ = amy.send(Server.account.rename(Edit.of("amy", "ann")))
+    ads = desk.place(desk.ada, "Ads", "Article")
+    _ = worlds.secretly_either(
+      owner: desk.eve,
+      outsiders: [desk.ada, desk.cy],
+      () => ann.post_call(withdrawal(ads, 72.5)),
+      () => amy.post_call(withdrawal(ads, 72.5)),
     )
   })
 }

@@ -1,13 +1,15 @@
 // The record of how each page came to have its weight and its limit.
-import server/backend { Tx, User }
+import server/backend { Request, Tx, User }
 import ../share/catalog { Catalog }
 import ../share/changes { Change }
 import ../share/overruns { Overrun }
+import ../share/roles
 import ../share/sizes { Kb }
+import ../share/teams { Team }
 import ./access
-import ./account
+import ./authors { Addresses, Author }
 import ./rows { Event, History }
-import ./state { State }
+import ./state { database, State }
 
 pub fn record(
   edit history: History,
@@ -21,6 +23,7 @@ pub fn record(
   history.insert((page_id, tx.new_id()), Event {
     at: tx.now,
     author_id: tx.user_id,
+    team: roles.with_rank(tx.role).team,
     change,
     was,
     now,
@@ -39,7 +42,7 @@ pub fn record_edit(
   new_catalog = db.catalog()
   for page in db.pages.all().values() {
     invariant tx.user_id == (old tx).user_id and tx.role == (old tx).role
-    invariant has_only_added(old db.history, db.history, tx.user_id)
+    invariant has_only_added(old db.history, db.history, tx.user_id, roles.with_rank(tx.role).team)
 
     (was, now) = (page.weight(old_catalog), page.weight(new_catalog))
     if was != now {
@@ -52,27 +55,48 @@ pub fn record_edit(
 
 // For the proof of `State.rules`: the only new events are the author's, and the old ones are
 // intact.
-spec fn has_only_added(before: History, after: History, author_id: Str) -> Bool {
+spec fn has_only_added(before: History, after: History, author_id: Str, team: Team?) -> Bool {
   every key: (Text, Text) {
     identical(after.row(key), before.row(key))
       or (before.row(key) is none
         and after.row(key) is some(event)
-        and event.author_id == author_id)
+        and event.author_id == author_id
+        and event.team == team)
   }
 }
 
-pub data ShownEvent { key id: Text, at: Moment, author: Text, change: Change, was: Kb, now: Kb }
+pub data ShownEvent {
+  key id: Text,
+  at: Moment,
+  author: Author,
+  team: Team?,
+  change: Change,
+  was: Kb,
+  now: Kb,
+}
 
 // `next` is what to pass as `before` for older events, if there are any.
 pub data HistoryPage { events: List<ShownEvent>, next: Text? }
 
 const page_size = 12
 
-export query of_page(user: User, db: State, page_id: Text, before: Text?) -> HistoryPage {
+export query of_page(request: Request, user: User, page_id: Text, before: Text?) -> HistoryPage {
+  addresses = authors.addresses_for(user)
+  database.read(request, db => shown(user, db, addresses, page_id, before))
+}
+
+pub fn shown(
+  user: User,
+  db: State,
+  addresses: Addresses,
+  page_id: Text,
+  before: Text?,
+) -> HistoryPage {
   newest_first = access.history(db, access.viewer(user), page_id).reversed()
   found = newest_first.page(before else "", page_size, (key, event) => {
-    Event { at, author_id, change, was, now, .. } = event
-    ShownEvent { id: key.1, at, author: account.name_of(db, author_id), change, was, now }
+    Event { at, author_id, team, change, was, now, .. } = event
+    author = authors.with_id(db, addresses, author_id)
+    ShownEvent { id: key.1, at, author, team, change, was, now }
   })
 
   HistoryPage { events: found.items, next: found.next }

@@ -12,8 +12,9 @@ import ../share/teams { Team }
 import ../share/website { Website }
 import ./access
 import ./account
+import ./authors { Addresses, Author }
 import ./rows { Request }
-import ./state { State }
+import ./state { database, State }
 
 pub data ShownRequest {
   key id: Text,
@@ -106,17 +107,22 @@ export query news(user: User, db: State) -> List<ShownRequest> {
   own.map(((id, it)) => shown(db, id, it))
 }
 
-pub data ShownEntry { at: Moment, author: Text, team: Team, status: Status?, words: Text? }
+pub data ShownEntry { at: Moment, author: Author, team: Team, status: Status?, words: Text? }
 
 // The website comes with it, so that the status and the figures are from the same instant.
 pub data RequestFile { request: ShownRequest, thread: List<ShownEntry>, website: Website }
 
-export query one(user: User, db: State, id: Text) -> RequestFile {
+export query one(call: backend.Request, user: User, id: Text) -> RequestFile {
+  addresses = authors.addresses_for(user)
+  database.read(call, db => file(user, db, addresses, id))
+}
+
+pub fn file(user: User, db: State, addresses: Addresses, id: Text) -> RequestFile {
   viewer = access.viewer(user)
   request = shown(db, id, access.request(db, viewer, id))
   thread = access.thread(db, user, id).map(((entry, words)) => ShownEntry {
     at: entry.at,
-    author: account.name_of(db, entry.author_id),
+    author: authors.with_id(db, addresses, entry.author_id),
     team: entry.team,
     status: entry.status,
     words,

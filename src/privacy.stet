@@ -9,6 +9,7 @@ import ../share/overruns { Overrun }
 import ../share/roles
 import ../share/words { Message }
 import ./account
+import ./authors { Addresses }
 import ./decisions
 import ./decisions { Terms }
 import ./helpers
@@ -23,21 +24,23 @@ import ./state { State }
 pub type Read =
   | website
   | page(id: Text)
-  | history(page_id: Text, before: Text?)
+  | history(addresses: Addresses, page_id: Text, before: Text?)
   | waiting
   | decided(Query)
   | news
-  | request(id: Text)
+  | request(addresses: Addresses, id: Text)
 
 fn try_read(user: User, db: State, call: Read) {
   match call {
     :website => { _ = pages.website(user, db) }
     :page(id) => { _ = pages.one(user, db, id) }
-    :history(page_id, before) => { _ = history.of_page(user, db, page_id, before) }
+    :history(addresses, page_id, before) => {
+      _ = history.shown(user, db, addresses, page_id, before)
+    }
     :waiting => { _ = inbox.waiting(user, db) }
     :decided(query) => { _ = inbox.decided(user, db, query) }
     :news => { _ = inbox.news(user, db) }
-    :request(id) => { _ = inbox.one(user, db, id) }
+    :request(addresses, id) => { _ = inbox.file(user, db, addresses, id) }
   }
 }
 

@@ -53,6 +53,7 @@ pub data Entry {
 pub data Event {
   at: Moment,
   author_id: Text,
+  team: Team? = none,  // The author's at the time. Lines from before this was saved have none.
   change: Change,
   was: Kb,
   now: Kb,

@@ -91,7 +91,11 @@ pub fn threads_are_honest(before: State, after: State, tx: Tx) -> Bool {
 
 pub fn history_is_honest(before: State, after: State, tx: Tx) -> Bool {
   after.history.all_changes(before.history, (_, was, now) => {
-    was is none and now is some(event) and event.author_id == tx.user_id and team_of(tx) is not none
+    was is none
+      and now is some(event)
+      and event.author_id == tx.user_id
+      and event.team is not none
+      and event.team == team_of(tx)
   })
 }
 

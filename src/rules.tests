@@ -38,6 +38,7 @@ fn entry(author_id: Str, team: Team) -> Entry {
 const raise = Event {
   at: Moment.epoch(),
   author_id: "ann",
+  team: :engineering,
   change: :limit_set,
   was: 1.0,
   now: 80.0,
@@ -268,7 +269,11 @@ test "a page's history is only added to, in one's own name" {
     author_id: "bo",
   })) != ""
 
-  expect broken_by(:waiting, db => db.history.put(("article", "2"), raise)) != ""
+  for role in [Role.waiting, Role.advertising] {
+    expect broken_by(role, db => db.history.put(("article", "2"), raise)) != ""
+    expect broken_by(role, db => db.history.put(("article", "2"), Event { ..raise, team: none }))
+      != ""
+  }
 }
 
 test "an open request's script and page exist" {

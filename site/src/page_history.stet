@@ -1,7 +1,7 @@
 // A page's history, newest first.
-import widgets/relative_time { RelativeTime }
 import ../../share/sizes { kb }
 import ../../src/history { HistoryPage }
+import ./credit { Credit }
 
 // `is_newest` says that these are the latest events, and not older ones that were paged to.
 pub view PageHistory(page_id: Text, found: HistoryPage, is_newest: Bool) {
@@ -11,12 +11,9 @@ pub view PageHistory(page_id: Text, found: HistoryPage, is_newest: Bool) {
   <ol class="history">
     for past in found.events {
       <li>
-        <p>"{past.author} {past.change.phrase()}"</p>
-        <small>
-          <span class="figures">"{kb(past.was)} → {kb(past.now)}"</span>
-          " · "
-          <RelativeTime at={past.at} is_past={true}/>
-        </small>
+        <p>"{past.author.name} {past.change.phrase()}"</p>
+        <Credit team={past.team} email={past.author.email} at={past.at}/>
+        <small class="figures">"{kb(past.was)} → {kb(past.now)}"</small>
       </li>
     }
   </ol>

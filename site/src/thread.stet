@@ -1,17 +1,17 @@
 // All that has been said and done about a request, oldest first.
 import avatar { Avatar }
-import widgets/relative_time { RelativeTime }
 import ../../src/inbox { ShownEntry }
 import ../../src/requests
+import ./credit { Credit }
 
 pub view Thread(request_id: Text, entries: List<ShownEntry>) {
   <ol class="thread">
     for i, entry in entries key i {
       <li>
-        <Avatar name={entry.author}/>
+        <Avatar name={entry.author.name}/>
         <div>
-          <p class="who"><b>{entry.author}</b> " {entry.status?.verb else "commented"}"</p>
-          <small>"{entry.team.label} · " <RelativeTime at={entry.at} is_past={true}/></small>
+          <p class="who"><b>{entry.author.name}</b> " {entry.status?.verb else "commented"}"</p>
+          <Credit team={entry.team} email={entry.author.email} at={entry.at}/>
           if entry.words is some(words) { <p class="words">{words}</p> }
         </div>
       </li>

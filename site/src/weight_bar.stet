@@ -33,7 +33,11 @@ pub view WeightBar(page: PageKind, catalog: Catalog, adding: Kb = 0.0) {
   live over: Text = if @excess > 0.0 { ", {kb(@excess)} over" } else { "" }
   live request: Text = if adding > 0.0 { ", and {kb(adding)} requested" } else { "" }
 
-  <div class="weight-bar" role="img" aria-label="{kb(@weight)} of {kb(page.limit)} used{@over}{@request}">
+  <div
+    class="weight-bar"
+    role="img"
+    aria-label="{kb(@weight)} of {kb(page.limit)} used{@over}{@request}"
+  >
     <div class="allowance" style.width="{percent(page.limit, @span)}%">
       for piece in pieces(page, catalog) {
         <span
@@ -52,7 +56,11 @@ pub view WeightBar(page: PageKind, catalog: Catalog, adding: Kb = 0.0) {
       }
     </div>
     if @excess > 0.0 {
-      <span class="excess" data-tip="{kb(@excess)} over" style.width="{percent(@excess, @span)}%"></span>
+      <span
+        class="excess"
+        data-tip="{kb(@excess)} over"
+        style.width="{percent(@excess, @span)}%"
+      ></span>
     }
     if @overrun > @excess {
       <span

@@ -145,6 +145,7 @@ test "a request that fills a page exactly can be approved, under the names of to
     expect bill(tab)[1] == "React Its 40 kB is already loaded, for Comments | 0 kB"
     tab.click("Approve")
     expect tab.is_visible("Article now has 0 kB left")
-    expect tab.texts(css(".thread small")) == ["Editorial · now", "Engineering · now"]
+    expect tab.texts(css(".thread small"))
+      == ["Editorial · cy@example.com · now", "Engineering · eve@example.com · now"]
   })
 }

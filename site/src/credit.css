@@ -1,0 +1,1 @@
+small { display: block; margin: 0; color: var(--muted-foreground) }
