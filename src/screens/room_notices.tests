@@ -1,8 +1,10 @@
 import test_tabs { BrowserTab, css }
 import server/scenarios
-import ../../share/forms { ScriptDetails }
+import ../../share/forms { PageDetails, ScriptDetails }
+import ../../share/sizes { Kb }
 import ../main { play }
 import ../newsroom { Newsroom, full_article }
+import ../pages
 import ../scripts
 
 with scenarios, test_tabs
@@ -36,5 +38,35 @@ test "the first screen has three notices, and the rest on request" {
     expect tab.texts(css(".alert"))[0] == "Front page is 1 kB over its limit."
     expect subjects(tab) == ["Front page", "Podcast on Front page", "Map 4 on Front page"]
     expect tab.is_visible("Show 4 more")
+  })
+}
+
+// Adds pages that Ads then outgrows, each later one by more. Returns their names, in card order.
+fn go_over(desk: Newsroom, count: Size) -> List<Text> {
+  names = List.filled_by(count, n => "Section {9 - n}")
+  for n, name in names {
+    _ = desk.eve.send(Server.pages.add(PageDetails { name, limit: Kb.units(390 - 10 * n) }))
+    _ = desk.place(desk.ada, "Ads", name)
+  }
+
+  confirmed = List.filled_by(count, n => desk.over(names[n], Kb.units(10 + 10 * n)))
+  _ = desk.eve.send(desk.resizing("Ads", 40.0, confirmed: confirmed))
+  names
+}
+
+test "however many there are of each kind, the first three notices are shown, and none is lost" {
+  (pages_over, requests_stuck): (Size, Size) = (each(0, 1, 3, 4), each(0, 2, 3, 4))
+  play(() => {
+    (desk, _) = full_article()
+    stuck = get_stuck(desk, requests_stuck)
+    notices = go_over(desk, pages_over) + stuck
+    tab = desk.ada.open_tab("/")
+    expect subjects(tab) == notices[..min(notices.size, 3)]
+    if notices.size > 3 {
+      tab.click("Show {notices.size - 3} more")
+      expect subjects(tab) == notices
+    }
+
+    expect tab.count(css("button"), showing: " more") == 0
   })
 }
