@@ -1,9 +1,7 @@
 # Notes
 
 ## Open questions
-The brief is silent on these. Each has today's answer.
-
-- **Should the first screen limit its notices about making room?** It has one for each request that a team could let through, above the pages. With dozens of requests stuck, the pages are far down.
+None.
 
 ## Rules that always hold
 
@@ -58,6 +56,7 @@ The brief is silent on these. Each has today's answer.
 - Declining takes a reason. A team that's declined, or has withdrawn a script, can ask again.
 - The first screen tells engineers, and each team with a script there, of a page that's over, with a link to it.
 - The first screen tells a team when withdrawing one of its scripts would let another team's request fit, and shows its five latest outcomes. No mail is sent about requests.
+- The first screen shows three notices at most: first the pages that are over, in the order of their cards, and then requests, oldest first. "Show 4 more" reveals the rest, until "Show fewer" is pressed or the screen is left.
 - People choose their names, and may share one. Threads and histories show today's name, with the team that the author was on at the time. History that's older than that rule shows no team. Engineers also see each author's email address there, even a disabled author's, and nobody else is sent it.
 - Canceling an invitation ends its link, and whoever then joins with that address has no team. Inviting someone again replaces their link and their role.
 - A page's room is highlighted once a tenth of its limit is left, or less. A page that's over says so wherever its room is shown, as "30 kB over", and its bar shows the excess.

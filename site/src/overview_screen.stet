@@ -8,7 +8,7 @@ import ../../src/pages
 import ./layout { Shell }
 import ./page_form { PageDialog }
 import ./queue { Outcomes, Queue }
-import ./room_notices { CouldMakeRoom, OverLimit }
+import ./room_notices { RoomNotices }
 import ./weight_bar { Legend, WeightBar }
 
 view OverviewScreen() at "/" in Shell {
@@ -37,8 +37,7 @@ view OverviewScreen() at "/" in Shell {
   } else {
     <div class="with-aside">
       <div class="stack">
-        <OverLimit website={@website} my_team={@me.role.team}/>
-        <CouldMakeRoom website={@website} waiting={@waiting} my_team={@me.role.team}/>
+        <RoomNotices website={@website} waiting={@waiting} my_team={@me.role.team}/>
         <Legend pages={@website.pages} catalog={@website.catalog}/>
         <ul class="page-cards">
           for page in @website.pages { <PageCard page={page} catalog={@website.catalog}/> }

@@ -5,15 +5,21 @@ import ../../share/sizes { kb }
 import ../../share/teams { Team }
 import ../../share/website { Website }
 import ../../share/words { listed }
-import ../../src/inbox { WaitingRequest }
+import ../../src/inbox { ShownRequest, WaitingRequest }
 
-// A page that's over is the concern of those who could take a script off it.
-fn is_over_for(page: PageKind, catalog: Catalog, team: Team?) -> Bool {
-  page.placements.any(it => team?.may_withdraw_for(it.sponsor) == true) and not page.fits(catalog)
-}
+const max_shown = 3
 
-pub view OverLimit(website: Website, my_team: Team?) {
-  for page in website.pages if is_over_for(page, website.catalog, my_team) {
+// Pages that are over come first, and then the requests that the team could let through, since a
+// sponsor may never open those. Each kind keeps the order that it's given in.
+pub view RoomNotices(website: Website, waiting: List<WaitingRequest>, my_team: Team?) {
+  live over = website.pages.filter(page => is_over_for(page, website.catalog, my_team))
+  live stuck = waiting
+    .map(it => Stuck { request: it.request, in_the_way: in_the_way(website, it, my_team) })
+    .filter(it => not it.in_the_way.is_empty())
+  live more = @over.size + @stuck.size - max_shown
+  var shows_all = false
+
+  for at, page in @over if @shows_all or at < max_shown {
     <p class="alert danger over-limit">
       <span>
         <a href="/pages/{page.id}">{page.name}</a>
@@ -21,7 +27,30 @@ pub view OverLimit(website: Website, my_team: Team?) {
       </span>
     </p>
   }
+  for at, it in @stuck if @shows_all or @over.size + at < max_shown key it.request.id {
+    <p class="alert warning could-make-room">
+      <span>
+        "{it.request.team.label} is waiting for room for "
+        <a href="/requests/{it.request.id}">"{it.request.script} on {it.request.page}"</a>
+        ". It would fit if your team withdrew {listed(it.in_the_way, "or")}."
+      </span>
+    </p>
+  }
+  if @more > 0 {
+    <p>
+      <button class="link" aria-expanded={@shows_all} on.click={@shows_all = not @shows_all}>
+        if @shows_all { "Show fewer" } else { "Show {@more} more" }
+      </button>
+    </p>
+  }
 }
+
+// A page that's over is the concern of those who could take a script off it.
+fn is_over_for(page: PageKind, catalog: Catalog, team: Team?) -> Bool {
+  page.placements.any(it => team?.may_withdraw_for(it.sponsor) == true) and not page.fits(catalog)
+}
+
+data Stuck { request: ShownRequest, in_the_way: List<Text> }
 
 // The names of the team's scripts whose withdrawal would, each by itself, let another team's
 // request fit.
@@ -39,20 +68,4 @@ fn in_the_way(website: Website, waiting: WaitingRequest, team: Team?) -> List<Te
     if catalog.weight(remaining) > page.limit { return none }
     catalog.script(placement.script_id).map(script => Text(script.name))
   })
-}
-
-// Tells a sponsor when they could let a request through, since they may never open it.
-pub view CouldMakeRoom(website: Website, waiting: List<WaitingRequest>, my_team: Team?) {
-  for it in waiting key it.request.id {
-    names = in_the_way(website, it, my_team)
-    if not names.is_empty() {
-      <p class="alert warning could-make-room">
-        <span>
-          "{it.request.team.label} is waiting for room for "
-          <a href="/requests/{it.request.id}">"{it.request.script} on {it.request.page}"</a>
-          ". It would fit if your team withdrew {listed(names, "or")}."
-        </span>
-      </p>
-    }
-  }
 }

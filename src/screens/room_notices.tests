@@ -1,5 +1,5 @@
 import test_tabs { BrowserTab, css }
-import server/scenarios
+import server/scenarios { becomes_true }
 import ../../share/forms { PageDetails, ScriptDetails }
 import ../../share/sizes { Kb }
 import ../main { play }
@@ -34,7 +34,8 @@ test "the first screen has three notices, and the rest on request" {
     expect subjects(tab) == stuck
 
     _ = desk.eve.send(desk.resizing("Ads", 101.0, confirmed: [desk.over("Front page", 1.0)]))
-    tab.reload()
+    expect becomes_true(15s, () => subjects(tab).size == 7)
+    tab.click("Show fewer")
     expect tab.texts(css(".alert"))[0] == "Front page is 1 kB over its limit."
     expect subjects(tab) == ["Front page", "Podcast on Front page", "Map 4 on Front page"]
     expect tab.is_visible("Show 4 more")
