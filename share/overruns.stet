@@ -12,6 +12,15 @@ pub const stop_code = "over_limit"
 
 // What would come of giving the website the `edited` catalog, in the order of its pages.
 pub fn caused_by(website: Website, edited: Catalog) -> List<Overrun> {
+  claim every overrun: Overrun {
+    result.has(overrun) == any page in website.pages {
+      overrun.page_id == page.id
+        and overrun.excess == edited.wanted_size(page.loaded()) - Kb(page.limit)
+        and overrun.excess > 0.0
+        and edited.wanted_size(page.loaded()) > website.catalog.wanted_size(page.loaded())
+    }
+  }
+
   website.pages
     .filter(page => not page.fits(edited) and page.weight(edited) > page.weight(website.catalog))
     .map(page => Overrun { page_id: page.id, excess: page.excess(edited) })

@@ -36,7 +36,12 @@ pub fn PageKind.weight(self, catalog: Catalog) -> Kb { catalog.weight(@loaded())
 
 pub fn PageKind.room(self, catalog: Catalog) -> Kb { Kb(@limit) - @weight(catalog) }
 
-pub fn PageKind.fits(self, catalog: Catalog) -> Bool { @weight(catalog) <= @limit }
+pub fn PageKind.fits(self, catalog: Catalog) -> Bool {
+  // The rules and the mutations both call this, so only this claim would notice a mistake in it.
+  claim result == (catalog.wanted_size(@loaded()) <= @limit)
+
+  @weight(catalog) <= @limit
+}
 
 // How far it's over its limit, or 0 if it fits.
 pub fn PageKind.excess(self, catalog: Catalog) -> Kb {

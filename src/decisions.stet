@@ -116,6 +116,7 @@ export mutation withdraw(edit db: State, edit tx: Tx, seen: Seen<Terms>, reason:
   (page, catalog) = (access.page(db, caller, request.page_id), db.catalog())
   frees = page.freed_by(catalog, [request.script_id]).total()
   lighter = page.without([request.script_id])
+  prove lighter.excess(catalog) <= page.excess(catalog)
   prove if is_consistent(db) {
     lighter.placements == page.placements.filter(it => it.request_id != id)
   } by {

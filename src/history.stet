@@ -39,10 +39,16 @@ pub fn record_edit(
   old_catalog: Catalog,
   confirmed: [Overrun],
 ) {
-  new_catalog = db.catalog()
-  for page in db.pages.all().values() {
+  (new_catalog, pages) = (db.catalog(), db.pages.all().values())
+  for at, page in pages {
     invariant tx.user_id == (old tx).user_id and tx.role == (old tx).role
     invariant has_only_added(old db.history, db.history, tx.user_id, roles.with_rank(tx.role).team)
+    invariant every done in pages[..at] {
+      if done.weight(old_catalog) != done.weight(new_catalog)
+          and confirmed.has(Overrun { page_id: done.id, excess: done.excess(new_catalog) }) {
+        confirms(old db.history, db.history, done.id, done.excess(new_catalog))
+      }
+    }
 
     (was, now) = (page.weight(old_catalog), page.weight(new_catalog))
     if was != now {
@@ -62,6 +68,13 @@ spec fn has_only_added(before: History, after: History, author_id: Str, team: Te
         and after.row(key) is some(event)
         and event.author_id == author_id
         and event.team == team)
+  }
+}
+
+// Whether a line has been added to the page's history that confirms just this excess.
+pub spec fn confirms(before: History, after: History, page_id: Text, excess: Kb) -> Bool {
+  any key: (Text, Text) {
+    key.0 == page_id and before.row(key) is none and after.row(key)?.confirmed_excess == excess
   }
 }
 

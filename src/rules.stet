@@ -9,6 +9,7 @@ import ../share/sizes { Kb }
 import ../share/statuses { Status }
 import ../share/teams { Team }
 import ./consistency
+import ./history
 import ./rows { Request }
 import ./state { State }
 
@@ -118,6 +119,15 @@ pub fn lowered_limits_fit(before: State, after: State) -> Bool {
 
 // With those two, nothing but a change to the catalog is left to take a page further over.
 pub fn overruns_are_confirmed(before: State, after: State, tx: Tx) -> Bool {
+  claim result == every id: Text {
+    if after.pages.row(id) is some(page) and page.excess(after.catalog()) > 0.0 {
+      (before.pages.row(id) is some(old_page)
+          and page.excess(after.catalog()) <= old_page.excess(before.catalog()))
+        or (is_engineer(tx)
+          and history.confirms(before.history, after.history, id, page.excess(after.catalog())))
+    }
+  }
+
   catalog = after.catalog()
   after.pages.all().to_list().all(((id, page)) => {
     excess = page.excess(catalog)
@@ -127,8 +137,9 @@ pub fn overruns_are_confirmed(before: State, after: State, tx: Tx) -> Bool {
   })
 }
 
-// Whether this change has added a line to the page's history that confirms just this excess.
-fn has_confirmed(before: State, after: State, page_id: Str, excess: Kb) -> Bool {
+fn has_confirmed(before: State, after: State, page_id: Text, excess: Kb) -> Bool {
+  claim result == history.confirms(before.history, after.history, page_id, excess)
+
   after.history.all().under(page_id).to_list().any(((key, event)) => {
     event.confirmed_excess == excess and not before.history.has(key)
   })
