@@ -2,7 +2,8 @@
 """Runs the built server at the size of a large newspaper, and has many approvals race for room.
 
 It fails if a page ends up over its limit by this script's own sums, or if a request that was
-refused would have fitted after all. It then fails if any screen is slow to draw in Chromium.
+refused would have fitted after all. It then has a helper outgrow every page that loads it, and
+fails if any screen is slow to draw in Chromium, before that or after.
 """
 import http.cookiejar, json, os, random, re, subprocess, time, urllib.error, urllib.request, uuid
 from concurrent.futures import ThreadPoolExecutor
@@ -137,7 +138,24 @@ def main():
         assert room_after < 0 and Decimal(it["quote"]["room_after"]) == room_after
 
     asked_for = {request["script_id"] for request in requests}
-    check_screens(waiting[0]["request"], next(it for it in needs if it not in asked_for))
+    unasked = next(it for it in needs if it not in asked_for)
+    check_screens(waiting[0]["request"], unasked)
+
+    # The vendor of a helper on that request's page now adds 100 kB to it.
+    helper = needs[pages[waiting[0]["request"]["page_id"]][0]][0]
+    name = next(it["name"] for it in call("pages/website")["catalog"]["helpers"] if it["id"] == helper)
+    change = {"was": {"name": name, "size": sizes[helper]}, "now": {"name": name, "size": sizes[helper] + 100}}
+    sizes[helper] += 100
+    overruns = [{"page_id": page, "excess": weight(it) - LIMIT} for page, it in pages.items() if weight(it) > LIMIT]
+    try:
+        call("helpers/update", id=helper, change=change)
+        raise SystemExit("an edit that puts pages over their limits wasn't stopped")
+    except Refused as refusal:
+        assert str(refusal).count("over its limit") == len(overruns) > 0
+    began = time.time()
+    call("helpers/update", id=helper, change=change, confirmed=overruns)
+    print(f"{len(overruns)} pages were put over their limits in {time.time() - began:.2f} s")
+    check_screens(waiting[0]["request"], unasked)
 
 
 settings = {"ADMIN_EMAIL": LOGIN["email"], "ADMIN_PASSWORD": LOGIN["password"], "DATA": "data", "SMTP": "log"}
