@@ -1,5 +1,5 @@
-// The small newspaper that scenes start from. Its sizes are chosen so that counting a helper twice,
-// or freeing one too soon, gives a different figure.
+// The small newspaper that most scenes start from. Its sizes are chosen so that counting a helper
+// twice, or freeing one too soon, gives a different figure.
 //
 //     Helpers   React 40, Consent 12.5
 //     Scripts   Ads 60 + Consent, Comments 25 + React, Poll 10 + React,
