@@ -44,7 +44,7 @@ None.
 - A helper can't need another helper. List both on the script.
 - Sizes and limits are in kB, to one decimal place, and up to 100,000. A limit may be 0, for a page that takes no scripts.
 - An edit to a script's size or helpers, or to a helper's size, is stopped if it would leave a page both heavier and over its limit. Nothing is saved, and the stop names each such page and how far over it would be. The engineer can confirm it. If those pages or amounts have changed meanwhile, and there's still such a page, it's stopped again. No other change to the catalog needs confirming.
-- Nothing comes off a page that's over by itself. Its scripts can be withdrawn, and its limit raised or left alone, even if it stays over. A request there can still be made, and its shortfall includes the excess. The server starts on such a page.
+- When a page is over, nothing comes off it by itself. Its scripts can be withdrawn, and its limit raised or left alone, even if it stays over. A request there can still be made, and its shortfall includes the excess. The server starts on such a page.
 - A search of the decided requests is refused if it's over 1,000 bytes.
 - Asking for several pages at once makes a request for each, and each is decided by itself.
 - A request that doesn't fit can still be made. It waits until there's room, and a waiting request reserves none.
@@ -57,6 +57,6 @@ None.
 - The first screen tells engineers, and each team with a script there, of a page that's over, with a link to it.
 - The first screen tells a team when withdrawing one of its scripts would let another team's request fit, and shows its five latest outcomes. No mail is sent about requests.
 - The first screen shows three notices at most: first the pages that are over, in the order of their cards, and then requests, oldest first. "Show 4 more" reveals the rest, until "Show fewer" is pressed or the screen is left.
-- People choose their names, and may share one. Threads and histories show today's name, with the team that the author was on at the time. History that's older than that rule shows no team. Engineers also see each author's email address there, even a disabled author's, and nobody else is sent it.
+- People choose their names, and may share one. Threads and histories show today's name, with the team that the author was on at the time. Lines of history that an earlier release saved show no team. Engineers also see each author's email address there, even a disabled author's, and nobody else is sent it.
 - Canceling an invitation ends its link, and whoever then joins with that address has no team. Inviting someone again replaces their link and their role.
 - A page's room is highlighted once a tenth of its limit is left, or less. A page that's over says so wherever its room is shown, as "30 kB over", and its bar shows the excess.

@@ -12,7 +12,7 @@ limits src/main.stet
   // These would let someone change an account above their own rank, or sign in as its owner.
   nobody may use members.allowed_by_app, members.set_password, members.set_name
   // That's a query's only way to email addresses. routes.stet uses it to see who's calling.
-  only src/authors, src/people, src/routes, deps/server may use saved_state.Database.members
+  only src/addresses, src/people, src/routes, deps/server may use saved_state.Database.members
 
 // The sites that the page may load from or send to. It checks each address against this as it runs (stet doc NEEDS, Pages).
 limits site

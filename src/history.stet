@@ -7,7 +7,8 @@ import ../share/roles
 import ../share/sizes { Kb }
 import ../share/teams { Team }
 import ./access
-import ./authors { Addresses, Author }
+import ./account
+import ./addresses { Addresses }
 import ./rows { Event, History }
 import ./state { database, State }
 
@@ -81,7 +82,8 @@ pub spec fn confirms(before: History, after: History, page_id: Text, excess: Kb)
 pub data ShownEvent {
   key id: Text,
   at: Moment,
-  author: Author,
+  author: Text,
+  email: Text?,
   team: Team?,
   change: Change,
   was: Kb,
@@ -94,7 +96,7 @@ pub data HistoryPage { events: List<ShownEvent>, next: Text? }
 const page_size = 12
 
 export query of_page(request: Request, user: User, page_id: Text, before: Text?) -> HistoryPage {
-  addresses = authors.addresses_for(user)
+  addresses = Addresses(user)
   database.read(request, db => shown(user, db, addresses, page_id, before))
 }
 
@@ -108,8 +110,8 @@ pub fn shown(
   newest_first = access.history(db, access.viewer(user), page_id).reversed()
   found = newest_first.page(before else "", page_size, (key, event) => {
     Event { at, author_id, team, change, was, now, .. } = event
-    author = authors.with_id(db, addresses, author_id)
-    ShownEvent { id: key.1, at, author, team, change, was, now }
+    (author, email) = (account.name_of(db, author_id), addresses.get(author_id))
+    ShownEvent { id: key.1, at, author, email, team, change, was, now }
   })
 
   HistoryPage { events: found.items, next: found.next }

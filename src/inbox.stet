@@ -12,7 +12,7 @@ import ../share/teams { Team }
 import ../share/website { Website }
 import ./access
 import ./account
-import ./authors { Addresses, Author }
+import ./addresses { Addresses }
 import ./rows { Request }
 import ./state { database, State }
 
@@ -107,13 +107,20 @@ export query news(user: User, db: State) -> List<ShownRequest> {
   own.map(((id, it)) => shown(db, id, it))
 }
 
-pub data ShownEntry { at: Moment, author: Author, team: Team, status: Status?, words: Text? }
+pub data ShownEntry {
+  at: Moment,
+  author: Text,
+  email: Text?,
+  team: Team,
+  status: Status?,
+  words: Text?,
+}
 
 // The website comes with it, so that the status and the figures are from the same instant.
 pub data RequestFile { request: ShownRequest, thread: List<ShownEntry>, website: Website }
 
 export query one(call: backend.Request, user: User, id: Text) -> RequestFile {
-  addresses = authors.addresses_for(user)
+  addresses = Addresses(user)
   database.read(call, db => file(user, db, addresses, id))
 }
 
@@ -122,7 +129,8 @@ pub fn file(user: User, db: State, addresses: Addresses, id: Text) -> RequestFil
   request = shown(db, id, access.request(db, viewer, id))
   thread = access.thread(db, user, id).map(((entry, words)) => ShownEntry {
     at: entry.at,
-    author: authors.with_id(db, addresses, entry.author_id),
+    author: account.name_of(db, entry.author_id),
+    email: addresses.get(entry.author_id),
     team: entry.team,
     status: entry.status,
     words,

@@ -9,7 +9,7 @@ import ../share/overruns { Overrun }
 import ../share/roles
 import ../share/words { Message }
 import ./account
-import ./authors { Addresses }
+import ./addresses { Addresses }
 import ./decisions
 import ./decisions { Terms }
 import ./helpers

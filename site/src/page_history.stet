@@ -11,8 +11,8 @@ pub view PageHistory(page_id: Text, found: HistoryPage, is_newest: Bool) {
   <ol class="history">
     for past in found.events {
       <li>
-        <p>"{past.author.name} {past.change.phrase()}"</p>
-        <Credit team={past.team} email={past.author.email} at={past.at}/>
+        <p>"{past.author} {past.change.phrase()}"</p>
+        <Credit team={past.team} email={past.email} at={past.at}/>
         <small class="figures">"{kb(past.was)} → {kb(past.now)}"</small>
       </li>
     }

@@ -8,10 +8,10 @@ pub view Thread(request_id: Text, entries: List<ShownEntry>) {
   <ol class="thread">
     for i, entry in entries key i {
       <li>
-        <Avatar name={entry.author.name}/>
+        <Avatar name={entry.author}/>
         <div>
-          <p class="who"><b>{entry.author.name}</b> " {entry.status?.verb else "commented"}"</p>
-          <Credit team={entry.team} email={entry.author.email} at={entry.at}/>
+          <p class="who"><b>{entry.author}</b> " {entry.status?.verb else "commented"}"</p>
+          <Credit team={entry.team} email={entry.email} at={entry.at}/>
           if entry.words is some(words) { <p class="words">{words}</p> }
         </div>
       </li>
