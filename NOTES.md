@@ -1,7 +1,7 @@
 # Notes
 
 ## Open questions
-None.
+- Should the first screen suggest that a team replace one of its scripts, for its own request? It doesn't, since its notices have always been about other teams' requests.
 
 ## Rules that always hold
 
@@ -10,7 +10,7 @@ None.
 |-|-|-|
 | A visitor | The sign-in form | Joins, with a code that's mailed to them |
 | Someone who has joined but has no team | That they're waiting | Changes their name and password |
-| Advertising, Audience and Editorial | Every page, script, request and comment | Request scripts, comment, and cancel or withdraw their own team's |
+| Advertising, Audience and Editorial | Every page, script, request and comment | Request scripts, comment, and cancel, withdraw or offer their own team's |
 | An engineer | The same, and people's email addresses | The same for Engineering. Keeps the catalog, sets limits, approves and declines, takes off any script, and invites non-engineers, puts them on a team or disables them |
 | A lead engineer | The same as an engineer | The same as an engineer, and makes, demotes or disables engineers and other leads |
 
@@ -36,6 +36,12 @@ None.
 15. Demoting or disabling someone cancels every invitation of theirs that hasn't been accepted. An invitation is from whoever sent it last.
 16. Only engineers are sent other people's email addresses.
 
+### Offers
+17. Only a script's sponsor offers it, to a request that's waiting for the same page, and once to each. Only that team takes the offer back.
+18. An offer ends when its request stops waiting, or its script leaves the page in any way. It never revives.
+19. An approval takes off only scripts that their sponsors are offering to that very request. It takes off all that the requesting team has offered, and another team's only if it's needed: leaving just that script on would put the page over.
+20. A trade happens whole or not at all, and never leaves its page over its limit, even one that began over, and whatever happens at the same moment.
+
 ## Other rules that a user would notice
 - A script's sponsor is the team that asked for it, so anyone on that team can withdraw it.
 - An engineer may take off any script. For another team's they have to give a reason, which everyone sees.
@@ -52,10 +58,20 @@ None.
 - While a script is on a page, or a request for it there is waiting, nobody can ask for it there again.
 - A request's "needed by" date is only a reminder. It's refused if that day is over in every time zone.
 - Old requests stay when their script or page is deleted, under the names that they were made with.
-- An approval or a withdrawal is stopped once if the amount that it adds or frees has changed since it was shown.
+- An approval or a withdrawal is stopped once if the amount that it adds or frees has changed since it was shown. For a trade, that's its net change.
+- A script can be offered to several requests, even to one that already fits. It stays on the page and counts in full, and nothing is reserved.
+- An offer is its team's, and outlasts whoever made it. Engineers offer only Engineering's scripts.
+- The form that makes a request can offer the team's scripts as replacements, page by page. If one is refused, no request is made for any page. One that leaves its page while the form is open stays on the form until it's taken back.
+- A request's thread records each offer and each taking back, under the script's name at the time. It has no entry for an offer that ends in another way.
+- The desk proposes a trade. It starts with all the offers, and goes through other teams' from newest to oldest, dropping each that isn't needed. If all together aren't enough, it shows them all, and the remaining shortfall. The engineer may choose differently among other teams' offers, and a choice with a script that isn't needed is refused, naming it.
+- An approval is stopped if an offer that it would use has ended, even if that script has been offered again, or if the scripts coming off aren't those that were shown.
+- A script that comes off in a trade counts as withdrawn, with no reason. Its thread has an entry by the approving engineer, which links to the request that it made way for. The page's history gets one line, naming what went on and what came off.
+- Everyone sees a request's offers and their teams, and beside what it adds alone, the trade's net change and the room left. A negative change reads "Frees 10 kB". A helper that the new script needs is never counted as freed.
+- A request that fits with its offers is ready for an engineer. Lists mark one whose proposal takes scripts off as a trade, with its net change. A page's list of scripts links each offered one to those requests.
+- "What would make room" has the buttons to offer and take back, and its outcomes count the standing offers. For a request that fits alone, it lists only the reader's team's scripts.
 - Declining takes a reason. A team that's declined, or has withdrawn a script, can ask again.
 - The first screen tells engineers, and each team with a script there, of a page that's over, with a link to it.
-- The first screen tells a team when withdrawing one of its scripts would let another team's request fit, and shows its five latest outcomes. No mail is sent about requests.
+- The first screen tells a team of another team's request that doesn't fit with its offers, if one of its scripts would be enough together with those, and suggests offering it. It also shows the team's five latest outcomes. No mail is sent about requests.
 - The first screen shows three notices at most: first the pages that are over, in the order of their cards, and then requests, oldest first. "Show 4 more" reveals the rest, until "Show fewer" is pressed or the screen is left.
 - People choose their names, and may share one. Threads and histories show today's name, with the team that the author was on at the time. Lines of history that an earlier release saved show no team. Engineers also see each author's email address there, even a disabled author's, and nobody else is sent it.
 - Canceling an invitation ends its link, and whoever then joins with that address has no team. Inviting someone again replaces their link and their role.
