@@ -20,7 +20,7 @@ The checks are `stet prove --thorough` and `stet test --thorough --scripts`. The
 - **Confirming.** The check that ends each change to the catalog passes exactly when no page would be both heavier and over its limit, or the engineer has sent just those pages and how far over each would be.
 - **Addresses.** A thread or a history is given the accounts to look up email addresses in exactly when its reader is an engineer. The compiler lets no other query at them, but for those in src/people.stet. It also lets src/routes.stet use them to see who's calling.
 - **Roles.** Only an engineer gives a role, and only a lead makes an engineer or another lead. The one exception is the lead that ADMIN_EMAIL adds.
-- **Strangers.** Someone with no team is refused by each query and mutation about the catalog, the pages and the requests, and the refusal is the same whatever is saved. That covers the calls that src/privacy.stet lists, which are all of today's. For a thread or a history, it covers the function that reads the rows. The words in a thread are read back by one function, which refuses them too.
+- **Strangers.** Someone with no team is refused by each query and mutation about the catalog, the pages and the requests, and the refusal is the same whatever is saved. That covers the calls that src/privacy.stet lists, which are all of today's. The words in a thread are read back by one function, which refuses them too.
 - **Long searches.** No route works through a table's search, filter or order that's over 2,000 bytes.
 
 **Proved of every mutation,** including any that's added later:

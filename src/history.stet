@@ -7,6 +7,7 @@ import ../share/roles
 import ../share/sizes { Kb }
 import ../share/teams { Team }
 import ./access
+import ./access { Member }
 import ./account
 import ./addresses { Addresses }
 import ./rows { Event, History }
@@ -96,18 +97,19 @@ pub data HistoryPage { events: List<ShownEvent>, next: Text? }
 const page_size = 12
 
 export query of_page(request: Request, user: User, page_id: Text, before: Text?) -> HistoryPage {
+  viewer = access.viewer(user)  // first, so that a stranger's refusal can't depend on the store
   addresses = Addresses(user)
-  database.read(request, db => shown(user, db, addresses, page_id, before))
+  database.read(request, db => shown(viewer, db, addresses, page_id, before))
 }
 
-pub fn shown(
-  user: User,
+fn shown(
+  viewer: Member,
   db: State,
   addresses: Addresses,
   page_id: Text,
   before: Text?,
 ) -> HistoryPage {
-  newest_first = access.history(db, access.viewer(user), page_id).reversed()
+  newest_first = access.history(db, viewer, page_id).reversed()
   found = newest_first.page(before else "", page_size, (key, event) => {
     Event { at, author_id, team, change, was, now, .. } = event
     (author, email) = (account.name_of(db, author_id), addresses.get(author_id))

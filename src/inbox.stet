@@ -11,6 +11,7 @@ import ../share/statuses { Status }
 import ../share/teams { Team }
 import ../share/website { Website }
 import ./access
+import ./access { Member }
 import ./account
 import ./addresses { Addresses }
 import ./rows { Request }
@@ -120,12 +121,12 @@ pub data ShownEntry {
 pub data RequestFile { request: ShownRequest, thread: List<ShownEntry>, website: Website }
 
 export query one(call: backend.Request, user: User, id: Text) -> RequestFile {
+  viewer = access.viewer(user)  // first, so that a stranger's refusal can't depend on the store
   addresses = Addresses(user)
-  database.read(call, db => file(user, db, addresses, id))
+  database.read(call, db => file(user, viewer, db, addresses, id))
 }
 
-pub fn file(user: User, db: State, addresses: Addresses, id: Text) -> RequestFile {
-  viewer = access.viewer(user)
+fn file(user: User, viewer: Member, db: State, addresses: Addresses, id: Text) -> RequestFile {
   request = shown(db, id, access.request(db, viewer, id))
   thread = access.thread(db, user, id).map(((entry, words)) => ShownEntry {
     at: entry.at,

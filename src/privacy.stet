@@ -3,13 +3,12 @@
 import calls { Edit, Seen }
 import time
 import extra/data_table { Query }
-import server/backend { Tx, User }
+import server/backend { Request, Tx, User }
 import ../share/forms { HelperDetails, PageDetails, ScriptDetails }
 import ../share/overruns { Overrun }
 import ../share/roles
 import ../share/words { Message }
 import ./account
-import ./addresses { Addresses }
 import ./decisions
 import ./decisions { Terms }
 import ./helpers
@@ -24,23 +23,22 @@ import ./state { State }
 pub type Read =
   | website
   | page(id: Text)
-  | history(addresses: Addresses, page_id: Text, before: Text?)
+  | history(page_id: Text, before: Text?)
   | waiting
   | decided(Query)
   | news
-  | request(addresses: Addresses, id: Text)
+  | request(id: Text)
 
-fn try_read(user: User, db: State, call: Read) {
+// A thread and a history read the store by a port, which to a proof may answer anything each time.
+fn try_read(request: Request, user: User, db: State, call: Read) {
   match call {
     :website => { _ = pages.website(user, db) }
     :page(id) => { _ = pages.one(user, db, id) }
-    :history(addresses, page_id, before) => {
-      _ = history.shown(user, db, addresses, page_id, before)
-    }
+    :history(page_id, before) => { _ = history.of_page(request, user, page_id, before) }
     :waiting => { _ = inbox.waiting(user, db) }
     :decided(query) => { _ = inbox.decided(user, db, query) }
     :news => { _ = inbox.news(user, db) }
-    :request(addresses, id) => { _ = inbox.file(user, db, addresses, id) }
+    :request(id) => { _ = inbox.one(request, user, id) }
   }
 }
 
@@ -95,13 +93,18 @@ fn outcome<T, E>(call: fn() -> T fails E) -> Outcome<T, E> {
 }
 
 // `fails nothing` makes sure that every refusal is caught and compared.
-pub fn reads_tell_nothing(user: User, db: State, other: State, call: Read) -> ProofOnly<Bool>
-    fails nothing {
+pub fn reads_tell_nothing(
+  request: Request,
+  user: User,
+  db: State,
+  other: State,
+  call: Read,
+) -> ProofOnly<Bool> fails nothing {
   claim result
 
   if roles.with_rank(user.role) is not :waiting { return proof_only(true) }
-  first = outcome(() => try_read(user, db, call))
-  second = outcome(() => try_read(user, other, call))
+  first = outcome(() => try_read(request, user, db, call))
+  second = outcome(() => try_read(request, user, other, call))
   proof_only(first is :refused(_) and identical(first, second))
 }
 
