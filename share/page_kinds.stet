@@ -8,12 +8,16 @@ import ./words { Description, Name }
 // A script that's on a page, with the team that asked for it and their request.
 pub data Placement { key script_id: Text, sponsor: Team, request_id: Text }
 
+// A sponsor's word that its script may come off the page, if that waiting request's goes on.
+pub data Offer { key id: Text, script_id: Text, team: Team, request_id: Text }
+
 pub data PageKind {
   key id: Text,
   name: Name,
   description: Description = "",
   limit: Limit,
   placements: List<Placement> = [],
+  offers: List<Offer> = [],  // Those that still stand, oldest first.
 }
 
 // Everyone on a team may see all of this, so it's sent to the page as it's saved.
@@ -30,6 +34,15 @@ pub fn PageKind.loaded(self) -> List<Text> {
 
 pub fn PageKind.placement(self, script_id: Str) -> Placement? {
   @placements.first_where(placement => placement.script_id == script_id)
+}
+
+pub fn PageKind.offers_to(self, request_id: Str) -> List<Offer> {
+  @offers.filter(offer => offer.request_id == request_id)
+}
+
+// The page as it is once that request has stopped waiting.
+pub fn PageKind.without_offers_to(self, request_id: Str) -> PageKind {
+  PageKind { ..self, offers: @offers.filter(offer => offer.request_id != request_id) }
 }
 
 pub fn PageKind.weight(self, catalog: Catalog) -> Kb { catalog.weight(@loaded()) }
@@ -50,7 +63,7 @@ pub fn PageKind.excess(self, catalog: Catalog) -> Kb {
   max(-@room(catalog), Kb.units(0))
 }
 
-// The page as it would be if these scripts were withdrawn.
+// The page as it would be if these scripts were withdrawn, which ends any offers of them.
 pub fn PageKind.without(self, script_ids: [Text]) -> PageKind {
   claim result.limit == @limit
   claim if @placements.all_distinct(it => it.script_id) {
@@ -61,7 +74,11 @@ pub fn PageKind.without(self, script_ids: [Text]) -> PageKind {
     result.loaded().has(id) == (@loaded().has(id) and not script_ids.has(id))
   }
 
-  PageKind { ..self, placements: @placements.filter(it => not script_ids.has(it.script_id)) }
+  PageKind {
+    ..self,
+    placements: @placements.filter(it => not script_ids.has(it.script_id)),
+    offers: @offers.filter(it => not script_ids.has(it.script_id)),
+  }
 }
 
 // What the page would stop loading if these scripts were withdrawn together. That can be more than

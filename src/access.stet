@@ -5,7 +5,7 @@ import server/backend { Tx, User }
 import server/private_rows
 import server/store
 import ../share/catalog { Catalog, Helper, Script }
-import ../share/page_kinds { PageKind }
+import ../share/page_kinds { Offer, PageKind }
 import ../share/roles
 import ../share/teams { Team }
 import ../share/website { Website }
@@ -121,4 +121,25 @@ pub fn request_to_withdraw(db: State, caller: Member, id: Str) -> Request {
   }
 
   saved
+}
+
+// An engineer may take off any script, but like anyone else only offers their own team's.
+pub fn check_may_offer(caller: Member, on_page: PageKind, offered: Script) {
+  placement = on_page.placement(offered.id)
+    else fail calls.invalid("{offered.name} isn't on {on_page.name} now, so it can't be offered.")
+
+  if placement.sponsor != caller.team {
+    fail calls.forbidden("Only {placement.sponsor.label} can offer {offered.name}.")
+  }
+}
+
+pub fn offer_to_take_back(caller: Member, on_page: PageKind, request_id: Str, id: Str) -> Offer {
+  offer = on_page.offers.first_where(it => it.id == id and it.request_id == request_id)
+    else fail calls.invalid("That offer has already ended.")
+
+  if offer.team != caller.team {
+    fail calls.forbidden("Only {offer.team.label} can take back this offer.")
+  }
+
+  offer
 }

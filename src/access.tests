@@ -11,6 +11,7 @@ import ./helpers
 import ./inbox
 import ./main { play }
 import ./newsroom { Newsroom, approval, newsroom, withdrawal }
+import ./offers
 import ./pages
 import ./people { id_of, invited }
 import ./requests
@@ -49,6 +50,8 @@ fn make_secret(desk: Newsroom, secret: Secret, ids: Requests) -> Reply {
     }
     :discussion => {
       desk.bo.send(Server.requests.comment(ids.poll, "The story runs on Friday."))
+      desk.ada.send(Server.offers.take_back(ids.video, desk.offer(desk.ada, "Ads", ids.video)))
+      _ = desk.offer(desk.ada, "Ads", ids.video)
       (counter, article) = (desk.script("Counter").id, desk.page("Article").id)
       desk.ada.post_call(Server.requests.make(counter, [article], "A new deal.", none))
     }
@@ -96,6 +99,12 @@ test "only engineers can tell what a member's email address is" with scenarios {
       () => lead.post_call(Server.people.invite("Ann", "ann@example.com", :audience)),
       () => lead.post_call(Server.people.invite("Ann", "amy@example.com", :audience)),
     )
+
+    // This paper has no requests, so two_worlds has no ids to try these with.
+    for outsider in [bo, anonymous()] {
+      _ = outsider.post_call(Server.offers.make("a-request", "a-script"))
+      _ = outsider.post_call(Server.offers.take_back("a-request", "an-offer"))
+    }
   })
 }
 
@@ -120,7 +129,7 @@ const needs_a_team =
 
 const needs_an_engineer = """
   {needs_a_team} /_calls/pages/website /_calls/pages/one /_calls/history/* /_calls/inbox/*
-  /_calls/requests/* /_calls/decisions/withdraw
+  /_calls/requests/* /_calls/offers/* /_calls/decisions/withdraw
   """
 
 // Leaves a script on one page and a request waiting for another, so that each route has something
@@ -135,6 +144,11 @@ fn set_up_pages(lead: TestClient, desk: TestClient, name: Str) {
 
   ids = desk.send(Server.requests.make(script, pages, "For {name}.", none))
   lead.send(approval(ids[0], 3.0))
+  lighter = lead.send(Server.scripts.add(ScriptDetails { name: "{name} lighter", size: 1.0 }))
+  replacing = desk.send(Server.requests.make(lighter, [pages[0]], "To replace it.", none))
+  first_offer = desk.send(Server.offers.make(replacing[0], script))
+  desk.send(Server.offers.take_back(replacing[0], first_offer))
+  _ = desk.send(Server.offers.make(replacing[0], script))
   _ = desk.send(Server.inbox.one(ids[0]))
   _ = desk.send(Server.pages.one(pages[0]))
 }

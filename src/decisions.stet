@@ -52,7 +52,7 @@ export mutation approve(edit db: State, edit tx: Tx, seen: Seen<Terms>) {
     message: "This would now add {kb(adds)}. Look again before you approve it.",
   )
 
-  db.pages.put(request.page_id, fuller)
+  db.pages.put(request.page_id, fuller.without_offers_to(id))
   db.requests.put(id, request.moved_to(:approved, tx.now))
   requests.add_to_thread(edit db, edit tx, engineer, id, :approved, none)
   change: Change = :approved(access.script(db, engineer, request.script_id).name)
@@ -94,6 +94,7 @@ export mutation decline(edit db: State, edit tx: Tx, id: Text, reason: Message) 
   request = access.request(db, engineer, id)
   requests.check_is_waiting(request)
   db.requests.put(id, request.moved_to(:declined, tx.now))
+  requests.end_offers(edit db, request.page_id, id)
   requests.add_to_thread(edit db, edit tx, engineer, id, :declined, reason)
 }
 

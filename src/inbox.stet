@@ -6,6 +6,7 @@ import time
 import extra/data_table { Query, ServerPage }
 import extra/text_order
 import server/backend { User }
+import ../share/offer_steps { OfferStep }
 import ../share/page_kinds { Quote }
 import ../share/statuses { Status }
 import ../share/teams { Team }
@@ -115,6 +116,7 @@ pub data ShownEntry {
   team: Team,
   status: Status?,
   words: Text?,
+  step: OfferStep?,
 }
 
 // The website comes with it, so that the status and the figures are from the same instant.
@@ -135,6 +137,7 @@ fn file(user: User, viewer: Member, db: State, addresses: Addresses, id: Text) -
     team: entry.team,
     status: entry.status,
     words,
+    step: entry.step,
   })
 
   RequestFile { request, thread, website: access.website(db, viewer) }

@@ -19,6 +19,7 @@ import ./decisions { Terms }
 import ./helpers
 import ./inbox
 import ./inbox { RequestFile }
+import ./offers
 import ./pages
 import ./people { invited }
 import ./requests
@@ -81,6 +82,28 @@ pub fn full_article() -> (Newsroom, Text) {
   (desk, podcast)
 }
 
+// The first paper with three more scripts, and 147.5 kB on Article. Returns it with Cy's waiting
+// request for Video there, which adds 50.
+//
+//     Scripts   Lean ads 45 + Consent, Map 20, Chart 30
+//     Article   Advertising's Ads, Audience's Comments and Editorial's Poll
+pub fn crowded_article() -> (Newsroom, Text) {
+  desk = newsroom()
+  for script in [
+    ScriptDetails { name: "Lean ads", size: 45.0, helper_ids: [desk.helper("Consent").id] },
+    ScriptDetails { name: "Map", size: 20.0 },
+    ScriptDetails { name: "Chart", size: 30.0 },
+  ] {
+    _ = desk.eve.send(Server.scripts.add(script))
+  }
+
+  _ = desk.place(desk.ada, "Ads", "Article")
+  _ = desk.place(desk.bo, "Comments", "Article")
+  _ = desk.place(desk.cy, "Poll", "Article")
+  video = desk.ask(desk.cy, "Video", "Article")
+  (desk, video)
+}
+
 pub fn Newsroom.website(self) -> Website { @eve.send(Server.pages.website()) }
 
 pub fn Newsroom.helper(self, name: Str) -> Helper {
@@ -104,6 +127,24 @@ pub fn Newsroom.ask(self, person: TestClient, script: Str, page: Str) -> Text {
 pub fn Newsroom.file(self, id: Str) -> RequestFile { @eve.send(Server.inbox.one(id)) }
 
 pub fn Newsroom.weight(self, page: Str) -> Kb { @page(page).weight(@website().catalog) }
+
+// The id of the request that put this script on Article.
+pub fn Newsroom.placement(self, script: Str) -> Text {
+  @page("Article").placement(@script(script).id)?.request_id else panic("it isn't on Article")
+}
+
+// Has someone offer a script to a request, and returns the offer's id.
+pub fn Newsroom.offer(self, person: TestClient, script: Str, request_id: Str) -> Text {
+  person.send(Server.offers.make(request_id, @script(script).id))
+}
+
+// Every standing offer, as in "Ads for Video". Each page's are oldest first.
+pub fn Newsroom.offers(self) -> List<Text> {
+  Website { catalog, pages } = @website()
+  pages.flat_map(page => page.offers).map(offer => {
+    "{catalog.script(offer.script_id)?.name else "?"} for {@file(offer.request_id).request.script}"
+  })
+}
 
 // The calls that a screen makes when it has shown this amount.
 pub fn approval(request_id: Str, adds: Kb) -> ExportCall<()> {

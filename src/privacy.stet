@@ -14,6 +14,7 @@ import ./decisions { Terms }
 import ./helpers
 import ./history
 import ./inbox
+import ./offers
 import ./pages
 import ./requests
 import ./scripts
@@ -56,6 +57,8 @@ pub type Write =
   | make(script_id: Text, page_ids: List<Text>, reason: Message, needed_by: time.Date?)
   | comment(id: Text, words: Message)
   | cancel(id: Text)
+  | offer(request_id: Text, script_id: Text)
+  | take_back(request_id: Text, offer_id: Text)
   | approve(Seen<Terms>)
   | decline(id: Text, reason: Message)
   | withdraw(seen: Seen<Terms>, reason: Message?)
@@ -80,6 +83,8 @@ fn try_write(edit db: State, edit tx: Tx, call: Write) {
     }
     :comment(id, words) => requests.comment(edit db, edit tx, id, words)
     :cancel(id) => requests.cancel(edit db, edit tx, id)
+    :offer(request_id, script_id) => { _ = offers.make(edit db, edit tx, request_id, script_id) }
+    :take_back(request_id, offer_id) => offers.take_back(edit db, edit tx, request_id, offer_id)
     :approve(seen) => decisions.approve(edit db, edit tx, seen)
     :decline(id, reason) => decisions.decline(edit db, edit tx, id, reason)
     :withdraw(seen, reason) => decisions.withdraw(edit db, edit tx, seen, reason)

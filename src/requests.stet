@@ -4,6 +4,7 @@ import time
 import server/backend { Tx }
 import server/private_rows { Private }
 import ../share/catalog { Script }
+import ../share/offer_steps { OfferStep }
 import ../share/page_kinds { PageKind }
 import ../share/roles
 import ../share/statuses { Status }
@@ -111,12 +112,20 @@ export mutation cancel(edit db: State, edit tx: Tx, id: Text) {
   request = access.request_to_cancel(db, caller, id)
   check_is_waiting(request)
   db.requests.put(id, request.moved_to(:canceled, tx.now))
+  end_offers(edit db, request.page_id, id)
   add_to_thread(edit db, edit tx, caller, id, :canceled, none)
 }
 
 pub fn check_is_waiting(request: Request) {
   if request.status is not :waiting {
     fail calls.invalid("This request has already been {request.status.name}.")
+  }
+}
+
+// For a request that has been canceled or declined.
+pub fn end_offers(edit db: State, page_id: Text, request_id: Text) {
+  if db.pages.get(page_id) is some(page) {
+    db.pages.put(page_id, page.without_offers_to(request_id))
   }
 }
 
@@ -127,6 +136,7 @@ pub fn add_to_thread(
   request_id: Str,
   status: Status?,
   words: Message?,
+  step: OfferStep? = none,
 ) {
   db.threads.insert((request_id, tx.new_id()), Entry {
     at: tx.now,
@@ -134,5 +144,6 @@ pub fn add_to_thread(
     team: author.team,
     status,
     words: Private(author.id, words),
+    step,
   })
 }

@@ -7,6 +7,7 @@ import ./decisions
 import ./helpers
 import ./history
 import ./inbox
+import ./offers
 import ./pages
 import ./people
 import ./requests
@@ -28,6 +29,7 @@ pub fn add(edit router: backend.Router) {
   helpers.add_routes(edit router)
   history.add_routes(edit router)
   inbox.add_routes(edit router)
+  offers.add_routes(edit router)
   pages.add_routes(edit router)
   people.add_routes(edit router)
   requests.add_routes(edit router)

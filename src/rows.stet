@@ -3,6 +3,7 @@ import time
 import server/private_rows { Private }
 import server/store
 import ../share/changes { Change }
+import ../share/offer_steps { OfferStep }
 import ../share/sizes { Kb }
 import ../share/statuses { Status }
 import ../share/teams { Team }
@@ -38,14 +39,16 @@ pub RequestIndexes is store.Indexes<Text, Request> {
   }
 }
 
-// A step in a request's thread. `status` is the one that it led to, or none for a comment. The
-// words may be about a contract or a story that isn't out, so only `access.thread` can read them.
+// A step in a request's thread. `status` is the one that it led to, if any, and `step` is what it
+// did about an offer. A comment has neither. The words may be about a contract or a story that
+// isn't out, so only `access.thread` can read them.
 pub data Entry {
   at: Moment,
   author_id: Text,
   team: Team,
   status: Status?,
   words: Private<Message?>,
+  step: OfferStep? = none,
 }
 
 // A line of a page's history. `was` and `now` are limits for a change of limit, and otherwise

@@ -4,13 +4,17 @@ import ../../src/inbox { ShownEntry }
 import ../../src/requests
 import ./credit { Credit }
 
+fn phrase(entry: ShownEntry) -> Text {
+  entry.step?.phrase() else Text(entry.status?.verb else "commented")
+}
+
 pub view Thread(request_id: Text, entries: List<ShownEntry>) {
   <ol class="thread">
     for i, entry in entries key i {
       <li>
         <Avatar name={entry.author}/>
         <div>
-          <p class="who"><b>{entry.author}</b> " {entry.status?.verb else "commented"}"</p>
+          <p class="who"><b>{entry.author}</b> " {phrase(entry)}"</p>
           <Credit team={entry.team} email={entry.email} at={entry.at}/>
           if entry.words is some(words) { <p class="words">{words}</p> }
         </div>

@@ -1,0 +1,55 @@
+// Offering a script to a waiting request, and taking an offer back. Neither changes what's loaded.
+import calls
+import server/backend { Tx }
+import ../share/page_kinds { Offer }
+import ./access
+import ./requests
+import ./state { State }
+
+// Returns the offer's id.
+export mutation make(edit db: State, edit tx: Tx, request_id: Text, script_id: Text) -> Text {
+  caller = access.actor(tx)
+  request = access.request(db, caller, request_id)
+  requests.check_is_waiting(request)
+  var page = access.page(db, caller, request.page_id)
+  script = access.script(db, caller, script_id)
+  access.check_may_offer(caller, page, script)
+  if page.offers_to(request_id).any(it => it.script_id == script_id) {
+    fail calls.invalid("{script.name} has already been offered to this request.")
+  }
+
+  id = tx.new_id()
+  page.offers.push(Offer { id, script_id, team: caller.team, request_id })
+  db.pages.put(request.page_id, page)
+  requests.add_to_thread(
+    edit db,
+    edit tx,
+    caller,
+    request_id,
+    none,
+    none,
+    step: :offered(script.name),
+  )
+  id
+}
+
+// It goes by the offer's own id, so a late click doesn't undo a newer offer of the same script.
+export mutation take_back(edit db: State, edit tx: Tx, request_id: Text, offer_id: Text) {
+  caller = access.actor(tx)
+  request = access.request(db, caller, request_id)
+  requests.check_is_waiting(request)
+  var page = access.page(db, caller, request.page_id)
+  offer = access.offer_to_take_back(caller, page, request_id, offer_id)
+  script = access.script(db, caller, offer.script_id)
+  page.offers.retain(it => it != offer)
+  db.pages.put(request.page_id, page)
+  requests.add_to_thread(
+    edit db,
+    edit tx,
+    caller,
+    request_id,
+    none,
+    none,
+    step: :took_back(script.name),
+  )
+}
