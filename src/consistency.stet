@@ -12,6 +12,8 @@ pub spec fn is_consistent(db: State) -> Bool {
     and placements_are_approved(db)
     and approved_are_placed(db)
     and placements_differ(db)
+    and offers_stand(db)
+    and offers_differ(db)
 }
 
 pub proof fn new_state_is_consistent() { claim is_consistent(State {}) }
@@ -98,5 +100,30 @@ pub spec fn approved_are_placed(db: State) -> Bool {
 pub spec fn placements_differ(db: State) -> Bool {
   every page_id: Text {
     if db.pages.row(page_id) is some(page) { page.placements.all_distinct(it => it.script_id) }
+  }
+}
+
+// An offer is of a script that its team has on the page, to a request that's waiting there.
+pub spec fn offers_stand(db: State) -> Bool {
+  every page_id: Text {
+    if db.pages.row(page_id) is some(page) {
+      every offer in page.offers {
+        db.requests.row(offer.request_id) is some(request)
+          and request.status is :waiting
+          and request.page_id == page_id
+          and any placement in page.placements {
+            placement.script_id == offer.script_id and placement.sponsor == offer.team
+          }
+      }
+    }
+  }
+}
+
+// No script is offered twice to one request.
+pub spec fn offers_differ(db: State) -> Bool {
+  every page_id: Text {
+    if db.pages.row(page_id) is some(page) {
+      page.offers.all_distinct(it => (it.request_id, it.script_id))
+    }
   }
 }

@@ -2,7 +2,7 @@
 // change and after it, and knows nothing of the mutation that made it.
 import server/saved_state { Tx }
 import ../share/forms { PageDetails }
-import ../share/page_kinds { Placement }
+import ../share/page_kinds { Offer, PageKind, Placement }
 import ../share/roles
 import ../share/roles { Role }
 import ../share/sizes { Kb }
@@ -79,6 +79,30 @@ pub fn removals_are_by_sponsors(before: State, after: State, tx: Tx) -> Bool {
       team_of(tx) == placement.sponsor or (now is some(page) and page.placements.has(placement))
     })
   })
+}
+
+// `offers_stand` sees to it that an offer's team is its script's sponsor.
+pub fn offers_are_by_their_teams(before: State, after: State, tx: Tx) -> Bool {
+  after.pages.all_changes(before.pages, (_, was, now) => {
+    page = now else return true
+    page.offers.all(offer => {
+      team_of(tx) == offer.team or (was is some(old_page) and old_page.offers.has(offer))
+    })
+  })
+}
+
+pub fn offers_are_taken_back_by_their_teams(before: State, after: State, tx: Tx) -> Bool {
+  after.pages.all_changes(before.pages, (_, was, now) => {
+    (some(old_page), some(page)) = (was, now) else return true
+    old_page.offers.all(offer => {
+      team_of(tx) == offer.team or page.offers.has(offer) or has_lapsed(after, page, offer)
+    })
+  })
+}
+
+fn has_lapsed(state: State, page: PageKind, offer: Offer) -> Bool {
+  state.requests.get(offer.request_id)?.status != :waiting
+    or not page.placements.any(it => it.script_id == offer.script_id)
 }
 
 pub fn threads_are_honest(before: State, after: State, tx: Tx) -> Bool {
@@ -215,6 +239,39 @@ fn has_no_repeats(placements: [Placement]) -> Bool {
     invariant placements[..at].all_distinct(it => it.script_id)
 
     if placements[..at].any(it => it.script_id == placement.script_id) { return false }
+  }
+
+  true
+}
+
+pub fn offers_stand(state: State) -> Bool {
+  claim result == consistency.offers_stand(state)
+
+  state.pages.all().to_list().all(((page_id, page)) => page.offers.all(offer => {
+    state.requests.get(offer.request_id) is some(request)
+      and request.status is :waiting
+      and request.page_id == page_id
+      and page.placements.any(it => it.script_id == offer.script_id and it.sponsor == offer.team)
+  }))
+}
+
+pub fn offers_differ(state: State) -> Bool {
+  claim result == consistency.offers_differ(state)
+
+  state.pages.all().values().all(page => has_no_second_offers(page.offers))
+}
+
+fn has_no_second_offers(offers: [Offer]) -> Bool {
+  claim result == offers.all_distinct(it => (it.request_id, it.script_id))
+
+  for at, offer in offers {
+    invariant offers[..at].all_distinct(it => (it.request_id, it.script_id))
+
+    if offers[..at].any(
+      it => it.request_id == offer.request_id and it.script_id == offer.script_id
+    ) {
+      return false
+    }
   }
 
   true

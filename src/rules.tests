@@ -4,7 +4,7 @@ import server/members
 import server/private_rows { Private }
 import server/saved_state
 import ../share/catalog { Helper, Script }
-import ../share/page_kinds { PageKind }
+import ../share/page_kinds { Offer, PageKind }
 import ../share/sizes { Limit }
 import ./rows { Entry, Event }
 
@@ -297,4 +297,70 @@ test "each row is saved under its own id" {
 
 test "a script's helpers exist" {
   expect broken_by(:engineer, db => db.helpers.remove("react")).contains("helpers exist")
+}
+
+// ## Offers
+
+const player_for_poll = Offer {
+  id: "1",
+  script_id: "player",
+  team: :audience,
+  request_id: "for-poll",
+}
+
+fn set_offers(edit db: State, offers: List<Offer>) {
+  _ = db.pages.update("article", page => { page.offers = offers })
+}
+
+fn with_offers(offers: List<Offer>) -> State {
+  var db = sample()
+  set_offers(edit db, offers)
+  db
+}
+
+test "only its own team makes an offer, or takes it back" {
+  role = each(Role.all)
+  made = broken_by(role, db => set_offers(edit db, [player_for_poll]))
+  ended = broken_from(with_offers([player_for_poll]), role, db => set_offers(edit db, []))
+  if role is :audience {
+    expect made == "" and ended == ""
+  } else {
+    expect made.contains("makes an offer") and ended.contains("takes an offer back")
+  }
+}
+
+test "an offer is of its team's script, to a request that's waiting for that page" {
+  var db = sample()
+  db.pages.put("front", PageKind { id: "front", name: "Front", limit: 1.0 })
+  db.requests.put("elsewhere", Request { ..for_poll, page_id: "front" })
+  (role, offer): (Role, Offer) = each(
+    (:engineer, Offer { ..player_for_poll, team: :engineering }),
+    (:audience, Offer { ..player_for_poll, script_id: "quiz" }),
+    (:audience, Offer { ..player_for_poll, request_id: "for-player" }),
+    (:audience, Offer { ..player_for_poll, request_id: "elsewhere" }),
+    (:audience, Offer { ..player_for_poll, request_id: "none" }),
+  )
+
+  expect broken_from(db, role, it => set_offers(edit it, [offer])).contains("its team's script")
+}
+
+test "no script is offered twice to one request" {
+  twice: List<Offer> = [player_for_poll, Offer { ..player_for_poll, id: "2" }]
+  expect broken_by(:audience, db => set_offers(edit db, twice)).contains("offered twice")
+}
+
+test "an offer has to end when its request stops waiting, or its script leaves the page" {
+  (is_declined, is_ended) = (each(true, false), each(true, false))
+  rule = broken_from(with_offers([player_for_poll]), :engineer, db => {
+    if is_declined {
+      set_status(edit db, "for-poll", :declined)
+    } else {
+      take_off_player(edit db)
+      set_status(edit db, "for-player", :withdrawn)
+    }
+
+    set_offers(edit db, if is_ended { [] } else { [player_for_poll] })
+  })
+
+  expect if is_ended { rule == "" } else { rule.contains("its team's script") }
 }

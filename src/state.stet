@@ -122,6 +122,18 @@ pub State is saved_state.Stored {
     )
     proved require kept_placements
 
+    kept_offers = tx.keeps_rule(
+      "only its own team makes an offer",
+      rules.offers_are_by_their_teams(before, after, tx),
+    )
+    proved require kept_offers
+
+    kept_standing = tx.keeps_rule(
+      "only its own team takes an offer back",
+      rules.offers_are_taken_back_by_their_teams(before, after, tx),
+    )
+    proved require kept_standing
+
     kept_threads = tx.keeps_rule(
       "a thread is only added to, in one's own name",
       rules.threads_are_honest(before, after, tx),
@@ -179,8 +191,15 @@ pub State is saved_state.Stored {
     placements_differ = rules.placements_differ(after)
     checks.guard_rule("no script is on a page twice", placements_differ)
 
+    offers_stand = rules.offers_stand(after)
+    checks.guard_rule("an offer is of its team's script, to a request that's waiting", offers_stand)
+
+    offers_differ = rules.offers_differ(after)
+    checks.guard_rule("no script is offered twice to one request", offers_differ)
+
     // So a server only starts on consistent rows, which the proofs in `rules` take for granted.
     spec rows_passed = has_own_ids and has_helpers and requests_refer and requests_differ
-    proved require if rows_passed and pages_match and placements_differ { is_consistent(after) }
+    spec pages_passed = pages_match and placements_differ and offers_stand and offers_differ
+    proved require if rows_passed and pages_passed { is_consistent(after) }
   }
 }
