@@ -52,6 +52,13 @@ pub fn Catalog.files(self, loaded: [Text]) -> Files {
   }
 }
 
+// Just the files of these scripts. It weighs any choice of them as the whole catalog does, and is
+// much quicker to search.
+pub fn Catalog.narrowed_to(self, script_ids: [Text]) -> Catalog {
+  Files { scripts, helpers } = @files(script_ids)
+  Catalog { scripts, helpers }
+}
+
 pub fn Catalog.weight(self, loaded: [Text]) -> Kb {
   claim result == @wanted_size(loaded)
 

@@ -1,0 +1,72 @@
+// Putting a script on a page, and in the same step taking off scripts that were offered for it.
+import ./catalog { Catalog }
+import ./page_kinds { Offer, PageKind }
+import ./sizes { Kb, kb }
+import ./teams { Team }
+
+// What would come of using these offers. `net` is negative if the page would get lighter, and
+// `room_after` if it would be over its limit.
+pub data Trade { used: List<Offer>, net: Kb, room_after: Kb }
+
+pub fn Trade.new(page: PageKind, catalog: Catalog, script_id: Text, used: [Offer]) -> Trade {
+  weight = weight_after(page, catalog, script_id, scripts_of(used))
+  Trade { used, net: weight - page.weight(catalog), room_after: Kb(page.limit) - weight }
+}
+
+pub fn Trade.fits(self) -> Bool { @room_after >= 0.0 }
+
+pub fn scripts_of(offers: [Offer]) -> List<Text> { offers.map(offer => offer.script_id) }
+
+// The page is weighed afresh, so a helper that the new script needs is never counted as freed.
+pub fn weight_after(page: PageKind, catalog: Catalog, script_id: Text, taken_off: [Text]) -> Kb {
+  catalog.weight(page.loaded().filter(id => not taken_off.has(id)) + [script_id])
+}
+
+// Whether leaving on just this offer's script, of those that are `used`, would put the page over.
+fn is_needed(
+  page: PageKind,
+  catalog: Catalog,
+  script_id: Text,
+  used: [Offer],
+  offer: Offer,
+) -> Bool {
+  others = scripts_of(used).filter(id => id != offer.script_id)
+  weight_after(page, catalog, script_id, others) > page.limit
+}
+
+// The newest of other teams' offers that the trade could do without. `team` is the one that asked.
+pub fn unneeded(
+  page: PageKind,
+  catalog: Catalog,
+  script_id: Text,
+  team: Team,
+  used: [Offer],
+) -> Offer? {
+  used.last_where(it => it.team != team and not is_needed(page, catalog, script_id, used, it))
+}
+
+// What the desk suggests, of these `offers`, which are oldest first. If all together aren't enough,
+// each is needed, so it keeps them all.
+pub fn propose(
+  page: PageKind,
+  catalog: Catalog,
+  script_id: Text,
+  team: Team,
+  offers: [Offer],
+) -> Trade {
+  files = catalog.narrowed_to(page.loaded() + [script_id])
+  var used: List<Offer> = offers
+  for offer in reverse offers {
+    if offer.team != team and not is_needed(page, files, script_id, used, offer) {
+      used.retain(it => it != offer)
+    }
+  }
+
+  Trade(page, files, script_id, used)
+}
+
+pub fn net_in_words(net: Kb) -> Text {
+  if net < 0.0 { "Frees {kb(-net)}" } else { "Adds {kb(net)}" }
+}
+
+expect net_in_words(-10.0) == "Frees 10 kB" and net_in_words(0.0) == "Adds 0 kB"
