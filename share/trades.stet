@@ -17,6 +17,11 @@ pub fn Trade.fits(self) -> Bool { @room_after >= 0.0 }
 
 pub fn scripts_of(offers: [Offer]) -> List<Text> { offers.map(offer => offer.script_id) }
 
+// The offers that an engineer's choice uses. Those of the `team` that asked are always among them.
+pub fn chosen(offers: [Offer], team: Team, ids: [Text]) -> List<Offer> {
+  offers.filter(offer => offer.team == team or ids.has(offer.id))
+}
+
 // The page is weighed afresh, so a helper that the new script needs is never counted as freed.
 pub fn weight_after(page: PageKind, catalog: Catalog, script_id: Text, taken_off: [Text]) -> Kb {
   catalog.weight(page.loaded().filter(id => not taken_off.has(id)) + [script_id])

@@ -2,26 +2,42 @@
 // is judged against the page as the one before it left it.
 import calls { Seen }
 import server/backend { Tx }
-import ../share/catalog { Catalog }
 import ../share/changes { Change }
-import ../share/page_kinds { PageKind, Placement }
+import ../share/offer_steps { OfferStep }
+import ../share/page_kinds { Offer, Placement }
 import ../share/roles
 import ../share/sizes { Kb, kb }
+import ../share/trades
+import ../share/trades { Trade }
 import ../share/words { Message }
 import ./access
+import ./access { Member }
 import ./consistency { is_consistent }
 import ./history
 import ./requests
 import ./state { State }
 import ./weighing { true_weight }
 
-// What someone saw when they decided: how much the script would add to its page, or free there.
+// What someone saw when they decided: how much the script would add to its page, or free there. For
+// a trade it's the net change, which may be negative.
 pub data Terms { request_id: Text, amount: Kb }
 
-export mutation approve(edit db: State, edit tx: Tx, seen: Seen<Terms>) {
+// `offer_ids` are of all the offers that it was shown as using, oldest first.
+export mutation approve(
+  edit db: State,
+  edit tx: Tx,
+  seen: Seen<Terms>,
+  offer_ids: Seen<List<Text>> = Seen.of([]),
+) {
   // Refusing everything would keep each rule too, so this says exactly when it's accepted.
-  claim if is_consistent(old db) { succeeds == may_approve(old db, (old tx).role, seen.value) }
-  claim if succeeds { has_approved(old db, db, seen.value.request_id) }
+  claim if is_consistent(old db) {
+    succeeds == may_approve(old db, (old tx).role, seen.value, offer_ids.value)
+  }
+
+  claim if succeeds and is_consistent(old db) {
+    has_approved(old db, db, seen.value.request_id, offer_ids.value)
+  }
+
   claim if succeeds and is_consistent(old db) { is_consistent(db) }
 
   id = seen.value.request_id
@@ -30,58 +46,65 @@ export mutation approve(edit db: State, edit tx: Tx, seen: Seen<Terms>) {
   requests.check_is_waiting(request)
 
   (page, catalog) = (access.page(db, engineer, request.page_id), db.catalog())
-  placement = Placement { script_id: request.script_id, sponsor: request.team, request_id: id }
-  adds = page.quote(catalog, request.script_id).added.total()
-  prove if is_consistent(db) {
-    catalog.wanted_size(page.loaded()) == true_weight(db, page.placements)
-      and catalog.wanted_size(page.loaded() + [request.script_id])
-        == true_weight(db, page.placements + [placement])
-  } by {
-    weighing.weight_is_true(db, catalog, page.placements, page.loaded())
-    weighing.weight_is_true(
-      db,
-      catalog,
-      page.placements + [placement],
-      page.loaded() + [request.script_id],
+  used = trades.chosen(page.offers_to(id), request.team, offer_ids.value)
+  offer_ids.check_unchanged(
+    used.map(it => it.id),
+    message: "Its offers have changed. Look again before you approve it.",
+  )
+
+  trade = Trade(page, catalog, request.script_id, used)
+  if not trade.fits() {
+    fail calls.invalid(
+      "It doesn't fit now: {page.name} would be {kb(-trade.room_after)} over its limit."
     )
   }
 
-  fuller = with_script(page, catalog, placement)
+  if trades.unneeded(page, catalog, request.script_id, request.team, used) is some(offer) {
+    name = access.script(db, engineer, offer.script_id).name
+    fail calls.invalid("{name} isn't needed: it would fit with that still on {page.name}.")
+  }
+
+  does: Text = if trade.net < 0.0 { "free {kb(-trade.net)}" } else { "add {kb(trade.net)}" }
   seen.check_unchanged(
-    Terms { request_id: id, amount: adds },
-    message: "This would now add {kb(adds)}. Look again before you approve it.",
+    Terms { request_id: id, amount: trade.net },
+    message: "This would now {does}. Look again before you approve it.",
   )
 
-  db.pages.put(request.page_id, fuller.without_offers_to(id))
+  taken_off = trades.scripts_of(used)
+  name = access.script(db, engineer, request.script_id).name
+  leaving = page.placements.filter(it => taken_off.has(it.script_id))
+  make_way(edit db, edit tx, engineer, leaving, :made_way(id, name))
+
+  var traded = page.without(taken_off).without_offers_to(id)
+  traded.placements.push(Placement {
+    script_id: request.script_id,
+    sponsor: request.team,
+    request_id: id,
+  })
+
+  db.pages.put(request.page_id, traded)
   db.requests.put(id, request.moved_to(:approved, tx.now))
   requests.add_to_thread(edit db, edit tx, engineer, id, :approved, none)
-  change: Change = :approved(access.script(db, engineer, request.script_id).name)
   history.record(
     edit db.history,
     edit tx,
     page.id,
-    change,
+    :approved(name),
     page.weight(catalog),
-    fuller.weight(catalog),
+    traded.weight(catalog),
+    taken_off: taken_off.map(it => Text(access.script(db, engineer, it).name)),
   )
 }
 
-// Returns the page with this script on it, or refuses if it would be over its limit.
-fn with_script(page: PageKind, catalog: Catalog, placement: Placement) -> PageKind {
-  claim succeeds == (catalog.wanted_size(page.loaded() + [placement.script_id]) <= page.limit)
-  claim if succeeds { result.fits(catalog) }
-  claim if succeeds {
-    result == PageKind { ..page, placements: page.placements + [placement] }
+// Withdraws the requests of the scripts that a trade takes off.
+fn make_way(edit db: State, edit tx: Tx, engineer: Member, leaving: [Placement], step: OfferStep) {
+  for placement in leaving {
+    id = placement.request_id
+    request = db.requests.get(id) else panic("requests are kept for good")
+    if request.status is not :approved { panic("a page loads only what's approved") }
+    db.requests.put(id, request.moved_to(:withdrawn, tx.now))
+    requests.add_to_thread(edit db, edit tx, engineer, id, :withdrawn, none, step: step)
   }
-
-  quote = page.quote(catalog, placement.script_id)
-  if not quote.fits() {
-    fail calls.invalid(
-      "It doesn't fit now: {page.name} would be {kb(-quote.room_after)} over its limit."
-    )
-  }
-
-  PageKind { ..page, placements: page.placements + [placement] }
 }
 
 export mutation decline(edit db: State, edit tx: Tx, id: Text, reason: Message) {
@@ -154,9 +177,10 @@ export mutation withdraw(edit db: State, edit tx: Tx, seen: Seen<Terms>, reason:
 
 // ## What the claims mean
 
-// An engineer approves a waiting request if the page would be within its limit, and would grow by
-// just the amount that they saw.
-spec fn may_approve(db: State, rank: Int, seen: Terms) -> Bool {
+// An engineer approves a waiting request if they've named only standing offers to it, with all of
+// its own team's. The page has to end within its limit, need each other team's script to come off,
+// and change by just the amount that they saw.
+spec fn may_approve(db: State, rank: Int, seen: Terms, offer_ids: [Text]) -> Bool {
   request = db.requests.row(seen.request_id) else return false
   page = db.pages.row(request.page_id) else return false
   placement = Placement {
@@ -165,22 +189,48 @@ spec fn may_approve(db: State, rank: Int, seen: Terms) -> Bool {
     request_id: seen.request_id,
   }
 
-  weight = true_weight(db, page.placements + [placement])
+  used = page.offers.filter(it => {
+    it.request_id == seen.request_id and (it.team == request.team or offer_ids.has(it.id))
+  })
+
+  weight = true_weight(db, page.placements.filter(it => not is_used(used, it)) + [placement])
+  are_needed = every offer in used {
+    staying = page.placements.filter(it => not is_used(used, it) or it.script_id == offer.script_id)
+    offer.team == request.team or true_weight(db, staying + [placement]) > page.limit
+  }
+
   roles.with_rank(rank).is_engineer()
     and request.status is :waiting
+    and offer_ids == used.map(it => it.id)
     and weight <= page.limit
+    and are_needed
     and weight == true_weight(db, page.placements) + seen.amount
 }
 
-// The page has the new script and all of its old ones, and no other page or request has changed.
-spec fn has_approved(before: State, after: State, id: Text) -> Bool {
+spec fn is_used(used: [Offer], placement: Placement) -> Bool {
+  any offer in used { offer.script_id == placement.script_id }
+}
+
+// The page has the new script, and all of its old ones but those whose offers were named. Their
+// requests are withdrawn, and no other page or request has changed.
+spec fn has_approved(before: State, after: State, id: Text, offer_ids: [Text]) -> Bool {
   request = before.requests.row(id) else return false
   old_page = before.pages.row(request.page_id) else return false
   page = after.pages.row(request.page_id) else return false
   placement = Placement { script_id: request.script_id, sponsor: request.team, request_id: id }
-  page.placements == old_page.placements + [placement]
+  used = old_page.offers.filter(it => it.request_id == id and offer_ids.has(it.id))
+  others = every other_id: Text {
+    if any it in old_page.placements { it.request_id == other_id and is_used(used, it) } {
+      after.requests.row(other_id)?.status == :withdrawn
+    } else {
+      other_id == id or identical(after.requests.row(other_id), before.requests.row(other_id))
+    }
+  }
+
+  page.placements == old_page.placements.filter(it => not is_used(used, it)) + [placement]
     and after.requests.row(id)?.status == :approved
-    and changes_only(before, after, id, request.page_id)
+    and others
+    and changes_only(before, after, request.page_id)
 }
 
 // Its sponsor withdraws a script, or an engineer who says why, if it frees the amount that they
@@ -202,12 +252,12 @@ spec fn has_withdrawn(before: State, after: State, id: Text) -> Bool {
   page = after.pages.row(request.page_id) else return false
   page.placements == old_page.placements.filter(it => it.request_id != id)
     and after.requests.row(id)?.status == :withdrawn
-    and changes_only(before, after, id, request.page_id)
+    and after.requests.differs_only_at(before.requests, id)
+    and changes_only(before, after, request.page_id)
 }
 
-spec fn changes_only(before: State, after: State, request_id: Text, page_id: Text) -> Bool {
-  after.requests.differs_only_at(before.requests, request_id)
-    and after.pages.differs_only_at(before.pages, page_id)
+spec fn changes_only(before: State, after: State, page_id: Text) -> Bool {
+  after.pages.differs_only_at(before.pages, page_id)
     and after.pages.row(page_id)?.limit == before.pages.row(page_id)?.limit
     and identical(after.scripts, before.scripts)
     and identical(after.helpers, before.helpers)

@@ -21,6 +21,7 @@ pub fn record(
   was: Kb,
   now: Kb,
   confirmed_excess: Kb? = none,
+  taken_off: List<Text> = [],
 ) {
   history.insert((page_id, tx.new_id()), Event {
     at: tx.now,
@@ -30,6 +31,7 @@ pub fn record(
     was,
     now,
     confirmed_excess,
+    taken_off,
   })
 }
 
@@ -89,6 +91,7 @@ pub data ShownEvent {
   change: Change,
   was: Kb,
   now: Kb,
+  taken_off: List<Text>,
 }
 
 // `next` is what to pass as `before` for older events, if there are any.
@@ -111,9 +114,9 @@ fn shown(
 ) -> HistoryPage {
   newest_first = access.history(db, viewer, page_id).reversed()
   found = newest_first.page(before else "", page_size, (key, event) => {
-    Event { at, author_id, team, change, was, now, .. } = event
+    Event { at, author_id, team, change, was, now, taken_off, .. } = event
     (author, email) = (account.name_of(db, author_id), addresses.get(author_id))
-    ShownEvent { id: key.1, at, author, email, team, change, was, now }
+    ShownEvent { id: key.1, at, author, email, team, change, was, now, taken_off }
   })
 
   HistoryPage { events: found.items, next: found.next }

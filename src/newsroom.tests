@@ -138,6 +138,12 @@ pub fn Newsroom.offer(self, person: TestClient, script: Str, request_id: Str) ->
   person.send(Server.offers.make(request_id, @script(script).id))
 }
 
+// The names of Article's scripts, in the order that they went on.
+pub fn Newsroom.loaded(self) -> List<Text> {
+  catalog = @website().catalog
+  @page("Article").loaded().map(id => Text(catalog.script(id)?.name else "?"))
+}
+
 // Every standing offer, as in "Ads for Video". Each page's are oldest first.
 pub fn Newsroom.offers(self) -> List<Text> {
   Website { catalog, pages } = @website()
@@ -147,8 +153,8 @@ pub fn Newsroom.offers(self) -> List<Text> {
 }
 
 // The calls that a screen makes when it has shown this amount.
-pub fn approval(request_id: Str, adds: Kb) -> ExportCall<()> {
-  Server.decisions.approve(Seen.of(Terms { request_id, amount: adds }))
+pub fn approval(request_id: Str, adds: Kb, using: List<Text> = []) -> ExportCall<()> {
+  Server.decisions.approve(Seen.of(Terms { request_id, amount: adds }), offer_ids: Seen.of(using))
 }
 
 pub fn withdrawal(request_id: Str, frees: Kb, reason: Message? = none) -> ExportCall<()> {

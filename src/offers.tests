@@ -102,8 +102,10 @@ test "of two teammates who offer one script at once, exactly one does" {
   play(() => {
     (desk, video) = crowded_article()
     (people, ads) = ([desk.ada, invited("al", :advertising).0], desk.script("Ads").id)
-    replies = tasks.map_index(2, i => people[i].post_call(Server.offers.make(video, ads)))
-    expect replies.map(it => it.status()).sorted() == [200, 400]
-    expect desk.offers() == ["Ads for Video"]
+    simulate(only: [], () => {
+      replies = tasks.map_index(2, i => people[i].post_call(Server.offers.make(video, ads)))
+      expect replies.map(it => it.status()).sorted() == [200, 400]
+      expect desk.offers() == ["Ads for Video"]
+    })
   })
 }

@@ -59,7 +59,7 @@ pub type Write =
   | cancel(id: Text)
   | offer(request_id: Text, script_id: Text)
   | take_back(request_id: Text, offer_id: Text)
-  | approve(Seen<Terms>)
+  | approve(seen: Seen<Terms>, offer_ids: Seen<List<Text>>)
   | decline(id: Text, reason: Message)
   | withdraw(seen: Seen<Terms>, reason: Message?)
 
@@ -85,7 +85,7 @@ fn try_write(edit db: State, edit tx: Tx, call: Write) {
     :cancel(id) => requests.cancel(edit db, edit tx, id)
     :offer(request_id, script_id) => { _ = offers.make(edit db, edit tx, request_id, script_id) }
     :take_back(request_id, offer_id) => offers.take_back(edit db, edit tx, request_id, offer_id)
-    :approve(seen) => decisions.approve(edit db, edit tx, seen)
+    :approve(seen, offer_ids) => decisions.approve(edit db, edit tx, seen, offer_ids: offer_ids)
     :decline(id, reason) => decisions.decline(edit db, edit tx, id, reason)
     :withdraw(seen, reason) => decisions.withdraw(edit db, edit tx, seen, reason)
   }

@@ -63,6 +63,7 @@ pub data Event {
 
   // How far over its limit the author agreed to put the page. `State.rules` holds them to that.
   confirmed_excess: Kb? = none,
+  taken_off: List<Text> = [],  // The names of the scripts that came off, if it was a trade.
 }
 
 // By page, and then in order.

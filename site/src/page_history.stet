@@ -1,5 +1,6 @@
 // A page's history, newest first.
 import ../../share/sizes { kb }
+import ../../share/words { listed }
 import ../../src/history { HistoryPage }
 import ./credit { Credit }
 
@@ -11,7 +12,10 @@ pub view PageHistory(page_id: Text, found: HistoryPage, is_newest: Bool) {
   <ol class="history">
     for past in found.events {
       <li>
-        <p>"{past.author} {past.change.phrase()}"</p>
+        <p>
+          "{past.author} {past.change.phrase()}"
+          if not past.taken_off.is_empty() { ", and took off {listed(past.taken_off)}" }
+        </p>
         <Credit team={past.team} email={past.email} at={past.at}/>
         <small class="figures">"{kb(past.was)} → {kb(past.now)}"</small>
       </li>

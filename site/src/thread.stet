@@ -14,7 +14,11 @@ pub view Thread(request_id: Text, entries: List<ShownEntry>) {
       <li>
         <Avatar name={entry.author}/>
         <div>
-          <p class="who"><b>{entry.author}</b> " {phrase(entry)}"</p>
+          <p class="who">
+            <b>{entry.author}</b>
+            " {phrase(entry)}"
+            if entry.step is some(:made_way(id, name)) { " " <a href="/requests/{id}">{name}</a> }
+          </p>
           <Credit team={entry.team} email={entry.email} at={entry.at}/>
           if entry.words is some(words) { <p class="words">{words}</p> }
         </div>
