@@ -1,6 +1,7 @@
 // What `State.rules` and `State.invariants` test. Each function judges the State as it was before a
 // change and after it, and knows nothing of the mutation that made it.
 import server/saved_state { Tx }
+import ../share/catalog { Catalog }
 import ../share/forms { PageDetails }
 import ../share/page_kinds { Offer, PageKind, Placement }
 import ../share/roles
@@ -103,6 +104,32 @@ pub fn offers_are_taken_back_by_their_teams(before: State, after: State, tx: Tx)
 fn has_lapsed(state: State, page: PageKind, offer: Offer) -> Bool {
   state.requests.get(offer.request_id)?.status != :waiting
     or not page.placements.any(it => it.script_id == offer.script_id)
+}
+
+// This doesn't ask share/trades.stet, since the mutation does, and a mistake there would be in
+// both.
+pub fn trades_are_as_offered(before: State, after: State) -> Bool {
+  after.pages.all_changes(before.pages, (_, was, now) => {
+    (some(old_page), some(page)) = (was, now) else return true
+    page.placements.all(added => {
+      old_page.placements.any(it => it.script_id == added.script_id)
+        or is_fair_trade(old_page, page, added, after.catalog())
+    })
+  })
+}
+
+fn is_fair_trade(old_page: PageKind, page: PageKind, added: Placement, catalog: Catalog) -> Bool {
+  old_page.placements.all(placed => {
+    is_own = placed.sponsor == added.sponsor
+    is_offered = old_page.offers.any(it => {
+      it.request_id == added.request_id
+        and it.script_id == placed.script_id
+        and it.team == placed.sponsor
+    })
+
+    if page.placements.has(placed) { return not (is_offered and is_own) }
+    is_offered and (is_own or catalog.weight(page.loaded() + [placed.script_id]) > page.limit)
+  })
 }
 
 pub fn threads_are_honest(before: State, after: State, tx: Tx) -> Bool {

@@ -364,3 +364,37 @@ test "an offer has to end when its request stops waiting, or its script leaves t
 
   expect if is_ended { rule == "" } else { rule.contains("its team's script") }
 }
+
+// With both scripts the article would weigh 80 kB, and with just the poll 50.
+fn trade_broken_by(offers: List<Offer>, limit: Limit, asker: Team, takes_off: Bool = true) -> Text {
+  var before = sample()
+  before.pages.put("article", PageKind { ..article, limit, offers })
+  before.requests.put("for-poll", Request { ..for_poll, team: asker })
+  before.requests.put("for-quiz", Request { ..for_poll, script_id: "quiz" })
+  broken_from(before, :engineer, db => {
+    var placements = if takes_off { List<Placement>() } else { copy article.placements }
+    placements.push(Placement { script_id: "poll", sponsor: asker, request_id: "for-poll" })
+    db.pages.put("article", PageKind { ..article, limit, placements })
+    set_status(edit db, "for-poll", :approved)
+    if takes_off { set_status(edit db, "for-player", :withdrawn) }
+  })
+}
+
+test "an approval takes off only what's offered to that very request" {
+  expect trade_broken_by([player_for_poll], 79.9, :editorial) == ""
+  offers: List<Offer> = each([], [Offer { ..player_for_poll, request_id: "for-quiz" }])
+  expect trade_broken_by(offers, 79.9, each(:editorial, :audience))
+    .contains("an approval takes off")
+}
+
+test "an approval takes off another team's offer only if it's needed, and always its own team's" {
+  expect trade_broken_by([player_for_poll], 80.0, :editorial).contains("an approval takes off")
+  expect trade_broken_by([player_for_poll], 80.0, :editorial, takes_off: false) == ""
+  expect trade_broken_by([player_for_poll], 80.0, :audience) == ""
+  expect trade_broken_by([player_for_poll], 80.0, :audience, takes_off: false)
+    .contains("an approval takes off")
+}
+
+test "no trade leaves a page over its limit, even if it makes it lighter" {
+  expect trade_broken_by([player_for_poll], 49.9, :editorial).contains("no approval leaves")
+}

@@ -163,11 +163,15 @@ pub State is saved_state.Stored {
     spares_others = rules.removals_are_by_sponsors(before, after, tx)
     tx.guard_rule("only its sponsor or an engineer takes a script off a page", spares_others)
 
+    trades_fairly = rules.trades_are_as_offered(before, after)
+    tx.guard_rule("an approval takes off its team's offers, and others' only if needed", trades_fairly)
+
     // The `if` leaves out the tests that break a rule on purpose.
     if not tx.skips_proof {
       proved require if is_consistent(before) { is_consistent(after) }
       proved require if is_consistent(before) { spares_others }
       proved require if is_consistent(before) { were_confirmed }
+      proved require if is_consistent(before) { trades_fairly }
     }
   }
 
