@@ -17,6 +17,7 @@ import ./inbox
 import ./offers
 import ./pages
 import ./requests
+import ./requests { Replacement }
 import ./scripts
 import ./state { State }
 
@@ -54,7 +55,7 @@ pub type Write =
   | add_page(PageDetails)
   | update_page(id: Text, change: Edit<PageDetails>)
   | delete_page(id: Text, seen: Seen<PageDetails>)
-  | make(script_id: Text, page_ids: List<Text>, reason: Message, needed_by: time.Date?)
+  | make(script_id: Text, page_ids: List<Text>, reason: Message, needed_by: time.Date?, replacing: List<Replacement>)
   | comment(id: Text, words: Message)
   | cancel(id: Text)
   | offer(request_id: Text, script_id: Text)
@@ -78,8 +79,8 @@ fn try_write(edit db: State, edit tx: Tx, call: Write) {
     :add_page(details) => { _ = pages.add(edit db, edit tx, details) }
     :update_page(id, change) => { _ = pages.update(edit db, edit tx, id, change) }
     :delete_page(id, seen) => pages.delete(edit db, edit tx, id, seen)
-    :make(script_id, page_ids, reason, needed_by) => {
-      _ = requests.make(edit db, edit tx, script_id, page_ids, reason, needed_by)
+    :make(script_id, page_ids, reason, needed_by, replacing) => {
+      _ = requests.make(edit db, edit tx, script_id, page_ids, reason, needed_by, replacing: replacing)
     }
     :comment(id, words) => requests.comment(edit db, edit tx, id, words)
     :cancel(id) => requests.cancel(edit db, edit tx, id)

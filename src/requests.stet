@@ -11,10 +11,15 @@ import ../share/statuses { Status }
 import ../share/words { Message }
 import ./access
 import ./access { Member }
+import ./offers
 import ./rows { Entry, Request }
 import ./state { State }
 
-// Makes a request for each page, or for none if any is refused, and returns their ids.
+// A script that the caller's team offers to its own new request for that page.
+pub data Replacement { page_id: Text, script_id: Text }
+
+// Makes a request for each page, or for none if any request or offer is refused, and returns their
+// ids.
 export mutation make(
   edit db: State,
   edit tx: Tx,
@@ -22,6 +27,7 @@ export mutation make(
   page_ids: List<Text>,
   reason: Message,
   needed_by: time.Date?,
+  replacing: List<Replacement> = [],
 ) -> List<Text> {
   caller = access.actor(tx)
   script = access.script(db, caller, script_id)
@@ -31,6 +37,10 @@ export mutation make(
 
   if needed_by is some(day) and has_passed(day, tx.now) {
     fail calls.invalid("That date has already passed.", field: "needed_by")
+  }
+
+  if not replacing.all(it => page_ids.has(it.page_id)) {
+    fail calls.invalid("A script can only be offered on a page that you're asking for.")
   }
 
   var ids = List<Text>()
@@ -54,6 +64,10 @@ export mutation make(
     })
 
     add_to_thread(edit db, edit tx, caller, id, :waiting, reason)
+    for it in replacing {
+      if it.page_id == page_id { _ = offers.make(edit db, edit tx, id, it.script_id) }
+    }
+
     ids.push(id)
   }
 

@@ -2,7 +2,7 @@ import calls { Seen }
 import server/scenarios
 import ../share/forms { PageDetails, ScriptDetails }
 import ./main { play }
-import ./newsroom { newsroom }
+import ./newsroom { Newsroom, crowded_article, newsroom }
 import ./inbox
 import ./scripts
 import ./pages
@@ -83,5 +83,37 @@ test "a comment needs a request to be on" {
   play(() => {
     expect newsroom().cy.send(Server.requests.comment("no-such-id", "Hello?")) fails e
       and e.kind is :not_found
+  })
+}
+
+// Has Ada ask for Lean ads on these pages, offering each script on the page that it's paired with.
+fn ask_replacing(desk: Newsroom, pages: [Text], offered: [(Text, Text)]) -> List<Text> {
+  replacing = offered.map(((script, page)) => {
+    Replacement { page_id: desk.page(page).id, script_id: desk.script(script).id }
+  })
+
+  (lean, page_ids) = (desk.script("Lean ads").id, pages.map(it => desk.page(it).id))
+  desk.ada.send(Server.requests.make(lean, page_ids, "It's lighter.", none, replacing: replacing))
+}
+
+test "a request is made with its team's offers, page by page" {
+  play(() => {
+    (desk, _) = crowded_article()
+    _ = desk.place(desk.ada, "Ads", "Front page")
+    ids = ask_replacing(desk, ["Front page", "Article"], [("Ads", "Article")])
+    expect desk.page("Front page").offers == [] and desk.offers() == ["Ads for Lean ads"]
+    expect desk.page("Article").offers[0].request_id == ids[1]
+    expect desk.file(ids[1]).thread.map(it => it.step) == [none, some(:offered("Ads"))]
+  })
+}
+
+test "if one of its offers is refused, no request is made for any page" {
+  refused: (Text, Text) = each(("Comments", "Article"), ("Ads", "Front page"), ("Ads", "Article"))
+  play(() => {
+    (desk, _) = crowded_article()
+    expect ask_replacing(desk, ["Article", "Front page"], [("Ads", "Article"), refused]) fails e
+      and e.kind is :invalid | :forbidden
+    expect ask_replacing(desk, ["Front page"], [("Ads", "Article")]) fails e and e.kind is :invalid
+    expect desk.cy.send(Server.inbox.waiting()).size == 1 and desk.offers() == []
   })
 }
