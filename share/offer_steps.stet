@@ -3,7 +3,8 @@
 pub type OfferStep =
   | offered(Text)
   | took_back(Text)
-  | made_way(request_id: Text, name: Text)  // This one is in the thread of the script that came off.
+  // This one is in the thread of the script that came off.
+  | made_way(request_id: Text, name: Text)
 
 // Follows the name of whoever did it. What a script made way for is left to a link.
 pub fn OfferStep.phrase(self) -> Text {

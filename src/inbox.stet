@@ -10,6 +10,8 @@ import ../share/offer_steps { OfferStep }
 import ../share/page_kinds { Quote }
 import ../share/statuses { Status }
 import ../share/teams { Team }
+import ../share/trades
+import ../share/trades { Trade }
 import ../share/website { Website }
 import ./access
 import ./access { Member }
@@ -50,7 +52,8 @@ fn shown(db: State, id: Str, request: Request) -> ShownRequest {
   }
 }
 
-pub data WaitingRequest { request: ShownRequest, quote: Quote }
+// `quote` is what it adds alone. `trade` is the desk's proposal, if that takes any script off.
+pub data WaitingRequest { request: ShownRequest, quote: Quote, trade: Trade? }
 
 // Gives the oldest first. Each is quoted against its page as it is now, without the others.
 export query waiting(user: User, db: State) -> List<WaitingRequest> {
@@ -58,9 +61,17 @@ export query waiting(user: User, db: State) -> List<WaitingRequest> {
   website = access.website(db, viewer)
   access.waiting_requests(db, viewer).map(((id, request)) => {
     page = website.page(request.page_id) else panic("a waiting request's page can't be deleted")
+    standing = page.offers_to(id)
+    proposal = if standing.is_empty() {
+      none
+    } else {
+      some(trades.propose(page, website.catalog, request.script_id, request.team, standing))
+    }
+
     WaitingRequest {
       request: shown(db, id, request),
       quote: page.quote(website.catalog, request.script_id),
+      trade: if proposal?.used.is_empty() == false { proposal } else { none },
     }
   })
 }

@@ -55,7 +55,13 @@ pub type Write =
   | add_page(PageDetails)
   | update_page(id: Text, change: Edit<PageDetails>)
   | delete_page(id: Text, seen: Seen<PageDetails>)
-  | make(script_id: Text, page_ids: List<Text>, reason: Message, needed_by: time.Date?, replacing: List<Replacement>)
+  | make(
+    script_id: Text,
+    page_ids: List<Text>,
+    reason: Message,
+    needed_by: time.Date?,
+    replacing: List<Replacement>,
+  )
   | comment(id: Text, words: Message)
   | cancel(id: Text)
   | offer(request_id: Text, script_id: Text)
@@ -80,7 +86,15 @@ fn try_write(edit db: State, edit tx: Tx, call: Write) {
     :update_page(id, change) => { _ = pages.update(edit db, edit tx, id, change) }
     :delete_page(id, seen) => pages.delete(edit db, edit tx, id, seen)
     :make(script_id, page_ids, reason, needed_by, replacing) => {
-      _ = requests.make(edit db, edit tx, script_id, page_ids, reason, needed_by, replacing: replacing)
+      _ = requests.make(
+        edit db,
+        edit tx,
+        script_id,
+        page_ids,
+        reason,
+        needed_by,
+        replacing: replacing,
+      )
     }
     :comment(id, words) => requests.comment(edit db, edit tx, id, words)
     :cancel(id) => requests.cancel(edit db, edit tx, id)

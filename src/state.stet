@@ -164,7 +164,10 @@ pub State is saved_state.Stored {
     tx.guard_rule("only its sponsor or an engineer takes a script off a page", spares_others)
 
     trades_fairly = rules.trades_are_as_offered(before, after)
-    tx.guard_rule("an approval takes off its team's offers, and others' only if needed", trades_fairly)
+    tx.guard_rule(
+      "an approval takes off its team's offers, and others' only if needed",
+      trades_fairly,
+    )
 
     // The `if` leaves out the tests that break a rule on purpose.
     if not tx.skips_proof {

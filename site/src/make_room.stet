@@ -47,7 +47,7 @@ view Choices(page: PageKind, catalog: Catalog, script: Script, my_team: Team?) {
   <Table table={@table} label="Scripts on {page.name}">
     view cell(row, field) {
       match field {
-        "name" => <PlacedName script={row}/>
+        "name" => <PlacedName script={row}></PlacedName>
         "sponsor" => <TeamTag team={row.sponsor}/>
         "frees" => <b>{kb(row.frees)}</b>
         "outcome" => <Outcome
@@ -71,7 +71,9 @@ view Outcome(page: PageKind, catalog: Catalog, script: Script, withdrawn: List<T
     page.freed_by(catalog, withdrawn).helpers.filter(it => script.helper_ids.has(it.id))
 
   <div class="titled">
-    <span><Verdict quote={page.without(withdrawn).quote(catalog, script.id)}/></span>
+    <span>
+      <Verdict room_after={page.without(withdrawn).quote(catalog, script.id).room_after}/>
+    </span>
     if not @returning.is_empty() {
       <small>"It would bring back {listed(@returning.map(it => it.name))}."</small>
     }

@@ -145,7 +145,7 @@ view PageChoice(
           <span class="muted">{why}</span>
         } else {
           <span>"Adds " <b>{kb(@quote.added.total())}</b></span>
-          <Verdict quote={@quote}/>
+          <Verdict room_after={@quote.room_after}/>
         }
       </span>
     </div>

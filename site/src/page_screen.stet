@@ -2,12 +2,12 @@
 import fields
 import extra/data_table { Table }
 import ../../share/catalog { Catalog }
-import ../../share/page_kinds { PageKind }
+import ../../share/page_kinds { Offer, PageKind }
 import ../../share/sizes { Kb, kb, room_in_words }
 import ../../share/teams { Team }
 import ../../src/account
 import ../../src/history
-import ../../src/inbox
+import ../../src/inbox { ShownRequest }
 import ../../src/pages
 import ./layout { Shell }
 import ./page_form { PageDialog }
@@ -23,6 +23,7 @@ view PageScreen(id: Text, before: Text? = none) at "/pages/{id}" in Shell {
   live past = await Server.history.of_page(id, before)
   live me = await Server.account.me()
   live page = @file.page
+  live waiting_here = @waiting.filter(it => it.request.page_id == id)
   var is_editing = false
 
   <title>{@page.name}</title>
@@ -37,16 +38,18 @@ view PageScreen(id: Text, before: Text? = none) at "/pages/{id}" in Shell {
   <div class="with-aside">
     <div class="stack">
       <h2>"Scripts"</h2>
-      <ScriptsOnPage page={@page} catalog={@file.catalog} my_team={@me.role.team}/>
+      <ScriptsOnPage
+        page={@page}
+        catalog={@file.catalog}
+        waiting={@waiting_here.map(it => it.request)}
+        my_team={@me.role.team}
+      />
       <h2>"Helpers"</h2>
       <HelpersOnPage page={@page} catalog={@file.catalog}/>
     </div>
     <aside class="stack">
       <h2>"Waiting"</h2>
-      <Queue
-        waiting={@waiting.filter(it => it.request.page_id == id)}
-        empty="No request for this page is waiting."
-      />
+      <Queue waiting={@waiting_here} empty="No request for this page is waiting."/>
       <h2>"History"</h2>
       <PageHistory page_id={id} found={@past} is_newest={before is none}/>
     </aside>
@@ -72,7 +75,7 @@ view Figures(page: PageKind, catalog: Catalog) {
   </div>
 }
 
-view ScriptsOnPage(page: PageKind, catalog: Catalog, my_team: Team?) {
+view ScriptsOnPage(page: PageKind, catalog: Catalog, waiting: List<ShownRequest>, my_team: Team?) {
   live rows = placed_on(page, catalog)
   live columns = [
     data_table.column("name", "Script", cell_class: "wrap"),
@@ -86,7 +89,12 @@ view ScriptsOnPage(page: PageKind, catalog: Catalog, my_team: Team?) {
   <Table table={@table} label="Scripts" empty="This page loads no scripts yet.">
     view cell(row, field) {
       match field {
-        "name" => <PlacedName script={row}/>
+        "name" => <PlacedName script={row}>
+          <OfferedTo
+            offers={page.offers.filter(it => it.script_id == row.script_id)}
+            waiting={waiting}
+          />
+        </PlacedName>
         "sponsor" => <TeamTag team={row.sponsor}/>
         "size" => "{kb(row.size)}"
         "frees" => <b>{kb(row.frees)}</b>
@@ -95,6 +103,21 @@ view ScriptsOnPage(page: PageKind, catalog: Catalog, my_team: Team?) {
     }
   </Table>
   if @table.page_count > 1 { <data_table.Footer table={@table}/> }
+}
+
+// Links to the requests that one script is offered to, if there are any.
+view OfferedTo(offers: List<Offer>, waiting: List<ShownRequest>) {
+  live requests = waiting.filter(request => offers.any(it => it.request_id == request.id))
+
+  if not @requests.is_empty() {
+    <small class="offered">
+      "Offered to "
+      for at, request in @requests {
+        if at > 0 { ", " }
+        <a href="/requests/{request.id}">{request.script}</a>
+      }
+    </small>
+  }
 }
 
 data LoadedHelper { id: Text, name: Text, size: Kb, needed_by: Text }

@@ -54,10 +54,11 @@ fn about_helpers(page: PageKind, catalog: Catalog, script_id: Text) -> Text {
 }
 
 // A script's name, which links to its request, and under it what would happen to its helpers.
-pub view PlacedName(script: Placed) {
+pub view PlacedName(script: Placed, children: view()) {
   <div class="titled">
     <a href="/requests/{script.request_id}">{script.name}</a>
     <small>{script.about_helpers}</small>
+    children()
   </div>
 }
 

@@ -3,4 +3,4 @@
 .queue li:first-child { padding-top: 0; border-top: 0 }
 .queue a { justify-self: start; font-weight: 600; color: inherit; text-decoration-color: var(--border) }
 .queue small { margin: 0; color: var(--muted-foreground) }
-.cost { display: flex; gap: 0.5rem; align-items: center; margin: 0 }
+.cost { display: flex; flex-wrap: wrap; gap: 0.25rem 0.5rem; align-items: center; margin: 0 }

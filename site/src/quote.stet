@@ -1,16 +1,16 @@
 // What a request would really add to a page, and whether it fits.
 import ../../share/catalog { Catalog, Script }
-import ../../share/page_kinds { PageKind, Quote }
-import ../../share/sizes { kb, room_in_words }
+import ../../share/page_kinds { PageKind }
+import ../../share/sizes { Kb, kb, room_in_words }
 import ../../share/words { listed }
 
-pub view Verdict(quote: Quote) {
-  if not quote.fits() {
-    <span class="badge danger verdict">"{kb(-quote.room_after)} over"</span>
-  } else if quote.room_after == 0.0 {
+pub view Verdict(room_after: Kb) {
+  if room_after < 0.0 {
+    <span class="badge danger verdict">"{kb(-room_after)} over"</span>
+  } else if room_after == 0.0 {
     <span class="badge success verdict">"Fits exactly"</span>
   } else {
-    <span class="badge success verdict">"Fits, {kb(quote.room_after)} to spare"</span>
+    <span class="badge success verdict">"Fits, {kb(room_after)} to spare"</span>
   }
 }
 

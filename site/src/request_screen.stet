@@ -65,7 +65,7 @@ view Waiting(request: ShownRequest, page: PageKind, catalog: Catalog, script: Sc
 
   <div class="card stack large-bar">
     <div class="row">
-      <h2>"What it would add"</h2><span class="end"><Verdict quote={@quote}/></span>
+      <h2>"What it would add"</h2><span class="end"><Verdict room_after={@quote.room_after}/></span>
     </div>
     <WeightBar page={page} catalog={catalog} adding={@quote.added.total()}/>
     <Legend pages={[page]} catalog={catalog} has_request={true}/>

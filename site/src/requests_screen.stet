@@ -5,7 +5,7 @@ import ../../share/statuses { Status }
 import ../../share/teams { Team }
 import ../../src/inbox
 import ./layout { Shell }
-import ./queue { Queue }
+import ./queue { Queue, is_ready }
 import ./request_parts { StatusBadge }
 import ./weight_bar { TeamTag }
 
@@ -68,16 +68,13 @@ view RequestsScreen(
     <section class="ready">
       <h2>"Ready for an engineer"</h2>
       <Queue
-        waiting={@waiting.filter(it => it.quote.fits())}
+        waiting={@waiting.filter(it => is_ready(it))}
         empty="Nothing is waiting for a decision."
       />
     </section>
     <section class="stuck">
       <h2>"Waiting for room"</h2>
-      <Queue
-        waiting={@waiting.filter(it => not it.quote.fits())}
-        empty="Nothing is short of room."
-      />
+      <Queue waiting={@waiting.filter(it => not is_ready(it))} empty="Nothing is short of room."/>
     </section>
   </div>
   <section>

@@ -1,11 +1,13 @@
 // What the first screen tells a team about pages that are short of room.
-import ../../share/catalog { Catalog, Files }
+import ../../share/catalog { Catalog }
 import ../../share/page_kinds { PageKind }
 import ../../share/sizes { kb }
 import ../../share/teams { Team }
+import ../../share/trades
 import ../../share/website { Website }
 import ../../share/words { listed }
 import ../../src/inbox { ShownRequest, WaitingRequest }
+import ./queue { is_ready }
 
 const max_shown = 3
 
@@ -32,7 +34,7 @@ pub view RoomNotices(website: Website, waiting: List<WaitingRequest>, my_team: T
       <span>
         "{it.request.team.label} is waiting for room for "
         <a href="/requests/{it.request.id}">"{it.request.script} on {it.request.page}"</a>
-        ". It would fit if your team withdrew {listed(it.in_the_way, "or")}."
+        ". It would fit if your team offered {listed(it.in_the_way, "or")}."
       </span>
     </p>
   }
@@ -52,20 +54,20 @@ fn is_over_for(page: PageKind, catalog: Catalog, team: Team?) -> Bool {
 
 data Stuck { request: ShownRequest, in_the_way: List<Text> }
 
-// The names of the team's scripts whose withdrawal would, each by itself, let another team's
-// request fit.
+// The names of the team's scripts that would each, together with the standing offers, let another
+// team's request fit.
 fn in_the_way(website: Website, waiting: WaitingRequest, team: Team?) -> List<Text> {
-  if waiting.quote.fits() or team == waiting.request.team { return [] }
-  page = website.page(waiting.request.page_id) else return []
-  wanted = page.loaded() + [waiting.request.script_id]
+  request = waiting.request
+  if is_ready(waiting) or team == request.team { return [] }
+  page = website.page(request.page_id) else return []
+  offered = trades.scripts_of(page.offers_to(request.id))
 
   // This runs for every waiting request, so it searches the whole catalog only once.
-  Files { scripts, helpers } = website.catalog.files(wanted)
-  catalog = Catalog { scripts, helpers }
-  own = page.placements.filter(it => team == it.sponsor)
+  catalog = website.catalog.narrowed_to(page.loaded() + [request.script_id])
+  own = page.placements.filter(it => team == it.sponsor and not offered.has(it.script_id))
   own.filter_map(placement => {
-    remaining = wanted.filter(id => id != placement.script_id)
-    if catalog.weight(remaining) > page.limit { return none }
+    weight = trades.weight_after(page, catalog, request.script_id, offered + [placement.script_id])
+    if weight > page.limit { return none }
     catalog.script(placement.script_id).map(script => Text(script.name))
   })
 }

@@ -54,7 +54,7 @@ test "a desk sees its own waiting requests, and an engineer sees everyone's" {
   })
 }
 
-test "a sponsor is told when withdrawing one of their scripts would let a request fit" {
+test "a sponsor is told when offering one of their scripts would let a request fit" {
   play(() => {
     desk = newsroom()
     _ = desk.place(desk.ada, "Ads", "Article")
@@ -62,7 +62,7 @@ test "a sponsor is told when withdrawing one of their scripts would let a reques
     _ = desk.ask(desk.cy, "Video", "Article")
     _ = desk.ask(desk.cy, "Counter", "Article")
     expect desk.ada.open_tab("/").texts(css(".could-make-room")) == [
-      "Editorial is waiting for room for Video on Article. It would fit if your team withdrew Ads.",
+      "Editorial is waiting for room for Video on Article. It would fit if your team offered Ads.",
     ]
 
     // Comments would free 65 kB, but Video needs 40 of those back and is 37.5 over.
@@ -79,7 +79,7 @@ test "a sponsor is told of each script that would make enough room, even exactly
     for script in ["Poll", "Counter", "Ads"] { _ = desk.place(desk.ada, script, "Article") }
     _ = desk.eve.send(desk.setting_limit("Article", limit))
     _ = desk.ask(desk.bo, "Comments", "Article")
-    expect desk.ada.open_tab("/").has_text(css(".could-make-room"), "your team withdrew {names}.")
+    expect desk.ada.open_tab("/").has_text(css(".could-make-room"), "your team offered {names}.")
   })
 }
 
