@@ -14,6 +14,7 @@ import ./history
 import ./inbox
 import ./main { play }
 import ./newsroom { Newsroom, approval, newsroom, withdrawal }
+import ./offers
 import ./requests
 import ./scripts
 
@@ -56,6 +57,9 @@ type Step =
   | ask(Team, Tag, Section)
   | place(Team, Tag, Section)  // It's asked for, and an engineer tries to approve it at once.
   | decide(Team, Decision, nth: u8)
+  | offer(Tag, nth: u8, by: Team?)  // To a waiting request, and unless it says, by its sponsor.
+  | take_back(nth: u8, by: Team?)
+  | trade(nth: u8, choice: List<Tag>)  // An engineer chooses these, whatever was proposed.
   | resize(Tag, Bulk)
   | resize_library(Library, Bulk)
   | toggle_need(Tag, Library)
@@ -67,7 +71,10 @@ type Day = List<Step> where it.size <= 24
 // ## The model
 
 data Asked { id: Text, team: Team, tag: Tag, section: Section, status: Status = :waiting }
-data Line { section: Section, change: Change, was: Kb, now: Kb }
+data Line { section: Section, change: Change, was: Kb, now: Kb, taken_off: List<Text> = [] }
+
+// `of` and `to` are the positions of an approved request and a waiting one.
+data Offered { id: Text, of: Size, to: Size }
 
 // The sizes and needs are the vendors' real ones, which change whether or not there's room.
 data Model {
@@ -76,6 +83,7 @@ data Model {
   needs: List<List<Library>> = [[:consent], [:react], [:react], [:react, :consent]],
   limits: List<Kb> = [150.0, 100.0],
   asked: List<Asked> = [],
+  offered: List<Offered> = [],
   history: List<Line> = [],
 }
 
@@ -102,7 +110,35 @@ fn Model.room(self, section: Section) -> Kb { @limits[Int(section)] - @weight(se
 fn Model.moved(self, at: Size, status: Status) -> Model {
   var next = copy self
   next.asked[at].status = status
+  next.offered.retain(it => it.of != at and it.to != at)
   next
+}
+
+fn Model.traded(self, at: Size, used: [Offered]) -> Model {
+  var next = @moved(at, :approved)
+  for it in used { next = next.moved(it.of, :withdrawn) }
+  next
+}
+
+fn Model.is_own(self, offer: Offered) -> Bool { @asked[offer.of].team == @asked[offer.to].team }
+
+fn Model.can_spare(self, used: [Offered], offer: Offered) -> Bool {
+  not @is_own(offer)
+    and @traded(offer.to, used.filter(it => it != offer)).room(@asked[offer.to].section) >= 0.0
+}
+
+fn Model.proposal(self, at: Size) -> List<Offered> {
+  var used = @offered.filter(it => it.to == at)
+  for offer in used.reversed() {
+    if @can_spare(used, offer) { used = used.filter(it => it != offer) }
+  }
+
+  used
+}
+
+fn Model.nth_waiting(self, nth: u8) -> Size? {
+  waiting = List.filled_by(@asked.size, at => at).filter(at => @asked[at].status is :waiting)
+  if waiting.is_empty() { none } else { waiting[Int(nth) % waiting.size] }
 }
 
 // The server has to accept the call exactly if it's allowed. If so, the model moves on to `next`,
@@ -145,16 +181,44 @@ fn Model.ask(edit self, desk: Newsroom, team: Team, tag: Tag, section: Section) 
   true
 }
 
+fn Model.approve(edit self, desk: Newsroom, team: Team, at: Size, used: [Offered]) {
+  Asked { id, tag, section, status, .. } = copy @asked[at]
+  var next = @traded(at, used)
+  (was, now) = (@weight(section), next.weight(section))
+  taken_off = used.map(it => Text(@asked[it.of].tag.title))
+  next.history.push(Line { section, change: :approved(tag.title), was, now, taken_off })
+  reply = member_of(desk, team).post_call(approval(id, now - was, using: used.map(it => it.id)))
+  is_allowed = team is :engineering
+    and status is :waiting
+    and next.room(section) >= 0.0
+    and not used.any(it => @can_spare(used, it))
+  @settle(reply, is_allowed, next, none)
+}
+
+fn Model.offer(edit self, desk: Newsroom, tag: Tag, to: Size, by: Team?) {
+  section = @asked[to].section
+  placed =
+    @asked.find_where(it => it.tag == tag and it.section == section and it.status is :approved)
+  team = by else if placed is some(of) { @asked[of].team } else { @asked[to].team }
+  if placed is some(of)
+      and @asked[of].team == team
+      and not @offered.any(it => it.of == of and it.to == to) {
+    @offered.push(Offered {
+      id: desk.offer(member_of(desk, team), tag.title, @asked[to].id),
+      of,
+      to,
+    })
+  } else {
+    expect desk.offer(member_of(desk, team), tag.title, @asked[to].id) fails e
+      and e.kind is :invalid | :forbidden
+  }
+}
+
 fn Model.decide(edit self, desk: Newsroom, team: Team, decision: Decision, at: Size) {
   Asked { id, team: sponsor, tag, section, status } = copy @asked[at]
   (person, is_engineer) = (member_of(desk, team), team is :engineering)
   match decision {
-    :approve => {
-      next = @moved(at, :approved)
-      reply = person.post_call(approval(id, next.weight(section) - @weight(section)))
-      is_allowed = is_engineer and status is :waiting and next.room(section) >= 0.0
-      @settle(reply, is_allowed, next, Change.approved(tag.title))
-    }
+    :approve => @approve(desk, team, at, @proposal(at))
     :decline => {
       reply = person.post_call(Server.decisions.decline(id, "No."))
       @settle(reply, is_engineer and status is :waiting, @moved(at, :declined), none)
@@ -201,6 +265,18 @@ fn Model.take_step(edit self, desk: Newsroom, step: Step) {
       @decide(desk, :engineering, :approve, @asked.size - 1)
     }
     :decide(team, decision, nth) => @decide(desk, team, decision, Int(nth) % @asked.size)
+    :offer(tag, nth, by) => @offer(desk, tag, @nth_waiting(nth) else return, by)
+    :take_back(nth, by) => if not @offered.is_empty() {
+      Offered { id, of, to } = next.offered.remove(Int(nth) % @offered.size)
+      team = by else @asked[of].team
+      reply = member_of(desk, team).post_call(Server.offers.take_back(@asked[to].id, id))
+      @settle(reply, team == @asked[of].team, next, none)
+    }
+    :trade(nth, choice) => {
+      at = @nth_waiting(nth) else return
+      used = @offered.filter(it => it.to == at and (@is_own(it) or choice.has(@asked[it.of].tag)))
+      @approve(desk, :engineering, at, used)
+    }
     :resize(tag, bulk) => {
       next.tag_sizes[Int(tag)] = bulk.size
       @edit_catalog(desk, next, tag.title, it => desk.resizing(tag.title, bulk.size, confirmed: it))
@@ -247,17 +323,33 @@ fn Model.check_pages(self, desk: Newsroom) {
       == (@weight(section), @room(section))
     expect page.placements.sorted_by(it => it.request_id[..]).map(it => (it.request_id, it.sponsor))
       == @placed(section).map(it => (it.id, it.team))
+    standing = @offered.filter(it => @asked[it.to].section == section)
+    expect page.offers.map(it => (it.id, it.team, it.request_id))
+      == standing.map(it => (it.id, @asked[it.of].team, @asked[it.to].id))
   }
 
-  var quotes = List<(Text, Kb, Kb)>()
+  var quotes = List<(Text, Kb, Kb)>(), trades = List<(List<Text>, Kb, Kb)?>()
   for at, it in @asked {
     if it.status is not :waiting { continue }
     next = @moved(at, :approved)
     quotes.push((it.id, next.weight(it.section) - @weight(it.section), next.room(it.section)))
+    used = @proposal(at)
+    traded = @traded(at, used)
+    net = traded.weight(it.section) - @weight(it.section)
+    trades.push(
+      if used.is_empty() {
+        none
+      } else {
+        some((used.map(offer => offer.id), net, traded.room(it.section)))
+      }
+    )
   }
 
   waiting = desk.cy.send(Server.inbox.waiting())
   expect waiting.map(it => (it.request.id, it.quote.added.total(), it.quote.room_after)) == quotes
+  expect waiting.map(
+    it => it.trade.map(trade => (trade.used.map(offer => offer.id), trade.net, trade.room_after))
+  ) == trades
 }
 
 fn Model.check_records(self, desk: Newsroom) {
@@ -283,6 +375,7 @@ fn Model.check_records(self, desk: Newsroom) {
         change: it.change,
         was: it.was,
         now: it.now,
+        taken_off: it.taken_off,
       }))
 
       before = part.next else break
@@ -353,5 +446,26 @@ test "the server agrees with the model while a page is over its limit" with scen
     :resize(:poll, :large),
     :decide(:audience, :withdraw, 0),
     :decide(:advertising, :withdraw, 2),
+  ])
+}
+
+test "the server agrees with the model as scripts are offered and traded" with scenarios {
+  play_day([
+    :offer(:ads, 0, :engineering),
+    :offer(:comments, 0, none),
+    :trade(0, [:comments]),
+    :offer(:ads, 0, none),
+    :offer(:ads, 0, none),
+    :take_back(1, :editorial),
+    :take_back(1, none),
+    :offer(:poll, 0, none),
+    :offer(:ads, 0, none),
+    :restart,
+    :trade(0, [:ads, :comments]),
+    :decide(:engineering, :approve, 3),
+    :ask(:advertising, :ads, :article),
+    :offer(:video, 0, none),
+    :resize(:video, :large),
+    :trade(0, [:video]),  // Its net change is 0, and it still has its line of history.
   ])
 }
