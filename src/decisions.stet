@@ -27,6 +27,7 @@ export mutation approve(
   edit db: State,
   edit tx: Tx,
   seen: Seen<Terms>,
+  // allow(unchecked-edit): a caller who names no offers is checked as having seen none.
   offer_ids: Seen<List<Text>> = Seen.of([]),
 ) {
   // Refusing everything would keep each rule too, so this says exactly when it's accepted.

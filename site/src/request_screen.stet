@@ -3,15 +3,18 @@ import calls
 import widgets/dialog
 import widgets/toasts
 import ../../share/catalog { Catalog, Script }
-import ../../share/page_kinds { PageKind, Quote }
+import ../../share/page_kinds { PageKind }
 import ../../share/roles { Role }
 import ../../share/sizes { kb }
+import ../../share/trades
+import ../../share/trades { Trade }
 import ../../src/account
 import ../../src/decisions { Terms }
 import ../../src/inbox { ShownRequest }
 import ../../src/requests
 import ./layout { Shell }
 import ./make_room { MakeRoom }
+import ./offer_list { OfferList, TradeFigures }
 import ./placed { WithdrawButton, placed_on }
 import ./quote { Bill, Verdict }
 import ./request_parts { Byline, StatusBadge }
@@ -61,18 +64,47 @@ view RequestScreen(id: Text) at "/requests/{id}" in Shell {
 }
 
 view Waiting(request: ShownRequest, page: PageKind, catalog: Catalog, script: Script, role: Role) {
+  var choice: List<Text>? = none  // An engineer's, in place of the desk's proposal.
   live quote = page.quote(catalog, script.id)
+  live standing = page.offers_to(request.id)
+  live trade = if @choice is some(ids) {
+    Trade(page, catalog, script.id, trades.chosen(@standing, request.team, ids))
+  } else {
+    trades.propose(page, catalog, script.id, request.team, @standing)
+  }
 
   <div class="card stack large-bar">
     <div class="row">
-      <h2>"What it would add"</h2><span class="end"><Verdict room_after={@quote.room_after}/></span>
+      <h2>
+        "What it would add" if not @standing.is_empty() { " alone" }
+      </h2>
+      <span class="end"><Verdict room_after={@quote.room_after}/></span>
     </div>
     <WeightBar page={page} catalog={catalog} adding={@quote.added.total()}/>
     <Legend pages={[page]} catalog={catalog} has_request={true}/>
     <Bill page={page} catalog={catalog} script={script}/>
+    if not @standing.is_empty() {
+      <h2>"Offered in return"</h2>
+      <OfferList
+        offers={@standing}
+        trade={@trade}
+        catalog={catalog}
+        team={request.team}
+        may_choose={role.is_engineer()}
+        on.choose={@choice = value}
+      />
+      if @choice is not none {
+        <p><button class="link" on.click={@choice = none}>"Use the desk's proposal"</button></p>
+      }
+      <TradeFigures trade={@trade} page={page} catalog={catalog} script={script}/>
+    }
     <div class="row decision">
       if role.is_engineer() {
-        <Decision request={request} quote={@quote}/>
+        <Decision
+          request={request}
+          trade={@trade}
+          obstacle={obstacle(request, page, catalog, @trade)}
+        />
       } else {
         <span class="muted">"An engineer decides."</span>
       }
@@ -84,25 +116,32 @@ view Waiting(request: ShownRequest, page: PageKind, catalog: Catalog, script: Sc
   }
 }
 
-view Decision(request: ShownRequest, quote: Quote) {
-  live decision = calls.deciding_on(Terms { request_id: request.id, amount: quote.added.total() })
+// Returns why the request can't be approved with this trade, if it can't.
+fn obstacle(request: ShownRequest, page: PageKind, catalog: Catalog, trade: Trade) -> Text? {
+  if not trade.fits() { return "It can't be approved until there's room." }
+  offer = try trades.unneeded(page, catalog, request.script_id, request.team, trade.used)
+  name = catalog.script(offer.script_id)?.name else panic("an offered script is on its page")
+  "It can't be approved like this, since {name} isn't needed."
+}
+
+view Decision(request: ShownRequest, trade: Trade, obstacle: Text?) {
+  live decision = calls.deciding_on(Terms { request_id: request.id, amount: trade.net })
+  live used = calls.deciding_on(trade.used.map(it => it.id))
   var is_declining = false
 
   <button
     class="primary"
-    disabled={not quote.fits()}
+    disabled={obstacle is not none}
     on.click={
       done = "{request.script} is on {request.page}."
-      await Server.decisions.approve(@decision.seen)
+      await Server.decisions.approve(@decision.seen, offer_ids: @used.seen)
       toasts.show(done, kind: :success)
     }
   >
     "Approve"
   </button>
   <button on.click={@is_declining = true}>"Decline"</button>
-  if not quote.fits() {
-    <span class="muted">"It can't be approved until there's room."</span>
-  }
+  if obstacle is some(why) { <span class="muted">{why}</span> }
   if @is_declining {
     <dialog.Dialog aria-label="Declining" on.close={@is_declining = false}>
       <h2>"Decline {request.script} on {request.page}?"</h2>

@@ -66,7 +66,8 @@ fn in_the_way(website: Website, waiting: WaitingRequest, team: Team?) -> List<Te
   catalog = website.catalog.narrowed_to(page.loaded() + [request.script_id])
   own = page.placements.filter(it => team == it.sponsor and not offered.has(it.script_id))
   own.filter_map(placement => {
-    weight = trades.weight_after(page, catalog, request.script_id, offered + [placement.script_id])
+    weight =
+      trades.weight_after(page, catalog, request.script_id, copy offered + [placement.script_id])
     if weight > page.limit { return none }
     catalog.script(placement.script_id).map(script => Text(script.name))
   })

@@ -1,0 +1,70 @@
+// A request's offers, and the trade that would come of using some of them.
+import ../../share/catalog { Catalog, Script }
+import ../../share/page_kinds { Offer, PageKind }
+import ../../share/teams { Team }
+import ../../share/trades
+import ../../share/trades { Trade, net_in_words }
+import ./quote { Verdict }
+import ./weight_bar { TeamTag, WeightBar }
+
+// `team` is the one that asked. `on.choose` is given the ids of the offers to use.
+pub view OfferList(
+  offers: List<Offer>,
+  trade: Trade,
+  catalog: Catalog,
+  team: Team,
+  may_choose: Bool,
+  on.choose: List<Text>,
+) {
+  <ul class="offers">
+    for offer in offers {
+      name = catalog.script(offer.script_id)?.name else panic("an offered script is on its page")
+      is_used = trade.used.has(offer)
+      <li class="row">
+        if may_choose and offer.team != team {
+          <label>
+            <input
+              type="checkbox"
+              aria-label="Use the offer of {name}"
+              checked={is_used}
+              on.change={
+                others = trade.used.map(it => it.id).filter(id => id != offer.id)
+                on.choose(if checked { others + [offer.id] } else { others })
+              }
+            />
+            <b>{name}</b>
+          </label>
+        } else {
+          <b>{name}</b>
+        }
+        <TeamTag team={offer.team}/>
+        <span class="end muted">
+          if offer.team == team {
+            "Comes off, as a replacement"
+          } else if is_used {
+            "Comes off"
+          } else {
+            "Stays on"
+          }
+        </span>
+      </li>
+    }
+  </ul>
+}
+
+pub view TradeFigures(trade: Trade, page: PageKind, catalog: Catalog, script: Script) {
+  live remaining = page.without(trades.scripts_of(trade.used))
+
+  <div class="row trade" role="status">
+    <p>
+      if trade.used.is_empty() { "With nothing taken off: " } else { "As a trade: " }
+      <b>{net_in_words(trade.net)}</b>
+    </p>
+    <span class="end"><Verdict room_after={trade.room_after}/></span>
+  </div>
+  <WeightBar
+    page={@remaining}
+    catalog={catalog}
+    adding={@remaining.quote(catalog, script.id).added.total()}
+  />
+}
