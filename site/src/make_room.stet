@@ -1,5 +1,5 @@
-// For a request that doesn't fit: what each script on the page would free if its sponsor withdrew
-// it, and a way to try several together.
+// What each script on a request's page would free if it came off, a way to try several together,
+// and the buttons with which its sponsor offers or withdraws it.
 import extra/data_table { Table }
 import ../../share/catalog { Catalog, Script }
 import ../../share/page_kinds { PageKind }
@@ -10,58 +10,110 @@ import ./placed { Placed, PlacedName, WithdrawButton, placed_on }
 import ./quote { Verdict }
 import ./weight_bar { TeamTag, WeightBar }
 
-// With no `my_team`, nothing can be withdrawn from here.
-pub view MakeRoom(page: PageKind, catalog: Catalog, script: Script, my_team: Team? = none) {
+// `offered` are the ids of the scripts that are offered to this request, and the handlers are given
+// a script's id too. If the request fits alone, this only lists the scripts that my team could
+// offer.
+pub view MakeRoom(
+  page: PageKind,
+  catalog: Catalog,
+  script: Script,
+  offered: List<Text>,
+  my_team: Team?,
+  can_withdraw: Bool,
+  on.offer: Text,
+  on.take_back: Text,
+) {
+  live fits = page.quote(catalog, script.id).fits()
   live on_empty_page = page.without(page.loaded()).quote(catalog, script.id)
-
-  <div class="stack make-room">
-    <h3>"What would make room on {page.name}"</h3>
-    if not @on_empty_page.fits() {
-      <p class="alert warning">
-        "No withdrawals would be enough. Even alone on the page it's {kb(-@on_empty_page.room_after)} over, so it needs a higher limit or a lighter script."
-      </p>
-    }
-    if not page.placements.is_empty() {
-      <Choices page={page} catalog={catalog} script={script} my_team={my_team}/>
-    }
-  </div>
-}
-
-view Choices(page: PageKind, catalog: Catalog, script: Script, my_team: Team?) {
-  live rows = placed_on(page, catalog)
+  live listing = page.placements.filter(it => not @fits or my_team == it.sponsor)
+  live rows = placed_on(page, catalog, @listing)
   live columns = [
-    data_table.column("name", "If this were withdrawn", cell_class: "wrap"),
+    data_table.column("name", "If this came off", cell_class: "wrap"),
     data_table.column("sponsor", "Sponsor"),
     data_table.column("frees", "It frees"),
     data_table.column("outcome", "The request, after that", cell_class: "wrap", has_data: false),
-    data_table.actions_column("Actions", width: if my_team is none { 48 } else { 100 }),
+    data_table.actions_column("Actions", width: if can_withdraw { 190 } else { 100 }),
   ]
   live table = data_table.table(
     @rows,
     row => row.request_id,
     @columns,
     default_sort: "-frees",
-    selectable: true,
+    selectable: not @fits,
   )
+  live offered_names = catalog.files(offered).scripts.map(it => it.name)
 
-  <Table table={@table} label="Scripts on {page.name}">
-    view cell(row, field) {
-      match field {
-        "name" => <PlacedName script={row}></PlacedName>
-        "sponsor" => <TeamTag team={row.sponsor}/>
-        "frees" => <b>{kb(row.frees)}</b>
-        "outcome" => <Outcome
+  if @fits and @listing.is_empty() { return }
+
+  <div class="stack make-room">
+    <h3>"What would make room on {page.name}"</h3>
+    if @fits {
+      <p class="muted">"It fits already, but your team can still offer a script in return."</p>
+    } else if not @on_empty_page.fits() {
+      <p class="alert warning">
+        "No withdrawals would be enough. Even alone on the page it's {kb(-@on_empty_page.room_after)} over, so it needs a higher limit or a lighter script."
+      </p>
+    }
+    if not offered.is_empty() {
+      <p class="muted counted">
+        "Each outcome also counts what's offered: {listed(@offered_names)}."
+      </p>
+    }
+    if not @listing.is_empty() {
+      <Table table={@table} label="Scripts on {page.name}">
+        view cell(row, field) {
+          is_offered = offered.has(row.script_id)
+          match field {
+            "name" => <PlacedName script={row}>
+              if is_offered { <small>"Offered to this request"</small> }
+            </PlacedName>
+            "sponsor" => <TeamTag team={row.sponsor}/>
+            "frees" => <b>{kb(row.frees)}</b>
+            "outcome" => <Outcome
+              page={page}
+              catalog={catalog}
+              script={script}
+              withdrawn={copy offered + [row.script_id]}
+            />
+            else => <div class="row-actions">
+              if my_team == row.sponsor and is_offered {
+                <button
+                  type="button"
+                  class="small"
+                  aria-label="Take back {row.name}"
+                  on.click={await on.take_back(row.script_id)}
+                >
+                  "Take back"
+                </button>
+              } else if my_team == row.sponsor {
+                <button
+                  type="button"
+                  class="small"
+                  aria-label="Offer {row.name}"
+                  on.click={await on.offer(row.script_id)}
+                >
+                  "Offer"
+                </button>
+              }
+              if can_withdraw {
+                <WithdrawButton script={row} page_name={page.name} my_team={my_team}/>
+              }
+            </div>
+          }
+        }
+      </Table>
+      if @table.page_count > 1 { <data_table.Footer table={@table}/> }
+      if not @fits {
+        <Plan
           page={page}
           catalog={catalog}
           script={script}
-          withdrawn={[row.script_id]}
+          offered={offered}
+          chosen={@table.selected_rows()}
         />
-        else => <WithdrawButton script={row} page_name={page.name} my_team={my_team}/>
       }
     }
-  </Table>
-  if @table.page_count > 1 { <data_table.Footer table={@table}/> }
-  <Plan page={page} catalog={catalog} script={script} chosen={@table.selected_rows()}/>
+  </div>
 }
 
 // Room that's freed is no help if the request needs the same helper, so this says when that
@@ -80,9 +132,15 @@ view Outcome(page: PageKind, catalog: Catalog, script: Script, withdrawn: List<T
   </div>
 }
 
-view Plan(page: PageKind, catalog: Catalog, script: Script, chosen: List<Placed>) {
-  live withdrawn = chosen.map(it => it.script_id)
-  live freed = page.freed_by(catalog, @withdrawn)
+view Plan(
+  page: PageKind,
+  catalog: Catalog,
+  script: Script,
+  offered: List<Text>,
+  chosen: List<Placed>,
+) {
+  live freed = page.freed_by(catalog, chosen.map(it => it.script_id))
+  live withdrawn = offered + chosen.map(it => it.script_id)
   live remaining = page.without(@withdrawn)
 
   <div class="plan" role="status">

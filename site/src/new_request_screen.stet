@@ -6,11 +6,14 @@ import widgets/toasts
 import ../../share/catalog { Catalog, Script }
 import ../../share/page_kinds { PageKind }
 import ../../share/sizes { kb }
+import ../../share/teams { Team }
+import ../../src/account
 import ../../src/inbox { WaitingRequest }
 import ../../src/pages
-import ../../src/requests
+import ../../src/requests { Replacement }
 import ./layout { Shell }
 import ./make_room { MakeRoom }
+import ./offer_list { TradeFigures }
 import ./quote { Bill, Verdict }
 import ./weight_bar { WeightBar }
 
@@ -19,7 +22,12 @@ view NewRequestScreen(edit script: Text = "", page: Text = "") at "/new-request"
   live website = await Server.pages.website()
   live waiting = await Server.inbox.waiting()
   live chosen = @website.catalog.script(@script)
+  live me = await Server.account.me()
   var ticked: List<Text> = [page]
+
+  // One stays here if its script leaves the page, so that the request isn't quietly sent without
+  // it.
+  var replacing = List<Replacement>()
 
   // A page stays ticked while another script is tried, but isn't sent if it can't take that one.
   live page_ids = @website.pages
@@ -35,7 +43,12 @@ view NewRequestScreen(edit script: Text = "", page: Text = "") at "/new-request"
     class="with-aside"
     on.submit={
       // allow(unchecked-edit): it only adds requests, and replaces nothing that is saved.
-      ids = await Server.requests.make(@script, @page_ids, form)
+      ids = await Server.requests.make(
+        @script,
+        @page_ids,
+        form,
+        replacing: @replacing.filter(it => @page_ids.has(it.page_id)),
+      )
       toasts.show("Sent to the engineers.", kind: :success)
       if ids is [id] { router.push("/requests/{id}") } else { router.push("/requests") }
     }
@@ -55,6 +68,12 @@ view NewRequestScreen(edit script: Text = "", page: Text = "") at "/new-request"
             on.tick={
               if value { @ticked.push(kind.id) } else { @ticked.retain(id => id != kind.id) }
             }
+            my_team={@me.role.team}
+            offered={@replacing.filter(it => it.page_id == kind.id).map(it => it.script_id)}
+            on.offer={@replacing.push(Replacement { page_id: kind.id, script_id: value })}
+            on.take_back={@replacing.retain(
+              it => it != Replacement { page_id: kind.id, script_id: value }
+            )}
           />
         }
       } else {
@@ -126,7 +145,13 @@ view PageChoice(
   obstacle: Text?,
   is_ticked: Bool,
   on.tick: Bool,
+  my_team: Team?,
+  offered: List<Text>,
+  on.offer: Text,
+  on.take_back: Text,
 ) {
+  live standing =
+    offered.filter(id => my_team is some(team) and page.placement(id)?.sponsor == team)
   live quote = page.quote(catalog, script.id)
 
   <div class="card stack page-choice" class.ticked={is_ticked}>
@@ -154,9 +179,33 @@ view PageChoice(
     }
     if is_ticked {
       <Bill page={page} catalog={catalog} script={script}/>
-      if not @quote.fits() {
-        <MakeRoom page={page} catalog={catalog} script={script}/>
+      if not @standing.is_empty() {
+        <TradeFigures page={page} catalog={catalog} script={script} taken_off={@standing}/>
       }
+      for id in offered if not @standing.has(id) {
+        name = catalog.script(id)?.name else "a deleted script"
+        <p class="alert warning lapsed">
+          <span>"You've offered {name}, which your team no longer has on {page.name}."</span>
+          <button
+            type="button"
+            class="small"
+            aria-label="Take back {name}"
+            on.click={on.take_back(id)}
+          >
+            "Take back"
+          </button>
+        </p>
+      }
+      <MakeRoom
+        page={page}
+        catalog={catalog}
+        script={script}
+        offered={@standing}
+        my_team={my_team}
+        can_withdraw={false}
+        on.offer={on.offer(value)}
+        on.take_back={on.take_back(value)}
+      />
     }
   </div>
 }

@@ -1,6 +1,7 @@
 // A request's offers, and the trade that would come of using some of them.
 import ../../share/catalog { Catalog, Script }
 import ../../share/page_kinds { Offer, PageKind }
+import ../../share/sizes { Kb }
 import ../../share/teams { Team }
 import ../../share/trades
 import ../../share/trades { Trade, net_in_words }
@@ -52,15 +53,16 @@ pub view OfferList(
   </ul>
 }
 
-pub view TradeFigures(trade: Trade, page: PageKind, catalog: Catalog, script: Script) {
-  live remaining = page.without(trades.scripts_of(trade.used))
+pub view TradeFigures(page: PageKind, catalog: Catalog, script: Script, taken_off: List<Text>) {
+  live weight = trades.weight_after(page, catalog, script.id, taken_off)
+  live remaining = page.without(taken_off)
 
   <div class="row trade" role="status">
     <p>
-      if trade.used.is_empty() { "With nothing taken off: " } else { "As a trade: " }
-      <b>{net_in_words(trade.net)}</b>
+      if taken_off.is_empty() { "With nothing taken off: " } else { "As a trade: " }
+      <b>{net_in_words(@weight - page.weight(catalog))}</b>
     </p>
-    <span class="end"><Verdict room_after={trade.room_after}/></span>
+    <span class="end"><Verdict room_after={Kb(page.limit) - @weight}/></span>
   </div>
   <WeightBar
     page={@remaining}

@@ -76,7 +76,7 @@ view Figures(page: PageKind, catalog: Catalog) {
 }
 
 view ScriptsOnPage(page: PageKind, catalog: Catalog, waiting: List<ShownRequest>, my_team: Team?) {
-  live rows = placed_on(page, catalog)
+  live rows = placed_on(page, catalog, page.placements)
   live columns = [
     data_table.column("name", "Script", cell_class: "wrap"),
     data_table.column("sponsor", "Sponsor"),

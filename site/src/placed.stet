@@ -4,7 +4,7 @@ import fields
 import widgets/dialog
 import widgets/toasts
 import ../../share/catalog { Catalog }
-import ../../share/page_kinds { PageKind }
+import ../../share/page_kinds { PageKind, Placement }
 import ../../share/sizes { Kb, kb }
 import ../../share/teams { Team }
 import ../../share/words { listed }
@@ -22,8 +22,9 @@ pub data Placed {
 
 pub Placed is fields.Fields
 
-pub fn placed_on(page: PageKind, catalog: Catalog) -> List<Placed> {
-  page.placements.map(placement => {
+// Describes these of the page's placements.
+pub fn placed_on(page: PageKind, catalog: Catalog, placements: [Placement]) -> List<Placed> {
+  placements.map(placement => {
     script = catalog.script(placement.script_id) else panic("a script on a page can't be deleted")
     Placed {
       script_id: script.id,

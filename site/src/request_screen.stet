@@ -11,6 +11,7 @@ import ../../share/trades { Trade }
 import ../../src/account
 import ../../src/decisions { Terms }
 import ../../src/inbox { ShownRequest }
+import ../../src/offers
 import ../../src/requests
 import ./layout { Shell }
 import ./make_room { MakeRoom }
@@ -96,7 +97,12 @@ view Waiting(request: ShownRequest, page: PageKind, catalog: Catalog, script: Sc
       if @choice is not none {
         <p><button class="link" on.click={@choice = none}>"Use the desk's proposal"</button></p>
       }
-      <TradeFigures trade={@trade} page={page} catalog={catalog} script={script}/>
+      <TradeFigures
+        page={page}
+        catalog={catalog}
+        script={script}
+        taken_off={trades.scripts_of(@trade.used)}
+      />
     }
     <div class="row decision">
       if role.is_engineer() {
@@ -111,9 +117,20 @@ view Waiting(request: ShownRequest, page: PageKind, catalog: Catalog, script: Sc
       if role.team == request.team { <CancelButton request={request}/> }
     </div>
   </div>
-  if not @quote.fits() {
-    <MakeRoom page={page} catalog={catalog} script={script} my_team={role.team}/>
-  }
+  <MakeRoom
+    page={page}
+    catalog={catalog}
+    script={script}
+    offered={trades.scripts_of(@standing)}
+    my_team={role.team}
+    can_withdraw={true}
+    on.offer={_ = await Server.offers.make(request.id, value)}
+    on.take_back={
+      if @standing.first_where(it => it.script_id == value) is some(offer) {
+        await Server.offers.take_back(request.id, offer.id)
+      }
+    }
+  />
 }
 
 // Returns why the request can't be approved with this trade, if it can't.
@@ -172,7 +189,8 @@ view CancelButton(request: ShownRequest) {
 }
 
 view OnThePage(request: ShownRequest, page: PageKind, catalog: Catalog, role: Role) {
-  script = placed_on(page, catalog).first_where(it => it.request_id == request.id) else return
+  script = placed_on(page, catalog, page.placements).first_where(it => it.request_id == request.id)
+    else return
 
   <div class="card stack large-bar">
     if page.fits(catalog) {

@@ -34,7 +34,7 @@ pub view Thread(request_id: Text, entries: List<ShownEntry>) {
     <textarea
       name="words"
       aria-label="Your comment"
-      placeholder="Ask a question, or offer to make room"
+      placeholder="Ask a question, or leave a comment"
       required
     ></textarea>
     <button>"Comment"</button>

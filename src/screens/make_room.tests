@@ -1,7 +1,7 @@
 import test_tabs { BrowserTab, css }
 import server/scenarios
 import ../main { play }
-import ../newsroom { Newsroom, newsroom }
+import ../newsroom { Newsroom, crowded_article, newsroom }
 import ./reading { rows }
 
 with scenarios, test_tabs
@@ -19,7 +19,7 @@ test "each script shows what it would free, and where that would leave the reque
     tab = open_crowded_request(newsroom())
     expect tab.texts(css(".card .verdict")) == ["47.5 kB over"]
     expect rows(tab, "Scripts on Article") == [
-      "Ads Takes Consent with it. | Advertising | 72.5 kB | Fits, 12.5 kB to spare It would bring back Consent. | Withdraw",
+      "Ads Takes Consent with it. | Advertising | 72.5 kB | Fits, 12.5 kB to spare It would bring back Consent. | Offer Withdraw",
       "Comments Others still need React. | Audience | 25 kB | 22.5 kB over",
       "Poll Others still need React. | Editorial | 10 kB | 37.5 kB over",
     ]
@@ -54,5 +54,45 @@ test "a script that's too heavy for an empty page says that withdrawals won't he
     desk = newsroom()
     tab = desk.cy.open_tab("/requests/{desk.ask(desk.cy, "Video", "Front page")}")
     expect tab.has_text(css(".make-room"), "Even alone on the page it's 2.5 kB over")
+  })
+}
+
+test "a sponsor offers a script and takes it back, and each outcome counts what's offered" {
+  play(() => {
+    (desk, _) = crowded_article()
+    chart = desk.ask(desk.cy, "Chart", "Article")
+    _ = desk.offer(desk.cy, "Poll", chart)
+    tab = desk.bo.open_tab("/requests/{chart}")
+    expect rows(tab, "Scripts on Article") == [
+      "Ads Takes Consent with it. | Advertising | 72.5 kB | Fits, 55 kB to spare",
+      "Comments Others still need React. | Audience | 25 kB | Fits, 47.5 kB to spare | Offer Withdraw",
+      "Poll Others still need React. Offered to this request | Editorial | 10 kB | 17.5 kB over",
+    ]
+    tab.click("Select Ads")
+    expect tab.texts(css(".plan .titled")) == ["Fits, 55 kB to spare"]
+
+    tab.click("Offer Comments")
+    expect tab.texts(css(".trade")) == ["As a trade: Frees 45 kB Fits, 47.5 kB to spare"]
+    tab.click("Take back Comments")
+    expect tab.texts(css(".thread .who"))[2..]
+      == ["bo offered Comments", "bo took back the offer of Comments"]
+
+    tab.click("Offer Comments")
+    desk.eve.open_tab(tab.address()).click("Approve")
+    expect desk.weight("Article") == 102.5
+  })
+}
+
+test "a team can offer to a request that fits already, and an engineer offers only Engineering's" {
+  play(() => {
+    (desk, video) = crowded_article()
+    engineer = desk.eve.open_tab("/requests/{video}")
+    expect engineer.is_visible("Take off Ads") and not engineer.is_visible("Offer Ads")
+
+    tab = desk.ada.open_tab("/requests/{desk.ask(desk.cy, "Counter", "Article")}")
+    expect rows(tab, "Scripts on Article").size == 1
+    tab.click("Offer Ads")
+    expect tab.texts(css(".offers li")) == ["Ads Advertising Stays on"]
+    expect tab.texts(css(".trade")) == ["With nothing taken off: Adds 2.5 kB Fits exactly"]
   })
 }

@@ -2,7 +2,7 @@ import test_tabs { BrowserTab, css }
 import server/scenarios { wait }
 import ../inbox
 import ../main { play }
-import ../newsroom { newsroom }
+import ../newsroom { Newsroom, crowded_article, newsroom, withdrawal }
 import ./reading { bill, rows }
 
 with scenarios, test_tabs
@@ -94,5 +94,61 @@ test "trying another script redraws each bar, and a page can be unticked" {
     expect tab.is_checked("Article") and not tab.is_checked("Front page")
     expect tab.attribute(css(".ticked .weight-bar"), "aria-label")
       == "65 kB of 150 kB used, and 10 kB requested"
+  })
+}
+
+// Has Ada fill in a request for Lean ads on Article, and offer Ads.
+fn replace_ads(desk: Newsroom) -> BrowserTab {
+  tab = desk.ada.open_tab(
+    "/new-request?script={desk.script("Lean ads").id}&page={desk.page("Article").id}"
+  )
+  tab.type("Why do you need it?", "It's lighter.")
+  tab.click("Offer Ads")
+  tab
+}
+
+test "a replacement is offered on the form, and comes off even once there's room for both" {
+  play(() => {
+    (desk, _) = crowded_article()
+    tab = replace_ads(desk)
+    expect bill(tab).has("Really adds | 45 kB") and desk.offers() == []
+    expect tab.texts(css(".trade")) == ["As a trade: Frees 15 kB Fits, 17.5 kB to spare"]
+    tab.click("Send request")
+    expect tab.texts(css(".offers li")) == ["Ads Advertising Comes off, as a replacement"]
+
+    _ = desk.eve.send(desk.setting_limit("Article", 300.0))
+    desk.eve.open_tab(tab.address()).click("Approve")
+    expect desk.weight("Article") == 132.5
+  })
+}
+
+test "no request is made if its replacement was withdrawn while the form was open" {
+  play(() => {
+    (desk, _) = crowded_article()
+    tab = replace_ads(desk)
+    desk.eve.send(withdrawal(desk.placement("Ads"), 72.5, "It's broken."))
+    wait(each(0s, 15s))  // The form may or may not have heard.
+    tab.click("Send request")
+    expect tab.is_visible("Ads isn't on Article now, so it can't be offered.")
+    expect desk.eve.send(Server.inbox.waiting()).size == 1
+
+    wait(15s)
+    tab.click("Take back Ads")
+    tab.click("Send request")
+    expect tab.texts(css("h1")) == ["Lean ads on Article"] and desk.offers() == []
+  })
+}
+
+test "an offer on the form is for its own page, and isn't sent if that's unticked" {
+  play(() => {
+    (desk, _) = crowded_article()
+    _ = desk.place(desk.ada, "Ads", "Front page")
+    (tab, is_unticked) = (replace_ads(desk), each(false, true))
+    tab.click("Front page")
+    if is_unticked { tab.click("Article") }
+    tab.click(css("button.primary"))
+    expect desk.eve.send(Server.inbox.waiting()).size == if is_unticked { 2 } else { 3 }
+    expect desk.page("Front page").offers == []
+    expect desk.page("Article").offers.size == if is_unticked { 0 } else { 1 }
   })
 }
