@@ -3,7 +3,8 @@
 
 It fails if a page ends up over its limit by this script's own sums, or if a request that was
 refused would have fitted after all. It then has a helper outgrow every page that loads it, and
-fails if any screen is slow to draw in Chromium, before that or after.
+fails if any screen is slow to draw in Chromium, before that or after. Last, Ada offers each of her
+scripts to every waiting request, the screens are timed again, and the trades race too.
 """
 import http.cookiejar, json, os, random, re, subprocess, time, urllib.error, urllib.request, uuid
 from concurrent.futures import ThreadPoolExecutor
@@ -75,6 +76,10 @@ def set_up():
     return sizes, needs
 
 
+def loaded(page):
+    return [it["script_id"] for it in page["placements"]]
+
+
 def check_screens(stuck, unasked_script):
     """`stuck` is a request that doesn't fit."""
     page = stuck["page_id"]
@@ -98,6 +103,46 @@ def check_screens(stuck, unasked_script):
         chromium.close()
 
 
+def offer_everything(requests):
+    pages = {page["id"]: page["placements"] for page in call("pages/website")["pages"]}
+    offers = [
+        {"request_id": request["id"], "script_id": it["script_id"]}
+        for request in requests
+        for it in pages[request["page_id"]]
+        if it["sponsor"] == "advertising"
+    ]
+    began = time.time()
+    with ThreadPoolExecutor(8) as team:
+        list(team.map(lambda offer: call("offers/make", ada, **offer), offers))
+    print(f"{len(offers)} offers were made in {time.time() - began:.2f} s")
+
+
+def race_trades(weight):
+    """Approves every proposal at once. Those for a page all want the same few scripts."""
+    began = time.time()
+    ready = [it for it in call("inbox/waiting") if it["trade"] and Decimal(it["trade"]["room_after"]) >= 0]
+    print(f"{len(ready)} trades were proposed in {time.time() - began:.2f} s")
+    before = call("pages/website")["pages"]
+
+    def approve(it):
+        seen = {"request_id": it["request"]["id"], "amount": int(it["trade"]["net"])}
+        try:
+            call("decisions/approve", seen=seen, offer_ids=[offer["id"] for offer in it["trade"]["used"]])
+            return True
+        except Refused as refusal:
+            assert "changed_elsewhere" in str(refusal) or "limit" in str(refusal) or "needed" in str(refusal)
+
+    with ThreadPoolExecutor(8) as engineers:
+        made = [it for it, is_made in zip(ready, engineers.map(approve, ready)) if is_made]
+
+    for old_page, page in zip(before, call("pages/website")["pages"]):
+        here = [it for it in made if it["request"]["page_id"] == page["id"]]
+        off = [offer["script_id"] for it in here for offer in it["trade"]["used"]]
+        expected = set(loaded(old_page)) - set(off) | {it["request"]["script_id"] for it in here}
+        assert here and len(off) == len(set(off))
+        assert set(loaded(page)) == expected and weight(expected) <= LIMIT
+
+
 def main():
     wait_for_server()
     call("account/sign_in", **LOGIN)
@@ -106,9 +151,6 @@ def main():
 
     def weight(scripts):
         return sum(sizes[file] for file in set(scripts).union(*(needs[it] for it in scripts)))
-
-    def loaded(page):
-        return [it["script_id"] for it in page["placements"]]
 
     def approve(request):
         """Looks again whenever the cost has changed, as an engineer would."""
@@ -156,6 +198,10 @@ def main():
     call("helpers/update", id=helper, change=change, confirmed=overruns)
     print(f"{len(overruns)} pages were put over their limits in {time.time() - began:.2f} s")
     check_screens(waiting[0]["request"], unasked)
+
+    offer_everything([it["request"] for it in waiting])
+    check_screens(waiting[0]["request"], unasked)
+    race_trades(weight)
 
 
 settings = {"ADMIN_EMAIL": LOGIN["email"], "ADMIN_PASSWORD": LOGIN["password"], "DATA": "data", "SMTP": "log"}
