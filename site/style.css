@@ -40,6 +40,7 @@ main table { overflow-wrap: break-word }
 h1 a { color: inherit; text-decoration-color: var(--border) }
 .byline { display: inline-flex; flex-wrap: wrap; gap: 0.1rem 0.9rem }
 .make-room { margin-top: 1rem }
+.make-room .row-actions { flex-wrap: wrap; padding-block: 0.25rem }
 .plan { display: grid; gap: 0.5rem; padding: 0.75rem 1rem; border: 1px dashed var(--input); border-radius: var(--radius); background: var(--card) }
 .alert { max-width: none }
 .decision { padding-top: 1rem; border-top: 1px solid var(--border) }

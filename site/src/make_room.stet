@@ -32,7 +32,7 @@ pub view MakeRoom(
     data_table.column("sponsor", "Sponsor"),
     data_table.column("frees", "It frees"),
     data_table.column("outcome", "The request, after that", cell_class: "wrap", has_data: false),
-    data_table.actions_column("Actions", width: if can_withdraw { 190 } else { 100 }),
+    data_table.actions_column("Actions", width: 100),
   ]
   live table = data_table.table(
     @rows,
@@ -65,7 +65,7 @@ pub view MakeRoom(
           is_offered = offered.has(row.script_id)
           match field {
             "name" => <PlacedName script={row}>
-              if is_offered { <small>"Offered to this request"</small> }
+              if is_offered { <small>"Offered"</small> }
             </PlacedName>
             "sponsor" => <TeamTag team={row.sponsor}/>
             "frees" => <b>{kb(row.frees)}</b>

@@ -22,12 +22,13 @@ pub view OfferList(
       name = catalog.script(offer.script_id)?.name else panic("an offered script is on its page")
       is_used = trade.used.has(offer)
       <li class="row">
-        if may_choose and offer.team != team {
+        if may_choose {
           <label>
             <input
               type="checkbox"
               aria-label="Use the offer of {name}"
               checked={is_used}
+              disabled={offer.team == team}
               on.change={
                 others = trade.used.map(it => it.id).filter(id => id != offer.id)
                 on.choose(if checked { others + [offer.id] } else { others })

@@ -66,7 +66,7 @@ test "a sponsor offers a script and takes it back, and each outcome counts what'
     expect rows(tab, "Scripts on Article") == [
       "Ads Takes Consent with it. | Advertising | 72.5 kB | Fits, 55 kB to spare",
       "Comments Others still need React. | Audience | 25 kB | Fits, 47.5 kB to spare | Offer Withdraw",
-      "Poll Others still need React. Offered to this request | Editorial | 10 kB | 17.5 kB over",
+      "Poll Others still need React. Offered | Editorial | 10 kB | 17.5 kB over",
     ]
     tab.click("Select Ads")
     expect tab.texts(css(".plan .titled")) == ["Fits, 55 kB to spare"]

@@ -41,6 +41,7 @@ test "no screen is wider than a phone's, with the longest names that have no spa
     page_id =
       desk.eve.send(Server.pages.add(PageDetails { name: page, description: words, limit: 70.0 }))
     (approved, waiting) = (desk.place(desk.eve, placed, page), desk.ask(asker, asked, page))
+    _ = desk.offer(desk.eve, placed, waiting)
     if each(false, true) {
       grown = desk.resizing(placed, 100_000.0, confirmed: [desk.over(page, 99_940.0)])
       _ = desk.eve.send(grown)

@@ -64,7 +64,7 @@ test "offers that aren't enough show the shortfall, and the team's own can't be 
       "Comments Audience Stays on",
       "Ads Advertising Comes off",
     ]
-    expect not tab.is_visible("Use the offer of Poll")
+    expect tab.is_checked("Use the offer of Poll") and tab.is_disabled("Use the offer of Poll")
     tab.click("Approve")
     expect desk.weight("Article") == 127.5
   })
