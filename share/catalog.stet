@@ -72,6 +72,15 @@ pub spec fn Catalog.wanted_size(self, loaded: [Text]) -> Kb {
     + @helpers.sum(helper => if @is_wanted(loaded, helper) { Kb(helper.size) } else { Kb.units(0) })
 }
 
+pub proof fn order_weighs_nothing(catalog: Catalog, loaded: [Text], others: [Text]) {
+  require every id: Text { loaded.has(id) == others.has(id) }
+  claim catalog.wanted_size(loaded) == catalog.wanted_size(others)
+
+  prove every helper in catalog.helpers {
+    catalog.is_wanted(loaded, helper) == catalog.is_wanted(others, helper)
+  }
+}
+
 // What the claims mean by a helper being needed. It's kept apart from `needs`, which they check.
 pub spec fn Catalog.is_wanted(self, loaded: [Text], helper: Helper) -> Bool {
   any script in @scripts { loaded.has(script.id) and script.helper_ids.has(helper.id) }

@@ -9,34 +9,48 @@ import ./teams { Team }
 pub data Trade { used: List<Offer>, net: Kb, room_after: Kb }
 
 pub fn Trade.new(page: PageKind, catalog: Catalog, script_id: Text, used: [Offer]) -> Trade {
+  spec loaded = loaded_after(page, script_id, scripts_of(used))
+  claim result.net == catalog.wanted_size(loaded) - catalog.wanted_size(page.loaded())
+  claim result.room_after == Kb(page.limit) - catalog.wanted_size(loaded)
+
   weight = weight_after(page, catalog, script_id, scripts_of(used))
   Trade { used, net: weight - page.weight(catalog), room_after: Kb(page.limit) - weight }
 }
 
 pub fn Trade.fits(self) -> Bool { @room_after >= 0.0 }
 
-pub fn scripts_of(offers: [Offer]) -> List<Text> { offers.map(offer => offer.script_id) }
+pub fn scripts_of(offers: [Offer]) -> List<Text> {
+  claim every id: Text {
+    result.has(id) == any offer in offers { offer.script_id == id }
+  }
+
+  offers.map(offer => offer.script_id)
+}
 
 // The offers that an engineer's choice uses. Those of the `team` that asked are always among them.
 pub fn chosen(offers: [Offer], team: Team, ids: [Text]) -> List<Offer> {
   offers.filter(offer => offer.team == team or ids.has(offer.id))
 }
 
-// The page is weighed afresh, so a helper that the new script needs is never counted as freed.
-pub fn weight_after(page: PageKind, catalog: Catalog, script_id: Text, taken_off: [Text]) -> Kb {
-  catalog.weight(page.loaded().filter(id => not taken_off.has(id)) + [script_id])
+pub fn loaded_after(page: PageKind, script_id: Text, taken_off: [Text]) -> List<Text> {
+  claim every id: Text {
+    result.has(id) == (id == script_id or (page.loaded().has(id) and not taken_off.has(id)))
+  }
+
+  page.loaded().filter(id => not taken_off.has(id)) + [script_id]
 }
 
-// Whether leaving on just this offer's script, of those that are `used`, would put the page over.
-fn is_needed(
-  page: PageKind,
-  catalog: Catalog,
-  script_id: Text,
-  used: [Offer],
-  offer: Offer,
-) -> Bool {
-  others = scripts_of(used).filter(id => id != offer.script_id)
-  weight_after(page, catalog, script_id, others) > page.limit
+// The page is weighed afresh, so a helper that the new script needs is never counted as freed.
+pub fn weight_after(page: PageKind, catalog: Catalog, script_id: Text, taken_off: [Text]) -> Kb {
+  catalog.weight(loaded_after(page, script_id, taken_off))
+}
+
+// Whether leaving just this offer's script on, beside those that are `loaded`, would put the page
+// over.
+fn is_needed(page: PageKind, catalog: Catalog, loaded: [Text], offer: Offer) -> Bool {
+  claim result == (catalog.wanted_size(loaded + [offer.script_id]) > page.limit)
+
+  catalog.weight(loaded + [offer.script_id]) > page.limit
 }
 
 // The newest of other teams' offers that the trade could do without. `team` is the one that asked.
@@ -47,7 +61,13 @@ pub fn unneeded(
   team: Team,
   used: [Offer],
 ) -> Offer? {
-  used.last_where(it => it.team != team and not is_needed(page, catalog, script_id, used, it))
+  spec after = loaded_after(page, script_id, scripts_of(used))
+  claim (result is none) == every offer in used {
+    offer.team == team or catalog.wanted_size(after + [offer.script_id]) > page.limit
+  }
+
+  loaded = loaded_after(page, script_id, scripts_of(used))
+  used.last_where(it => it.team != team and not is_needed(page, catalog, loaded, it))
 }
 
 // What the desk suggests, of these `offers`, which are oldest first. If all together aren't enough,
@@ -62,7 +82,8 @@ pub fn propose(
   files = catalog.narrowed_to(page.loaded() + [script_id])
   var used: List<Offer> = offers
   for offer in reverse offers {
-    if offer.team != team and not is_needed(page, files, script_id, used, offer) {
+    loaded = loaded_after(page, script_id, scripts_of(used))
+    if offer.team != team and not is_needed(page, files, loaded, offer) {
       used.retain(it => it != offer)
     }
   }

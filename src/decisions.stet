@@ -3,19 +3,18 @@
 import calls { Seen }
 import server/backend { Tx }
 import ../share/changes { Change }
-import ../share/offer_steps { OfferStep }
-import ../share/page_kinds { Offer, Placement }
+import ../share/page_kinds { Offer, PageKind, Placement }
 import ../share/roles
 import ../share/sizes { Kb, kb }
 import ../share/trades
-import ../share/trades { Trade }
 import ../share/words { Message }
 import ./access
-import ./access { Member }
 import ./consistency { is_consistent }
 import ./history
 import ./requests
 import ./state { State }
+import ./trade_proofs { is_used }
+import ./trading
 import ./weighing { true_weight }
 
 // What someone saw when they decided: how much the script would add to its page, or free there. For
@@ -47,42 +46,24 @@ export mutation approve(
   requests.check_is_waiting(request)
 
   (page, catalog) = (access.page(db, engineer, request.page_id), db.catalog())
+  placement = Placement { script_id: request.script_id, sponsor: request.team, request_id: id }
   used = trades.chosen(page.offers_to(id), request.team, offer_ids.value)
+  prove used == offers_used(page, placement, offer_ids.value)
+  prove if is_consistent(db) { trade_proofs.is_choice(db, page, placement, used) }
   offer_ids.check_unchanged(
     used.map(it => it.id),
     message: "Its offers have changed. Look again before you approve it.",
   )
 
-  trade = Trade(page, catalog, request.script_id, used)
-  if not trade.fits() {
-    fail calls.invalid(
-      "It doesn't fit now: {page.name} would be {kb(-trade.room_after)} over its limit."
-    )
-  }
-
-  if trades.unneeded(page, catalog, request.script_id, request.team, used) is some(offer) {
-    name = access.script(db, engineer, offer.script_id).name
-    fail calls.invalid("{name} isn't needed: it would fit with that still on {page.name}.")
-  }
-
-  does: Text = if trade.net < 0.0 { "free {kb(-trade.net)}" } else { "add {kb(trade.net)}" }
+  (traded, net) = trading.checked(db, page, catalog, placement, used)
+  does: Text = if net < 0.0 { "free {kb(-net)}" } else { "add {kb(net)}" }
   seen.check_unchanged(
-    Terms { request_id: id, amount: trade.net },
+    Terms { request_id: id, amount: net },
     message: "This would now {does}. Look again before you approve it.",
   )
 
-  taken_off = trades.scripts_of(used)
-  name = access.script(db, engineer, request.script_id).name
-  leaving = page.placements.filter(it => taken_off.has(it.script_id))
-  make_way(edit db, edit tx, engineer, leaving, :made_way(id, name))
-
-  var traded = page.without(taken_off).without_offers_to(id)
-  traded.placements.push(Placement {
-    script_id: request.script_id,
-    sponsor: request.team,
-    request_id: id,
-  })
-
+  name = trading.name_of(db, request.script_id)
+  trading.make_way(edit db, edit tx, engineer, page, used, :made_way(id, name))
   db.pages.put(request.page_id, traded)
   db.requests.put(id, request.moved_to(:approved, tx.now))
   requests.add_to_thread(edit db, edit tx, engineer, id, :approved, none)
@@ -93,18 +74,11 @@ export mutation approve(
     :approved(name),
     page.weight(catalog),
     traded.weight(catalog),
-    taken_off: taken_off.map(it => Text(access.script(db, engineer, it).name)),
+    taken_off: used.map(it => trading.name_of(db, it.script_id)),
   )
-}
 
-// Withdraws the requests of the scripts that a trade takes off.
-fn make_way(edit db: State, edit tx: Tx, engineer: Member, leaving: [Placement], step: OfferStep) {
-  for placement in leaving {
-    id = placement.request_id
-    request = db.requests.get(id) else panic("requests are kept for good")
-    if request.status is not :approved { panic("a page loads only what's approved") }
-    db.requests.put(id, request.moved_to(:withdrawn, tx.now))
-    requests.add_to_thread(edit db, edit tx, engineer, id, :withdrawn, none, step: step)
+  proof if is_consistent(old db) {
+    trade_proofs.stays_consistent(old db, db, page, traded, placement, used, tx.now)
   }
 }
 
@@ -174,6 +148,24 @@ export mutation withdraw(edit db: State, edit tx: Tx, seen: Seen<Terms>, reason:
     page.weight(catalog),
     lighter.weight(catalog),
   )
+
+  proof if is_consistent(old db) {
+    offers_still_stand(old db, db, id, request.page_id, request.script_id)
+  }
+
+  prove if is_consistent(old db) { consistency.offers_differ(db) }
+}
+
+// A withdrawal ends the offers of its script, and the others still stand.
+proof fn offers_still_stand(before: State, after: State, id: Text, page_id: Text, script_id: Text) {
+  require consistency.offers_stand(before), before.requests.row(id)?.status == :approved
+  require after.requests.differs_only_at(before.requests, id)
+  require after.pages.differs_only_at(before.pages, page_id)
+  require before.pages.row(page_id) is some(was)
+    and after.pages.row(page_id) is some(page)
+    and every it in page.offers { was.offers.has(it) and it.script_id != script_id }
+    and every it in was.placements { it.script_id == script_id or page.placements.has(it) }
+  claim consistency.offers_stand(after)
 }
 
 // ## What the claims mean
@@ -190,45 +182,38 @@ spec fn may_approve(db: State, rank: Int, seen: Terms, offer_ids: [Text]) -> Boo
     request_id: seen.request_id,
   }
 
-  used = page.offers.filter(it => {
-    it.request_id == seen.request_id and (it.team == request.team or offer_ids.has(it.id))
-  })
-
-  weight = true_weight(db, page.placements.filter(it => not is_used(used, it)) + [placement])
-  are_needed = every offer in used {
-    staying = page.placements.filter(it => not is_used(used, it) or it.script_id == offer.script_id)
-    offer.team == request.team or true_weight(db, staying + [placement]) > page.limit
-  }
-
+  used = offers_used(page, placement, offer_ids)
   roles.with_rank(rank).is_engineer()
     and request.status is :waiting
     and offer_ids == used.map(it => it.id)
-    and weight <= page.limit
-    and are_needed
-    and weight == true_weight(db, page.placements) + seen.amount
+    and trade_proofs.fits_and_needs_all(db, page, placement, used)
+    and seen.amount == trade_proofs.net_change(db, page, placement, used)
 }
 
-spec fn is_used(used: [Offer], placement: Placement) -> Bool {
-  any offer in used { offer.script_id == placement.script_id }
+// Of the offers to this request, its own team's and those that the engineer named.
+spec fn offers_used(page: PageKind, added: Placement, offer_ids: [Text]) -> [Offer] {
+  page.offers
+    .filter(it => it.request_id == added.request_id)
+    .filter(it => it.team == added.sponsor or offer_ids.has(it.id))
 }
 
-// The page has the new script, and all of its old ones but those whose offers were named. Their
+// The page has the new script, and all of its old ones but those whose offers were used. Their
 // requests are withdrawn, and no other page or request has changed.
 spec fn has_approved(before: State, after: State, id: Text, offer_ids: [Text]) -> Bool {
   request = before.requests.row(id) else return false
   old_page = before.pages.row(request.page_id) else return false
   page = after.pages.row(request.page_id) else return false
   placement = Placement { script_id: request.script_id, sponsor: request.team, request_id: id }
-  used = old_page.offers.filter(it => it.request_id == id and offer_ids.has(it.id))
+  used = offers_used(old_page, placement, offer_ids)
   others = every other_id: Text {
-    if any it in old_page.placements { it.request_id == other_id and is_used(used, it) } {
+    if trade_proofs.is_leaving(old_page.placements, used, other_id) {
       after.requests.row(other_id)?.status == :withdrawn
     } else {
       other_id == id or identical(after.requests.row(other_id), before.requests.row(other_id))
     }
   }
 
-  page.placements == old_page.placements.filter(it => not is_used(used, it)) + [placement]
+  page.placements == old_page.placements.filter(it => not is_used(used, it.script_id)) + [placement]
     and after.requests.row(id)?.status == :approved
     and others
     and changes_only(before, after, request.page_id)

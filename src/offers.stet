@@ -2,12 +2,19 @@
 import calls
 import server/backend { Tx }
 import ../share/page_kinds { Offer }
+import ../share/roles
 import ./access
+import ./consistency { is_consistent }
 import ./requests
 import ./state { State }
 
 // Returns the offer's id.
 export mutation make(edit db: State, edit tx: Tx, request_id: Text, script_id: Text) -> Text {
+  // Refusing everything would keep each rule too, so this says exactly when it's accepted.
+  claim if is_consistent(old db) {
+    succeeds == may_offer(old db, (old tx).role, request_id, script_id)
+  }
+
   caller = access.actor(tx)
   request = access.request(db, caller, request_id)
   requests.check_is_waiting(request)
@@ -52,4 +59,16 @@ export mutation take_back(edit db: State, edit tx: Tx, request_id: Text, offer_i
     none,
     step: :took_back(script.name),
   )
+}
+
+// The caller's team sponsors the script on a waiting request's page, and hasn't offered it that
+// yet.
+spec fn may_offer(db: State, rank: Int, request_id: Text, script_id: Text) -> Bool {
+  request = db.requests.row(request_id) else return false
+  page = db.pages.row(request.page_id) else return false
+  request.status is :waiting
+    and any it in page.placements {
+      it.script_id == script_id and roles.with_rank(rank).team == it.sponsor
+    }
+    and every it in page.offers { it.request_id != request_id or it.script_id != script_id }
 }

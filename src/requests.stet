@@ -11,6 +11,7 @@ import ../share/statuses { Status }
 import ../share/words { Message }
 import ./access
 import ./access { Member }
+import ./consistency { is_consistent }
 import ./offers
 import ./rows { Entry, Request }
 import ./state { State }
@@ -47,6 +48,8 @@ export mutation make(
   for page_id in Set.of(page_ids) {
     invariant tx.user_id == caller.id and roles.with_rank(tx.role).team == caller.team
     invariant has_only_added(old db, db, caller)
+    invariant has_only_offered(old db, db, caller)
+    invariant if is_consistent(old db) { is_consistent(db) }
 
     page = access.page(db, caller, page_id)
     check_is_new(db, page, script)
@@ -65,6 +68,11 @@ export mutation make(
 
     add_to_thread(edit db, edit tx, caller, id, :waiting, reason)
     for it in replacing {
+      invariant tx.user_id == caller.id and roles.with_rank(tx.role).team == caller.team
+      invariant has_only_added(old db, db, caller)
+      invariant has_only_offered(old db, db, caller)
+      invariant if is_consistent(old db) { is_consistent(db) }
+
       if it.page_id == page_id { _ = offers.make(edit db, edit tx, id, it.script_id) }
     }
 
@@ -85,15 +93,29 @@ spec fn has_only_added(before: State, after: State, caller: Member) -> Bool {
         and request.requester_id == caller.id)
   }
 
-  threads = every key: (Text, Text) {
+  requests and has_only_written(before, after, caller)
+}
+
+pub spec fn has_only_written(before: State, after: State, author: Member) -> Bool {
+  every key: (Text, Text) {
     identical(after.threads.row(key), before.threads.row(key))
       or (before.threads.row(key) is none
         and after.threads.row(key) is some(entry)
-        and entry.team == caller.team
-        and entry.author_id == caller.id)
+        and entry.team == author.team
+        and entry.author_id == author.id)
   }
+}
 
-  requests and threads
+// For the same proof: no page has changed, but for new offers of the caller's team.
+spec fn has_only_offered(before: State, after: State, caller: Member) -> Bool {
+  every id: Text {
+    match (before.pages.row(id), after.pages.row(id)) {
+      (some(was), some(page)) => page == PageKind { ..was, offers: page.offers }
+        and every offer in was.offers { page.offers.has(offer) }
+        and every offer in page.offers { was.offers.has(offer) or offer.team == caller.team }
+      (was, now) => was is none and now is none
+    }
+  }
 }
 
 // The server doesn't know the caller's time zone, so a day has passed once it has everywhere.

@@ -13,6 +13,7 @@ import ./consistency
 import ./history
 import ./rows { Request }
 import ./state { State }
+import ./trade_proofs
 
 fn is_engineer(tx: Tx) -> Bool { roles.with_rank(tx.role).is_engineer() }
 
@@ -119,6 +120,8 @@ pub fn trades_are_as_offered(before: State, after: State) -> Bool {
 }
 
 fn is_fair_trade(old_page: PageKind, page: PageKind, added: Placement, catalog: Catalog) -> Bool {
+  claim result == trade_proofs.is_as_offered(old_page, page, added, catalog)
+
   old_page.placements.all(placed => {
     is_own = placed.sponsor == added.sponsor
     is_offered = old_page.offers.any(it => {
@@ -272,7 +275,7 @@ fn has_no_repeats(placements: [Placement]) -> Bool {
 }
 
 pub fn offers_stand(state: State) -> Bool {
-  claim result == consistency.offers_stand(state)
+  claim if result { consistency.offers_stand(state) }
 
   state.pages.all().to_list().all(((page_id, page)) => page.offers.all(offer => {
     state.requests.get(offer.request_id) is some(request)

@@ -128,12 +128,6 @@ pub State is saved_state.Stored {
     )
     proved require kept_offers
 
-    kept_standing = tx.keeps_rule(
-      "only its own team takes an offer back",
-      rules.offers_are_taken_back_by_their_teams(before, after, tx),
-    )
-    proved require kept_standing
-
     kept_threads = tx.keeps_rule(
       "a thread is only added to, in one's own name",
       rules.threads_are_honest(before, after, tx),
@@ -163,6 +157,9 @@ pub State is saved_state.Stored {
     spares_others = rules.removals_are_by_sponsors(before, after, tx)
     tx.guard_rule("only its sponsor or an engineer takes a script off a page", spares_others)
 
+    spares_offers = rules.offers_are_taken_back_by_their_teams(before, after, tx)
+    tx.guard_rule("only its own team takes an offer back", spares_offers)
+
     trades_fairly = rules.trades_are_as_offered(before, after)
     tx.guard_rule(
       "an approval takes off its team's offers, and others' only if needed",
@@ -174,6 +171,7 @@ pub State is saved_state.Stored {
       proved require if is_consistent(before) { is_consistent(after) }
       proved require if is_consistent(before) { spares_others }
       proved require if is_consistent(before) { were_confirmed }
+      proved require if is_consistent(before) { spares_offers }
       proved require if is_consistent(before) { trades_fairly }
     }
   }
