@@ -70,6 +70,10 @@ pub fn PageKind.without(self, script_ids: [Text]) -> PageKind {
     result.placements.all_distinct(it => it.script_id)
   }
 
+  claim if @offers.all_distinct(it => (it.request_id, it.script_id)) {
+    result.offers.all_distinct(it => (it.request_id, it.script_id))
+  }
+
   claim every id: Text {
     result.loaded().has(id) == (@loaded().has(id) and not script_ids.has(id))
   }

@@ -34,7 +34,7 @@ export mutation approve(
     succeeds == may_approve(old db, (old tx).role, seen.value, offer_ids.value)
   }
 
-  claim if succeeds and is_consistent(old db) {
+  claim if succeeds {
     has_approved(old db, db, seen.value.request_id, offer_ids.value)
   }
 
