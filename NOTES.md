@@ -1,7 +1,7 @@
 # Notes
 
 ## Open questions
-- Should the first screen suggest that a team replace one of its scripts, for its own request? It doesn't, since its notices have always been about other teams' requests.
+None.
 
 ## Rules that always hold
 
@@ -42,6 +42,11 @@
 19. An approval takes off only scripts that their sponsors are offering to that very request. It takes off all that the requesting team has offered, and another team's only if it's needed: leaving just that script on would put the page over.
 20. A trade happens whole or not at all, and never leaves its page over its limit, even one that began over, and whatever happens at the same moment.
 
+### Approving all
+21. Only an engineer approves all, and that approves only requests that the confirmation listed. None adds more or frees less than was listed, and a trade takes off just the scripts that were listed for it.
+22. They're approved oldest first, and each keeps rules 4, 19 and 20 on the page as the one before it left it.
+23. A second press, or a lost reply, never approves or records anything twice.
+
 ## Other rules that a user would notice
 - A script's sponsor is the team that asked for it, so anyone on that team can withdraw it.
 - An engineer may take off any script. For another team's they have to give a reason, which everyone sees.
@@ -58,7 +63,7 @@
 - While a script is on a page, or a request for it there is waiting, nobody can ask for it there again.
 - A request's "needed by" date is only a reminder. It's refused if that day is over in every time zone.
 - Old requests stay when their script or page is deleted, under the names that they were made with.
-- An approval or a withdrawal is stopped once if the amount that it adds or frees has changed since it was shown. For a trade, that's its net change.
+- A single approval or a withdrawal is stopped once if the amount that it adds or frees has changed since it was shown. For a trade, that's its net change.
 - A script can be offered to several requests, even to one that already fits. It stays on the page and counts in full, and nothing is reserved.
 - An offer is its team's, and outlasts whoever made it. Engineers offer only Engineering's scripts.
 - The form that makes a request can offer the team's scripts as replacements, page by page. If one is refused, no request is made for any page. One that leaves its page while the form is open stays on the form until it's taken back.
@@ -68,10 +73,14 @@
 - A script that comes off in a trade counts as withdrawn, with no reason. Its thread has an entry by the approving engineer, which links to the request that it made way for. The page's history gets one line, naming what went on and what came off.
 - Everyone sees a request's offers and their teams, and beside what it adds alone, the trade's net change and the room left. A negative change reads "Frees 10 kB". A helper that the new script needs is never counted as freed.
 - A request that fits with its offers is ready for an engineer. Lists mark one whose proposal takes scripts off as a trade, with its net change. A page's list of scripts links each offered one to those requests.
+- On Requests, engineers get "Approve all 3" when two requests or more are ready. Its confirmation lists each with what it adds or frees by itself, and what the desk's proposal takes off. That list doesn't change while it's open, so a request that becomes ready later is left alone.
+- Each of those approvals has its usual thread entries and line of history, and they're all saved together. One may add less than was listed.
+- A listed request is skipped if it has been canceled or decided, if a listed offer has ended, or if it would now add more or free less. It's also skipped if it no longer fits, if its own team has since offered another script, or if another team's listed script is no longer needed. An earlier approval in the same list can be the cause. The others still go through.
+- Afterward the screen says "Approved 2 of 3", and links to each request that was skipped, with why. That stays until it's dismissed, the next confirmation replaces it, or the screen is left.
 - "What would make room" has the buttons to offer and take back, and its outcomes count the standing offers. For a request that fits alone, it lists only the reader's team's scripts.
 - Declining takes a reason. A team that's declined, or has withdrawn a script, can ask again.
 - The first screen tells engineers, and each team with a script there, of a page that's over, with a link to it.
-- The first screen tells a team of another team's request that doesn't fit with its offers, if one of its scripts would be enough together with those, and suggests offering it. It also shows the team's five latest outcomes. No mail is sent about requests.
+- The first screen tells a team of another team's request that doesn't fit with its offers, if one of its scripts would be enough together with those, and suggests offering it. It never suggests a replacement for the team's own request. It also shows the team's five latest outcomes. No mail is sent about requests.
 - The first screen shows three notices at most: first the pages that are over, in the order of their cards, and then requests, oldest first. "Show 4 more" reveals the rest, until "Show fewer" is pressed or the screen is left.
 - People choose their names, and may share one. Threads and histories show today's name, with the team that the author was on at the time. Lines of history that an earlier release saved show no team. Engineers also see each author's email address there, even a disabled author's, and nobody else is sent it.
 - Canceling an invitation ends its link, and whoever then joins with that address has no team. Inviting someone again replaces their link and their role.
