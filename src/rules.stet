@@ -14,6 +14,7 @@ import ./history
 import ./rows { Request }
 import ./state { State }
 import ./trade_proofs
+import ./turns
 
 fn is_engineer(tx: Tx) -> Bool { roles.with_rank(tx.role).is_engineer() }
 
@@ -107,14 +108,17 @@ fn has_lapsed(state: State, page: PageKind, offer: Offer) -> Bool {
     or not page.placements.any(it => it.script_id == offer.script_id)
 }
 
-// This doesn't ask share/trades.stet, since the mutation does, and a mistake there would be in
-// both.
+// One change may have several approvals for a page. Each is judged as if they'd been saved one at a
+// time, oldest request first. This doesn't ask share/trades.stet, since the mutations do, and a
+// mistake there would be in both.
 pub fn trades_are_as_offered(before: State, after: State) -> Bool {
   after.pages.all_changes(before.pages, (_, was, now) => {
     (some(old_page), some(page)) = (was, now) else return true
     page.placements.all(added => {
-      old_page.placements.any(it => it.script_id == added.script_id)
-        or is_fair_trade(old_page, page, added, after.catalog())
+      if not turns.is_new(old_page, added) { return true }
+      (found, left) = turns.around(before, after, old_page, page, added.request_id)
+      catalog = after.catalog()
+      left.fits(catalog) and is_fair_trade(found, left, added, catalog)
     })
   })
 }

@@ -398,3 +398,47 @@ test "an approval takes off another team's offer only if it's needed, and always
 test "no trade leaves a page over its limit, even if it makes it lighter" {
   expect trade_broken_by([player_for_poll], 49.9, :editorial).contains("no approval leaves")
 }
+
+// ## Several approvals in one change
+
+// Approves the poll and then the quiz, which needs 0.1 kB. The player is offered to the requests in
+// `offered_to`, and comes off with an entry in its thread for each of those in `made_way_for`.
+fn both_broken_by(offered_to: [Str], made_way_for: [Str], limit: Limit) -> Text {
+  var before = sample()
+  offers = offered_to.map(it => Offer { ..player_for_poll, id: it, request_id: it })
+  before.pages.put("article", PageKind { ..article, limit, offers })
+  before.requests.put("for-quiz", Request { ..for_poll, script_id: "quiz" })
+  broken_from(before, :engineer, db => {
+    placements = ["poll", "quiz"].map(it => {
+      Placement { script_id: it, sponsor: :editorial, request_id: "for-{it}" }
+    })
+
+    db.pages.put("article", PageKind { ..article, limit, placements })
+    for it in placements { set_status(edit db, it.request_id, :approved) }
+    set_status(edit db, "for-player", :withdrawn)
+    for id in made_way_for {
+      made_way = Entry { ..entry("ann", :engineering), step: :made_way(id, "") }
+      db.threads.put(("for-player", id), made_way)
+    }
+  })
+}
+
+test "of two approvals at once, a script comes off only for the one that it's offered to" {
+  expect both_broken_by(["for-poll"], ["for-poll"], 79.9) == ""
+  expect both_broken_by(["for-quiz"], ["for-quiz"], 80.0) == ""
+  expect both_broken_by(["for-quiz"], ["for-poll"], 79.9).contains("an approval takes off")
+  expect both_broken_by(["for-poll"], ["for-quiz"], 80.0).contains("an approval takes off")
+}
+
+test "a script doesn't escape the rule by naming no approval, or two, or another request" {
+  named: [Str] = each([], ["for-poll", "for-quiz"], ["a-request"], ["the-request"], ["for-player"])
+  expect both_broken_by([], named, each(79.9, 80.0)).contains("an approval takes off")
+}
+
+test "a script has to be needed in its approval's own turn, and not just by a later one" {
+  expect both_broken_by(["for-poll"], ["for-poll"], 80.0).contains("an approval takes off")
+}
+
+test "an approval has to fit in its own turn, even if a later one makes room" {
+  expect both_broken_by(["for-quiz"], ["for-quiz"], 79.9).contains("and then fits")
+}

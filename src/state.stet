@@ -162,7 +162,7 @@ pub State is saved_state.Stored {
 
     trades_fairly = rules.trades_are_as_offered(before, after)
     tx.guard_rule(
-      "an approval takes off its team's offers, and others' only if needed",
+      "an approval takes off its team's offers, and others' only if needed, and then fits",
       trades_fairly,
     )
 
