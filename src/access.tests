@@ -10,7 +10,7 @@ import ./decisions
 import ./helpers
 import ./inbox
 import ./main { play }
-import ./newsroom { Newsroom, approval, newsroom, withdrawal }
+import ./newsroom { Newsroom, approval, approval_of_all, listing, newsroom, withdrawal }
 import ./offers
 import ./pages
 import ./people { id_of, invited }
@@ -84,6 +84,7 @@ test "someone with no team can't tell that anything has happened" with scenarios
     // A decision's id and amount have to agree, which two_worlds can't arrange by itself.
     for outsider in outsiders {
       _ = outsider.post_call(approval(ids.poll, 50.0))
+      _ = outsider.post_call(approval_of_all([listing(ids.poll, 50.0)]))
       _ = outsider.post_call(withdrawal(ids.ads, 72.5, "Guessing."))
     }
   })
@@ -149,6 +150,8 @@ fn set_up_pages(lead: TestClient, desk: TestClient, name: Str) {
   first_offer = desk.send(Server.offers.make(replacing[0], script))
   desk.send(Server.offers.take_back(replacing[0], first_offer))
   _ = desk.send(Server.offers.make(replacing[0], script))
+  elsewhere = desk.send(Server.requests.make(lighter, [pages[1]], "To try it.", none))
+  _ = lead.send(approval_of_all([listing(elsewhere[0], 1.0), listing(ids[0], 3.0)]))
   _ = desk.send(Server.inbox.one(ids[0]))
   _ = desk.send(Server.pages.one(pages[0]))
 }

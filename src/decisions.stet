@@ -40,6 +40,17 @@ export mutation approve(
 
   claim if succeeds and is_consistent(old db) { is_consistent(db) }
 
+  approve_one(edit db, edit tx, seen, offer_ids, may_be_less: false)
+}
+
+// With `may_be_less`, it isn't stopped if it would add less than was seen, or free more.
+pub fn approve_one(
+  edit db: State,
+  edit tx: Tx,
+  seen: Seen<Terms>,
+  offer_ids: Seen<List<Text>>,
+  may_be_less: Bool,
+) {
   id = seen.value.request_id
   engineer = access.engineer(tx, "approve a request")
   request = access.request(db, engineer, id)
@@ -57,10 +68,12 @@ export mutation approve(
 
   (traded, net) = trading.checked(db, page, catalog, placement, used)
   does: Text = if net < 0.0 { "free {kb(-net)}" } else { "add {kb(net)}" }
-  seen.check_unchanged(
-    Terms { request_id: id, amount: net },
-    message: "This would now {does}. Look again before you approve it.",
-  )
+  if not (may_be_less and net < seen.value.amount) {
+    seen.check_unchanged(
+      Terms { request_id: id, amount: net },
+      message: "This would now {does}. Look again before you approve it.",
+    )
+  }
 
   name = trading.name_of(db, request.script_id)
   trading.make_way(edit db, edit tx, engineer, page, used, :made_way(id, name))

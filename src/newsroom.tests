@@ -11,12 +11,15 @@ import ../share/catalog { Helper, Script }
 import ../share/forms { HelperDetails, PageDetails, ScriptDetails }
 import ../share/overruns { Overrun }
 import ../share/page_kinds { PageKind }
-import ../share/sizes { FileSize, Kb, Limit }
+import ../share/sizes { FileSize, Kb, Limit, kb }
 import ../share/website { Website }
 import ../share/words { Message }
+import ./batches
+import ./batches { Listed, Skipped }
 import ./decisions
 import ./decisions { Terms }
 import ./helpers
+import ./history
 import ./inbox
 import ./inbox { RequestFile }
 import ./offers
@@ -104,6 +107,24 @@ pub fn crowded_article() -> (Newsroom, Text) {
   (desk, video)
 }
 
+// The ids of the busy desk's waiting requests, oldest first.
+pub data Backlog { video: Text, comments: Text, poll: Text, counter: Text }
+
+// That paper with a limit of 200 on Front page, and three requests that are ready after Video's:
+// Bo's Comments and Cy's Poll for Front page, and Bo's Counter for Article.
+pub fn busy_desk() -> (Newsroom, Backlog) {
+  (desk, video) = crowded_article()
+  _ = desk.eve.send(desk.setting_limit("Front page", 200.0))
+  backlog = Backlog {
+    video,
+    comments: desk.ask(desk.bo, "Comments", "Front page"),
+    poll: desk.ask(desk.cy, "Poll", "Front page"),
+    counter: desk.ask(desk.bo, "Counter", "Article"),
+  }
+
+  (desk, backlog)
+}
+
 pub fn Newsroom.website(self) -> Website { @eve.send(Server.pages.website()) }
 
 pub fn Newsroom.helper(self, name: Str) -> Helper {
@@ -144,6 +165,15 @@ pub fn Newsroom.loaded(self) -> List<Text> {
   @page("Article").loaded().map(id => Text(catalog.script(id)?.name else "?"))
 }
 
+// The approvals in a page's history, oldest first, as in "Video for Ads: 147.5 kB → 137.5 kB".
+pub fn Newsroom.approvals(self, page: Str) -> List<Text> {
+  @eve.send(Server.history.of_page(@page(page).id, none)).events.reversed().filter_map(it => {
+    :approved(name) = it.change else return none
+    trade: Text = if it.taken_off.is_empty() { "" } else { " for {it.taken_off.join(", ")}" }
+    some("{name}{trade}: {kb(it.was)} → {kb(it.now)}")
+  })
+}
+
 // Every standing offer, as in "Ads for Video". Each page's are oldest first.
 pub fn Newsroom.offers(self) -> List<Text> {
   Website { catalog, pages } = @website()
@@ -155,6 +185,14 @@ pub fn Newsroom.offers(self) -> List<Text> {
 // The calls that a screen makes when it has shown this amount.
 pub fn approval(request_id: Str, adds: Kb, using: List<Text> = []) -> ExportCall<()> {
   Server.decisions.approve(Seen.of(Terms { request_id, amount: adds }), offer_ids: Seen.of(using))
+}
+
+pub fn approval_of_all(listed: List<Listed>) -> ExportCall<List<Skipped>> {
+  Server.batches.approve_all(listed)
+}
+
+pub fn listing(request_id: Str, adds: Kb, using: List<Text> = []) -> Listed {
+  Listed { request_id, amount: adds, offer_ids: using }
 }
 
 pub fn withdrawal(request_id: Str, frees: Kb, reason: Message? = none) -> ExportCall<()> {

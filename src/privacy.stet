@@ -9,6 +9,8 @@ import ../share/overruns { Overrun }
 import ../share/roles
 import ../share/words { Message }
 import ./account
+import ./batches
+import ./batches { Listed }
 import ./decisions
 import ./decisions { Terms }
 import ./helpers
@@ -67,6 +69,7 @@ pub type Write =
   | offer(request_id: Text, script_id: Text)
   | take_back(request_id: Text, offer_id: Text)
   | approve(seen: Seen<Terms>, offer_ids: Seen<List<Text>>)
+  | approve_all(List<Listed>)
   | decline(id: Text, reason: Message)
   | withdraw(seen: Seen<Terms>, reason: Message?)
 
@@ -101,6 +104,7 @@ fn try_write(edit db: State, edit tx: Tx, call: Write) {
     :offer(request_id, script_id) => { _ = offers.make(edit db, edit tx, request_id, script_id) }
     :take_back(request_id, offer_id) => offers.take_back(edit db, edit tx, request_id, offer_id)
     :approve(seen, offer_ids) => decisions.approve(edit db, edit tx, seen, offer_ids: offer_ids)
+    :approve_all(listed) => { _ = batches.approve_all(edit db, edit tx, listed) }
     :decline(id, reason) => decisions.decline(edit db, edit tx, id, reason)
     :withdraw(seen, reason) => decisions.withdraw(edit db, edit tx, seen, reason)
   }
