@@ -1,12 +1,11 @@
 // Each starts from the busy desk, where Article weighs 147.5 kB of 150 and Front page is empty.
 import tasks
-import server/scenarios { TestClient, kill, start }
+import server/scenarios { kill, start }
 import ./account { signed_in }
 import ./inbox
 import ./main { play }
-import ./newsroom { Backlog, Newsroom, approval, approval_of_all, busy_desk, listing, withdrawal }
+import ./newsroom { Backlog, Newsroom, approval, approval_of_all, busy_desk, listing }
 import ./offers
-import ./requests
 
 with scenarios
 

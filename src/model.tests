@@ -13,7 +13,7 @@ import ./decisions
 import ./history
 import ./inbox
 import ./main { play }
-import ./newsroom { Newsroom, approval, newsroom, withdrawal }
+import ./newsroom { Newsroom, approval, approval_of_all, listing, newsroom, withdrawal }
 import ./offers
 import ./requests
 import ./scripts
@@ -60,6 +60,9 @@ type Step =
   | offer(Tag, nth: u8, by: Team?)  // To a waiting request, and unless it says, by its sponsor.
   | take_back(nth: u8, by: Team?)
   | trade(nth: u8, choice: List<Tag>)  // An engineer chooses these, whatever was proposed.
+  | list_ready  // A confirmation opens, and stays as it is through the steps that follow.
+  | confirm(by: Team?)  // Unless it says, by an engineer.
+  | approve_all  // Both at once.
   | resize(Tag, Bulk)
   | resize_library(Library, Bulk)
   | toggle_need(Tag, Library)
@@ -76,6 +79,9 @@ data Line { section: Section, change: Change, was: Kb, now: Kb, taken_off: List<
 // `of` and `to` are the positions of an approved request and a waiting one.
 data Offered { id: Text, of: Size, to: Size }
 
+// What a confirmation says of the request at this position.
+data Promised { at: Size, amount: Kb, used: List<Offered> }
+
 // The sizes and needs are the vendors' real ones, which change whether or not there's room.
 data Model {
   tag_sizes: List<Kb> = [60.0, 25.0, 10.0, 50.0],
@@ -85,6 +91,7 @@ data Model {
   asked: List<Asked> = [],
   offered: List<Offered> = [],
   history: List<Line> = [],
+  listed: List<Promised> = [],
 }
 
 fn Model.placed(self, section: Section) -> List<Asked> {
@@ -136,6 +143,35 @@ fn Model.proposal(self, at: Size) -> List<Offered> {
   used
 }
 
+fn Model.ready(self) -> List<Promised> {
+  List.filled_by(@asked.size, at => at).filter_map(at => {
+    (section, used) = (@asked[at].section, @proposal(at))
+    next = @traded(at, used)
+    if @asked[at].status is not :waiting or next.room(section) < 0.0 { return none }
+    some(Promised { at, amount: next.weight(section) - @weight(section), used })
+  })
+}
+
+// The same as `traded`, with its line of history.
+fn Model.approved(self, at: Size, used: [Offered]) -> Model {
+  Asked { tag, section, .. } = copy @asked[at]
+  var next = @traded(at, used)
+  (was, now) = (@weight(section), next.weight(section))
+  taken_off = used.map(it => Text(@asked[it.of].tag.title))
+  next.history.push(Line { section, change: :approved(tag.title), was, now, taken_off })
+  next
+}
+
+fn Model.can_keep(self, promised: Promised) -> Bool {
+  Promised { at, amount, used } = promised
+  (section, next) = (@asked[at].section, @traded(at, used))
+  @asked[at].status is :waiting
+    and used.all(it => @offered.has(it) and not @can_spare(used, it))
+    and @offered.all(it => it.to != at or not @is_own(it) or used.has(it))
+    and next.room(section) >= 0.0
+    and next.weight(section) - @weight(section) <= amount
+}
+
 fn Model.nth_waiting(self, nth: u8) -> Size? {
   waiting = List.filled_by(@asked.size, at => at).filter(at => @asked[at].status is :waiting)
   if waiting.is_empty() { none } else { waiting[Int(nth) % waiting.size] }
@@ -182,17 +218,33 @@ fn Model.ask(edit self, desk: Newsroom, team: Team, tag: Tag, section: Section) 
 }
 
 fn Model.approve(edit self, desk: Newsroom, team: Team, at: Size, used: [Offered]) {
-  Asked { id, tag, section, status, .. } = copy @asked[at]
-  var next = @traded(at, used)
-  (was, now) = (@weight(section), next.weight(section))
-  taken_off = used.map(it => Text(@asked[it.of].tag.title))
-  next.history.push(Line { section, change: :approved(tag.title), was, now, taken_off })
-  reply = member_of(desk, team).post_call(approval(id, now - was, using: used.map(it => it.id)))
+  Asked { id, section, status, .. } = copy @asked[at]
+  next = @approved(at, used)
+  net = next.weight(section) - @weight(section)
+  reply = member_of(desk, team).post_call(approval(id, net, using: used.map(it => it.id)))
   is_allowed = team is :engineering
     and status is :waiting
     and next.room(section) >= 0.0
     and not used.any(it => @can_spare(used, it))
   @settle(reply, is_allowed, next, none)
+}
+
+fn Model.confirm(edit self, desk: Newsroom, team: Team) {
+  call = approval_of_all(@listed.map(it => {
+    listing(@asked[it.at].id, it.amount, using: it.used.map(offer => offer.id))
+  }))
+
+  if team is not :engineering {
+    expect member_of(desk, team).send(call) fails e and e.kind is :forbidden
+    return
+  }
+
+  var skipped = List<Text>()
+  for it in copy @listed {
+    if @can_keep(it) { self = @approved(it.at, it.used) } else { skipped.push(@asked[it.at].id) }
+  }
+
+  expect desk.eve.send(call).map(it => it.request_id) == skipped
 }
 
 fn Model.offer(edit self, desk: Newsroom, tag: Tag, to: Size, by: Team?) {
@@ -276,6 +328,12 @@ fn Model.take_step(edit self, desk: Newsroom, step: Step) {
       at = @nth_waiting(nth) else return
       used = @offered.filter(it => it.to == at and (@is_own(it) or choice.has(@asked[it.of].tag)))
       @approve(desk, :engineering, at, used)
+    }
+    :list_ready => @listed = @ready()
+    :confirm(by) => @confirm(desk, by else :engineering)
+    :approve_all => {
+      @listed = @ready()
+      @confirm(desk, :engineering)
     }
     :resize(tag, bulk) => {
       next.tag_sizes[Int(tag)] = bulk.size
@@ -467,5 +525,31 @@ test "the server agrees with the model as scripts are offered and traded" with s
     :offer(:video, 0, none),
     :resize(:video, :large),
     :trade(0, [:video]),  // Its net change is 0, and it still has its line of history.
+  ])
+}
+
+test "the server agrees with the model as lists are confirmed, fresh and stale" with scenarios {
+  play_day([
+    :ask(:audience, :comments, :front),
+    :ask(:editorial, :poll, :front),
+    :ask(:advertising, :ads, :front),
+    :offer(:ads, 0, none),
+    :list_ready,
+    :confirm(:editorial),
+    :take_back(0, none),
+    :resize(:poll, :tiny),
+    :confirm(none),
+    :restart,
+    :confirm(none),
+    :offer(:ads, 0, none),
+    :offer(:comments, 1, none),
+    :offer(:poll, 1, none),
+    :approve_all,
+    :ask(:advertising, :ads, :article),
+    :ask(:editorial, :poll, :front),
+    :set_limit(:article, :ample),
+    :list_ready,
+    :resize(:poll, :small),
+    :confirm(none),
   ])
 }
