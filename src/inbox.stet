@@ -19,6 +19,7 @@ import ./account
 import ./addresses { Addresses }
 import ./rows { Request }
 import ./state { database, State }
+import ./trading
 
 pub data ShownRequest {
   key id: Text,
@@ -52,8 +53,9 @@ fn shown(db: State, id: Str, request: Request) -> ShownRequest {
   }
 }
 
-// `quote` is what it adds alone. `trade` is the desk's proposal, if that takes any script off.
-pub data WaitingRequest { request: ShownRequest, quote: Quote, trade: Trade? }
+// `quote` is what it adds alone. `trade` is the desk's proposal, if that takes any script off, and
+// `taken_off` has those scripts' names.
+pub data WaitingRequest { request: ShownRequest, quote: Quote, trade: Trade?, taken_off: List<Text> }
 
 // Gives the oldest first. Each is quoted against its page as it is now, without the others.
 export query waiting(user: User, db: State) -> List<WaitingRequest> {
@@ -72,6 +74,7 @@ export query waiting(user: User, db: State) -> List<WaitingRequest> {
       request: shown(db, id, request),
       quote: page.quote(website.catalog, request.script_id),
       trade: if proposal?.used.is_empty() == false { proposal } else { none },
+      taken_off: proposal?.used.map(it => trading.name_of(db, it.script_id)) else [],
     }
   })
 }

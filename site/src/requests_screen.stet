@@ -3,7 +3,9 @@ import locale
 import extra/data_table { DataTable, FilterOption, Query }
 import ../../share/statuses { Status }
 import ../../share/teams { Team }
+import ../../src/account
 import ../../src/inbox
+import ./approve_all { ApproveAll, Outcome, Report }
 import ./layout { Shell }
 import ./queue { Queue, is_ready }
 import ./request_parts { StatusBadge }
@@ -17,6 +19,9 @@ view RequestsScreen(
   edit page_size: Int = 25,
 ) at "/requests" in Shell {
   live waiting = await Server.inbox.waiting()
+  live me = await Server.account.me()
+  live ready = @waiting.filter(it => is_ready(it))
+  var outcome: Outcome? = none
   live query = Query {
     search: @search,
     filter: @filter,
@@ -64,13 +69,16 @@ view RequestsScreen(
     </hgroup>
     <a class="button primary" href="/new-request">"Request a script"</a>
   </header>
+  <div role="status">
+    if @outcome is some(outcome) { <Report outcome={outcome} on.dismiss={@outcome = none}/> }
+  </div>
   <div class="columns">
     <section class="ready">
-      <h2>"Ready for an engineer"</h2>
-      <Queue
-        waiting={@waiting.filter(it => is_ready(it))}
-        empty="Nothing is waiting for a decision."
-      />
+      <div class="row heading">
+        <h2>"Ready for an engineer"</h2>
+        if @me.role.is_engineer() { <ApproveAll ready={@ready} outcome={edit @outcome}/> }
+      </div>
+      <Queue waiting={@ready} empty="Nothing is waiting for a decision."/>
     </section>
     <section class="stuck">
       <h2>"Waiting for room"</h2>

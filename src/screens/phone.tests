@@ -71,3 +71,24 @@ test "no screen is wider than a phone's, with the longest names that have no spa
     expect too_wide == []
   })
 }
+
+test "approving all fits a phone's screen, with many requests and the longest names" {
+  set_time_limit(2m)
+  play(() => {
+    (desk, page) = (newsroom(), "p".repeat(60))
+    _ = desk.eve.send(Server.pages.add(PageDetails { name: page, limit: 10.0 }))
+    for n in 10..22 {
+      name: Text = "{"m".repeat(58)}{n}"
+      _ = desk.eve.send(Server.scripts.add(ScriptDetails { name, size: 1.0 }))
+      _ = desk.ask(desk.ada, name, page)
+    }
+
+    tab = desk.eve.open_tab("/requests")
+    tab.resize(phone_width, 800)
+    tab.click("Approve all 12")
+    button = tab.bounding_box("Approve them")
+    expect button.y + button.height <= 800.0 and not tab.overflows_horizontally(css(".asked"))
+    tab.click("Approve them")
+    expect tab.is_visible("Approved 10 of 12") and not tab.overflows_horizontally(css("html"))
+  })
+}

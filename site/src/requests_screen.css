@@ -1,0 +1,2 @@
+.heading { margin-bottom: 0.5rem }
+.heading + :global(*) { margin-top: 0 }
