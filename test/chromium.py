@@ -35,20 +35,34 @@ class Chromium:
             if reply.get("id") == self.last_id:
                 return reply.get("result", {})
 
-    def seconds_to_draw(self, url, cookies, selector):
-        """Gives the page's own CPU time to show `selector`, so a busy machine hardly counts."""
+    def open(self, url, cookies):
         tab = self.send("Target.createTarget", url="about:blank")["targetId"]
         session = self.send("Target.attachToTarget", targetId=tab, flatten=True)["sessionId"]
         for cookie in cookies:
             self.send("Network.setCookie", session, url=url, name=cookie.name, value=cookie.value)
         self.send("Performance.enable", session, timeDomain="threadTicks")
         self.send("Page.navigate", session, url=url)
-        question, deadline = f"!!document.querySelector({json.dumps(selector)})", time.time() + 120
-        while not self.send("Runtime.evaluate", session, expression=question).get("result", {}).get("value"):
-            assert time.time() < deadline, f"{url} never showed {selector}"
+        return tab, session
+
+    def wait_for(self, session, question):
+        """Asks the page until the answer is true or has text, and returns that."""
+        deadline = time.time() + 120
+        while not (answer := self.send("Runtime.evaluate", session, expression=question).get("result", {}).get("value")):
+            assert time.time() < deadline, f"the page never answered {question}"
             time.sleep(0.05)
+        return answer
+
+    def seconds_to_draw(self, url, cookies, selector):
+        """Gives the page's own CPU time to show `selector`, so a busy machine hardly counts."""
+        tab, session = self.open(url, cookies)
+        self.wait_for(session, f"!!document.querySelector({json.dumps(selector)})")
         time.sleep(0.3)  # Some of the drawing may come after that.
         self.send("Runtime.evaluate", session, expression="0")
         metrics = self.send("Performance.getMetrics", session)["metrics"]
         self.send("Target.closeTarget", targetId=tab)
         return next(it["value"] for it in metrics if it["name"] == "TaskDuration")
+
+    def press(self, session, selector, until):
+        """Presses a button until `until` is shown, since the page's script may still be coming."""
+        button, shown = (f"document.querySelector({json.dumps(it)})" for it in (selector, until))
+        return self.wait_for(session, f"{shown}?.textContent ?? {button}?.click()")

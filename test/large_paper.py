@@ -3,8 +3,9 @@
 
 It fails if a page ends up over its limit by this script's own sums, or if a request that was
 refused would have fitted after all. It then has a helper outgrow every page that loads it, and
-fails if any screen is slow to draw in Chromium, before that or after. Last, Ada offers each of her
-scripts to every waiting request, the screens are timed again, and the trades race too.
+fails if any screen is slow to draw in Chromium, before that or after. Next, Ada offers each of her
+scripts to every waiting request, the screens are timed again, and the trades race too. Then
+all that's ready is approved at once: the remaining trades, 200 requests from the screen, and 2,400.
 """
 import http.cookiejar, json, os, random, re, subprocess, time, urllib.error, urllib.request, uuid
 from concurrent.futures import ThreadPoolExecutor
@@ -143,6 +144,61 @@ def race_trades(weight):
         assert set(loaded(page)) == expected and weight(expected) <= LIMIT
 
 
+def approve_all(weight):
+    """Confirms all that's ready, and checks the pages against whatever wasn't skipped."""
+    def outcome(it):
+        return it.get("trade") or it["quote"]
+
+    def used(it):
+        return outcome(it).get("used", [])
+
+    pages = {page["id"]: page for page in call("pages/website")["pages"]}
+    scripts = {id: set(loaded(page)) for id, page in pages.items()}
+
+    def after(it):
+        off = {offer["script_id"] for offer in used(it)}
+        return scripts[it["request"]["page_id"]] - off | {it["request"]["script_id"]}
+
+    def net(it):
+        return weight(after(it)) - weight(scripts[it["request"]["page_id"]])
+
+    ready = [it for it in call("inbox/waiting") if Decimal(outcome(it)["room_after"]) >= 0]
+    listed = [
+        {"request_id": it["request"]["id"], "amount": net(it), "offer_ids": [offer["id"] for offer in used(it)]}
+        for it in ready
+    ]
+    began = time.time()
+    skipped = {it["request_id"] for it in call("batches/approve_all", listed=listed)}
+    print(f"{len(ready) - len(skipped)} of {len(ready)} were approved at once in {time.time() - began:.2f} s")
+    for it, terms in zip(ready, listed):
+        if terms["request_id"] not in skipped:
+            page = it["request"]["page_id"]
+            assert net(it) <= terms["amount"] and weight(after(it)) <= Decimal(pages[page]["limit"])
+            scripts[page] = after(it)
+    assert {page["id"]: set(loaded(page)) for page in call("pages/website")["pages"]} == scripts
+    return len(ready) - len(skipped)
+
+
+def ask_on_new_pages(name, count, scripts):
+    pages = [call("pages/add", details={"name": f"{name} {n}", "limit": 100_000}) for n in range(count)]
+    for script in scripts:
+        call("requests/make", ada, script_id=script, page_ids=pages, reason="A new deal.")
+
+
+def approve_all_on_screen(count):
+    chromium = Chromium()
+    try:
+        _, session = chromium.open(f"{URL}/requests", lead)
+        chromium.press(session, ".ready button", until=".asked")
+        began = time.time()
+        report = chromium.press(session, "dialog .primary", until=".report b")
+        seconds = time.time() - began
+    finally:
+        chromium.close()
+    print(f'The screen said "{report}" after {seconds:.2f} s')
+    assert report == f"Approved {count} of {count}" and seconds <= 10
+
+
 def main():
     wait_for_server()
     call("account/sign_in", **LOGIN)
@@ -202,6 +258,14 @@ def main():
     offer_everything([it["request"] for it in waiting])
     check_screens(waiting[0]["request"], unasked)
     race_trades(weight)
+
+    assert approve_all(weight) > 0
+    for it in call("inbox/waiting"):
+        call("decisions/decline", id=it["request"]["id"], reason="No room.")
+    ask_on_new_pages("Section", 10, list(needs)[:20])
+    approve_all_on_screen(200)
+    ask_on_new_pages("Edition", PAGES, needs)
+    assert approve_all(weight) == PAGES * SCRIPTS
 
 
 settings = {"ADMIN_EMAIL": LOGIN["email"], "ADMIN_PASSWORD": LOGIN["password"], "DATA": "data", "SMTP": "log"}
