@@ -55,7 +55,12 @@ fn shown(db: State, id: Str, request: Request) -> ShownRequest {
 
 // `quote` is what it adds alone. `trade` is the desk's proposal, if that takes any script off, and
 // `taken_off` has those scripts' names.
-pub data WaitingRequest { request: ShownRequest, quote: Quote, trade: Trade?, taken_off: List<Text> }
+pub data WaitingRequest {
+  request: ShownRequest,
+  quote: Quote,
+  trade: Trade?,
+  taken_off: List<Text>,
+}
 
 // Gives the oldest first. Each is quoted against its page as it is now, without the others.
 export query waiting(user: User, db: State) -> List<WaitingRequest> {

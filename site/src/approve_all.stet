@@ -58,14 +58,21 @@ pub view ApproveAll(ready: List<WaitingRequest>, edit outcome: Outcome?) {
 
 pub view Report(outcome: Outcome, on.dismiss) {
   Outcome { asked, skipped } = outcome
-  <div class="alert report" class.success={skipped.is_empty()} class.warning={not skipped.is_empty()}>
+
+  <div
+    class="alert report"
+    class.success={skipped.is_empty()}
+    class.warning={not skipped.is_empty()}
+  >
     <div>
       // The button that had the focus may have gone, and this also brings the report into sight.
       <b tabindex="-1" autofocus>"Approved {asked.size - skipped.size} of {asked.size}"</b>
       for it in skipped key it.request_id {
         request = asked.first_where(one => one.request.id == it.request_id)?.request
           else panic("only a listed request is skipped")
-        <p><a href="/requests/{request.id}">"{request.script} on {request.page}"</a> ": {it.why}"</p>
+        <p>
+          <a href="/requests/{request.id}">"{request.script} on {request.page}"</a> ": {it.why}"
+        </p>
       }
     </div>
     <button class="small ghost" on.click={on.dismiss()}>"Dismiss"</button>
