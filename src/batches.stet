@@ -1,10 +1,16 @@
 // Approving all the requests that a confirmation listed, in one change.
 import calls { Seen }
 import server/backend { Tx }
+import ../share/roles
 import ../share/sizes { Kb }
 import ./access
+import ./batch_proofs
+import ./batch_proofs { are_fair_in_turn, is_fair_so_far }
+import ./consistency { is_consistent }
 import ./decisions
 import ./decisions { Terms }
+import ./history
+import ./requests
 import ./state { State }
 
 // A request as the confirmation showed it: its net change, and the offers that it uses, oldest
@@ -15,20 +21,119 @@ pub data Skipped { request_id: Text, why: Text }
 
 // Approves each that it can, oldest first, and returns the others.
 export mutation approve_all(edit db: State, edit tx: Tx, listed: List<Listed>) -> List<Skipped> {
-  _ = access.engineer(tx, "approve requests")
-  var skipped = List<Skipped>()
-  for it in listed.sorted_by(it => it.request_id) {
-    terms = Seen.of(Terms { request_id: it.request_id, amount: it.amount })
-    decisions.approve_one(
-      edit db,
-      edit tx,
-      terms,
-      Seen.of(it.offer_ids),
-      may_be_less: true,
-    ) catch refusal {
-      skipped.push(Skipped { request_id: it.request_id, why: refusal.message })
+  claim succeeds == roles.with_rank((old tx).role).is_engineer()
+  claim if succeeds and is_consistent(old db) { are_fair_in_turn(old db, db) }
+
+  // Nothing is approved but what was listed.
+  claim every id: Text {
+    if is_newly_approved(old db, db, id) {
+      any it in listed { it.request_id == id }
     }
   }
 
+  // No team loses a script unless the confirmation listed an offer of it.
+  claim if succeeds { takes_off_only_listed(old db, db, listed) }
+
+  // Each is judged by the terms that it was listed with.
+  claim before decisions.approve_one(_, _, _, seen, offer_ids, _) {
+    any it in listed {
+      seen.value == Terms { request_id: it.request_id, amount: it.amount }
+        and offer_ids.value == it.offer_ids
+    }
+  }
+
+  // One that isn't reported as skipped was approved by this call, and not by an earlier one.
+  claim if succeeds {
+    every it in listed {
+      is_newly_approved(old db, db, it.request_id)
+        or any skip in result { skip.request_id == it.request_id }
+    }
+  }
+
+  engineer = access.engineer(tx, "approve requests")
+  in_order = listed.sorted_by(it => it.request_id)
+  var approved = List<Text>(), skipped = List<Skipped>()
+  proof if is_consistent(db) { batch_proofs.none_is_fair(db) }
+  for at, it in in_order {
+    invariant tx.user_id == (old tx).user_id and tx.role == (old tx).role and tx.now == (old tx).now
+    invariant requests.has_only_written(old db, db, engineer)
+    invariant history.has_only_added(old db.history, db.history, engineer.id, engineer.team)
+    invariant batch_proofs.has_only_approved(old db, db, approved, tx.now)
+    invariant every id in approved {
+      any done in in_order[..at] { done.request_id == id }
+    }
+
+    invariant every done in in_order[..at] {
+      approved.has(done.request_id) or any skip in skipped { skip.request_id == done.request_id }
+    }
+
+    invariant takes_off_only_listed(old db, db, listed)
+    invariant if is_consistent(old db) { is_consistent(db) and is_fair_so_far(old db, db) }
+
+    spec so_far = db
+    terms = Seen.of(Terms { request_id: it.request_id, amount: it.amount })
+    offer_ids = Seen.of(it.offer_ids)
+    decisions.approve_one(
+      edit db,
+      edit tx,
+      engineer,
+      terms,
+      offer_ids,
+      may_be_less: true,
+    ) catch refusal {
+      skipped.push(Skipped { request_id: it.request_id, why: refusal.message })
+      continue
+    }
+
+    prove every id in approved { id < it.request_id }
+    proof stays_listed(old db, so_far, db, approved, tx.now, listed, it)
+    proof if is_consistent(old db) { batch_proofs.next_is_fair(old db, so_far, db, it.request_id) }
+    approved.push(it.request_id)
+  }
+
+  // The rule that a request takes one step in a change is proved from any rows, which needs this.
+  if not approved.all(id => db.requests.get(id)?.status == :approved) {
+    panic("a script that has just gone on has no offers, so it can't come off")
+  }
+
   skipped
+}
+
+// ## What the claims mean
+
+spec fn is_newly_approved(before: State, after: State, id: Text) -> Bool {
+  before.requests.row(id)?.status != :approved and after.requests.row(id)?.status == :approved
+}
+
+spec fn takes_off_only_listed(before: State, after: State, listed: [Listed]) -> Bool {
+  opaque
+
+  every page_id: Text {
+    if before.pages.row(page_id) is some(was) and after.pages.row(page_id) is some(page) {
+      every placed in was.placements {
+        page.placements.has(placed) or any offer in was.offers {
+          offer.script_id == placed.script_id and any it in listed {
+            it.request_id == offer.request_id and it.offer_ids.has(offer.id)
+          }
+        }
+      }
+    }
+  }
+}
+
+// ## Proofs
+
+proof fn stays_listed(
+  start: State,
+  before: State,
+  after: State,
+  approved: [Text],
+  now: Moment,
+  listed: [Listed],
+  next: Listed,
+) {
+  require batch_proofs.has_only_approved(start, before, approved, now)
+  require takes_off_only_listed(start, before, listed), listed.has(next)
+  require decisions.takes_off_only(before, after, next.request_id, next.offer_ids)
+  claim takes_off_only_listed(start, after, listed)
 }

@@ -9,6 +9,8 @@ import ../share/sizes { Kb, kb }
 import ../share/trades
 import ../share/words { Message }
 import ./access
+import ./access { Member }
+import ./batch_proofs
 import ./consistency { is_consistent }
 import ./history
 import ./requests
@@ -31,7 +33,7 @@ export mutation approve(
 ) {
   // Refusing everything would keep each rule too, so this says exactly when it's accepted.
   claim if is_consistent(old db) {
-    succeeds == may_approve(old db, (old tx).role, seen.value, offer_ids.value)
+    succeeds == may_approve(old db, (old tx).role, seen.value, offer_ids.value, may_be_less: false)
   }
 
   claim if succeeds {
@@ -39,20 +41,44 @@ export mutation approve(
   }
 
   claim if succeeds and is_consistent(old db) { is_consistent(db) }
+  claim if succeeds and is_consistent(old db) { batch_proofs.are_fair_in_turn(old db, db) }
 
-  approve_one(edit db, edit tx, seen, offer_ids, may_be_less: false)
+  engineer = access.engineer(tx, "approve a request")
+  approve_one(edit db, edit tx, engineer, seen, offer_ids, may_be_less: false)
+  proof if is_consistent(old db) { batch_proofs.one_is_fair(old db, db, seen.value.request_id) }
 }
 
 // With `may_be_less`, it isn't stopped if it would add less than was seen, or free more.
 pub fn approve_one(
   edit db: State,
   edit tx: Tx,
+  engineer: Member,
   seen: Seen<Terms>,
   offer_ids: Seen<List<Text>>,
   may_be_less: Bool,
 ) {
+  proved require roles.with_rank(tx.role).is_engineer()
+  claim if is_consistent(old db) {
+    succeeds == may_approve(old db, (old tx).role, seen.value, offer_ids.value, may_be_less)
+  }
+
+  // A batch goes on after a refusal, and is saved.
+  claim if fails { identical(db, old db) }
+  claim tx.user_id == (old tx).user_id and tx.role == (old tx).role and tx.now == (old tx).now
+  claim if succeeds {
+    has_approved(old db, db, seen.value.request_id, offer_ids.value)
+  }
+
+  claim if succeeds {
+    takes_off_only(old db, db, seen.value.request_id, offer_ids.value)
+  }
+
+  claim if succeeds and is_consistent(old db) { is_consistent(db) }
+  claim if succeeds and is_consistent(old db) {
+    batch_proofs.is_fair_approval(old db, db, seen.value.request_id)
+  }
+
   id = seen.value.request_id
-  engineer = access.engineer(tx, "approve a request")
   request = access.request(db, engineer, id)
   requests.check_is_waiting(request)
 
@@ -66,6 +92,7 @@ pub fn approve_one(
     message: "Its offers have changed. Look again before you approve it.",
   )
 
+  prove every it in used { offer_ids.value.has(it.id) }
   (traded, net) = trading.checked(db, page, catalog, placement, used)
   does: Text = if net < 0.0 { "free {kb(-net)}" } else { "add {kb(net)}" }
   if not (may_be_less and net < seen.value.amount) {
@@ -93,6 +120,11 @@ pub fn approve_one(
   proof if is_consistent(old db) {
     trade_proofs.stays_consistent(old db, db, page, traded, placement, used, tx.now)
   }
+
+  prove if is_consistent(old db) { batch_proofs.has_moved_on(old db, db) }
+  prove if is_consistent(old db) { batch_proofs.has_traded(page, traded, placement) }
+  prove if is_consistent(old db) { batch_proofs.is_fair(db, page, traded, placement) }
+  prove if is_consistent(old db) { batch_proofs.threads_say_so(old db, db, page, traded, id) }
 }
 
 export mutation decline(edit db: State, edit tx: Tx, id: Text, reason: Message) {
@@ -185,8 +217,14 @@ proof fn offers_still_stand(before: State, after: State, id: Text, page_id: Text
 
 // An engineer approves a waiting request if they've named only standing offers to it, with all of
 // its own team's. The page has to end within its limit, need each other team's script to come off,
-// and change by just the amount that they saw.
-spec fn may_approve(db: State, rank: Int, seen: Terms, offer_ids: [Text]) -> Bool {
+// and change by just the amount that they saw, or with `may_be_less`, by no more than that.
+spec fn may_approve(
+  db: State,
+  rank: Int,
+  seen: Terms,
+  offer_ids: [Text],
+  may_be_less: Bool,
+) -> Bool {
   request = db.requests.row(seen.request_id) else return false
   page = db.pages.row(request.page_id) else return false
   placement = Placement {
@@ -196,11 +234,12 @@ spec fn may_approve(db: State, rank: Int, seen: Terms, offer_ids: [Text]) -> Boo
   }
 
   used = offers_used(page, placement, offer_ids)
+  net = trade_proofs.net_change(db, page, placement, used)
   roles.with_rank(rank).is_engineer()
     and request.status is :waiting
     and offer_ids == used.map(it => it.id)
     and trade_proofs.fits_and_needs_all(db, page, placement, used)
-    and seen.amount == trade_proofs.net_change(db, page, placement, used)
+    and if may_be_less { net <= seen.amount } else { net == seen.amount }
 }
 
 // Of the offers to this request, its own team's and those that the engineer named.
@@ -230,6 +269,21 @@ spec fn has_approved(before: State, after: State, id: Text, offer_ids: [Text]) -
     and after.requests.row(id)?.status == :approved
     and others
     and changes_only(before, after, request.page_id)
+}
+
+// Each script that has left a page was offered to this request, by an offer that was named.
+pub spec fn takes_off_only(before: State, after: State, id: Text, offer_ids: [Text]) -> Bool {
+  opaque
+
+  every page_id: Text {
+    if before.pages.row(page_id) is some(was) and after.pages.row(page_id) is some(page) {
+      every placed in was.placements {
+        page.placements.has(placed) or any offer in was.offers {
+          offer.script_id == placed.script_id and offer.request_id == id and offer_ids.has(offer.id)
+        }
+      }
+    }
+  }
 }
 
 // Its sponsor withdraws a script, or an engineer who says why, if it frees the amount that they

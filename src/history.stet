@@ -65,7 +65,7 @@ pub fn record_edit(
 
 // For the proof of `State.rules`: the only new events are the author's, and the old ones are
 // intact.
-spec fn has_only_added(before: History, after: History, author_id: Str, team: Team?) -> Bool {
+pub spec fn has_only_added(before: History, after: History, author_id: Str, team: Team?) -> Bool {
   every key: (Text, Text) {
     identical(after.row(key), before.row(key))
       or (before.row(key) is none

@@ -9,6 +9,7 @@ import ../share/roles { Role }
 import ../share/sizes { Kb }
 import ../share/statuses { Status }
 import ../share/teams { Team }
+import ./batch_proofs
 import ./consistency
 import ./history
 import ./rows { Request }
@@ -112,6 +113,8 @@ fn has_lapsed(state: State, page: PageKind, offer: Offer) -> Bool {
 // time, oldest request first. This doesn't ask share/trades.stet, since the mutations do, and a
 // mistake there would be in both.
 pub fn trades_are_as_offered(before: State, after: State) -> Bool {
+  claim if batch_proofs.are_fair_in_turn(before, after) { result }
+
   after.pages.all_changes(before.pages, (_, was, now) => {
     (some(old_page), some(page)) = (was, now) else return true
     page.placements.all(added => {

@@ -1,5 +1,6 @@
 // What it means for a trade to be fair, and the proofs that an approval's is. Only proofs use this.
 import ../share/catalog { Catalog, order_weighs_nothing }
+import ../share/offer_steps { OfferStep }
 import ../share/page_kinds { Offer, PageKind, Placement }
 import ../share/sizes { Kb }
 import ./consistency { is_consistent }
@@ -81,6 +82,31 @@ pub spec fn has_made_way(
         and after.requests.row(id) == request.moved_to(:withdrawn, now)
     } else {
       identical(after.requests.row(id), before.requests.row(id))
+    }
+  }
+}
+
+// Each of those requests has a new entry with this step, and there's no other new entry.
+pub spec fn has_said_so(
+  before: State,
+  after: State,
+  placements: [Placement],
+  used: [Offer],
+  step: OfferStep,
+) -> Bool {
+  no_others = every key: (Text, Text) {
+    if before.threads.row(key) is none and after.threads.row(key) is some(entry) {
+      is_leaving(placements, used, key.0) and entry.step == step
+    }
+  }
+
+  no_others and every it in placements {
+    if is_used(used, it.script_id) {
+      any key: (Text, Text) {
+        key.0 == it.request_id
+          and before.threads.row(key) is none
+          and after.threads.row(key) is not none
+      }
     }
   }
 }

@@ -13,7 +13,7 @@ import ./consistency { is_consistent }
 import ./requests
 import ./state { State }
 import ./trade_proofs {
-  fits_and_needs_all, has_made_way, is_as_offered, is_choice, is_traded, net_change,
+  fits_and_needs_all, has_made_way, has_said_so, is_as_offered, is_choice, is_traded, net_change,
 }
 
 pub fn name_of(db: State, script_id: Text) -> Text {
@@ -90,11 +90,13 @@ pub fn make_way(
   claim tx.user_id == (old tx).user_id and tx.role == (old tx).role and tx.now == (old tx).now
   claim has_made_way(old db, db, page.placements, used, tx.now)
   claim requests.has_only_written(old db, db, engineer)
+  claim has_said_so(old db, db, page.placements, used, step)
 
   for at, placement in page.placements {
     invariant tx.user_id == (old tx).user_id and tx.role == (old tx).role and tx.now == (old tx).now
     invariant has_made_way(old db, db, page.placements[..at], used, tx.now)
     invariant requests.has_only_written(old db, db, engineer)
+    invariant has_said_so(old db, db, page.placements[..at], used, step)
 
     if not used.any(offer => offer.script_id == placement.script_id) { continue }
     id = placement.request_id
