@@ -1,6 +1,6 @@
 # Page Weight Allowance
 
-A request desk for the scripts on a newspaper's website. Engineers list the scripts, the helpers that they share, and a size limit for each kind of page. Advertising, Audience and Editorial ask for scripts, and see what each would really add. When one doesn't fit, they see what every script on the page would free, alone or together, and its sponsor can withdraw it, or offer it, so that it only comes off if that request goes on. Engineers approve, and an approval that uses offers is a trade, made in one step. If a vendor's file outgrows a page, an engineer confirms its real size, and the page is shown as over its limit until someone makes room. [NOTES.md](NOTES.md) has the rules.
+A request desk for the scripts on a newspaper's website. Engineers list the scripts, the helpers that they share, and a size limit for each kind of page. Advertising, Audience and Editorial ask for scripts, and see what each would really add. When one doesn't fit, they see what every script on the page would free, alone or together, and its sponsor can withdraw it, or offer it, so that it only comes off if that request goes on. Engineers approve, and an approval that uses offers is a trade, made in one step. One button approves all that's ready, after one confirmation. If a vendor's file outgrows a page, an engineer confirms its real size, and the page is shown as over its limit until someone makes room. [NOTES.md](NOTES.md) has the rules.
 
 ## Starting it
     ADMIN_EMAIL=you@example.com ADMIN_PASSWORD=a-long-password stet run --watch
@@ -16,7 +16,8 @@ The checks are `stet prove --thorough` and `stet test --thorough --scripts`. The
 - **Weight.** A page weighs the size of each script on it, plus the size of each helper that any of them needs, once. Every one of those is in the catalog, so none weighs nothing.
 - **Adding and freeing.** What a request adds, or a withdrawal frees, is exactly the change in that weight. A helper that's already loaded is never charged, and one is freed exactly when no remaining script needs it.
 - **Offering.** An offer to a saved request is accepted exactly when that's waiting, the caller's team sponsors the script on its page, and it isn't offered to that request already.
-- **Approving.** An approval is accepted exactly when an engineer makes it, the request is waiting, the offers that they saw used all still stand and include all of the requesting team's, the page would be within its limit, each other team's script that comes off is needed, and the amount that they saw is the net change. The page then has the new script and all of its old ones but those, whose requests are withdrawn. No other page or request changes, and nor does the limit or the catalog.
+- **Approving.** An approval from a request's own screen is accepted exactly when an engineer makes it, the request is waiting, the offers that they saw used all still stand and include all of the requesting team's, the page would be within its limit, each other team's script that comes off is needed, and the amount that they saw is the net change. The page then has the new script and all of its old ones but those, whose requests are withdrawn. No other page or request changes, and nor does the limit or the catalog.
+- **Approving all.** The call is accepted exactly when an engineer makes it. It approves no request that wasn't listed, and takes off no script but by an offer that was listed. Each request that it tries is judged by its listed amount and offers, as a single approval is, except that it may add less or free more. One that's refused changes nothing, and any that isn't reported as skipped was approved by this very call.
 - **Withdrawing.** A withdrawal is accepted exactly when the request is approved, the amount that was seen is what it frees, and it's made by the sponsor or by an engineer who gives a reason. It takes off that script and no other. An engineer can always decline a waiting request, and its team can always cancel it.
 - **Confirming.** The check that ends each change to the catalog passes exactly when no page would be both heavier and over its limit, or the engineer has sent just those pages and how far over each would be.
 - **Addresses.** A thread or a history is given the accounts to look up email addresses in exactly when its reader is an engineer. The compiler lets no other query at them, but for those in src/people.stet. It also lets src/routes.stet use them to see who's calling.
@@ -27,6 +28,7 @@ The checks are `stet prove --thorough` and `stet test --thorough --scripts`. The
 **Proved of every mutation,** including any that's added later:
 - No approval leaves a page over its limit, and no limit is lowered below its page's weight.
 - An approval takes off only scripts that their sponsors are offering to that very request. It takes off all of the requesting team's, and another team's only if leaving just that one on would put the page over.
+- If a change has several approvals for a page, both of those hold for each in its turn, oldest request first.
 - Every offer is of a script that its team has on the page, to a request that's waiting there, once. Only that team makes it, and only that team ends it while the script is on and the request waits.
 - A page only goes over its limit, or further over, by an engineer's change to the catalog whose line in the page's history confirms just that amount. For an edit to the catalog or a limit, these rules are checked on every call, and the edit is stopped or refused.
 - Only engineers change the catalog, the pages and their limits, approve or decline a request, put a script on a page, or set someone else's name. Only its sponsor or an engineer takes a script off.
@@ -43,12 +45,13 @@ The checks are `stet prove --thorough` and `stet test --thorough --scripts`. The
 - All that the screens show, including each figure and bar, and the queries that feed them.
 - The words of a stopped edit, and that the form confirms only what it has shown.
 - The desk's proposal, and that it can be approved whenever any choice can. The server doesn't trust it, and checks whatever the engineer sends.
+- That "Approve all" sends just what its confirmation showed, that every listed request is tried, oldest first, and that those reported as skipped weren't approved, and why. That a repeat after a lost reply gets the first answer.
 - That a request's form makes its offers, or else no request, and that an offer is saved for the script and request that were named.
 - That a fair request, comment, taking back, edit or limit is accepted and saved as it was typed, even while a page is over, that names differ, and what the threads and histories record. src/model.tests compares the server with a plain model over generated days.
 - Who may demote or disable whom, invitations and their ending when the sender is removed, and signing in.
 - That an entry has its own author's email address, and that neither People nor a mutation's reply gives an address to anyone but an engineer.
 - That a visitor or a disabled account is refused, and that a route which is added later refuses strangers.
-- Stale screens, lost replies, crashes and calls at the same moment. test/large_paper.py races 600 approvals on the built server, with 200 scripts, and later some 270 trades among 3,800 offers. It times the screens in Chromium before and after its pages are put over their limits, and with those offers.
+- Stale screens, lost replies, crashes and calls at the same moment. test/large_paper.py races 600 approvals on the built server, with 200 scripts, and later some 270 trades among 3,800 offers. It approves 200 requests from the screen, and 2,400 in one call. It times the screens in Chromium before and after its pages are put over their limits, and with those offers.
 
 That data from an earlier release opens, with no offers and perhaps no team on its history's lines, has only been tried by hand.
 
@@ -56,11 +59,11 @@ The app believes the sizes that engineers type. It doesn't measure the real webs
 
 ## Finding your way
 - **share/** is used by both the server and the page. Start with catalog.stet, page_kinds.stet and trades.stet, which have all of the arithmetic.
-- **src/** is the server. state.stet has the tables, rules.stet what every change must keep, and access.stet who may do what. offers.stet makes and takes back offers, decisions.stet approves and withdraws, trading.stet checks an approval's offers, and limits.stet stops an edit that needs confirming. Only the proofs use consistency.stet, weighing.stet, trade_proofs.stet and privacy.stet.
+- **src/** is the server. state.stet has the tables, rules.stet what every change must keep, and access.stet who may do what. offers.stet makes and takes back offers, decisions.stet approves and withdraws, batches.stet approves a list, trading.stet checks an approval's offers, and limits.stet stops an edit that needs confirming. turns.stet lets the rules judge a list's approvals one at a time. Only the proofs use consistency.stet, weighing.stet, trade_proofs.stet, batch_proofs.stet and privacy.stet.
 - **site/** is the page, which starts in site/src/app.stet.
 - Tests are in the .tests files, and those of the screens in src/screens/. Most start from one of the small newspapers in src/newsroom.tests.
 
-The page uses Stet's look, data table, dialogs, toasts, tabs, menus, tooltips and comboboxes. The weight bar is drawn by hand, since there's no part for charts. A request's bill is a definition list, since a receipt's lines shouldn't be sorted away from their total. Its offers are a plain list too, since their order is what the proposal goes by. Helpers are only one level deep, so there's no tree view.
+The page uses Stet's look, data table, dialogs, toasts, tabs, menus, tooltips and comboboxes. The weight bar is drawn by hand, since there's no part for charts. A request's bill is a definition list, since a receipt's lines shouldn't be sorted away from their total. Its offers are a plain list too, since their order is what the proposal goes by. So is the confirmation of "Approve all", which has to show every request in the order of approval, with none paged or filtered out of sight. Helpers are only one level deep, so there's no tree view.
 
 ## Putting it online
 Stet's pages are experimental, and `stet doc KNOWN.pages` lists their known bugs.
