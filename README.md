@@ -13,39 +13,44 @@ The checks are `stet prove --thorough` and `stet test --thorough --scripts`. The
 
 ## How we know that it's right
 **Proved,** for every input:
-- **Weight.** A page weighs the size of each script on it, plus the size of each helper that any of them needs, once. Every one of those is in the catalog, so none weighs nothing.
+- **Weight.** A page weighs the size of each script on it, plus the size of each helper that any of them needs, once. None of those can be missing from the catalog.
 - **Adding and freeing.** What a request adds, or a withdrawal frees, is exactly the change in that weight. A helper that's already loaded is never charged, and one is freed exactly when no remaining script needs it.
-- **Offering.** An offer to a saved request is accepted exactly when that's waiting, the caller's team sponsors the script on its page, and it isn't offered to that request already.
-- **Approving.** An approval from a request's own screen is accepted exactly when an engineer makes it, the request is waiting, the offers that they saw used all still stand and include all of the requesting team's, the page would be within its limit, each other team's script that comes off is needed, and the amount that they saw is the net change. The page then has the new script and all of its old ones but those, whose requests are withdrawn. No other page or request changes, and nor does the limit or the catalog.
-- **Approving all.** The call is accepted exactly when an engineer makes it. It approves no request that wasn't listed, and takes off no script but by an offer that was listed. Each request that it tries is judged by its listed amount and offers, as a single approval is, except that it may add less or free more. One that's refused changes nothing, and any that isn't reported as skipped was approved by this very call.
-- **Withdrawing.** A withdrawal is accepted exactly when the request is approved, the amount that was seen is what it frees, and it's made by the sponsor or by an engineer who gives a reason. It takes off that script and no other. An engineer can always decline a waiting request, and its team can always cancel it.
-- **Confirming.** The check that ends each change to the catalog passes exactly when no page would be both heavier and over its limit, or the engineer has sent just those pages and how far over each would be.
-- **Addresses.** A thread or a history is given the accounts to look up email addresses in exactly when its reader is an engineer. The compiler lets no other query at them, but for those in src/people.stet. It also lets src/routes.stet use them to see who's calling.
+- **Offering.** A team can offer a script to a request exactly when the request is waiting, the team sponsors that script on its page, and it hasn't offered it to that request already.
+- **Approving.** The page gains the new script, and loses just the offered scripts that the approval uses, whose requests become withdrawn. No other page or request changes, and nor does the limit or the catalog. An approval is accepted exactly when all of these hold:
+  - An engineer makes it, and the request is waiting.
+  - The offers that it names still stand, and include all of the requesting team's.
+  - The page would be within its limit, and needs each other team's script to come off.
+  - The amount that it names is the page's net change.
+- **Approving all.** Any engineer can do it, and nobody else. It approves only listed requests, and takes off only scripts whose offers were listed. Each one that it tries is judged as a single approval is, and is refused if it would add more or free less than was listed. Each listed request is either approved by this call or reported as skipped, and a refused one changes nothing. That it skips no more than it has to is only tested.
+- **Withdrawing.** A withdrawal is accepted exactly when the script is on the page, the amount that it names is what it frees, and it's made by the sponsor or by an engineer who gives a reason. It takes off that script and no other.
+- **Declining and canceling.** An engineer can always decline a waiting request, and its team can always cancel it.
+- **Confirming.** The check on an edit to the catalog passes exactly when no page would be both heavier and over its limit, or the engineer has confirmed just those pages and how far over each would be.
+- **Addresses.** A thread or a history can look up email addresses only when its reader is an engineer. The only other reads that can reach them are People and the check of who's signed in.
 - **Roles.** Only an engineer gives a role, and only a lead makes an engineer or another lead. The one exception is the lead that ADMIN_EMAIL adds.
-- **Strangers.** Someone with no team is refused by each query and mutation about the catalog, the pages, the requests and the offers, threads and histories included, and the refusal is the same whatever is saved. That covers the calls that src/privacy.stet lists, which are all of today's. The words in a thread are read back by one function, which refuses them too.
-- **Long searches.** No route works through a table's search, filter or order that's over 2,000 bytes.
+- **Strangers.** Someone with no team can't read or change the catalog, pages, requests, offers, threads or histories, and the refusal is the same whatever is saved. That covers the calls that src/privacy.stet lists, which are all of today's.
+- **Long searches.** The server never works through a table's search, filter or order that's over 2,000 bytes.
 
-**Proved of every mutation,** including any that's added later:
+**Proved of every change that's saved,** even by code that's added later:
 - No approval leaves a page over its limit, and no limit is lowered below its page's weight.
-- An approval takes off only scripts that their sponsors are offering to that very request. It takes off all of the requesting team's, and another team's only if leaving just that one on would put the page over.
-- If a change has several approvals for a page, both of those hold for each in its turn, oldest request first.
-- Every offer is of a script that its team has on the page, to a request that's waiting there, once. Only that team makes it, and only that team ends it while the script is on and the request waits.
-- A page only goes over its limit, or further over, by an engineer's change to the catalog whose line in the page's history confirms just that amount. For an edit to the catalog or a limit, these rules are checked on every call, and the edit is stopped or refused.
-- Only engineers change the catalog, the pages and their limits, approve or decline a request, put a script on a page, or set someone else's name. Only its sponsor or an engineer takes a script off.
+- An approval takes off only scripts that their sponsors are offering to that very request. It takes off all that the requesting team has offered, and another team's only if leaving just that one on would put the page over.
+- When several requests are approved together, each keeps those two rules in its turn, oldest first.
+- Every offer is of a script that its team has on the page, to a request that's waiting there, once. Only that team makes it or takes it back.
+- A page only goes over its limit, or further over, by an engineer's edit to the catalog, and the page's history then records that just that amount was confirmed.
+- Only engineers change the catalog, the kinds of page and their limits, approve or decline a request, put a script on a page, or set someone else's name. Only its sponsor or an engineer takes a script off.
 - A page loads exactly the scripts whose requests for it are approved, each once, and each is sponsored by the team that asked. A script has at most one waiting or approved request for a page.
 - Nothing is deleted while it's in use: a helper that a script needs, or a script or page with a waiting or approved request.
-- A request is saved under its requester's own account and team, is decided once, and never changes what it asks for. Only its team cancels it.
+- A request is saved under its requester's own account and team, is decided once, and is only canceled by its team. It stays for the same script and page, though an engineer can still edit that script's name, size and helpers.
 - Threads and histories are only added to, under the writer's own account and team. The name that's shown for an account is whatever its owner calls it today, and may be the same as a colleague's.
 
-**Where the proofs stop.** They take Stet's libraries on trust: that the store makes changes one at a time and saves each whole or not at all, and that sign-in finds the right person and role. They're about the calls that return, so they don't rule out a panic, or a full disk. They begin from rows that agree with one another, as an empty server's do. Rows from another build are checked when the server starts, and it won't start if they disagree. It does start if a page is over its limit. No change skips its proof.
+**Where the proofs stop.** They're about what the server is sent, and not what a person saw. They take Stet's libraries on trust: that the store makes changes one at a time and saves each whole or not at all, and that sign-in finds the right person and role. They're about the calls that return, so they don't rule out a panic, or a full disk. They begin from rows that agree with one another, as an empty server's do. Rows from another build are checked when the server starts, and it won't start if they disagree. It does start if a page is over its limit. No change skips its proof.
 
-**Checked at run time:** the rules about every mutation, and the one about roles, are also checked on every change, which saves nothing if one is broken.
+**Checked at run time:** the rules in that second list, and the one about roles, are also checked before each change is saved, and nothing is saved if one is broken. For an edit to the catalog or to a limit, the rules about limits hold because they're checked on every call, and the edit is stopped or refused.
 
 **Only tested:**
 - All that the screens show, including each figure and bar, and the queries that feed them.
-- The words of a stopped edit, and that the form confirms only what it has shown.
+- That an approval, a withdrawal, "Approve all" or a confirmed edit sends just the amounts and offers that its screen showed, and the words when one is stopped.
 - The desk's proposal, and that it can be approved whenever any choice can. The server doesn't trust it, and checks whatever the engineer sends.
-- That "Approve all" sends just what its confirmation showed, that every listed request is tried, oldest first, and that those reported as skipped weren't approved, and why. That a repeat after a lost reply gets the first answer.
+- That "Approve all" tries every listed request, oldest first, and lets through one that adds less or frees more than was listed. That those reported as skipped weren't approved, and why. That a repeat after a lost reply gets the first answer.
 - That a request's form makes its offers, or else no request, and that an offer is saved for the script and request that were named.
 - That a fair request, comment, taking back, edit or limit is accepted and saved as it was typed, even while a page is over, that names differ, and what the threads and histories record. src/model.tests compares the server with a plain model over generated days.
 - Who may demote or disable whom, invitations and their ending when the sender is removed, and signing in.
