@@ -1,8 +1,8 @@
 import test_tabs { css }
 import server/scenarios
 import ../main { play }
-import ../newsroom { newsroom }
-import ./reading { rows }
+import ../newsroom { crowded_article, newsroom }
+import ./reading { bill, rows }
 
 with scenarios, test_tabs
 
@@ -78,5 +78,49 @@ test "an edit shows what it would do to each page before it's saved" {
     expect tab.texts(css(".impact div"))[0] == "Article: 72.5 kB → 70 kB"
     tab.click("Save")
     expect desk.weight("Article") == 70.0
+  })
+}
+
+const unpicked = "Pick a helper from the list, or clear this text."
+
+test "a helper that's typed but not picked stops a new script, which stays as it was typed" {
+  play(() => {
+    (desk, _) = crowded_article()
+    tab = desk.eve.open_tab("/catalog")
+    tab.click("Add a script")
+    tab.type("Name", "Quiz")
+    tab.type("Own size", "70")
+    tab.type("Helpers it needs", "React")
+    tab.click("Save")
+    expect desk.website().catalog.scripts.size == 8
+    expect tab.texts(css(".picker .field-error")) == [unpicked]
+    expect tab.value("Name") == "Quiz" and tab.value("Own size") == "70"
+    expect tab.value("Helpers it needs") == "React"
+
+    tab.press_in("Helpers it needs", "down")
+    tab.click(css("[role=option]", text: "React (40 kB)"))
+    expect not tab.is_visible(unpicked)
+    tab.click("Save")
+    tab.visit("/requests/{desk.ask(desk.cy, "Quiz", "Front page")}")
+    expect bill(tab).has("Really adds | 110 kB") and tab.texts(css(".verdict")) == ["10 kB over"]
+  })
+}
+
+test "text that's no helper stops an edit, by Enter or by Save, until it's cleared" {
+  play(() => {
+    desk = newsroom()
+    tab = desk.eve.open_tab("/catalog")
+    tab.click("Edit Counter")
+    tab.type("Own size", "3")
+    tab.type("Helpers it needs", "Vue")
+    tab.press("enter")
+    expect desk.script("Counter").size == 2.5 and tab.is_visible(unpicked)
+    tab.click("Name")
+    tab.click("Save")
+    expect desk.script("Counter").size == 2.5 and tab.is_visible(unpicked)
+
+    tab.type("Helpers it needs", "")
+    tab.click("Save")
+    expect desk.script("Counter").size == 3.0 and desk.script("Counter").helper_ids == []
   })
 }
