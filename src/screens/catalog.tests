@@ -1,4 +1,4 @@
-import test_tabs { css }
+import test_tabs { BrowserTab, css }
 import server/scenarios
 import ../main { play }
 import ../newsroom { crowded_article, newsroom }
@@ -122,5 +122,53 @@ test "text that's no helper stops an edit, by Enter or by Save, until it's clear
     tab.type("Helpers it needs", "")
     tab.click("Save")
     expect desk.script("Counter").size == 3.0 and desk.script("Counter").helper_ids == []
+  })
+}
+
+// What someone may do between typing in the helper field and saving.
+type Detour = remove_chip | straight_on | escape | visit_name
+
+fn chips(tab: BrowserTab) -> List<Text> { tab.texts(css(".chip")).map(it => Text(it.cut(' ').0)) }
+
+test "whatever is typed for a helper becomes a chip or stops the save, and the chips are saved" {
+  set_time_limit(120s)
+  (opening, is_by_enter) = (each("Add a script", "Edit Poll"), each(false, true))
+  play(() => {
+    desk = newsroom()
+    tab = desk.eve.open_tab("/catalog")
+    tab.click(opening)
+    tab.type("Name", "Quiz")
+    tab.type("Own size", "70")
+    for detour in Detour.all {
+      for typed in ["Vue", "React", " con"] {
+        tab.type("Helpers it needs", typed)
+        match detour {
+          :straight_on => {}
+          :escape => if tab.is_visible(css("[role=option]")) { tab.press("escape") }
+          :visit_name => tab.click("Name")
+          :remove_chip => if chips(tab).size == 1 { tab.click(css(".chip-remove")) }
+        }
+
+        before = chips(tab)
+        if is_by_enter {
+          tab.press_in("Helpers it needs", "enter")
+        } else {
+          tab.press_in("Save", "enter")
+        }
+
+        expect not desk.website().catalog.scripts.any(it => it.name == "Quiz")
+        if chips(tab).size == before.size {
+          expect tab.value("Helpers it needs") == typed and tab.is_visible(unpicked)
+        } else {
+          expect chips(tab)[before.size].lower_ascii().starts_with(typed.trim().lower_ascii())
+        }
+      }
+    }
+
+    // Spaces alone are no helper.
+    tab.type("Helpers it needs", " ")
+    shown = chips(tab)
+    tab.press_in("Name", "enter")
+    expect desk.script("Quiz").helper_ids == shown.map(name => desk.helper(name).id)
   })
 }
