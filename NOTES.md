@@ -47,12 +47,16 @@ None.
 22. They're approved oldest first, and each keeps rules 4, 19 and 20 on the page as the one before it left it.
 23. A second press, or a lost reply, never approves or records anything twice.
 
+### Forms and figures
+24. No form silently drops a helper that was typed.
+
 ## Other rules that a user would notice
 - A script's sponsor is the team that asked for it, so anyone on that team can withdraw it.
 - An engineer may take off any script. For another team's they have to give a reason, which everyone sees.
 - An engineer may approve a request from Engineering, even their own.
 - An account that has been accepted outlasts whoever invited it. So when you remove a lead, check the engineers and leads under People.
 - A helper can't need another helper. List both on the script.
+- Text that's left under "Helpers it needs" stops the save, unless it's only spaces. The form stays as it was typed, and says there to pick a helper or clear the text. While the list shows a match, Enter picks that, and doesn't save.
 - Sizes and limits are in kB, to one decimal place, and up to 100,000. A limit may be 0, for a page that takes no scripts.
 - An edit to a script's size or helpers, or to a helper's size, is stopped if it would leave a page both heavier and over its limit. Nothing is saved, and the stop names each such page and how far over it would be. The engineer can confirm it. If those pages or amounts have changed meanwhile, and there's still such a page, it's stopped again. No other change to the catalog needs confirming.
 - When a page is over, nothing comes off it by itself. Its scripts can be withdrawn, and its limit raised or left alone, even if it stays over. A request there can still be made, and its shortfall includes the excess. The server starts on such a page.

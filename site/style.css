@@ -54,6 +54,7 @@ b { font-weight: 600 }
 .row-actions { display: flex; gap: 0.25rem; align-items: center; justify-content: end }
 .picker > * { margin: 0 }
 .picker { display: grid; gap: 0.4rem }
+.multi-select .field-error { flex-basis: 100% }
 .form-buttons { display: flex }
 .form-buttons > span { margin-inline-end: auto }
 .large-bar { --bar-height: 2rem; --gap: 0.75rem }

@@ -44,11 +44,7 @@ pub view ScriptDialog(website: Website, script: Script?, on.close) {
         hint="As it's downloaded, without its helpers."
         value={edit @draft.size}
       />
-      <HelperPicker
-        catalog={website.catalog}
-        ids={@draft.helper_ids.value() else []}
-        on.change={@draft.helper_ids.set(value)}
-      />
+      <HelperPicker catalog={website.catalog} ids={edit @draft.helper_ids}/>
       if script is some(it) and @draft.value() is some(typed) {
         <Impact website={website} edited={with_script(website.catalog, typed.with_id(it.id))}/>
       }
@@ -68,11 +64,12 @@ view DeleteScript(script: Script) {
   />
 }
 
-view HelperPicker(catalog: Catalog, ids: List<Text>, on.change: List<Text>) {
+// Text that's left in the field stops the form, since it may be a helper that the script needs.
+view HelperPicker(catalog: Catalog, edit ids: Draft<List<Text>>) {
   var search = ""
   live options =
     catalog.helpers.map(it => Option { value: it.id, label: "{it.name} ({kb(it.size)})" })
-  live chosen = ids.map(id => {
+  live chosen = (@ids.value() else []).map(id => {
     @options.first_where(it => it.value == id) else Option { value: id, label: "A deleted helper" }
   })
 
@@ -83,8 +80,10 @@ view HelperPicker(catalog: Catalog, ids: List<Text>, on.change: List<Text>) {
       chosen={@chosen}
       options={@options.filter(it => text_search.contains(it.label, @search))}
       no_options="No such helper. Add it under Helpers first."
+      form-part={edit @ids}
+      form-problem={if not @search.is_blank() { "Pick a helper from the list, or clear this text." }}
       on.search={@search = value}
-      on.change={on.change(value.map(it => it.value))}
+      on.change={@ids.set(value.map(it => it.value))}
     />
   </div>
 }
