@@ -3,6 +3,7 @@ import server/scenarios { wait }
 import ../inbox
 import ../main { play }
 import ../newsroom { Newsroom, crowded_article, newsroom, withdrawal }
+import ../requests
 import ./reading { bill, rows }
 
 with scenarios, test_tabs
@@ -150,5 +151,44 @@ test "an offer on the form is for its own page, and isn't sent if that's unticke
     expect desk.eve.send(Server.inbox.waiting()).size == if is_unticked { 2 } else { 3 }
     expect desk.page("Front page").offers == []
     expect desk.page("Article").offers.size == if is_unticked { 0 } else { 1 }
+  })
+}
+
+// The waiting requests, oldest first.
+fn asked(desk: Newsroom) -> List<Text> {
+  desk.eve.send(Server.inbox.waiting()).map(it => "{it.request.script} on {it.request.page}")
+}
+
+test "a page that was shown unticked isn't sent once it's free, and has no offer if it's ticked" {
+  play(() => {
+    (desk, video) = crowded_article()
+    _ = desk.eve.send(desk.setting_limit("Front page", 200.0))
+    tab = replace_ads(desk)
+    pick(tab, "video")
+    tab.click("Front page")
+    desk.cy.send(Server.requests.cancel(video))
+    (has_heard, is_ticked_again) = each((false, false), (true, false), (true, true))
+    if has_heard { wait(15s) }
+    expect not tab.is_checked("Article") and tab.is_enabled("Article") == has_heard
+    if is_ticked_again {
+      tab.click("Article")
+      expect tab.is_visible("Offer Ads") and not tab.is_visible(css(".trade"))
+    }
+
+    tab.click(css("button.primary"))
+    expect asked(desk).has("Video on Front page") and desk.offers() == []
+    expect asked(desk).size == if is_ticked_again { 2 } else { 1 }
+  })
+}
+
+test "choosing another script keeps a page's tick, and drops its offer" {
+  play(() => {
+    (desk, _) = crowded_article()
+    tab = replace_ads(desk)
+    pick(tab, "map")
+    expect tab.is_checked("Article") and not tab.is_visible("Take back Ads")
+    tab.click("Send request")
+    expect asked(desk) == ["Video on Article", "Map on Article"] and desk.offers() == []
+    expect tab.texts(css(".card .verdict")) == ["17.5 kB over"]
   })
 }
