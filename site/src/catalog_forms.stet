@@ -81,7 +81,9 @@ view HelperPicker(catalog: Catalog, edit ids: Draft<List<Text>>) {
       options={@options.filter(it => text_search.contains(it.label, @search))}
       no_options="No such helper. Add it under Helpers first."
       form-part={edit @ids}
-      form-problem={if not @search.is_blank() { "Pick a helper from the list, or clear this text." }}
+      form-problem={
+        if not @search.is_blank() { "Pick a helper from the list, or clear this text." }
+      }
       on.search={@search = value}
       on.change={@ids.set(value.map(it => it.value))}
     />
