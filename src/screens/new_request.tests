@@ -192,3 +192,72 @@ test "choosing another script keeps a page's tick, and drops its offer" {
     expect tab.texts(css(".card .verdict")) == ["17.5 kB over"]
   })
 }
+
+// ## Whatever is done on the form, and meanwhile
+
+table Wanted | label: Str {
+  lean_ads   | "Lean ads"
+  video      | "Video"
+}
+
+table Kind | label: Str {
+  article  | "Article"
+  front    | "Front page"
+}
+
+// With `rival`, Editorial asks for that script there, or cancels if it has asked already.
+type Step = choose(Wanted) | toggle(Kind) | offer | rival(Wanted, Kind)
+type Steps = List<Step> where it.size <= 6
+
+test "the form shows and sends just the pages and the offer that were chosen for its script" (
+  steps: Steps,
+) {
+  play(() => {
+    (desk, video) = crowded_article()
+    tab = replace_ads(desk)
+    var script = Wanted.lean_ads, ticked: List<Kind> = [:article], is_offered = true
+    var rivals = Map<(Wanted, Kind), Text>()
+    rivals[(:video, :article)] = video
+    for step in steps {
+      match step {
+        :choose(wanted) => {
+          pick(tab, wanted.label)
+          if wanted != script { is_offered = false }
+          script = wanted
+        }
+        :toggle(kind) => if not rivals.has((script, kind)) {
+          tab.click(kind.label)
+          if ticked.has(kind) { ticked.retain(it => it != kind) } else { ticked.push(kind) }
+        }
+        :offer => if ticked.has(:article) {
+          tab.click(if is_offered { "Take back Ads" } else { "Offer Ads" })
+          is_offered = not is_offered
+        }
+        :rival(wanted, kind) => {
+          if rivals.swap_remove((wanted, kind)) is some(id) {
+            desk.cy.send(Server.requests.cancel(id))
+          } else {
+            rivals[(wanted, kind)] = desk.ask(desk.cy, wanted.label, kind.label)
+          }
+
+          wait(15s)
+        }
+      }
+
+      ticked.retain(kind => not rivals.has((script, kind)))
+      expect Kind.all.all(kind => tab.is_checked(kind.label) == ticked.has(kind))
+      expect tab.is_visible("Take back Ads") == (is_offered and ticked.has(:article))
+    }
+
+    if ticked.is_empty() {
+      expect tab.is_disabled("Send request")
+      return
+    }
+
+    tab.click(css("button.primary"))
+    expect asked(desk)[rivals.size..]
+      == Kind.all.filter(it => ticked.has(it)).map(it => "{script.label} on {it.label}")
+    expect desk.offers()
+      == if is_offered and ticked.has(:article) { ["Ads for {script.label}"] } else { [] }
+  })
+}
