@@ -48,7 +48,7 @@ None.
 23. A second press, or a lost reply, never approves or records anything twice.
 
 ### Forms and figures
-24. No form silently drops a helper that was typed.
+24. No form silently drops a helper that was typed, or sends a page or an offer that wasn't chosen for that script.
 
 ## Other rules that a user would notice
 - A script's sponsor is the team that asked for it, so anyone on that team can withdraw it.
@@ -71,6 +71,7 @@ None.
 - A script can be offered to several requests, even to one that already fits. It stays on the page and counts in full, and nothing is reserved.
 - An offer is its team's, and outlasts whoever made it. Engineers offer only Engineering's scripts.
 - The form that makes a request can offer the team's scripts as replacements, page by page. If one is refused, no request is made for any page. One that leaves its page while the form is open stays on the form until it's taken back.
+- Choosing a different script on that form drops its offers, and keeps the ticks of the pages that can take the new one. Picking the same script again keeps both. A page that has been shown unticked, for any reason, stays so until it's ticked.
 - A request's thread records each offer and each taking back, under the script's name at the time. It has no entry for an offer that ends in another way.
 - The desk proposes a trade. It starts with all the offers, and goes through other teams' from newest to oldest, dropping each that isn't needed. If all together aren't enough, it shows them all, and the remaining shortfall. The engineer may choose differently among other teams' offers, and a choice with a script that isn't needed is refused, naming it.
 - An approval is stopped if an offer that it would use has ended, even if that script has been offered again, or if the scripts coming off aren't those that were shown.

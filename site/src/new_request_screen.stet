@@ -28,11 +28,28 @@ view NewRequestScreen(edit script: Text = "", page: Text = "") at "/new-request"
   // One stays here if its script leaves the page, so that the request isn't quietly sent without
   // it.
   var replacing = List<Replacement>()
+  var replacing_for: Text = @script  // The script that those were offered for.
 
-  // A page stays ticked while another script is tried, but isn't sent if it can't take that one.
-  live page_ids = @website.pages
-    .filter(it => @ticked.has(it.id) and obstacle(it, @script, @waiting) is none)
-    .map(it => it.id)
+  // The pages that can't take this script.
+  live blocked =
+    @website.pages.filter(it => obstacle(it, @script, @waiting) is not none).map(it => it.id)
+  live page_ids =
+    @website.pages.map(it => it.id).filter(id => @ticked.has(id) and not @blocked.has(id))
+
+  // A page that has been shown unticked mustn't tick itself once it's free again.
+  task untick {
+    restart on @blocked
+
+    @ticked.retain(id => not @blocked.has(id))
+  }
+
+  // Typing over a script's name isn't yet choosing another.
+  task drop_offers {
+    run while @chosen is not none and @script != @replacing_for
+
+    @replacing.clear()
+    @replacing_for = @script
+  }
 
   <title>"Request a script"</title>
   <hgroup>
