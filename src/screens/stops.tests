@@ -1,6 +1,8 @@
 // When a decision is stopped because its amount has changed. Article starts at 147.5 kB of 150.
 import test_tabs { BrowserTab, css }
 import server/scenarios { wait }
+import ../../share/sizes { Kb }
+import ../account { signed_in }
 import ../main { play }
 import ../newsroom { crowded_article, withdrawal }
 
@@ -69,5 +71,75 @@ test "on a script's own request, it also stops a confirmation that's opened afte
     expect desk.weight("Article") == 122.5
     tab.click("Take it off")
     expect desk.weight("Article") == 72.5
+  })
+}
+
+// ## Whoever takes off what, in any order
+
+// What a page with these scripts weighs, worked out from the paper's sizes.
+fn weight(scripts: [Text]) -> Kb {
+  files: List<(List<Text>, Kb)> = [
+    (["Ads"], 60.0),
+    (["Comments"], 25.0),
+    (["Poll"], 10.0),
+    (["Video"], 97.5),
+    (["Comments", "Poll", "Video"], 40.0),
+    (["Ads", "Video"], 12.5),
+  ]
+
+  files.filter(it => it.0.any(name => scripts.has(name))).sum(it => it.1)
+}
+
+fn frees(script: Text, on_page: [Text]) -> Kb {
+  weight(on_page) - weight(on_page.filter(it => it != script))
+}
+
+// `while_asked` is someone else, while my confirmation for the last script is open.
+type Taker = me | someone_else | while_asked
+
+test "a press is stopped once if someone else has changed its amount, and otherwise never" {
+  order: List<Text> =
+    each(["Comments", "Poll", "Ads"], ["Ads", "Comments", "Poll"], ["Poll", "Ads", "Comments"])
+  takers = [each(Taker.all), each(Taker.all), Taker.me]
+  if takers[0] is :while_asked and takers[1] is :me { return }  // The confirmation is in the way.
+  play(() => {
+    (desk, video) = crowded_article()
+    _ = desk.eve.send(desk.resizing("Video", 97.5))  // It now only fits on an empty page.
+    (tab, lead) = (desk.eve.open_tab("/requests/{video}"), signed_in("admin"))
+    var stops_withdrawal = false, stops_approval = false
+    for at, script in order {
+      (before, after) = (order[at..], order[at + 1..])
+      is_asked = tab.is_visible("Take it off")
+      if takers[at] is :me {
+        if not is_asked { begin_taking_off(tab, script) }
+        if stops_withdrawal {
+          tab.click("Take it off")
+          expect desk.loaded().has(script)
+        }
+
+        tab.click("Take it off")
+        expect not desk.loaded().has(script)
+        continue
+      }
+
+      if takers[at] is :while_asked and not is_asked { begin_taking_off(tab, order[2]) }
+      lead.send(withdrawal(desk.placement(script), frees(script, before), "It's broken."))
+      wait(15s)
+      if tab.is_visible("Take it off") and frees(order[2], before) != frees(order[2], after) {
+        stops_withdrawal = true
+      }
+
+      if frees("Video", before + ["Video"]) != frees("Video", after + ["Video"]) {
+        stops_approval = true
+      }
+    }
+
+    if stops_approval {
+      tab.click("Approve")
+      expect desk.loaded() == []
+    }
+
+    tab.click("Approve")
+    expect desk.loaded() == ["Video"]
   })
 }
