@@ -67,7 +67,7 @@ None.
 - While a script is on a page, or a request for it there is waiting, nobody can ask for it there again.
 - A request's "needed by" date is only a reminder. It's refused if that day is over in every time zone.
 - Old requests stay when their script or page is deleted, under the names that they were made with.
-- A single approval or a withdrawal is stopped once if the amount that it adds or frees has changed since it was shown. For a trade, that's its net change.
+- A single approval or a withdrawal is stopped once if someone else has changed the amount that it adds or frees, while its confirmation or that request's own screen was open. For a trade, that's its net change. What a person does on the same screen never stops them.
 - A script can be offered to several requests, even to one that already fits. It stays on the page and counts in full, and nothing is reserved.
 - An offer is its team's, and outlasts whoever made it. Engineers offer only Engineering's scripts.
 - The form that makes a request can offer the team's scripts as replacements, page by page. If one is refused, no request is made for any page. One that leaves its page while the form is open stays on the form until it's taken back.

@@ -19,9 +19,14 @@ import ./trade_proofs { is_used }
 import ./trading
 import ./weighing { true_weight }
 
-// What someone saw when they decided: how much the script would add to its page, or free there. For
-// a trade it's the net change, which may be negative.
+// What an engineer saw when they approved: how much the script would add to its page. For a trade
+// it's the net change, which may be negative.
 pub data Terms { request_id: Text, amount: Kb }
+
+// What someone saw when they withdrew a script: how much that would free. It isn't a Terms, since a
+// screen takes decisions of one type for rows of a list, which don't change each other. It would
+// then blame someone else for what a withdrawal does to an approval's amount.
+pub data Withdrawal { request_id: Text, amount: Kb }
 
 // `offer_ids` are of all the offers that it was shown as using, oldest first.
 export mutation approve(
@@ -141,7 +146,7 @@ export mutation decline(edit db: State, edit tx: Tx, id: Text, reason: Message) 
   requests.add_to_thread(edit db, edit tx, engineer, id, :declined, reason)
 }
 
-export mutation withdraw(edit db: State, edit tx: Tx, seen: Seen<Terms>, reason: Message?) {
+export mutation withdraw(edit db: State, edit tx: Tx, seen: Seen<Withdrawal>, reason: Message?) {
   claim if is_consistent(old db) {
     succeeds == may_withdraw(old db, (old tx).role, seen.value, reason is not none)
   }
@@ -177,7 +182,7 @@ export mutation withdraw(edit db: State, edit tx: Tx, seen: Seen<Terms>, reason:
   }
 
   seen.check_unchanged(
-    Terms { request_id: id, amount: frees },
+    Withdrawal { request_id: id, amount: frees },
     message: "This would now free {kb(frees)}. Look again before you withdraw it.",
   )
 
@@ -288,7 +293,7 @@ pub spec fn takes_off_only(before: State, after: State, id: Text, offer_ids: [Te
 
 // Its sponsor withdraws a script, or an engineer who says why, if it frees the amount that they
 // saw.
-spec fn may_withdraw(db: State, rank: Int, seen: Terms, has_reason: Bool) -> Bool {
+spec fn may_withdraw(db: State, rank: Int, seen: Withdrawal, has_reason: Bool) -> Bool {
   request = db.requests.row(seen.request_id) else return false
   page = db.pages.row(request.page_id) else return false
   role = roles.with_rank(rank)

@@ -17,7 +17,7 @@ import ../share/words { Message }
 import ./batches
 import ./batches { Listed, Skipped }
 import ./decisions
-import ./decisions { Terms }
+import ./decisions { Terms, Withdrawal }
 import ./helpers
 import ./history
 import ./inbox
@@ -196,7 +196,7 @@ pub fn listing(request_id: Str, adds: Kb, using: List<Text> = []) -> Listed {
 }
 
 pub fn withdrawal(request_id: Str, frees: Kb, reason: Message? = none) -> ExportCall<()> {
-  Server.decisions.withdraw(Seen.of(Terms { request_id, amount: frees }), reason)
+  Server.decisions.withdraw(Seen.of(Withdrawal { request_id, amount: frees }), reason)
 }
 
 // Has someone ask for a script and Eve approve it, and returns the request's id.

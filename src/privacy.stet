@@ -12,7 +12,7 @@ import ./account
 import ./batches
 import ./batches { Listed }
 import ./decisions
-import ./decisions { Terms }
+import ./decisions { Terms, Withdrawal }
 import ./helpers
 import ./history
 import ./inbox
@@ -71,7 +71,7 @@ pub type Write =
   | approve(seen: Seen<Terms>, offer_ids: Seen<List<Text>>)
   | approve_all(List<Listed>)
   | decline(id: Text, reason: Message)
-  | withdraw(seen: Seen<Terms>, reason: Message?)
+  | withdraw(seen: Seen<Withdrawal>, reason: Message?)
 
 fn try_write(edit db: State, edit tx: Tx, call: Write) {
   match call {

@@ -1,5 +1,5 @@
 // The scripts that are on a page, each with what withdrawing it would free.
-import calls
+import calls { Seen }
 import fields
 import widgets/dialog
 import widgets/toasts
@@ -8,7 +8,7 @@ import ../../share/page_kinds { PageKind, Placement }
 import ../../share/sizes { Kb, kb }
 import ../../share/teams { Team }
 import ../../share/words { listed }
-import ../../src/decisions { Terms }
+import ../../src/decisions { Withdrawal }
 
 pub data Placed {
   script_id: Text,
@@ -63,9 +63,18 @@ pub view PlacedName(script: Placed, children: view()) {
   </div>
 }
 
-// Draws nothing for someone who may not withdraw this script.
-pub view WithdrawButton(script: Placed, page_name: Str, my_team: Team?) {
-  live decision = calls.deciding_on(Terms { request_id: script.request_id, amount: script.frees })
+pub fn Placed.withdrawal(self) -> Withdrawal {
+  Withdrawal { request_id: @request_id, amount: @frees }
+}
+
+// Draws nothing for someone who may not withdraw this script. A change to what it frees only stops
+// them if it comes while the confirmation is open, unless the screen passes what was `seen` on it.
+pub view WithdrawButton(
+  script: Placed,
+  page_name: Str,
+  my_team: Team?,
+  seen: Seen<Withdrawal>? = none,
+) {
   live is_own = my_team == script.sponsor
   live verb = if @is_own { "Withdraw" } else { "Take off" }
   var is_asking = false
@@ -81,29 +90,41 @@ pub view WithdrawButton(script: Placed, page_name: Str, my_team: Team?) {
     </button>
   }
   if @is_asking {
-    <dialog.Dialog class="question" aria-label="Withdrawal" on.close={@is_asking = false}>
-      <h2>"Take {script.name} off {page_name}?"</h2>
-      <form
-        on.submit={
-          done = "{script.name} is off {page_name}."
-          await Server.decisions.withdraw(@decision.seen, form)
-          toasts.show(done, kind: :success)
-        }
-      >
-        <p>
-          "That frees "
-          <b>{kb(script.frees)}</b>
-          ". {script.about_helpers} Putting it back takes a new request."
-        </p>
-        <label>
-          if @is_own { "Reason (optional)" } else { "Reason, for {script.sponsor.label}" }
-          <textarea name="reason" required={not @is_own}></textarea>
-        </label>
-        <footer>
-          <button type="button" on.click={@is_asking = false}>"Keep it"</button>
-          <button class="danger">"Take it off"</button>
-        </footer>
-      </form>
-    </dialog.Dialog>
+    <Confirmation
+      script={script}
+      page_name={page_name}
+      is_own={@is_own}
+      seen={seen}
+      on.close={@is_asking = false}
+    />
   }
+}
+
+view Confirmation(script: Placed, page_name: Str, is_own: Bool, seen: Seen<Withdrawal>?, on.close) {
+  live decision = calls.deciding_on(script.withdrawal())
+
+  <dialog.Dialog class="question" aria-label="Withdrawal" on.close={on.close()}>
+    <h2>"Take {script.name} off {page_name}?"</h2>
+    <form
+      on.submit={
+        done = "{script.name} is off {page_name}."
+        await Server.decisions.withdraw(seen else @decision.seen, form)
+        toasts.show(done, kind: :success)
+      }
+    >
+      <p>
+        "That frees "
+        <b>{kb(script.frees)}</b>
+        ". {script.about_helpers} Putting it back takes a new request."
+      </p>
+      <label>
+        if is_own { "Reason (optional)" } else { "Reason, for {script.sponsor.label}" }
+        <textarea name="reason" required={not is_own}></textarea>
+      </label>
+      <footer>
+        <button type="button" on.click={on.close()}>"Keep it"</button>
+        <button class="danger">"Take it off"</button>
+      </footer>
+    </form>
+  </dialog.Dialog>
 }

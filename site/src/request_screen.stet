@@ -16,7 +16,7 @@ import ../../src/requests
 import ./layout { Shell }
 import ./make_room { MakeRoom }
 import ./offer_list { OfferList, TradeFigures }
-import ./placed { WithdrawButton, placed_on }
+import ./placed { Placed, WithdrawButton, placed_on }
 import ./quote { Bill, Verdict }
 import ./request_parts { Byline, StatusBadge }
 import ./thread { Thread }
@@ -45,12 +45,13 @@ view RequestScreen(id: Text) at "/requests/{id}" in Shell {
             script={script}
             role={@me.role}
           />
-          :approved => <OnThePage
-            request={@request}
-            page={page}
-            catalog={@catalog}
-            role={@me.role}
-          />
+          :approved => if placed_on(
+            page,
+            @catalog,
+            page.placements.filter(it => it.request_id == id),
+          ) is [placed] {
+            <OnThePage script={placed} page={page} catalog={@catalog} role={@me.role}/>
+          }
           else => <Closed request={@request}/>
         }
       } else {
@@ -188,9 +189,8 @@ view CancelButton(request: ShownRequest) {
   </button>
 }
 
-view OnThePage(request: ShownRequest, page: PageKind, catalog: Catalog, role: Role) {
-  script = placed_on(page, catalog, page.placements).first_where(it => it.request_id == request.id)
-    else return
+view OnThePage(script: Placed, page: PageKind, catalog: Catalog, role: Role) {
+  live decision = calls.deciding_on(script.withdrawal())
 
   <div class="card stack large-bar">
     if page.fits(catalog) {
@@ -205,7 +205,12 @@ view OnThePage(request: ShownRequest, page: PageKind, catalog: Catalog, role: Ro
         "Withdrawing this script would free " <b>{kb(script.frees)}</b> ". {script.about_helpers}"
       </p>
       <span class="end">
-        <WithdrawButton script={script} page_name={page.name} my_team={role.team}/>
+        <WithdrawButton
+          script={script}
+          page_name={page.name}
+          my_team={role.team}
+          seen={@decision.seen}
+        />
       </span>
     </div>
   </div>
