@@ -96,3 +96,75 @@ test "a team can offer to a request that fits already, and an engineer offers on
     expect tab.texts(css(".trade")) == ["With nothing taken off: Adds 2.5 kB Fits exactly"]
   })
 }
+
+// What the table says would become of the request, if this script came off.
+fn outcome(tab: BrowserTab, script: Str) -> Text {
+  row = rows(tab, "Scripts on Article").first_where(it => it.starts_with(script))
+    else panic("it isn't listed")
+  Text(row.split_text(" | ").list()[3])
+}
+
+fn outcomes(tab: BrowserTab) -> List<Text> {
+  ["Ads", "Comments", "Poll"].map(it => outcome(tab, it))
+}
+
+test "an outcome counts another team's offer only if the proposal would still use it" {
+  play(() => {
+    (desk, _) = crowded_article()
+    map = desk.ask(desk.cy, "Map", "Article")
+    _ = desk.offer(desk.bo, "Comments", map)
+    _ = desk.offer(desk.ada, "Ads", map)
+    tab = desk.eve.open_tab("/requests/{map}")
+    expect outcomes(tab)
+      == ["Fits, 55 kB to spare", "Fits, 7.5 kB to spare", "Fits, 57.5 kB to spare"]
+    expect tab.texts(css(".counted")) == [
+      "Each outcome is what the desk's proposal would leave after that withdrawal. It counts other teams' offers (Comments and Ads) only where the proposal would still use them.",
+    ]
+
+    (script, left) = each(("Ads", "55"), ("Comments", "7.5"), ("Poll", "57.5"))
+    tab.click("Take off {script}")
+    tab.type(css("dialog textarea"), "It's slow.")
+    tab.click("Take it off")
+    tab.click("Approve")
+    expect tab.is_visible("Article now has {left} kB left")
+  })
+}
+
+test "an outcome always counts the requesting team's own offer" {
+  play(() => {
+    (desk, _) = crowded_article()
+    map = desk.ask(desk.cy, "Map", "Article")
+    _ = desk.offer(desk.cy, "Poll", map)
+    tab = desk.eve.open_tab("/requests/{map}")
+    expect outcomes(tab) == ["Fits, 65 kB to spare", "Fits, 57.5 kB to spare", "7.5 kB over"]
+    expect tab.texts(css(".counted")) == [
+      "Each outcome is what the desk's proposal would leave after that withdrawal. It always counts what Editorial has offered (Poll).",
+    ]
+  })
+}
+
+test "scripts that are ticked together leave out an offer that's no longer needed, as does their bar" {
+  play(() => {
+    (desk, _) = crowded_article()
+    chart = desk.ask(desk.cy, "Chart", "Article")
+    _ = desk.offer(desk.bo, "Comments", chart)
+    tab = desk.cy.open_tab("/requests/{chart}")
+    expect outcomes(tab) == ["Fits, 45 kB to spare", "2.5 kB over", "Fits, 47.5 kB to spare"]
+    for script in ["Ads", "Poll"] { tab.click("Select {script}") }
+    expect tab.texts(css(".plan .titled")) == ["Fits, 55 kB to spare"]
+    expect tab.attribute(css(".plan .weight-bar"), "aria-label")
+      == "65 kB of 150 kB used, and 30 kB requested"
+  })
+}
+
+test "a helper isn't said to come back if the offer that would take it off isn't used" {
+  play(() => {
+    (desk, video) = crowded_article()
+    _ = desk.offer(desk.bo, "Comments", video)
+    tab = desk.cy.open_tab("/requests/{video}")
+    expect outcome(tab, "Poll") == "12.5 kB over It would bring back React."
+    for script in ["Ads", "Poll"] { tab.click("Select {script}") }
+    expect tab.texts(css(".plan .titled"))
+      == ["Fits, 22.5 kB to spare It would bring back Consent."]
+  })
+}
