@@ -1,7 +1,9 @@
 import test_tabs { BrowserTab, css }
 import server/scenarios
+import ../../share/sizes { kb }
+import ../inbox
 import ../main { play }
-import ../newsroom { Newsroom, crowded_article, newsroom }
+import ../newsroom { Newsroom, approval, crowded_article, newsroom, withdrawal }
 import ./reading { rows }
 
 with scenarios, test_tabs
@@ -166,5 +168,61 @@ test "a helper isn't said to come back if the offer that would take it off isn't
     for script in ["Ads", "Poll"] { tab.click("Select {script}") }
     expect tab.texts(css(".plan .titled"))
       == ["Fits, 22.5 kB to spare It would bring back Consent."]
+  })
+}
+
+// ## Whatever is offered, and whatever comes off
+
+table Placed | label: Str {
+  ads        | "Ads"
+  comments   | "Comments"
+  poll       | "Poll"
+}
+
+table Wanted | label: Str {
+  map        | "Map"
+  chart      | "Chart"
+  lean_ads   | "Lean ads"
+}
+
+type Few = List<Placed> where it.size <= 4
+
+// The request is from the team that sponsors `askers`.
+test "an outcome and its bar show what withdrawing and then approving the proposal really leaves" (
+  wanted: Wanted,
+  askers: Placed,
+  offered: Few,
+  first: Placed,
+  second: Placed,
+) {
+  play(() => {
+    (desk, _) = crowded_article()
+    sponsors = [desk.ada, desk.bo, desk.cy]
+    id = desk.ask(sponsors[Int(askers)], wanted.label, "Article")
+    for it in Set.of(offered) { _ = desk.offer(sponsors[Int(it)], it.label, id) }
+    tab = desk.eve.open_tab("/requests/{id}")
+    for it in Set.of([first, second]) { tab.click("Select {it.label}") }
+    shown = tab.texts(css(".plan .verdict"))[0]
+    bar = tab.attribute(css(".plan .weight-bar"), "aria-label") else ""
+    if first == second { expect outcome(tab, first.label).starts_with(shown) }
+
+    for it in Set.of([first, second]) {
+      frees = desk.page("Article").freed_by(desk.website().catalog, [desk.script(it.label).id])
+      sponsors[Int(it)].send(withdrawal(desk.placement(it.label), frees.total()))
+    }
+
+    waiting = copy desk.eve.send(Server.inbox.waiting())[1]
+    net = waiting.trade?.net else waiting.quote.added.total()
+    used = waiting.trade?.used.map(it => it.id) else []
+    desk.eve.send(approval(id, net, using: used)) catch refusal {
+      expect refusal.message == "It doesn't fit now: Article would be {shown} its limit."
+      return
+    }
+
+    weight = desk.weight("Article")
+    expect shown == "Fits, {kb(150.0 - weight)} to spare"
+    adds =
+      desk.page("Article").freed_by(desk.website().catalog, [desk.script(wanted.label).id]).total()
+    expect bar == "{kb(weight - adds)} of 150 kB used, and {kb(adds)} requested"
   })
 }
