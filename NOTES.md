@@ -49,6 +49,7 @@ None.
 
 ### Forms and figures
 24. No form silently drops a helper that was typed, or sends a page or an offer that wasn't chosen for that script.
+25. The spare room that an outcome in "What would make room" shows is what withdrawing those scripts and approving the desk's proposal really leaves.
 
 ## Other rules that a user would notice
 - A script's sponsor is the team that asked for it, so anyone on that team can withdraw it.
@@ -82,7 +83,7 @@ None.
 - Each of those approvals has its usual thread entries and line of history, and they're all saved together. One may add less than was listed.
 - A listed request is skipped if it has been canceled or decided, if a listed offer has ended, or if it would now add more or free less. It's also skipped if it no longer fits, if its own team has since offered another script, or if another team's listed script is no longer needed. An earlier approval in the same list can be the cause. The others still go through.
 - Afterward the screen says "Approved 2 of 3", and links to each request that was skipped, with why. That stays until it's dismissed, the next confirmation replaces it, or the screen is left.
-- "What would make room" has the buttons to offer and take back, and its outcomes count the standing offers. For a request that fits alone, it lists only the reader's team's scripts.
+- "What would make room" has the buttons to offer and take back, and says which offers its outcomes count: the requesting team's, and other teams' only where the proposal would still use them after that withdrawal. So do scripts that are ticked together, their bar, and "It would bring back". For a request that fits alone, it lists only the reader's team's scripts.
 - Declining takes a reason. A team that's declined, or has withdrawn a script, can ask again.
 - The first screen tells engineers, and each team with a script there, of a page that's over, with a link to it.
 - The first screen tells a team of another team's request that doesn't fit with its offers, if one of its scripts would be enough together with those, and suggests offering it. It never suggests a replacement for the team's own request. It also shows the team's five latest outcomes. No mail is sent about requests.

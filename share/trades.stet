@@ -91,6 +91,20 @@ pub fn propose(
   Trade(page, files, script_id, used)
 }
 
+// All the scripts that would come off if these were `withdrawn`, and the desk's proposal were then
+// approved. That has only the offers that are left, and may no longer need them all.
+pub fn leaving_with(
+  withdrawn: [Text],
+  page: PageKind,
+  catalog: Catalog,
+  script_id: Text,
+  team: Team,
+  offers: [Offer],
+) -> List<Text> {
+  left = offers.filter(it => not withdrawn.has(it.script_id))
+  scripts_of(propose(page.without(withdrawn), catalog, script_id, team, left).used) + withdrawn
+}
+
 pub fn net_in_words(net: Kb) -> Text {
   if net < 0.0 { "Frees {kb(-net)}" } else { "Adds {kb(net)}" }
 }

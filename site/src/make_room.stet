@@ -2,22 +2,24 @@
 // and the buttons with which its sponsor offers or withdraws it.
 import extra/data_table { Table }
 import ../../share/catalog { Catalog, Script }
-import ../../share/page_kinds { PageKind }
+import ../../share/page_kinds { Offer, PageKind }
 import ../../share/sizes { kb }
 import ../../share/teams { Team }
+import ../../share/trades
 import ../../share/words { listed }
 import ./placed { Placed, PlacedName, WithdrawButton, placed_on }
 import ./quote { Verdict }
 import ./weight_bar { TeamTag, WeightBar }
 
-// `offered` are the ids of the scripts that are offered to this request, and the handlers are given
-// a script's id too. If the request fits alone, this only lists the scripts that my team could
+// `team` is the one that's asking, and `offers` are to its request, oldest first. The handlers are
+// given a script's id. If the request fits alone, this only lists the scripts that my team could
 // offer.
 pub view MakeRoom(
   page: PageKind,
   catalog: Catalog,
   script: Script,
-  offered: List<Text>,
+  team: Team,
+  offers: List<Offer>,
   my_team: Team?,
   can_withdraw: Bool,
   on.offer: Text,
@@ -41,7 +43,6 @@ pub view MakeRoom(
     default_sort: "-frees",
     selectable: not @fits,
   )
-  live offered_names = catalog.files(offered).scripts.map(it => it.name)
 
   if @fits and @listing.is_empty() { return }
 
@@ -54,15 +55,13 @@ pub view MakeRoom(
         "No withdrawals would be enough. Even alone on the page it's {kb(-@on_empty_page.room_after)} over, so it needs a higher limit or a lighter script."
       </p>
     }
-    if not offered.is_empty() {
-      <p class="muted counted">
-        "Each outcome also counts what's offered: {listed(@offered_names)}."
-      </p>
+    if not offers.is_empty() {
+      <Counted catalog={catalog} team={team} offers={offers}/>
     }
     if not @listing.is_empty() {
       <Table table={@table} label="Scripts on {page.name}">
         view cell(row, field) {
-          is_offered = offered.has(row.script_id)
+          is_offered = offers.any(it => it.script_id == row.script_id)
           match field {
             "name" => <PlacedName script={row}>
               if is_offered { <small>"Offered"</small> }
@@ -73,7 +72,7 @@ pub view MakeRoom(
               page={page}
               catalog={catalog}
               script={script}
-              withdrawn={copy offered + [row.script_id]}
+              leaving={trades.leaving_with([row.script_id], page, catalog, script.id, team, offers)}
             />
             else => <div class="row-actions">
               if my_team == row.sponsor and is_offered {
@@ -108,7 +107,8 @@ pub view MakeRoom(
           page={page}
           catalog={catalog}
           script={script}
-          offered={offered}
+          team={team}
+          offers={offers}
           chosen={@table.selected_rows()}
         />
       }
@@ -116,15 +116,32 @@ pub view MakeRoom(
   </div>
 }
 
+view Counted(catalog: Catalog, team: Team, offers: List<Offer>) {
+  live own = offered_names(catalog, offers.filter(it => it.team == team))
+  live others = offered_names(catalog, offers.filter(it => it.team != team))
+
+  <p class="muted counted">
+    "Each outcome is what the desk's proposal would leave after that withdrawal."
+    if not @own.is_empty() { " It always counts what {team.label} has offered ({@own})." }
+    if not @others.is_empty() {
+      " It counts other teams' offers ({@others}) only where the proposal would still use them."
+    }
+  </p>
+}
+
+fn offered_names(catalog: Catalog, offers: [Offer]) -> Text {
+  listed(offers.filter_map(it => catalog.script(it.script_id).map(script => Text(script.name))))
+}
+
 // Room that's freed is no help if the request needs the same helper, so this says when that
 // happens.
-view Outcome(page: PageKind, catalog: Catalog, script: Script, withdrawn: List<Text>) {
+view Outcome(page: PageKind, catalog: Catalog, script: Script, leaving: List<Text>) {
   live returning =
-    page.freed_by(catalog, withdrawn).helpers.filter(it => script.helper_ids.has(it.id))
+    page.freed_by(catalog, leaving).helpers.filter(it => script.helper_ids.has(it.id))
 
   <div class="titled">
     <span>
-      <Verdict room_after={page.without(withdrawn).quote(catalog, script.id).room_after}/>
+      <Verdict room_after={page.without(leaving).quote(catalog, script.id).room_after}/>
     </span>
     if not @returning.is_empty() {
       <small>"It would bring back {listed(@returning.map(it => it.name))}."</small>
@@ -136,12 +153,14 @@ view Plan(
   page: PageKind,
   catalog: Catalog,
   script: Script,
-  offered: List<Text>,
+  team: Team,
+  offers: List<Offer>,
   chosen: List<Placed>,
 ) {
-  live freed = page.freed_by(catalog, chosen.map(it => it.script_id))
-  live withdrawn = offered + chosen.map(it => it.script_id)
-  live remaining = page.without(@withdrawn)
+  live withdrawn = chosen.map(it => it.script_id)
+  live freed = page.freed_by(catalog, @withdrawn)
+  live leaving = trades.leaving_with(@withdrawn, page, catalog, script.id, team, offers)
+  live remaining = page.without(@leaving)
 
   <div class="plan" role="status">
     if chosen.is_empty() {
@@ -153,7 +172,7 @@ view Plan(
       <div class="row">
         <p>"That would free " <b>{kb(@freed.total())}</b> ": {listed(names)}."</p>
         <span class="end">
-          <Outcome page={page} catalog={catalog} script={script} withdrawn={@withdrawn}/>
+          <Outcome page={page} catalog={catalog} script={script} leaving={@leaving}/>
         </span>
       </div>
       <WeightBar

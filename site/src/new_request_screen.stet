@@ -4,7 +4,7 @@ import text_search
 import widgets/combobox { Combobox }
 import widgets/toasts
 import ../../share/catalog { Catalog, Script }
-import ../../share/page_kinds { PageKind }
+import ../../share/page_kinds { Offer, PageKind }
 import ../../share/sizes { kb }
 import ../../share/teams { Team }
 import ../../src/account
@@ -194,7 +194,7 @@ view PageChoice(
     if obstacle is none {
       <WeightBar page={page} catalog={catalog} adding={@quote.added.total()}/>
     }
-    if is_ticked {
+    if is_ticked and my_team is some(team) {
       <Bill page={page} catalog={catalog} script={script}/>
       if not @standing.is_empty() {
         <TradeFigures page={page} catalog={catalog} script={script} taken_off={@standing}/>
@@ -217,7 +217,8 @@ view PageChoice(
         page={page}
         catalog={catalog}
         script={script}
-        offered={@standing}
+        team={team}
+        offers={@standing.map(id => Offer { id, script_id: id, team, request_id: "" })}
         my_team={my_team}
         can_withdraw={false}
         on.offer={on.offer(value)}

@@ -122,7 +122,8 @@ view Waiting(request: ShownRequest, page: PageKind, catalog: Catalog, script: Sc
     page={page}
     catalog={catalog}
     script={script}
-    offered={trades.scripts_of(@standing)}
+    team={request.team}
+    offers={@standing}
     my_team={role.team}
     can_withdraw={true}
     on.offer={_ = await Server.offers.make(request.id, value)}
