@@ -1,6 +1,17 @@
-// Keeps two things from having names that a reader would take for the same.
+// Keeps a name from misleading its reader: by showing nothing, by turning text around, or by
+// looking like another.
 import calls
 import unicode
+
+// Returns why nobody and nothing may be given this name, if that's so.
+pub fn fault(name: Str) -> Text? {
+  if name.chars.any(c => c is '\u{202a}'..='\u{202e}' | '\u{2066}'..='\u{2069}') {
+    return "That name has a hidden character that changes the direction of text. Type it again without it."
+  }
+
+  if as_read(name).is_empty() { return "Enter a name." }
+  none
+}
 
 // `noun` is what's being named, as in "helper".
 pub fn check_is_free(name: Str, others: [Text], noun: Str) {

@@ -12,6 +12,7 @@ import ../share/teams { Team }
 import ./batch_proofs
 import ./consistency
 import ./history
+import ./naming
 import ./rows { Request }
 import ./state { State }
 import ./trade_proofs
@@ -33,6 +34,16 @@ pub fn roles_are_given_rightly(tx: Tx) -> Bool {
 pub fn names_are_own(before: State, after: State, tx: Tx) -> Bool {
   is_engineer(tx) or after.names.all_changes(before.names, (id, _, _) => id == tx.user_id)
 }
+
+// An earlier release may have saved any name, and that can stay until it's changed.
+pub fn new_names_are_legible(before: State, after: State) -> Bool {
+  after.names.all_new_values(before.names, it => Text(it), is_legible)
+    and after.helpers.all_new_values(before.helpers, it => Text(it.name), is_legible)
+    and after.scripts.all_new_values(before.scripts, it => Text(it.name), is_legible)
+    and after.pages.all_new_values(before.pages, it => Text(it.name), is_legible)
+}
+
+fn is_legible(name: Text) -> Bool { naming.fault(name) is none }
 
 pub fn setup_is_by_engineers(before: State, after: State, tx: Tx) -> Bool {
   if is_engineer(tx) { return true }

@@ -96,6 +96,24 @@ test "only engineers set someone else's name" {
   expect broken_by(:editorial, db => db.names.put("bo", "Bo")).contains("someone else's name")
 }
 
+test "no table is given a name that's blank or turns text around, but one that it has may stay" {
+  (name, table_number) = (each("A\u{202e}", "\u{2066}A", "\u{2800}"), each(0..4))
+  var named = sample()
+  match table_number {
+    0 => named.names.put("bo", name)
+    1 => named.helpers.put("react", Helper { ..react, name })
+    2 => named.scripts.put("poll", Script { ..poll, name })
+    else => named.pages.put("article", PageKind { ..article, name })
+  }
+
+  expect broken_by(:engineer, db => { db = copy named }).contains("new or changed name")
+  expect broken_from(named, :engineer, db => {
+    _ = db.helpers.update("react", it => { it.size = 1.0 })
+    _ = db.scripts.update("poll", it => { it.size = 1.0 })
+    _ = db.pages.update("article", it => { it.limit = 90.0 })
+  }) == ""
+}
+
 test "only engineers change the catalog, the pages and their limits" {
   (role, change) = (each(Role.all), each(0..5))
   rule = broken_by(role, db => match change {

@@ -98,6 +98,11 @@ pub State is saved_state.Stored {
       rules.roles_are_given_rightly(tx),
     )
 
+    tx.guard_rule(
+      "a new or changed name shows something, and can't turn text around",
+      rules.new_names_are_legible(before, after),
+    )
+
     kept_names = tx.keeps_rule(
       "only engineers set someone else's name",
       rules.names_are_own(before, after, tx),
