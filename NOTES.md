@@ -51,6 +51,9 @@ None.
 24. No form silently drops a helper that was typed, or sends a page or an offer that wasn't chosen for that script.
 25. The spare room that an outcome in "What would make room" shows is what withdrawing those scripts and approving the desk's proposal really leaves.
 
+### Names
+26. No person, script, helper or kind of page is given a name that's blank, or has any of U+202A to U+202E or U+2066 to U+2069, which change the direction of text. U+2800 counts as a space.
+
 ## Other rules that a user would notice
 - A script's sponsor is the team that asked for it, so anyone on that team can withdraw it.
 - An engineer may take off any script. For another team's they have to give a reason, which everyone sees.
@@ -64,7 +67,8 @@ None.
 - A search of the decided requests is refused if it's over 1,000 bytes.
 - Asking for several pages at once makes a request for each, and each is decided by itself.
 - A request that doesn't fit can still be made. It waits until there's room, and a waiting request reserves none.
-- Two scripts, two helpers or two kinds of page can't have the same name, whatever its capitals, the spacing between its words or any invisible characters.
+- Two scripts, two helpers or two kinds of page can't have the same name, whatever its capitals, the spacing between its words or any invisible characters. U+2800 counts as a space there too.
+- A name is only judged when it's new or changed, or typed in an invitation. One that an earlier release saved stays, and the rest of its row can be edited.
 - While a script is on a page, or a request for it there is waiting, nobody can ask for it there again.
 - A request's "needed by" date is only a reminder. It's refused if that day is over in every time zone.
 - Old requests stay when their script or page is deleted, under the names that they were made with.

@@ -5,6 +5,7 @@ import ../share/joining { anyone_may_join }
 import ../share/roles
 import ../share/roles { Role }
 import ./account_mail
+import ./naming
 import ./state { database, State }
 
 pub type UserName = state.UserName
@@ -19,7 +20,9 @@ export query me(user: User, db: State) -> Me {
 }
 
 export mutation rename(user: User, edit db: State, name: Edit<UserName>) -> UserName {
-  new_name = name.over(db.names.get(user.id) else fail calls.not_found())
+  old_name = db.names.get(user.id) else fail calls.not_found()
+  new_name = name.over(old_name)
+  if new_name != old_name { naming.check_is_legible(new_name) }
   db.names.put(user.id, new_name)
   new_name
 }
@@ -38,6 +41,7 @@ export mutation join(
   safe to repeat
 
   if not anyone_may_join { fail calls.forbidden("You need an invitation to join.") }
+  naming.check_is_legible(name)
   account_mail.check_can_send()
   backend.sign_up_with_code(edit session, email, password, code, database, (draft, user) => {
     draft.state.names.insert(user.id, name)

@@ -13,17 +13,22 @@ pub fn fault(name: Str) -> Text? {
   none
 }
 
+pub fn check_is_legible(name: Str) {
+  if fault(name) is some(why) { fail calls.invalid(why, field: "name") }
+}
+
 // `noun` is what's being named, as in "helper".
 pub fn check_is_free(name: Str, others: [Text], noun: Str) {
+  check_is_legible(name)
   key = as_read(name)
-  if key.is_empty() { fail calls.invalid("Enter a name.", field: "name") }
   if others.any(other => as_read(other) == key) {
     fail calls.invalid("There's already a {noun} with that name.", field: "name")
   }
 }
 
-// A browser draws any run of spaces as one, and some characters not at all.
+// A browser draws any run of spaces as one, and some characters not at all. U+2800 is the blank
+// Braille pattern, which looks like a space.
 fn as_read(name: Str) -> Text {
   drawn = unicode.split_where(name, unicode.is_default_ignorable).join("")
-  unicode.name_key(unicode.words(drawn).join(" "))
+  unicode.name_key(unicode.words(drawn.replace("\u{2800}", " ")).join(" "))
 }

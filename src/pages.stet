@@ -39,7 +39,7 @@ export mutation update(
   page = access.page(db, access.engineer(tx, "change a page or its limit"), id)
   PageDetails { name, description, limit } = change.over(PageDetails(page))
   edited = PageKind { ..page, name, description, limit }
-  check_name_is_free(db, edited)
+  if name != page.name { check_name_is_free(db, edited) }
   catalog = db.catalog()
   if limit < page.limit and not edited.fits(catalog) {
     weight = kb(page.weight(catalog))

@@ -15,6 +15,7 @@ import ./access
 import ./account
 import ./account { UserName }
 import ./account_mail
+import ./naming
 import ./state { database, State }
 
 // If the role went to whoever joined first, a stranger could take over a new server. If no lead
@@ -58,6 +59,7 @@ export query list(staff: Staff) -> List<Person> {
 // Checking the mail settings needs a port, which a transaction can't use. So this returns `After`,
 // and Invitation's `save` is the transaction.
 export mutation invite(_: Staff, name: UserName, email: Text, role: Role) -> After<Invitation, ()> {
+  naming.check_is_legible(name)
   account_mail.check_can_send()
   After(Invitation { name, email, role })
 }
