@@ -80,15 +80,24 @@ pub fn propose(
   offers: [Offer],
 ) -> Trade {
   files = catalog.narrowed_to(page.loaded() + [script_id])
-  var used: List<Offer> = offers
+  lightest = files.files(loaded_after(page, script_id, scripts_of(offers)))
+
+  // A screen asks for a proposal in each row, so this doesn't weigh the page again for each offer.
+  var weight = lightest.total(), helper_ids = Set.of(lightest.helpers.map(it => it.id))
+  var used = List<Offer>()
   for offer in reverse offers {
-    loaded = loaded_after(page, script_id, scripts_of(used))
-    if offer.team != team and not is_needed(page, files, loaded, offer) {
-      used.retain(it => it != offer)
+    script = files.script(offer.script_id) else panic("an offered script is on its page")
+    more = files.helpers.filter(it => script.helper_ids.has(it.id) and not helper_ids.has(it.id))
+    if_left_on = weight + Kb(script.size) + more.sum(it => Kb(it.size))
+    if offer.team == team or if_left_on > page.limit {
+      used.push(offer)
+    } else {
+      weight = if_left_on
+      for it in more { helper_ids.add(it.id) }
     }
   }
 
-  Trade(page, files, script_id, used)
+  Trade(page, files, script_id, used.reversed())
 }
 
 // All the scripts that would come off if these were `withdrawn`, and the desk's proposal were then

@@ -113,6 +113,17 @@ test "a proposal can be approved whenever any choice can" (
   expect trade.room_after == Kb(limit) - downloaded(staying)
   expect trade.fits() == (downloaded(placed.filter(it => not it.is_offered) + [wanted]) <= limit)
   expect if not trade.fits() { trade.used == offers }
+  expect trade.used == offers.filter(offer => trade.used.has(offer))
+
+  // Going from the newest, another team's script stays on if it fits beside those that stay so far.
+  var kept = placed.filter(it => not it.is_offered) + [wanted]
+  for i, it in reverse placed {
+    if not it.is_offered or it.team == wanted.team { continue }
+    stays = downloaded(kept + [it]) <= limit
+    expect trade.used.has(scripts[i]) != stays
+    if stays { kept.push(it) }
+  }
+
   expect unneeded(page, catalog, new_id, wanted.team, trade.used) is none
   for i, it in placed {
     is_used = trade.used.has(scripts[i])
