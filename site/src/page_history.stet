@@ -13,7 +13,8 @@ pub view PageHistory(page_id: Text, found: HistoryPage, is_newest: Bool) {
     for past in found.events {
       <li>
         <p>
-          "{past.author} {past.change.phrase()}"
+          <bdi>{past.author}</bdi>
+          " {past.change.phrase()}"
           if not past.taken_off.is_empty() { ", and took off {listed(past.taken_off)}" }
         </p>
         <Credit team={past.team} email={past.email} at={past.at}/>

@@ -20,7 +20,9 @@ pub view StatusBadge(status: Status) {
 pub view Byline(request: ShownRequest) {
   <span class="byline">
     <TeamTag team={request.team}/>
-    <span>"{request.requester}, " <RelativeTime at={request.made_at} is_past={true}/></span>
+    <span>
+      <bdi>{request.requester}</bdi> ", " <RelativeTime at={request.made_at} is_past={true}/>
+    </span>
     if request.status is :waiting and request.needed_by is some(day) { <NeededBy day={day}/> }
   </span>
 }

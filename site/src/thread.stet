@@ -15,7 +15,7 @@ pub view Thread(request_id: Text, entries: List<ShownEntry>) {
         <Avatar name={entry.author}/>
         <div>
           <p class="who">
-            <b>{entry.author}</b>
+            <b><bdi>{entry.author}</bdi></b>
             " {phrase(entry)}"
             if entry.step is some(:made_way(id, name)) { " " <a href="/requests/{id}">{name}</a> }
           </p>

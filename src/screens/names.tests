@@ -64,5 +64,11 @@ test "a Hebrew name is accepted, and so are a Persian one with U+200C and a coll
     tab.type("Your name", name)
     tab.click("Save name")
     expect desk.ada.send(Server.account.me()).name == name
+
+    // Its direction is kept from the rest of each line.
+    tab.visit("/requests/{desk.place(desk.ada, "Ads", "Article")}")
+    expect tab.texts(css(".who bdi")) == [name, "eve"] and tab.texts(css(".byline bdi")) == [name]
+    tab.visit("/pages/{desk.page("Article").id}")
+    expect tab.texts(css(".history bdi")) == ["eve"]
   })
 }
