@@ -9,6 +9,8 @@ Open http://127.0.0.1:8081 and sign in. That account is a lead engineer, and the
 
 People choose their own names, and may share one. Threads and histories show each author's team to everyone, and their email address to engineers. So only engineers can tell two teammates of one name apart.
 
+A new or changed name is refused if it's blank, or has a hidden character that changes the direction of text. Look-alike letters from other alphabets are allowed, so "React" with a Cyrillic "а" can be listed beside React, and counts as another helper.
+
 The checks are `stet prove --thorough` and `stet test --thorough --scripts`. They need Node 22.15 or later, Python 3.9 or later and Chromium.
 
 ## How we know that it's right
@@ -44,11 +46,13 @@ The checks are `stet prove --thorough` and `stet test --thorough --scripts`. The
 
 **Where the proofs stop.** They're about what the server is sent, and not what a person saw. They take Stet's libraries on trust: that the store makes changes one at a time and saves each whole or not at all, and that sign-in finds the right person and role. They're about the calls that return, so they don't rule out a panic, or a full disk. They begin from rows that agree with one another, as an empty server's do. Rows from another build are checked when the server starts, and it won't start if they disagree. It does start if a page is over its limit. No change skips its proof.
 
-**Checked at run time:** the rules in that second list, and the one about roles, are also checked before each change is saved, and nothing is saved if one is broken. For an edit to the catalog or to a limit, the rules about limits hold because they're checked on every call, and the edit is stopped or refused.
+**Checked at run time:** the rules in that second list, and the one about roles, are also checked before each change is saved, and nothing is saved if one is broken. For an edit to the catalog or to a limit, the rules about limits hold because they're checked on every call, and the edit is stopped or refused. That no new or changed name is blank, or changes the direction of text, is checked before each change is saved too, and isn't proved.
 
 **Only tested:**
 - All that the screens show, including each figure and bar, and the queries that feed them.
-- That an approval, a withdrawal, "Approve all" or a confirmed edit sends just the amounts and offers that its screen showed, and the words when one is stopped.
+- That an outcome in "What would make room" is what withdrawing and then approving the proposal leaves. A test does both on the server, for generated offers.
+- That a helper which is typed but not picked stops its form, and that the request form sends only the pages and offers that were chosen for its script.
+- That an approval, a withdrawal, "Approve all" or a confirmed edit sends just the amounts and offers that its screen showed, and the words when one is stopped. That someone else's change stops a press once, and one's own doesn't.
 - The desk's proposal, and that it can be approved whenever any choice can. The server doesn't trust it, and checks whatever the engineer sends.
 - That "Approve all" tries every listed request, oldest first, and lets through one that adds less or frees more than was listed. That those reported as skipped weren't approved, and why. That a repeat after a lost reply gets the first answer.
 - That a request's form makes its offers, or else no request, and that an offer is saved for the script and request that were named.
@@ -58,7 +62,7 @@ The checks are `stet prove --thorough` and `stet test --thorough --scripts`. The
 - That a visitor or a disabled account is refused, and that a route which is added later refuses strangers.
 - Stale screens, lost replies, crashes and calls at the same moment. test/large_paper.py races 600 approvals on the built server, with 200 scripts, and later some 270 trades among 3,800 offers. It approves 200 requests from the screen, and 2,400 in one call. It times the screens in Chromium before and after its pages are put over their limits, and with those offers.
 
-That data from an earlier release opens, with no offers and perhaps no team on its history's lines, has only been tried by hand.
+That data from an earlier release opens, with no offers, no team on its history's lines or names that would now be refused, has only been tried by hand.
 
 The app believes the sizes that engineers type. It doesn't measure the real website, or change it.
 
