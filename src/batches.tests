@@ -122,7 +122,7 @@ test "a trade is skipped if its offer was taken back and made again, or its team
     }
 
     expect skips(desk, [listing(ids.video, -10.0, using: [offer])]) == ["Video: {offers_changed}"]
-    expect desk.loaded() == ["Ads", "Comments", "Poll"]
+    expect desk.loaded("Article") == ["Ads", "Comments", "Poll"]
   })
 }
 
@@ -134,7 +134,7 @@ test "of two trades for one script, the older is made" {
       listing(ids.video, -10.0, using: [desk.offer(desk.ada, "Ads", ids.video)]),
       listing(map, -52.5, using: [desk.offer(desk.ada, "Ads", map)]),
     ]) == ["Map: {offers_changed}"]
-    expect desk.loaded() == ["Comments", "Poll", "Video"]
+    expect desk.loaded("Article") == ["Comments", "Poll", "Video"]
   })
 }
 

@@ -8,7 +8,7 @@ import ./helpers
 import ./history
 import ./inbox
 import ./main { play }
-import ./newsroom { approval, full_article, newsroom, withdrawal }
+import ./newsroom { approval, podcast_paper, newsroom, withdrawal }
 import ./pages
 import ./scripts
 
@@ -117,7 +117,7 @@ test "after a restart, a full page is still full" {
 
 test "a confirmed size puts a page over, prices every request, and lasts through a restart" {
   play(() => {
-    (desk, podcast) = full_article()
+    (desk, podcast) = podcast_paper()
     expect desk.eve.send(desk.resizing_helper("Player", 70.0)) fails e
       and e.message == "That would put Article 30 kB over its limit."
     expect desk.helper("Player").size == 40.0
@@ -139,7 +139,7 @@ test "a confirmed size puts a page over, prices every request, and lasts through
 
 test "a confirmation has to name just the pages and amounts that there are now" {
   play(() => {
-    (desk, podcast) = full_article()
+    (desk, podcast) = podcast_paper()
     desk.eve.send(approval(podcast, 50.0))
     (article, front) = (desk.over("Article", 30.0), desk.over("Front page", 10.0))
     for wrong in [
@@ -164,7 +164,7 @@ test "a confirmation has to name just the pages and amounts that there are now" 
 
 test "while a page is over, only a lower limit is refused, and only more weight is stopped" {
   play(() => {
-    (desk, _) = full_article()
+    (desk, _) = podcast_paper()
     desk.grow_player()
     expect desk.eve.send(desk.setting_limit("Article", 90.0)) fails e and e.field == "limit"
     _ = desk.eve.send(desk.setting_limit("Article", 110.0))
@@ -191,19 +191,19 @@ test "while a page is over, only a lower limit is refused, and only more weight 
 
 test "a request for a page that's over waits until the page would end within its limit" {
   play(() => {
-    (desk, _) = full_article()
+    (desk, _) = podcast_paper()
     desk.grow_player()
     counter = desk.ask(desk.bo, "Counter", "Article")
     expect desk.eve.send(approval(counter, 5.0)) fails e
       and e.message == "It doesn't fit now: Article would be 35 kB over its limit."
-    desk.cy.send(withdrawal(desk.page("Article").placements[0].request_id, frees: 130.0))
+    desk.cy.send(withdrawal(desk.placement("Video", "Article"), frees: 130.0))
     desk.eve.send(approval(counter, 5.0))
   })
 }
 
 test "a script can be withdrawn though its page stays over" {
   play(() => {
-    (desk, _) = full_article()
+    (desk, _) = podcast_paper()
     _ = desk.eve.send(desk.setting_limit("Article", 105.0))
     counter = desk.place(desk.bo, "Counter", "Article")
     desk.grow_player()
@@ -214,7 +214,7 @@ test "a script can be withdrawn though its page stays over" {
 
 test "of an approval and a confirmed edit at once that overfill a page, exactly one is made" {
   play(() => {
-    ((desk, podcast), lead) = (full_article(), signed_in("admin"))
+    ((desk, podcast), lead) = (podcast_paper(), signed_in("admin"))
     growing = desk.resizing_helper("Player", 70.0, confirmed: [desk.over("Article", 30.0)])
     simulate(only: [], () => {
       replies = tasks.map_index(2, i => {

@@ -60,33 +60,8 @@ pub fn newsroom() -> Newsroom {
   desk
 }
 
-// A second paper, whose Article is exactly full. Returns it with Cy's waiting request for Podcast.
-//
-//     Helpers   Player 40
-//     Scripts   Video 60 + Player, Podcast 10 + Player, Ads 30, Counter 5
-//     Pages     Article has Editorial's Video, and Front page has Advertising's Ads. Both allow 100.
-pub fn full_article() -> (Newsroom, Text) {
-  desk = empty_newsroom()
-  player = desk.eve.send(Server.helpers.add(HelperDetails { name: "Player", size: 40.0 }))
-  for script in [
-    ScriptDetails { name: "Video", size: 60.0, helper_ids: [player] },
-    ScriptDetails { name: "Podcast", size: 10.0, helper_ids: [player] },
-    ScriptDetails { name: "Ads", size: 30.0 },
-    ScriptDetails { name: "Counter", size: 5.0 },
-  ] {
-    _ = desk.eve.send(Server.scripts.add(script))
-  }
-
-  _ = desk.eve.send(Server.pages.add(PageDetails { name: "Article", limit: 100.0 }))
-  _ = desk.eve.send(Server.pages.add(PageDetails { name: "Front page", limit: 100.0 }))
-  _ = desk.place(desk.cy, "Video", "Article")
-  _ = desk.place(desk.ada, "Ads", "Front page")
-  podcast = desk.ask(desk.cy, "Podcast", "Front page")
-  (desk, podcast)
-}
-
-// The first paper with three more scripts, and 147.5 kB on Article. Returns it with Cy's waiting
-// request for Video there, which adds 50.
+// The newsroom's paper with three more scripts, and 147.5 kB on Article. Returns it with Cy's
+// waiting request for Video there, which adds 50.
 //
 //     Scripts   Lean ads 45 + Consent, Map 20, Chart 30
 //     Article   Advertising's Ads, Audience's Comments and Editorial's Poll
@@ -125,6 +100,32 @@ pub fn busy_desk() -> (Newsroom, Backlog) {
   (desk, backlog)
 }
 
+// A different paper, whose Article is exactly full. Returns it with Cy's waiting request for
+// Podcast on Front page.
+//
+//     Helpers   Player 40
+//     Scripts   Video 60 + Player, Podcast 10 + Player, Ads 30, Counter 5
+//     Pages     Article has Editorial's Video, and Front page has Advertising's Ads. Both allow 100.
+pub fn podcast_paper() -> (Newsroom, Text) {
+  desk = empty_newsroom()
+  player = desk.eve.send(Server.helpers.add(HelperDetails { name: "Player", size: 40.0 }))
+  for script in [
+    ScriptDetails { name: "Video", size: 60.0, helper_ids: [player] },
+    ScriptDetails { name: "Podcast", size: 10.0, helper_ids: [player] },
+    ScriptDetails { name: "Ads", size: 30.0 },
+    ScriptDetails { name: "Counter", size: 5.0 },
+  ] {
+    _ = desk.eve.send(Server.scripts.add(script))
+  }
+
+  _ = desk.eve.send(Server.pages.add(PageDetails { name: "Article", limit: 100.0 }))
+  _ = desk.eve.send(Server.pages.add(PageDetails { name: "Front page", limit: 100.0 }))
+  _ = desk.place(desk.cy, "Video", "Article")
+  _ = desk.place(desk.ada, "Ads", "Front page")
+  podcast = desk.ask(desk.cy, "Podcast", "Front page")
+  (desk, podcast)
+}
+
 pub fn Newsroom.website(self) -> Website { @eve.send(Server.pages.website()) }
 
 pub fn Newsroom.helper(self, name: Str) -> Helper {
@@ -149,9 +150,9 @@ pub fn Newsroom.file(self, id: Str) -> RequestFile { @eve.send(Server.inbox.one(
 
 pub fn Newsroom.weight(self, page: Str) -> Kb { @page(page).weight(@website().catalog) }
 
-// The id of the request that put this script on Article.
-pub fn Newsroom.placement(self, script: Str) -> Text {
-  @page("Article").placement(@script(script).id)?.request_id else panic("it isn't on Article")
+// The id of the request that put this script on this page.
+pub fn Newsroom.placement(self, script: Str, page: Str) -> Text {
+  @page(page).placement(@script(script).id)?.request_id else panic("it isn't on that page")
 }
 
 // Has someone offer a script to a request, and returns the offer's id.
@@ -159,10 +160,10 @@ pub fn Newsroom.offer(self, person: TestClient, script: Str, request_id: Str) ->
   person.send(Server.offers.make(request_id, @script(script).id))
 }
 
-// The names of Article's scripts, in the order that they went on.
-pub fn Newsroom.loaded(self) -> List<Text> {
+// The names of a page's scripts, in the order that they went on.
+pub fn Newsroom.loaded(self, page: Str) -> List<Text> {
   catalog = @website().catalog
-  @page("Article").loaded().map(id => Text(catalog.script(id)?.name else "?"))
+  @page(page).loaded().map(id => Text(catalog.script(id)?.name else "?"))
 }
 
 // The approvals in a page's history, oldest first, as in "Video for Ads: 147.5 kB → 137.5 kB".
@@ -232,7 +233,7 @@ pub fn Newsroom.over(self, page: Str, excess: Kb) -> Overrun {
   Overrun { page_id: @page(page).id, excess }
 }
 
-// Has Player grow to 70 kB in the second paper, which puts Article 30 kB over.
+// Has Player grow to 70 kB in the podcast paper, which puts Article 30 kB over.
 pub fn Newsroom.grow_player(self) {
   _ = @eve.send(@resizing_helper("Player", 70.0, confirmed: [@over("Article", 30.0)]))
 }

@@ -30,7 +30,7 @@ test "a script is only offered to a request that's waiting for a page that it's 
     (desk, video) = crowded_article()
     expect desk.offer(desk.ada, "Ads", desk.ask(desk.cy, "Map", "Front page")) fails e
       and e.message == "Ads isn't on Front page now, so it can't be offered."
-    expect desk.offer(desk.ada, "Ads", desk.placement("Poll")) fails e
+    expect desk.offer(desk.ada, "Ads", desk.placement("Poll", "Article")) fails e
       and e.message == "This request has already been approved."
     desk.cy.send(Server.requests.cancel(video))
     expect desk.offer(desk.ada, "Ads", video) fails e and e.kind is :invalid
@@ -74,7 +74,8 @@ test "an offer ends when its script leaves the page, and doesn't come back with 
     (desk, video) = crowded_article()
     _ = desk.offer(desk.ada, "Ads", video)
     _ = desk.offer(desk.cy, "Poll", video)
-    each(desk.ada, desk.eve).send(withdrawal(desk.placement("Ads"), 72.5, "It's broken."))
+    each(desk.ada, desk.eve)
+      .send(withdrawal(desk.placement("Ads", "Article"), 72.5, "It's broken."))
     _ = desk.place(desk.ada, "Ads", "Article")
     expect desk.offers() == ["Poll for Video"]
   })

@@ -16,11 +16,11 @@ with scenarios
 test "a trade puts one script on and withdraws another, after a restart, in one line of history" {
   play(() => {
     (desk, video) = crowded_article()
-    (ads, offer) = (desk.placement("Ads"), desk.offer(desk.ada, "Ads", video))
+    (ads, offer) = (desk.placement("Ads", "Article"), desk.offer(desk.ada, "Ads", video))
     kill()
     start([])
     desk.eve.send(approval(video, -10.0, using: [offer]))
-    expect desk.loaded() == ["Comments", "Poll", "Video"] and desk.offers() == []
+    expect desk.loaded("Article") == ["Comments", "Poll", "Video"] and desk.offers() == []
 
     lines = desk.cy.send(Server.history.of_page(desk.page("Article").id, none)).events
     expect lines.size == 4 and (lines[0].was, lines[0].now) == (147.5, 137.5)
@@ -42,7 +42,8 @@ test "a team's own offer is used even if there's room, and can't be left out" {
     _ = desk.eve.send(desk.setting_limit("Article", 300.0))
     expect desk.eve.send(approval(lean, 45.0)) fails e and e.code == "changed_elsewhere"
     desk.eve.send(approval(lean, -15.0, using: [offer]))
-    expect desk.loaded() == ["Comments", "Poll", "Lean ads"] and desk.weight("Article") == 132.5
+    expect desk.loaded("Article") == ["Comments", "Poll", "Lean ads"]
+      and desk.weight("Article") == 132.5
   })
 }
 
@@ -54,7 +55,7 @@ test "the engineer chooses among other teams' offers, and each has to be needed"
     expect desk.eve.send(approval(map, -77.5, using: [comments, ads])) fails e
       and e.message == "Ads isn't needed: it would fit with that still on Article."
     desk.eve.send(approval(map, -52.5, using: [ads]))
-    expect desk.loaded() == ["Comments", "Poll", "Map"] and desk.weight("Article") == 95.0
+    expect desk.loaded("Article") == ["Comments", "Poll", "Map"] and desk.weight("Article") == 95.0
     expect desk.offers() == []
   })
 }
@@ -82,7 +83,7 @@ test "offers that aren't enough take nothing off" {
       and e.message == "It doesn't fit now: Article would be 12.5 kB over its limit."
     expect desk.weight("Article") == 147.5
     desk.eve.send(approval(video, -20.0, using: [poll, desk.offer(desk.ada, "Ads", video)]))
-    expect desk.loaded() == ["Comments", "Video"] and desk.weight("Article") == 127.5
+    expect desk.loaded("Article") == ["Comments", "Video"] and desk.weight("Article") == 127.5
   })
 }
 
@@ -95,7 +96,7 @@ test "an offer that has ended, or is to another request, stops the approval" {
     if each(false, true) { _ = desk.offer(desk.ada, "Ads", video) }
     expect desk.eve.send(approval(video, -10.0, using: [each(ended, for_map)])) fails e
       and e.message == "Its offers have changed. Look again before you approve it."
-    expect desk.loaded() == ["Ads", "Comments", "Poll"]
+    expect desk.loaded("Article") == ["Ads", "Comments", "Poll"]
   })
 }
 
@@ -112,7 +113,7 @@ test "a trade on a page that's over has to bring it within its limit, by the amo
     expect desk.eve.send(approval(video, -35.0, using: both)) fails e
       and e.message == "This would now free 30 kB. Look again before you approve it."
     desk.eve.send(approval(video, -30.0, using: both))
-    expect desk.loaded() == ["Poll", "Video"] and desk.weight("Article") == 142.5
+    expect desk.loaded("Article") == ["Poll", "Video"] and desk.weight("Article") == 142.5
   })
 }
 
@@ -148,7 +149,7 @@ test "of a trade and its offer's ending at once, exactly one is made" {
     (desk, video) = crowded_article()
     offer = desk.offer(desk.ada, "Ads", video)
     (ending, untraded): (ExportCall<()>, Kb) = each(
-      (withdrawal(desk.placement("Ads"), 72.5), 75.0),
+      (withdrawal(desk.placement("Ads", "Article"), 72.5), 75.0),
       (Server.offers.take_back(video, offer), 147.5),
     )
 
@@ -170,10 +171,10 @@ test "of a trade and its offer's ending at once, exactly one is made" {
 test "a trade is made whole and once, even if the server crashes or its disk fails" {
   play(() => {
     (desk, video) = crowded_article()
-    (ads, offer) = (desk.placement("Ads"), desk.offer(desk.ada, "Ads", video))
+    (ads, offer) = (desk.placement("Ads", "Article"), desk.offer(desk.ada, "Ads", video))
     same_call = desk.eve.with_header("idempotency-key", "first-trade")
     _ = simulate(() => same_call.post_call(approval(video, -10.0, using: [offer])))
-    expect (desk.loaded(), desk.offers(), desk.file(ads).request.status) is (
+    expect (desk.loaded("Article"), desk.offers(), desk.file(ads).request.status) is (
       ["Ads", "Comments", "Poll"],
       ["Ads for Video"],
       :approved,

@@ -81,7 +81,7 @@ test "only engineers get the button, and only for two requests or more" {
 test "a trade is listed with what it takes off, and is made in its turn" {
   play(() => {
     (desk, ids) = busy_desk()
-    ads = desk.placement("Ads")
+    ads = desk.placement("Ads", "Article")
     _ = desk.offer(desk.ada, "Ads", ids.video)
     tab = confirming(desk, 4)
     expect asked(tab)[0] == "Video on Article Takes off Ads Frees 10 kB"
@@ -105,7 +105,7 @@ test "a trade whose offer is taken back meanwhile is skipped, with a link to it"
       "Approved 3 of 4",
       "Video on Article: Its offers have changed. Look again before you approve it.",
     ]
-    expect desk.loaded() == ["Ads", "Comments", "Poll", "Counter"]
+    expect desk.loaded("Article") == ["Ads", "Comments", "Poll", "Counter"]
     expect desk.weight("Article") == 150.0
     tab.click(css(".report a"))
     expect tab.address() == "/requests/{ids.video}"

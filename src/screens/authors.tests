@@ -6,7 +6,7 @@ import ../../share/roles { Role }
 import ../../share/sizes { Kb }
 import ../account { signed_in }
 import ../main { play }
-import ../newsroom { approval, full_article, withdrawal }
+import ../newsroom { approval, podcast_paper, withdrawal }
 import ../people { invited }
 import ../requests
 
@@ -25,9 +25,8 @@ fn credits(tab: BrowserTab, list: Str) -> List<Text> {
 
 test "someone who takes the lead's name is still shown with their own team and address" {
   play(() => {
-    ((desk, _), (al, al_id)) = (full_article(), invited("al", :advertising))
-    (front, ads) =
-      (desk.page("Front page").id, copy desk.page("Front page").placements[0].request_id)
+    ((desk, _), (al, al_id)) = (podcast_paper(), invited("al", :advertising))
+    (front, ads) = (desk.page("Front page").id, desk.placement("Ads", "Front page"))
     pose_as_lead(al)
     al.send(withdrawal(ads, 30.0))
     if each(false, true) {
@@ -64,7 +63,7 @@ test "each entry shows its author's team at the time, and their address only to 
 ) {
   set_time_limit(2m)
   play(() => {
-    ((desk, podcast), lead) = (full_article(), signed_in("admin"))
+    ((desk, podcast), lead) = (podcast_paper(), signed_in("admin"))
     twins = Twin.all.map(it => invited(it.name))
     for (person, _) in twins { pose_as_lead(person) }
 

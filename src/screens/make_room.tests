@@ -3,22 +3,15 @@ import server/scenarios
 import ../../share/sizes { kb }
 import ../inbox
 import ../main { play }
-import ../newsroom { Newsroom, approval, crowded_article, newsroom, withdrawal }
+import ../newsroom { approval, crowded_article, newsroom, withdrawal }
 import ./reading { rows }
 
 with scenarios, test_tabs
 
-// Article has 147.5 kB of its 150, and Video would add 50. This opens that request for Advertising.
-fn open_crowded_request(desk: Newsroom) -> BrowserTab {
-  _ = desk.place(desk.ada, "Ads", "Article")
-  _ = desk.place(desk.bo, "Comments", "Article")
-  _ = desk.place(desk.cy, "Poll", "Article")
-  desk.ada.open_tab("/requests/{desk.ask(desk.cy, "Video", "Article")}")
-}
-
 test "each script shows what it would free, and where that would leave the request" {
   play(() => {
-    tab = open_crowded_request(newsroom())
+    (desk, video) = crowded_article()
+    tab = desk.ada.open_tab("/requests/{video}")
     expect tab.texts(css(".card .verdict")) == ["47.5 kB over"]
     expect rows(tab, "Scripts on Article") == [
       "Ads Takes Consent with it. | Advertising | 72.5 kB | Fits, 12.5 kB to spare It would bring back Consent. | Offer Withdraw",
@@ -30,7 +23,8 @@ test "each script shows what it would free, and where that would leave the reque
 
 test "two scripts together free the helper that they share, though this request needs it back" {
   play(() => {
-    tab = open_crowded_request(newsroom())
+    (desk, video) = crowded_article()
+    tab = desk.ada.open_tab("/requests/{video}")
     tab.click("Select Comments")
     expect tab.texts(css(".plan p")) == ["That would free 25 kB: Comments."]
     tab.click("Select Poll")
@@ -43,7 +37,8 @@ test "two scripts together free the helper that they share, though this request 
 
 test "a sponsor makes room from the request's own screen" {
   play(() => {
-    tab = open_crowded_request(newsroom())
+    (desk, video) = crowded_article()
+    tab = desk.ada.open_tab("/requests/{video}")
     tab.click("Withdraw Ads")
     tab.click("Take it off")
     expect tab.texts(css(".verdict")) == ["Fits, 12.5 kB to spare"]
@@ -208,7 +203,7 @@ test "an outcome and its bar show what withdrawing and then approving the propos
 
     for it in Set.of([first, second]) {
       frees = desk.page("Article").freed_by(desk.website().catalog, [desk.script(it.label).id])
-      sponsors[Int(it)].send(withdrawal(desk.placement(it.label), frees.total()))
+      sponsors[Int(it)].send(withdrawal(desk.placement(it.label, "Article"), frees.total()))
     }
 
     waiting = copy desk.eve.send(Server.inbox.waiting())[1]

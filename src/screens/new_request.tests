@@ -127,7 +127,7 @@ test "no request is made if its replacement was withdrawn while the form was ope
   play(() => {
     (desk, _) = crowded_article()
     tab = replace_ads(desk)
-    desk.eve.send(withdrawal(desk.placement("Ads"), 72.5, "It's broken."))
+    desk.eve.send(withdrawal(desk.placement("Ads", "Article"), 72.5, "It's broken."))
     wait(each(0s, 15s))  // The form may or may not have heard.
     tab.click("Send request")
     expect tab.is_visible("Ads isn't on Article now, so it can't be offered.")

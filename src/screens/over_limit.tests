@@ -3,7 +3,7 @@ import test_tabs { BrowserTab, css }
 import server/scenarios { becomes_true, wait }
 import ../account { signed_in }
 import ../main { play }
-import ../newsroom { Newsroom, approval, full_article }
+import ../newsroom { Newsroom, approval, podcast_paper }
 import ./reading { bill, rows, width }
 
 with scenarios, test_tabs
@@ -21,7 +21,7 @@ fn question(tab: BrowserTab) -> Text { tab.texts(css("dialog.confirm p")).join("
 
 test "a helper that outgrows one page is charged at its real size on another" {
   play(() => {
-    (desk, podcast) = full_article()
+    (desk, podcast) = podcast_paper()
     tab = save_player(desk, "70")
     expect question(tab) == "That would put Article 30 kB over its limit."
     expect desk.helper("Player").size == 40.0
@@ -35,7 +35,7 @@ test "a helper that outgrows one page is charged at its real size on another" {
 
 test "a confirmation is stopped again if another page has come to be affected" {
   play(() => {
-    (desk, podcast) = full_article()
+    (desk, podcast) = podcast_paper()
     tab = save_player(desk, "70")
     signed_in("admin").send(approval(podcast, 50.0))
     wait(each(0s, 15s))  // The screen behind the question may or may not have heard.
@@ -50,7 +50,7 @@ test "a confirmation is stopped again if another page has come to be affected" {
 
 test "a script's growth is confirmed once, whatever the network does" {
   play(() => {
-    (desk, _) = full_article()
+    (desk, _) = podcast_paper()
     tab = desk.eve.open_tab("/catalog")
     tab.click("Edit Ads")
     tab.type("Own size", "101")
@@ -64,7 +64,7 @@ test "a script's growth is confirmed once, whatever the network does" {
 
 test "a confirmation doesn't undo an edit that was saved while it was being asked for" {
   play(() => {
-    (desk, _) = full_article()
+    (desk, _) = podcast_paper()
     tab = save_player(desk, "70")
     _ = signed_in("admin").send(desk.resizing_helper("Player", 35.0))
     wait(each(0s, 15s))
@@ -75,7 +75,7 @@ test "a confirmation doesn't undo an edit that was saved while it was being aske
 
 test "any other refusal of an edit is shown in its form, and asks nothing" {
   play(() => {
-    tab = full_article().0.eve.open_tab("/catalog")
+    tab = podcast_paper().0.eve.open_tab("/catalog")
     tab.click("Edit Video")
     tab.type("Name", "Ads")
     tab.type("Own size", "90")
@@ -87,7 +87,7 @@ test "any other refusal of an edit is shown in its form, and asks nothing" {
 
 test "a page that's over says so wherever its room is shown, and its bar shows the excess" {
   play(() => {
-    (desk, _) = full_article()
+    (desk, _) = podcast_paper()
     _ = desk.eve.send(desk.setting_limit("Article", 104.0))
     tab = desk.ada.open_tab("/")
     expect tab.count(css(".excess")) == 0
@@ -112,7 +112,7 @@ test "a page that's over says so wherever its room is shown, and its bar shows t
 
 test "a request for a page that's over is short by the excess too" {
   play(() => {
-    (desk, _) = full_article()
+    (desk, _) = podcast_paper()
     desk.grow_player()
     tab = desk.bo.open_tab("/new-request?script={desk.script("Counter").id}")
     tab.click("Article")
@@ -132,7 +132,7 @@ test "a request for a page that's over is short by the excess too" {
 
 test "engineers and a page's sponsors are told that it's over, until it no longer is" {
   play(() => {
-    (desk, _) = full_article()
+    (desk, _) = podcast_paper()
     desk.grow_player()
     counter = desk.ask(desk.bo, "Counter", "Article")
     (engineer, sponsor) = (desk.eve.open_tab("/"), desk.cy.open_tab("/"))

@@ -5,23 +5,15 @@ import ../../share/forms { HelperDetails }
 import ../../share/sizes { Kb }
 import ../helpers
 import ../main { play }
-import ../newsroom { Newsroom, newsroom, withdrawal }
+import ../newsroom { crowded_article, newsroom, withdrawal }
 import ./reading { rows }
 
 with scenarios, test_tabs
 
-// Puts 147.5 kB on Article, where Comments and Poll share React, and returns its address.
-fn fill_article(desk: Newsroom) -> Text {
-  _ = desk.place(desk.ada, "Ads", "Article")
-  _ = desk.place(desk.bo, "Comments", "Article")
-  _ = desk.place(desk.cy, "Poll", "Article")
-  "/pages/{desk.page("Article").id}"
-}
-
 test "a page shows what each script would free, and each helper once" {
   play(() => {
-    desk = newsroom()
-    tab = desk.bo.open_tab(fill_article(desk))
+    (desk, _) = crowded_article()
+    tab = desk.bo.open_tab("/pages/{desk.page("Article").id}")
     expect tab.texts(css(".stats dd")) == ["147.5 kB", "150 kB", "2.5 kB", "40 kB"]
     expect rows(tab, "Scripts") == [
       "Ads Takes Consent with it. | Advertising | 60 kB | 72.5 kB",
@@ -35,8 +27,8 @@ test "a page shows what each script would free, and each helper once" {
 
 test "once a sponsor withdraws, the last script that needs the helper would free it" {
   play(() => {
-    desk = newsroom()
-    tab = desk.bo.open_tab(fill_article(desk))
+    (desk, _) = crowded_article()
+    tab = desk.bo.open_tab("/pages/{desk.page("Article").id}")
     tab.click("Withdraw Comments")
     expect tab.has_text(css("dialog"), "That frees 25 kB.")
     tab.click("Take it off")
@@ -48,8 +40,8 @@ test "once a sponsor withdraws, the last script that needs the helper would free
 
 test "an engineer takes off another team's script, with a reason, and lowers the limit" {
   play(() => {
-    desk = newsroom()
-    tab = desk.eve.open_tab(fill_article(desk))
+    (desk, _) = crowded_article()
+    tab = desk.eve.open_tab("/pages/{desk.page("Article").id}")
     tab.click("Take off Ads")
     tab.click("Take it off")
     expect desk.weight("Article") == 147.5

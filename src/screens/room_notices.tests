@@ -3,7 +3,7 @@ import server/scenarios { becomes_true }
 import ../../share/forms { PageDetails, ScriptDetails }
 import ../../share/sizes { Kb }
 import ../main { play }
-import ../newsroom { Newsroom, full_article }
+import ../newsroom { Newsroom, podcast_paper }
 import ../pages
 import ../scripts
 
@@ -26,7 +26,7 @@ fn get_stuck(desk: Newsroom, count: Size) -> List<Text> {
 
 test "the first screen has three notices, and the rest on request" {
   play(() => {
-    (desk, _) = full_article()
+    (desk, _) = podcast_paper()
     stuck = get_stuck(desk, 5)
     tab = desk.ada.open_tab("/")
     expect subjects(tab) == stuck[..3]
@@ -58,7 +58,7 @@ fn go_over(desk: Newsroom, count: Size) -> List<Text> {
 test "however many there are of each kind, the first three notices are shown, and none is lost" {
   (pages_over, requests_stuck): (Size, Size) = (each(0, 1, 3, 4), each(0, 2, 3, 4))
   play(() => {
-    (desk, _) = full_article()
+    (desk, _) = podcast_paper()
     stuck = get_stuck(desk, requests_stuck)
     notices = go_over(desk, pages_over) + stuck
     tab = desk.ada.open_tab("/")

@@ -40,7 +40,7 @@ test "an engineer takes a script off from a request's screen, and approves at th
     wait(45s)
     expect tab.has_text(css(".trade"), "Adds 20 kB")
     tab.click("Approve")
-    expect desk.loaded() == ["Comments", "Poll", "Map"] and desk.weight("Article") == 95.0
+    expect desk.loaded("Article") == ["Comments", "Poll", "Map"] and desk.weight("Article") == 95.0
   })
 }
 
@@ -50,7 +50,7 @@ test "someone else's withdrawal stops an open confirmation once" {
     tab = desk.cy.open_tab("/pages/{desk.page("Article").id}")
     tab.click("Withdraw Poll")
     expect tab.has_text(css("dialog"), "That frees 10 kB.")
-    desk.bo.send(withdrawal(desk.placement("Comments"), 25.0))
+    desk.bo.send(withdrawal(desk.placement("Comments", "Article"), 25.0))
     wait(each(0s, 15s))  // The screen may or may not have heard.
     tab.click("Take it off")
     expect desk.weight("Article") == 122.5 and tab.has_text(css("dialog"), "That frees 50 kB.")
@@ -62,9 +62,9 @@ test "someone else's withdrawal stops an open confirmation once" {
 test "on a script's own request, it also stops a confirmation that's opened afterward" {
   play(() => {
     (desk, _) = crowded_article()
-    tab = desk.cy.open_tab("/requests/{desk.placement("Poll")}")
+    tab = desk.cy.open_tab("/requests/{desk.placement("Poll", "Article")}")
     expect tab.has_text(css(".decision"), "would free 10 kB.")
-    desk.bo.send(withdrawal(desk.placement("Comments"), 25.0))
+    desk.bo.send(withdrawal(desk.placement("Comments", "Article"), 25.0))
     wait(15s)
     tab.click("Withdraw Poll")
     tab.click("Take it off")
@@ -114,16 +114,18 @@ test "a press is stopped once if someone else has changed its amount, and otherw
         if not is_asked { begin_taking_off(tab, script) }
         if stops_withdrawal {
           tab.click("Take it off")
-          expect desk.loaded().has(script)
+          expect desk.loaded("Article").has(script)
         }
 
         tab.click("Take it off")
-        expect not desk.loaded().has(script)
+        expect not desk.loaded("Article").has(script)
         continue
       }
 
       if takers[at] is :while_asked and not is_asked { begin_taking_off(tab, order[2]) }
-      lead.send(withdrawal(desk.placement(script), frees(script, before), "It's broken."))
+      lead.send(
+        withdrawal(desk.placement(script, "Article"), frees(script, before), "It's broken.")
+      )
       wait(15s)
       if tab.is_visible("Take it off") and frees(order[2], before) != frees(order[2], after) {
         stops_withdrawal = true
@@ -136,10 +138,10 @@ test "a press is stopped once if someone else has changed its amount, and otherw
 
     if stops_approval {
       tab.click("Approve")
-      expect desk.loaded() == []
+      expect desk.loaded("Article") == []
     }
 
     tab.click("Approve")
-    expect desk.loaded() == ["Video"]
+    expect desk.loaded("Article") == ["Video"]
   })
 }

@@ -46,7 +46,7 @@ test "an engineer starts from the proposal, and can choose another offer but not
     tab.click("Use the offer of Ads")
     expect trade(tab) == "As a trade: Frees 52.5 kB Fits, 55 kB to spare"
     tab.click("Approve")
-    expect desk.loaded() == ["Comments", "Poll", "Map"]
+    expect desk.loaded("Article") == ["Comments", "Poll", "Map"]
   })
 }
 
@@ -80,7 +80,7 @@ test "an approval that's overtaken by a taking back saves nothing" {
     al.send(Server.offers.take_back(video, offer))
     stop = "Its offers have changed. Look again before you approve it."
     expect becomes_true(10s, () => tab.is_visible(stop))
-    expect desk.loaded() == ["Ads", "Comments", "Poll"]
+    expect desk.loaded("Article") == ["Ads", "Comments", "Poll"]
   })
 }
 
@@ -101,7 +101,7 @@ test "Approve is stopped once if the net change has moved, even if the offers ha
     expect desk.weight("Article") == 172.5
     expect becomes_true(15s, () => trade(tab).contains("Frees 30 kB"))
     tab.click("Approve")
-    expect desk.loaded() == ["Poll", "Video"] and desk.weight("Article") == 142.5
+    expect desk.loaded("Article") == ["Poll", "Video"] and desk.weight("Article") == 142.5
   })
 }
 
@@ -116,8 +116,8 @@ test "Approve is stopped once if another script would come off, for the same net
     desk.bo.send(Server.offers.take_back(counter, comments))
     expect becomes_true(15s, () => offered(tab) == ["Poll Editorial Comes off"])
     tab.click("Approve")
-    expect desk.loaded() == ["Ads", "Comments", "Poll"]
+    expect desk.loaded("Article") == ["Ads", "Comments", "Poll"]
     tab.click("Approve")
-    expect desk.loaded() == ["Ads", "Comments", "Counter"]
+    expect desk.loaded("Article") == ["Ads", "Comments", "Counter"]
   })
 }
