@@ -1,11 +1,11 @@
 // Each starts from the busy desk, where Article weighs 147.5 kB of 150 and Front page is empty.
-import tasks
 import server/scenarios { kill, start }
 import ./account { signed_in }
 import ./inbox
 import ./main { play }
 import ./newsroom { Backlog, Newsroom, approval, approval_of_all, busy_desk, listing }
 import ./offers
+import ./races { race }
 
 with scenarios
 
@@ -176,9 +176,9 @@ test "one is skipped if an earlier trade has taken away a helper that it counted
 test "two engineers who confirm at once approve three between them" {
   play(() => {
     (desk, ids) = busy_desk()
-    engineers = [desk.eve, signed_in("admin")]
-    simulate(only: [], () => {
-      skipped = tasks.map_index(2, i => engineers[i].send(approval_of_all(three_ready(ids))))
+    confirming = approval_of_all(three_ready(ids))
+    race(desk.eve.new_call(confirming), signed_in("admin").new_call(confirming), replies => {
+      skipped = replies.map(it => confirming.result_in(it.body) else panic("it was refused"))
       expect skipped.sum(it => 3 - it.size) == 3
       expect_three_approved(desk, ids)
     })

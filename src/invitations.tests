@@ -1,12 +1,12 @@
 // An invitation carries a role, so it's one of the two ways to become an engineer.
 import calls { ExportCall }
-import tasks
 import test_tabs
 import server/scenarios { TestClient, anonymous, checkpoint, wait }
 import ../share/roles { Role }
 import ./account { joined, mailed_code, signed_in }
 import ./main { play }
 import ./people { id_of, invited }
+import ./races { race }
 import ./reset
 
 with scenarios
@@ -124,17 +124,14 @@ test "no invitation is left from a lead who is removed just as they send it" {
   is_disabled = each(false, true)
   play(() => {
     (lead, (bo, bo_id)) = (signed_in("admin"), invited("bo", :lead))
-    simulate(only: [], () => {
-      _ = tasks.map_index(2, i => {
-        if i == 0 {
-          bo.post_call(Server.people.invite("Ann", "ann@example.com", :lead))
-        } else if is_disabled {
-          lead.post_call(Server.people.set_disabled(bo_id, true))
-        } else {
-          lead.post_call(Server.people.set_role(bo_id, :engineer))
-        }
-      })
+    inviting = Server.people.invite("Ann", "ann@example.com", :lead)
+    removing = if is_disabled {
+      Server.people.set_disabled(bo_id, true)
+    } else {
+      Server.people.set_role(bo_id, :engineer)
+    }
 
+    race(bo.new_call(inviting), lead.new_call(removing), _ => {
       expect not lead.send(Server.people.list()).any(it => it.is_invited)
     })
   })

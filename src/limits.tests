@@ -1,6 +1,5 @@
 // Every way that a page might get past its limit, including people acting at once and crashes.
 import calls { Edit, Seen }
-import tasks
 import server/scenarios { kill, start }
 import ../share/forms { HelperDetails, PageDetails, ScriptDetails }
 import ./account { signed_in }
@@ -10,6 +9,7 @@ import ./inbox
 import ./main { play }
 import ./newsroom { approval, podcast_paper, newsroom, withdrawal }
 import ./pages
+import ./races { race }
 import ./scripts
 
 with scenarios
@@ -60,15 +60,7 @@ test "of two approvals at once that each fit alone, exactly one is made" {
   play(() => {
     (desk, lead) = (newsroom(), signed_in("admin"))
     (ads, poll) = (desk.ask(desk.ada, "Ads", "Front page"), desk.ask(desk.cy, "Poll", "Front page"))
-    simulate(only: [], () => {
-      replies = tasks.map_index(2, i => {
-        if i == 0 {
-          desk.eve.post_call(approval(ads, 72.5))
-        } else {
-          lead.post_call(approval(poll, 50.0))
-        }
-      })
-
+    race(desk.eve.new_call(approval(ads, 72.5)), lead.new_call(approval(poll, 50.0)), replies => {
       expect replies.count(reply => reply.status() == 200) == 1
       expect replies.any(reply => reply.contains("22.5 kB over its limit"))
       expect desk.weight("Front page") == if replies[0].status() == 200 { 72.5 } else { 50.0 }
@@ -80,11 +72,7 @@ test "of an approval and a lower limit at once, exactly one is made" {
   play(() => {
     (desk, lead) = (newsroom(), signed_in("admin"))
     (ads, lowering) = (desk.ask(desk.ada, "Ads", "Article"), desk.setting_limit("Article", 70.0))
-    simulate(only: [], () => {
-      replies = tasks.map_index(2, i => {
-        if i == 0 { desk.eve.post_call(approval(ads, 72.5)) } else { lead.post_call(lowering) }
-      })
-
+    race(desk.eve.new_call(approval(ads, 72.5)), lead.new_call(lowering), replies => {
       expect replies.count(reply => reply.status() == 200) == 1
       expect desk.weight("Article") <= desk.page("Article").limit
     })
@@ -216,11 +204,7 @@ test "of an approval and a confirmed edit at once that overfill a page, exactly 
   play(() => {
     ((desk, podcast), lead) = (podcast_paper(), signed_in("admin"))
     growing = desk.resizing_helper("Player", 70.0, confirmed: [desk.over("Article", 30.0)])
-    simulate(only: [], () => {
-      replies = tasks.map_index(2, i => {
-        if i == 0 { desk.eve.post_call(approval(podcast, 50.0)) } else { lead.post_call(growing) }
-      })
-
+    race(desk.eve.new_call(approval(podcast, 50.0)), lead.new_call(growing), replies => {
       expect replies.count(reply => reply.status() == 200) == 1
       expect replies.any(reply => reply.contains("10 kB over its limit"))
       expect (desk.weight("Article"), desk.weight("Front page"))

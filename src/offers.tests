@@ -1,10 +1,10 @@
-import tasks
 import server/scenarios
 import ./account { signed_in }
 import ./decisions
 import ./main { play }
 import ./newsroom { approval, crowded_article, withdrawal }
 import ./people { id_of, invited }
+import ./races { race }
 import ./requests
 
 with scenarios
@@ -102,9 +102,9 @@ test "an offer ends when its request stops waiting, and doesn't pass to a new on
 test "of two teammates who offer one script at once, exactly one does" {
   play(() => {
     (desk, video) = crowded_article()
-    (people, ads) = ([desk.ada, invited("al", :advertising).0], desk.script("Ads").id)
-    simulate(only: [], () => {
-      replies = tasks.map_index(2, i => people[i].post_call(Server.offers.make(video, ads)))
+    al = invited("al", :advertising).0
+    offering = Server.offers.make(video, desk.script("Ads").id)
+    race(desk.ada.new_call(offering), al.new_call(offering), replies => {
       expect replies.map(it => it.status()).sorted() == [200, 400]
       expect desk.offers() == ["Ads for Video"]
     })

@@ -1,10 +1,10 @@
-import tasks
 import test_tabs { open_tab }
 import server/scenarios { TestClient, anonymous, becomes_true, checkpoint, wait }
 import ../share/roles { Role }
 import ./account { join_by_form, joined, mailed_code, signed_in }
 import ./main { play }
 import ./people
+import ./races { race }
 import ./reset
 import ./pages
 
@@ -156,15 +156,9 @@ test "of two leads who demote each other at once, one is left" with scenarios {
   play(() => {
     (first, (ann, ann_id)) = (signed_in("admin"), invited("ann", :lead))
     first_id = id_of(ann, "admin")
-    simulate(only: [], () => {
-      _ = tasks.map_index(2, i => {
-        if i == 0 {
-          first.post_call(Server.people.set_role(ann_id, :editorial))
-        } else {
-          ann.post_call(Server.people.set_role(first_id, :editorial))
-        }
-      })
-
+    demoting_ann = first.new_call(Server.people.set_role(ann_id, :editorial))
+    demoting_first = ann.new_call(Server.people.set_role(first_id, :editorial))
+    race(demoting_ann, demoting_first, _ => {
       expect [first, ann].count(it => it.send(Server.account.me()).role is :lead) == 1
     })
   })

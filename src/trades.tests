@@ -1,6 +1,5 @@
 // Approvals that use offers. Each starts from an Article of 147.5 kB, whose limit is 150.
 import calls { ExportCall }
-import tasks
 import server/scenarios { kill, start }
 import ../share/sizes { Kb }
 import ./account { signed_in }
@@ -10,6 +9,7 @@ import ./main { play }
 import ./newsroom { approval, crowded_article, withdrawal }
 import ./offers
 import ./people { invited }
+import ./races { race }
 
 with scenarios
 
@@ -123,13 +123,9 @@ test "of two trades at once for one script, exactly one is made" {
   play(() => {
     (desk, video) = crowded_article()
     map = desk.ask(desk.cy, "Map", "Article")
-    trades = [
-      (desk.eve, approval(video, -10.0, using: [desk.offer(desk.ada, "Ads", video)])),
-      (signed_in("admin"), approval(map, -52.5, using: [desk.offer(desk.ada, "Ads", map)])),
-    ]
-
-    simulate(only: [], () => {
-      replies = tasks.map_index(2, i => trades[i].0.post_call(trades[i].1))
+    for_video = approval(video, -10.0, using: [desk.offer(desk.ada, "Ads", video)])
+    for_map = approval(map, -52.5, using: [desk.offer(desk.ada, "Ads", map)])
+    race(desk.eve.new_call(for_video), signed_in("admin").new_call(for_map), replies => {
       expect replies.count(it => it.status() == 200) == 1
       (weight, loser): (Kb, Text) = if replies[0].status() == 200 {
         (137.5, map)
@@ -153,15 +149,8 @@ test "of a trade and its offer's ending at once, exactly one is made" {
       (Server.offers.take_back(video, offer), 147.5),
     )
 
-    simulate(only: [], () => {
-      replies = tasks.map_index(2, i => {
-        if i == 0 {
-          desk.eve.post_call(approval(video, -10.0, using: [offer]))
-        } else {
-          desk.ada.post_call(ending)
-        }
-      })
-
+    trade = approval(video, -10.0, using: [offer])
+    race(desk.eve.new_call(trade), desk.ada.new_call(ending), replies => {
       expect replies.count(it => it.status() == 200) == 1 and desk.offers() == []
       expect desk.weight("Article") == if replies[0].status() == 200 { 137.5 } else { untraded }
     })
