@@ -77,6 +77,48 @@ expect is_free("Videoplayer", "Video player")
 
 // ## However a name is set
 
+test "a name that differs only by capitals or spaces is taken" with scenarios {
+  play(() => {
+    desk = newsroom()
+    expect desk.eve.send(Server.scripts.add(ScriptDetails { name: " POLL", size: 1.0 })) fails e
+      and e.message == "There's already a script with that name."
+    expect desk.eve.send(Server.helpers.add(HelperDetails { name: "react", size: 1.0 })) fails e
+      and e.message == "There's already a helper with that name."
+    expect desk.eve.send(Server.pages.add(PageDetails { name: "article ", limit: 1.0 })) fails e
+      and e.message == "There's already a kind of page with that name."
+  })
+}
+
+test "a helper can't be listed twice by doubling a space" with scenarios {
+  play(() => {
+    eve = newsroom().eve
+    _ = eve.send(Server.helpers.add(HelperDetails { name: "Video player", size: 80.0 }))
+    expect eve.send(Server.helpers.add(HelperDetails { name: "Video  player", size: 80.0 })) fails e
+      and e.message == "There's already a helper with that name."
+  })
+}
+
+test "nothing can be renamed to another's name, but it can change its own capitals" with scenarios {
+  (page_name, script_name, helper_name, is_free): (Text, Text, Text, Bool) =
+    each(("FRONT PAGE", "ADS", "CONSENT", false), ("ARTICLE", "POLL", "REACT", true))
+  play(() => {
+    desk = newsroom()
+    (page, script, react) = (desk.page("Article"), desk.script("Poll"), desk.helper("React"))
+    page_edit = Edit.of(PageDetails(page), PageDetails { ..PageDetails(page), name: page_name })
+    script_edit =
+      Edit.of(ScriptDetails(script), ScriptDetails { ..ScriptDetails(script), name: script_name })
+    helper_edit =
+      Edit.of(HelperDetails(react), HelperDetails { name: helper_name, size: react.size })
+    for reply in [
+      desk.eve.post_call(Server.pages.update(page.id, page_edit)),
+      desk.eve.post_call(Server.scripts.update(script.id, script_edit)),
+      desk.eve.post_call(Server.helpers.update(react.id, helper_edit)),
+    ] {
+      expect if is_free { reply.status() == 200 } else { reply.contains("There's already a") }
+    }
+  })
+}
+
 type Way =
   | rename
   | join
