@@ -56,31 +56,6 @@ test "an engineer adds a helper and a script that needs it, and deletes the scri
   })
 }
 
-test "an edit shows what it would do to each page before it's saved" {
-  play(() => {
-    desk = newsroom()
-    for page in ["Article", "Front page"] { _ = desk.place(desk.ada, "Ads", page) }
-    tab = desk.eve.open_tab("/catalog")
-    tab.click("Edit Ads")
-    tab.type("Own size", "90")
-    expect tab.texts(css(".impact div"))
-      == ["Article: 72.5 kB → 102.5 kB", "Front page: 72.5 kB → 102.5 kB"]
-    expect tab.texts(css(".impact .badge")) == ["2.5 kB over"]
-    tab.click("Save")
-    expect tab.has_text(css("dialog.confirm"), "That would put Front page 2.5 kB over its limit.")
-    tab.click("Go back")
-    expect tab.value("Own size") == "90" and desk.weight("Front page") == 72.5
-    tab.click("Cancel")
-
-    tab.click("Helpers")
-    tab.click("Edit Consent")
-    tab.type("Size", "10")
-    expect tab.texts(css(".impact div"))[0] == "Article: 72.5 kB → 70 kB"
-    tab.click("Save")
-    expect desk.weight("Article") == 70.0
-  })
-}
-
 const unpicked = "Pick a helper from the list, or clear this text."
 
 test "a helper that's typed but not picked stops a new script, which stays as it was typed" {

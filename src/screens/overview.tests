@@ -1,6 +1,5 @@
 import test_tabs { css }
 import server/scenarios { becomes_true, wait }
-import ../../share/sizes { Limit }
 import ../account { signed_in }
 import ../decisions
 import ../main { play }
@@ -54,35 +53,6 @@ test "a desk sees its own waiting requests, and an engineer sees everyone's" {
   })
 }
 
-test "a sponsor is told when offering one of their scripts would let a request fit" {
-  play(() => {
-    desk = newsroom()
-    _ = desk.place(desk.ada, "Ads", "Article")
-    _ = desk.place(desk.bo, "Comments", "Article")
-    _ = desk.ask(desk.cy, "Video", "Article")
-    _ = desk.ask(desk.cy, "Counter", "Article")
-    expect desk.ada.open_tab("/").texts(css(".could-make-room")) == [
-      "Editorial is waiting for room for Video on Article. It would fit if your team offered Ads.",
-    ]
-
-    // Comments would free 65 kB, but Video needs 40 of those back and is 37.5 over.
-    expect desk.bo.open_tab("/").count(css(".could-make-room")) == 0
-  })
-}
-
-// With Comments, Article would weigh 150 kB. It would be 140 without Poll, whose React is still
-// needed, 77.5 without Ads and 147.5 without Counter.
-test "a sponsor is told of each script that would make enough room, even exactly enough" {
-  (limit, names): (Limit, Text) = each((140.0, "Poll or Ads"), (139.9, "Ads"))
-  play(() => {
-    desk = newsroom()
-    for script in ["Poll", "Counter", "Ads"] { _ = desk.place(desk.ada, script, "Article") }
-    _ = desk.eve.send(desk.setting_limit("Article", limit))
-    _ = desk.ask(desk.bo, "Comments", "Article")
-    expect desk.ada.open_tab("/").has_text(css(".could-make-room"), "your team offered {names}.")
-  })
-}
-
 test "a team sees what has lately become of its requests, the latest first" {
   play(() => {
     desk = newsroom()
@@ -108,7 +78,7 @@ test "a page stands out once it has a tenth of its room left, or less" {
   })
 }
 
-test "a team isn't asked to make room for itself, and sees only its five latest outcomes" {
+test "a team sees only its five latest outcomes" {
   play(() => {
     desk = newsroom()
     for _ in 0..5 {
@@ -117,9 +87,7 @@ test "a team isn't asked to make room for itself, and sees only its five latest 
 
     _ = desk.place(desk.ada, "Ads", "Front page")
     _ = desk.ask(desk.ada, "Poll", "Front page")
-    tab = desk.ada.open_tab("/")
-    expect tab.count(css(".could-make-room")) == 0
-    expect tab.texts(css(".outcomes .badge"))
+    expect desk.ada.open_tab("/").texts(css(".outcomes .badge"))
       == ["On the page", "Canceled", "Canceled", "Canceled", "Canceled"]
   })
 }

@@ -25,6 +25,24 @@ test "a page shows what each script would free, and each helper once" {
   })
 }
 
+test "an offered script counts in full, and links to each request that it's offered to" {
+  play(() => {
+    (desk, video) = crowded_article()
+    map = desk.ask(desk.cy, "Map", "Article")
+    for id in [video, map] { _ = desk.offer(desk.ada, "Ads", id) }
+    _ = desk.offer(desk.bo, "Comments", map)
+    tab = desk.cy.open_tab("/pages/{desk.page("Article").id}")
+    expect tab.texts(css(".stats dd"))[0] == "147.5 kB"
+    expect rows(tab, "Scripts") == [
+      "Ads Takes Consent with it. Offered to Video, Map | Advertising | 60 kB | 72.5 kB",
+      "Comments Others still need React. Offered to Map | Audience | 25 kB | 25 kB",
+      "Poll Others still need React. | Editorial | 10 kB | 10 kB | Withdraw",
+    ]
+    tab.click(css(".offered a", text: "Video"))
+    expect tab.texts(css(".thread .who")) == ["cy made this request", "ada offered Ads"]
+  })
+}
+
 test "once a sponsor withdraws, the last script that needs the helper would free it" {
   play(() => {
     (desk, _) = crowded_article()

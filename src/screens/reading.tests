@@ -31,3 +31,8 @@ pub fn bill(tab: BrowserTab) -> List<Text> {
   amounts = tab.texts(css(".bill dd"))
   List.filled_by(amounts.size, i => "{tab.texts(css(".bill dt"))[i]} | {amounts[i]}")
 }
+
+// A request's offers, each as its script, its team and whether it comes off.
+pub fn offered(tab: BrowserTab) -> List<Text> { tab.texts(css(".offers li")) }
+
+pub fn trade_figures(tab: BrowserTab) -> Text { tab.texts(css(".trade")).join("") }

@@ -5,7 +5,7 @@ import server/scenarios { becomes_true, wait }
 import ../../share/forms { ScriptDetails }
 import ../account { signed_in }
 import ../main { play }
-import ../newsroom { newsroom, withdrawal }
+import ../newsroom { newsroom }
 import ../requests
 import ../scripts
 import ./reading { bar, bill, width }
@@ -85,20 +85,6 @@ test "of two engineers who both see room, the second is told that it has gone" {
     refusal = "It doesn't fit now: Front page would be 22.5 kB over its limit."
     expect becomes_true(10s, () => second.is_visible(refusal))
     expect desk.weight("Front page") == 72.5
-  })
-}
-
-test "Approve is stopped once if the request has become heavier while it was on the screen" {
-  play(() => {
-    desk = newsroom()
-    comments = desk.place(desk.bo, "Comments", "Article")
-    tab = desk.eve.open_tab("/requests/{desk.ask(desk.cy, "Poll", "Article")}")
-    desk.bo.send(withdrawal(comments, 65.0))
-    expect becomes_true(15s, () => bill(tab).has("Really adds | 50 kB"))
-    tab.click("Approve")
-    expect desk.weight("Article") == 0.0
-    tab.click("Approve")
-    expect desk.weight("Article") == 50.0
   })
 }
 

@@ -2,7 +2,7 @@ import test_tabs { css }
 import server/scenarios { wait }
 import ../decisions
 import ../main { play }
-import ../newsroom { newsroom }
+import ../newsroom { crowded_article, newsroom }
 import ./reading { rows }
 
 with scenarios, test_tabs
@@ -22,6 +22,23 @@ test "waiting requests are split by whether they fit, and each is priced without
     expect tab.texts(css(".ready .cost"))
       == ["Adds 65 kB Fits, 35 kB to spare", "Adds 50 kB Fits, 50 kB to spare"]
     expect tab.texts(css(".stuck .cost")) == ["Adds 102.5 kB 2.5 kB over"]
+  })
+}
+
+test "a request that fits with its offers is ready, and is a trade if the proposal takes any off" {
+  play(() => {
+    (desk, video) = crowded_article()
+    _ = desk.offer(desk.ada, "Ads", video)
+    _ = desk.offer(desk.ada, "Ads", desk.ask(desk.cy, "Counter", "Article"))
+    _ = desk.offer(desk.cy, "Poll", desk.ask(desk.cy, "Chart", "Article"))
+    tab = desk.bo.open_tab("/requests")
+    expect tab.texts(css(".ready .cost, .ready .alone")) == [
+      "Trade Frees 10 kB Fits, 12.5 kB to spare",
+      "Adds 50 kB alone",
+      "Adds 2.5 kB Fits exactly",
+    ]
+    expect tab.texts(css(".stuck .cost")) == ["Trade Adds 20 kB 17.5 kB over"]
+    expect desk.eve.open_tab("/").count(css(".queue .badge", text: "Trade")) == 2
   })
 }
 

@@ -1,13 +1,119 @@
+// What the first screen tells a team about pages that are short of room.
 import test_tabs { BrowserTab, css }
-import server/scenarios { becomes_true }
+import server/scenarios { TestClient, becomes_true }
 import ../../share/forms { PageDetails, ScriptDetails }
-import ../../share/sizes { Kb }
+import ../../share/sizes { Kb, Limit }
 import ../main { play }
-import ../newsroom { Newsroom, podcast_paper }
+import ../newsroom { Newsroom, crowded_article, newsroom, podcast_paper }
 import ../pages
 import ../scripts
 
 with scenarios, test_tabs
+
+// ## Pages that are over
+
+test "engineers and a page's sponsors are told that it's over, until it no longer is" {
+  play(() => {
+    (desk, _) = podcast_paper()
+    desk.grow_player()
+    counter = desk.ask(desk.bo, "Counter", "Article")
+    (engineer, sponsor) = (desk.eve.open_tab("/"), desk.cy.open_tab("/"))
+    for tab in [engineer, sponsor] {
+      expect tab.texts(css(".over-limit")) == ["Article is 30 kB over its limit."]
+    }
+
+    for tab in [desk.ada.open_tab("/"), desk.bo.open_tab("/")] {
+      expect tab.count(css(".over-limit")) == 0 and tab.texts(css(".room"))[0] == "30 kB over"
+    }
+
+    sponsor.click(css(".over-limit a"))
+    sponsor.click("Withdraw Video")
+    expect sponsor.has_text(css("dialog"), "That frees 130 kB.")
+    sponsor.click("Take it off")
+    expect becomes_true(15s, () => engineer.count(css(".over-limit")) == 0)
+    engineer.visit("/requests/{counter}")
+    engineer.click("Approve")
+    expect desk.weight("Article") == 5.0
+  })
+}
+
+// ## Requests that a team could let through
+
+fn suggestions(person: TestClient) -> List<Text> {
+  person.open_tab("/").texts(css(".could-make-room"))
+}
+
+test "a sponsor is told when offering one of their scripts would let a request fit" {
+  play(() => {
+    desk = newsroom()
+    _ = desk.place(desk.ada, "Ads", "Article")
+    _ = desk.place(desk.bo, "Comments", "Article")
+    _ = desk.ask(desk.cy, "Video", "Article")
+    _ = desk.ask(desk.cy, "Counter", "Article")
+    expect desk.ada.open_tab("/").texts(css(".could-make-room")) == [
+      "Editorial is waiting for room for Video on Article. It would fit if your team offered Ads.",
+    ]
+
+    // Comments would free 65 kB, but Video needs 40 of those back and is 37.5 over.
+    expect desk.bo.open_tab("/").count(css(".could-make-room")) == 0
+  })
+}
+
+// With Comments, Article would weigh 150 kB. It would be 140 without Poll, whose React is still
+// needed, 77.5 without Ads and 147.5 without Counter.
+test "a sponsor is told of each script that would make enough room, even exactly enough" {
+  (limit, names): (Limit, Text) = each((140.0, "Poll or Ads"), (139.9, "Ads"))
+  play(() => {
+    desk = newsroom()
+    for script in ["Poll", "Counter", "Ads"] { _ = desk.place(desk.ada, script, "Article") }
+    _ = desk.eve.send(desk.setting_limit("Article", limit))
+    _ = desk.ask(desk.bo, "Comments", "Article")
+    expect desk.ada.open_tab("/").has_text(css(".could-make-room"), "your team offered {names}.")
+  })
+}
+
+test "a team isn't asked to make room for itself" {
+  play(() => {
+    desk = newsroom()
+    _ = desk.place(desk.ada, "Ads", "Front page")
+    _ = desk.ask(desk.ada, "Poll", "Front page")
+    expect suggestions(desk.ada) == []
+  })
+}
+
+test "a team is asked to offer until the request fits with its offers" {
+  play(() => {
+    (desk, video) = crowded_article()
+    _ = desk.offer(desk.cy, "Poll", video)
+    _ = desk.offer(desk.bo, "Comments", video)
+    tab = desk.ada.open_tab("/")
+    expect tab.texts(css(".could-make-room")) == [
+      "Editorial is waiting for room for Video on Article. It would fit if your team offered Ads.",
+    ]
+    expect suggestions(desk.bo) == []
+    _ = desk.offer(desk.ada, "Ads", video)
+    expect becomes_true(15s, () => tab.count(css(".could-make-room")) == 0)
+  })
+}
+
+test "a script that isn't enough alone is suggested once it would be with the standing offers" {
+  play(() => {
+    (desk, _) = crowded_article()
+    chart = desk.ask(desk.cy, "Chart", "Article")
+    expect suggestions(desk.bo) == []
+    _ = desk.offer(desk.cy, "Poll", chart)
+    expect suggestions(desk.bo) == [
+      "Editorial is waiting for room for Chart on Article. It would fit if your team offered Comments.",
+    ]
+
+    // Ads would be enough for both, but Chart no longer needs it.
+    expect suggestions(desk.ada).size == 2
+    _ = desk.offer(desk.bo, "Comments", chart)
+    expect desk.ada.open_tab("/").texts(css(".could-make-room a")) == ["Video on Article"]
+  })
+}
+
+// ## How many are shown
 
 // What each notice on the screen is about.
 fn subjects(tab: BrowserTab) -> List<Text> { tab.texts(css(".alert a")) }

@@ -1,10 +1,13 @@
-// When a decision is stopped because its amount has changed. Article starts at 147.5 kB of 150.
+// When a press is stopped, because its amount or its offers have changed since they were shown.
 import test_tabs { BrowserTab, css }
-import server/scenarios { wait }
+import server/scenarios { becomes_true, wait }
 import ../../share/sizes { Kb }
 import ../account { signed_in }
 import ../main { play }
-import ../newsroom { crowded_article, withdrawal }
+import ../newsroom { crowded_article, newsroom, withdrawal }
+import ../offers
+import ../people { invited }
+import ./reading { bill, offered, trade_figures }
 
 with scenarios, test_tabs
 
@@ -13,6 +16,8 @@ fn begin_taking_off(tab: BrowserTab, script: Str) {
   tab.click("Take off {script}")
   tab.type(css("dialog textarea"), "It's slow.")
 }
+
+// ## Withdrawing
 
 test "one withdrawal doesn't stop the same person's next, though that now frees more" {
   play(() => {
@@ -71,6 +76,78 @@ test "on a script's own request, it also stops a confirmation that's opened afte
     expect desk.weight("Article") == 122.5
     tab.click("Take it off")
     expect desk.weight("Article") == 72.5
+  })
+}
+
+// ## Approving
+
+test "Approve is stopped once if the request has become heavier while it was on the screen" {
+  play(() => {
+    desk = newsroom()
+    comments = desk.place(desk.bo, "Comments", "Article")
+    tab = desk.eve.open_tab("/requests/{desk.ask(desk.cy, "Poll", "Article")}")
+    desk.bo.send(withdrawal(comments, 65.0))
+    expect becomes_true(15s, () => bill(tab).has("Really adds | 50 kB"))
+    tab.click("Approve")
+    expect desk.weight("Article") == 0.0
+    tab.click("Approve")
+    expect desk.weight("Article") == 50.0
+  })
+}
+
+test "an approval that's overtaken by a taking back saves nothing" {
+  play(() => {
+    (desk, video) = crowded_article()
+    (offer, al) = (desk.offer(desk.ada, "Ads", video), invited("al", :advertising).0)
+    tab = desk.eve.open_tab("/requests/{video}")
+    tab.set_network(:late_request(2s))
+    tab.click("Approve")
+    al.send(Server.offers.take_back(video, offer))
+    stop = "Its offers have changed. Look again before you approve it."
+    expect becomes_true(10s, () => tab.is_visible(stop))
+    expect desk.loaded("Article") == ["Ads", "Comments", "Poll"]
+  })
+}
+
+test "Approve is stopped once if the net change has moved, even if the offers have too" {
+  play(() => {
+    (desk, video) = crowded_article()
+    _ = desk.eve.send(desk.resizing_helper("React", 70.0, confirmed: [desk.over("Article", 27.5)]))
+    _ = desk.offer(desk.ada, "Ads", video)
+    tab = desk.eve.open_tab("/requests/{video}")
+    expect trade_figures(tab) == "As a trade: Frees 10 kB 17.5 kB over"
+      and tab.is_disabled("Approve")
+    _ = desk.offer(desk.bo, "Comments", video)
+    if each(true, false) { tab.reload() }
+    expect becomes_true(
+      15s,
+      () => trade_figures(tab) == "As a trade: Frees 35 kB Fits, 7.5 kB to spare",
+    )
+
+    _ = desk.eve.send(desk.resizing("Ads", 55.0))
+    wait(each(0s, 15s))  // The screen may or may not have heard.
+    tab.click("Approve")
+    expect desk.weight("Article") == 172.5
+    expect becomes_true(15s, () => trade_figures(tab).contains("Frees 30 kB"))
+    tab.click("Approve")
+    expect desk.loaded("Article") == ["Poll", "Video"] and desk.weight("Article") == 142.5
+  })
+}
+
+test "Approve is stopped once if another script would come off, for the same net change" {
+  play(() => {
+    (desk, _) = crowded_article()
+    _ = desk.eve.send(desk.resizing("Poll", 25.0, confirmed: [desk.over("Article", 12.5)]))
+    counter = desk.ask(desk.ada, "Counter", "Article")
+    comments = desk.offer(desk.bo, "Comments", counter)
+    _ = desk.offer(desk.cy, "Poll", counter)
+    tab = desk.eve.open_tab("/requests/{counter}")
+    desk.bo.send(Server.offers.take_back(counter, comments))
+    expect becomes_true(15s, () => offered(tab) == ["Poll Editorial Comes off"])
+    tab.click("Approve")
+    expect desk.loaded("Article") == ["Ads", "Comments", "Poll"]
+    tab.click("Approve")
+    expect desk.loaded("Article") == ["Ads", "Comments", "Counter"]
   })
 }
 
