@@ -1,5 +1,8 @@
 import test_tabs { BrowserTab, css }
-import server/scenarios
+import server/scenarios { becomes_true }
+import ../../share/forms { HelperDetails }
+import ../account { signed_in }
+import ../helpers
 import ../main { play }
 import ../newsroom { crowded_article, newsroom }
 import ./reading { bill, rows }
@@ -53,6 +56,31 @@ test "an engineer adds a helper and a script that needs it, and deletes the scri
     tab.click("Delete A map")
     tab.click(css("dialog.confirm button", text: "Delete"))
     expect rows(tab, "Scripts").size == 5 and not tab.is_visible("Save")
+  })
+}
+
+test "a helper that's deleted after it was picked stops the save, until its chip is taken off" {
+  play(() => {
+    (desk, _) = crowded_article()
+    _ = desk.eve.send(Server.helpers.add(HelperDetails { name: "D3", size: 80.0 }))
+    tab = desk.eve.open_tab("/catalog")
+    tab.click("Edit Chart")
+    tab.type("Helpers it needs", "d3")
+    tab.click(css("[role=option]", text: "D3 (80 kB)"))
+
+    lead = signed_in("admin").open_tab("/catalog?tab=helpers")
+    lead.click("Edit D3")
+    lead.click("Delete D3")
+    lead.click(css("dialog.confirm button", text: "Delete"))
+    expect becomes_true(15s, () => tab.has_text(css(".chip"), "A deleted helper"))
+    tab.click("Save")
+    expect tab.is_visible(
+      "One of those helpers has just been deleted. Take it off, and save again."
+    )
+
+    tab.click(css(".chip-remove"))
+    tab.click("Save")
+    expect not tab.is_visible("Save") and desk.script("Chart").helper_ids == []
   })
 }
 

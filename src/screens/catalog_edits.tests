@@ -3,7 +3,7 @@ import test_tabs { BrowserTab, css }
 import server/scenarios { wait }
 import ../account { signed_in }
 import ../main { play }
-import ../newsroom { Newsroom, approval, newsroom, podcast_paper }
+import ../newsroom { Newsroom, approval, crowded_article, newsroom, podcast_paper }
 
 with scenarios, test_tabs
 
@@ -54,6 +54,27 @@ test "a helper that outgrows one page is charged at its real size on another" {
     tab.visit("/requests/{podcast}")
     expect tab.texts(css(".bill .total dd")) == ["80 kB"]
     expect tab.texts(css(".card .verdict")) == ["10 kB over"] and tab.is_disabled("Approve")
+  })
+}
+
+test "an edit asks only about the pages that it puts over, and is in each history by its new name" {
+  play(() => {
+    (desk, _) = crowded_article()
+    _ = desk.place(desk.bo, "Poll", "Front page")
+    tab = desk.eve.open_tab("/catalog?tab=helpers")
+    tab.click("Edit React")
+    tab.type("Name", "React 19")
+    tab.type("Size", "45")
+    expect tab.texts(css(".impact li"))
+      == ["Article: 147.5 kB → 152.5 kB 2.5 kB over", "Front page: 50 kB → 55 kB"]
+    tab.click("Save")
+    expect question(tab) == "That would put Article 2.5 kB over its limit."
+    tab.click("Save anyway")
+    for (page, weights) in [("Article", "147.5 kB → 152.5 kB"), ("Front page", "50 kB → 55 kB")] {
+      tab.visit("/pages/{desk.page(page).id}")
+      expect tab.texts(css(".history p, .history .figures"))[..2]
+        == ["eve edited React 19", weights]
+    }
   })
 }
 

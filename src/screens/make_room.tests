@@ -54,6 +54,23 @@ test "a script that's too heavy for an empty page says that withdrawals won't he
   })
 }
 
+test "a page with a limit of 0 has nothing left, and can be asked for though nothing would help" {
+  play(() => {
+    (desk, _) = crowded_article()
+    _ = desk.eve.send(desk.setting_limit("Front page", 0.0))
+    tab = desk.cy.open_tab("/")
+    expect tab.texts(css(".room.warning")) == ["2.5 kB left", "0 kB left"]
+    tab.visit("/new-request?script={desk.script("Counter").id}&page={desk.page("Front page").id}")
+    tab.type("Why do you need it?", "To count readers.")
+    tab.click("Send request")
+    expect tab.texts(css("h1")) == ["Counter on Front page"]
+    expect tab.texts(css(".verdict")) == ["2.5 kB over"]
+    expect tab.has_text(css(".make-room"), "No withdrawals would be enough.")
+    expect tab.attribute(css(".weight-bar"), "aria-label")
+      == "0 kB of 0 kB used, and 2.5 kB requested"
+  })
+}
+
 test "a sponsor offers a script and takes it back, and each outcome counts what's offered" {
   play(() => {
     (desk, _) = crowded_article()

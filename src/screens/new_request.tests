@@ -1,5 +1,7 @@
 import test_tabs { BrowserTab, css }
 import server/scenarios { wait }
+import ../../share/teams { Team }
+import ../decisions
 import ../inbox
 import ../main { play }
 import ../newsroom { Newsroom, crowded_article, newsroom, withdrawal }
@@ -151,6 +153,50 @@ test "an offer on the form is for its own page, and isn't sent if that's unticke
     expect desk.eve.send(Server.inbox.waiting()).size == if is_unticked { 2 } else { 3 }
     expect desk.page("Front page").offers == []
     expect desk.page("Article").offers.size == if is_unticked { 0 } else { 1 }
+  })
+}
+
+test "one form makes a trade for each of two pages, and Approve all makes both" {
+  play(() => {
+    (desk, _) = crowded_article()
+    for script in ["Ads", "Counter"] { _ = desk.place(desk.ada, script, "Front page") }
+    tab = desk.ada.open_tab("/new-request")
+    pick(tab, "lean")
+    tab.click("Article")
+    tab.click("Offer Ads")
+    tab.click("Front page")
+    for script in ["Ads", "Counter"] { tab.click("Offer {script}") }
+    expect tab.texts(css(".trade")) == [
+      "As a trade: Frees 15 kB Fits, 17.5 kB to spare",
+      "As a trade: Frees 17.5 kB Fits, 42.5 kB to spare",
+    ]
+    tab.type("Why do you need it?", "It's lighter.")
+    tab.click("Send 2 requests")
+
+    engineer = desk.eve.open_tab("/requests")
+    engineer.click("Approve all 2")
+    expect engineer.texts(css(".asked li")) == [
+      "Lean ads on Article Takes off Ads Frees 15 kB",
+      "Lean ads on Front page Takes off Ads and Counter Frees 17.5 kB",
+    ]
+    engineer.click("Approve them")
+    expect (desk.weight("Article"), desk.weight("Front page")) == (132.5, 57.5)
+  })
+}
+
+test "Ask again fills in the form, and the request is from the team that sends it" {
+  play(() => {
+    (desk, video) = crowded_article()
+    desk.eve.send(Server.decisions.decline(video, "Too heavy."))
+    tab = desk.bo.open_tab("/requests/{video}")
+    tab.click("Ask again")
+    expect tab.value("Script") == "Video"
+    expect tab.is_checked("Article") and not tab.is_checked("Front page")
+    expect tab.texts(css(".ticked .cost")) == ["Adds 50 kB 47.5 kB over"]
+    tab.type("Why do you need it?", "For our readers.")
+    tab.click("Send request")
+    expect desk.eve.send(Server.inbox.waiting()).map(it => (it.request.script, it.request.team))
+      == [("Video", Team.audience)]
   })
 }
 

@@ -1,11 +1,11 @@
-import calls { Edit }
+import calls { Edit, Seen }
 import test_tabs { css }
 import time
 import server/scenarios { becomes_true, wait }
 import ../../share/forms { ScriptDetails }
 import ../account { signed_in }
 import ../main { play }
-import ../newsroom { newsroom }
+import ../newsroom { crowded_article, newsroom }
 import ../requests
 import ../scripts
 import ./reading { bar, bill, width }
@@ -133,5 +133,36 @@ test "a request that fills a page exactly can be approved, under the names of to
     expect tab.is_visible("Article now has 0 kB left")
     expect tab.texts(css(".thread small"))
       == ["Editorial · cy@example.com · now", "Engineering · eve@example.com · now"]
+  })
+}
+
+test "an old request has its script's name of today, and the first one once that's deleted" {
+  play(() => {
+    (desk, id) = crowded_article()
+    desk.cy.send(Server.requests.cancel(id))
+    video = desk.script("Video")
+    film = ScriptDetails { ..ScriptDetails(video), name: "Film" }
+    _ = desk.eve.send(Server.scripts.update(video.id, Edit.of(ScriptDetails(video), film)))
+    tab = desk.cy.open_tab("/requests/{id}")
+    expect tab.texts(css("h1")) == ["Film on Article"] and tab.is_visible("Ask again")
+
+    desk.eve.send(Server.scripts.delete(video.id, Seen.of(film)))
+    tab.reload()
+    expect tab.texts(css("h1")) == ["Video on Article"] and not tab.is_visible("Ask again")
+    expect tab.is_visible("Its script or its page has since been deleted.")
+    expect tab.texts(css(".thread .who")) == ["cy made this request", "cy canceled it"]
+  })
+}
+
+test "an engineer approves Engineering's own request, and withdraws it with no reason" {
+  play(() => {
+    (desk, _) = crowded_article()
+    tab = desk.eve.open_tab("/requests/{desk.ask(desk.eve, "Counter", "Article")}")
+    tab.click("Approve")
+    expect desk.weight("Article") == 150.0
+    tab.click("Withdraw Counter")
+    expect tab.is_visible("Reason (optional)")
+    tab.click("Take it off")
+    expect desk.weight("Article") == 147.5
   })
 }

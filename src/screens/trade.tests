@@ -86,3 +86,25 @@ test "a trade is one line of history, and a withdrawal that links to what it mad
     ]
   })
 }
+
+test "a request stops being a trade once a withdrawal has made its offer unneeded" {
+  play(() => {
+    (desk, video) = crowded_article()
+    _ = desk.place(desk.eve, "Counter", "Article")
+    tab = desk.eve.open_tab("/requests/{video}")
+    tab.click("Offer Counter")
+    expect desk.eve.open_tab("/requests").texts(css(".stuck .cost, .stuck .alone"))
+      == ["Trade Adds 47.5 kB 47.5 kB over", "Adds 50 kB alone"]
+
+    tab.click("Take off Ads")
+    tab.type("Reason, for Advertising", "It's slow.")
+    tab.click("Take it off")
+    expect offered(tab) == ["Counter Engineering Stays on"]
+    expect desk.eve.open_tab("/requests").texts(css(".ready .cost, .ready .alone"))
+      == ["Adds 62.5 kB Fits, 10 kB to spare"]
+
+    tab.click("Approve")
+    expect desk.loaded("Article") == ["Comments", "Poll", "Counter", "Video"]
+    expect desk.weight("Article") == 140.0 and desk.offers() == []
+  })
+}
