@@ -4,20 +4,26 @@ import ./page_kinds { Offer, PageKind }
 import ./sizes { Kb, kb }
 import ./teams { Team }
 
-// What would come of using these offers. `net` is negative if the page would get lighter, and
+// What a request would come to, if the scripts with these ids came off as its own went on. A plain
+// approval is a trade that takes nothing off. `net` is negative if the page would get lighter, and
 // `room_after` if it would be over its limit.
-pub data Trade { used: List<Offer>, net: Kb, room_after: Kb }
+pub data Trade { taken_off: List<Text>, net: Kb, room_after: Kb }
 
-pub fn Trade.new(page: PageKind, catalog: Catalog, script_id: Text, used: [Offer]) -> Trade {
-  spec loaded = loaded_after(page, script_id, scripts_of(used))
+pub fn Trade.new(page: PageKind, catalog: Catalog, script_id: Text, taken_off: [Text]) -> Trade {
+  spec loaded = loaded_after(page, script_id, taken_off)
   claim result.net == catalog.wanted_size(loaded) - catalog.wanted_size(page.loaded())
   claim result.room_after == Kb(page.limit) - catalog.wanted_size(loaded)
 
-  weight = weight_after(page, catalog, script_id, scripts_of(used))
-  Trade { used, net: weight - page.weight(catalog), room_after: Kb(page.limit) - weight }
+  weight = weight_after(page, catalog, script_id, taken_off)
+  Trade { taken_off, net: weight - page.weight(catalog), room_after: Kb(page.limit) - weight }
 }
 
 pub fn Trade.fits(self) -> Bool { @room_after >= 0.0 }
+
+// Which of its request's offers it uses.
+pub fn Trade.offers_used(self, offers: [Offer]) -> List<Offer> {
+  offers.filter(offer => @taken_off.has(offer.script_id))
+}
 
 pub fn scripts_of(offers: [Offer]) -> List<Text> {
   claim every id: Text {
@@ -70,48 +76,38 @@ pub fn unneeded(
   used.last_where(it => it.team != team and not is_needed(page, catalog, loaded, it))
 }
 
-// What the desk suggests, of these `offers`, which are oldest first. If all together aren't enough,
-// each is needed, so it keeps them all.
+// What the desk suggests, of the scripts that are `offered`, which are oldest first. If all
+// together aren't enough, each is needed, so it keeps them all. With `withdrawn`, it's what would
+// come of withdrawing those first, after which the request may no longer need every offer.
 pub fn propose(
   page: PageKind,
   catalog: Catalog,
   script_id: Text,
   team: Team,
-  offers: [Offer],
+  offered: [Text],
+  withdrawn: [Text] = [],
 ) -> Trade {
   files = catalog.narrowed_to(page.loaded() + [script_id])
-  lightest = files.files(loaded_after(page, script_id, scripts_of(offers)))
+  lightest = files.files(loaded_after(page, script_id, offered + withdrawn))
+  own = Set.of(page.placements.filter(it => it.sponsor == team).map(it => it.script_id))
 
   // A screen asks for a proposal in each row, so this doesn't weigh the page again for each offer.
   var weight = lightest.total(), helper_ids = Set.of(lightest.helpers.map(it => it.id))
-  var used = List<Offer>()
-  for offer in reverse offers {
-    script = files.script(offer.script_id) else panic("an offered script is on its page")
+  var used = List<Text>()
+  for id in reverse offered {
+    if withdrawn.has(id) { continue }
+    script = files.script(id) else panic("an offered script is on its page")
     more = files.helpers.filter(it => script.helper_ids.has(it.id) and not helper_ids.has(it.id))
     if_left_on = weight + Kb(script.size) + more.sum(it => Kb(it.size))
-    if offer.team == team or if_left_on > page.limit {
-      used.push(offer)
+    if own.has(id) or if_left_on > page.limit {
+      used.push(id)
     } else {
       weight = if_left_on
       for it in more { helper_ids.add(it.id) }
     }
   }
 
-  Trade(page, files, script_id, used.reversed())
-}
-
-// All the scripts that would come off if these were `withdrawn`, and the desk's proposal were then
-// approved. That has only the offers that are left, and may no longer need them all.
-pub fn leaving_with(
-  withdrawn: [Text],
-  page: PageKind,
-  catalog: Catalog,
-  script_id: Text,
-  team: Team,
-  offers: [Offer],
-) -> List<Text> {
-  left = offers.filter(it => not withdrawn.has(it.script_id))
-  scripts_of(propose(page.without(withdrawn), catalog, script_id, team, left).used) + withdrawn
+  Trade(page, files, script_id, used.reversed() + withdrawn)
 }
 
 pub fn net_in_words(net: Kb) -> Text {

@@ -29,33 +29,33 @@ fn page_with(scripts: [Offer], limit: Limit) -> PageKind {
 
 // What's proposed for Editorial's request, on a page that weighs 147.5 kB.
 fn proposed(script_id: Text, offers: [Offer], limit: Limit = 150.0) -> Trade {
-  propose(page_with([ads, comments, poll], limit), paper, script_id, :editorial, offers)
+  propose(page_with([ads, comments, poll], limit), paper, script_id, :editorial, scripts_of(offers))
 }
 
 test "a helper is freed with its last script, unless the new one needs it" {
-  expect proposed("video", [ads]) == Trade { used: [ads], net: -10.0, room_after: 12.5 }
+  expect proposed("video", [ads]) == Trade { taken_off: ["ads"], net: -10.0, room_after: 12.5 }
   expect proposed("chart", [poll, comments])
-    == Trade { used: [poll, comments], net: -45.0, room_after: 47.5 }
+    == Trade { taken_off: ["poll", "comments"], net: -45.0, room_after: 47.5 }
 }
 
 test "of two offers that are each enough, the older is used" {
-  expect proposed("map", [comments, ads]).used == [comments]
-  expect proposed("map", [ads, comments]).used == [ads]
+  expect proposed("map", [comments, ads]).taken_off == ["comments"]
+  expect proposed("map", [ads, comments]).taken_off == ["ads"]
 }
 
 test "the team's own offer is used though it isn't needed, and another's isn't" {
-  expect proposed("video", [poll, comments, ads]).used == [poll, ads]
-  expect proposed("map", [ads, poll], limit: 300.0).used == [poll]
+  expect proposed("video", [poll, comments, ads]).taken_off == ["poll", "ads"]
+  expect proposed("map", [ads, poll], limit: 300.0).taken_off == ["poll"]
 }
 
 test "an offer isn't needed if the page would be exactly full without it" {
-  expect proposed("map", [ads], limit: 167.5) == Trade { used: [], net: 20.0, room_after: 0.0 }
-  expect proposed("map", [ads], limit: 167.4).used == [ads]
+  expect proposed("map", [ads], limit: 167.5) == Trade { taken_off: [], net: 20.0, room_after: 0.0 }
+  expect proposed("map", [ads], limit: 167.4).taken_off == ["ads"]
 }
 
 test "offers that aren't enough are all shown, with the shortfall" {
   expect proposed("video", [poll, comments])
-    == Trade { used: [poll, comments], net: 15.0, room_after: -12.5 }
+    == Trade { taken_off: ["poll", "comments"], net: 15.0, room_after: -12.5 }
 }
 
 // ## On generated pages
@@ -106,27 +106,28 @@ test "a proposal can be approved whenever any choice can" (
   (page, new_id) = (page_with(scripts, limit), "{placed.size}")
   positions = List.filled_by(placed.size, i => i)
   offers = positions.filter(i => placed[i].is_offered).map(i => scripts[i])
-  trade = propose(page, catalog, new_id, wanted.team, offers)
-  staying = positions.filter(i => not trade.used.has(scripts[i])).map(i => placed[i]) + [wanted]
+  trade = propose(page, catalog, new_id, wanted.team, scripts_of(offers))
+  used = trade.offers_used(offers)
+  staying = positions.filter(i => not used.has(scripts[i])).map(i => placed[i]) + [wanted]
 
   expect trade.net == downloaded(staying) - downloaded(placed)
   expect trade.room_after == Kb(limit) - downloaded(staying)
   expect trade.fits() == (downloaded(placed.filter(it => not it.is_offered) + [wanted]) <= limit)
-  expect if not trade.fits() { trade.used == offers }
-  expect trade.used == offers.filter(offer => trade.used.has(offer))
+  expect if not trade.fits() { used == offers }
+  expect trade.taken_off == scripts_of(used)
 
   // Going from the newest, another team's script stays on if it fits beside those that stay so far.
   var kept = placed.filter(it => not it.is_offered) + [wanted]
   for i, it in reverse placed {
     if not it.is_offered or it.team == wanted.team { continue }
     stays = downloaded(kept + [it]) <= limit
-    expect trade.used.has(scripts[i]) != stays
+    expect used.has(scripts[i]) != stays
     if stays { kept.push(it) }
   }
 
-  expect unneeded(page, catalog, new_id, wanted.team, trade.used) is none
+  expect unneeded(page, catalog, new_id, wanted.team, used) is none
   for i, it in placed {
-    is_used = trade.used.has(scripts[i])
+    is_used = used.has(scripts[i])
     if it.team == wanted.team {
       expect is_used == it.is_offered
     } else if is_used {

@@ -1,17 +1,16 @@
 // Reading requests: those that are waiting, those that are decided, and one with its thread.
 import calls
-import fields
 import text_search
-import time
 import extra/data_table { Query, ServerPage }
 import extra/text_order
 import server/backend { User }
+import ../share/catalog { Catalog }
 import ../share/offer_steps { OfferStep }
-import ../share/page_kinds { Quote }
+import ../share/page_kinds { PageKind }
+import ../share/shown_requests { SentTrade, ShownRequest, WaitingRequest }
 import ../share/statuses { Status }
 import ../share/teams { Team }
 import ../share/trades
-import ../share/trades { Trade }
 import ../share/website { Website }
 import ./access
 import ./access { Member }
@@ -20,22 +19,6 @@ import ./addresses { Addresses }
 import ./rows { Request }
 import ./state { database, State }
 import ./trading
-
-pub data ShownRequest {
-  key id: Text,
-  script_id: Text,
-  script: Text,
-  page_id: Text,
-  page: Text,
-  team: Team,
-  requester: Text,
-  made_at: Moment,
-  needed_by: time.Date?,
-  status: Status,
-  status_since: Moment,
-}
-
-pub ShownRequest is fields.Fields
 
 fn shown(db: State, id: Str, request: Request) -> ShownRequest {
   ShownRequest {
@@ -53,35 +36,30 @@ fn shown(db: State, id: Str, request: Request) -> ShownRequest {
   }
 }
 
-// `quote` is what it adds alone. `trade` is the desk's proposal, if that takes any script off, and
-// `taken_off` has those scripts' names.
-pub data WaitingRequest {
-  request: ShownRequest,
-  quote: Quote,
-  trade: Trade?,
-  taken_off: List<Text>,
-}
-
 // Gives the oldest first. Each is quoted against its page as it is now, without the others.
 export query waiting(user: User, db: State) -> List<WaitingRequest> {
   viewer = access.viewer(user)
   website = access.website(db, viewer)
   access.waiting_requests(db, viewer).map(((id, request)) => {
     page = website.page(request.page_id) else panic("a waiting request's page can't be deleted")
-    standing = page.offers_to(id)
-    proposal = if standing.is_empty() {
-      none
-    } else {
-      some(trades.propose(page, website.catalog, request.script_id, request.team, standing))
-    }
-
+    trade = proposed_trade(page, website.catalog, id, request)
     WaitingRequest {
       request: shown(db, id, request),
       quote: page.quote(website.catalog, request.script_id),
-      trade: if proposal?.used.is_empty() == false { proposal } else { none },
-      taken_off: proposal?.used.map(it => trading.name_of(db, it.script_id)) else [],
+      trade,
+      taken_off: trade?.used.map(it => trading.name_of(db, it.script_id)) else [],
     }
   })
+}
+
+// Returns none if the desk's proposal takes nothing off.
+fn proposed_trade(page: PageKind, catalog: Catalog, id: Str, request: Request) -> SentTrade? {
+  standing = page.offers_to(id)
+  if standing.is_empty() { return none }
+  trade =
+    trades.propose(page, catalog, request.script_id, request.team, trades.scripts_of(standing))
+  if trade.taken_off.is_empty() { return none }
+  SentTrade { used: trade.offers_used(standing), net: trade.net, room_after: trade.room_after }
 }
 
 const max_query_bytes = 1_000

@@ -49,7 +49,7 @@ pub fn checked(
     trade_proofs.is_weighed_truly(db, catalog, page, added, used, loaded)
   }
 
-  trade = Trade(page, catalog, added.script_id, used)
+  trade = Trade(page, catalog, added.script_id, trades.scripts_of(used))
   if not trade.fits() {
     fail calls.invalid(
       "It doesn't fit now: {page.name} would be {kb(-trade.room_after)} over its limit."

@@ -1,22 +1,23 @@
 // Approving every request that's ready: the button, its confirmation, and what came of it.
 import widgets/dialog
+import ../../share/shown_requests { WaitingRequest }
 import ../../share/trades { net_in_words }
 import ../../share/words { listed }
 import ../../src/batches { Listed, Skipped }
-import ../../src/inbox { WaitingRequest }
 
-pub data Outcome { asked: List<WaitingRequest>, skipped: List<Skipped> }
+// What one confirmation listed, and those of them that weren't approved.
+pub data Batch { asked: List<WaitingRequest>, skipped: List<Skipped> }
 
 // The confirmation shows this and sends it, so the two can't differ.
 fn terms(waiting: WaitingRequest) -> Listed {
   Listed {
     request_id: waiting.request.id,
-    amount: waiting.trade?.net else waiting.quote.added.total(),
-    offer_ids: waiting.trade?.used.map(it => it.id) else [],
+    amount: waiting.proposal().net,
+    offer_ids: waiting.offer_ids(),
   }
 }
 
-pub view ApproveAll(ready: List<WaitingRequest>, edit outcome: Outcome?) {
+pub view ApproveAll(ready: List<WaitingRequest>, edit last_batch: Batch?) {
   // A copy, so that the confirmation stays as it was read while `ready` follows other people.
   var asking: List<WaitingRequest>? = none
 
@@ -43,7 +44,7 @@ pub view ApproveAll(ready: List<WaitingRequest>, edit outcome: Outcome?) {
       <form
         on.submit={
           skipped = await Server.batches.approve_all(asked.map(terms))
-          @outcome = Outcome { asked, skipped }
+          @last_batch = Batch { asked, skipped }
           @asking = none
         }
       >
@@ -56,8 +57,8 @@ pub view ApproveAll(ready: List<WaitingRequest>, edit outcome: Outcome?) {
   }
 }
 
-pub view Report(outcome: Outcome, on.dismiss) {
-  Outcome { asked, skipped } = outcome
+pub view Report(batch: Batch, on.dismiss) {
+  Batch { asked, skipped } = batch
 
   <div
     class="alert report"

@@ -2,24 +2,25 @@
 // and the buttons with which its sponsor offers or withdraws it.
 import extra/data_table { Table }
 import ../../share/catalog { Catalog, Script }
-import ../../share/page_kinds { Offer, PageKind }
+import ../../share/page_kinds { PageKind }
 import ../../share/sizes { kb }
 import ../../share/teams { Team }
 import ../../share/trades
+import ../../share/trades { Trade }
 import ../../share/words { listed }
 import ./placed { Placed, PlacedName, WithdrawButton, placed_on }
 import ./quote { Verdict }
-import ./weight_bar { TeamTag, WeightBar }
+import ./weight_bar { TeamTag, TradeBar }
 
-// `team` is the one that's asking, and `offers` are to its request, oldest first. The handlers are
-// given a script's id. If the request fits alone, this only lists the scripts that my team could
-// offer.
+// `team` is the one that's asking, and `offered` are the scripts that are offered to it, oldest
+// first. The handlers are given a script's id. If the request fits alone, this only lists the
+// scripts that my team could offer.
 pub view MakeRoom(
   page: PageKind,
   catalog: Catalog,
   script: Script,
   team: Team,
-  offers: List<Offer>,
+  offered: List<Text>,
   my_team: Team?,
   can_withdraw: Bool,
   on.offer: Text,
@@ -55,13 +56,13 @@ pub view MakeRoom(
         "No withdrawals would be enough. Even alone on the page it's {kb(-@on_empty_page.room_after)} over, so it needs a higher limit or a lighter script."
       </p>
     }
-    if not offers.is_empty() {
-      <Counted catalog={catalog} team={team} offers={offers}/>
+    if not offered.is_empty() {
+      <Counted page={page} catalog={catalog} team={team} offered={offered}/>
     }
     if not @listing.is_empty() {
       <Table table={@table} label="Scripts on {page.name}">
         view cell(row, field) {
-          is_offered = offers.any(it => it.script_id == row.script_id)
+          is_offered = offered.has(row.script_id)
           match field {
             "name" => <PlacedName script={row}>
               if is_offered { <small>"Offered"</small> }
@@ -72,7 +73,9 @@ pub view MakeRoom(
               page={page}
               catalog={catalog}
               script={script}
-              leaving={trades.leaving_with([row.script_id], page, catalog, script.id, team, offers)}
+              trade={trades.propose(page, catalog, script.id, team, offered, withdrawn: [
+                row.script_id,
+              ])}
             />
             else => <div class="row-actions">
               if my_team == row.sponsor and is_offered {
@@ -108,7 +111,7 @@ pub view MakeRoom(
           catalog={catalog}
           script={script}
           team={team}
-          offers={offers}
+          offered={offered}
           chosen={@table.selected_rows()}
         />
       }
@@ -116,9 +119,9 @@ pub view MakeRoom(
   </div>
 }
 
-view Counted(catalog: Catalog, team: Team, offers: List<Offer>) {
-  live own = offered_names(catalog, offers.filter(it => it.team == team))
-  live others = offered_names(catalog, offers.filter(it => it.team != team))
+view Counted(page: PageKind, catalog: Catalog, team: Team, offered: List<Text>) {
+  live own = names_of(catalog, offered.filter(id => page.placement(id)?.sponsor == team))
+  live others = names_of(catalog, offered.filter(id => page.placement(id)?.sponsor != team))
 
   <p class="muted counted">
     "Each outcome is what the desk's proposal would leave after that withdrawal."
@@ -129,19 +132,19 @@ view Counted(catalog: Catalog, team: Team, offers: List<Offer>) {
   </p>
 }
 
-fn offered_names(catalog: Catalog, offers: [Offer]) -> Text {
-  listed(offers.filter_map(it => catalog.script(it.script_id).map(script => Text(script.name))))
+fn names_of(catalog: Catalog, script_ids: [Text]) -> Text {
+  listed(script_ids.filter_map(id => catalog.script(id).map(script => Text(script.name))))
 }
 
 // Room that's freed is no help if the request needs the same helper, so this says when that
 // happens.
-view Outcome(page: PageKind, catalog: Catalog, script: Script, leaving: List<Text>) {
+view Outcome(page: PageKind, catalog: Catalog, script: Script, trade: Trade) {
   live returning =
-    page.freed_by(catalog, leaving).helpers.filter(it => script.helper_ids.has(it.id))
+    page.freed_by(catalog, trade.taken_off).helpers.filter(it => script.helper_ids.has(it.id))
 
   <div class="titled">
     <span>
-      <Verdict room_after={page.without(leaving).quote(catalog, script.id).room_after}/>
+      <Verdict room_after={trade.room_after}/>
     </span>
     if not @returning.is_empty() {
       <small>"It would bring back {listed(@returning.map(it => it.name))}."</small>
@@ -154,13 +157,12 @@ view Plan(
   catalog: Catalog,
   script: Script,
   team: Team,
-  offers: List<Offer>,
+  offered: List<Text>,
   chosen: List<Placed>,
 ) {
   live withdrawn = chosen.map(it => it.script_id)
   live freed = page.freed_by(catalog, @withdrawn)
-  live leaving = trades.leaving_with(@withdrawn, page, catalog, script.id, team, offers)
-  live remaining = page.without(@leaving)
+  live trade = trades.propose(page, catalog, script.id, team, offered, withdrawn: @withdrawn)
 
   <div class="plan" role="status">
     if chosen.is_empty() {
@@ -172,14 +174,10 @@ view Plan(
       <div class="row">
         <p>"That would free " <b>{kb(@freed.total())}</b> ": {listed(names)}."</p>
         <span class="end">
-          <Outcome page={page} catalog={catalog} script={script} leaving={@leaving}/>
+          <Outcome page={page} catalog={catalog} script={script} trade={@trade}/>
         </span>
       </div>
-      <WeightBar
-        page={@remaining}
-        catalog={catalog}
-        adding={@remaining.quote(catalog, script.id).added.total()}
-      />
+      <TradeBar page={page} catalog={catalog} script={script} trade={@trade}/>
     }
   </div>
 }

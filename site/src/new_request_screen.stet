@@ -4,11 +4,13 @@ import text_search
 import widgets/combobox { Combobox }
 import widgets/toasts
 import ../../share/catalog { Catalog, Script }
-import ../../share/page_kinds { Offer, PageKind }
+import ../../share/page_kinds { PageKind }
+import ../../share/shown_requests { WaitingRequest }
 import ../../share/sizes { kb }
 import ../../share/teams { Team }
+import ../../share/trades { Trade }
 import ../../src/account
-import ../../src/inbox { WaitingRequest }
+import ../../src/inbox
 import ../../src/pages
 import ../../src/requests { Replacement }
 import ./layout { Shell }
@@ -197,7 +199,12 @@ view PageChoice(
     if is_ticked and my_team is some(team) {
       <Bill page={page} catalog={catalog} script={script}/>
       if not @standing.is_empty() {
-        <TradeFigures page={page} catalog={catalog} script={script} taken_off={@standing}/>
+        <TradeFigures
+          page={page}
+          catalog={catalog}
+          script={script}
+          trade={Trade(page, catalog, script.id, @standing)}
+        />
       }
       for id in offered if not @standing.has(id) {
         name = catalog.script(id)?.name else "a deleted script"
@@ -218,7 +225,7 @@ view PageChoice(
         catalog={catalog}
         script={script}
         team={team}
-        offers={@standing.map(id => Offer { id, script_id: id, team, request_id: "" })}
+        offered={@standing}
         my_team={my_team}
         can_withdraw={false}
         on.offer={on.offer(value)}

@@ -1,17 +1,15 @@
 // A request's offers, and the trade that would come of using some of them.
 import ../../share/catalog { Catalog, Script }
 import ../../share/page_kinds { Offer, PageKind }
-import ../../share/sizes { Kb }
 import ../../share/teams { Team }
-import ../../share/trades
 import ../../share/trades { Trade, net_in_words }
 import ./quote { Verdict }
-import ./weight_bar { TeamTag, WeightBar }
+import ./weight_bar { TeamTag, TradeBar }
 
 // `team` is the one that asked. `on.choose` is given the ids of the offers to use.
 pub view OfferList(
   offers: List<Offer>,
-  trade: Trade,
+  used: List<Offer>,
   catalog: Catalog,
   team: Team,
   may_choose: Bool,
@@ -20,7 +18,7 @@ pub view OfferList(
   <ul class="offers">
     for offer in offers {
       name = catalog.script(offer.script_id)?.name else panic("an offered script is on its page")
-      is_used = trade.used.has(offer)
+      is_used = used.has(offer)
       <li class="row">
         if may_choose {
           <label>
@@ -30,7 +28,7 @@ pub view OfferList(
               checked={is_used}
               disabled={offer.team == team}
               on.change={
-                others = trade.used.map(it => it.id).filter(id => id != offer.id)
+                others = used.map(it => it.id).filter(id => id != offer.id)
                 on.choose(if checked { others + [offer.id] } else { others })
               }
             />
@@ -54,20 +52,13 @@ pub view OfferList(
   </ul>
 }
 
-pub view TradeFigures(page: PageKind, catalog: Catalog, script: Script, taken_off: List<Text>) {
-  live weight = trades.weight_after(page, catalog, script.id, taken_off)
-  live remaining = page.without(taken_off)
-
+pub view TradeFigures(page: PageKind, catalog: Catalog, script: Script, trade: Trade) {
   <div class="row trade" role="status">
     <p>
-      if taken_off.is_empty() { "With nothing taken off: " } else { "As a trade: " }
-      <b>{net_in_words(@weight - page.weight(catalog))}</b>
+      if trade.taken_off.is_empty() { "With nothing taken off: " } else { "As a trade: " }
+      <b>{net_in_words(trade.net)}</b>
     </p>
-    <span class="end"><Verdict room_after={Kb(page.limit) - @weight}/></span>
+    <span class="end"><Verdict room_after={trade.room_after}/></span>
   </div>
-  <WeightBar
-    page={@remaining}
-    catalog={catalog}
-    adding={@remaining.quote(catalog, script.id).added.total()}
-  />
+  <TradeBar page={page} catalog={catalog} script={script} trade={trade}/>
 }

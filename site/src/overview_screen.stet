@@ -7,7 +7,7 @@ import ../../src/inbox
 import ../../src/pages
 import ./layout { Shell }
 import ./page_form { PageDialog }
-import ./queue { Outcomes, Queue }
+import ./queue { DecidedList, Queue }
 import ./room_notices { RoomNotices }
 import ./weight_bar { Legend, WeightBar }
 
@@ -56,7 +56,7 @@ view OverviewScreen() at "/" in Shell {
         }
         if not @news.is_empty() {
           <h2>"Lately, for your team"</h2>
-          <Outcomes decided={@news}/>
+          <DecidedList decided={@news}/>
         }
         <a href="/requests">"All requests"</a>
       </aside>

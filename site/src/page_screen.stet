@@ -3,11 +3,12 @@ import fields
 import extra/data_table { Table }
 import ../../share/catalog { Catalog }
 import ../../share/page_kinds { Offer, PageKind }
+import ../../share/shown_requests { ShownRequest }
 import ../../share/sizes { Kb, kb, room_in_words }
 import ../../share/teams { Team }
 import ../../src/account
 import ../../src/history
-import ../../src/inbox { ShownRequest }
+import ../../src/inbox
 import ../../src/pages
 import ./layout { Shell }
 import ./page_form { PageDialog }

@@ -2,8 +2,8 @@
 import locale
 import time
 import widgets/relative_time { RelativeTime }
+import ../../share/shown_requests { ShownRequest }
 import ../../share/statuses { Status }
-import ../../src/inbox { ShownRequest }
 import ./weight_bar { TeamTag }
 
 pub view StatusBadge(status: Status) {

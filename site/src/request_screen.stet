@@ -3,14 +3,15 @@ import calls
 import widgets/dialog
 import widgets/toasts
 import ../../share/catalog { Catalog, Script }
-import ../../share/page_kinds { PageKind }
+import ../../share/page_kinds { Offer, PageKind }
 import ../../share/roles { Role }
-import ../../share/sizes { kb }
+import ../../share/shown_requests { ShownRequest }
+import ../../share/sizes { Kb, kb }
 import ../../share/trades
 import ../../share/trades { Trade }
 import ../../src/account
 import ../../src/decisions { Terms }
-import ../../src/inbox { ShownRequest }
+import ../../src/inbox
 import ../../src/offers
 import ../../src/requests
 import ./layout { Shell }
@@ -69,11 +70,14 @@ view Waiting(request: ShownRequest, page: PageKind, catalog: Catalog, script: Sc
   var choice: List<Text>? = none  // An engineer's, in place of the desk's proposal.
   live quote = page.quote(catalog, script.id)
   live standing = page.offers_to(request.id)
+  live offered = trades.scripts_of(@standing)
   live trade = if @choice is some(ids) {
-    Trade(page, catalog, script.id, trades.chosen(@standing, request.team, ids))
+    Trade(page, catalog, script.id, trades.scripts_of(trades.chosen(@standing, request.team, ids)))
   } else {
-    trades.propose(page, catalog, script.id, request.team, @standing)
+    trades.propose(page, catalog, script.id, request.team, @offered)
   }
+
+  live used = @trade.offers_used(@standing)
 
   <div class="card stack large-bar">
     <div class="row">
@@ -89,7 +93,7 @@ view Waiting(request: ShownRequest, page: PageKind, catalog: Catalog, script: Sc
       <h2>"Offered in return"</h2>
       <OfferList
         offers={@standing}
-        trade={@trade}
+        used={@used}
         catalog={catalog}
         team={request.team}
         may_choose={role.is_engineer()}
@@ -98,19 +102,15 @@ view Waiting(request: ShownRequest, page: PageKind, catalog: Catalog, script: Sc
       if @choice is not none {
         <p><button class="link" on.click={@choice = none}>"Use the desk's proposal"</button></p>
       }
-      <TradeFigures
-        page={page}
-        catalog={catalog}
-        script={script}
-        taken_off={trades.scripts_of(@trade.used)}
-      />
+      <TradeFigures page={page} catalog={catalog} script={script} trade={@trade}/>
     }
     <div class="row decision">
       if role.is_engineer() {
         <Decision
           request={request}
-          trade={@trade}
-          obstacle={obstacle(request, page, catalog, @trade)}
+          net={@trade.net}
+          used={@used}
+          obstacle={obstacle(request, page, catalog, @trade, @used)}
         />
       } else {
         <span class="muted">"An engineer decides."</span>
@@ -123,7 +123,7 @@ view Waiting(request: ShownRequest, page: PageKind, catalog: Catalog, script: Sc
     catalog={catalog}
     script={script}
     team={request.team}
-    offers={@standing}
+    offered={@offered}
     my_team={role.team}
     can_withdraw={true}
     on.offer={_ = await Server.offers.make(request.id, value)}
@@ -136,16 +136,22 @@ view Waiting(request: ShownRequest, page: PageKind, catalog: Catalog, script: Sc
 }
 
 // Returns why the request can't be approved with this trade, if it can't.
-fn obstacle(request: ShownRequest, page: PageKind, catalog: Catalog, trade: Trade) -> Text? {
+fn obstacle(
+  request: ShownRequest,
+  page: PageKind,
+  catalog: Catalog,
+  trade: Trade,
+  used: [Offer],
+) -> Text? {
   if not trade.fits() { return "It can't be approved until there's room." }
-  offer = try trades.unneeded(page, catalog, request.script_id, request.team, trade.used)
+  offer = try trades.unneeded(page, catalog, request.script_id, request.team, used)
   name = catalog.script(offer.script_id)?.name else panic("an offered script is on its page")
   "It can't be approved like this, since {name} isn't needed."
 }
 
-view Decision(request: ShownRequest, trade: Trade, obstacle: Text?) {
-  live decision = calls.deciding_on(Terms { request_id: request.id, amount: trade.net })
-  live used = calls.deciding_on(trade.used.map(it => it.id))
+view Decision(request: ShownRequest, net: Kb, used: List<Offer>, obstacle: Text?) {
+  live decision = calls.deciding_on(Terms { request_id: request.id, amount: net })
+  live offer_ids = calls.deciding_on(used.map(it => it.id))
   var is_declining = false
 
   <button
@@ -153,7 +159,7 @@ view Decision(request: ShownRequest, trade: Trade, obstacle: Text?) {
     disabled={obstacle is not none}
     on.click={
       done = "{request.script} is on {request.page}."
-      await Server.decisions.approve(@decision.seen, offer_ids: @used.seen)
+      await Server.decisions.approve(@decision.seen, offer_ids: @offer_ids.seen)
       toasts.show(done, kind: :success)
     }
   >

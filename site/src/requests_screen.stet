@@ -5,9 +5,9 @@ import ../../share/statuses { Status }
 import ../../share/teams { Team }
 import ../../src/account
 import ../../src/inbox
-import ./approve_all { ApproveAll, Outcome, Report }
+import ./approve_all { ApproveAll, Batch, Report }
 import ./layout { Shell }
-import ./queue { Queue, is_ready }
+import ./queue { Queue }
 import ./request_parts { StatusBadge }
 import ./weight_bar { TeamTag }
 
@@ -20,8 +20,8 @@ view RequestsScreen(
 ) at "/requests" in Shell {
   live waiting = await Server.inbox.waiting()
   live me = await Server.account.me()
-  live ready = @waiting.filter(it => is_ready(it))
-  var outcome: Outcome? = none
+  live ready = @waiting.filter(it => it.is_ready())
+  var last_batch: Batch? = none
   live query = Query {
     search: @search,
     filter: @filter,
@@ -70,19 +70,21 @@ view RequestsScreen(
     <a class="button primary" href="/new-request">"Request a script"</a>
   </header>
   <div role="status">
-    if @outcome is some(outcome) { <Report outcome={outcome} on.dismiss={@outcome = none}/> }
+    if @last_batch is some(batch) { <Report batch={batch} on.dismiss={@last_batch = none}/> }
   </div>
   <div class="columns">
     <section class="ready">
       <div class="row heading">
         <h2>"Ready for an engineer"</h2>
-        if @me.role.is_engineer() { <ApproveAll ready={@ready} outcome={edit @outcome}/> }
+        if @me.role.is_engineer() {
+          <ApproveAll ready={@ready} last_batch={edit @last_batch}/>
+        }
       </div>
       <Queue waiting={@ready} empty="Nothing is waiting for a decision."/>
     </section>
     <section class="stuck">
       <h2>"Waiting for room"</h2>
-      <Queue waiting={@waiting.filter(it => not is_ready(it))} empty="Nothing is short of room."/>
+      <Queue waiting={@waiting.filter(it => not it.is_ready())} empty="Nothing is short of room."/>
     </section>
   </div>
   <section>

@@ -1,13 +1,12 @@
 // What the first screen tells a team about pages that are short of room.
 import ../../share/catalog { Catalog }
 import ../../share/page_kinds { PageKind }
+import ../../share/shown_requests { ShownRequest, WaitingRequest }
 import ../../share/sizes { kb }
 import ../../share/teams { Team }
 import ../../share/trades
 import ../../share/website { Website }
 import ../../share/words { listed }
-import ../../src/inbox { ShownRequest, WaitingRequest }
-import ./queue { is_ready }
 
 const max_shown = 3
 
@@ -58,7 +57,7 @@ data Stuck { request: ShownRequest, in_the_way: List<Text> }
 // team's request fit.
 fn in_the_way(website: Website, waiting: WaitingRequest, team: Team?) -> List<Text> {
   request = waiting.request
-  if is_ready(waiting) or team == request.team { return [] }
+  if waiting.is_ready() or team == request.team { return [] }
   page = website.page(request.page_id) else return []
   offered = trades.scripts_of(page.offers_to(request.id))
 

@@ -1,8 +1,9 @@
 // A page's allowance, drawn as a bar with a piece for each file that it loads.
-import ../../share/catalog { Catalog }
+import ../../share/catalog { Catalog, Script }
 import ../../share/page_kinds { PageKind }
 import ../../share/sizes { Kb, kb }
 import ../../share/teams { Team }
+import ../../share/trades { Trade }
 
 // A piece with no sponsor is a helper, which belongs to whichever scripts need it.
 data Piece { key id: Text, name: Text, size: Kb, sponsor: Team? }
@@ -70,6 +71,14 @@ pub view WeightBar(page: PageKind, catalog: Catalog, adding: Kb = 0.0) {
       ></span>
     }
   </div>
+}
+
+// What a trade leaves on the page, and after it what the new script adds to that.
+pub view TradeBar(page: PageKind, catalog: Catalog, script: Script, trade: Trade) {
+  live remaining = page.without(trade.taken_off)
+  live adding = @remaining.quote(catalog, script.id).added.total()
+
+  <WeightBar page={@remaining} catalog={catalog} adding={@adding}/>
 }
 
 // Names the colors in the bars of these pages.

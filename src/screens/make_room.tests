@@ -224,9 +224,7 @@ test "an outcome and its bar show what withdrawing and then approving the propos
     }
 
     waiting = copy desk.eve.send(Server.inbox.waiting())[1]
-    net = waiting.trade?.net else waiting.quote.added.total()
-    used = waiting.trade?.used.map(it => it.id) else []
-    desk.eve.send(approval(id, net, using: used)) catch refusal {
+    desk.eve.send(approval(id, waiting.proposal().net, using: waiting.offer_ids())) catch refusal {
       expect refusal.message == "It doesn't fit now: Article would be {shown} its limit."
       return
     }
