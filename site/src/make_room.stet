@@ -27,20 +27,12 @@ pub view MakeRoom(
   on.take_back: Text,
 ) {
   live fits = page.quote(catalog, script.id).fits()
-  live on_empty_page = page.without(page.loaded()).quote(catalog, script.id)
   live listing = page.placements.filter(it => not @fits or my_team == it.sponsor)
   live rows = placed_on(page, catalog, @listing)
-  live columns = [
-    data_table.column("name", "If this came off", cell_class: "wrap"),
-    data_table.column("sponsor", "Sponsor"),
-    data_table.column("frees", "It frees"),
-    data_table.column("outcome", "The request, after that", cell_class: "wrap", has_data: false),
-    data_table.actions_column("Actions", width: 100),
-  ]
   live table = data_table.table(
     @rows,
     row => row.request_id,
-    @columns,
+    columns(),
     default_sort: "-frees",
     selectable: not @fits,
   )
@@ -51,10 +43,8 @@ pub view MakeRoom(
     <h3>"What would make room on {page.name}"</h3>
     if @fits {
       <p class="muted">"It fits already, but your team can still offer a script in return."</p>
-    } else if not @on_empty_page.fits() {
-      <p class="alert warning">
-        "No withdrawals would be enough. Even alone on the page it's {kb(-@on_empty_page.room_after)} over, so it needs a higher limit or a lighter script."
-      </p>
+    } else {
+      <TooHeavy page={page} catalog={catalog} script={script}/>
     }
     if not offered.is_empty() {
       <Counted page={page} catalog={catalog} team={team} offered={offered}/>
@@ -62,40 +52,22 @@ pub view MakeRoom(
     if not @listing.is_empty() {
       <Table table={@table} label="Scripts on {page.name}">
         view cell(row, field) {
-          is_offered = offered.has(row.script_id)
+          (id, is_offered) = (row.script_id, offered.has(row.script_id))
           match field {
             "name" => <PlacedName script={row}>
               if is_offered { <small>"Offered"</small> }
             </PlacedName>
             "sponsor" => <TeamTag team={row.sponsor}/>
             "frees" => <b>{kb(row.frees)}</b>
-            "outcome" => <Outcome
-              page={page}
-              catalog={catalog}
-              script={script}
-              trade={trades.propose(page, catalog, script.id, team, offered, withdrawn: [
-                row.script_id,
-              ])}
-            />
+            "outcome" => {
+              trade = trades.propose(page, catalog, script.id, team, offered, withdrawn: [id])
+              <Outcome page={page} catalog={catalog} script={script} trade={trade}/>
+            }
             else => <div class="row-actions">
               if my_team == row.sponsor and is_offered {
-                <button
-                  type="button"
-                  class="small"
-                  aria-label="Take back {row.name}"
-                  on.click={await on.take_back(row.script_id)}
-                >
-                  "Take back"
-                </button>
+                <TakeBackButton name={row.name} on.click={await on.take_back(id)}/>
               } else if my_team == row.sponsor {
-                <button
-                  type="button"
-                  class="small"
-                  aria-label="Offer {row.name}"
-                  on.click={await on.offer(row.script_id)}
-                >
-                  "Offer"
-                </button>
+                <OfferButton name={row.name} on.click={await on.offer(id)}/>
               }
               if can_withdraw {
                 <WithdrawButton script={row} page_name={page.name} my_team={my_team}/>
@@ -119,6 +91,36 @@ pub view MakeRoom(
   </div>
 }
 
+fn columns() -> List<data_table.Column> {
+  [
+    data_table.column("name", "If this came off", cell_class: "wrap"),
+    data_table.column("sponsor", "Sponsor"),
+    data_table.column("frees", "It frees"),
+    data_table.column("outcome", "The request, after that", cell_class: "wrap", has_data: false),
+    data_table.actions_column("Actions", width: 100),
+  ]
+}
+
+view OfferButton(name: Str, ...button) {
+  <button type="button" class="small" aria-label="Offer {name}" ...>"Offer"</button>
+}
+
+pub view TakeBackButton(name: Str, ...button) {
+  <button type="button" class="small" aria-label="Take back {name}" ...>"Take back"</button>
+}
+
+// Draws nothing unless the script would be over the limit with every other taken off.
+view TooHeavy(page: PageKind, catalog: Catalog, script: Script) {
+  live alone = Trade(page, catalog, script.id, taken_off: page.loaded())
+
+  if not @alone.fits() {
+    <p class="alert warning">
+      "No withdrawals would be enough. Even alone on the page it's {kb(-@alone.room_after)} over, so it needs a higher limit or a lighter script."
+    </p>
+  }
+}
+
+// Says which offers the outcomes count.
 view Counted(page: PageKind, catalog: Catalog, team: Team, offered: List<Text>) {
   live own = names_of(catalog, offered.filter(id => page.placement(id)?.sponsor == team))
   live others = names_of(catalog, offered.filter(id => page.placement(id)?.sponsor != team))
@@ -152,6 +154,7 @@ view Outcome(page: PageKind, catalog: Catalog, script: Script, trade: Trade) {
   </div>
 }
 
+// What would come of withdrawing the scripts that are ticked.
 view Plan(
   page: PageKind,
   catalog: Catalog,

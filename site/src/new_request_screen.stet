@@ -14,7 +14,7 @@ import ../../src/inbox
 import ../../src/pages
 import ../../src/requests { Replacement }
 import ./layout { Shell }
-import ./make_room { MakeRoom }
+import ./make_room { MakeRoom, TakeBackButton }
 import ./offer_list { TradeFigures }
 import ./quote { Bill, Verdict }
 import ./weight_bar { WeightBar }
@@ -210,14 +210,7 @@ view PageChoice(
         name = catalog.script(id)?.name else "a deleted script"
         <p class="alert warning lapsed">
           <span>"You've offered {name}, which your team no longer has on {page.name}."</span>
-          <button
-            type="button"
-            class="small"
-            aria-label="Take back {name}"
-            on.click={on.take_back(id)}
-          >
-            "Take back"
-          </button>
+          <TakeBackButton name={name} on.click={on.take_back(id)}/>
         </p>
       }
       <MakeRoom
