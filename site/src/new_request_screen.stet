@@ -5,18 +5,18 @@ import widgets/combobox { Combobox }
 import widgets/toasts
 import ../../share/catalog { Catalog, Script }
 import ../../share/page_kinds { PageKind }
-import ../../share/shown_requests { WaitingRequest }
 import ../../share/sizes { kb }
 import ../../share/teams { Team }
 import ../../share/trades { Trade }
 import ../../src/account
 import ../../src/inbox
 import ../../src/pages
-import ../../src/requests { Replacement }
+import ../../src/requests
 import ./layout { Shell }
 import ./make_room { MakeRoom, TakeBackButton }
 import ./offer_list { TradeFigures }
 import ./quote { Bill, Verdict }
+import ./request_choices { Choices, obstacle, request_choices }
 import ./weight_bar { WeightBar }
 
 // A link may choose the script, and tick a page.
@@ -25,33 +25,8 @@ view NewRequestScreen(edit script: Text = "", page: Text = "") at "/new-request"
   live waiting = await Server.inbox.waiting()
   live chosen = @website.catalog.script(@script)
   live me = await Server.account.me()
-  var ticked: List<Text> = [page]
-
-  // One stays here if its script leaves the page, so that the request isn't quietly sent without
-  // it.
-  var replacing = List<Replacement>()
-  var replacing_for: Text = @script  // The script that those were offered for.
-
-  // The pages that can't take this script.
-  live blocked =
-    @website.pages.filter(it => obstacle(it, @script, @waiting) is not none).map(it => it.id)
-  live page_ids =
-    @website.pages.map(it => it.id).filter(id => @ticked.has(id) and not @blocked.has(id))
-
-  // A page that has been shown unticked mustn't tick itself once it's free again.
-  task untick {
-    restart on @blocked
-
-    @ticked.retain(id => not @blocked.has(id))
-  }
-
-  // Typing over a script's name isn't yet choosing another.
-  task drop_offers {
-    run while @chosen is not none and @script != @replacing_for
-
-    @replacing.clear()
-    @replacing_for = @script
-  }
+  live choices = request_choices(@website, @waiting, @script, page)
+  live page_count = @choices.to_send.page_ids.size
 
   <title>"Request a script"</title>
   <hgroup>
@@ -61,13 +36,10 @@ view NewRequestScreen(edit script: Text = "", page: Text = "") at "/new-request"
   <form
     class="with-aside"
     on.submit={
+      Choices { script_id, page_ids, replacing } = @choices.to_send
+
       // allow(unchecked-edit): it only adds requests, and replaces nothing that is saved.
-      ids = await Server.requests.make(
-        @script,
-        @page_ids,
-        form,
-        replacing: @replacing.filter(it => @page_ids.has(it.page_id)),
-      )
+      ids = await Server.requests.make(script_id, page_ids, form, replacing: replacing)
       toasts.show("Sent to the engineers.", kind: :success)
       if ids is [id] { router.push("/requests/{id}") } else { router.push("/requests") }
     }
@@ -83,16 +55,8 @@ view NewRequestScreen(edit script: Text = "", page: Text = "") at "/new-request"
             catalog={@website.catalog}
             script={picked}
             obstacle={obstacle(kind, picked.id, @waiting)}
-            is_ticked={@page_ids.has(kind.id)}
-            on.tick={
-              if value { @ticked.push(kind.id) } else { @ticked.retain(id => id != kind.id) }
-            }
             my_team={@me.role.team}
-            offered={@replacing.filter(it => it.page_id == kind.id).map(it => it.script_id)}
-            on.offer={@replacing.push(Replacement { page_id: kind.id, script_id: value })}
-            on.take_back={@replacing.retain(
-              it => it != Replacement { page_id: kind.id, script_id: value }
-            )}
+            choices={@choices}
           />
         }
       } else {
@@ -104,23 +68,14 @@ view NewRequestScreen(edit script: Text = "", page: Text = "") at "/new-request"
     <aside class="stack sending">
       <label>"Why do you need it?" <textarea name="reason" rows="4" required></textarea></label>
       <label>"Needed by (optional)" <input name="needed_by" type="date"/></label>
-      <button class="primary" disabled={@chosen is none or @page_ids.is_empty()}>
-        if @page_ids.size > 1 { "Send {@page_ids.size} requests" } else { "Send request" }
+      <button class="primary" disabled={@chosen is none or @page_count == 0}>
+        if @page_count > 1 { "Send {@page_count} requests" } else { "Send request" }
       </button>
       <small class="muted">
         "Tick at least one page. Each is decided by itself, and a request that doesn't fit can wait for room."
       </small>
     </aside>
   </form>
-}
-
-// Returns why this script can't be requested for this page, if it can't.
-fn obstacle(page: PageKind, script_id: Str, waiting: [WaitingRequest]) -> Text? {
-  if page.placement(script_id) is some(it) { return "Already here, for {it.sponsor.label}" }
-  other = try waiting.first_where(
-    it => it.request.page_id == page.id and it.request.script_id == script_id
-  )
-  "{other.request.team.label} has already asked"
 }
 
 // `on.pick` is given a script's id, or "" once its name has been typed over.
@@ -157,30 +112,26 @@ view ScriptPicker(catalog: Catalog, chosen: Script?, on.pick: Text) {
   </div>
 }
 
+// `obstacle` is why this page can't be ticked, if it can't.
 view PageChoice(
   page: PageKind,
   catalog: Catalog,
   script: Script,
   obstacle: Text?,
-  is_ticked: Bool,
-  on.tick: Bool,
   my_team: Team?,
-  offered: List<Text>,
-  on.offer: Text,
-  on.take_back: Text,
+  choices: request_choices,
 ) {
-  live standing =
-    offered.filter(id => my_team is some(team) and page.placement(id)?.sponsor == team)
+  live is_ticked = choices.to_send.page_ids.has(page.id)
   live quote = page.quote(catalog, script.id)
 
-  <div class="card stack page-choice" class.ticked={is_ticked}>
+  <div class="card stack page-choice" class.ticked={@is_ticked}>
     <div class="row">
       <label>
         <input
           type="checkbox"
-          checked={is_ticked}
+          checked={@is_ticked}
           disabled={obstacle is not none}
-          on.change={on.tick(checked)}
+          on.change={choices.set_ticked(page.id, checked)}
         />
         {page.name}
       </label>
@@ -196,34 +147,44 @@ view PageChoice(
     if obstacle is none {
       <WeightBar page={page} catalog={catalog} adding={@quote.added.total()}/>
     }
-    if is_ticked and my_team is some(team) {
+    if @is_ticked and my_team is some(team) {
       <Bill page={page} catalog={catalog} script={script}/>
-      if not @standing.is_empty() {
-        <TradeFigures
-          page={page}
-          catalog={catalog}
-          script={script}
-          trade={Trade(page, catalog, script.id, @standing)}
-        />
-      }
-      for id in offered if not @standing.has(id) {
-        name = catalog.script(id)?.name else "a deleted script"
-        <p class="alert warning lapsed">
-          <span>"You've offered {name}, which your team no longer has on {page.name}."</span>
-          <TakeBackButton name={name} on.click={on.take_back(id)}/>
-        </p>
-      }
-      <MakeRoom
-        page={page}
-        catalog={catalog}
-        script={script}
-        team={team}
-        offered={@standing}
-        my_team={my_team}
-        can_withdraw={false}
-        on.offer={on.offer(value)}
-        on.take_back={on.take_back(value)}
-      />
+      <Replacements page={page} catalog={catalog} script={script} team={team} choices={choices}/>
     }
   </div>
+}
+
+// What the team offers in return on one page, and what else it could offer.
+view Replacements(
+  page: PageKind,
+  catalog: Catalog,
+  script: Script,
+  team: Team,
+  choices: request_choices,
+) {
+  live offered = choices.to_send.offered_on(page.id)
+  live still_here = @offered.filter(id => page.placement(id)?.sponsor == team)
+
+  if not @still_here.is_empty() {
+    trade = Trade(page, catalog, script.id, taken_off: @still_here)
+    <TradeFigures page={page} catalog={catalog} script={script} trade={trade}/>
+  }
+  for id in @offered if not @still_here.has(id) {
+    name = catalog.script(id)?.name else "a deleted script"
+    <p class="alert warning lapsed">
+      <span>"You've offered {name}, which your team no longer has on {page.name}."</span>
+      <TakeBackButton name={name} on.click={choices.take_back(page.id, id)}/>
+    </p>
+  }
+  <MakeRoom
+    page={page}
+    catalog={catalog}
+    script={script}
+    team={team}
+    offered={@still_here}
+    my_team={team}
+    can_withdraw={false}
+    on.offer={choices.offer(page.id, value)}
+    on.take_back={choices.take_back(page.id, value)}
+  />
 }
