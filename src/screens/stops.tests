@@ -1,4 +1,4 @@
-// When a press is stopped, because its amount or its offers have changed since they were shown.
+// When a press is stopped, because what it decides on has changed since that was shown.
 import test_tabs { BrowserTab, css }
 import server/scenarios { becomes_true, wait }
 import ../../share/sizes { Kb }
@@ -148,6 +148,26 @@ test "Approve is stopped once if another script would come off, for the same net
     expect desk.loaded("Article") == ["Ads", "Comments", "Poll"]
     tab.click("Approve")
     expect desk.loaded("Article") == ["Ads", "Comments", "Counter"]
+  })
+}
+
+// ## Editing and deleting
+
+test "someone else's edit stops a dialog's Save, and its Delete once" {
+  play(() => {
+    (desk, _) = crowded_article()
+    tab = desk.eve.open_tab("/catalog")
+    tab.click("Edit Map")
+    tab.type("Own size", "9")
+    _ = signed_in("admin").send(desk.resizing("Map", 7.0))
+    wait(15s)
+    tab.click("Save")
+    expect desk.script("Map").size == 7.0 and tab.is_visible("Keep mine")
+    for is_left in [true, false] {
+      tab.click("Delete Map")
+      tab.click(css("dialog.confirm button", text: "Delete"))
+      expect desk.website().catalog.scripts.any(it => it.name == "Map") == is_left
+    }
   })
 }
 
