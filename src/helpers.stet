@@ -33,11 +33,7 @@ export mutation update(
 }
 
 fn save(edit db: State, helper: Helper, confirmed: [Overrun]) {
-  if db.helpers.get(helper.id)?.name != helper.name {
-    others = db.helpers.all().values().filter(other => other.id != helper.id)
-    naming.check_is_free(helper.name, others.map(other => Text(other.name)), "helper")
-  }
-
+  naming.check_row_name(db.helpers, it => it.name, helper.id, helper.name, "helper")
   old_catalog = db.catalog()
   db.helpers.put(helper.id, helper)
   limits.check_confirmed(db, old_catalog, confirmed)

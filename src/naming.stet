@@ -2,6 +2,7 @@
 // looking like another.
 import calls
 import unicode
+import server/store
 
 // Returns why nobody and nothing may be given this name, if that's so.
 pub fn fault(name: Str) -> Text? {
@@ -17,11 +18,20 @@ pub fn check_is_legible(name: Str) {
   if fault(name) is some(why) { fail calls.invalid(why, field: "name") }
 }
 
-// `noun` is what's being named, as in "helper".
-pub fn check_is_free(name: Str, others: [Text], noun: Str) {
+// Judges the name that the row with this id is about to be saved under, which has to be legible and
+// unlike the others'. One that the row has already is let through, since an earlier release may
+// have saved any. `noun` is what's being named, as in "helper".
+pub fn check_row_name<Row: Copy + Owned>(
+  rows: store.Table<Text, Row>,
+  name_of: fn(Row) -> Text,
+  id: Text,
+  name: Str,
+  noun: Str,
+) {
+  if rows.get(id) is some(saved) and name_of(saved) == name { return }
   check_is_legible(name)
   key = as_read(name)
-  if others.any(other => as_read(other) == key) {
+  if rows.all().to_list().any(((other_id, it)) => other_id != id and as_read(name_of(it)) == key) {
     fail calls.invalid("There's already a {noun} with that name.", field: "name")
   }
 }

@@ -56,7 +56,9 @@ fn spell(name: [Typed]) -> Text {
 type Words = List<Typed> where 1 <= it.size <= 3
 
 fn is_free(name: Str, other: Text) -> Bool {
-  check_is_free(name, [other], "helper") catch _ { return false }
+  var names = store.Table<Text, Text>()
+  names.put("other", other)
+  check_row_name(names, it => it, "new", name, "helper") catch _ { return false }
   true
 }
 

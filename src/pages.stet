@@ -24,9 +24,8 @@ export mutation add(edit db: State, edit tx: Tx, details: PageDetails) -> Text {
   _ = access.engineer(tx, "add a kind of page")
   id = tx.new_id()
   PageDetails { name, description, limit } = details
-  page = PageKind { id, name, description, limit }
-  check_name_is_free(db, page)
-  db.pages.insert(id, page)
+  naming.check_row_name(db.pages, it => it.name, id, name, "kind of page")
+  db.pages.insert(id, PageKind { id, name, description, limit })
   id
 }
 
@@ -39,7 +38,7 @@ export mutation update(
   page = access.page(db, access.engineer(tx, "change a page or its limit"), id)
   PageDetails { name, description, limit } = change.over(PageDetails(page))
   edited = PageKind { ..page, name, description, limit }
-  if name != page.name { check_name_is_free(db, edited) }
+  naming.check_row_name(db.pages, it => it.name, id, name, "kind of page")
   catalog = db.catalog()
   if limit < page.limit and not edited.fits(catalog) {
     weight = kb(page.weight(catalog))
@@ -52,11 +51,6 @@ export mutation update(
   }
 
   PageDetails { name, description, limit }
-}
-
-fn check_name_is_free(db: State, page: PageKind) {
-  others = db.pages.all().values().filter(other => other.id != page.id)
-  naming.check_is_free(page.name, others.map(other => Text(other.name)), "kind of page")
 }
 
 export mutation delete(edit db: State, edit tx: Tx, id: Text, seen: Seen<PageDetails>) {

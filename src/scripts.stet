@@ -33,11 +33,7 @@ export mutation update(
 }
 
 fn save(edit db: State, script: Script, confirmed: [Overrun]) {
-  if db.scripts.get(script.id)?.name != script.name {
-    others = db.scripts.all().values().filter(other => other.id != script.id)
-    naming.check_is_free(script.name, others.map(other => Text(other.name)), "script")
-  }
-
+  naming.check_row_name(db.scripts, it => it.name, script.id, script.name, "script")
   if not script.helper_ids.all(id => db.helpers.has(id)) {
     fail calls.invalid("One of those helpers has just been deleted. Take it off, and save again.")
   }
