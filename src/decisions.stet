@@ -13,8 +13,9 @@ import ./access { Member }
 import ./batch_proofs
 import ./consistency { is_consistent }
 import ./history
-import ./requests
+import ./offers
 import ./state { State }
+import ./threads
 import ./trade_proofs { is_used }
 import ./trading
 import ./weighing { true_weight }
@@ -85,7 +86,7 @@ pub fn approve_one(
 
   id = seen.value.request_id
   request = access.request(db, engineer, id)
-  requests.check_is_waiting(request)
+  request.check_is_waiting()
 
   (page, catalog) = (access.page(db, engineer, request.page_id), db.catalog())
   placement = Placement { script_id: request.script_id, sponsor: request.team, request_id: id }
@@ -111,7 +112,7 @@ pub fn approve_one(
   trading.make_way(edit db, edit tx, engineer, page, used, :made_way(id, name))
   db.pages.put(request.page_id, traded)
   db.requests.put(id, request.moved_to(:approved, tx.now))
-  requests.add_to_thread(edit db, edit tx, engineer, id, :approved, none)
+  threads.add(edit db, edit tx, engineer, id, status: :approved)
   history.record(
     edit db.history,
     edit tx,
@@ -140,10 +141,10 @@ export mutation decline(edit db: State, edit tx: Tx, id: Text, reason: Message) 
 
   engineer = access.engineer(tx, "decline a request")
   request = access.request(db, engineer, id)
-  requests.check_is_waiting(request)
+  request.check_is_waiting()
   db.requests.put(id, request.moved_to(:declined, tx.now))
-  requests.end_offers(edit db, request.page_id, id)
-  requests.add_to_thread(edit db, edit tx, engineer, id, :declined, reason)
+  offers.end_all_to(edit db, request.page_id, id)
+  threads.add(edit db, edit tx, engineer, id, status: :declined, words: reason)
 }
 
 export mutation withdraw(edit db: State, edit tx: Tx, seen: Seen<Withdrawal>, reason: Message?) {
@@ -188,7 +189,7 @@ export mutation withdraw(edit db: State, edit tx: Tx, seen: Seen<Withdrawal>, re
 
   db.pages.put(request.page_id, lighter)
   db.requests.put(id, request.moved_to(:withdrawn, tx.now))
-  requests.add_to_thread(edit db, edit tx, caller, id, :withdrawn, reason)
+  threads.add(edit db, edit tx, caller, id, status: :withdrawn, words: reason)
   change: Change = :withdrawn(access.script(db, caller, request.script_id).name)
   history.record(
     edit db.history,

@@ -7,6 +7,7 @@ import ./newsroom { approval, newsroom, withdrawal }
 import ./scripts
 import ./pages
 import ./people { id_of }
+import ./requests
 
 with scenarios
 

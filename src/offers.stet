@@ -5,8 +5,8 @@ import ../share/page_kinds { Offer }
 import ../share/roles
 import ./access
 import ./consistency { is_consistent }
-import ./requests
 import ./state { State }
+import ./threads
 
 // Returns the offer's id.
 export mutation make(edit db: State, edit tx: Tx, request_id: Text, script_id: Text) -> Text {
@@ -17,7 +17,7 @@ export mutation make(edit db: State, edit tx: Tx, request_id: Text, script_id: T
 
   caller = access.actor(tx)
   request = access.request(db, caller, request_id)
-  requests.check_is_waiting(request)
+  request.check_is_waiting()
   var page = access.page(db, caller, request.page_id)
   script = access.script(db, caller, script_id)
   access.check_may_offer(caller, page, script)
@@ -28,15 +28,7 @@ export mutation make(edit db: State, edit tx: Tx, request_id: Text, script_id: T
   id = tx.new_id()
   page.offers.push(Offer { id, script_id, team: caller.team, request_id })
   db.pages.put(request.page_id, page)
-  requests.add_to_thread(
-    edit db,
-    edit tx,
-    caller,
-    request_id,
-    none,
-    none,
-    step: :offered(script.name),
-  )
+  threads.add(edit db, edit tx, caller, request_id, step: :offered(script.name))
   id
 }
 
@@ -44,21 +36,20 @@ export mutation make(edit db: State, edit tx: Tx, request_id: Text, script_id: T
 export mutation take_back(edit db: State, edit tx: Tx, request_id: Text, offer_id: Text) {
   caller = access.actor(tx)
   request = access.request(db, caller, request_id)
-  requests.check_is_waiting(request)
+  request.check_is_waiting()
   var page = access.page(db, caller, request.page_id)
   offer = access.offer_to_take_back(caller, page, request_id, offer_id)
   script = access.script(db, caller, offer.script_id)
   page.offers.retain(it => it != offer)
   db.pages.put(request.page_id, page)
-  requests.add_to_thread(
-    edit db,
-    edit tx,
-    caller,
-    request_id,
-    none,
-    none,
-    step: :took_back(script.name),
-  )
+  threads.add(edit db, edit tx, caller, request_id, step: :took_back(script.name))
+}
+
+// For a request that has been canceled or declined.
+pub fn end_all_to(edit db: State, page_id: Text, request_id: Text) {
+  if db.pages.get(page_id) is some(page) {
+    db.pages.put(page_id, page.without_offers_to(request_id))
+  }
 }
 
 // The caller's team sponsors the script on a waiting request's page, and hasn't offered it that

@@ -2,19 +2,17 @@
 import calls
 import time
 import server/backend { Tx }
-import server/private_rows { Private }
 import ../share/catalog { Script }
-import ../share/offer_steps { OfferStep }
 import ../share/page_kinds { PageKind }
 import ../share/roles
-import ../share/statuses { Status }
 import ../share/words { Message }
 import ./access
 import ./access { Member }
 import ./consistency { is_consistent }
 import ./offers
-import ./rows { Entry, Request }
+import ./rows { Request }
 import ./state { State }
+import ./threads
 
 // A script that the caller's team offers to its own new request for that page.
 pub data Replacement { page_id: Text, script_id: Text }
@@ -66,7 +64,7 @@ export mutation make(
       status_since: tx.now,
     })
 
-    add_to_thread(edit db, edit tx, caller, id, :waiting, reason)
+    threads.add(edit db, edit tx, caller, id, status: :waiting, words: reason)
     for it in replacing {
       invariant tx.user_id == caller.id and roles.with_rank(tx.role).team == caller.team
       invariant has_only_added(old db, db, caller)
@@ -133,7 +131,7 @@ fn check_is_new(db: State, page: PageKind, script: Script) {
 export mutation comment(edit db: State, edit tx: Tx, id: Text, words: Message) {
   caller = access.actor(tx)
   _ = access.request(db, caller, id)
-  add_to_thread(edit db, edit tx, caller, id, none, words)
+  threads.add(edit db, edit tx, caller, id, words: words)
 }
 
 // A request never comes back to waiting, so its id is all that a late click needs to be judged by.
@@ -146,40 +144,8 @@ export mutation cancel(edit db: State, edit tx: Tx, id: Text) {
 
   caller = access.actor(tx)
   request = access.request_to_cancel(db, caller, id)
-  check_is_waiting(request)
+  request.check_is_waiting()
   db.requests.put(id, request.moved_to(:canceled, tx.now))
-  end_offers(edit db, request.page_id, id)
-  add_to_thread(edit db, edit tx, caller, id, :canceled, none)
-}
-
-pub fn check_is_waiting(request: Request) {
-  if request.status is not :waiting {
-    fail calls.invalid("This request has already been {request.status.name}.")
-  }
-}
-
-// For a request that has been canceled or declined.
-pub fn end_offers(edit db: State, page_id: Text, request_id: Text) {
-  if db.pages.get(page_id) is some(page) {
-    db.pages.put(page_id, page.without_offers_to(request_id))
-  }
-}
-
-pub fn add_to_thread(
-  edit db: State,
-  edit tx: Tx,
-  author: Member,
-  request_id: Str,
-  status: Status?,
-  words: Message?,
-  step: OfferStep? = none,
-) {
-  db.threads.insert((request_id, tx.new_id()), Entry {
-    at: tx.now,
-    author_id: author.id,
-    team: author.team,
-    status,
-    words: Private(author.id, words),
-    step,
-  })
+  offers.end_all_to(edit db, request.page_id, id)
+  threads.add(edit db, edit tx, caller, id, status: :canceled)
 }

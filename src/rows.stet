@@ -1,4 +1,5 @@
 // The saved rows that only the server sees. Those that it shares with the page are in share/.
+import calls
 import time
 import server/private_rows { Private }
 import server/store
@@ -26,6 +27,12 @@ pub data Request {
 
 pub fn Request.moved_to(self, status: Status, now: Moment) -> Request {
   Request { ..self, status, status_since: now }
+}
+
+pub fn Request.check_is_waiting(self) {
+  if @status is not :waiting {
+    fail calls.invalid("This request has already been {@status.name}.")
+  }
 }
 
 // `open` has those that are waiting or approved, by page and script.

@@ -12,6 +12,7 @@ import ./access { Member }
 import ./consistency { is_consistent }
 import ./requests
 import ./state { State }
+import ./threads
 import ./trade_proofs {
   fits_and_needs_all, has_made_way, has_said_so, is_as_offered, is_choice, is_traded, net_change,
 }
@@ -103,6 +104,6 @@ pub fn make_way(
     request = db.requests.get(id) else panic("requests are kept for good")
     if request.status is not :approved { panic("a page loads only what's approved") }
     db.requests.put(id, request.moved_to(:withdrawn, tx.now))
-    requests.add_to_thread(edit db, edit tx, engineer, id, :withdrawn, none, step: step)
+    threads.add(edit db, edit tx, engineer, id, status: :withdrawn, step: step)
   }
 }
