@@ -9,8 +9,7 @@ import ./batch_proofs { are_fair_in_turn, is_fair_so_far }
 import ./consistency { is_consistent }
 import ./decisions
 import ./decisions { Terms }
-import ./history
-import ./requests
+import ./so_far { has_only_recorded, has_only_written, is_same_call }
 import ./state { State }
 
 // A request as the confirmation showed it: its net change, and the offers that it uses, oldest
@@ -55,9 +54,9 @@ export mutation approve_all(edit db: State, edit tx: Tx, listed: List<Listed>) -
   var approved = List<Text>(), skipped = List<Skipped>()
   proof if is_consistent(db) { batch_proofs.none_is_fair(db) }
   for at, it in in_order {
-    invariant tx.user_id == (old tx).user_id and tx.role == (old tx).role and tx.now == (old tx).now
-    invariant requests.has_only_written(old db, db, engineer)
-    invariant history.has_only_added(old db.history, db.history, engineer.id, engineer.team)
+    invariant is_same_call(old tx, tx)
+    invariant has_only_written(old db, db, engineer)
+    invariant has_only_recorded(old db.history, db.history, engineer.id, engineer.team)
     invariant batch_proofs.has_only_approved(old db, db, approved, tx.now)
     invariant every id in approved {
       any done in in_order[..at] { done.request_id == id }
@@ -70,7 +69,7 @@ export mutation approve_all(edit db: State, edit tx: Tx, listed: List<Listed>) -
     invariant takes_off_only_listed(old db, db, listed)
     invariant if is_consistent(old db) { is_consistent(db) and is_fair_so_far(old db, db) }
 
-    spec so_far = db
+    spec before_it = db
     terms = Seen.of(Terms { request_id: it.request_id, amount: it.amount })
     offer_ids = Seen.of(it.offer_ids)
     decisions.approve_one(
@@ -86,8 +85,11 @@ export mutation approve_all(edit db: State, edit tx: Tx, listed: List<Listed>) -
     }
 
     prove every id in approved { id < it.request_id }
-    proof stays_listed(old db, so_far, db, approved, tx.now, listed, it)
-    proof if is_consistent(old db) { batch_proofs.next_is_fair(old db, so_far, db, it.request_id) }
+    proof stays_listed(old db, before_it, db, approved, tx.now, listed, it)
+    proof if is_consistent(old db) {
+      batch_proofs.next_is_fair(old db, before_it, db, it.request_id)
+    }
+
     approved.push(it.request_id)
   }
 

@@ -14,6 +14,7 @@ import ./batch_proofs
 import ./consistency { is_consistent }
 import ./history
 import ./offers
+import ./so_far { is_same_call }
 import ./state { State }
 import ./threads
 import ./trade_proofs { is_used }
@@ -70,7 +71,7 @@ pub fn approve_one(
 
   // A batch goes on after a refusal, and is saved.
   claim if fails { identical(db, old db) }
-  claim tx.user_id == (old tx).user_id and tx.role == (old tx).role and tx.now == (old tx).now
+  claim is_same_call(old tx, tx)
   claim if succeeds {
     has_approved(old db, db, seen.value.request_id, offer_ids.value)
   }

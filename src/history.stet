@@ -11,6 +11,7 @@ import ./access { Member }
 import ./account
 import ./addresses { Addresses }
 import ./rows { Event, History }
+import ./so_far { has_only_recorded, is_same_call }
 import ./state { database, State }
 
 pub fn record(
@@ -45,8 +46,13 @@ pub fn record_edit(
 ) {
   (new_catalog, pages) = (db.catalog(), db.pages.all().values())
   for at, page in pages {
-    invariant tx.user_id == (old tx).user_id and tx.role == (old tx).role
-    invariant has_only_added(old db.history, db.history, tx.user_id, roles.with_rank(tx.role).team)
+    invariant is_same_call(old tx, tx)
+    invariant has_only_recorded(
+      old db.history,
+      db.history,
+      tx.user_id,
+      roles.with_rank(tx.role).team,
+    )
     invariant every done in pages[..at] {
       if done.weight(old_catalog) != done.weight(new_catalog)
           and confirmed.has(Overrun { page_id: done.id, excess: done.excess(new_catalog) }) {
@@ -60,18 +66,6 @@ pub fn record_edit(
       agreed = if confirmed.has(Overrun { page_id: page.id, excess }) { some(excess) } else { none }
       record(edit db.history, edit tx, page.id, :edited(name), was, now, confirmed_excess: agreed)
     }
-  }
-}
-
-// For the proof of `State.rules`: the only new events are the author's, and the old ones are
-// intact.
-pub spec fn has_only_added(before: History, after: History, author_id: Str, team: Team?) -> Bool {
-  every key: (Text, Text) {
-    identical(after.row(key), before.row(key))
-      or (before.row(key) is none
-        and after.row(key) is some(event)
-        and event.author_id == author_id
-        and event.team == team)
   }
 }
 

@@ -7,10 +7,9 @@ import ../share/page_kinds { PageKind }
 import ../share/roles
 import ../share/words { Message }
 import ./access
-import ./access { Member }
-import ./consistency { is_consistent }
 import ./offers
 import ./rows { Request }
+import ./so_far { has_only_asked, is_same_call }
 import ./state { State }
 import ./threads
 
@@ -44,10 +43,7 @@ export mutation make(
 
   var ids = List<Text>()
   for page_id in Set.of(page_ids) {
-    invariant tx.user_id == caller.id and roles.with_rank(tx.role).team == caller.team
-    invariant has_only_added(old db, db, caller)
-    invariant has_only_offered(old db, db, caller)
-    invariant if is_consistent(old db) { is_consistent(db) }
+    invariant is_same_call(old tx, tx) and has_only_asked(old db, db, caller)
 
     page = access.page(db, caller, page_id)
     check_is_new(db, page, script)
@@ -66,10 +62,7 @@ export mutation make(
 
     threads.add(edit db, edit tx, caller, id, status: :waiting, words: reason)
     for it in replacing {
-      invariant tx.user_id == caller.id and roles.with_rank(tx.role).team == caller.team
-      invariant has_only_added(old db, db, caller)
-      invariant has_only_offered(old db, db, caller)
-      invariant if is_consistent(old db) { is_consistent(db) }
+      invariant is_same_call(old tx, tx) and has_only_asked(old db, db, caller)
 
       if it.page_id == page_id { _ = offers.make(edit db, edit tx, id, it.script_id) }
     }
@@ -78,42 +71,6 @@ export mutation make(
   }
 
   ids
-}
-
-// For the proof of `State.rules`: the only new rows are the caller's, and the old ones are intact.
-spec fn has_only_added(before: State, after: State, caller: Member) -> Bool {
-  requests = every id: Text {
-    identical(after.requests.row(id), before.requests.row(id))
-      or (before.requests.row(id) is none
-        and after.requests.row(id) is some(request)
-        and request.status is :waiting
-        and request.team == caller.team
-        and request.requester_id == caller.id)
-  }
-
-  requests and has_only_written(before, after, caller)
-}
-
-pub spec fn has_only_written(before: State, after: State, author: Member) -> Bool {
-  every key: (Text, Text) {
-    identical(after.threads.row(key), before.threads.row(key))
-      or (before.threads.row(key) is none
-        and after.threads.row(key) is some(entry)
-        and entry.team == author.team
-        and entry.author_id == author.id)
-  }
-}
-
-// For the same proof: no page has changed, but for new offers of the caller's team.
-spec fn has_only_offered(before: State, after: State, caller: Member) -> Bool {
-  every id: Text {
-    match (before.pages.row(id), after.pages.row(id)) {
-      (some(was), some(page)) => page == PageKind { ..was, offers: page.offers }
-        and every offer in was.offers { page.offers.has(offer) }
-        and every offer in page.offers { was.offers.has(offer) or offer.team == caller.team }
-      (was, now) => was is none and now is none
-    }
-  }
 }
 
 // The server doesn't know the caller's time zone, so a day has passed once it has everywhere.

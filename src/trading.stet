@@ -10,7 +10,7 @@ import ../share/trades
 import ../share/trades { Trade }
 import ./access { Member }
 import ./consistency { is_consistent }
-import ./requests
+import ./so_far { has_only_written, is_same_call }
 import ./state { State }
 import ./threads
 import ./trade_proofs {
@@ -88,15 +88,15 @@ pub fn make_way(
   used: [Offer],
   step: OfferStep,
 ) {
-  claim tx.user_id == (old tx).user_id and tx.role == (old tx).role and tx.now == (old tx).now
+  claim is_same_call(old tx, tx)
   claim has_made_way(old db, db, page.placements, used, tx.now)
-  claim requests.has_only_written(old db, db, engineer)
+  claim has_only_written(old db, db, engineer)
   claim has_said_so(old db, db, page.placements, used, step)
 
   for at, placement in page.placements {
-    invariant tx.user_id == (old tx).user_id and tx.role == (old tx).role and tx.now == (old tx).now
+    invariant is_same_call(old tx, tx)
     invariant has_made_way(old db, db, page.placements[..at], used, tx.now)
-    invariant requests.has_only_written(old db, db, engineer)
+    invariant has_only_written(old db, db, engineer)
     invariant has_said_so(old db, db, page.placements[..at], used, step)
 
     if not used.any(offer => offer.script_id == placement.script_id) { continue }
