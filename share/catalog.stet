@@ -60,21 +60,21 @@ pub fn Catalog.narrowed_to(self, script_ids: [Text]) -> Catalog {
 }
 
 pub fn Catalog.weight(self, loaded: [Text]) -> Kb {
-  claim result == @wanted_size(loaded)
+  claim result == @exact_weight(loaded)
 
   @files(loaded).total()
 }
 
 // What the claims mean by a weight. Each file in the catalog counts once if it's wanted, and
 // otherwise not at all.
-pub spec fn Catalog.wanted_size(self, loaded: [Text]) -> Kb {
+pub spec fn Catalog.exact_weight(self, loaded: [Text]) -> Kb {
   @scripts.sum(script => if loaded.has(script.id) { Kb(script.size) } else { Kb.units(0) })
     + @helpers.sum(helper => if @is_wanted(loaded, helper) { Kb(helper.size) } else { Kb.units(0) })
 }
 
 pub proof fn order_weighs_nothing(catalog: Catalog, loaded: [Text], others: [Text]) {
   require every id: Text { loaded.has(id) == others.has(id) }
-  claim catalog.wanted_size(loaded) == catalog.wanted_size(others)
+  claim catalog.exact_weight(loaded) == catalog.exact_weight(others)
 
   prove every helper in catalog.helpers {
     catalog.is_wanted(loaded, helper) == catalog.is_wanted(others, helper)
@@ -90,7 +90,7 @@ pub spec fn Catalog.is_wanted(self, loaded: [Text], helper: Helper) -> Bool {
 // adds and what a withdrawal frees.
 pub fn Catalog.difference(self, fewer: [Text], more: [Text]) -> Files {
   proved require every id in fewer { more.has(id) }
-  claim @wanted_size(fewer) + result.exact_total() == @wanted_size(more)
+  claim @exact_weight(fewer) + result.exact_total() == @exact_weight(more)
   claim every script in @scripts {
     result.scripts.has(script) == (more.has(script.id) and not fewer.has(script.id))
   }

@@ -15,9 +15,9 @@ pub fn caused_by(website: Website, edited: Catalog) -> List<Overrun> {
   claim every overrun: Overrun {
     result.has(overrun) == any page in website.pages {
       overrun.page_id == page.id
-        and overrun.excess == edited.wanted_size(page.loaded()) - Kb(page.limit)
+        and overrun.excess == edited.exact_weight(page.loaded()) - Kb(page.limit)
         and overrun.excess > 0.0
-        and edited.wanted_size(page.loaded()) > website.catalog.wanted_size(page.loaded())
+        and edited.exact_weight(page.loaded()) > website.catalog.exact_weight(page.loaded())
     }
   }
 

@@ -51,14 +51,14 @@ pub fn PageKind.room(self, catalog: Catalog) -> Kb { Kb(@limit) - @weight(catalo
 
 pub fn PageKind.fits(self, catalog: Catalog) -> Bool {
   // The rules and the mutations both call this, so only this claim would notice a mistake in it.
-  claim result == (catalog.wanted_size(@loaded()) <= @limit)
+  claim result == (catalog.exact_weight(@loaded()) <= @limit)
 
   @weight(catalog) <= @limit
 }
 
 // How far it's over its limit, or 0 if it fits.
 pub fn PageKind.excess(self, catalog: Catalog) -> Kb {
-  claim result == max(catalog.wanted_size(@loaded()) - Kb(@limit), Kb.units(0))
+  claim result == max(catalog.exact_weight(@loaded()) - Kb(@limit), Kb.units(0))
 
   max(-@room(catalog), Kb.units(0))
 }
@@ -88,8 +88,8 @@ pub fn PageKind.without(self, script_ids: [Text]) -> PageKind {
 // What the page would stop loading if these scripts were withdrawn together. That can be more than
 // the sum of what each frees alone, since they may be the last to need a helper.
 pub fn PageKind.freed_by(self, catalog: Catalog, script_ids: [Text]) -> Files {
-  claim catalog.wanted_size(@without(script_ids).loaded())
-    == catalog.wanted_size(@loaded()) - result.exact_total()
+  claim catalog.exact_weight(@without(script_ids).loaded())
+    == catalog.exact_weight(@loaded()) - result.exact_total()
 
   // A helper is freed exactly when the page loads it, and no remaining script needs it.
   claim every helper in catalog.helpers {
@@ -107,8 +107,8 @@ pub data Quote { added: Files, room_after: Kb }
 pub fn Quote.fits(self) -> Bool { @room_after >= 0.0 }
 
 pub fn PageKind.quote(self, catalog: Catalog, script_id: Text) -> Quote {
-  spec weight_after = catalog.wanted_size(@loaded() + [script_id])
-  claim catalog.wanted_size(@loaded()) + result.added.exact_total() == weight_after
+  spec weight_after = catalog.exact_weight(@loaded() + [script_id])
+  claim catalog.exact_weight(@loaded()) + result.added.exact_total() == weight_after
   claim result.room_after == Kb(@limit) - weight_after
   claim result.fits() == (weight_after <= @limit)
 

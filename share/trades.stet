@@ -11,8 +11,8 @@ pub data Trade { taken_off: List<Text>, net: Kb, room_after: Kb }
 
 pub fn Trade.new(page: PageKind, catalog: Catalog, script_id: Text, taken_off: [Text]) -> Trade {
   spec loaded = loaded_after(page, script_id, taken_off)
-  claim result.net == catalog.wanted_size(loaded) - catalog.wanted_size(page.loaded())
-  claim result.room_after == Kb(page.limit) - catalog.wanted_size(loaded)
+  claim result.net == catalog.exact_weight(loaded) - catalog.exact_weight(page.loaded())
+  claim result.room_after == Kb(page.limit) - catalog.exact_weight(loaded)
 
   weight = weight_after(page, catalog, script_id, taken_off)
   Trade { taken_off, net: weight - page.weight(catalog), room_after: Kb(page.limit) - weight }
@@ -54,7 +54,7 @@ pub fn weight_after(page: PageKind, catalog: Catalog, script_id: Text, taken_off
 // Whether leaving just this offer's script on, beside those that are `loaded`, would put the page
 // over.
 fn is_needed(page: PageKind, catalog: Catalog, loaded: [Text], offer: Offer) -> Bool {
-  claim result == (catalog.wanted_size(loaded + [offer.script_id]) > page.limit)
+  claim result == (catalog.exact_weight(loaded + [offer.script_id]) > page.limit)
 
   catalog.weight(loaded + [offer.script_id]) > page.limit
 }
@@ -69,7 +69,7 @@ pub fn unneeded(
 ) -> Offer? {
   spec after = loaded_after(page, script_id, scripts_of(used))
   claim (result is none) == every offer in used {
-    offer.team == team or catalog.wanted_size(after + [offer.script_id]) > page.limit
+    offer.team == team or catalog.exact_weight(after + [offer.script_id]) > page.limit
   }
 
   loaded = loaded_after(page, script_id, scripts_of(used))

@@ -15,7 +15,7 @@ spec fn fits_as_offered(
   added: Placement,
   catalog: Catalog,
 ) -> Bool {
-  catalog.wanted_size(left.loaded()) <= left.limit and is_as_offered(found, left, added, catalog)
+  catalog.exact_weight(left.loaded()) <= left.limit and is_as_offered(found, left, added, catalog)
 }
 
 pub spec fn is_fair(db: State, found: PageKind, left: PageKind, added: Placement) -> Bool {
@@ -24,7 +24,7 @@ pub spec fn is_fair(db: State, found: PageKind, left: PageKind, added: Placement
   }
 }
 
-spec fn is_fair_in_turn(
+spec fn passes_its_turn(
   before: State,
   after: State,
   old_page: PageKind,
@@ -40,11 +40,11 @@ spec fn is_fair_in_turn(
   }
 }
 
-pub spec fn are_fair_in_turn(before: State, after: State) -> Bool {
+pub spec fn all_pass_their_turns(before: State, after: State) -> Bool {
   every page_id: Text {
     if before.pages.row(page_id) is some(old_page) and after.pages.row(page_id) is some(page) {
       every added in page.placements {
-        if is_new(old_page, added) { is_fair_in_turn(before, after, old_page, page, added) }
+        if is_new(old_page, added) { passes_its_turn(before, after, old_page, page, added) }
       }
     }
   }
@@ -79,7 +79,7 @@ pub spec fn has_only_approved(before: State, after: State, approved: [Text], now
 // ## One approval
 
 // Just this request has been approved, fairly, and the thread of each script that came off says so.
-pub spec fn is_fair_approval(before: State, after: State, id: Text) -> Bool {
+pub spec fn is_one_approval(before: State, after: State, id: Text) -> Bool {
   opaque
 
   request = before.requests.row(id) else return false
@@ -161,13 +161,13 @@ pub spec fn threads_say_so(
 
 // ## Several
 
-pub spec fn is_fair_so_far(before: State, after: State) -> Bool {
+pub spec fn is_batch(before: State, after: State) -> Bool {
   opaque
 
   has_moved_on(before, after)
     and entries_are_past(before, after)
     and are_accounted_for(before, after)
-    and are_fair_in_turn(before, after)
+    and all_pass_their_turns(before, after)
 }
 
 // So no entry speaks for an approval that's still to come.
@@ -210,14 +210,14 @@ spec fn is_accounted_for(before: State, after: State, old_page: PageKind, page: 
 
 // ## Proofs
 
-pub proof fn none_is_fair(db: State) { claim is_fair_so_far(db, db) }
+pub proof fn no_change_is_a_batch(db: State) { claim is_batch(db, db) }
 
-pub proof fn one_is_fair(before: State, after: State, id: Text) {
-  require is_consistent(before), is_consistent(after), is_fair_approval(before, after, id)
-  claim is_fair_so_far(before, after)
+pub proof fn one_approval_is_a_batch(before: State, after: State, id: Text) {
+  require is_consistent(before), is_consistent(after), is_one_approval(before, after, id)
+  claim is_batch(before, after)
 
-  none_is_fair(before)
-  next_is_fair(before, before, after, id)
+  no_change_is_a_batch(before)
+  next_approval_joins_batch(before, before, after, id)
 }
 
 // This approval follows fair ones of older requests, which took the rows from `start` to `before`.
@@ -232,14 +232,14 @@ spec fn is_next(start: State, before: State, after: State, id: Text) -> Bool {
   is_consistent(start)
     and is_consistent(before)
     and is_consistent(after)
-    and is_fair_so_far(start, before)
-    and is_fair_approval(before, after, id)
+    and is_batch(start, before)
+    and is_one_approval(before, after, id)
     and is_newest
 }
 
-pub proof fn next_is_fair(start: State, before: State, after: State, id: Text) {
+pub proof fn next_approval_joins_batch(start: State, before: State, after: State, id: Text) {
   require is_next(start, before, after, id)
-  claim is_fair_so_far(start, after)
+  claim is_batch(start, after)
 
   entries_add_up(start, before, after)
   prove entries_are_past(start, after)
@@ -270,14 +270,14 @@ pub proof fn next_is_fair(start: State, before: State, after: State, id: Text) {
   prove every page_id: Text {
     if start.pages.row(page_id) is some(first) and after.pages.row(page_id) is some(page) {
       every added in page.placements {
-        if is_new(first, added) { is_fair_in_turn(start, after, first, page, added) }
+        if is_new(first, added) { passes_its_turn(start, after, first, page, added) }
       }
     }
   } by {
     if start.pages.row(page_id) is some(first)
         and before.pages.row(page_id) is some(was)
         and after.pages.row(page_id) is some(page) {
-      page_is_fair(start, before, after, id, page_id, first, was, page)
+      page_passes_each_turn(start, before, after, id, page_id, first, was, page)
     }
   }
 }
@@ -333,7 +333,7 @@ proof fn page_is_accounted_for(
 }
 
 // The earlier turns look as they did, and the new one is this approval.
-proof fn page_is_fair(
+proof fn page_passes_each_turn(
   start: State,
   before: State,
   after: State,
@@ -347,7 +347,7 @@ proof fn page_is_fair(
   require start.pages.row(page_id) == first, before.pages.row(page_id) == was
   require after.pages.row(page_id) == page
   claim every added in page.placements {
-    if is_new(first, added) { is_fair_in_turn(start, after, first, page, added) }
+    if is_new(first, added) { passes_its_turn(start, after, first, page, added) }
   }
 
   entries_add_up(start, before, after)
@@ -434,8 +434,8 @@ proof fn is_judged_alike(
 
   order_weighs_nothing(catalog, left.loaded(), other_left.loaded())
   prove every it in found.placements {
-    catalog.wanted_size(left.loaded() + [it.script_id])
-      == catalog.wanted_size(other_left.loaded() + [it.script_id])
+    catalog.exact_weight(left.loaded() + [it.script_id])
+      == catalog.exact_weight(other_left.loaded() + [it.script_id])
   } by {
     order_weighs_nothing(
       catalog,

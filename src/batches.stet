@@ -5,10 +5,10 @@ import ../share/roles
 import ../share/sizes { Kb }
 import ./access
 import ./batch_proofs
-import ./batch_proofs { are_fair_in_turn, is_fair_so_far }
+import ./batch_proofs { all_pass_their_turns, is_batch }
 import ./consistency { is_consistent }
 import ./decisions
-import ./decisions { Terms }
+import ./decisions { Approval }
 import ./so_far { has_only_recorded, has_only_written, is_same_call }
 import ./state { State }
 
@@ -21,7 +21,7 @@ pub data Skipped { request_id: Text, why: Text }
 // Approves each that it can, oldest first, and returns the others.
 export mutation approve_all(edit db: State, edit tx: Tx, listed: List<Listed>) -> List<Skipped> {
   claim succeeds == roles.with_rank((old tx).role).is_engineer()
-  claim if succeeds and is_consistent(old db) { are_fair_in_turn(old db, db) }
+  claim if succeeds and is_consistent(old db) { all_pass_their_turns(old db, db) }
 
   // Nothing is approved but what was listed.
   claim every id: Text {
@@ -36,7 +36,7 @@ export mutation approve_all(edit db: State, edit tx: Tx, listed: List<Listed>) -
   // Each is judged by the terms that it was listed with.
   claim before decisions.approve_one(_, _, _, seen, offer_ids, _) {
     any it in listed {
-      seen.value == Terms { request_id: it.request_id, amount: it.amount }
+      seen.value == Approval { request_id: it.request_id, amount: it.amount }
         and offer_ids.value == it.offer_ids
     }
   }
@@ -52,7 +52,7 @@ export mutation approve_all(edit db: State, edit tx: Tx, listed: List<Listed>) -
   engineer = access.engineer(tx, "approve requests")
   in_order = listed.sorted_by(it => it.request_id)
   var approved = List<Text>(), skipped = List<Skipped>()
-  proof if is_consistent(db) { batch_proofs.none_is_fair(db) }
+  proof if is_consistent(db) { batch_proofs.no_change_is_a_batch(db) }
   for at, it in in_order {
     invariant is_same_call(old tx, tx)
     invariant has_only_written(old db, db, engineer)
@@ -67,16 +67,16 @@ export mutation approve_all(edit db: State, edit tx: Tx, listed: List<Listed>) -
     }
 
     invariant takes_off_only_listed(old db, db, listed)
-    invariant if is_consistent(old db) { is_consistent(db) and is_fair_so_far(old db, db) }
+    invariant if is_consistent(old db) { is_consistent(db) and is_batch(old db, db) }
 
     spec before_it = db
-    terms = Seen.of(Terms { request_id: it.request_id, amount: it.amount })
+    approval = Seen.of(Approval { request_id: it.request_id, amount: it.amount })
     offer_ids = Seen.of(it.offer_ids)
     decisions.approve_one(
       edit db,
       edit tx,
       engineer,
-      terms,
+      approval,
       offer_ids,
       may_be_less: true,
     ) catch refusal {
@@ -87,7 +87,7 @@ export mutation approve_all(edit db: State, edit tx: Tx, listed: List<Listed>) -
     prove every id in approved { id < it.request_id }
     proof stays_listed(old db, before_it, db, approved, tx.now, listed, it)
     proof if is_consistent(old db) {
-      batch_proofs.next_is_fair(old db, before_it, db, it.request_id)
+      batch_proofs.next_approval_joins_batch(old db, before_it, db, it.request_id)
     }
 
     approved.push(it.request_id)

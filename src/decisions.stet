@@ -23,18 +23,20 @@ import ./weighing { true_weight }
 
 // What an engineer saw when they approved: how much the script would add to its page. For a trade
 // it's the net change, which may be negative.
-pub data Terms { request_id: Text, amount: Kb }
+pub data Approval { request_id: Text, amount: Kb }
 
-// What someone saw when they withdrew a script: how much that would free. It isn't a Terms, since a
-// screen takes decisions of one type for rows of a list, which don't change each other. It would
-// then blame someone else for what a withdrawal does to an approval's amount.
+// What someone saw when they withdrew a script: how much that would free.
+//
+// It has an Approval's fields, but has to be a different type. A screen assumes that deciding on
+// one value doesn't change the others of its type, and so takes any such change for someone else's.
+// With one type, an engineer's own withdrawal would stop their next press of Approve.
 pub data Withdrawal { request_id: Text, amount: Kb }
 
 // `offer_ids` are of all the offers that it was shown as using, oldest first.
 export mutation approve(
   edit db: State,
   edit tx: Tx,
-  seen: Seen<Terms>,
+  seen: Seen<Approval>,
   // allow(unchecked-edit): a caller who names no offers is checked as having seen none.
   offer_ids: Seen<List<Text>> = Seen.of([]),
 ) {
@@ -48,11 +50,13 @@ export mutation approve(
   }
 
   claim if succeeds and is_consistent(old db) { is_consistent(db) }
-  claim if succeeds and is_consistent(old db) { batch_proofs.are_fair_in_turn(old db, db) }
+  claim if succeeds and is_consistent(old db) { batch_proofs.all_pass_their_turns(old db, db) }
 
   engineer = access.engineer(tx, "approve a request")
   approve_one(edit db, edit tx, engineer, seen, offer_ids, may_be_less: false)
-  proof if is_consistent(old db) { batch_proofs.one_is_fair(old db, db, seen.value.request_id) }
+  proof if is_consistent(old db) {
+    batch_proofs.one_approval_is_a_batch(old db, db, seen.value.request_id)
+  }
 }
 
 // With `may_be_less`, it isn't stopped if it would add less than was seen, or free more.
@@ -60,7 +64,7 @@ pub fn approve_one(
   edit db: State,
   edit tx: Tx,
   engineer: Member,
-  seen: Seen<Terms>,
+  seen: Seen<Approval>,
   offer_ids: Seen<List<Text>>,
   may_be_less: Bool,
 ) {
@@ -82,7 +86,7 @@ pub fn approve_one(
 
   claim if succeeds and is_consistent(old db) { is_consistent(db) }
   claim if succeeds and is_consistent(old db) {
-    batch_proofs.is_fair_approval(old db, db, seen.value.request_id)
+    batch_proofs.is_one_approval(old db, db, seen.value.request_id)
   }
 
   id = seen.value.request_id
@@ -104,7 +108,7 @@ pub fn approve_one(
   does: Text = if net < 0.0 { "free {kb(-net)}" } else { "add {kb(net)}" }
   if not (may_be_less and net < seen.value.amount) {
     seen.check_unchanged(
-      Terms { request_id: id, amount: net },
+      Approval { request_id: id, amount: net },
       message: "This would now {does}. Look again before you approve it.",
     )
   }
@@ -228,7 +232,7 @@ proof fn offers_still_stand(before: State, after: State, id: Text, page_id: Text
 spec fn may_approve(
   db: State,
   rank: Int,
-  seen: Terms,
+  seen: Approval,
   offer_ids: [Text],
   may_be_less: Bool,
 ) -> Bool {

@@ -17,7 +17,7 @@ import ../share/words { Message }
 import ./batches
 import ./batches { Listed, Skipped }
 import ./decisions
-import ./decisions { Terms, Withdrawal }
+import ./decisions { Approval, Withdrawal }
 import ./helpers
 import ./history
 import ./inbox
@@ -185,7 +185,10 @@ pub fn Newsroom.offers(self) -> List<Text> {
 
 // The calls that a screen makes when it has shown this amount.
 pub fn approval(request_id: Str, adds: Kb, using: List<Text> = []) -> ExportCall<()> {
-  Server.decisions.approve(Seen.of(Terms { request_id, amount: adds }), offer_ids: Seen.of(using))
+  Server.decisions.approve(
+    Seen.of(Approval { request_id, amount: adds }),
+    offer_ids: Seen.of(using),
+  )
 }
 
 pub fn approval_of_all(listed: List<Listed>) -> ExportCall<List<Skipped>> {

@@ -12,7 +12,7 @@ import ./account
 import ./batches
 import ./batches { Listed }
 import ./decisions
-import ./decisions { Terms, Withdrawal }
+import ./decisions { Approval, Withdrawal }
 import ./helpers
 import ./history
 import ./inbox
@@ -68,7 +68,7 @@ pub type Write =
   | cancel(id: Text)
   | offer(request_id: Text, script_id: Text)
   | take_back(request_id: Text, offer_id: Text)
-  | approve(seen: Seen<Terms>, offer_ids: Seen<List<Text>>)
+  | approve(seen: Seen<Approval>, offer_ids: Seen<List<Text>>)
   | approve_all(List<Listed>)
   | decline(id: Text, reason: Message)
   | withdraw(seen: Seen<Withdrawal>, reason: Message?)

@@ -124,7 +124,7 @@ fn has_lapsed(state: State, page: PageKind, offer: Offer) -> Bool {
 // time, oldest request first. This doesn't ask share/trades.stet, since the mutations do, and a
 // mistake there would be in both.
 pub fn trades_are_as_offered(before: State, after: State) -> Bool {
-  claim if batch_proofs.are_fair_in_turn(before, after) { result }
+  claim if batch_proofs.all_pass_their_turns(before, after) { result }
 
   after.pages.all_changes(before.pages, (_, was, now) => {
     (some(old_page), some(page)) = (was, now) else return true
@@ -132,12 +132,17 @@ pub fn trades_are_as_offered(before: State, after: State) -> Bool {
       if not turns.is_new(old_page, added) { return true }
       (found, left) = turns.around(before, after, old_page, page, added.request_id)
       catalog = after.catalog()
-      left.fits(catalog) and is_fair_trade(found, left, added, catalog)
+      left.fits(catalog) and took_off_as_offered(found, left, added, catalog)
     })
   })
 }
 
-fn is_fair_trade(old_page: PageKind, page: PageKind, added: Placement, catalog: Catalog) -> Bool {
+fn took_off_as_offered(
+  old_page: PageKind,
+  page: PageKind,
+  added: Placement,
+  catalog: Catalog,
+) -> Bool {
   claim result == trade_proofs.is_as_offered(old_page, page, added, catalog)
 
   old_page.placements.all(placed => {

@@ -131,7 +131,7 @@ pub spec fn is_as_offered(
       not (is_offered and is_own)
     } else {
       is_offered
-        and (is_own or catalog.wanted_size(page.loaded() + [placed.script_id]) > page.limit)
+        and (is_own or catalog.exact_weight(page.loaded() + [placed.script_id]) > page.limit)
     }
   }
 }
@@ -141,16 +141,16 @@ pub spec fn is_as_offered(
 // The page that's saved weighs the same as the `loaded` scripts that were checked.
 pub proof fn weighs_as_checked(catalog: Catalog, traded: PageKind, loaded: [Text], used: [Offer]) {
   require every id: Text { traded.loaded().has(id) == loaded.has(id) }
-  claim catalog.wanted_size(traded.loaded()) == catalog.wanted_size(loaded)
+  claim catalog.exact_weight(traded.loaded()) == catalog.exact_weight(loaded)
   claim every offer in used {
-    catalog.wanted_size(traded.loaded() + [offer.script_id])
-      == catalog.wanted_size(loaded + [offer.script_id])
+    catalog.exact_weight(traded.loaded() + [offer.script_id])
+      == catalog.exact_weight(loaded + [offer.script_id])
   }
 
   order_weighs_nothing(catalog, traded.loaded(), loaded)
   prove every offer in used {
-    catalog.wanted_size(traded.loaded() + [offer.script_id])
-      == catalog.wanted_size(loaded + [offer.script_id])
+    catalog.exact_weight(traded.loaded() + [offer.script_id])
+      == catalog.exact_weight(loaded + [offer.script_id])
   } by {
     order_weighs_nothing(catalog, traded.loaded() + [offer.script_id], loaded + [offer.script_id])
   }
@@ -172,14 +172,14 @@ pub proof fn is_weighed_truly(
   }
 
   claim every it in page.placements { it.script_id != added.script_id }
-  claim catalog.wanted_size(page.loaded()) == true_weight(db, page.placements)
-  claim catalog.wanted_size(loaded)
+  claim catalog.exact_weight(page.loaded()) == true_weight(db, page.placements)
+  claim catalog.exact_weight(loaded)
     == true_weight(db, page.placements.filter(it => not is_used(used, it.script_id)) + [added])
   claim every offer in used {
     staying = page.placements.filter(
       it => not is_used(used, it.script_id) or it.script_id == offer.script_id
     )
-    catalog.wanted_size(loaded + [offer.script_id]) == true_weight(db, staying + [added])
+    catalog.exact_weight(loaded + [offer.script_id]) == true_weight(db, staying + [added])
   }
 
   prove every it in page.placements {
@@ -197,7 +197,7 @@ pub proof fn is_weighed_truly(
     staying = page.placements.filter(
       it => not is_used(used, it.script_id) or it.script_id == offer.script_id
     )
-    catalog.wanted_size(loaded + [offer.script_id]) == true_weight(db, staying + [added])
+    catalog.exact_weight(loaded + [offer.script_id]) == true_weight(db, staying + [added])
   } by {
     weighing.weight_is_true(
       db,
@@ -221,7 +221,7 @@ pub proof fn takes_off_as_offered(
   require is_consistent(db), is_choice(db, page, added, used), is_traded(page, traded, added, used)
   require every offer in used {
     offer.team == added.sponsor
-      or catalog.wanted_size(traded.loaded() + [offer.script_id]) > page.limit
+      or catalog.exact_weight(traded.loaded() + [offer.script_id]) > page.limit
   }
 
   claim is_as_offered(page, traded, added, catalog)

@@ -34,7 +34,7 @@ pub fn checked(
   spec is_sound = is_consistent(db) and is_choice(db, page, added, used)
   claim if is_sound { succeeds == fits_and_needs_all(db, page, added, used) }
   claim if succeeds { is_traded(page, result.0, added, used) }
-  claim if succeeds { catalog.wanted_size(result.0.loaded()) <= page.limit }
+  claim if succeeds { catalog.exact_weight(result.0.loaded()) <= page.limit }
   claim if succeeds and is_sound { result.1 == net_change(db, page, added, used) }
   claim if succeeds and is_sound { is_as_offered(page, result.0, added, catalog) }
   claim if succeeds and is_sound {

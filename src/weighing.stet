@@ -55,7 +55,7 @@ pub proof fn weight_is_true(db: State, catalog: Catalog, placements: [Placement]
     loaded.has(id) == any placement in placements { placement.script_id == id }
   }
 
-  claim catalog.wanted_size(loaded) == true_weight(db, placements)
+  claim catalog.exact_weight(loaded) == true_weight(db, placements)
 
   prove every script in catalog.scripts { db.scripts.row(script.id) == script }
   prove every shared in catalog.helpers { db.helpers.row(shared.id) == shared }

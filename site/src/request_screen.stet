@@ -10,7 +10,7 @@ import ../../share/sizes { Kb, kb }
 import ../../share/trades
 import ../../share/trades { Trade }
 import ../../src/account
-import ../../src/decisions { Terms }
+import ../../src/decisions { Approval }
 import ../../src/inbox
 import ../../src/offers
 import ../../src/requests
@@ -150,7 +150,7 @@ fn obstacle(
 }
 
 view Decision(request: ShownRequest, net: Kb, used: List<Offer>, obstacle: Text?) {
-  live decision = calls.deciding_on(Terms { request_id: request.id, amount: net })
+  live decision = calls.deciding_on(Approval { request_id: request.id, amount: net })
   live offer_ids = calls.deciding_on(used.map(it => it.id))
   var is_declining = false
 
