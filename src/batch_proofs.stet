@@ -1,29 +1,16 @@
 // The proof that approvals which are made one after another in a change keep the rules, which only
-// see its start and its end. Only proofs use this.
+// see its start and its end. It's step 4 of the outline in approval_proofs.stet. Only proofs use
+// this.
 import ../share/catalog { Catalog, order_weighs_nothing }
 import ../share/page_kinds { PageKind, Placement }
+import ./approval_proofs { fits_as_offered, has_moved_on, is_fair, is_one_approval }
 import ./consistency { is_consistent }
 import ./state { State }
-import ./trade_proofs { is_as_offered }
 import ./turns { came_off_for, is_around, is_new, made_way }
 
 // ## What the claims mean
 
-spec fn fits_as_offered(
-  found: PageKind,
-  left: PageKind,
-  added: Placement,
-  catalog: Catalog,
-) -> Bool {
-  catalog.exact_weight(left.loaded()) <= left.limit and is_as_offered(found, left, added, catalog)
-}
-
-pub spec fn is_fair(db: State, found: PageKind, left: PageKind, added: Placement) -> Bool {
-  every catalog: Catalog {
-    if db.has_catalog(catalog) { fits_as_offered(found, left, added, catalog) }
-  }
-}
-
+// The approval that put `added` on this page was fair, on the page as the older ones had left it.
 spec fn passes_its_turn(
   before: State,
   after: State,
@@ -76,91 +63,9 @@ pub spec fn has_only_approved(before: State, after: State, approved: [Text], now
   requests and pages
 }
 
-// ## One approval
+// ## What holds after each approval of a batch
 
-// Just this request has been approved, fairly, and the thread of each script that came off says so.
-pub spec fn is_one_approval(before: State, after: State, id: Text) -> Bool {
-  opaque
-
-  request = before.requests.row(id) else return false
-  old_page = before.pages.row(request.page_id) else return false
-  page = after.pages.row(request.page_id) else return false
-  added = Placement { script_id: request.script_id, sponsor: request.team, request_id: id }
-  statuses = every other: Text {
-    if other != id and before.requests.row(other)?.status == :waiting {
-      after.requests.row(other)?.status == :waiting
-    }
-  }
-
-  request.status is :waiting
-    and statuses
-    and has_moved_on(before, after)
-    and after.requests.row(id)?.status == :approved
-    and after.pages.differs_only_at(before.pages, request.page_id)
-    and has_traded(old_page, page, added)
-    and is_fair(after, old_page, page, added)
-    and threads_say_so(before, after, old_page, page, id)
-}
-
-// The catalog is the same, entries are kept, and no request has gone back a step.
-pub spec fn has_moved_on(before: State, after: State) -> Bool {
-  entries = every key: (Text, Text) {
-    before.threads.row(key) is none or identical(after.threads.row(key), before.threads.row(key))
-  }
-
-  requests = every id: Text {
-    identical(after.requests.row(id), before.requests.row(id))
-      or (before.requests.row(id)?.status == :waiting
-        and after.requests.row(id)?.status == :approved)
-      or (before.requests.row(id)?.status == :approved
-        and after.requests.row(id)?.status == :withdrawn)
-  }
-
-  entries
-    and requests
-    and identical(after.scripts, before.scripts)
-    and identical(after.helpers, before.helpers)
-}
-
-pub spec fn has_traded(old_page: PageKind, page: PageKind, added: Placement) -> Bool {
-  page.limit == old_page.limit
-    and page.placements.has(added)
-    and every it in page.placements { it == added or old_page.placements.has(it) }
-    and every it in old_page.placements {
-      page.placements.has(it) or any offer in old_page.offers { offer.script_id == it.script_id }
-    }
-    and every it in page.offers { old_page.offers.has(it) }
-    and every it in old_page.offers {
-      page.offers.has(it)
-        or it.request_id == added.request_id
-        or every placed in page.placements { placed.script_id != it.script_id }
-    }
-}
-
-pub spec fn threads_say_so(
-  before: State,
-  after: State,
-  old_page: PageKind,
-  page: PageKind,
-  id: Text,
-) -> Bool {
-  no_others = every withdrawn: Text {
-    every for_id: Text {
-      if made_way(before, after, withdrawn, for_id) {
-        for_id == id
-          and before.requests.row(withdrawn)?.status == :approved
-          and after.requests.row(withdrawn)?.status == :withdrawn
-      }
-    }
-  }
-
-  no_others and every it in old_page.placements {
-    page.placements.has(it) or made_way(before, after, it.request_id, id)
-  }
-}
-
-// ## Several
-
+// Any number of approvals have been made, oldest first, and each was fair in its turn.
 pub spec fn is_batch(before: State, after: State) -> Bool {
   opaque
 

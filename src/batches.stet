@@ -4,6 +4,7 @@ import server/backend { Tx }
 import ../share/roles
 import ../share/sizes { Kb }
 import ./access
+import ./approval_proofs
 import ./batch_proofs
 import ./batch_proofs { all_pass_their_turns, is_batch }
 import ./consistency { is_consistent }
@@ -136,6 +137,6 @@ proof fn stays_listed(
 ) {
   require batch_proofs.has_only_approved(start, before, approved, now)
   require takes_off_only_listed(start, before, listed), listed.has(next)
-  require decisions.takes_off_only(before, after, next.request_id, next.offer_ids)
+  require approval_proofs.takes_off_only(before, after, next.request_id, next.offer_ids)
   claim takes_off_only_listed(start, after, listed)
 }

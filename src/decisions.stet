@@ -3,13 +3,15 @@
 import calls { Seen }
 import server/backend { Tx }
 import ../share/changes { Change }
-import ../share/page_kinds { Offer, PageKind, Placement }
+import ../share/page_kinds { Placement }
 import ../share/roles
 import ../share/sizes { Kb, kb }
 import ../share/trades
 import ../share/words { Message }
 import ./access
 import ./access { Member }
+import ./approval_proofs
+import ./approval_proofs { has_approved, is_one_approval, may_approve, offers_used, takes_off_only }
 import ./batch_proofs
 import ./consistency { is_consistent }
 import ./history
@@ -17,9 +19,10 @@ import ./offers
 import ./so_far { is_same_call }
 import ./state { State }
 import ./threads
-import ./trade_proofs { is_used }
+import ./trade_proofs
 import ./trading
-import ./weighing { true_weight }
+import ./withdrawal_proofs
+import ./withdrawal_proofs { has_withdrawn, may_withdraw }
 
 // What an engineer saw when they approved: how much the script would add to its page. For a trade
 // it's the net change, which may be negative.
@@ -85,9 +88,7 @@ pub fn approve_one(
   }
 
   claim if succeeds and is_consistent(old db) { is_consistent(db) }
-  claim if succeeds and is_consistent(old db) {
-    batch_proofs.is_one_approval(old db, db, seen.value.request_id)
-  }
+  claim if succeeds and is_consistent(old db) { is_one_approval(old db, db, seen.value.request_id) }
 
   id = seen.value.request_id
   request = access.request(db, engineer, id)
@@ -132,10 +133,10 @@ pub fn approve_one(
     trade_proofs.stays_consistent(old db, db, page, traded, placement, used, tx.now)
   }
 
-  prove if is_consistent(old db) { batch_proofs.has_moved_on(old db, db) }
-  prove if is_consistent(old db) { batch_proofs.has_traded(page, traded, placement) }
-  prove if is_consistent(old db) { batch_proofs.is_fair(db, page, traded, placement) }
-  prove if is_consistent(old db) { batch_proofs.threads_say_so(old db, db, page, traded, id) }
+  prove if is_consistent(old db) { approval_proofs.has_moved_on(old db, db) }
+  prove if is_consistent(old db) { approval_proofs.has_traded(page, traded, placement) }
+  prove if is_consistent(old db) { approval_proofs.is_fair(db, page, traded, placement) }
+  prove if is_consistent(old db) { approval_proofs.threads_say_so(old db, db, page, traded, id) }
 }
 
 export mutation decline(edit db: State, edit tx: Tx, id: Text, reason: Message) {
@@ -172,19 +173,8 @@ export mutation withdraw(edit db: State, edit tx: Tx, seen: Seen<Withdrawal>, re
   frees = page.freed_by(catalog, [request.script_id]).total()
   lighter = page.without([request.script_id])
   prove lighter.excess(catalog) <= page.excess(catalog)
-  prove if is_consistent(db) {
-    lighter.placements == page.placements.filter(it => it.request_id != id)
-  } by {
-    prove every it in page.placements {
-      (it.request_id == id) == (it.script_id == request.script_id)
-    }
-  }
-
-  prove if is_consistent(db) {
-    frees == true_weight(db, page.placements) - true_weight(db, lighter.placements)
-  } by {
-    weighing.weight_is_true(db, catalog, page.placements, page.loaded())
-    weighing.weight_is_true(db, catalog, lighter.placements, lighter.loaded())
+  proof if is_consistent(db) {
+    withdrawal_proofs.is_weighed_truly(db, catalog, id, page, lighter)
   }
 
   seen.check_unchanged(
@@ -206,123 +196,8 @@ export mutation withdraw(edit db: State, edit tx: Tx, seen: Seen<Withdrawal>, re
   )
 
   proof if is_consistent(old db) {
-    offers_still_stand(old db, db, id, request.page_id, request.script_id)
+    withdrawal_proofs.offers_still_stand(old db, db, id, request.page_id, request.script_id)
   }
 
   prove if is_consistent(old db) { consistency.offers_differ(db) }
-}
-
-// A withdrawal ends the offers of its script, and the others still stand.
-proof fn offers_still_stand(before: State, after: State, id: Text, page_id: Text, script_id: Text) {
-  require consistency.offers_stand(before), before.requests.row(id)?.status == :approved
-  require after.requests.differs_only_at(before.requests, id)
-  require after.pages.differs_only_at(before.pages, page_id)
-  require before.pages.row(page_id) is some(was)
-    and after.pages.row(page_id) is some(page)
-    and every it in page.offers { was.offers.has(it) and it.script_id != script_id }
-    and every it in was.placements { it.script_id == script_id or page.placements.has(it) }
-  claim consistency.offers_stand(after)
-}
-
-// ## What the claims mean
-
-// An engineer approves a waiting request if they've named only standing offers to it, with all of
-// its own team's. The page has to end within its limit, need each other team's script to come off,
-// and change by just the amount that they saw, or with `may_be_less`, by no more than that.
-spec fn may_approve(
-  db: State,
-  rank: Int,
-  seen: Approval,
-  offer_ids: [Text],
-  may_be_less: Bool,
-) -> Bool {
-  request = db.requests.row(seen.request_id) else return false
-  page = db.pages.row(request.page_id) else return false
-  placement = Placement {
-    script_id: request.script_id,
-    sponsor: request.team,
-    request_id: seen.request_id,
-  }
-
-  used = offers_used(page, placement, offer_ids)
-  net = trade_proofs.net_change(db, page, placement, used)
-  roles.with_rank(rank).is_engineer()
-    and request.status is :waiting
-    and offer_ids == used.map(it => it.id)
-    and trade_proofs.fits_and_needs_all(db, page, placement, used)
-    and if may_be_less { net <= seen.amount } else { net == seen.amount }
-}
-
-// Of the offers to this request, its own team's and those that the engineer named.
-spec fn offers_used(page: PageKind, added: Placement, offer_ids: [Text]) -> [Offer] {
-  page.offers
-    .filter(it => it.request_id == added.request_id)
-    .filter(it => it.team == added.sponsor or offer_ids.has(it.id))
-}
-
-// The page has the new script, and all of its old ones but those whose offers were used. Their
-// requests are withdrawn, and no other page or request has changed.
-spec fn has_approved(before: State, after: State, id: Text, offer_ids: [Text]) -> Bool {
-  request = before.requests.row(id) else return false
-  old_page = before.pages.row(request.page_id) else return false
-  page = after.pages.row(request.page_id) else return false
-  placement = Placement { script_id: request.script_id, sponsor: request.team, request_id: id }
-  used = offers_used(old_page, placement, offer_ids)
-  others = every other_id: Text {
-    if trade_proofs.is_leaving(old_page.placements, used, other_id) {
-      after.requests.row(other_id)?.status == :withdrawn
-    } else {
-      other_id == id or identical(after.requests.row(other_id), before.requests.row(other_id))
-    }
-  }
-
-  page.placements == old_page.placements.filter(it => not is_used(used, it.script_id)) + [placement]
-    and after.requests.row(id)?.status == :approved
-    and others
-    and changes_only(before, after, request.page_id)
-}
-
-// Each script that has left a page was offered to this request, by an offer that was named.
-pub spec fn takes_off_only(before: State, after: State, id: Text, offer_ids: [Text]) -> Bool {
-  opaque
-
-  every page_id: Text {
-    if before.pages.row(page_id) is some(was) and after.pages.row(page_id) is some(page) {
-      every placed in was.placements {
-        page.placements.has(placed) or any offer in was.offers {
-          offer.script_id == placed.script_id and offer.request_id == id and offer_ids.has(offer.id)
-        }
-      }
-    }
-  }
-}
-
-// Its sponsor withdraws a script, or an engineer who says why, if it frees the amount that they
-// saw.
-spec fn may_withdraw(db: State, rank: Int, seen: Withdrawal, has_reason: Bool) -> Bool {
-  request = db.requests.row(seen.request_id) else return false
-  page = db.pages.row(request.page_id) else return false
-  role = roles.with_rank(rank)
-  remaining = page.placements.filter(it => it.request_id != seen.request_id)
-  (role.team == request.team or (role.is_engineer() and has_reason))
-    and request.status is :approved
-    and true_weight(db, remaining) == true_weight(db, page.placements) - seen.amount
-}
-
-// The page has lost that request's script and no other.
-spec fn has_withdrawn(before: State, after: State, id: Text) -> Bool {
-  request = before.requests.row(id) else return false
-  old_page = before.pages.row(request.page_id) else return false
-  page = after.pages.row(request.page_id) else return false
-  page.placements == old_page.placements.filter(it => it.request_id != id)
-    and after.requests.row(id)?.status == :withdrawn
-    and after.requests.differs_only_at(before.requests, id)
-    and changes_only(before, after, request.page_id)
-}
-
-spec fn changes_only(before: State, after: State, page_id: Text) -> Bool {
-  after.pages.differs_only_at(before.pages, page_id)
-    and after.pages.row(page_id)?.limit == before.pages.row(page_id)?.limit
-    and identical(after.scripts, before.scripts)
-    and identical(after.helpers, before.helpers)
 }

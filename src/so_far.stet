@@ -69,3 +69,11 @@ spec fn has_only_offered(before: State, after: State, caller: Member) -> Bool {
     }
   }
 }
+
+// No other page has changed, and nor has this one's limit, or the catalog.
+pub spec fn changes_only(before: State, after: State, page_id: Text) -> Bool {
+  after.pages.differs_only_at(before.pages, page_id)
+    and after.pages.row(page_id)?.limit == before.pages.row(page_id)?.limit
+    and identical(after.scripts, before.scripts)
+    and identical(after.helpers, before.helpers)
+}

@@ -1,4 +1,5 @@
-// What it means for a trade to be fair, and the proofs that an approval's is. Only proofs use this.
+// What the claims in trading.stet mean, and the lemmas for them. It's step 2 of the outline in
+// approval_proofs.stet. Only proofs use this.
 import ../share/catalog { Catalog, order_weighs_nothing }
 import ../share/offer_steps { OfferStep }
 import ../share/page_kinds { Offer, PageKind, Placement }
