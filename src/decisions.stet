@@ -6,12 +6,11 @@ import ../share/changes { Change }
 import ../share/page_kinds { Placement }
 import ../share/roles
 import ../share/sizes { Kb, kb }
-import ../share/trades
 import ../share/words { Message }
 import ./access
 import ./access { Member }
 import ./approval_proofs
-import ./approval_proofs { has_approved, is_one_approval, may_approve, offers_used, takes_off_only }
+import ./approval_proofs { has_approved, is_one_approval, may_approve, takes_off_only }
 import ./batch_proofs
 import ./consistency { is_consistent }
 import ./history
@@ -96,23 +95,9 @@ pub fn approve_one(
 
   (page, catalog) = (access.page(db, engineer, request.page_id), db.catalog())
   placement = Placement { script_id: request.script_id, sponsor: request.team, request_id: id }
-  used = trades.chosen(page.offers_to(id), request.team, offer_ids.value)
-  prove used == offers_used(page, placement, offer_ids.value)
-  prove if is_consistent(db) { trade_proofs.is_choice(db, page, placement, used) }
-  offer_ids.check_unchanged(
-    used.map(it => it.id),
-    message: "Its offers have changed. Look again before you approve it.",
-  )
-
-  prove every it in used { offer_ids.value.has(it.id) }
+  used = trading.offers_to_use(page, placement, offer_ids)
   (traded, net) = trading.checked(db, page, catalog, placement, used)
-  does: Text = if net < 0.0 { "free {kb(-net)}" } else { "add {kb(net)}" }
-  if not (may_be_less and net < seen.value.amount) {
-    seen.check_unchanged(
-      Approval { request_id: id, amount: net },
-      message: "This would now {does}. Look again before you approve it.",
-    )
-  }
+  if not (may_be_less and net < seen.value.amount) { check_amount(seen, net) }
 
   name = trading.name_of(db, request.script_id)
   trading.make_way(edit db, edit tx, engineer, page, used, :made_way(id, name))
@@ -129,14 +114,22 @@ pub fn approve_one(
     taken_off: used.map(it => trading.name_of(db, it.script_id)),
   )
 
+  // The rows still agree, and the rest are the parts of `is_one_approval`.
   proof if is_consistent(old db) {
     trade_proofs.stays_consistent(old db, db, page, traded, placement, used, tx.now)
+    prove approval_proofs.has_moved_on(old db, db)
+    prove approval_proofs.has_traded(page, traded, placement)
+    prove approval_proofs.is_fair(db, page, traded, placement)
+    prove approval_proofs.threads_say_so(old db, db, page, traded, id)
   }
+}
 
-  prove if is_consistent(old db) { approval_proofs.has_moved_on(old db, db) }
-  prove if is_consistent(old db) { approval_proofs.has_traded(page, traded, placement) }
-  prove if is_consistent(old db) { approval_proofs.is_fair(db, page, traded, placement) }
-  prove if is_consistent(old db) { approval_proofs.threads_say_so(old db, db, page, traded, id) }
+fn check_amount(seen: Seen<Approval>, net: Kb) {
+  does: Text = if net < 0.0 { "free {kb(-net)}" } else { "add {kb(net)}" }
+  seen.check_unchanged(
+    Approval { request_id: seen.value.request_id, amount: net },
+    message: "This would now {does}. Look again before you approve it.",
+  )
 }
 
 export mutation decline(edit db: State, edit tx: Tx, id: Text, reason: Message) {
@@ -174,7 +167,7 @@ export mutation withdraw(edit db: State, edit tx: Tx, seen: Seen<Withdrawal>, re
   lighter = page.without([request.script_id])
   prove lighter.excess(catalog) <= page.excess(catalog)
   proof if is_consistent(db) {
-    withdrawal_proofs.is_weighed_truly(db, catalog, id, page, lighter)
+    withdrawal_proofs.is_weighed_truly(db, catalog, id, request.script_id, page, lighter)
   }
 
   seen.check_unchanged(

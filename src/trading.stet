@@ -1,6 +1,6 @@
 // The parts of an approval that are about its offers. With none, it's a trade that takes nothing
 // off.
-import calls
+import calls { Seen }
 import server/backend { Tx }
 import ../share/catalog { Catalog }
 import ../share/offer_steps { OfferStep }
@@ -9,6 +9,7 @@ import ../share/sizes { Kb, kb }
 import ../share/trades
 import ../share/trades { Trade }
 import ./access { Member }
+import ./approval_proofs
 import ./consistency { is_consistent }
 import ./so_far { has_only_written, is_same_call }
 import ./state { State }
@@ -19,6 +20,24 @@ import ./trade_proofs {
 
 pub fn name_of(db: State, script_id: Text) -> Text {
   db.scripts.get(script_id)?.name else panic("a script that's in use can't be deleted")
+}
+
+// Returns the offers that the engineer has named. Refuses if any has ended, or if the requesting
+// team has made one that they haven't named.
+pub fn offers_to_use(page: PageKind, added: Placement, offer_ids: Seen<List<Text>>) -> List<Offer> {
+  spec wanted = approval_proofs.offers_used(page, added, offer_ids.value)
+  claim succeeds == (offer_ids.value == wanted.map(it => it.id))
+  claim if succeeds {
+    result == wanted and every it in result { offer_ids.value.has(it.id) }
+  }
+
+  used = trades.chosen(page.offers_to(added.request_id), added.sponsor, offer_ids.value)
+  offer_ids.check_unchanged(
+    used.map(it => it.id),
+    message: "Its offers have changed. Look again before you approve it.",
+  )
+
+  used
 }
 
 // Returns the page after the trade, and its net change. Refuses if it would be over its limit, or

@@ -40,21 +40,21 @@ pub proof fn is_weighed_truly(
   db: State,
   catalog: Catalog,
   id: Text,
+  script_id: Text,
   page: PageKind,
   lighter: PageKind,
 ) {
   require is_consistent(db), db.has_catalog(catalog)
   require db.requests.row(id) is some(request)
     and request.status is :approved
+    and request.script_id == script_id
     and db.pages.row(request.page_id) == page
-    and lighter == page.without([request.script_id])
+  require lighter.placements == page.placements.filter(it => it.script_id != script_id)
   claim lighter.placements == page.placements.filter(it => it.request_id != id)
   claim catalog.exact_weight(page.loaded()) == true_weight(db, page.placements)
   claim catalog.exact_weight(lighter.loaded()) == true_weight(db, lighter.placements)
 
-  prove every it in page.placements {
-    (it.request_id == id) == (db.requests.row(id)?.script_id == it.script_id)
-  }
+  prove every it in page.placements { (it.request_id == id) == (it.script_id == script_id) }
 
   weighing.weight_is_true(db, catalog, page.placements, page.loaded())
   weighing.weight_is_true(db, catalog, lighter.placements, lighter.loaded())
