@@ -22,7 +22,8 @@ pub fn Trade.fits(self) -> Bool { @room_after >= 0.0 }
 
 // Which of its request's offers it uses.
 pub fn Trade.offers_used(self, offers: [Offer]) -> List<Offer> {
-  offers.filter(offer => @taken_off.has(offer.script_id))
+  leaving = Set.of(@taken_off)
+  offers.filter(offer => leaving.has(offer.script_id))
 }
 
 pub fn scripts_of(offers: [Offer]) -> List<Text> {
