@@ -7,9 +7,11 @@ Engineers list the scripts and their helpers, and set the limits. Advertising, A
 A request that doesn't fit waits, and shows what each script on the page would free. A sponsor can withdraw its script, or offer it, so that it only comes off if that request goes on. An approval that uses offers is called a trade. If a vendor's file outgrows a page, an engineer confirms its real size, and the page is shown as over its limit until someone makes room. [NOTES.md](NOTES.md) has the rules.
 
 ## Starting it
-    ADMIN_EMAIL=you@example.com ADMIN_PASSWORD=a-long-password stet run --watch
+    ADMIN_EMAIL=you@example.com ADMIN_PASSWORD=a-long-password stet run
 
-Open http://127.0.0.1:8081, and sign in with that address and password. That account is a lead engineer. Invite the others under People, or let them join and then put them on a team. `stet run` prints the mail that it would send.
+Open http://127.0.0.1:8080, and sign in with that address and password. That account is a lead engineer. Invite the others under People, or let them join and then put them on a team. `stet run` prints the mail that it would send, and saves in the folder data/.
+
+While you edit the code, add `--watch`. The page is then at port 8081, so change 8080 to 8081 in any link that's printed.
 
 ## An example
 This starts from an empty server. Two scripts share a helper, a third doesn't fit, and an offer lets it on. src/screens/readme.tests takes the same steps, and checks each figure.
